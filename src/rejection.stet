@@ -1,0 +1,12 @@
+// Why a request was rejected. The client gets "ERR", the reason's name and what it's about.
+pub data Rejection { reason: Reason, about: Text }
+
+pub type Reason =
+  | unknown  // There's no such command.
+  | usage    // It has the wrong arguments.
+  | bad      // An argument is malformed or out of range.
+  | full     // The site has as many of these as it can hold.
+
+pub fn reject(reason: Reason, about: Str) -> Rejection { Rejection { reason, about } }
+
+pub fn Rejection.reply(self) -> Text { "ERR {@reason.name} {@about}" }

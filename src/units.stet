@@ -1,0 +1,14 @@
+// Names and measurements. A range is part of its type, so it's checked once, where the value is
+// read from a request or from the disk.
+
+// Every height is exact to a hundredth of a millimeter, so sums of them never round.
+pub type Mm = Decimal(2)
+pub type Height = Mm where -10_000_000 <= it <= 10_000_000
+
+pub type Name = Text where is_name(it)
+
+fn is_name(text: Str) -> Bool {
+  1 <= text.size <= 32
+    and text.bytes[0] is 'a'..='z' | 'A'..='Z' | '0'..='9'
+    and text.bytes.all(c => c is 'a'..='z' | 'A'..='Z' | '0'..='9' | '-' | '_' | '.')
+}

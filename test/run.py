@@ -1,0 +1,44 @@
+#!/usr/bin/env python3
+"""Runs the built server on real sockets and a real disk. The runner sets PROGRAM and PORT."""
+import os
+import socket
+import subprocess
+
+PORT = int(os.environ["PORT"])
+
+
+def start():
+    command = [os.environ["PROGRAM"], "--listen", f"127.0.0.1:{PORT}"]
+    server = subprocess.Popen(command, stdout=subprocess.PIPE)
+    assert server.stdout.readline().startswith(b"listening"), "the server didn't start"
+    return server
+
+
+class Client:
+    def __init__(self):
+        self.file = socket.create_connection(("127.0.0.1", PORT), timeout=60).makefile("rw")
+
+    def send(self, request):
+        """Returns what follows OK in the reply."""
+        print(request, file=self.file, flush=True)
+        reply = self.file.readline()
+        assert reply.startswith("OK"), f"{request[:60]} gave {reply!r}"
+        return reply[2:].strip()
+
+    def report(self, request):
+        return [self.file.readline().strip() for _ in range(int(self.send(request)))]
+
+
+server = start()
+try:
+    Client().send("REFERENCE R1 5")
+
+    server.kill()
+    server.wait()
+    server = start()
+    assert Client().report("REFERENCES") == ["reference R1 level=5.00"]
+
+    server.terminate()
+    assert server.wait(10) == 0, "the server didn't stop cleanly"
+finally:
+    server.kill()
