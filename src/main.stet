@@ -1,12 +1,14 @@
 // sinking --listen HOST:PORT [--data DIR]
 //
 // Collects survey heights around an excavation. README.md describes the protocol.
+// INSTRUMENT_TOKEN and ENGINEER_TOKEN hold the tokens that clients sign in with.
 import cli
 import net
 import system
 import tasks
 import server/listener
 import server/saved_state
+import ./access { Keys }
 import ./state { database }
 import ./talk
 
@@ -15,13 +17,13 @@ data Options is cli.Cli {
   data: cli.File?,      // the folder that holds the site's records (data by default)
 }
 
-fn run_listener(address: net.Address) {
+fn run_listener(address: net.Address, keys: Keys) {
   has_listened = listener.serve(
     address.host,
     address.port,
     talk.options,
     port => Console.line("listening on {address.line_with_port(port)}"),
-    connection => talk.handle_connection(edit connection),
+    connection => talk.handle_connection(edit connection, keys),
     talk.send_goodbye,
   )
   if not has_listened { tasks.quit(1) }
@@ -32,8 +34,9 @@ fn run_listener(address: net.Address) {
 fn main() {
   system.private_file_modes()  // so that this machine's other users can't read what it saves
   options = cli.read<Options>("sinking")
+  keys = access.keys_from_env()
   data: Path = options.data?.path() else "data"
   with saved_state.Store = database.open_in(data) {
-    database.upkeep().run(() => run_listener(options.listen))
+    database.upkeep().run(() => run_listener(options.listen, keys))
   }
 }

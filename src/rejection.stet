@@ -3,6 +3,7 @@ pub data Rejection { reason: Reason, about: Text }
 
 pub type Reason =
   | unknown  // There's no such command.
+  | denied   // The command is for the other role.
   | usage    // It has the wrong arguments.
   | bad      // An argument is malformed or out of range.
   | full     // The site has as many of these as it can hold.

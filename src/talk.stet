@@ -4,21 +4,30 @@ import error
 import net
 import server/listener
 import server/rules
+import ./access { Keys, Role }
 import ./protocol
-import ./rejection { Rejection }
+import ./rejection { reject, Rejection }
 import ./reports
 import ./site
 import ./state { database, State }
 
+const max_sign_in_size = 512
 const max_line_size = 256
 
-pub const options: listener.Options = listener.Options { shutdown_timeout: 4s }
+pub const options: listener.Options = listener.Options { read_timeout: 60s, shutdown_timeout: 4s }
 
-pub fn handle_connection(edit connection: listener.Connection) {
+pub fn handle_connection(edit connection: listener.Connection, keys: Keys) {
+  connection.mark_idle()
+  first_line = connection.read_line(max_sign_in_size)
+  role =
+    keys.sign_in(connection.socket, first_line) else return connection.send("ERR denied token\n")
+  connection.send("OK {role.name}\n")
+
+  connection.idle_timeout = forever  // Rounds may be hours apart. TCP keepalive drops a dead peer.
   loop {
     connection.mark_idle()  // A shutdown doesn't wait for a connection that is between requests.
     line = connection.read_line(max_line_size)
-    reply = respond(line) catch e {
+    reply = respond(role, line) catch e {
       match e {
         // The client may be speaking another protocol, so its later lines mustn't run as commands.
         Rejection(rejection) if rejection.reason is :unknown =>
@@ -35,8 +44,11 @@ pub fn handle_connection(edit connection: listener.Connection) {
   }
 }
 
-fn respond(line: [u8]) -> Text {
-  match protocol.parse(line) {
+fn respond(role: Role, line: [u8]) -> Text {
+  request = protocol.parse(line)
+  if role != access.role_for(request) { fail reject(:denied, role.name) }
+
+  match request {
     :query(query) => reports.answer(database.state(), query)
     :setup(setup) => {
       database.change(rules.no_caller(), (state, _) => site.apply(edit state, setup))

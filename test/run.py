@@ -1,22 +1,25 @@
 #!/usr/bin/env python3
 """Runs the built server on real sockets and a real disk. The runner sets PROGRAM and PORT."""
 import os
+import secrets
 import socket
 import subprocess
 
 PORT = int(os.environ["PORT"])
+TOKENS = {name: secrets.token_hex(16) for name in ["INSTRUMENT_TOKEN", "ENGINEER_TOKEN"]}
 
 
 def start():
     command = [os.environ["PROGRAM"], "--listen", f"127.0.0.1:{PORT}"]
-    server = subprocess.Popen(command, stdout=subprocess.PIPE)
+    server = subprocess.Popen(command, stdout=subprocess.PIPE, env=os.environ | TOKENS)
     assert server.stdout.readline().startswith(b"listening"), "the server didn't start"
     return server
 
 
 class Client:
-    def __init__(self):
+    def __init__(self, role):
         self.file = socket.create_connection(("127.0.0.1", PORT), timeout=60).makefile("rw")
+        self.send("AUTH " + TOKENS[f"{role.upper()}_TOKEN"])
 
     def send(self, request):
         """Returns what follows OK in the reply."""
@@ -31,12 +34,12 @@ class Client:
 
 server = start()
 try:
-    Client().send("REFERENCE R1 5")
+    Client("engineer").send("REFERENCE R1 5")
 
     server.kill()
     server.wait()
     server = start()
-    assert Client().report("REFERENCES") == ["reference R1 level=5.00"]
+    assert Client("engineer").report("REFERENCES") == ["reference R1 level=5.00"]
 
     server.terminate()
     assert server.wait(10) == 0, "the server didn't stop cleanly"
