@@ -4,6 +4,8 @@
 // Every height is exact to a hundredth of a millimeter, so sums of them never round.
 pub type Mm = Decimal(2)
 pub type Height = Mm where -10_000_000 <= it <= 10_000_000
+pub type Offset = Mm where -20_000_000 <= it <= 20_000_000  // One height minus another.
+pub type Tolerance = Mm where 0 <= it <= 1_000
 
 pub type Name = Text where is_name(it)
 

@@ -1,0 +1,126 @@
+// Decides which references still agree, and so how far the instrument is from the site's datum.
+//
+// A reference's offset is its reading minus its level. Every reference that hasn't moved has the
+// same offset, the instrument's shift, wherever the instrument stands.
+import ./units { Offset, Tolerance }
+
+pub const min_agreeing = 3
+
+// What one round saw of one reference. It has an offset for each time that it was read.
+pub data Sighting { is_trusted: Bool, offsets: List<Offset> }
+
+pub fn Sighting.agrees(self, shift: Offset, tolerance: Tolerance) -> Bool {
+  claim result
+    == (@offsets.size > 0
+      and every offset in @offsets { shift - tolerance <= offset <= shift + tolerance })
+
+  not @offsets.is_empty()
+    and @offsets.all(offset => offset - shift <= tolerance and shift - offset <= tolerance)
+}
+
+// It was read, and every reading gave an offset from `low` to `high`.
+spec fn Sighting.is_within(self, low: Offset, high: Offset) -> Bool {
+  @offsets.size > 0 and every offset in @offsets { low <= offset <= high }
+}
+
+// At least three references lie in this band, and they include most of the trusted ones.
+spec fn most_are_within(sightings: [Sighting], low: Offset, high: Offset) -> Bool {
+  sightings.count(each => each.is_within(low, high)) >= 3
+    and 2 * sightings.count(each => each.is_trusted and each.is_within(low, high))
+      > sightings.count(each => each.is_trusted)
+}
+
+// Returns the instrument's shift, or none if the round is unusable. `sightings` has every
+// reference, read or not, so that a few that sank together can't win while the rest are hidden.
+pub fn find_shift(sightings: [Sighting], tolerance: Tolerance) -> Offset? {
+  // A round is usable only if enough references agree.
+  claim if result is some(shift) {
+    sightings.count(each => each.agrees(shift, tolerance)) >= 3
+      and 2 * sightings.count(each => each.is_trusted and each.agrees(shift, tolerance))
+        > sightings.count(each => each.is_trusted)
+  }
+
+  // If most references held still, to within the tolerance of each other, the round is usable, and
+  // nothing that the others did can pull the shift outside their range.
+  claim every low: Offset, high: Offset {
+    if high - low <= tolerance and most_are_within(sightings, low, high) {
+      result is some(shift) and low <= shift <= high
+    }
+  }
+
+  shift = try median_vote(sightings)
+  trusted = sightings.count(each => each.is_trusted)
+  agreeing = sightings.count(each => each.agrees(shift, tolerance))
+  trusted_agreeing = sightings.count(each => each.is_trusted and each.agrees(shift, tolerance))
+  if agreeing >= min_agreeing and 2 * trusted_agreeing > trusted { shift } else { none }
+}
+
+// Each trusted reference that was read votes with its first offset.
+fn median_vote(sightings: [Sighting]) -> Offset? {
+  claim every low: Offset, high: Offset {
+    if most_are_within(sightings, low, high) { result is some(vote) and low <= vote <= high }
+  }
+
+  voters = sightings.filter(each => each.is_trusted and not each.offsets.is_empty())
+  votes = voters.map(voter => voter.offsets[0])
+  prove votes.size <= sightings.count(each => each.is_trusted)
+  prove every low: Offset, high: Offset {
+    votes.count(each => low <= each <= high)
+      >= sightings.count(each => each.is_trusted and each.is_within(low, high))
+  } by {
+    votes_within(sightings, low, high)
+  }
+
+  median(votes)
+}
+
+// Of two middle values this takes the higher, which shows the buildings as lower.
+fn median(offsets: [Offset]) -> Offset? {
+  claim every low: Offset, high: Offset {
+    if 2 * offsets.count(each => low <= each <= high) > offsets.size {
+      result is some(middle) and low <= middle <= high
+    }
+  }
+
+  sorted = offsets.sorted()
+  prove every low: Offset, high: Offset {
+    if 2 * offsets.count(each => low <= each <= high) > offsets.size {
+      low <= sorted[sorted.size / 2] <= high
+    }
+  } by {
+    majority_covers_middle(sorted, low, high)
+  }
+
+  sorted.get(sorted.size / 2)
+}
+
+proof fn votes_within(sightings: [Sighting], low: Offset, high: Offset) {
+  claim sightings
+      .filter(each => each.is_trusted and not each.offsets.is_empty())
+      .map(voter => voter.offsets[0])
+      .count(each => low <= each <= high)
+    >= sightings.count(each => each.is_trusted and each.is_within(low, high))
+
+  if sightings.size > 0 { votes_within(sightings[..sightings.size - 1], low, high) }
+}
+
+// If the middle of a sorted list is outside a band, so is the whole half beyond it.
+proof fn majority_covers_middle(sorted: [Offset], low: Offset, high: Offset) {
+  require sorted.is_sorted()
+  claim if 2 * sorted.count(each => low <= each <= high) > sorted.size {
+    low <= sorted[sorted.size / 2] <= high
+  }
+
+  if sorted.size > 0 {
+    middle = sorted.size / 2
+    if sorted[middle] < low {
+      count_join(sorted[..middle + 1], sorted[middle + 1..], each => low <= each <= high)
+      prove sorted[..middle + 1].count(each => low <= each <= high) == 0
+    }
+
+    if sorted[middle] > high {
+      count_join(sorted[..middle], sorted[middle..], each => low <= each <= high)
+      prove sorted[middle..].count(each => low <= each <= high) == 0
+    }
+  }
+}
