@@ -28,6 +28,7 @@ pub fn Keys.sign_in(self, socket: net.Conn, line: [u8]) -> Role? {
 
 pub fn role_for(request: Request) -> Role {
   match request {
-    :setup(_) | :query(_) => :engineer
+    :command(:round(_, _)) => :instrument
+    :command(:setup(_)) | :query(_) => :engineer
   }
 }

@@ -1,4 +1,4 @@
-// sinking --listen HOST:PORT [--data DIR]
+// sinking --listen HOST:PORT [--data DIR] [--tolerance MM]
 //
 // Collects survey heights around an excavation. README.md describes the protocol.
 // INSTRUMENT_TOKEN and ENGINEER_TOKEN hold the tokens that clients sign in with.
@@ -8,22 +8,26 @@ import system
 import tasks
 import server/listener
 import server/saved_state
+import server/saved_state_disk
 import ./access { Keys }
+import ./requests { Settings }
 import ./state { database }
 import ./talk
+import ./units { Tolerance }
 
 data Options is cli.Cli {
-  listen: net.Address,  // where the instrument and the engineer connect
-  data: cli.File?,      // the folder that holds the site's records (data by default)
+  listen: net.Address,       // where the instrument and the engineer connect
+  data: cli.File?,           // the folder that holds the site's records (data by default)
+  tolerance: Tolerance = 1,  // how many millimeters a reference may be off and still agree
 }
 
-fn run_listener(address: net.Address, keys: Keys) {
+fn run_listener(address: net.Address, keys: Keys, settings: Settings) {
   has_listened = listener.serve(
     address.host,
     address.port,
     talk.options,
     port => Console.line("listening on {address.line_with_port(port)}"),
-    connection => talk.handle_connection(edit connection, keys),
+    connection => talk.handle_connection(edit connection, keys, settings),
     talk.send_goodbye,
   )
   if not has_listened { tasks.quit(1) }
@@ -35,8 +39,9 @@ fn main() {
   system.private_file_modes()  // so that this machine's other users can't read what it saves
   options = cli.read<Options>("sinking")
   keys = access.keys_from_env()
+  settings = Settings { tolerance: options.tolerance }
   data: Path = options.data?.path() else "data"
-  with saved_state.Store = database.open_in(data) {
-    database.upkeep().run(() => run_listener(options.listen, keys))
+  with saved_state.Store = saved_state_disk.open_in(database, data) {
+    database.upkeep().run(() => run_listener(options.listen, keys, settings))
   }
 }

@@ -46,7 +46,8 @@ test "references survive a power failure" {
     start([])
     reconnect()
     expect send("engineer", "REFERENCES")
-      == "OK 2\nreference R1 level=1000.00\nreference R2 level=-20.50"
+      == "OK 2\nreference R1 level=1000.00 trusted settlement=-"
+        + "\nreference R2 level=-20.50 trusted settlement=-"
   })
 }
 
@@ -97,6 +98,8 @@ test "each role is kept to its own commands" {
   with_server(() => {
     expect send("instrument", "REFERENCE R1 0") == "ERR denied instrument"
     expect send("instrument", "REFERENCES") == "ERR denied instrument"
+    expect send("engineer", "ROUND 2020-01-01T00:00:00Z") == "ERR denied engineer"
+    expect send("instrument", "ROUND 2020-01-01T00:00:00Z").starts_with("OK unusable")
     expect send("engineer", "REFERENCES") == "OK 0"
   })
 }

@@ -1,26 +1,53 @@
 // Parses a line into a request. README.md lists the commands.
+import time
 import ./rejection { reject }
+import ./state { Reading }
 import ./units { Height, Mm, Name }
 
-pub type Request = setup(Setup) | query(Query)
+pub type Request = command(Command) | query(Query)
+
+pub type Command = round(at: Moment, readings: List<Reading>) | setup(Setup)
 
 pub type Setup = | reference(name: Name, level: Height)
 
-pub type Query = | references
+pub type Query = references | rounds(before: Moment?) | readings(at: Moment)
 
 pub fn parse(line: [u8]) -> Request {
   text = line.utf8() else fail reject(:unknown, "command")
-  match text.words().list()[..] {
-    ["REFERENCE", name, level] => :setup(:reference(parse_name(name), parse_height(level, name)))
-    ["REFERENCES"] => :query(:references)
-    [command, ..] if usage(command) is some(form) => fail reject(:usage, form)
-    else => fail reject(:unknown, "command")
+  words = text.words().list()
+  if words is ["ROUND", at, ..] {
+    return :command(:round(parse_time(at), words[2..].map(word => parse_reading(word))))
+  }
+
+  if parse_setup(words) is some(setup) { return :command(:setup(setup)) }
+  if parse_query(words) is some(query) { return :query(query) }
+  if words is [command, ..] and usage(command) is some(form) { fail reject(:usage, form) }
+  fail reject(:unknown, "command")
+}
+
+fn parse_setup(words: [Str]) -> Setup? {
+  match words {
+    ["REFERENCE", name, level] => :reference(parse_name(name), parse_height(level, name))
+    else => none
+  }
+}
+
+fn parse_query(words: [Str]) -> Query? {
+  match words {
+    ["REFERENCES"] => :references
+    ["ROUNDS"] => :rounds(none)
+    ["ROUNDS", before] => :rounds(parse_time(before))
+    ["READINGS", at] => :readings(parse_time(at))
+    else => none
   }
 }
 
 table usage(command: Str) -> Str? {
+  "ROUND"      => "ROUND time point=height ..."
   "REFERENCE"  => "REFERENCE name level"
   "REFERENCES" => "REFERENCES"
+  "ROUNDS"     => "ROUNDS [before]"
+  "READINGS"   => "READINGS time"
   else         => none
 }
 
@@ -29,4 +56,12 @@ fn parse_name(word: Str) -> Name { Name.of(word) else fail reject(:bad, "name") 
 fn parse_height(word: Str, point: Str) -> Height {
   if Mm.read(word) is some(mm) and Height.of(mm) is some(height) { return height }
   fail reject(:bad, "height of {point}")
+}
+
+fn parse_time(word: Str) -> Moment { time.parse(word) else fail reject(:bad, "time") }
+
+fn parse_reading(word: Str) -> Reading {
+  (name, height) = word.cut('=')
+  point = parse_name(name)
+  Reading { point, height: parse_height(height else "", point) }
 }

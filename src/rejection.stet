@@ -2,11 +2,15 @@
 pub data Rejection { reason: Reason, about: Text }
 
 pub type Reason =
-  | unknown  // There's no such command.
-  | denied   // The command is for the other role.
-  | usage    // It has the wrong arguments.
-  | bad      // An argument is malformed or out of range.
-  | full     // The site has as many of these as it can hold.
+  | unknown   // There's no such command.
+  | denied    // The command is for the other role.
+  | usage     // It has the wrong arguments.
+  | bad       // An argument is malformed or out of range.
+  | missing   // There's no such thing.
+  | future    // The time is ahead of the server's clock.
+  | late      // A later round has already been recorded.
+  | conflict  // A different round has that time.
+  | full      // The site has as many of these as it can hold.
 
 pub fn reject(reason: Reason, about: Str) -> Rejection { Rejection { reason, about } }
 

@@ -1,12 +1,35 @@
 // The stored data, and the rules that every change to it has to follow.
 import server/saved_state
 import server/store
-import ./units { Height, Name }
+import ./units { Height, Mm, Name, Offset }
 
-// A mark that's meant to be fixed. Its level is its surveyed height, in the site's datum.
-pub data Reference { level: Height }
+// A mark that's meant to be fixed. Its standing and settlement come from the last usable round that
+// read it.
+pub data Reference {
+  level: Height,  // Its surveyed height, in the site's datum.
+  standing: Standing = :trusted,
+  settlement: Mm? = none,
+}
 
-pub data State { references: store.Table<Name, Reference> = store.Table() }
+pub type Standing = trusted | moved
+
+// A height as the instrument sent it, which is relative to wherever the instrument stood.
+pub data Reading { point: Name, height: Height }
+
+// What the server made of a round when it arrived.
+pub data Round {
+  shift: Offset?,     // This is none if the round is unusable.
+  moved: List<Name>,  // The references that didn't agree.
+  ignored: Int,       // How many readings were of points that the site doesn't have.
+}
+
+pub data State {
+  references: store.Table<Name, Reference> = store.Table(),
+
+  // These grow for as long as the site is watched.
+  rounds: store.Table<Moment, Round, store.OnDisk> = store.Table(),
+  readings: store.Table<Moment, List<Reading>, store.OnDisk> = store.Table(),
+}
 
 pub State is store.Tables
 
@@ -14,5 +37,15 @@ pub const database = saved_state.Database<State>.new()
 
 pub State is saved_state.Stored {
   // This runs after every change, and nothing is saved if a rule is broken.
-  fn rules(_before: State, _after: State, edit _tx: saved_state.Tx) {}
+  fn rules(before: State, after: State, edit tx: saved_state.Tx) {
+    rounds_are_fixed = after.rounds.all_old_rows(before.rounds, _ => false)
+      and after.readings.all_old_rows(before.readings, _ => false)
+    tx.guard_rule("a round is never changed or removed", rounds_are_fixed)
+  }
+}
+
+pub fn State.has_point(self, name: Name) -> Bool { @references.has(name) }
+
+pub fn State.latest_round(self) -> (Moment, Round)? {
+  @rounds.all().reversed().limit(1).to_list().first()
 }

@@ -4,19 +4,20 @@ import error
 import net
 import server/listener
 import server/rules
+import server/store
 import ./access { Keys, Role }
 import ./protocol
 import ./rejection { reject, Rejection }
 import ./reports
-import ./site
-import ./state { database, State }
+import ./requests { Settings }
+import ./state { database }
 
 const max_sign_in_size = 512
-const max_line_size = 256
+const max_line_size = 128 << 10
 
 pub const options: listener.Options = listener.Options { read_timeout: 60s, shutdown_timeout: 4s }
 
-pub fn handle_connection(edit connection: listener.Connection, keys: Keys) {
+pub fn handle_connection(edit connection: listener.Connection, keys: Keys, settings: Settings) {
   connection.mark_idle()
   first_line = connection.read_line(max_sign_in_size)
   role =
@@ -27,7 +28,7 @@ pub fn handle_connection(edit connection: listener.Connection, keys: Keys) {
   loop {
     connection.mark_idle()  // A shutdown doesn't wait for a connection that is between requests.
     line = connection.read_line(max_line_size)
-    reply = respond(role, line) catch e {
+    reply = respond(role, line, settings) catch e {
       match e {
         // The client may be speaking another protocol, so its later lines mustn't run as commands.
         Rejection(rejection) if rejection.reason is :unknown =>
@@ -44,16 +45,15 @@ pub fn handle_connection(edit connection: listener.Connection, keys: Keys) {
   }
 }
 
-fn respond(role: Role, line: [u8]) -> Text {
+fn respond(role: Role, line: [u8], settings: Settings) -> Text {
   request = protocol.parse(line)
   if role != access.role_for(request) { fail reject(:denied, role.name) }
 
   match request {
-    :query(query) => reports.answer(database.state(), query)
-    :setup(setup) => {
-      database.change(rules.no_caller(), (state, _) => site.apply(edit state, setup))
-      "OK"
-    }
+    :query(query) => store.read_state(database.state(), state => reports.answer(state, query))
+    :command(command) => database.change(rules.no_caller(), (state, tx) => {
+      requests.run(edit state, command, settings, tx.now)
+    })
   }
 }
 

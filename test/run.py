@@ -39,7 +39,7 @@ try:
     server.kill()
     server.wait()
     server = start()
-    assert Client("engineer").report("REFERENCES") == ["reference R1 level=5.00"]
+    assert Client("engineer").report("REFERENCES") == ["reference R1 level=5.00 trusted settlement=-"]
 
     server.terminate()
     assert server.wait(10) == 0, "the server didn't stop cleanly"

@@ -1,0 +1,54 @@
+// A site that tests can send requests to, with no server and no disk.
+import time
+import ./protocol
+import ./reports
+import ./requests { Settings }
+import ./state { State }
+
+const settings = Settings { tolerance: 1 }
+
+pub type Bench { pub state: State = State {}, pub now: Moment }
+
+// The time that many hours into 2027.
+pub fn hour(n: Int) -> Moment {
+  (time.parse("2027-01-01T00:00:00Z") else panic("that's a time")) + 1h * n
+}
+
+// A site with references R1, R2 and so on, at levels of 1000, 2000 and so on.
+pub fn Bench.new(references: Int) -> Bench {
+  var bench = Bench { now: hour(0) }
+  for n in 1..=references { bench.set_up(["REFERENCE R{n} {n * 1000}"]) }
+  bench
+}
+
+pub fn Bench.send(edit self, line: Str) -> Text {
+  var draft = copy @state
+  reply = respond(edit draft, line, @now) catch e { return e.reply() }
+  @state = draft
+  reply
+}
+
+fn respond(edit state: State, line: Str, now: Moment) -> Text {
+  match protocol.parse(line) {
+    :query(query) => reports.answer(state, query)
+    :command(command) => requests.run(edit state, command, settings, now)
+  }
+}
+
+pub fn Bench.set_up(edit self, lines: [Str]) {
+  for line in lines { expect @send(line) == "OK" }
+}
+
+// Moves the clock to that hour, and sends a round.
+pub fn Bench.round(edit self, at_hour: Int, readings: Str) -> Text {
+  @now = hour(at_hour)
+  @send("ROUND {@now} {readings}")
+}
+
+// Returns a report's lines, without the count that comes first.
+pub fn Bench.report(edit self, query: Str) -> List<Text> {
+  reply = @send(query)
+  lines = reply.lines()
+  expect lines[0] == "OK {lines.size - 1}"
+  lines[1..].map(line => Text(line))
+}

@@ -1,0 +1,28 @@
+// Carries out the requests that write. Nothing here waits, so tests need no server.
+import ./protocol { Command }
+import ./rejection { reject }
+import ./reports
+import ./rounds
+import ./site
+import ./state { State }
+import ./units { Tolerance }
+
+// How far a client's clock may be ahead of the server's.
+const max_clock_lead = 5m
+
+pub data Settings { tolerance: Tolerance }
+
+// Returns the reply. The State is a draft, which has to be discarded if this fails.
+pub fn run(edit state: State, command: Command, settings: Settings, now: Moment) -> Text {
+  match command {
+    :setup(setup) => {
+      site.apply(edit state, setup)
+      "OK"
+    }
+    :round(at, readings) => {
+      // One round dated next year would make every real one late.
+      if at > now + max_clock_lead { fail reject(:future, "{at}") }
+      "OK {reports.round_summary(rounds.collect(edit state, at, readings, settings.tolerance))}"
+    }
+  }
+}

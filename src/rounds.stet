@@ -1,0 +1,58 @@
+// Takes in a round from the instrument.
+import ./datum { Sighting }
+import ./rejection { reject }
+import ./state { Reading, Reference, Round, State }
+import ./units { Name, Offset, Tolerance }
+
+// Judges a round and records it. If it's already recorded, this returns the same answer again, so
+// an instrument that got no reply can safely resend.
+pub fn collect(edit state: State, at: Moment, readings: [Reading], tolerance: Tolerance) -> Round {
+  if state.rounds.get(at) is some(round) {
+    if state.readings.get(at) != readings { fail reject(:conflict, "{at}") }
+    return round
+  }
+
+  if state.latest_round() is some((latest, _)) and at < latest { fail reject(:late, "{latest}") }
+
+  sightings = sight_references(state, readings)
+  shift = datum.find_shift(sightings.values(), tolerance)
+  var moved = List<Name>()
+  if shift is some(found) {
+    moved = judge_references(edit state, sightings, found, tolerance)
+  }
+
+  round = Round { shift, moved, ignored: readings.count(each => not state.has_point(each.point)) }
+  state.rounds.insert(at, round)
+  state.readings.insert(at, copy readings)
+  round
+}
+
+fn sight_references(state: State, readings: [Reading]) -> Map<Name, Sighting> {
+  var sightings = Map<Name, Sighting>()
+  for (name, reference) in state.references.all().to_list() {
+    own = readings.filter(reading => reading.point == name)
+    offsets: List<Offset> = own.map(reading => reading.height - reference.level)
+    sightings[name] = Sighting { is_trusted: reference.standing is :trusted, offsets }
+  }
+
+  sightings
+}
+
+// Updates the standing of each reference that was read, and returns those that don't agree.
+fn judge_references(
+  edit state: State,
+  sightings: Map<Name, Sighting>,
+  shift: Offset,
+  tolerance: Tolerance,
+) -> List<Name> {
+  var moved = List<Name>()
+  for name, sighting in sightings {
+    furthest = sighting.offsets.max_by(offset => (shift - offset).abs()) else continue
+    edit reference = state.references.get_to_edit(name) else panic("each sighting has a reference")
+    reference.settlement = shift - furthest
+    reference.standing = if sighting.agrees(shift, tolerance) { :trusted } else { :moved }
+    if reference.standing is :moved { moved.push(name) }
+  }
+
+  moved
+}
