@@ -52,3 +52,17 @@ pub fn Bench.report(edit self, query: Str) -> List<Text> {
   expect lines[0] == "OK {lines.size - 1}"
   lines[1..].map(line => Text(line))
 }
+
+// Sends a round in which R1, R2 and R3 are read at their levels, before and after the markers.
+pub fn Bench.steady(edit self, at_hour: Int, markers: Str) -> Text {
+  @round(at_hour, "R1=1000 R2=2000 {markers} R3=3000")
+}
+
+// Returns the value of `name=value` in a line.
+pub fn field(line: Str, name: Str) -> Text {
+  for word in line.words() {
+    if word.strip_prefix("{name}=") is some(value) { return value }
+  }
+
+  panic("there's no {name} in {line}")
+}

@@ -2,7 +2,7 @@
 //
 // A reference's offset is its reading minus its level. Every reference that hasn't moved has the
 // same offset, the instrument's shift, wherever the instrument stands.
-import ./units { Offset, Tolerance }
+import ./units { Height, Level, Offset, Tolerance }
 
 pub const min_agreeing = 3
 
@@ -53,6 +53,27 @@ pub fn find_shift(sightings: [Sighting], tolerance: Tolerance) -> Offset? {
   agreeing = sightings.count(each => each.agrees(shift, tolerance))
   trusted_agreeing = sightings.count(each => each.is_trusted and each.agrees(shift, tolerance))
   if agreeing >= min_agreeing and 2 * trusted_agreeing > trusted { shift } else { none }
+}
+
+// One reading of a round. An anchor is a reading of a trusted reference that agrees.
+pub data Shot { height: Height, is_anchor: Bool }
+
+// Returns the level of each shot, in the order that they were measured. The instrument could have
+// been bumped before the first anchor or after the last, so those shots have none.
+pub fn levels(shots: [Shot], shift: Offset) -> List<Level?> {
+  claim result.size == shots.size
+  claim every i in 0..shots.size {
+    (result[i] is not none)
+      == ((any j in 0..=i { shots[j].is_anchor }) and any j in i..shots.size { shots[j].is_anchor })
+  }
+
+  claim every i in 0..shots.size {
+    if result[i] is some(level) { level + shift == shots[i].height }
+  }
+
+  first = shots.find_where(shot => shot.is_anchor) else return List.filled(shots.size, none)
+  last = shots.find_last_where(shot => shot.is_anchor) else panic("the first anchor was found")
+  List.filled_by(shots.size, i => if first <= i <= last { shots[i].height - shift } else { none })
 }
 
 // Each trusted reference that was read votes with its first offset.

@@ -8,9 +8,16 @@ pub type Request = command(Command) | query(Query)
 
 pub type Command = round(at: Moment, readings: List<Reading>) | setup(Setup)
 
-pub type Setup = | reference(name: Name, level: Height)
+pub type Setup =
+  | reference(name: Name, level: Height)
+  | building(name: Name)
+  | marker(name: Name, building: Name)
 
-pub type Query = references | rounds(before: Moment?) | readings(at: Moment)
+pub type Query =
+  | references
+  | rounds(before: Moment?)
+  | readings(at: Moment)
+  | history(marker: Name, before: Moment?)
 
 pub fn parse(line: [u8]) -> Request {
   text = line.utf8() else fail reject(:unknown, "command")
@@ -28,6 +35,8 @@ pub fn parse(line: [u8]) -> Request {
 fn parse_setup(words: [Str]) -> Setup? {
   match words {
     ["REFERENCE", name, level] => :reference(parse_name(name), parse_height(level, name))
+    ["BUILDING", name] => :building(parse_name(name))
+    ["MARKER", name, building] => :marker(parse_name(name), parse_name(building))
     else => none
   }
 }
@@ -38,6 +47,8 @@ fn parse_query(words: [Str]) -> Query? {
     ["ROUNDS"] => :rounds(none)
     ["ROUNDS", before] => :rounds(parse_time(before))
     ["READINGS", at] => :readings(parse_time(at))
+    ["HISTORY", marker] => :history(parse_name(marker), none)
+    ["HISTORY", marker, before] => :history(parse_name(marker), parse_time(before))
     else => none
   }
 }
@@ -45,9 +56,12 @@ fn parse_query(words: [Str]) -> Query? {
 table usage(command: Str) -> Str? {
   "ROUND"      => "ROUND time point=height ..."
   "REFERENCE"  => "REFERENCE name level"
+  "BUILDING"   => "BUILDING name"
+  "MARKER"     => "MARKER name building"
   "REFERENCES" => "REFERENCES"
   "ROUNDS"     => "ROUNDS [before]"
   "READINGS"   => "READINGS time"
+  "HISTORY"    => "HISTORY marker [before]"
   else         => none
 }
 

@@ -7,6 +7,8 @@ pub type Reason =
   | usage     // It has the wrong arguments.
   | bad       // An argument is malformed or out of range.
   | missing   // There's no such thing.
+  | taken     // The name is in use for something else.
+  | repeated  // A marker appears twice.
   | future    // The time is ahead of the server's clock.
   | late      // A later round has already been recorded.
   | conflict  // A different round has that time.

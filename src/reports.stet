@@ -12,6 +12,7 @@ pub fn answer(state: State, query: Query) -> Text {
     :references => references(state)
     :rounds(before) => rounds(state, before)
     :readings(at) => readings(state, at)
+    :history(marker, before) => history(state, marker, before)
   }
 
   var reply = "OK {lines.size}"
@@ -38,6 +39,17 @@ pub fn round_summary(round: Round) -> Text {
 fn readings(state: State, at: Moment) -> List<Text> {
   sent = state.readings.get(at) else fail reject(:missing, "{at}")
   sent.map(reading => "reading {reading.point} {reading.height}")
+}
+
+fn history(state: State, marker: Name, before: Moment?) -> List<Text> {
+  if not state.markers.has(marker) { fail reject(:missing, marker) }
+  var samples = state.samples.all().under(marker)
+  if before is some(end) { samples = samples.before((marker, end)) }
+
+  latest = samples.reversed().limit(page_size).to_list()
+  latest.reversed().map((((_, at), sample)) => {
+    "sample {at} level={sample.level} settlement={sample.settlement}"
+  })
 }
 
 // A figure that isn't known is shown as a dash, and never as zero.

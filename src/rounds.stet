@@ -1,8 +1,9 @@
 // Takes in a round from the instrument.
-import ./datum { Sighting }
+import ./datum { Shot, Sighting }
 import ./rejection { reject }
+import ./settlement
 import ./state { Reading, Reference, Round, State }
-import ./units { Name, Offset, Tolerance }
+import ./units { Level, Name, Offset, Tolerance }
 
 // Judges a round and records it. If it's already recorded, this returns the same answer again, so
 // an instrument that got no reply can safely resend.
@@ -13,18 +14,36 @@ pub fn collect(edit state: State, at: Moment, readings: [Reading], tolerance: To
   }
 
   if state.latest_round() is some((latest, _)) and at < latest { fail reject(:late, "{latest}") }
+  check_no_marker_repeats(state, readings)
 
   sightings = sight_references(state, readings)
   shift = datum.find_shift(sightings.values(), tolerance)
   var moved = List<Name>()
   if shift is some(found) {
     moved = judge_references(edit state, sightings, found, tolerance)
+    shots = readings.map(reading => Shot {
+      height: reading.height,
+      is_anchor: sightings.get(reading.point)?.is_trusted == true and not moved.has(reading.point),
+    })
+
+    for i, level in datum.levels(shots, found) {
+      if level is some(known) { add_sample(edit state, readings[i].point, at, known) }
+    }
   }
 
   round = Round { shift, moved, ignored: readings.count(each => not state.has_point(each.point)) }
   state.rounds.insert(at, round)
   state.readings.insert(at, copy readings)
   round
+}
+
+fn check_no_marker_repeats(state: State, readings: [Reading]) {
+  var seen = Set<Name>()
+  for reading in readings {
+    if state.markers.has(reading.point) and not seen.add(reading.point) {
+      fail reject(:repeated, reading.point)
+    }
+  }
 }
 
 fn sight_references(state: State, readings: [Reading]) -> Map<Name, Sighting> {
@@ -55,4 +74,10 @@ fn judge_references(
   }
 
   moved
+}
+
+fn add_sample(edit state: State, point: Name, at: Moment, level: Level) {
+  if not state.markers.has(point) { return }
+  previous = state.sample_as_of(point, at).map(((_, sample)) => sample)
+  state.samples.insert((point, at), settlement.next_sample(previous, level))
 }

@@ -2,19 +2,42 @@
 // discarded if the command is rejected.
 import ./protocol { Setup }
 import ./rejection { reject }
-import ./state { Reference, State }
+import ./state { Building, Marker, Reference, State }
 import ./units { Height, Name }
 
 const max_references = 100
+const max_buildings = 100
+const max_markers = 1_000
 
 pub fn apply(edit state: State, setup: Setup) {
   match setup {
     :reference(name, level) => set_reference(edit state, name, level)
+    :building(name) => set_building(edit state, name)
+    :marker(name, building) => add_marker(edit state, name, building)
   }
 }
 
 // Adds a reference, or gives one that was surveyed again its new level.
 fn set_reference(edit state: State, name: Name, level: Height) {
+  if not state.references.has(name) { check_unused(state, name) }
   state.references.put(name, Reference { level })
   if state.references.size() > max_references { fail reject(:full, "references") }
+}
+
+fn set_building(edit state: State, name: Name) {
+  state.buildings.put(name, Building {})
+  if state.buildings.size() > max_buildings { fail reject(:full, "buildings") }
+}
+
+fn add_marker(edit state: State, name: Name, building: Name) {
+  if not state.buildings.has(building) { fail reject(:missing, building) }
+  if state.markers.get(name)?.building == building { return }
+
+  check_unused(state, name)
+  state.markers.insert(name, Marker { building })
+  if state.markers.size() > max_markers { fail reject(:full, "markers") }
+}
+
+fn check_unused(state: State, name: Name) {
+  if state.has_point(name) { fail reject(:taken, name) }
 }

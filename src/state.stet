@@ -1,6 +1,7 @@
 // The stored data, and the rules that every change to it has to follow.
 import server/saved_state
 import server/store
+import ./settlement { Sample }
 import ./units { Height, Mm, Name, Offset }
 
 // A mark that's meant to be fixed. Its standing and settlement come from the last usable round that
@@ -12,6 +13,11 @@ pub data Reference {
 }
 
 pub type Standing = trusted | moved
+
+pub data Building {}
+
+// A point on a building.
+pub data Marker { building: Name }
 
 // A height as the instrument sent it, which is relative to wherever the instrument stood.
 pub data Reading { point: Name, height: Height }
@@ -25,10 +31,13 @@ pub data Round {
 
 pub data State {
   references: store.Table<Name, Reference> = store.Table(),
+  buildings: store.Table<Name, Building> = store.Table(),
+  markers: store.Table<Name, Marker> = store.Table(),
 
   // These grow for as long as the site is watched.
   rounds: store.Table<Moment, Round, store.OnDisk> = store.Table(),
   readings: store.Table<Moment, List<Reading>, store.OnDisk> = store.Table(),
+  samples: store.Table<(Name, Moment), Sample, store.OnDisk> = store.Table(),
 }
 
 pub State is store.Tables
@@ -41,11 +50,24 @@ pub State is saved_state.Stored {
     rounds_are_fixed = after.rounds.all_old_rows(before.rounds, _ => false)
       and after.readings.all_old_rows(before.readings, _ => false)
     tx.guard_rule("a round is never changed or removed", rounds_are_fixed)
+
+    samples_are_usable = after.samples.all_changes(before.samples, ((_, at), _, _) => {
+      after.rounds.get(at) is some(round) and round.shift is not none
+    })
+
+    tx.guard_rule("only a usable round measures a marker", samples_are_usable)
   }
 }
 
-pub fn State.has_point(self, name: Name) -> Bool { @references.has(name) }
+pub fn State.has_point(self, name: Name) -> Bool { @references.has(name) or @markers.has(name) }
 
 pub fn State.latest_round(self) -> (Moment, Round)? {
   @rounds.all().reversed().limit(1).to_list().first()
+}
+
+// Returns a marker's last sample at or before a time, along with when it was measured.
+pub fn State.sample_as_of(self, marker: Name, at: Moment) -> (Moment, Sample)? {
+  var earlier = @samples.all().under(marker).through((marker, at)).reversed()
+  row = try earlier.next()
+  (row.key().1, row.value())
 }
