@@ -12,6 +12,7 @@ pub type Setup =
   | reference(name: Name, level: Height)
   | building(name: Name)
   | marker(name: Name, building: Name)
+  | replace(marker: Name, at: Moment)
 
 pub type Query =
   | references
@@ -37,6 +38,7 @@ fn parse_setup(words: [Str]) -> Setup? {
     ["REFERENCE", name, level] => :reference(parse_name(name), parse_height(level, name))
     ["BUILDING", name] => :building(parse_name(name))
     ["MARKER", name, building] => :marker(parse_name(name), parse_name(building))
+    ["REPLACE", marker, at] => :replace(parse_name(marker), parse_time(at))
     else => none
   }
 }
@@ -58,6 +60,7 @@ table usage(command: Str) -> Str? {
   "REFERENCE"  => "REFERENCE name level"
   "BUILDING"   => "BUILDING name"
   "MARKER"     => "MARKER name building"
+  "REPLACE"    => "REPLACE marker time"
   "REFERENCES" => "REFERENCES"
   "ROUNDS"     => "ROUNDS [before]"
   "READINGS"   => "READINGS time"

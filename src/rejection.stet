@@ -11,6 +11,7 @@ pub type Reason =
   | repeated  // A marker appears twice.
   | future    // The time is ahead of the server's clock.
   | late      // A later round has already been recorded.
+  | old       // Too many rounds would have to be recalculated.
   | conflict  // A different round has that time.
   | full      // The site has as many of these as it can hold.
 

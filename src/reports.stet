@@ -46,9 +46,10 @@ fn history(state: State, marker: Name, before: Moment?) -> List<Text> {
   var samples = state.samples.all().under(marker)
   if before is some(end) { samples = samples.before((marker, end)) }
 
-  latest = samples.reversed().limit(page_size).to_list()
-  latest.reversed().map((((_, at), sample)) => {
-    "sample {at} level={sample.level} settlement={sample.settlement}"
+  latest = samples.reversed().limit(page_size).values()
+  latest.reversed().map(sample => {
+    note = if sample.is_replacement { " replaced" } else { "" }
+    "sample {sample.at} level={sample.level} settlement={sample.settlement}{note}"
   })
 }
 

@@ -14,14 +14,18 @@ pub data Settings { tolerance: Tolerance }
 
 // Returns the reply. The State is a draft, which has to be discarded if this fails.
 pub fn run(edit state: State, command: Command, settings: Settings, now: Moment) -> Text {
+  // One round dated next year would make every real one late, and a replacement dated then would
+  // hide a reading's movement long after it was forgotten.
+  if command is :round(at, _) | :setup(:replace(_, at)) and at > now + max_clock_lead {
+    fail reject(:future, "{at}")
+  }
+
   match command {
     :setup(setup) => {
       site.apply(edit state, setup)
       "OK"
     }
     :round(at, readings) => {
-      // One round dated next year would make every real one late.
-      if at > now + max_clock_lead { fail reject(:future, "{at}") }
       "OK {reports.round_summary(rounds.collect(edit state, at, readings, settings.tolerance))}"
     }
   }

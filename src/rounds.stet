@@ -77,7 +77,7 @@ fn judge_references(
 }
 
 fn add_sample(edit state: State, point: Name, at: Moment, level: Level) {
-  if not state.markers.has(point) { return }
-  previous = state.sample_as_of(point, at).map(((_, sample)) => sample)
-  state.samples.insert((point, at), settlement.next_sample(previous, level))
+  marker = state.markers.get(point) else return
+  sample = settlement.next_sample(state.sample_as_of(point, at), at, level, marker.replacements)
+  state.samples.insert((point, at), sample)
 }

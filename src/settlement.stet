@@ -2,15 +2,32 @@
 import ./units { Level, Mm }
 
 // Settlement counts downward from the marker's first level, so heave is negative.
-pub data Sample { level: Level, settlement: Mm }
+pub data Sample {
+  at: Moment,
+  level: Level,
+  settlement: Mm,
+  is_replacement: Bool = false,  // The marker was replaced since the sample before this one.
+}
 
-pub fn next_sample(previous: Sample?, level: Level) -> Sample {
-  claim result.level == level
-  claim match previous {
-    none => result.settlement == 0
-    some(last) => result.settlement + level == last.settlement + last.level
+// `replacements` has the times when a new marker was put in the old one's place.
+pub fn next_sample(previous: Sample?, at: Moment, level: Level, replacements: [Moment]) -> Sample {
+  claim result.at == at and result.level == level
+  claim if previous is none { result.settlement == 0 }
+
+  // A new marker carries forward the old one's settlement, at whatever height it was fixed.
+  // Otherwise settlement grows by exactly what the marker sank.
+  claim if previous is some(last) {
+    if any time in replacements { last.at < time <= at } {
+      result.settlement == last.settlement
+    } else {
+      result.settlement + level == last.settlement + last.level
+    }
   }
 
-  last = previous else return Sample { level, settlement: 0 }
-  Sample { level, settlement: last.settlement + (last.level - level) }
+  last = previous else return Sample { at, level, settlement: 0 }
+  if replacements.any(time => last.at < time <= at) {
+    return Sample { at, level, settlement: last.settlement, is_replacement: true }
+  }
+
+  Sample { at, level, settlement: last.settlement + (last.level - level) }
 }

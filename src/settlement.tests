@@ -60,3 +60,59 @@ test "a round that reads a marker twice is refused" {
   expect site.steady(0, "A=500 A=480") == "ERR repeated A"
   expect site.send("HISTORY B") == "ERR missing B"
 }
+
+test "a replaced marker carries forward the old one's settlement, whenever the server is told" {
+  var site = site_with_marker()
+  told_after = each(1..=5)
+  replaced_at = each(hour(1) + 1us, hour(2))
+  for at, height in ["500", "496", "620", "619", "617.5", "617.5"] {
+    _ = site.steady(at, "A={height}")
+    if at == told_after {
+      site.now = hour(at + 1)
+      site.set_up(["REPLACE A {replaced_at}"])
+    }
+  }
+
+  expect settlements(edit site, "A") == ["0.00", "4.00", "4.00", "5.00", "6.50", "6.50"]
+  expect site.report("HISTORY A").map(line => line.ends_with(" replaced")).find(true) == 2
+}
+
+test "a replacement waits for a usable reading, even through a bump" {
+  var site = site_with_marker()
+  _ = site.steady(0, "A=500")
+  _ = site.steady(1, "A=497")
+  site.set_up(["REPLACE A {hour(1) + 1m}", "REPLACE A {hour(1) + 2m}"])
+  _ = site.round(2, "R1=1000 A=700 R2=2000")
+  _ = site.steady(3, "")
+  _ = site.round(4, "R1=1010 R2=2010 A=710 R3=3010")
+  _ = site.steady(5, "A=699")
+  expect settlements(edit site, "A") == ["0.00", "3.00", "3.00", "4.00"]
+}
+
+test "replacements can be reported out of order, and more than once" {
+  var site = site_with_marker()
+  for at, height in ["500", "499", "600", "598", "300", "297"] { _ = site.steady(at, "A={height}") }
+  for at in [4, 2, 4, 0] { site.set_up(["REPLACE A {hour(at)}"]) }
+  expect settlements(edit site, "A") == ["0.00", "1.00", "1.00", "3.00", "3.00", "6.00"]
+}
+
+test "a replacement has to be of a marker, and within reach" {
+  var site = site_with_marker()
+  expect site.send("REPLACE R1 {hour(0)}") == "ERR missing R1"
+  expect site.send("REPLACE A {hour(1)}") == "ERR future {hour(1)}"
+
+  for n in 1..=1_000 { site.set_up(["REPLACE A {hour(-n)}"]) }
+  expect site.send("REPLACE A {hour(0)}") == "ERR full replacements"
+}
+
+test "a replacement can reach back 10,000 readings" {
+  var site = site_with_marker()
+  for n in 0..=10_000 {
+    site.state.samples.put(("A", hour(n)), Sample { at: hour(n), level: Mm(-n), settlement: Mm(n) })
+  }
+
+  site.now = hour(10_000)
+  expect site.send("REPLACE A {hour(0)}") == "ERR old {hour(0)}"
+  site.set_up(["REPLACE A {hour(1)}"])
+  expect settlements(edit site, "A").last() == "9999.00"
+}

@@ -16,8 +16,8 @@ pub type Standing = trusted | moved
 
 pub data Building {}
 
-// A point on a building.
-pub data Marker { building: Name }
+// A point on a building. It keeps its name when the marker that's fixed there is replaced.
+pub data Marker { building: Name, replacements: List<Moment> = [] }
 
 // A height as the instrument sent it, which is relative to wherever the instrument stood.
 pub data Reading { point: Name, height: Height }
@@ -65,9 +65,8 @@ pub fn State.latest_round(self) -> (Moment, Round)? {
   @rounds.all().reversed().limit(1).to_list().first()
 }
 
-// Returns a marker's last sample at or before a time, along with when it was measured.
-pub fn State.sample_as_of(self, marker: Name, at: Moment) -> (Moment, Sample)? {
+// Returns a marker's last sample at or before a time.
+pub fn State.sample_as_of(self, marker: Name, at: Moment) -> Sample? {
   var earlier = @samples.all().under(marker).through((marker, at)).reversed()
-  row = try earlier.next()
-  (row.key().1, row.value())
+  (try earlier.next()).value()
 }
