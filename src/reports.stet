@@ -1,4 +1,5 @@
 // What the engineer reads. Each report is a list of lines.
+import ./movement { Movement }
 import ./protocol { Query }
 import ./rejection { reject }
 import ./state { Round, State }
@@ -49,8 +50,13 @@ fn history(state: State, marker: Name, before: Moment?) -> List<Text> {
   latest = samples.reversed().limit(page_size).values()
   latest.reversed().map(sample => {
     note = if sample.is_replacement { " replaced" } else { "" }
-    "sample {sample.at} level={sample.level} settlement={sample.settlement}{note}"
+    motion = motion_fields(movement.at_sample(state, marker, sample))
+    "sample {sample.at} level={sample.level} settlement={sample.settlement} {motion}{note}"
   })
+}
+
+fn motion_fields(motion: Movement) -> Text {
+  "rate={figure(motion.rate)} acceleration={figure(motion.acceleration)}"
 }
 
 // A figure that isn't known is shown as a dash, and never as zero.

@@ -70,3 +70,9 @@ pub fn State.sample_as_of(self, marker: Name, at: Moment) -> Sample? {
   var earlier = @samples.all().under(marker).through((marker, at)).reversed()
   (try earlier.next()).value()
 }
+
+// Returns a marker's first sample at or after a time.
+pub fn State.first_sample_from(self, marker: Name, at: Moment) -> Sample? {
+  var later = @samples.all().under(marker).from((marker, at))
+  (try later.next()).value()
+}

@@ -15,3 +15,14 @@ fn is_name(text: Str) -> Bool {
     and text.bytes[0] is 'a'..='z' | 'A'..='Z' | '0'..='9'
     and text.bytes.all(c => c is 'a'..='z' | 'A'..='Z' | '0'..='9' | '-' | '_' | '.')
 }
+
+// Returns `value * numerator / denominator`, rounded away from zero, so that rounding can't bring
+// a figure back within its limit.
+pub fn scale_up(value: Mm, numerator: Size, denominator: Int) -> Mm {
+  require denominator > 0
+  claim every limit: Mm {
+    (result.abs() > limit) == (value.units.abs() * numerator > limit.units * denominator)
+  }
+
+  value.mul_div(numerator, denominator, :up) else panic("heights are far too small to overflow")
+}
