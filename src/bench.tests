@@ -30,7 +30,7 @@ pub fn Bench.send(edit self, line: Str) -> Text {
 
 fn respond(edit state: State, line: Str, now: Moment) -> Text {
   match protocol.parse(line) {
-    :query(query) => reports.answer(state, query)
+    :query(query) => reports.answer(state, query, now)
     :command(command) => requests.run(edit state, command, settings, now)
   }
 }

@@ -8,8 +8,9 @@ const day = 24h
 const seconds_per_day = 86_400
 
 pub data Movement {
-  rate: Mm?,          // Per day. There's none at a marker's first sample.
-  acceleration: Mm?,  // Per day, per day. There's none until the marker has two days of samples.
+  rate: Mm? = none,  // Per day. There's none at a marker's first sample.
+  // Per day, per day. There's none until the marker has two days of samples.
+  acceleration: Mm? = none,
 }
 
 pub fn at_sample(state: State, marker: Name, sample: Sample) -> Movement {
@@ -23,7 +24,7 @@ pub fn at_sample(state: State, marker: Name, sample: Sample) -> Movement {
     if start is some(earlier) and earlier.at < sample.at { rates.push(rate(earlier, sample)) }
   }
 
-  var movement = Movement { rate: rates.max_by(each => each.abs()), acceleration: none }
+  var movement = Movement { rate: rates.max_by(each => each.abs()) }
   if day_before is some(middle) and state.sample_as_of(marker, middle.at - day) is some(first) {
     movement.acceleration = acceleration(first, middle, sample)
   }

@@ -1,8 +1,8 @@
 // Parses a line into a request. README.md lists the commands.
 import time
 import ./rejection { reject }
-import ./state { Reading }
-import ./units { Height, Mm, Name }
+import ./state { Reading, Station }
+import ./units { Distance, Height, Meters, Mm, Name }
 
 pub type Request = command(Command) | query(Query)
 
@@ -12,12 +12,14 @@ pub type Setup =
   | reference(name: Name, level: Height)
   | building(name: Name)
   | marker(name: Name, building: Name)
+  | wall(name: Name, stations: List<Station>)
   | replace(marker: Name, at: Moment)
 
 pub type Query =
   | references
   | rounds(before: Moment?)
   | readings(at: Moment)
+  | show(building: Name, at: Moment?)
   | history(marker: Name, before: Moment?)
 
 pub fn parse(line: [u8]) -> Request {
@@ -38,6 +40,7 @@ fn parse_setup(words: [Str]) -> Setup? {
     ["REFERENCE", name, level] => :reference(parse_name(name), parse_height(level, name))
     ["BUILDING", name] => :building(parse_name(name))
     ["MARKER", name, building] => :marker(parse_name(name), parse_name(building))
+    ["WALL", name, _, _, ..] => :wall(parse_name(name), words[2..].map(word => parse_station(word)))
     ["REPLACE", marker, at] => :replace(parse_name(marker), parse_time(at))
     else => none
   }
@@ -49,6 +52,8 @@ fn parse_query(words: [Str]) -> Query? {
     ["ROUNDS"] => :rounds(none)
     ["ROUNDS", before] => :rounds(parse_time(before))
     ["READINGS", at] => :readings(parse_time(at))
+    ["SHOW", building] => :show(parse_name(building), none)
+    ["SHOW", building, at] => :show(parse_name(building), parse_time(at))
     ["HISTORY", marker] => :history(parse_name(marker), none)
     ["HISTORY", marker, before] => :history(parse_name(marker), parse_time(before))
     else => none
@@ -60,10 +65,12 @@ table usage(command: Str) -> Str? {
   "REFERENCE"  => "REFERENCE name level"
   "BUILDING"   => "BUILDING name"
   "MARKER"     => "MARKER name building"
+  "WALL"       => "WALL name marker@meters marker@meters ..."
   "REPLACE"    => "REPLACE marker time"
   "REFERENCES" => "REFERENCES"
   "ROUNDS"     => "ROUNDS [before]"
   "READINGS"   => "READINGS time"
+  "SHOW"       => "SHOW building [time]"
   "HISTORY"    => "HISTORY marker [before]"
   else         => none
 }
@@ -81,4 +88,14 @@ fn parse_reading(word: Str) -> Reading {
   (name, height) = word.cut('=')
   point = parse_name(name)
   Reading { point, height: parse_height(height else "", point) }
+}
+
+fn parse_station(word: Str) -> Station {
+  (name, place) = word.cut('@')
+  marker = parse_name(name)
+  if Meters.read(place else "") is some(meters) and Distance.of(meters) is some(distance) {
+    return Station { marker, distance }
+  }
+
+  fail reject(:bad, "distance of {marker}")
 }

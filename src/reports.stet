@@ -1,18 +1,21 @@
 // What the engineer reads. Each report is a list of lines.
+import ./figures
 import ./movement { Movement }
 import ./protocol { Query }
 import ./rejection { reject }
 import ./state { Round, State }
-import ./units { Mm, Name }
+import ./units { Name }
+import ./walls { Span }
 
 const page_size = 1_000
 
 // Returns the reply, which is "OK n" followed by n lines.
-pub fn answer(state: State, query: Query) -> Text {
+pub fn answer(state: State, query: Query, now: Moment) -> Text {
   lines = match query {
     :references => references(state)
     :rounds(before) => rounds(state, before)
     :readings(at) => readings(state, at)
+    :show(building, at) => show(state, building, at else state.latest_round()?.0 else now)
     :history(marker, before) => history(state, marker, before)
   }
 
@@ -42,6 +45,23 @@ fn readings(state: State, at: Moment) -> List<Text> {
   sent.map(reading => "reading {reading.point} {reading.height}")
 }
 
+fn show(state: State, building: Name, at: Moment) -> List<Text> {
+  if not state.buildings.has(building) { fail reject(:missing, building) }
+  known = figures.of_building(state, building, at)
+  markers = known.markers.map(marker => {
+    settled = "settlement={figure(marker.sample?.settlement)}"
+    "marker {marker.name} {settled} {motion_fields(marker.movement)} at={figure(marker.sample?.at)}"
+  })
+
+  markers + known.spans.map(span => span_line(span))
+}
+
+fn span_line(span: Span) -> Text {
+  lean = span.lean else return "wall {span.name} differential=- tilt=- ratio=- at=-"
+  ratio: Text = if lean.tilt == 0 { "0" } else { "1:{100_000 / lean.tilt.abs().units}" }
+  "wall {span.name} differential={lean.differential} tilt={lean.tilt} ratio={ratio} at={lean.at}"
+}
+
 fn history(state: State, marker: Name, before: Moment?) -> List<Text> {
   if not state.markers.has(marker) { fail reject(:missing, marker) }
   var samples = state.samples.all().under(marker)
@@ -60,7 +80,7 @@ fn motion_fields(motion: Movement) -> Text {
 }
 
 // A figure that isn't known is shown as a dash, and never as zero.
-fn figure(value: Mm?) -> Text {
+fn figure<T: Shown>(value: T?) -> Text {
   if value is some(known) { "{known}" } else { "-" }
 }
 

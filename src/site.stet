@@ -3,12 +3,13 @@
 import ./protocol { Setup }
 import ./rejection { reject }
 import ./settlement
-import ./state { Building, Marker, Reference, State }
+import ./state { Building, Marker, Reference, State, Station, Wall }
 import ./units { Height, Name }
 
 const max_references = 100
 const max_buildings = 100
 const max_markers = 1_000
+const max_stations = 2_000               // in all walls together
 const max_replacements = 1_000           // of one marker
 const max_recalculated_samples = 10_000  // Rounds have to wait while they're rewritten.
 
@@ -17,6 +18,7 @@ pub fn apply(edit state: State, setup: Setup) {
     :reference(name, level) => set_reference(edit state, name, level)
     :building(name) => set_building(edit state, name)
     :marker(name, building) => add_marker(edit state, name, building)
+    :wall(name, stations) => set_wall(edit state, name, stations)
     :replace(marker, at) => replace_marker(edit state, marker, at)
   }
 }
@@ -42,6 +44,27 @@ fn add_marker(edit state: State, name: Name, building: Name) {
   if state.markers.size() > max_markers { fail reject(:full, "markers") }
 }
 
+fn set_wall(edit state: State, name: Name, stations: [Station]) {
+  if not state.walls.has(name) { check_unused(state, name) }
+
+  building = building_of(state, stations[0].marker)
+  for i in 1..stations.size {
+    Station { marker, distance } = stations[i]
+    if building_of(state, marker) != building { fail reject(:bad, "building of {marker}") }
+    if stations[..i].any(earlier => earlier.marker == marker) { fail reject(:repeated, marker) }
+    if distance <= stations[i - 1].distance { fail reject(:bad, "distance of {marker}") }
+  }
+
+  state.walls.put(name, Wall { building, stations })
+  if state.walls.all().values().sum(wall => wall.stations.size) > max_stations {
+    fail reject(:full, "walls")
+  }
+}
+
+fn building_of(state: State, marker: Name) -> Name {
+  state.markers.get(marker)?.building else fail reject(:missing, marker)
+}
+
 // Readings from `at` on are of the new marker. The instrument has often sent some before the
 // engineer gets to say so, and those are recalculated.
 fn replace_marker(edit state: State, name: Name, at: Moment) {
@@ -64,5 +87,5 @@ fn replace_marker(edit state: State, name: Name, at: Moment) {
 }
 
 fn check_unused(state: State, name: Name) {
-  if state.has_point(name) { fail reject(:taken, name) }
+  if state.has_point(name) or state.walls.has(name) { fail reject(:taken, name) }
 }

@@ -19,4 +19,7 @@ test "a full site refuses more" {
 
   for n in 0..1_000 { site.set_up(["MARKER m{n} b{n % 100}"]) }
   expect site.send("MARKER more b0") == "ERR full markers"
+
+  for n in 0..1_000 { site.set_up(["WALL w{n} m0@0 m100@5"]) }
+  expect site.send("WALL more m0@0 m100@5") == "ERR full walls"
 }

@@ -2,7 +2,7 @@
 import server/saved_state
 import server/store
 import ./settlement { Sample }
-import ./units { Height, Mm, Name, Offset }
+import ./units { Distance, Height, Mm, Name, Offset }
 
 // A mark that's meant to be fixed. Its standing and settlement come from the last usable round that
 // read it.
@@ -19,6 +19,13 @@ pub data Building {}
 // A point on a building. It keeps its name when the marker that's fixed there is replaced.
 pub data Marker { building: Name, replacements: List<Moment> = [] }
 
+// A marker, and how far along a wall it is.
+pub data Station { marker: Name, distance: Distance }
+
+pub data Wall { building: Name, stations: List<Station> }
+  where stations.size >= 2,
+    every i in 1..stations.size { stations[i - 1].distance < stations[i].distance }
+
 // A height as the instrument sent it, which is relative to wherever the instrument stood.
 pub data Reading { point: Name, height: Height }
 
@@ -33,6 +40,7 @@ pub data State {
   references: store.Table<Name, Reference> = store.Table(),
   buildings: store.Table<Name, Building> = store.Table(),
   markers: store.Table<Name, Marker> = store.Table(),
+  walls: store.Table<Name, Wall> = store.Table(),
 
   // These grow for as long as the site is watched.
   rounds: store.Table<Moment, Round, store.OnDisk> = store.Table(),
@@ -69,6 +77,11 @@ pub fn State.latest_round(self) -> (Moment, Round)? {
 pub fn State.sample_as_of(self, marker: Name, at: Moment) -> Sample? {
   var earlier = @samples.all().under(marker).through((marker, at)).reversed()
   (try earlier.next()).value()
+}
+
+pub fn State.first_sample(self, marker: Name) -> Sample? {
+  var samples = @samples.all().under(marker)
+  (try samples.next()).value()
 }
 
 // Returns a marker's first sample at or after a time.

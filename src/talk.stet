@@ -50,7 +50,10 @@ fn respond(role: Role, line: [u8], settings: Settings) -> Text {
   if role != access.role_for(request) { fail reject(:denied, role.name) }
 
   match request {
-    :query(query) => store.read_state(database.state(), state => reports.answer(state, query))
+    :query(query) => {
+      now = Clock.now()
+      store.read_state(database.state(), state => reports.answer(state, query, now))
+    }
     :command(command) => database.change(rules.no_caller(), (state, tx) => {
       requests.run(edit state, command, settings, tx.now)
     })

@@ -8,6 +8,9 @@ pub type Offset = Mm where -20_000_000 <= it <= 20_000_000  // One height minus 
 pub type Level = Mm where -30_000_000 <= it <= 30_000_000   // A height in the site's datum.
 pub type Tolerance = Mm where 0 <= it <= 1_000
 
+pub type Meters = Decimal(2)
+pub type Distance = Meters where 0 <= it <= 10_000
+
 pub type Name = Text where is_name(it)
 
 fn is_name(text: Str) -> Bool {

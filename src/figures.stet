@@ -1,0 +1,33 @@
+// Everything that's known about one building at one time.
+import ./movement { Movement }
+import ./settlement { Sample }
+import ./state { State }
+import ./units { Name }
+import ./walls { Span }
+
+// The sample is the marker's latest, and is none if it hasn't been measured yet.
+pub data MarkerFigures { name: Name, sample: Sample?, movement: Movement }
+
+pub data Figures { markers: List<MarkerFigures> = [], spans: List<Span> = [] }
+
+pub fn of_building(state: State, building: Name, at: Moment) -> Figures {
+  var figures = Figures {}
+  for row in state.markers.all() {
+    if row.value().building == building { figures.markers.push(of_marker(state, row.key(), at)) }
+  }
+
+  for row in state.walls.all() {
+    wall = row.value()
+    if wall.building == building {
+      figures.spans.append(walls.spans(state, row.key(), wall, at))
+    }
+  }
+
+  figures
+}
+
+fn of_marker(state: State, name: Name, at: Moment) -> MarkerFigures {
+  sample = state.sample_as_of(name, at)
+    else return MarkerFigures { name, sample: none, movement: Movement {} }
+  MarkerFigures { name, sample, movement: movement.at_sample(state, name, sample) }
+}
