@@ -2,10 +2,13 @@
 import time
 import ./protocol
 import ./reports
-import ./requests { Settings }
+import ./requests
+import ./settings { Settings }
 import ./state { State }
 
-const settings = Settings { tolerance: 1 }
+const defaults = Settings { tolerance: 1, stale_after: 2h }
+
+pub const limits = "settlement=25 rate=5 tilt=2"
 
 pub type Bench { pub state: State = State {}, pub now: Moment }
 
@@ -30,8 +33,8 @@ pub fn Bench.send(edit self, line: Str) -> Text {
 
 fn respond(edit state: State, line: Str, now: Moment) -> Text {
   match protocol.parse(line) {
-    :query(query) => reports.answer(state, query, now)
-    :command(command) => requests.run(edit state, command, settings, now)
+    :query(query) => reports.answer(state, query, defaults, now)
+    :command(command) => requests.run(edit state, command, defaults, now)
   }
 }
 

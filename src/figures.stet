@@ -1,17 +1,27 @@
 // Everything that's known about one building at one time.
 import ./movement { Movement }
 import ./settlement { Sample }
-import ./state { State }
+import ./state { Limits, State }
 import ./units { Name }
 import ./walls { Span }
 
 // The sample is the marker's latest, and is none if it hasn't been measured yet.
 pub data MarkerFigures { name: Name, sample: Sample?, movement: Movement }
 
-pub data Figures { markers: List<MarkerFigures> = [], spans: List<Span> = [] }
+pub data Figures {
+  name: Name,
+  limits: Limits,
+  markers: List<MarkerFigures> = [],
+  spans: List<Span> = [],
+}
+
+pub fn of_site(state: State, at: Moment) -> List<Figures> {
+  state.buildings.all().keys().map(name => of_building(state, name, at))
+}
 
 pub fn of_building(state: State, building: Name, at: Moment) -> Figures {
-  var figures = Figures {}
+  limits = state.buildings.get(building)?.limits else panic("the building exists")
+  var figures = Figures { name: building, limits }
   for row in state.markers.all() {
     if row.value().building == building { figures.markers.push(of_marker(state, row.key(), at)) }
   }

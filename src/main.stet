@@ -1,4 +1,4 @@
-// sinking --listen HOST:PORT [--data DIR] [--tolerance MM]
+// sinking --listen HOST:PORT [--data DIR] [--tolerance MM] [--stale-after DURATION]
 //
 // Collects survey heights around an excavation. README.md describes the protocol.
 // INSTRUMENT_TOKEN and ENGINEER_TOKEN hold the tokens that clients sign in with.
@@ -10,15 +10,16 @@ import server/listener
 import server/saved_state
 import server/saved_state_disk
 import ./access { Keys }
-import ./requests { Settings }
+import ./settings { Settings }
 import ./state { database }
 import ./talk
 import ./units { Tolerance }
 
 data Options is cli.Cli {
-  listen: net.Address,       // where the instrument and the engineer connect
-  data: cli.File?,           // the folder that holds the site's records (data by default)
-  tolerance: Tolerance = 1,  // how many millimeters a reference may be off and still agree
+  listen: net.Address,         // where the instrument and the engineer connect
+  data: cli.File?,             // the folder that holds the site's records (data by default)
+  tolerance: Tolerance = 1,    // how many millimeters a reference may be off and still agree
+  stale_after: Duration = 2h,  // how old the latest round may be for the site to be safe
 }
 
 fn run_listener(address: net.Address, keys: Keys, settings: Settings) {
@@ -39,7 +40,7 @@ fn main() {
   system.private_file_modes()  // so that this machine's other users can't read what it saves
   options = cli.read<Options>("sinking")
   keys = access.keys_from_env()
-  settings = Settings { tolerance: options.tolerance }
+  settings = Settings { tolerance: options.tolerance, stale_after: options.stale_after }
   data: Path = options.data?.path() else "data"
   with saved_state.Store = saved_state_disk.open_in(database, data) {
     database.upkeep().run(() => run_listener(options.listen, keys, settings))

@@ -3,7 +3,7 @@ import ./bench { Bench }
 // Returns the rate and acceleration after these readings, which are each an hour and a height.
 fn movement_after(readings: [(Int, Str)]) -> (Text, Text) {
   var site = Bench(references: 3)
-  site.set_up(["BUILDING chawl", "MARKER A chawl"])
+  site.set_up(["BUILDING chawl {bench.limits}", "MARKER A chawl"])
   for (at, height) in readings { _ = site.steady(at, "A={height}") }
 
   line = site.report("HISTORY A").last() else panic("there are no samples")

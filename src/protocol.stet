@@ -1,8 +1,8 @@
 // Parses a line into a request. README.md lists the commands.
 import time
 import ./rejection { reject }
-import ./state { Reading, Station }
-import ./units { Distance, Height, Meters, Mm, Name }
+import ./state { Limits, Reading, Station }
+import ./units { Distance, Height, Limit, Meters, Mm, Name }
 
 pub type Request = command(Command) | query(Query)
 
@@ -10,12 +10,13 @@ pub type Command = round(at: Moment, readings: List<Reading>) | setup(Setup)
 
 pub type Setup =
   | reference(name: Name, level: Height)
-  | building(name: Name)
+  | building(name: Name, limits: Limits)
   | marker(name: Name, building: Name)
   | wall(name: Name, stations: List<Station>)
   | replace(marker: Name, at: Moment)
 
 pub type Query =
+  | status
   | references
   | rounds(before: Moment?)
   | readings(at: Moment)
@@ -38,7 +39,11 @@ pub fn parse(line: [u8]) -> Request {
 fn parse_setup(words: [Str]) -> Setup? {
   match words {
     ["REFERENCE", name, level] => :reference(parse_name(name), parse_height(level, name))
-    ["BUILDING", name] => :building(parse_name(name))
+    ["BUILDING", name, settlement, rate, tilt] => :building(parse_name(name), Limits {
+      settlement: parse_limit(settlement, "settlement"),
+      rate: parse_limit(rate, "rate"),
+      tilt: parse_limit(tilt, "tilt"),
+    })
     ["MARKER", name, building] => :marker(parse_name(name), parse_name(building))
     ["WALL", name, _, _, ..] => :wall(parse_name(name), words[2..].map(word => parse_station(word)))
     ["REPLACE", marker, at] => :replace(parse_name(marker), parse_time(at))
@@ -48,6 +53,7 @@ fn parse_setup(words: [Str]) -> Setup? {
 
 fn parse_query(words: [Str]) -> Query? {
   match words {
+    ["STATUS"] => :status
     ["REFERENCES"] => :references
     ["ROUNDS"] => :rounds(none)
     ["ROUNDS", before] => :rounds(parse_time(before))
@@ -63,10 +69,11 @@ fn parse_query(words: [Str]) -> Query? {
 table usage(command: Str) -> Str? {
   "ROUND"      => "ROUND time point=height ..."
   "REFERENCE"  => "REFERENCE name level"
-  "BUILDING"   => "BUILDING name"
+  "BUILDING"   => "BUILDING name settlement=mm rate=mm/day tilt=mm/m"
   "MARKER"     => "MARKER name building"
   "WALL"       => "WALL name marker@meters marker@meters ..."
   "REPLACE"    => "REPLACE marker time"
+  "STATUS"     => "STATUS"
   "REFERENCES" => "REFERENCES"
   "ROUNDS"     => "ROUNDS [before]"
   "READINGS"   => "READINGS time"
@@ -80,6 +87,12 @@ fn parse_name(word: Str) -> Name { Name.of(word) else fail reject(:bad, "name") 
 fn parse_height(word: Str, point: Str) -> Height {
   if Mm.read(word) is some(mm) and Height.of(mm) is some(height) { return height }
   fail reject(:bad, "height of {point}")
+}
+
+fn parse_limit(word: Str, label: Str) -> Limit {
+  number = word.strip_prefix("{label}=") else fail reject(:bad, label)
+  if Mm.read(number) is some(mm) and Limit.of(mm) is some(limit) { return limit }
+  fail reject(:bad, label)
 }
 
 fn parse_time(word: Str) -> Moment { time.parse(word) else fail reject(:bad, "time") }

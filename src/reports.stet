@@ -3,15 +3,18 @@ import ./figures
 import ./movement { Movement }
 import ./protocol { Query }
 import ./rejection { reject }
+import ./settings { Settings }
 import ./state { Round, State }
 import ./units { Name }
+import ./verdict { Breach }
 import ./walls { Span }
 
 const page_size = 1_000
 
 // Returns the reply, which is "OK n" followed by n lines.
-pub fn answer(state: State, query: Query, now: Moment) -> Text {
+pub fn answer(state: State, query: Query, settings: Settings, now: Moment) -> Text {
   lines = match query {
+    :status => status(state, settings, now)
     :references => references(state)
     :rounds(before) => rounds(state, before)
     :readings(at) => readings(state, at)
@@ -22,6 +25,43 @@ pub fn answer(state: State, query: Query, now: Moment) -> Text {
   var reply = "OK {lines.size}"
   for line in lines { reply.add("\n{line}") }
   reply
+}
+
+// Judges the latest round again, by today's limits and with any replacements since.
+fn status(state: State, settings: Settings, now: Moment) -> List<Text> {
+  (at, round) = state.latest_round() else return ["site stale round=-"]
+  buildings = figures.of_site(state, at)
+  judged = verdict.judge(
+    buildings,
+    at,
+    is_usable: round.shift is not none,
+    is_recent: settings.is_recent(at, now),
+  )
+
+  var lines: List<Text> = ["site {judged.name} round={at}"]
+  for building in buildings {
+    for breach in verdict.breaches(building) { lines.push(breach_line(building.name, breach)) }
+  }
+
+  for building in buildings {
+    if building.markers.is_empty() { lines.push("unmarked {building.name}") }
+    for marker in verdict.unread(building, at) {
+      lines.push("unread {building.name} {marker.name} last={figure(marker.sample?.at)}")
+    }
+  }
+
+  for (name, reference) in state.references.all().to_list() {
+    if reference.standing is :moved {
+      lines.push("moved {name} settlement={figure(reference.settlement)}")
+    }
+  }
+
+  lines
+}
+
+fn breach_line(building: Name, breach: Breach) -> Text {
+  Breach { subject, measure, at, value, limit } = breach
+  "exceeded {building} {subject} {measure.name}={value} limit={limit} at={at}"
 }
 
 fn references(state: State) -> List<Text> {
@@ -36,8 +76,8 @@ fn rounds(state: State, before: Moment?) -> List<Text> {
 }
 
 pub fn round_summary(round: Round) -> Text {
-  verdict = if round.shift is none { "unusable" } else { "usable" }
-  "{verdict} shift={figure(round.shift)} moved={names(round.moved)} ignored={round.ignored}"
+  counts = "exceeded={round.exceeded} unread={round.unread} ignored={round.ignored}"
+  "{round.verdict.name} shift={figure(round.shift)} moved={names(round.moved)} {counts}"
 }
 
 fn readings(state: State, at: Moment) -> List<Text> {

@@ -3,20 +3,15 @@ import ./protocol { Command }
 import ./rejection { reject }
 import ./reports
 import ./rounds
+import ./settings { is_in_future, Settings }
 import ./site
 import ./state { State }
-import ./units { Tolerance }
-
-// How far a client's clock may be ahead of the server's.
-const max_clock_lead = 5m
-
-pub data Settings { tolerance: Tolerance }
 
 // Returns the reply. The State is a draft, which has to be discarded if this fails.
 pub fn run(edit state: State, command: Command, settings: Settings, now: Moment) -> Text {
   // One round dated next year would make every real one late, and a replacement dated then would
   // hide a reading's movement long after it was forgotten.
-  if command is :round(at, _) | :setup(:replace(_, at)) and at > now + max_clock_lead {
+  if command is :round(at, _) | :setup(:replace(_, at)) and is_in_future(at, now) {
     fail reject(:future, "{at}")
   }
 

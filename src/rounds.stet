@@ -1,9 +1,11 @@
 // Takes in a round from the instrument.
 import ./datum { Shot, Sighting }
+import ./figures
 import ./rejection { reject }
 import ./settlement
 import ./state { Reading, Reference, Round, State }
 import ./units { Level, Name, Offset, Tolerance }
+import ./verdict
 
 // Judges a round and records it. If it's already recorded, this returns the same answer again, so
 // an instrument that got no reply can safely resend.
@@ -31,7 +33,16 @@ pub fn collect(edit state: State, at: Moment, readings: [Reading], tolerance: To
     }
   }
 
-  round = Round { shift, moved, ignored: readings.count(each => not state.has_point(each.point)) }
+  buildings = figures.of_site(state, at)
+  round = Round {
+    verdict: verdict.judge(buildings, at, is_usable: shift is not none, is_recent: true),
+    shift,
+    moved,
+    exceeded: buildings.sum(each => verdict.breaches(each).size),
+    unread: buildings.sum(each => verdict.unread(each, at).size),
+    ignored: readings.count(each => not state.has_point(each.point)),
+  }
+
   state.rounds.insert(at, round)
   state.readings.insert(at, copy readings)
   round

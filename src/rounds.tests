@@ -1,12 +1,14 @@
+// These sites have no buildings, so a usable round is "incomplete".
 import ./bench { Bench, hour }
 
 test "a reference that moved is named, and is trusted again once it agrees" {
   var site = Bench(references: 4)
   expect site.round(0, "R1=1050 R2=2050 R3=3050 R4=4046 X=7")
-    == "OK usable shift=50.00 moved=R4 ignored=1"
+    == "OK incomplete shift=50.00 moved=R4 exceeded=0 unread=0 ignored=1"
   expect site.report("REFERENCES")[3] == "reference R4 level=4000.00 moved settlement=4.00"
 
-  expect site.round(1, "R1=1000 R2=2000 R3=3000") == "OK usable shift=0.00 moved=- ignored=0"
+  expect site.round(1, "R1=1000 R2=2000 R3=3000")
+    == "OK incomplete shift=0.00 moved=- exceeded=0 unread=0 ignored=0"
   expect site.report("REFERENCES")[3] == "reference R4 level=4000.00 moved settlement=4.00"
 
   _ = site.round(2, "R1=1000 R2=2000 R3=3000 R4=4000.2")
@@ -16,9 +18,11 @@ test "a reference that moved is named, and is trusted again once it agrees" {
 test "an unusable round is recorded, and changes no reference" {
   var site = Bench(references: 3)
   before = site.report("REFERENCES")
-  expect site.round(0, "R1=1000 R2=2000 R3=2990") == "OK unusable shift=- moved=- ignored=0"
+  expect site.round(0, "R1=1000 R2=2000 R3=2990")
+    == "OK unusable shift=- moved=- exceeded=0 unread=0 ignored=0"
   expect site.report("REFERENCES") == before
-  expect site.report("ROUNDS") == ["round {hour(0)} unusable shift=- moved=- ignored=0"]
+  expect site.report("ROUNDS")
+    == ["round {hour(0)} unusable shift=- moved=- exceeded=0 unread=0 ignored=0"]
   expect site.report("READINGS {hour(0)}")
     == ["reading R1 1000.00", "reading R2 2000.00", "reading R3 2990.00"]
   expect site.send("READINGS {hour(1)}") == "ERR missing {hour(1)}"
@@ -26,13 +30,13 @@ test "an unusable round is recorded, and changes no reference" {
 
 test "references that sink one by one make rounds unusable until one is surveyed again" {
   var site = Bench(references: 5)
-  expect site.round(0, "R1=995 R2=2000 R3=3000 R4=4000 R5=5000").starts_with("OK usable")
-  expect site.round(1, "R1=995 R2=1995 R3=3000 R4=4000 R5=5000").starts_with("OK usable")
+  expect site.round(0, "R1=995 R2=2000 R3=3000 R4=4000 R5=5000").starts_with("OK incomplete")
+  expect site.round(1, "R1=995 R2=1995 R3=3000 R4=4000 R5=5000").starts_with("OK incomplete")
   expect site.round(2, "R1=995 R2=1995 R3=2995 R4=4000 R5=5000").starts_with("OK unusable")
 
   site.set_up(["REFERENCE R1 995"])
   expect site.round(3, "R1=995 R2=1995 R3=2995 R4=4000 R5=5000")
-    == "OK usable shift=0.00 moved=R2,R3 ignored=0"
+    == "OK incomplete shift=0.00 moved=R2,R3 exceeded=0 unread=0 ignored=0"
 }
 
 test "a resent round gets its first answer, and a different or late one is refused" {

@@ -6,7 +6,7 @@ fn settlements(edit site: Bench, marker: Str) -> List<Text> {
 
 fn site_with_marker() -> Bench {
   var site = Bench(references: 3)
-  site.set_up(["BUILDING chawl", "MARKER A chawl"])
+  site.set_up(["BUILDING chawl {bench.limits}", "MARKER A chawl"])
   site
 }
 

@@ -3,7 +3,7 @@
 import ./protocol { Setup }
 import ./rejection { reject }
 import ./settlement
-import ./state { Building, Marker, Reference, State, Station, Wall }
+import ./state { Building, Limits, Marker, Reference, State, Station, Wall }
 import ./units { Height, Name }
 
 const max_references = 100
@@ -16,7 +16,7 @@ const max_recalculated_samples = 10_000  // Rounds have to wait while they're re
 pub fn apply(edit state: State, setup: Setup) {
   match setup {
     :reference(name, level) => set_reference(edit state, name, level)
-    :building(name) => set_building(edit state, name)
+    :building(name, limits) => set_building(edit state, name, limits)
     :marker(name, building) => add_marker(edit state, name, building)
     :wall(name, stations) => set_wall(edit state, name, stations)
     :replace(marker, at) => replace_marker(edit state, marker, at)
@@ -30,8 +30,8 @@ fn set_reference(edit state: State, name: Name, level: Height) {
   if state.references.size() > max_references { fail reject(:full, "references") }
 }
 
-fn set_building(edit state: State, name: Name) {
-  state.buildings.put(name, Building {})
+fn set_building(edit state: State, name: Name, limits: Limits) {
+  state.buildings.put(name, Building { limits })
   if state.buildings.size() > max_buildings { fail reject(:full, "buildings") }
 }
 

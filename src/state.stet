@@ -2,7 +2,8 @@
 import server/saved_state
 import server/store
 import ./settlement { Sample }
-import ./units { Distance, Height, Mm, Name, Offset }
+import ./units { Distance, Height, Limit, Mm, Name, Offset }
+import ./verdict { Verdict }
 
 // A mark that's meant to be fixed. Its standing and settlement come from the last usable round that
 // read it.
@@ -14,7 +15,10 @@ pub data Reference {
 
 pub type Standing = trusted | moved
 
-pub data Building {}
+// In millimeters, millimeters per day, and millimeters per meter.
+pub data Limits { settlement: Limit, rate: Limit, tilt: Limit }
+
+pub data Building { limits: Limits }
 
 // A point on a building. It keeps its name when the marker that's fixed there is replaced.
 pub data Marker { building: Name, replacements: List<Moment> = [] }
@@ -31,10 +35,13 @@ pub data Reading { point: Name, height: Height }
 
 // What the server made of a round when it arrived.
 pub data Round {
+  verdict: Verdict,
   shift: Offset?,     // This is none if the round is unusable.
   moved: List<Name>,  // The references that didn't agree.
+  exceeded: Int,      // How many figures were over their limits.
+  unread: Int,        // How many markers it didn't measure.
   ignored: Int,       // How many readings were of points that the site doesn't have.
-}
+} where (verdict is :unusable) == (shift is none)
 
 pub data State {
   references: store.Table<Name, Reference> = store.Table(),

@@ -9,7 +9,8 @@ import ./access { Keys, Role }
 import ./protocol
 import ./rejection { reject, Rejection }
 import ./reports
-import ./requests { Settings }
+import ./requests
+import ./settings { Settings }
 import ./state { database }
 
 const max_sign_in_size = 512
@@ -52,7 +53,7 @@ fn respond(role: Role, line: [u8], settings: Settings) -> Text {
   match request {
     :query(query) => {
       now = Clock.now()
-      store.read_state(database.state(), state => reports.answer(state, query, now))
+      store.read_state(database.state(), state => reports.answer(state, query, settings, now))
     }
     :command(command) => database.change(rules.no_caller(), (state, tx) => {
       requests.run(edit state, command, settings, tx.now)

@@ -6,6 +6,7 @@ pub type Mm = Decimal(2)
 pub type Height = Mm where -10_000_000 <= it <= 10_000_000
 pub type Offset = Mm where -20_000_000 <= it <= 20_000_000  // One height minus another.
 pub type Level = Mm where -30_000_000 <= it <= 30_000_000   // A height in the site's datum.
+pub type Limit = Mm where 0 <= it <= 10_000
 pub type Tolerance = Mm where 0 <= it <= 1_000
 
 pub type Meters = Decimal(2)

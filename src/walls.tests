@@ -2,7 +2,12 @@ import ./bench { Bench, hour }
 
 fn site_with_wall() -> Bench {
   var site = Bench(references: 3)
-  site.set_up(["BUILDING chawl", "MARKER A chawl", "MARKER B chawl", "MARKER C chawl"])
+  site.set_up([
+    "BUILDING chawl {bench.limits}",
+    "MARKER A chawl",
+    "MARKER B chawl",
+    "MARKER C chawl",
+  ])
   site.set_up(["WALL north A@0 B@4 C@10"])
   site
 }
@@ -66,7 +71,7 @@ test "replacing a marker leaves the wall's tilt as it was" {
 
 test "a wall runs one way along distinct markers of one building" {
   var site = site_with_wall()
-  site.set_up(["BUILDING temple", "MARKER T temple"])
+  site.set_up(["BUILDING temple {bench.limits}", "MARKER T temple"])
   for (line, reply) in [
     ("WALL east A@0", "ERR usage WALL name marker@meters marker@meters ..."),
     ("WALL east A@0 B", "ERR bad distance of B"),

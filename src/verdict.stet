@@ -1,0 +1,96 @@
+// Compares the buildings' figures with their limits, and decides whether the site is safe.
+import ./figures { Figures, MarkerFigures }
+import ./units { Limit, Mm }
+
+pub type Verdict =
+  | unusable    // Too few references agreed, so the round says nothing about the buildings.
+  | exceeded    // Some figure is over its limit.
+  | stale       // The instrument has gone quiet.
+  | incomplete  // The round didn't measure every marker.
+  | safe
+
+pub type Measure = settlement | rate | tilt
+
+// The subject is a marker, a wall or one of its bays.
+pub data Breach { subject: Text, measure: Measure, at: Moment, value: Mm, limit: Limit }
+
+// Heave counts as much as settlement does.
+spec fn is_within(value: Mm?, limit: Limit) -> Bool {
+  if value is some(known) { -limit <= known <= limit } else { true }
+}
+
+spec fn keeps_limits(building: Figures) -> Bool {
+  (every marker in building.markers {
+    if marker.sample is some(sample) {
+      is_within(sample.settlement, building.limits.settlement)
+        and is_within(marker.movement.rate, building.limits.rate)
+    }
+  }) and every span in building.spans { is_within(span.lean?.tilt, building.limits.tilt) }
+}
+
+spec fn was_all_measured(building: Figures, at: Moment) -> Bool {
+  building.markers.size > 0
+    and every marker in building.markers { marker.sample is some(sample) and sample.at == at }
+}
+
+// A figure stays in breach until it's measured within its limit, even if its marker is hidden.
+pub fn breaches(building: Figures) -> List<Breach> {
+  claim result.is_empty() == keeps_limits(building)
+
+  limits = building.limits
+  var found = List<Breach>()
+  for marker in building.markers {
+    sample = marker.sample else continue
+    add_if_over(
+      edit found,
+      marker.name,
+      :settlement,
+      sample.at,
+      sample.settlement,
+      limits.settlement,
+    )
+    rate = marker.movement.rate else continue
+    add_if_over(edit found, marker.name, :rate, sample.at, rate, limits.rate)
+  }
+
+  for span in building.spans {
+    lean = span.lean else continue
+    add_if_over(edit found, span.name, :tilt, lean.at, lean.tilt, limits.tilt)
+  }
+
+  found
+}
+
+fn add_if_over(
+  edit found: List<Breach>,
+  subject: Str,
+  measure: Measure,
+  at: Moment,
+  value: Mm,
+  limit: Limit,
+) {
+  if value > limit or value < -limit { found.push(Breach { subject, measure, at, value, limit }) }
+}
+
+// The markers that the round at this time didn't measure.
+pub fn unread(building: Figures, at: Moment) -> List<MarkerFigures> {
+  building.markers.filter(marker => marker.sample?.at != at)
+}
+
+// Judges the site by the round at this time.
+pub fn judge(buildings: [Figures], at: Moment, is_usable: Bool, is_recent: Bool) -> Verdict {
+  claim (result is :unusable) == not is_usable
+  claim (result is :exceeded) == (is_usable and any each in buildings { not keeps_limits(each) })
+  claim (result is :safe)
+    == (is_usable
+      and is_recent
+      and buildings.size > 0
+      and every each in buildings { keeps_limits(each) and was_all_measured(each, at) })
+
+  if not is_usable { return :unusable }
+  if buildings.any(each => not breaches(each).is_empty()) { return :exceeded }
+  if not is_recent { return :stale }
+
+  has_gaps = buildings.any(each => each.markers.is_empty() or not unread(each, at).is_empty())
+  if buildings.is_empty() or has_gaps { :incomplete } else { :safe }
+}

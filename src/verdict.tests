@@ -1,0 +1,102 @@
+import ./bench { Bench, hour }
+
+fn watched_site() -> Bench {
+  var site = Bench(references: 3)
+  site.set_up(["BUILDING chawl settlement=10 rate=3 tilt=2", "MARKER A chawl", "MARKER B chawl"])
+  site.set_up(["WALL north A@0 B@3"])
+  expect site.steady(0, "A=0 B=0") == "OK safe shift=0.00 moved=- exceeded=0 unread=0 ignored=0"
+  site
+}
+
+test "each limit may be reached but not passed, in either direction" {
+  for (at, readings, exceeded) in [
+    (240, "A=-10 B=-10", "0"),
+    (240, "A=-10 B=-10.01", "1"),
+    (240, "A=10.01 B=10.01", "2"),
+    (24, "A=-3 B=3", "0"),
+    (24, "A=-3.01 B=0", "1"),
+    (1, "A=3.01 B=0", "1"),
+    (240, "A=0 B=-6.01", "1"),
+    (240, "A=-6.01 B=0", "1"),
+  ] {
+    var site = watched_site()
+    reply = site.steady(at, readings)
+    expect bench.field(reply, "exceeded") == exceeded
+    expect reply.starts_with(if exceeded == "0" { "OK safe " } else { "OK exceeded " })
+  }
+}
+
+test "the status names what's over its limit, and keeps it through bad rounds" {
+  var site = watched_site()
+  _ = site.steady(240, "A=-8 B=-12")
+  breach = "exceeded chawl B settlement=12.00 limit=10.00 at={hour(240)}"
+  expect site.report("STATUS") == ["site exceeded round={hour(240)}", breach]
+
+  _ = site.steady(241, "A=-8")
+  expect site.report("STATUS")
+    == ["site exceeded round={hour(241)}", breach, "unread chawl B last={hour(240)}"]
+
+  _ = site.round(242, "R1=1000 A=0 B=0 R2=2000")
+  expect site.report("STATUS")[..2] == ["site unusable round={hour(242)}", breach]
+
+  _ = site.steady(243, "A=-8 B=-9.5")
+  expect site.report("STATUS") == ["site safe round={hour(243)}"]
+}
+
+test "an unusable round isn't safe, though the one before it was" {
+  var site = watched_site()
+  expect site.round(1, "R1=1000 R2=2000 A=0 B=0 R3=2990")
+    == "OK unusable shift=- moved=- exceeded=0 unread=2 ignored=0"
+  expect site.report("STATUS")[0] == "site unusable round={hour(1)}"
+}
+
+test "a site isn't safe while any of it is unmeasured" {
+  var site = watched_site()
+  expect site.steady(1, "A=0").starts_with("OK incomplete ")
+  expect site.round(2, "R1=1000 R2=2000 R3=3000 A=0 B=0").starts_with("OK incomplete ")
+  expect site.steady(3, "A=0 B=0").starts_with("OK safe ")
+
+  site.set_up(["BUILDING temple {bench.limits}"])
+  expect site.report("STATUS") == ["site incomplete round={hour(3)}", "unmarked temple"]
+  site.set_up(["MARKER T temple"])
+  expect site.report("STATUS") == ["site incomplete round={hour(3)}", "unread temple T last=-"]
+}
+
+test "a site with no rounds or no buildings isn't safe" {
+  var site = Bench(references: 3)
+  expect site.report("STATUS") == ["site stale round=-"]
+  expect site.steady(0, "").starts_with("OK incomplete ")
+}
+
+test "a quiet instrument isn't safe, and nor is a clock that was set back" {
+  var site = watched_site()
+  for (now, word) in [(hour(2), "safe"), (hour(2) + 1s, "stale"), (hour(-1), "stale")] {
+    site.now = now
+    expect site.report("STATUS") == ["site {word} round={hour(0)}"]
+  }
+}
+
+test "the status follows a new limit or a replacement, and the round's record doesn't" {
+  var site = watched_site()
+  _ = site.steady(1, "A=-2 B=150")
+  site.set_up(["REPLACE B {hour(1)}"])
+  expect site.report("STATUS") == ["site safe round={hour(1)}"]
+  expect site.report("ROUNDS")[1].starts_with("round {hour(1)} exceeded ")
+
+  site.set_up(["BUILDING chawl settlement=1.5 rate=3 tilt=2"])
+  expect site.report("STATUS")[1] == "exceeded chawl A settlement=2.00 limit=1.50 at={hour(1)}"
+}
+
+test "the status lists a reference that has moved" {
+  var site = watched_site()
+  site.set_up(["REFERENCE R4 4000"])
+  _ = site.steady(1, "A=0 B=0 R4=3995")
+  expect site.report("STATUS") == ["site safe round={hour(1)}", "moved R4 settlement=5.00"]
+}
+
+test "a building needs all three limits" {
+  var site = Bench(references: 3)
+  expect site.send("BUILDING chawl").starts_with("ERR usage")
+  expect site.send("BUILDING chawl settlement=10 tilt=2 rate=3") == "ERR bad rate"
+  expect site.send("BUILDING chawl settlement=-1 rate=3 tilt=2") == "ERR bad settlement"
+}
