@@ -16,14 +16,18 @@ pub data Figures {
 }
 
 pub fn of_site(state: State, at: Moment) -> List<Figures> {
-  state.buildings.all().keys().map(name => of_building(state, name, at))
+  watched = state.buildings.all().to_list().filter(((_, building)) => not building.is_retired)
+  watched.map(((name, _)) => of_building(state, name, at))
 }
 
 pub fn of_building(state: State, building: Name, at: Moment) -> Figures {
   limits = state.buildings.get(building)?.limits else panic("the building exists")
   var figures = Figures { name: building, limits }
   for row in state.markers.all() {
-    if row.value().building == building { figures.markers.push(of_marker(state, row.key(), at)) }
+    marker = row.value()
+    if marker.building == building and not marker.is_retired {
+      figures.markers.push(of_marker(state, row.key(), at))
+    }
   }
 
   for row in state.walls.all() {

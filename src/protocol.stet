@@ -14,6 +14,7 @@ pub type Setup =
   | marker(name: Name, building: Name)
   | wall(name: Name, stations: List<Station>)
   | replace(marker: Name, at: Moment)
+  | retire(name: Name)
 
 pub type Query =
   | status
@@ -47,6 +48,7 @@ fn parse_setup(words: [Str]) -> Setup? {
     ["MARKER", name, building] => :marker(parse_name(name), parse_name(building))
     ["WALL", name, _, _, ..] => :wall(parse_name(name), words[2..].map(word => parse_station(word)))
     ["REPLACE", marker, at] => :replace(parse_name(marker), parse_time(at))
+    ["RETIRE", name] => :retire(parse_name(name))
     else => none
   }
 }
@@ -73,6 +75,7 @@ table usage(command: Str) -> Str? {
   "MARKER"     => "MARKER name building"
   "WALL"       => "WALL name marker@meters marker@meters ..."
   "REPLACE"    => "REPLACE marker time"
+  "RETIRE"     => "RETIRE name"
   "STATUS"     => "STATUS"
   "REFERENCES" => "REFERENCES"
   "ROUNDS"     => "ROUNDS [before]"

@@ -8,6 +8,7 @@ pub type Reason =
   | bad       // An argument is malformed or out of range.
   | missing   // There's no such thing.
   | taken     // The name is in use for something else.
+  | needed    // It can't be retired while a wall or a marker depends on it.
   | repeated  // A marker appears twice.
   | future    // The time is ahead of the server's clock.
   | late      // A later round has already been recorded.

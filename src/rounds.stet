@@ -51,7 +51,7 @@ pub fn collect(edit state: State, at: Moment, readings: [Reading], tolerance: To
 fn check_no_marker_repeats(state: State, readings: [Reading]) {
   var seen = Set<Name>()
   for reading in readings {
-    if state.markers.has(reading.point) and not seen.add(reading.point) {
+    if state.watched_marker(reading.point) is not none and not seen.add(reading.point) {
       fail reject(:repeated, reading.point)
     }
   }
@@ -88,7 +88,7 @@ fn judge_references(
 }
 
 fn add_sample(edit state: State, point: Name, at: Moment, level: Level) {
-  marker = state.markers.get(point) else return
+  marker = state.watched_marker(point) else return
   sample = settlement.next_sample(state.sample_as_of(point, at), at, level, marker.replacements)
   state.samples.insert((point, at), sample)
 }

@@ -20,6 +20,7 @@ pub fn apply(edit state: State, setup: Setup) {
     :marker(name, building) => add_marker(edit state, name, building)
     :wall(name, stations) => set_wall(edit state, name, stations)
     :replace(marker, at) => replace_marker(edit state, marker, at)
+    :retire(name) => retire(edit state, name)
   }
 }
 
@@ -31,13 +32,18 @@ fn set_reference(edit state: State, name: Name, level: Height) {
 }
 
 fn set_building(edit state: State, name: Name, limits: Limits) {
+  if not state.buildings.has(name) { check_unused(state, name) }
   state.buildings.put(name, Building { limits })
   if state.buildings.size() > max_buildings { fail reject(:full, "buildings") }
 }
 
+// A retired marker that's added again goes on from its last sample.
 fn add_marker(edit state: State, name: Name, building: Name) {
-  if not state.buildings.has(building) { fail reject(:missing, building) }
-  if state.markers.get(name)?.building == building { return }
+  if state.buildings.get(building)?.is_retired != false { fail reject(:missing, building) }
+  if edit state.markers.get_to_edit(name) is some(marker) and marker.building == building {
+    marker.is_retired = false
+    return
+  }
 
   check_unused(state, name)
   state.markers.insert(name, Marker { building })
@@ -62,7 +68,7 @@ fn set_wall(edit state: State, name: Name, stations: [Station]) {
 }
 
 fn building_of(state: State, marker: Name) -> Name {
-  state.markers.get(marker)?.building else fail reject(:missing, marker)
+  state.watched_marker(marker)?.building else fail reject(:missing, marker)
 }
 
 // Readings from `at` on are of the new marker. The instrument has often sent some before the
@@ -86,6 +92,28 @@ fn replace_marker(edit state: State, name: Name, at: Moment) {
   state.markers.put(name, marker)
 }
 
+// A marker or a building is only set aside, so that its history can still be read.
+fn retire(edit state: State, name: Name) {
+  if state.references.has(name) { return state.references.remove(name) }
+  if state.walls.has(name) { return state.walls.remove(name) }
+
+  for (wall_name, wall) in state.walls.all().to_list() {
+    if wall.stations.any(station => station.marker == name) { fail reject(:needed, wall_name) }
+  }
+
+  for (marker_name, marker) in state.markers.all().to_list() {
+    if marker.building == name and not marker.is_retired { fail reject(:needed, marker_name) }
+  }
+
+  was_found = state.markers.update(name, marker => { marker.is_retired = true })
+    or state.buildings.update(name, building => { building.is_retired = true })
+  if not was_found { fail reject(:missing, name) }
+}
+
 fn check_unused(state: State, name: Name) {
-  if state.has_point(name) or state.walls.has(name) { fail reject(:taken, name) }
+  is_used = state.references.has(name)
+    or state.buildings.has(name)
+    or state.markers.has(name)
+    or state.walls.has(name)
+  if is_used { fail reject(:taken, name) }
 }

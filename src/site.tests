@@ -1,4 +1,4 @@
-import ./bench { Bench }
+import ./bench { Bench, hour }
 
 test "a name means one thing, and a marker needs its building" {
   var site = Bench(references: 3)
@@ -11,6 +11,7 @@ test "a name means one thing, and a marker needs its building" {
   expect site.send("MARKER A temple") == "ERR taken A"
   expect site.send("MARKER R1 chawl") == "ERR taken R1"
   expect site.send("REFERENCE A 0") == "ERR taken A"
+  expect site.send("BUILDING A {bench.limits}") == "ERR taken A"
   expect site.send("MARKER B school") == "ERR missing school"
 }
 
@@ -27,4 +28,44 @@ test "a full site refuses more" {
 
   for n in 0..1_000 { site.set_up(["WALL w{n} m0@0 m100@5"]) }
   expect site.send("WALL more m0@0 m100@5") == "ERR full walls"
+}
+
+test "a retired marker is no longer waited for, and keeps its history" {
+  var site = Bench(references: 3)
+  site.set_up(["BUILDING chawl {bench.limits}", "MARKER A chawl", "MARKER B chawl"])
+  _ = site.steady(0, "A=0 B=0")
+  expect site.steady(1, "A=0").starts_with("OK incomplete ")
+
+  site.set_up(["RETIRE B"])
+  expect site.report("STATUS") == ["site safe round={hour(1)}"]
+  expect site.steady(2, "A=0 B=-90") == "OK safe shift=0.00 moved=- exceeded=0 unread=0 ignored=1"
+  expect site.report("HISTORY B").size == 1
+  expect site.send("REFERENCE B 0") == "ERR taken B"
+  expect site.send("WALL north A@0 B@5") == "ERR missing B"
+
+  site.set_up(["MARKER B chawl"])
+  _ = site.steady(3, "A=0 B=-2")
+  expect bench.field(site.report("HISTORY B")[1], "settlement") == "2.00"
+}
+
+test "walls are retired before their markers, and markers before their building" {
+  var site = Bench(references: 3)
+  site.set_up(["BUILDING chawl {bench.limits}", "MARKER A chawl", "MARKER B chawl"])
+  site.set_up(["WALL north A@0 B@5"])
+  _ = site.steady(0, "A=0 B=0")
+  expect site.send("RETIRE A") == "ERR needed north"
+  expect site.send("RETIRE chawl") == "ERR needed A"
+  expect site.send("RETIRE temple") == "ERR missing temple"
+
+  site.set_up(["RETIRE north", "RETIRE A", "RETIRE B", "RETIRE chawl"])
+  expect site.report("STATUS") == ["site incomplete round={hour(0)}"]
+  expect site.send("MARKER A chawl") == "ERR missing chawl"
+  site.set_up(["BUILDING chawl {bench.limits}", "MARKER A chawl"])
+}
+
+test "retiring a lost reference stops it counting against the majority" {
+  var site = Bench(references: 6)
+  expect site.steady(0, "").starts_with("OK unusable ")
+  site.set_up(["RETIRE R6"])
+  expect site.steady(1, "").starts_with("OK incomplete ")
 }

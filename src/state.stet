@@ -18,10 +18,10 @@ pub type Standing = trusted | moved
 // In millimeters, millimeters per day, and millimeters per meter.
 pub data Limits { settlement: Limit, rate: Limit, tilt: Limit }
 
-pub data Building { limits: Limits }
+pub data Building { limits: Limits, is_retired: Bool = false }
 
 // A point on a building. It keeps its name when the marker that's fixed there is replaced.
-pub data Marker { building: Name, replacements: List<Moment> = [] }
+pub data Marker { building: Name, replacements: List<Moment> = [], is_retired: Bool = false }
 
 // A marker, and how far along a wall it is.
 pub data Station { marker: Name, distance: Distance }
@@ -74,7 +74,14 @@ pub State is saved_state.Stored {
   }
 }
 
-pub fn State.has_point(self, name: Name) -> Bool { @references.has(name) or @markers.has(name) }
+pub fn State.has_point(self, name: Name) -> Bool {
+  @references.has(name) or @watched_marker(name) is not none
+}
+
+pub fn State.watched_marker(self, name: Name) -> Marker? {
+  marker = try @markers.get(name)
+  if marker.is_retired { none } else { marker }
+}
 
 pub fn State.latest_round(self) -> (Moment, Round)? {
   @rounds.all().reversed().limit(1).to_list().first()
