@@ -20,12 +20,17 @@ pub fn of_site(state: State, at: Moment) -> List<Figures> {
   watched.map(((name, _)) => of_building(state, name, at))
 }
 
-pub fn of_building(state: State, building: Name, at: Moment) -> Figures {
+pub fn of_building(
+  state: State,
+  building: Name,
+  at: Moment,
+  with_retired: Bool = false,
+) -> Figures {
   limits = state.buildings.get(building)?.limits else panic("the building exists")
   var figures = Figures { name: building, limits }
   for row in state.markers.all() {
     marker = row.value()
-    if marker.building == building and not marker.is_retired {
+    if marker.building == building and (with_retired or not marker.is_retired) {
       figures.markers.push(of_marker(state, row.key(), at))
     }
   }

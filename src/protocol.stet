@@ -1,7 +1,7 @@
 // Parses a line into a request. README.md lists the commands.
 import time
 import ./rejection { reject }
-import ./state { Limits, Reading, Station }
+import ./state { Limits, Reading, Stage, Station }
 import ./units { Distance, Height, Limit, Meters, Mm, Name }
 
 pub type Request = command(Command) | query(Query)
@@ -13,6 +13,7 @@ pub type Setup =
   | building(name: Name, limits: Limits)
   | marker(name: Name, building: Name)
   | wall(name: Name, stations: List<Station>)
+  | stage(Stage)
   | replace(marker: Name, at: Moment)
   | retire(name: Name)
 
@@ -21,6 +22,8 @@ pub type Query =
   | references
   | rounds(before: Moment?)
   | readings(at: Moment)
+  | stages
+  | report(building: Name)
   | show(building: Name, at: Moment?)
   | history(marker: Name, before: Moment?)
 
@@ -47,6 +50,11 @@ fn parse_setup(words: [Str]) -> Setup? {
     })
     ["MARKER", name, building] => :marker(parse_name(name), parse_name(building))
     ["WALL", name, _, _, ..] => :wall(parse_name(name), words[2..].map(word => parse_station(word)))
+    ["STAGE", name, start, depth] => :stage(Stage {
+      name: parse_name(name),
+      start: parse_time(start),
+      depth: parse_meters(depth, "depth"),
+    })
     ["REPLACE", marker, at] => :replace(parse_name(marker), parse_time(at))
     ["RETIRE", name] => :retire(parse_name(name))
     else => none
@@ -60,6 +68,8 @@ fn parse_query(words: [Str]) -> Query? {
     ["ROUNDS"] => :rounds(none)
     ["ROUNDS", before] => :rounds(parse_time(before))
     ["READINGS", at] => :readings(parse_time(at))
+    ["STAGES"] => :stages
+    ["REPORT", building] => :report(parse_name(building))
     ["SHOW", building] => :show(parse_name(building), none)
     ["SHOW", building, at] => :show(parse_name(building), parse_time(at))
     ["HISTORY", marker] => :history(parse_name(marker), none)
@@ -74,12 +84,15 @@ table usage(command: Str) -> Str? {
   "BUILDING"   => "BUILDING name settlement=mm rate=mm/day tilt=mm/m"
   "MARKER"     => "MARKER name building"
   "WALL"       => "WALL name marker@meters marker@meters ..."
+  "STAGE"      => "STAGE name start depth"
   "REPLACE"    => "REPLACE marker time"
   "RETIRE"     => "RETIRE name"
   "STATUS"     => "STATUS"
   "REFERENCES" => "REFERENCES"
   "ROUNDS"     => "ROUNDS [before]"
   "READINGS"   => "READINGS time"
+  "STAGES"     => "STAGES"
+  "REPORT"     => "REPORT building"
   "SHOW"       => "SHOW building [time]"
   "HISTORY"    => "HISTORY marker [before]"
   else         => none
@@ -109,9 +122,10 @@ fn parse_reading(word: Str) -> Reading {
 fn parse_station(word: Str) -> Station {
   (name, place) = word.cut('@')
   marker = parse_name(name)
-  if Meters.read(place else "") is some(meters) and Distance.of(meters) is some(distance) {
-    return Station { marker, distance }
-  }
+  Station { marker, distance: parse_meters(place else "", "distance of {marker}") }
+}
 
-  fail reject(:bad, "distance of {marker}")
+fn parse_meters(word: Str, what: Str) -> Distance {
+  if Meters.read(word) is some(meters) and Distance.of(meters) is some(distance) { return distance }
+  fail reject(:bad, what)
 }

@@ -13,7 +13,7 @@ pub type Reason =
   | future    // The time is ahead of the server's clock.
   | late      // A later round has already been recorded.
   | old       // Too many rounds would have to be recalculated.
-  | conflict  // A different round has that time.
+  | conflict  // A different round or stage has that time.
   | full      // The site has as many of these as it can hold.
 
 pub fn reject(reason: Reason, about: Str) -> Rejection { Rejection { reason, about } }

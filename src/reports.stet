@@ -4,7 +4,8 @@ import ./movement { Movement }
 import ./protocol { Query }
 import ./rejection { reject }
 import ./settings { Settings }
-import ./state { Round, State }
+import ./stages { Peak }
+import ./state { Round, Stage, State }
 import ./units { Name }
 import ./verdict { Breach }
 import ./walls { Span }
@@ -18,6 +19,8 @@ pub fn answer(state: State, query: Query, settings: Settings, now: Moment) -> Te
     :references => references(state)
     :rounds(before) => rounds(state, before)
     :readings(at) => readings(state, at)
+    :stages => state.stages.all().values().map(stage => stage_line(stage))
+    :report(building) => report(state, building)
     :show(building, at) => show(state, building, at else state.latest_round()?.0 else now)
     :history(marker, before) => history(state, marker, before)
   }
@@ -29,7 +32,7 @@ pub fn answer(state: State, query: Query, settings: Settings, now: Moment) -> Te
 
 // Judges the latest round again, by today's limits and with any replacements since.
 fn status(state: State, settings: Settings, now: Moment) -> List<Text> {
-  (at, round) = state.latest_round() else return ["site stale round=-"]
+  (at, round) = state.latest_round() else return ["site stale round=- stage=-"]
   buildings = figures.of_site(state, at)
   judged = verdict.judge(
     buildings,
@@ -38,7 +41,7 @@ fn status(state: State, settings: Settings, now: Moment) -> List<Text> {
     is_recent: settings.is_recent(at, now),
   )
 
-  var lines: List<Text> = ["site {judged.name} round={at}"]
+  var lines: List<Text> = ["site {judged.name} round={at} {stage_field(state, at)}"]
   for building in buildings {
     for breach in verdict.breaches(building) { lines.push(breach_line(building.name, breach)) }
   }
@@ -72,7 +75,8 @@ fn references(state: State) -> List<Text> {
 
 fn rounds(state: State, before: Moment?) -> List<Text> {
   latest = state.rounds.all().before(before).reversed().limit(page_size).to_list()
-  latest.reversed().map(((at, round)) => "round {at} {round_summary(round)}")
+  latest.reversed()
+    .map(((at, round)) => "round {at} {round_summary(round)} {stage_field(state, at)}")
 }
 
 pub fn round_summary(round: Round) -> Text {
@@ -83,6 +87,36 @@ pub fn round_summary(round: Round) -> Text {
 fn readings(state: State, at: Moment) -> List<Text> {
   sent = state.readings.get(at) else fail reject(:missing, "{at}")
   sent.map(reading => "reading {reading.point} {reading.height}")
+}
+
+fn report(state: State, building: Name) -> List<Text> {
+  if not state.buildings.has(building) { fail reject(:missing, building) }
+
+  var lines = List<Text>()
+  for summary in stages.summarize(state, building) {
+    lines.push("{stage_line(summary.stage)} rounds={summary.rounds} unusable={summary.unusable}")
+
+    settled = "settlement={peak(summary.settlement)} change={peak(summary.change)}"
+    motion = "rate={peak(summary.rate)} acceleration={peak(summary.acceleration)}"
+    lines.push("  {settled} {motion} tilt={peak(summary.tilt)}")
+    for alarm in summary.alarms {
+      lines.push("  {breach_line(building, alarm.first)} last={alarm.last.at}")
+    }
+
+    for (marker, at) in summary.replacements { lines.push("  replaced {marker} at={at}") }
+  }
+
+  lines
+}
+
+fn stage_line(stage: Stage?) -> Text {
+  "stage {stage?.name else "-"} from={figure(stage?.start)} depth={figure(stage?.depth)}"
+}
+
+fn stage_field(state: State, at: Moment) -> Text { "stage={state.stage_at(at)?.name else "-"}" }
+
+fn peak(largest: Peak?) -> Text {
+  if largest is some(it) { "{it.value}@{it.subject}" } else { "-" }
 }
 
 fn show(state: State, building: Name, at: Moment) -> List<Text> {
@@ -111,7 +145,8 @@ fn history(state: State, marker: Name, before: Moment?) -> List<Text> {
   latest.reversed().map(sample => {
     note = if sample.is_replacement { " replaced" } else { "" }
     motion = motion_fields(movement.at_sample(state, marker, sample))
-    "sample {sample.at} level={sample.level} settlement={sample.settlement} {motion}{note}"
+    position = "level={sample.level} settlement={sample.settlement}"
+    "sample {sample.at} {position} {motion} {stage_field(state, sample.at)}{note}"
   })
 }
 

@@ -1,6 +1,6 @@
 // Takes in a round from the instrument.
 import ./datum { Shot, Sighting }
-import ./figures
+import ./figures { Figures }
 import ./rejection { reject }
 import ./settlement
 import ./state { Reading, Reference, Round, State }
@@ -45,6 +45,7 @@ pub fn collect(edit state: State, at: Moment, readings: [Reading], tolerance: To
 
   state.rounds.insert(at, round)
   state.readings.insert(at, copy readings)
+  for building in buildings { record_breaches(edit state, building, at) }
   round
 }
 
@@ -91,4 +92,13 @@ fn add_sample(edit state: State, point: Name, at: Moment, level: Level) {
   marker = state.watched_marker(point) else return
   sample = settlement.next_sample(state.sample_as_of(point, at), at, level, marker.replacements)
   state.samples.insert((point, at), sample)
+}
+
+// A breach that stands from an earlier round was recorded by that round.
+fn record_breaches(edit state: State, building: Figures, at: Moment) {
+  for breach in verdict.breaches(building) {
+    if breach.at == at {
+      state.breaches.insert((building.name, breach.subject, breach.measure.name, at), breach)
+    }
+  }
 }

@@ -22,7 +22,7 @@ test "an unusable round is recorded, and changes no reference" {
     == "OK unusable shift=- moved=- exceeded=0 unread=0 ignored=0"
   expect site.report("REFERENCES") == before
   expect site.report("ROUNDS")
-    == ["round {hour(0)} unusable shift=- moved=- exceeded=0 unread=0 ignored=0"]
+    == ["round {hour(0)} unusable shift=- moved=- exceeded=0 unread=0 ignored=0 stage=-"]
   expect site.report("READINGS {hour(0)}")
     == ["reading R1 1000.00", "reading R2 2000.00", "reading R3 2990.00"]
   expect site.send("READINGS {hour(1)}") == "ERR missing {hour(1)}"

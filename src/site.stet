@@ -3,13 +3,14 @@
 import ./protocol { Setup }
 import ./rejection { reject }
 import ./settlement
-import ./state { Building, Limits, Marker, Reference, State, Station, Wall }
+import ./state { Building, Limits, Marker, Reference, Stage, State, Station, Wall }
 import ./units { Height, Name }
 
 const max_references = 100
 const max_buildings = 100
 const max_markers = 1_000
-const max_stations = 2_000               // in all walls together
+const max_stations = 2_000  // in all walls together
+const max_stages = 100
 const max_replacements = 1_000           // of one marker
 const max_recalculated_samples = 10_000  // Rounds have to wait while they're rewritten.
 
@@ -19,6 +20,7 @@ pub fn apply(edit state: State, setup: Setup) {
     :building(name, limits) => set_building(edit state, name, limits)
     :marker(name, building) => add_marker(edit state, name, building)
     :wall(name, stations) => set_wall(edit state, name, stations)
+    :stage(stage) => set_stage(edit state, stage)
     :replace(marker, at) => replace_marker(edit state, marker, at)
     :retire(name) => retire(edit state, name)
   }
@@ -71,6 +73,15 @@ fn building_of(state: State, marker: Name) -> Name {
   state.watched_marker(marker)?.building else fail reject(:missing, marker)
 }
 
+fn set_stage(edit state: State, stage: Stage) {
+  if state.stage_named(stage.name) is some(earlier) { state.stages.remove(earlier.start) }
+  check_unused(state, stage.name)
+  if state.stages.get(stage.start) is some(other) { fail reject(:conflict, other.name) }
+
+  state.stages.insert(stage.start, stage)
+  if state.stages.size() > max_stages { fail reject(:full, "stages") }
+}
+
 // Readings from `at` on are of the new marker. The instrument has often sent some before the
 // engineer gets to say so, and those are recalculated.
 fn replace_marker(edit state: State, name: Name, at: Moment) {
@@ -96,6 +107,7 @@ fn replace_marker(edit state: State, name: Name, at: Moment) {
 fn retire(edit state: State, name: Name) {
   if state.references.has(name) { return state.references.remove(name) }
   if state.walls.has(name) { return state.walls.remove(name) }
+  if state.stage_named(name) is some(stage) { return state.stages.remove(stage.start) }
 
   for (wall_name, wall) in state.walls.all().to_list() {
     if wall.stations.any(station => station.marker == name) { fail reject(:needed, wall_name) }
@@ -115,5 +127,6 @@ fn check_unused(state: State, name: Name) {
     or state.buildings.has(name)
     or state.markers.has(name)
     or state.walls.has(name)
+    or state.stage_named(name) is not none
   if is_used { fail reject(:taken, name) }
 }

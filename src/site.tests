@@ -37,7 +37,7 @@ test "a retired marker is no longer waited for, and keeps its history" {
   expect site.steady(1, "A=0").starts_with("OK incomplete ")
 
   site.set_up(["RETIRE B"])
-  expect site.report("STATUS") == ["site safe round={hour(1)}"]
+  expect site.report("STATUS") == ["site safe round={hour(1)} stage=-"]
   expect site.steady(2, "A=0 B=-90") == "OK safe shift=0.00 moved=- exceeded=0 unread=0 ignored=1"
   expect site.report("HISTORY B").size == 1
   expect site.send("REFERENCE B 0") == "ERR taken B"
@@ -58,7 +58,7 @@ test "walls are retired before their markers, and markers before their building"
   expect site.send("RETIRE temple") == "ERR missing temple"
 
   site.set_up(["RETIRE north", "RETIRE A", "RETIRE B", "RETIRE chawl"])
-  expect site.report("STATUS") == ["site incomplete round={hour(0)}"]
+  expect site.report("STATUS") == ["site incomplete round={hour(0)} stage=-"]
   expect site.send("MARKER A chawl") == "ERR missing chawl"
   site.set_up(["BUILDING chawl {bench.limits}", "MARKER A chawl"])
 }

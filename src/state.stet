@@ -3,7 +3,7 @@ import server/saved_state
 import server/store
 import ./settlement { Sample }
 import ./units { Distance, Height, Limit, Mm, Name, Offset }
-import ./verdict { Verdict }
+import ./verdict { Breach, Verdict }
 
 // A mark that's meant to be fixed. Its standing and settlement come from the last usable round that
 // read it.
@@ -30,6 +30,9 @@ pub data Wall { building: Name, stations: List<Station> }
   where stations.size >= 2,
     every i in 1..stations.size { stations[i - 1].distance < stations[i].distance }
 
+// A stage of digging lasts until the next one starts.
+pub data Stage { name: Name, start: Moment, depth: Distance }
+
 // A height as the instrument sent it, which is relative to wherever the instrument stood.
 pub data Reading { point: Name, height: Height }
 
@@ -48,11 +51,15 @@ pub data State {
   buildings: store.Table<Name, Building> = store.Table(),
   markers: store.Table<Name, Marker> = store.Table(),
   walls: store.Table<Name, Wall> = store.Table(),
+  stages: store.Table<Moment, Stage> = store.Table(),
 
   // These grow for as long as the site is watched.
   rounds: store.Table<Moment, Round, store.OnDisk> = store.Table(),
   readings: store.Table<Moment, List<Reading>, store.OnDisk> = store.Table(),
   samples: store.Table<(Name, Moment), Sample, store.OnDisk> = store.Table(),
+
+  // By building, subject, measure and round.
+  breaches: store.Table<(Name, Text, Text, Moment), Breach, store.OnDisk> = store.Table(),
 }
 
 pub State is store.Tables
@@ -64,6 +71,7 @@ pub State is saved_state.Stored {
   fn rules(before: State, after: State, edit tx: saved_state.Tx) {
     rounds_are_fixed = after.rounds.all_old_rows(before.rounds, _ => false)
       and after.readings.all_old_rows(before.readings, _ => false)
+      and after.breaches.all_old_rows(before.breaches, _ => false)
     tx.guard_rule("a round is never changed or removed", rounds_are_fixed)
 
     samples_are_usable = after.samples.all_changes(before.samples, ((_, at), _, _) => {
@@ -81,6 +89,14 @@ pub fn State.has_point(self, name: Name) -> Bool {
 pub fn State.watched_marker(self, name: Name) -> Marker? {
   marker = try @markers.get(name)
   if marker.is_retired { none } else { marker }
+}
+
+pub fn State.stage_at(self, at: Moment) -> Stage? {
+  @stages.all().through(at).reversed().limit(1).values().first()
+}
+
+pub fn State.stage_named(self, name: Name) -> Stage? {
+  @stages.all().values().first_where(stage => stage.name == name)
 }
 
 pub fn State.latest_round(self) -> (Moment, Round)? {

@@ -30,24 +30,24 @@ test "the status names what's over its limit, and keeps it through bad rounds" {
   var site = watched_site()
   _ = site.steady(240, "A=-8 B=-12")
   breach = "exceeded chawl B settlement=12.00 limit=10.00 at={hour(240)}"
-  expect site.report("STATUS") == ["site exceeded round={hour(240)}", breach]
+  expect site.report("STATUS") == ["site exceeded round={hour(240)} stage=-", breach]
 
   _ = site.steady(241, "A=-8")
   expect site.report("STATUS")
-    == ["site exceeded round={hour(241)}", breach, "unread chawl B last={hour(240)}"]
+    == ["site exceeded round={hour(241)} stage=-", breach, "unread chawl B last={hour(240)}"]
 
   _ = site.round(242, "R1=1000 A=0 B=0 R2=2000")
-  expect site.report("STATUS")[..2] == ["site unusable round={hour(242)}", breach]
+  expect site.report("STATUS")[..2] == ["site unusable round={hour(242)} stage=-", breach]
 
   _ = site.steady(243, "A=-8 B=-9.5")
-  expect site.report("STATUS") == ["site safe round={hour(243)}"]
+  expect site.report("STATUS") == ["site safe round={hour(243)} stage=-"]
 }
 
 test "an unusable round isn't safe, though the one before it was" {
   var site = watched_site()
   expect site.round(1, "R1=1000 R2=2000 A=0 B=0 R3=2990")
     == "OK unusable shift=- moved=- exceeded=0 unread=2 ignored=0"
-  expect site.report("STATUS")[0] == "site unusable round={hour(1)}"
+  expect site.report("STATUS")[0] == "site unusable round={hour(1)} stage=-"
 }
 
 test "a site isn't safe while any of it is unmeasured" {
@@ -57,14 +57,15 @@ test "a site isn't safe while any of it is unmeasured" {
   expect site.steady(3, "A=0 B=0").starts_with("OK safe ")
 
   site.set_up(["BUILDING temple {bench.limits}"])
-  expect site.report("STATUS") == ["site incomplete round={hour(3)}", "unmarked temple"]
+  expect site.report("STATUS") == ["site incomplete round={hour(3)} stage=-", "unmarked temple"]
   site.set_up(["MARKER T temple"])
-  expect site.report("STATUS") == ["site incomplete round={hour(3)}", "unread temple T last=-"]
+  expect site.report("STATUS")
+    == ["site incomplete round={hour(3)} stage=-", "unread temple T last=-"]
 }
 
 test "a site with no rounds or no buildings isn't safe" {
   var site = Bench(references: 3)
-  expect site.report("STATUS") == ["site stale round=-"]
+  expect site.report("STATUS") == ["site stale round=- stage=-"]
   expect site.steady(0, "").starts_with("OK incomplete ")
 }
 
@@ -72,7 +73,7 @@ test "a quiet instrument isn't safe, and nor is a clock that was set back" {
   var site = watched_site()
   for (now, word) in [(hour(2), "safe"), (hour(2) + 1s, "stale"), (hour(-1), "stale")] {
     site.now = now
-    expect site.report("STATUS") == ["site {word} round={hour(0)}"]
+    expect site.report("STATUS") == ["site {word} round={hour(0)} stage=-"]
   }
 }
 
@@ -80,7 +81,7 @@ test "the status follows a new limit or a replacement, and the round's record do
   var site = watched_site()
   _ = site.steady(1, "A=-2 B=150")
   site.set_up(["REPLACE B {hour(1)}"])
-  expect site.report("STATUS") == ["site safe round={hour(1)}"]
+  expect site.report("STATUS") == ["site safe round={hour(1)} stage=-"]
   expect site.report("ROUNDS")[1].starts_with("round {hour(1)} exceeded ")
 
   site.set_up(["BUILDING chawl settlement=1.5 rate=3 tilt=2"])
@@ -91,7 +92,7 @@ test "the status lists a reference that has moved" {
   var site = watched_site()
   site.set_up(["REFERENCE R4 4000"])
   _ = site.steady(1, "A=0 B=0 R4=3995")
-  expect site.report("STATUS") == ["site safe round={hour(1)}", "moved R4 settlement=5.00"]
+  expect site.report("STATUS") == ["site safe round={hour(1)} stage=-", "moved R4 settlement=5.00"]
 }
 
 test "a building needs all three limits" {

@@ -1,0 +1,113 @@
+// Sets what happened to a building beside the stages of digging.
+import ./figures
+import ./state { Stage, State }
+import ./units { Mm, Name }
+import ./verdict { Breach }
+
+// The largest figure of its kind, up or down, and the marker or span that has it.
+pub data Peak { value: Mm, subject: Text }
+
+// A limit that was exceeded, as the first and last rounds to say so reported it.
+pub data Alarm { first: Breach, last: Breach }
+
+// The peaks are as of the stage's end, and only from what was measured during it.
+pub data Summary {
+  stage: Stage?,  // This is none for the time before the first stage.
+  rounds: Int = 0,
+  unusable: Int = 0,
+  settlement: Peak? = none,
+  change: Peak? = none,  // The settlement during this stage alone.
+  rate: Peak? = none,
+  acceleration: Peak? = none,
+  tilt: Peak? = none,
+  alarms: List<Alarm> = [],
+  replacements: List<(Name, Moment)> = [],
+}
+
+// Both ends are included.
+data Period { start: Moment, end: Moment }
+
+// One measure of one subject, whose breaches are stored together in order of time.
+type Series = (Name, Text, Text)
+
+// Returns a summary of each stage that had begun by the latest round.
+pub fn summarize(state: State, building: Name) -> List<Summary> {
+  first = state.rounds.all().limit(1).keys().first() else return []
+  (latest, _) = state.latest_round() else panic("there's a first round")
+
+  var starts = state.stages.all().through(latest).keys()
+  if starts.is_empty() or first < starts[0] { starts.insert(0, first) }
+
+  breached = breached_series(state, building)
+  List.filled_by(starts.size, i => {
+    end = if starts.get(i + 1) is some(next) { next - 1us } else { latest }
+    summarize_period(state, building, breached, Period { start: starts[i], end })
+  })
+}
+
+fn summarize_period(state: State, building: Name, breached: [Series], period: Period) -> Summary {
+  var summary = Summary { stage: state.stage_at(period.start) }
+  for row in state.rounds.all().from(period.start).through(period.end) {
+    summary.rounds += 1
+    if row.value().verdict is :unusable { summary.unusable += 1 }
+  }
+
+  summary.find_peaks(state, building, period)
+  summary.alarms = breached.filter_map(series => alarm_during(state, series, period))
+  for row in state.markers.all() {
+    marker = row.value()
+    if marker.building != building { continue }
+    for at in marker.replacements {
+      if period.start <= at <= period.end { summary.replacements.push((row.key(), at)) }
+    }
+  }
+
+  summary
+}
+
+fn Summary.find_peaks(edit self, state: State, building: Name, period: Period) {
+  known = figures.of_building(state, building, period.end, with_retired: true)
+  for marker in known.markers {
+    sample = marker.sample else continue
+    if sample.at < period.start { continue }
+
+    // A marker that's first measured during the stage starts from zero.
+    before = state.sample_as_of(marker.name, period.start - 1us)?.settlement else 0
+    raise(edit @settlement, sample.settlement, marker.name)
+    raise(edit @change, sample.settlement - before, marker.name)
+    raise(edit @rate, marker.movement.rate, marker.name)
+    raise(edit @acceleration, marker.movement.acceleration, marker.name)
+  }
+
+  for span in known.spans {
+    if span.lean is some(lean) and lean.at >= period.start {
+      raise(edit @tilt, lean.tilt, span.name)
+    }
+  }
+}
+
+fn raise(edit peak: Peak?, figure: Mm?, subject: Str) {
+  value = figure else return
+  if peak is some(highest) and highest.value.abs() >= value.abs() { return }
+  peak = Peak { value, subject }
+}
+
+// This skips from one series to the next, since each may have a breach for every round.
+fn breached_series(state: State, building: Name) -> List<Series> {
+  var found = List<Series>()
+  loop {
+    var rest = state.breaches.all().under(building)
+    if found.last() is some(previous) { rest = rest.after(previous) }
+    (_, subject, measure, _) = rest.next()?.key() else return found
+    found.push((building, subject, measure))
+  }
+}
+
+fn alarm_during(state: State, series: Series, period: Period) -> Alarm? {
+  (building, subject, measure) = series
+  start = (building, subject, measure, period.start)
+  end = (building, subject, measure, period.end)
+  first = try state.breaches.all().from(start).through(end).limit(1).values().first()
+  last = try state.breaches.all().from(start).through(end).reversed().limit(1).values().first()
+  Alarm { first, last }
+}

@@ -1,0 +1,85 @@
+import ./bench { Bench, hour }
+
+fn site_with_wall() -> Bench {
+  var site = Bench(references: 3)
+  site.set_up(["BUILDING chawl settlement=10 rate=5 tilt=2", "MARKER A chawl", "MARKER B chawl"])
+  site.set_up(["WALL north A@0 B@10"])
+  site
+}
+
+test "the report sets movement and exceeded limits beside each stage" {
+  var site = site_with_wall()
+  for day, readings in ["A=0 B=0", "A=0 B=-1", "A=-1 B=-3", "A=-2 B=-11", "A=-2 B=-12"] {
+    _ = site.steady(24 * day, readings)
+  }
+
+  _ = site.round(100, "R1=1000")
+
+  // Stages can be entered late, and ahead of time.
+  site.set_up([
+    "STAGE deep {hour(72)} 9.5",
+    "STAGE shallow {hour(24)} 3",
+    "STAGE raft {hour(999)} 12",
+  ])
+  expect site.report("REPORT chawl") == [
+    "stage - from=- depth=- rounds=1 unusable=0",
+    "  settlement=0.00@A change=0.00@A rate=- acceleration=- tilt=0.00@north",
+    "stage shallow from={hour(24)} depth=3.00 rounds=2 unusable=0",
+    "  settlement=3.00@B change=3.00@B rate=2.00@B acceleration=1.00@A tilt=0.20@north",
+    "stage deep from={hour(72)} depth=9.50 rounds=3 unusable=1",
+    "  settlement=12.00@B change=9.00@B rate=1.00@B acceleration=-7.00@B tilt=1.00@north",
+    "  exceeded chawl B rate=8.00 limit=5.00 at={hour(72)} last={hour(72)}",
+    "  exceeded chawl B settlement=11.00 limit=10.00 at={hour(72)} last={hour(96)}",
+  ]
+  expect site.report("HISTORY B").map(line => bench.field(line, "stage"))
+    == ["-", "shallow", "shallow", "deep", "deep"]
+  expect bench.field(site.report("ROUNDS")[1], "stage") == "shallow"
+  expect site.report("STATUS")[0] == "site unusable round={hour(100)} stage=deep"
+}
+
+test "a stage with no usable round shows no figures" {
+  var site = site_with_wall()
+  site.set_up(["STAGE shallow {hour(0)} 3", "STAGE deep {hour(1)} 9"])
+  expect site.report("REPORT chawl") == []
+
+  _ = site.steady(0, "A=0 B=0")
+  _ = site.round(1, "R1=1000 A=0 B=0 R2=2000")
+  expect site.report("REPORT chawl")[2..] == [
+    "stage deep from={hour(1)} depth=9.00 rounds=1 unusable=1",
+    "  settlement=- change=- rate=- acceleration=- tilt=-",
+  ]
+}
+
+test "an alarm stays in the report after a replacement, a retirement or a higher limit" {
+  var site = site_with_wall()
+  site.set_up(["BUILDING temple {bench.limits}"])
+  _ = site.steady(0, "A=0 B=0")
+  _ = site.steady(240, "A=-2 B=-15")
+  site.set_up([
+    "REPLACE B {hour(200)}",
+    "RETIRE north",
+    "RETIRE A",
+    "BUILDING chawl {bench.limits}",
+  ])
+  expect site.report("REPORT chawl")[1..] == [
+    "  settlement=2.00@A change=2.00@A rate=0.20@A acceleration=- tilt=-",
+    "  exceeded chawl B settlement=15.00 limit=10.00 at={hour(240)} last={hour(240)}",
+    "  replaced B at={hour(200)}",
+  ]
+  expect site.report("REPORT temple").size == 2
+  expect site.send("REPORT school") == "ERR missing school"
+}
+
+test "a stage can be corrected or retired, and two can't start together" {
+  var site = site_with_wall()
+  site.set_up(["STAGE one {hour(5)} 3", "STAGE two {hour(9)} 6", "STAGE one {hour(1)} 2.5"])
+  expect site.send("STAGE three {hour(9)} 9") == "ERR conflict two"
+  expect site.send("STAGE A {hour(20)} 9") == "ERR taken A"
+  expect site.send("MARKER two chawl") == "ERR taken two"
+  expect site.send("STAGE three {hour(20)} deep") == "ERR bad depth"
+  site.set_up(["RETIRE two"])
+  expect site.report("STAGES") == ["stage one from={hour(1)} depth=2.50"]
+
+  for n in 2..=100 { site.set_up(["STAGE s{n} {hour(n)} 1"]) }
+  expect site.send("STAGE more {hour(0)} 1") == "ERR full stages"
+}
