@@ -1,5 +1,9 @@
 // These tests run the real main on a simulated network, disk and clock.
-import server/scenarios { checkpoint, close, power_loss, send_sigterm, start, write_bytes }
+import tasks
+import server/scenarios {
+  checkpoint, close, power_loss, send_sigterm, set_disk_fault, start, wait, write_bytes,
+}
+import ./bench
 
 with scenarios
 
@@ -110,5 +114,102 @@ test "the server doesn't start if both roles have the same token" {
     since = checkpoint()
     start(["INSTRUMENT_TOKEN={engineer_token}"])
     expect since.exit_codes() == [2]
+  })
+}
+
+// ## Rounds
+
+fn round(day: Int, height: Int) -> Text {
+  "ROUND 2020-01-0{day}T00:00:00Z R1=0 R2=0 A={height} R3=0"
+}
+
+// Sets up a site with one marker, and sends its first round.
+fn set_up_site() {
+  for name in ["R1", "R2", "R3"] { expect send("engineer", "REFERENCE {name} 0") == "OK" }
+  expect send("engineer", "BUILDING chawl settlement=10 rate=5 tilt=2") == "OK"
+  expect send("engineer", "MARKER A chawl") == "OK"
+  expect send("instrument", round(1, 500)).starts_with("OK safe ")
+}
+
+fn settlements() -> List<Text> {
+  send("engineer", "HISTORY A").lines()[1..].map(line => bench.field(line, "settlement"))
+}
+
+test "whatever fails, an acknowledged round is kept, and a resent one counts once" {
+  with_server(() => {
+    set_up_site()
+    reply = simulate(() => send("instrument", round(2, 488)))
+
+    reconnect()
+    kept = settlements()
+    expect kept == ["0.00", "12.00"] or (kept == ["0.00"] and not reply.starts_with("OK"))
+    expect send("engineer", "ROUNDS").starts_with("OK {kept.size}\n")
+
+    expect send("instrument", round(2, 488)).starts_with("OK exceeded ")
+    power_loss()
+    start([])
+    reconnect()
+    expect settlements() == ["0.00", "12.00"]
+  })
+}
+
+test "a round that can't be saved isn't acknowledged or shown" {
+  with_server(() => {
+    set_up_site()
+    set_disk_fault(:full)
+    expect send("instrument", round(2, 499)) == "ERR down storage"
+    expect settlements() == ["0.00"]
+  })
+}
+
+test "a round that's cut off in the middle of a height isn't recorded" {
+  with_server(() => {
+    set_up_site()
+    _ = write_bytes("instrument", "ROUND 2020-01-02T00:00:00Z R1=0 R2=0 R3=0 A=49", 1s)
+    reconnect()
+    wait(1s)
+    expect send("engineer", "ROUNDS").starts_with("OK 1\n")
+  })
+}
+
+test "a command that's rejected partway changes nothing" {
+  with_server(() => {
+    for request in ["STAGE one 2020-01-01T00:00:00Z 3", "STAGE two 2020-02-01T00:00:00Z 6"] {
+      expect send("engineer", request) == "OK"
+    }
+
+    expect send("engineer", "STAGE one 2020-02-01T00:00:00Z 3") == "ERR conflict two"
+    expect send("engineer", "STAGES").starts_with("OK 2\n")
+  })
+}
+
+test "a round, its resend and a replacement can arrive in any order" {
+  with_server(() => {
+    set_up_site()
+    expect send("second", "AUTH {instrument_token}") == "OK instrument"
+    (first, second, replaced) = simulate(
+      only: [],
+      () => tasks.all(
+        () => send("instrument", round(2, 650)),
+        () => send("second", round(2, 650)),
+        () => send("engineer", "REPLACE A 2020-01-01T12:00:00Z"),
+      ),
+    )
+    expect first.starts_with("OK ") and second == first and replaced == "OK"
+
+    expect send("instrument", round(3, 649)).starts_with("OK safe ")
+    expect settlements() == ["0.00", "0.00", "1.00"]
+  })
+}
+
+test "an instrument may be quiet for hours, and the site is stale meanwhile" {
+  with_server(() => {
+    set_up_site()
+    expect send("instrument", "ROUND {Clock.now()} R1=0 R2=0 A=500 R3=0").starts_with("OK safe ")
+    expect send("engineer", "STATUS").starts_with("OK 1\nsite safe ")
+
+    wait(3h, jumps: 10)
+    expect send("engineer", "STATUS").starts_with("OK 1\nsite stale ")
+    expect send("instrument", round(1, 500)).starts_with("OK safe ")
   })
 }

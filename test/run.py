@@ -1,9 +1,11 @@
 #!/usr/bin/env python3
-"""Runs the built server on real sockets and a real disk. The runner sets PROGRAM and PORT."""
+"""Runs the built server on the largest site, and kills it once. The runner sets PROGRAM and PORT."""
 import os
 import secrets
 import socket
 import subprocess
+import time
+from datetime import datetime, timedelta
 
 PORT = int(os.environ["PORT"])
 TOKENS = {name: secrets.token_hex(16) for name in ["INSTRUMENT_TOKEN", "ENGINEER_TOKEN"]}
@@ -18,7 +20,7 @@ def start():
 
 class Client:
     def __init__(self, role):
-        self.file = socket.create_connection(("127.0.0.1", PORT), timeout=60).makefile("rw")
+        self.file = socket.create_connection(("127.0.0.1", PORT), timeout=300).makefile("rw")
         self.send("AUTH " + TOKENS[f"{role.upper()}_TOKEN"])
 
     def send(self, request):
@@ -32,14 +34,73 @@ class Client:
         return [self.file.readline().strip() for _ in range(int(self.send(request)))]
 
 
+def name(prefix, number):
+    return f"{prefix}{number}".ljust(32, "_")
+
+
+def hours_in(hours):
+    return (datetime(2020, 1, 1) + timedelta(hours=hours)).isoformat() + "Z"
+
+
+def timed(what, work):
+    began = time.monotonic()
+    result = work()
+    print(f"{what}: {time.monotonic() - began:.2f} s")
+    return result
+
+
+REFERENCES = [name("R", n) for n in range(100)]
+MARKERS = [name("M", n) for n in range(1000)]
+ROUNDS = int(os.environ.get("ROUNDS", 100))
+
+
+def set_up_largest_site(engineer):
+    """Every quota is full, in one building whose limits are all exceeded at once."""
+    engineer.send("BUILDING tower settlement=0 rate=0 tilt=0")
+    for reference in REFERENCES:
+        engineer.send(f"REFERENCE {reference} -9000000")
+    for marker in MARKERS:
+        engineer.send(f"MARKER {marker} tower")
+    for wall in ["north", "south"]:
+        engineer.send(f"WALL {wall} " + " ".join(f"{m}@{n}" for n, m in enumerate(MARKERS)))
+    for n in range(100):
+        engineer.send(f"STAGE s{n} {hours_in(24 * (n * ROUNDS // 100))} {n}")
+
+
+def send_round(instrument, day):
+    """The instrument is bumped before every round, and marker n sinks n + 1 mm a day."""
+    zero = -9000000 + day % 7 * 13
+    references = [f"{reference}={zero}.00" for reference in REFERENCES]
+    markers = [f"{marker}={zero - day * (n + 1)}.00" for n, marker in enumerate(MARKERS)]
+    return instrument.send(" ".join(["ROUND", hours_in(24 * day)] + references + markers + references))
+
+
 server = start()
 try:
-    Client("engineer").send("REFERENCE R1 5")
+    engineer, instrument = Client("engineer"), Client("instrument")
+    timed("setup", lambda: set_up_largest_site(engineer))
+    replies = timed("rounds", lambda: [send_round(instrument, day) for day in range(ROUNDS)])
+    assert replies[0].startswith("safe ") and " exceeded=4000 unread=0 " in replies[-1]
 
     server.kill()
     server.wait()
-    server = start()
-    assert Client("engineer").report("REFERENCES") == ["reference R1 level=5.00 trusted settlement=-"]
+    server = timed("restart", start)
+    engineer = Client("engineer")
+    assert send_round(Client("instrument"), ROUNDS - 1) == replies[-1]
+
+    timed("REPLACE", lambda: engineer.send(f"REPLACE {MARKERS[0]} {hours_in(1)}"))
+    for request, size in [
+        ("STATUS", 4001),
+        ("SHOW tower", 3000),
+        ("REFERENCES", 100),
+        ("ROUNDS", min(ROUNDS, 1000)),
+        (f"READINGS {hours_in(0)}", 1200),
+        ("REPORT tower", 201 + 4000 * (99 if ROUNDS < 200 else 100)),
+    ]:
+        assert len(timed(request, lambda: engineer.report(request))) == size, request
+
+    history = timed("HISTORY", lambda: engineer.report(f"HISTORY {MARKERS[0]}"))
+    assert f" settlement={ROUNDS - 2}.00 rate=1.00 acceleration=0.00 " in history[-1]
 
     server.terminate()
     assert server.wait(10) == 0, "the server didn't stop cleanly"
