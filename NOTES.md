@@ -18,3 +18,30 @@ SPEC.md is a brief, so these are decided here. The owner may want them otherwise
 5. The site is called safe only if every marker was just measured and no limit is exceeded.
 6. A round that was acknowledged is never lost, changed or counted twice.
 7. Only the instrument sends rounds, and only the engineer reads them or changes the site.
+
+## Other rules
+- A bump in the middle of a round is noticed once it's over twice the tolerance. The references on
+  the losing side of it show as `moved` until the next usable round reads them. Two bumps that
+  cancel out between one reference and the next can't be noticed.
+- Of two middle votes the higher wins, which shows the buildings as lower.
+- Rounds have to arrive in order of time. A resent one gets its first reply. One that differs from
+  the round at its time, is earlier than the latest, or reads a marker twice is refused.
+- A round or a replacement more than five minutes ahead of the server's clock is refused.
+- A reading of an unknown or retired point is kept and counted as `ignored`, and is never used.
+- A rate is the faster of two: since the last sample that's at least a day old, and since the first
+  sample of the last 24 hours. A change in less than a day isn't scaled up to a day.
+- Acceleration compares two intervals of at least a day each. It's shown, and has no limit.
+- Two markers on a wall are compared from when both had first been read until the earlier of their
+  last readings. Tilt is positive if the further one sank more, and is checked end to end and in
+  each bay.
+- A replacement's first reading counts as a measurement, though it can show no movement.
+- A limit stays exceeded while its marker is unread, and is listed even after an unusable round.
+- A round's verdict and alarms stay as they were first reported. `STATUS`, `SHOW`, `HISTORY` and the
+  figures in `REPORT` follow later replacements, limits and walls.
+- References, buildings, markers, walls and stages share one set of names. A retired marker or
+  building keeps its name and history, and comes back if it's added again. A wall has to be retired
+  before its markers, and they before their building.
+- A site holds 100 references, 100 buildings, 1,000 markers, 2,000 places on walls and 100 stages,
+  counting retired markers and buildings. A marker can be replaced 1,000 times, and a replacement
+  can reach back 10,000 samples. A line has at most 128 KB, and a height is within 10 km of zero.
+- A wrong token, a line that isn't a command, or a storage failure closes the connection.

@@ -1,2 +1,121 @@
 # Is Next Door Sinking
-A TCP server that collects survey heights around an excavation. SPEC.md says what it's for.
+A TCP server that collects survey heights around an excavation. For each round from the instrument,
+it first finds the reference marks that still agree, then recalculates the markers on the
+neighboring buildings, and compares their settlement, rate and tilt with the engineer's limits.
+
+## Running it
+    stet build
+    export INSTRUMENT_TOKEN=$(openssl rand -hex 16) ENGINEER_TOKEN=$(openssl rand -hex 16)
+    tmp/main --listen 127.0.0.1:7400 &
+
+| Flag | Default | Sets |
+|-|-|-|
+| `--data DIR` | `data` | where the site's records are kept |
+| `--tolerance MM` | `1` | how far a reference may be off and still agree |
+| `--stale-after DURATION` | `2h` | how old the latest round may be for the site to be safe |
+
+One server watches one site with one instrument. Nothing is encrypted, so use a private network or
+a tunnel.
+
+## An example
+In bash, once the server is listening:
+
+    talk() (exec 3<>/dev/tcp/127.0.0.1/7400; { echo "AUTH $1"; cat; } >&3; timeout 1 cat <&3)
+
+    talk $ENGINEER_TOKEN <<END
+    REFERENCE R1 1000
+    REFERENCE R2 2000
+    REFERENCE R3 3000
+    REFERENCE R4 4000
+    BUILDING chawl settlement=10 rate=2 tilt=2
+    MARKER A chawl
+    MARKER B chawl
+    WALL north A@0 B@8
+    STAGE first-cut 2027-01-01T06:00:00+05:30 3.5
+    END
+
+On the second day the instrument has been knocked by 20 mm, R4 has sunk by 6 and B by 4:
+
+    talk $INSTRUMENT_TOKEN <<END
+    ROUND 2027-01-01T01:00:00Z R1=1000 R2=2000 A=500 B=700 R3=3000 R4=4000
+    ROUND 2027-01-02T01:00:00Z R1=980 R2=1980 A=480 B=676 R3=2980 R4=3974
+    END
+
+    OK instrument
+    OK safe shift=0.00 moved=- exceeded=0 unread=0 ignored=0
+    OK exceeded shift=-20.00 moved=R4 exceeded=1 unread=0 ignored=0
+
+The engineer sees only B's movement:
+
+    echo "REPORT chawl" | talk $ENGINEER_TOKEN
+
+    OK engineer
+    OK 3
+    stage first-cut from=2027-01-01T00:30:00.000Z depth=3.50 rounds=2 unusable=0
+      settlement=4.00@B change=4.00@B rate=4.00@B acceleration=- tilt=0.50@north
+      exceeded chawl B rate=4.00 limit=2.00 at=2027-01-02T01:00:00.000Z last=2027-01-02T01:00:00.000Z
+
+## The protocol
+A request is one line of words, and a connection begins with `AUTH token`. The reply is `OK …` or
+`ERR reason about` (src/rejection.stet explains the reasons). A report is `OK n` and then n lines.
+A write is on disk before it's acknowledged. After `ERR down` or no reply, connect and send it again,
+which is safe for any request.
+
+Heights are millimeters, and distances and depths are meters, each with up to two decimals. Times
+are RFC 3339. A name has up to 32 letters, digits, `-`, `_` and `.`, and begins with a letter or a
+digit. Settlement is positive downward. Rate is mm a day, acceleration is mm a day per day, and tilt
+is mm per meter, so 2 is 1:500. A figure that isn't known is `-`.
+
+**The instrument** sends `ROUND time point=height …`, with the readings in the order that it took
+them. **It should read the references both before and after the markers.** A marker counts only if
+it was read between two trusted references that agree, since otherwise a bump could have come
+between.
+
+| The engineer sends | To |
+|-|-|
+| `REFERENCE name level` | Add a reference, or give its new level after a survey. All levels are in one datum. With no survey, use the instrument's first readings, and for a later reference, its reading minus that round's `shift` |
+| `BUILDING name settlement=mm rate=mm tilt=mm` | Add a building, or change its limits |
+| `MARKER name building` | Add a marker, whose settlement is zero at its first usable reading |
+| `WALL name marker@meters marker@meters …` | Say how far along a wall its markers are |
+| `STAGE name start depth` | Add or correct a stage of digging, before or after it starts |
+| `REPLACE marker time` | Say that readings from that time on are of a new marker. Any that have already arrived are recalculated |
+| `RETIRE name` | Stop using any of the above |
+| `STATUS` | Read the verdict now, with exceeded limits, unread markers and moved references |
+| `REPORT building` | Read each stage's largest figures at its end, the limits exceeded during it, and its replacements |
+| `SHOW building [time]` | Read every marker, and each wall from end to end and bay by bay |
+| `HISTORY marker [before]`, `ROUNDS [before]` | Read the last 1,000 samples or rounds, each with its stage |
+| `REFERENCES`, `STAGES`, `READINGS time` | Read those lists, or a round as it was sent |
+
+Each trusted reference's reading minus its level is a vote for how far the instrument has shifted,
+and the median wins. A reference agrees if all its readings are within the tolerance of that. One
+that doesn't is `moved`, and has no vote until it agrees again or is given a new level. The verdict
+is the first of these that applies:
+
+| Verdict | Means |
+|-|-|
+| `unusable` | Fewer than three references agree, or no more than half of the trusted ones do |
+| `exceeded` | A settlement, rate or tilt is over its limit, up or down |
+| `stale` | There's no recent round (only in `STATUS`) |
+| `incomplete` | The round missed a marker, a building has no markers, or there are no buildings |
+| `safe` | None of those |
+
+## What's proved
+- A round gets a shift only if at least three references agree with it, including more than half of
+  the trusted ones.
+- If that many held still, to within the tolerance of each other, the round is usable and its shift
+  is within their range, however far the instrument was bumped and whatever the others did.
+- A reading gets a level exactly when it lies between two anchors, and that level is its height
+  minus the shift. Picking the anchors, which are the trusted references that agree, is only tested.
+- From one sample to the next, settlement stays the same if the marker was replaced in between, and
+  otherwise grows by exactly what it sank. Finding the previous sample is only tested.
+- Given the buildings' figures, the verdict is `safe` exactly when the round is usable and recent,
+  there are buildings, each has markers, all were measured, and no figure is over its limit. It's
+  `unusable` exactly when the round isn't usable. Gathering the figures is only tested.
+- The rounding that's used for rate and tilt never carries a figure across a limit.
+
+**Checked on every write:** a round, its readings and its alarms are never changed or removed, only
+a usable round measures a marker, and a round with no shift is recorded as `unusable`.
+
+**Only tested:** everything else. That includes rate, acceleration, tilt, the reports, sign-in, and
+that acknowledged rounds survive crashes and count once. The whole path from readings to settlement
+is compared with a simulated site whose true heights are known.
