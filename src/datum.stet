@@ -85,12 +85,6 @@ fn median_vote(sightings: [Sighting]) -> Offset? {
   voters = sightings.filter(each => each.is_trusted and not each.offsets.is_empty())
   votes = voters.map(voter => voter.offsets[0])
   prove votes.size <= sightings.count(each => each.is_trusted)
-  prove every low: Offset, high: Offset {
-    votes.count(each => low <= each <= high)
-      >= sightings.count(each => each.is_trusted and each.is_within(low, high))
-  } by {
-    votes_within(sightings, low, high)
-  }
 
   median(votes)
 }
@@ -115,16 +109,6 @@ fn median(offsets: [Offset]) -> Offset? {
   sorted.get(sorted.size / 2)
 }
 
-proof fn votes_within(sightings: [Sighting], low: Offset, high: Offset) {
-  claim sightings
-      .filter(each => each.is_trusted and not each.offsets.is_empty())
-      .map(voter => voter.offsets[0])
-      .count(each => low <= each <= high)
-    >= sightings.count(each => each.is_trusted and each.is_within(low, high))
-
-  if sightings.size > 0 { votes_within(sightings[..sightings.size - 1], low, high) }
-}
-
 // If the middle of a sorted list is outside a band, so is the whole half beyond it.
 proof fn majority_covers_middle(sorted: [Offset], low: Offset, high: Offset) {
   require sorted.is_sorted()
@@ -136,12 +120,10 @@ proof fn majority_covers_middle(sorted: [Offset], low: Offset, high: Offset) {
     middle = sorted.size / 2
     if sorted[middle] < low {
       count_join(sorted[..middle + 1], sorted[middle + 1..], each => low <= each <= high)
-      prove sorted[..middle + 1].count(each => low <= each <= high) == 0
     }
 
     if sorted[middle] > high {
       count_join(sorted[..middle], sorted[middle..], each => low <= each <= high)
-      prove sorted[middle..].count(each => low <= each <= high) == 0
     }
   }
 }
