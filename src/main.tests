@@ -202,6 +202,44 @@ test "a round, its resend and a replacement can arrive in any order" {
   })
 }
 
+test "a late replacement corrects a wall for good, and leaves the verdicts as they were" {
+  with_server(() => {
+    for n in 1..=3 { expect send("engineer", "REFERENCE R{n} {n * 1000}") == "OK" }
+    for request in [
+      "BUILDING chawl settlement=50 rate=5 tilt=2",
+      "MARKER A chawl",
+      "MARKER B chawl",
+      "WALL north A@0 B@4",
+    ] {
+      expect send("engineer", request) == "OK"
+    }
+
+    references = "R1=1000 R2=2000 R3=3000"
+    for (day, markers) in [
+      ("01", "A=0 B=0"),
+      ("04", "A=-3 B=-3"),
+      ("13", "A=-12"),
+      ("14", "A=-13 B=40"),
+      ("16", "A=-15 B=38"),
+    ] {
+      request = "ROUND 2026-01-{day}T00:00:00Z {references} {markers} {references}"
+      expect send("instrument", request).starts_with("OK ")
+    }
+
+    expect send("engineer", "REPLACE B 2026-01-14T00:00:00Z") == "OK"
+    shown = send("engineer", "SHOW chawl")
+    expect shown.lines()[3]
+      == "wall north differential=0.00 tilt=0.00 ratio=0 at=2026-01-16T00:00:00.000Z"
+
+    power_loss()
+    start([])
+    reconnect()
+    expect send("engineer", "SHOW chawl") == shown
+    expect send("engineer", "ROUNDS").lines()[4..].map(line => line.contains(" exceeded "))
+      == [true, true]
+  })
+}
+
 test "an instrument may be quiet for hours, and the site is stale meanwhile" {
   with_server(() => {
     set_up_site()

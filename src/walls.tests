@@ -89,3 +89,99 @@ test "a wall runs one way along distinct markers of one building" {
 
   expect tilts(edit site).size == 1
 }
+
+// ## Markers that go unread
+
+// Midnight on that day of January 2026, as the bench counts hours.
+fn day(n: Int) -> Int { 24 * (n - 366) }
+
+fn site_along(stations: Str) -> Bench {
+  var site = Bench(references: 3)
+  site.set_up(["BUILDING chawl settlement=50 rate=5 tilt=2"])
+  for station in stations.words() { site.set_up(["MARKER {station.cut('@').0} chawl"]) }
+  site.set_up(["WALL north {stations}"])
+  site
+}
+
+// Sends a round on each of the days, and returns the last reply.
+fn survey(edit site: Bench, rounds: [(Int, Str)]) -> Text {
+  var reply = ""
+  for (n, markers) in rounds { reply = site.steady(day(n), markers) }
+  reply
+}
+
+fn replace_b_on_day_14(edit site: Bench) {
+  site.now = max(site.now, hour(day(14)))
+  site.set_up(["REPLACE B 2026-01-14T00:00:00Z"])
+}
+
+fn wall_lines(edit site: Bench) -> List<Text> {
+  site.report("SHOW chawl").filter(line => line.starts_with("wall "))
+}
+
+test "even sinking isn't tilt, when a marker is missing for days and then replaced" {
+  var site = site_along("A@0 B@4")
+  is_told_late = each(false, true)
+  _ = survey(edit site, [(1, "A=0 B=0"), (4, "A=-3 B=-3"), (13, "A=-12")])
+  if not is_told_late { replace_b_on_day_14(edit site) }
+  _ = survey(edit site, [(14, "A=-13 B=40"), (16, "A=-15 B=38")])
+  if is_told_late { replace_b_on_day_14(edit site) }
+
+  shown = site.report("SHOW chawl")
+  expect shown[..2].map(line => bench.field(line, "settlement")) == ["15.00", "5.00"]
+  expect shown[2] == "wall north differential=0.00 tilt=0.00 ratio=0 at=2026-01-16T00:00:00.000Z"
+  expect site.report("STATUS") == ["site safe round={hour(day(16))} stage=-"]
+
+  verdict = if is_told_late { "exceeded" } else { "safe" }
+  expect site.report("ROUNDS")[3..].all(line => line.contains(" {verdict} "))
+}
+
+test "a tilt that was seen isn't hidden by a replacement" {
+  var site = site_along("A@0 B@4")
+  _ = survey(edit site, [(1, "A=0 B=0"), (4, "A=-3 B=-10")])
+  replace_b_on_day_14(edit site)
+  expect survey(edit site, [(14, "A=-13 B=40"), (16, "A=-15 B=33")])
+    == "OK exceeded shift=0.00 moved=- exceeded=1 unread=0 ignored=0"
+
+  at = hour(day(16))
+  alarm = "exceeded chawl north tilt=3.00 limit=2.00 at={at}"
+  expect wall_lines(edit site) == ["wall north differential=12.00 tilt=3.00 ratio=1:333 at={at}"]
+  expect site.report("STATUS") == ["site exceeded round={at} stage=-", alarm]
+  expect bench.field(site.report("REPORT chawl")[1], "tilt") == "3.00@north"
+  expect site.report("REPORT chawl")[2] == "  {alarm} last={at}"
+}
+
+test "even sinking isn't tilt, when a marker is hidden as its neighbor is first read" {
+  var site = site_along("A@0 B@4")
+  reply = survey(edit site, [(1, "A=0"), (11, "B=0"), (12, "A=-11 B=-1"), (13, "A=-12 B=-2")])
+  expect reply.starts_with("OK safe ")
+  expect wall_lines(edit site)
+    == ["wall north differential=0.00 tilt=0.00 ratio=0 at=2026-01-13T00:00:00.000Z"]
+}
+
+test "even sinking isn't tilt, when a marker is hidden as its neighbor is last read" {
+  var site = site_along("A@0 B@4")
+  expect survey(edit site, [(1, "A=0 B=0"), (2, "A=-1 B=-1"), (12, "A=-11"), (13, "B=-12")])
+    == "OK incomplete shift=0.00 moved=- exceeded=0 unread=1 ignored=0"
+  expect wall_lines(edit site)
+    == ["wall north differential=0.00 tilt=0.00 ratio=0 at=2026-01-02T00:00:00.000Z"]
+}
+
+test "markers that were never read together have no differential" {
+  var site = site_along("A@0 B@4")
+  _ = survey(edit site, [(1, "A=0"), (2, "B=0"), (3, "A=-2"), (4, "B=-2")])
+  expect wall_lines(edit site) == ["wall north differential=- tilt=- ratio=- at=-"]
+}
+
+test "replacing a middle marker interrupts its bays, and not the wall from end to end" {
+  var site = site_along("A@0 B@4 C@8")
+  _ = survey(edit site, [(1, "A=0 B=0 C=0"), (4, "A=-3 B=-4 C=-5")])
+  replace_b_on_day_14(edit site)
+  reply = survey(edit site, [(14, "A=-13 B=40 C=-19"), (16, "A=-15 B=37 C=-23")])
+  expect reply.starts_with("OK safe ")
+  expect wall_lines(edit site) == [
+    "wall north differential=8.00 tilt=1.00 ratio=1:1000 at={hour(day(16))}",
+    "wall north:A:B differential=2.00 tilt=0.50 ratio=1:2000 at={hour(day(16))}",
+    "wall north:B:C differential=2.00 tilt=0.50 ratio=1:2000 at={hour(day(16))}",
+  ]
+}
