@@ -1,0 +1,214 @@
+// These tests draw a building's history, with markers hidden and replaced and walls changed at any
+// point, and check every figure that's given for its walls.
+import ./bench { Bench, hour }
+import ./units { Mm }
+
+type MarkerIndex = Int where 0 <= it < 3
+type Hours = Int where -3 <= it <= 12
+
+// The wall's markers in order, a meter apart.
+table Layout | markers: Str {
+  forward    | "012"
+  backward   | "210"
+  ends       | "02"
+  retired    | ""
+}
+
+type Chore = replace(MarkerIndex, hours_ago: Hours) | lay_out(Layout) | start_stage
+
+// The engineer does some chores, and then there's a round. Rounds are two hours apart.
+data Turn { chores: List<Chore>, heights: [i8; 3], hidden: Hidden }
+
+// The markers that a round doesn't measure.
+table Hidden | markers: Str {
+  nothing    | ""
+  first      | "0"
+  middle     | "1"
+  last       | "2"
+  first_two  | "01"
+  last_two   | "12"
+  references | "012"  // The round is unusable.
+}
+
+fn new_site() -> Bench {
+  var site = Bench(references: 3)
+  site.set_up(["BUILDING chawl settlement=10000 rate=10000 tilt=20"])
+  for i in 0..3 { site.set_up(["MARKER M{i} chawl"]) }
+  site.set_up([wall_request(:forward)])
+  site
+}
+
+fn indexes(digits: Str) -> List<Int> { digits.bytes.map(digit => Int(digit - '0')) }
+
+fn wall_request(layout: Layout) -> Text {
+  if layout is :retired { return "RETIRE north" }
+  var request = "WALL north"
+  for meters, i in indexes(layout.markers) { request.add(" M{i}@{meters}") }
+  request
+}
+
+fn send_round(edit site: Bench, at: Int, heights: [Int], hidden: Hidden) -> Text {
+  seen = [0, 1, 2].filter(i => not indexes(hidden.markers).has(i))
+  if hidden is :references { return site.round(at, "R1=1000 M0=7 M1=8 M2=9 R2=2000") }
+  site.steady(at, seen.map(i => "M{i}={heights[i]}").join(" "))
+}
+
+// The given fields of each wall line, as of that hour.
+fn shown(edit site: Bench, at: Int, names: [Str]) -> List<Text> {
+  lines = site.report("SHOW chawl {hour(at)}").filter(line => line.starts_with("wall "))
+  lines.map(line => names.map(name => bench.field(line, name)).join(" "))
+}
+
+// ## The rule, applied slowly to every round
+
+data Model {
+  rounds: List<(Int, Turn)> = [],
+  replacements: List<(Int, Int)> = [],  // A marker and an hour.
+  layout: Layout = :forward,
+  stages: List<Int> = [0],
+}
+
+data Expected { name: Text, at: Int, differential: Mm, tilt: Mm }
+
+fn Model.span(self, name: Str, near: Int, far: Int, meters: Int, until: Int) -> Expected? {
+  both = @rounds.filter(((at, turn)) => {
+    at <= until and not indexes(turn.hidden.markers).any(i => i == near or i == far)
+  })
+
+  var total = 0
+  for n in 1..both.size {
+    ((start, before), (end, after)) = (both[n - 1], both[n])
+    if @replacements.any(((i, at)) => (i == near or i == far) and start < at <= end) { continue }
+    total += Int(before.heights[far]) - after.heights[far]
+    total -= Int(before.heights[near]) - after.heights[near]
+  }
+
+  at = (try both.last()).0
+  Expected { name, at, differential: Mm(total), tilt: Mm.units(total * 100 / meters) }
+}
+
+fn Model.spans(self, until: Int) -> List<Expected?> {
+  match indexes(@layout.markers) {
+    [a, b] => [@span("north", a, b, 1, until)]
+    [a, b, c] => [
+      @span("north", a, c, 2, until),
+      @span("north:M{a}:M{b}", a, b, 1, until),
+      @span("north:M{b}:M{c}", b, c, 1, until),
+    ]
+    else => []
+  }
+}
+
+fn Model.known_spans(self, until: Int) -> List<Expected> { @spans(until).filter_map(span => span) }
+
+fn Model.alarms(self, until: Int) -> List<Text> {
+  over = @known_spans(until).filter(span => span.tilt.abs() > 20)
+  over.map(span => "exceeded chawl {span.name} tilt={span.tilt} limit=20.00 at={hour(span.at)}")
+}
+
+fn Model.check_reports(self, edit site: Bench) {
+  (latest, _) = @rounds.last() else return
+  expect site.report("STATUS").filter(line => line.starts_with("exceeded ")) == @alarms(latest)
+
+  for at in max(latest - 16, -1)..=latest + 1 {
+    expect shown(edit site, at, ["differential", "tilt", "at"]) == @spans(at).map(span => {
+      if span is some(it) { "{it.differential} {it.tilt} {hour(it.at)}" } else { "- - -" }
+    })
+  }
+
+  starts = @stages.filter(start => start <= latest)
+  peaks = site.report("REPORT chawl").filter(line => line.starts_with("  settlement="))
+  expect peaks.map(line => bench.field(line, "tilt")) == List.filled_by(starts.size, n => {
+    end = if starts.get(n + 1) is some(next) { next - 1 } else { latest }
+    measured = @known_spans(end).filter(span => span.at >= starts[n])
+    if measured.min_by(span => -span.tilt.abs()) is some(it) { "{it.tilt}@{it.name}" } else { "-" }
+  })
+}
+
+fn Model.do_chore(edit self, edit site: Bench, chore: Chore, now: Int) {
+  match chore {
+    :replace(i, hours_ago) => {
+      site.now = hour(now + 3)
+      site.set_up(["REPLACE M{i} {hour(now - hours_ago)}"])
+      @replacements.push((i, now - hours_ago))
+    }
+    :lay_out(layout) => {
+      if layout != @layout { site.set_up([wall_request(layout)]) }
+      @layout = layout
+    }
+    :start_stage => {
+      site.set_up(["STAGE s{now} {hour(now)} 1"])
+      @stages.push_unique(now)
+    }
+  }
+}
+
+test "every wall figure comes from the rounds that measured both markers" (turns: List<Turn>) {
+  var site = new_site(), model = Model {}
+  for n, turn in turns {
+    for chore in turn.chores { model.do_chore(edit site, chore, 2 * n) }
+    model.check_reports(edit site)
+
+    reply = send_round(edit site, 2 * n, turn.heights.map(height => Int(height)), turn.hidden)
+    model.rounds.push((2 * n, turn))
+    expect bench.field(reply, "exceeded") == "{model.alarms(2 * n).size}"
+    if turn.hidden is :nothing {
+      expect reply.starts_with("OK safe ") == model.alarms(2 * n).is_empty()
+    }
+  }
+
+  model.check_reports(edit site)
+}
+
+// ## What must never happen, whatever the rule is
+
+// The building sinks, a marker may be replaced by one at another height, and then there's a round.
+data EvenTurn { sinks: u8, replaced: (MarkerIndex, i8)?, is_told_late: Bool, hidden: Hidden }
+
+fn is_level(edit site: Bench, at: Int) -> Bool {
+  shown(edit site, at, ["differential", "tilt"]).all(figures => figures is "0.00 0.00" | "- -")
+}
+
+test "a building that sinks evenly never shows a tilt" (turns: List<EvenTurn>) {
+  var site = new_site(), heights = [0, 500, -70], untold = List<Text>()
+  for at, turn in turns {
+    for edit height in heights { height -= turn.sinks }
+    if turn.replaced is some((i, offset)) {
+      heights[i] += offset
+      request = "REPLACE M{i} {hour(at)}"
+      site.now = hour(at)
+      if turn.is_told_late { untold.push(request) } else { site.set_up([request]) }
+    }
+
+    _ = send_round(edit site, at, heights, turn.hidden)
+    if untold.is_empty() { expect is_level(edit site, at) }
+  }
+
+  for request in untold { site.set_up([request]) }
+  for at in 0..turns.size { expect is_level(edit site, at) }
+}
+
+test "replacing a marker neither adds to a wall's tilt nor takes away from it" (
+  heights: [i8; 3],
+  replaced: MarkerIndex,
+  sinks_while_missing: List<u8>,
+  new_height: i16,
+) {
+  var site = new_site(), now = heights.map(height => Int(height))
+  _ = send_round(edit site, 0, [0, 0, 0], :nothing)
+  _ = send_round(edit site, 1, now, :nothing)
+  before = shown(edit site, 1, ["tilt"])
+
+  var at = 2
+  for sinks in sinks_while_missing {
+    for edit height in now { height -= sinks }
+    _ = send_round(edit site, at, now, [Hidden.first, Hidden.middle, Hidden.last][replaced])
+    expect shown(edit site, at, ["tilt"]) == before
+    at += 1
+  }
+
+  now[replaced] = new_height
+  _ = send_round(edit site, at, now, :nothing)
+  site.set_up(["REPLACE M{replaced} {hour(at)}"])
+  expect shown(edit site, at, ["tilt"]) == before
+}
