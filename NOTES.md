@@ -1,14 +1,7 @@
 # Notes
 
 ## Open questions
-SPEC.md is a brief, so these are decided here. The owner may want them otherwise.
-- **How many references are too few?** A round needs three that agree, and they must include more
-  than half of the trusted references, counting any that the instrument couldn't see.
-- **What if most references sink together?** Heights alone can't tell that from the others rising.
-  It hides the same amount of settlement, so the references still need an occasional check against
-  a benchmark far from the site.
-- **What about movement while a marker is missing?** The new marker starts from the old one's last
-  settlement, so whatever the building did between those two readings is not counted.
+None.
 
 ## Rules that must always hold
 1. A bumped instrument never appears as every building moving.
@@ -18,6 +11,9 @@ SPEC.md is a brief, so these are decided here. The owner may want them otherwise
 5. The site is called safe only if every marker was just measured and no limit is exceeded.
 6. A round that was acknowledged is never lost, changed or counted twice.
 7. Only the instrument sends rounds, and only the engineer reads them or changes the site.
+8. A building that sinks evenly never shows a tilt, whichever markers are hidden, added late or
+   replaced, once the replacements are reported.
+9. Replacing a marker neither adds to a wall's tilt nor takes away from it.
 
 ## Other rules
 - A bump in the middle of a round is noticed once it's over twice the tolerance. The references on
@@ -31,9 +27,7 @@ SPEC.md is a brief, so these are decided here. The owner may want them otherwise
 - A rate is the faster of two: since the last sample that's at least a day old, and since the first
   sample of the last 24 hours. A change in less than a day isn't scaled up to a day.
 - Acceleration compares two intervals of at least a day each. It's shown, and has no limit.
-- Two markers on a wall are compared from when both had first been read until the earlier of their
-  last readings. Tilt is positive if the further one sank more, and is checked end to end and in
-  each bay.
+- A trusted reference that the instrument couldn't see counts against a round being usable.
 - A replacement's first reading counts as a measurement, though it can show no movement.
 - A limit stays exceeded while its marker is unread, and is listed even after an unusable round.
 - A round's verdict and alarms stay as they were first reported. `STATUS`, `SHOW`, `HISTORY` and the

@@ -99,6 +99,22 @@ is the first of these that applies:
 | `incomplete` | The round missed a marker, a building has no markers, or there are no buildings |
 | `safe` | None of those |
 
+A wall is checked from end to end and in each bay, and each of those spans compares its two markers
+only at rounds that measured both. Their `differential` is zero at the first such round. From one to
+the next, it changes by how much more the further marker sank, or stays as it was if either was
+replaced in between. The span's `at` is the last such round, and with none its figures are all `-`.
+
+## What the readings can't say
+- **How a wall leaned while a marker was missing.** If the marker was replaced, any leaning between
+  the last round that measured the old one with its neighbor and the first that measured the new one
+  with it is never counted. If it was only hidden, the leaning shows once both are read together.
+- **So a differential can differ from the gap between the two markers' settlements,** each of which
+  counts from that marker's own readings. A wall's bays needn't add up to its end-to-end figure.
+- **How far a missing marker sank.** A new marker starts from the old one's last settlement, with
+  nothing estimated for the gap.
+- **Whether most references sank together.** That looks like the others rising, and hides as much
+  settlement, so check the references now and then against a benchmark far from the site.
+
 ## What's proved
 - A round gets a shift only if at least three references agree with it, including more than half of
   the trusted ones.
@@ -108,6 +124,9 @@ is the first of these that applies:
   minus the shift. Picking the anchors, which are the trusted references that agree, is only tested.
 - From one sample to the next, settlement stays the same if the marker was replaced in between, and
   otherwise grows by exactly what it sank. Finding the previous sample is only tested.
+- From one round that measured both of a span's markers to the next, their differential stays the
+  same if either was replaced in between or both sank equally, and otherwise changes by exactly how
+  much more the further one sank. Finding those rounds and the replacements is only tested.
 - Given the buildings' figures, the verdict is `safe` exactly when the round is usable and recent,
   there are buildings, each has markers, all were measured, and no figure is over its limit. It's
   `unusable` exactly when the round isn't usable. Gathering the figures is only tested.
@@ -118,4 +137,5 @@ a usable round measures a marker, and a round with no shift is recorded as `unus
 
 **Only tested:** everything else. That includes rate, acceleration, tilt, the reports, sign-in, and
 that acknowledged rounds survive crashes and count once. The whole path from readings to settlement
-is compared with a simulated site whose true heights are known.
+is compared with a simulated site whose true heights are known, and the walls' figures with a slow
+model that visits every round.

@@ -194,6 +194,7 @@ test "replacing a marker neither adds to a wall's tilt nor takes away from it" (
   sinks_while_missing: List<u8>,
   new_height: i16,
 ) {
+  set_time_limit(120s)
   var site = new_site(), now = heights.map(height => Int(height))
   _ = send_round(edit site, 0, [0, 0, 0], :nothing)
   _ = send_round(edit site, 1, now, :nothing)

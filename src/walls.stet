@@ -1,10 +1,11 @@
 // Uneven settlement along a wall.
+import ./differential { Pair }
 import ./state { State, Station, Wall }
 import ./units { Mm, Name }
 
 // Both figures are positive if the end that's further along the wall has sunk more.
 pub data Lean {
-  at: Moment,
+  at: Moment,  // The last round that measured both ends.
   differential: Mm,
   tilt: Mm,  // Per meter, so 2.00 is 1 in 500.
 }
@@ -28,23 +29,12 @@ pub fn spans(state: State, name: Name, wall: Wall, at: Moment) -> List<Span> {
   found
 }
 
-// Two markers are compared only over the time that both were being read. Otherwise a building that
-// sinks evenly would seem to lean toward whichever was watched for longer.
 fn lean(state: State, near: Station, far: Station, at: Moment) -> Lean? {
-  start = max((try state.first_sample(near.marker)).at, (try state.first_sample(far.marker)).at)
-  end = min(
-    (try state.sample_as_of(near.marker, at)).at,
-    (try state.sample_as_of(far.marker, at)).at,
-  )
-  if end < start { return none }
-
-  differential = sank(state, far.marker, start, end) - sank(state, near.marker, start, end)
+  comparison = try differential.compare(state, Pair { near: near.marker, far: far.marker }, at)
   centimeters = (far.distance - near.distance).units
-  Lean { at: end, differential, tilt: units.scale_up(differential, 100, centimeters) }
-}
-
-fn sank(state: State, marker: Name, start: Moment, end: Moment) -> Mm {
-  first = state.sample_as_of(marker, start) else panic("the marker was read by the start")
-  last = state.sample_as_of(marker, end) else panic("the end isn't before the start")
-  last.settlement - first.settlement
+  Lean {
+    at: comparison.levels.at,
+    differential: comparison.differential,
+    tilt: units.scale_up(comparison.differential, 100, centimeters),
+  }
 }

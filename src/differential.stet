@@ -1,0 +1,102 @@
+// Follows two markers from each round that measured both to the next. A round that measured only
+// one is left out, or a building that sinks evenly would seem to lean toward that marker.
+import ./state { State }
+import ./units { Level, Mm, Name }
+
+// The far marker is the one that's further along the wall.
+pub data Pair { near: Name, far: Name }
+
+// The two markers' levels in a round that measured both.
+pub data Levels { at: Moment, near: Level, far: Level }
+
+// The differential is how much more the far marker had been seen to sink by that round.
+pub data Comparison { levels: Levels, differential: Mm }
+
+// `replacements` has the times when either marker was replaced.
+fn next_comparison(previous: Comparison?, levels: Levels, replacements: [Moment]) -> Comparison {
+  claim result.levels == levels
+  claim if previous is none { result.differential == 0 }
+  claim if previous is some(last) {
+    if any time in replacements { last.levels.at < time <= levels.at } {
+      result.differential == last.differential
+    } else {
+      result.differential - last.differential
+        == (last.levels.far - levels.far) - (last.levels.near - levels.near)
+    }
+  }
+
+  // Sinking evenly never makes a wall lean, and never straightens one.
+  claim if previous is some(last)
+      and last.levels.far - levels.far == last.levels.near - levels.near {
+    result.differential == last.differential
+  }
+
+  last = previous else return Comparison { levels, differential: 0 }
+  if replacements.any(time => last.levels.at < time <= levels.at) {
+    return Comparison { ..last, levels }
+  }
+
+  change = (levels.near - levels.far) - (last.levels.near - last.levels.far)
+  Comparison { levels, differential: last.differential + change }
+}
+
+// Between replacements, leaving out a round makes no difference to a later one.
+pub proof fn rounds_can_be_skipped(
+  first: Comparison,
+  middle: Levels,
+  last: Levels,
+  replacements: [Moment],
+) {
+  require first.levels.at <= middle.at <= last.at
+  require every time in replacements { not (first.levels.at < time <= last.at) }
+  claim next_comparison(next_comparison(first, middle, replacements), last, replacements)
+    == next_comparison(first, last, replacements)
+}
+
+// Returns the comparison at the last round that measured both markers, at or before a time. It
+// visits only the first and last such rounds between one replacement and the next.
+pub fn compare(state: State, pair: Pair, at: Moment) -> Comparison? {
+  replacements = replacements_of(state, pair.near) + replacements_of(state, pair.far)
+  var comparison: Comparison? = none
+  var start = (try state.first_sample(pair.near)).at
+  while first_levels(state, pair, start, at) is some(first) {
+    next_replacement = replacements.filter(time => first.at < time <= at).min()
+    end = if next_replacement is some(time) { time - 1us } else { at }
+    last = last_levels(state, pair, end) else panic("both were measured at `first`")
+
+    comparison = next_comparison(comparison, first, replacements)
+    comparison = next_comparison(comparison, last, replacements)
+    start = next_replacement else break
+  }
+
+  comparison
+}
+
+fn replacements_of(state: State, marker: Name) -> List<Moment> {
+  state.markers.get(marker)?.replacements else panic("a wall's markers exist")
+}
+
+// Finds the first round from `start` through `end` that measured both markers. Each marker skips to
+// the other's next sample, so a long gap costs no more than a short one.
+fn first_levels(state: State, pair: Pair, start: Moment, end: Moment) -> Levels? {
+  var at = start
+  while at <= end {
+    near = try state.first_sample_from(pair.near, at)
+    far = try state.first_sample_from(pair.far, near.at)
+    at = far.at
+    if near.at == at <= end { return Levels { at, near: near.level, far: far.level } }
+  }
+
+  none
+}
+
+// Finds the last round through `end` that measured both markers, in the same way.
+fn last_levels(state: State, pair: Pair, end: Moment) -> Levels? {
+  var at = end
+  loop {
+    near = try state.sample_as_of(pair.near, at)
+    far = try state.sample_as_of(pair.far, near.at)
+    at = far.at
+    if near.at == at { return Levels { at, near: near.level, far: far.level } }
+  }
+}
