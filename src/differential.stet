@@ -6,11 +6,16 @@ import ./units { Level, Mm, Name }
 // The far marker is the one that's further along the wall.
 pub data Pair { near: Name, far: Name }
 
+pub Pair is Ordered
+
 // The two markers' levels in a round that measured both.
 pub data Levels { at: Moment, near: Level, far: Level }
 
 // The differential is how much more the far marker had been seen to sink by that round.
 pub data Comparison { levels: Levels, differential: Mm }
+
+// The comparison at the last round, through a time, that measured both markers.
+pub data Progress { through: Moment, comparison: Comparison? }
 
 // `replacements` has the times when either marker was replaced.
 fn next_comparison(previous: Comparison?, levels: Levels, replacements: [Moment]) -> Comparison {
@@ -53,33 +58,43 @@ pub proof fn rounds_can_be_skipped(
     == next_comparison(first, last, replacements)
 }
 
-// Returns the comparison at the last round that measured both markers, at or before a time. It
-// visits only the first and last such rounds between one replacement and the next.
-pub fn compare(state: State, pair: Pair, at: Moment) -> Comparison? {
+// Compares two markers as of a time. It carries on from the latest round's progress where it can,
+// and visits only the first and last rounds between one replacement and the next.
+pub fn compare(state: State, pair: Pair, at: Moment) -> Progress {
+  var known = state.progress.get(pair)
+  if known?.comparison?.levels.at is some(latest) and latest > at { known = none }
+
   replacements = replacements_of(state, pair.near) + replacements_of(state, pair.far)
-  var comparison: Comparison? = none
-  var start = (try state.first_sample(pair.near)).at
-  while first_levels(state, pair, start, at) is some(first) {
+  var comparison = known?.comparison, through = known?.through
+  while first_levels(state, pair, through, at) is some(first) {
     next_replacement = replacements.filter(time => first.at < time <= at).min()
     end = if next_replacement is some(time) { time - 1us } else { at }
     last = last_levels(state, pair, end) else panic("both were measured at `first`")
 
     comparison = next_comparison(comparison, first, replacements)
     comparison = next_comparison(comparison, last, replacements)
-    start = next_replacement else break
+    through = end
   }
 
-  comparison
+  Progress { through: at, comparison }
+}
+
+// Drops the progress that a marker's replacement at this time makes wrong.
+pub fn forget_from(edit state: State, marker: Name, at: Moment) {
+  for (pair, progress) in state.progress.all().to_list() {
+    if pair.near != marker and pair.far != marker { continue }
+    if progress.comparison is some(last) and last.levels.at >= at { state.progress.remove(pair) }
+  }
 }
 
 fn replacements_of(state: State, marker: Name) -> List<Moment> {
   state.markers.get(marker)?.replacements else panic("a wall's markers exist")
 }
 
-// Finds the first round from `start` through `end` that measured both markers. Each marker skips to
-// the other's next sample, so a long gap costs no more than a short one.
-fn first_levels(state: State, pair: Pair, start: Moment, end: Moment) -> Levels? {
-  var at = start
+// Finds the first round after `after` and through `end` that measured both markers. Each marker
+// skips to the other's next sample, so a long gap costs no more than a short one.
+fn first_levels(state: State, pair: Pair, after: Moment?, end: Moment) -> Levels? {
+  var at = if after is some(time) { time + 1us } else { (try state.first_sample(pair.near)).at }
   while at <= end {
     near = try state.first_sample_from(pair.near, at)
     far = try state.first_sample_from(pair.far, near.at)

@@ -14,7 +14,11 @@ table Layout | markers: Str {
   retired    | ""
 }
 
-type Chore = replace(MarkerIndex, hours_ago: Hours) | lay_out(Layout) | start_stage
+type Chore =
+  | replace(MarkerIndex, hours_ago: Hours)
+  | lay_out(Layout)
+  | start_stage
+  | open_old_data  // It was saved before rounds kept their progress.
 
 // The engineer does some chores, and then there's a round. Rounds are two hours apart.
 data Turn { chores: List<Chore>, heights: [i8; 3], hidden: Hidden }
@@ -140,6 +144,7 @@ fn Model.do_chore(edit self, edit site: Bench, chore: Chore, now: Int) {
       site.set_up(["STAGE s{now} {hour(now)} 1"])
       @stages.push_unique(now)
     }
+    :open_old_data => site.state.progress.clear()
   }
 }
 

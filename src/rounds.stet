@@ -46,6 +46,7 @@ pub fn collect(edit state: State, at: Moment, readings: [Reading], tolerance: To
   state.rounds.insert(at, round)
   state.readings.insert(at, copy readings)
   for building in buildings { record_breaches(edit state, building, at) }
+  save_progress(edit state, buildings)
   round
 }
 
@@ -92,6 +93,14 @@ fn add_sample(edit state: State, point: Name, at: Moment, level: Level) {
   marker = state.watched_marker(point) else return
   sample = settlement.next_sample(state.sample_as_of(point, at), at, level, marker.replacements)
   state.samples.insert((point, at), sample)
+}
+
+// This also drops the pairs that are no longer on a wall.
+fn save_progress(edit state: State, buildings: [Figures]) {
+  state.progress.clear()
+  for building in buildings {
+    for span in building.spans { state.progress.put(span.pair, span.progress) }
+  }
 }
 
 // A breach that stands from an earlier round was recorded by that round.

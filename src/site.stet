@@ -1,5 +1,6 @@
 // The engineer's commands, which describe the site. Each edits a draft of the State, which is
 // discarded if the command is rejected.
+import ./differential
 import ./protocol { Setup }
 import ./rejection { reject }
 import ./settlement
@@ -101,6 +102,7 @@ fn replace_marker(edit state: State, name: Name, at: Moment) {
   }
 
   state.markers.put(name, marker)
+  differential.forget_from(edit state, name, at)
 }
 
 // A marker or a building is only set aside, so that its history can still be read.

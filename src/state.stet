@@ -1,6 +1,7 @@
 // The stored data, and the rules that every change to it has to follow.
 import server/saved_state
 import server/store
+import ./differential { Pair, Progress }
 import ./settlement { Sample }
 import ./units { Distance, Height, Limit, Mm, Name, Offset }
 import ./verdict { Breach, Verdict }
@@ -52,6 +53,10 @@ pub data State {
   markers: store.Table<Name, Marker> = store.Table(),
   walls: store.Table<Name, Wall> = store.Table(),
   stages: store.Table<Moment, Stage> = store.Table(),
+
+  // Where the latest round got to with each span's markers, so the next needn't start again. It's
+  // only a shortcut, and a missing row is worked out from the samples.
+  progress: store.Table<Pair, Progress> = store.Table(),
 
   // These grow for as long as the site is watched.
   rounds: store.Table<Moment, Round, store.OnDisk> = store.Table(),

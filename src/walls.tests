@@ -1,4 +1,5 @@
 import ./bench { Bench, hour }
+import ./settlement
 
 fn site_with_wall() -> Bench {
   var site = Bench(references: 3)
@@ -184,4 +185,29 @@ test "replacing a middle marker interrupts its bays, and not the wall from end t
     "wall north:A:B differential=2.00 tilt=0.50 ratio=1:2000 at={hour(day(16))}",
     "wall north:B:C differential=2.00 tilt=0.50 ratio=1:2000 at={hour(day(16))}",
   ]
+}
+
+test "a round carries on from the one before it, and doesn't go through the history again" {
+  var site = site_along("A@0 B@4")
+  _ = survey(edit site, [(1, "A=0 B=0"), (4, "A=-3 B=-7"), (5, "A=-4"), (6, "B=-9"), (7, "A=-6")])
+
+  // If the next round looked back at these days, it would now find a different lean.
+  for n in 1..=7 {
+    for marker in ["A", "B"] {
+      at = hour(day(n))
+      site.state.samples.put((marker, at), settlement.Sample { at, level: 0, settlement: 0 })
+    }
+  }
+
+  replace_b_on_day_14(edit site)
+  _ = survey(edit site, [(14, "A=-13 B=40"), (16, "A=-15 B=37")])
+  expect bench.field(wall_lines(edit site)[0], "differential") == "5.00"
+}
+
+test "progress is kept only for markers that are on a wall" {
+  var site = site_along("A@0 B@4 C@8")
+  _ = survey(edit site, [(1, "A=0 B=0 C=0")])
+  site.set_up(["WALL north B@0 A@4"])
+  _ = survey(edit site, [(2, "A=0 B=0 C=0")])
+  expect site.state.progress.all().keys() == [Pair { near: "B", far: "A" }]
 }
