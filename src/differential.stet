@@ -58,11 +58,14 @@ pub proof fn rounds_can_be_skipped(
     == next_comparison(first, last, replacements)
 }
 
-// Compares two markers as of a time. It carries on from the latest round's progress where it can,
-// and visits only the first and last rounds between one replacement and the next.
-pub fn compare(state: State, pair: Pair, at: Moment) -> Progress {
-  var known = state.progress.get(pair)
-  if known?.comparison?.levels.at is some(latest) and latest > at { known = none }
+// Compares two markers as of a time. It carries on from the latest round's progress, or from the
+// caller's `earlier` one if that's missing or has gone past the time. From there it visits only the
+// first and last rounds between one replacement and the next.
+pub fn compare(state: State, pair: Pair, at: Moment, earlier: Progress?) -> Progress {
+  require if earlier is some(progress) { progress.through <= at }
+
+  var known = state.progress.get(pair) else earlier
+  if known?.comparison?.levels.at is some(latest) and latest > at { known = earlier }
 
   replacements = replacements_of(state, pair.near) + replacements_of(state, pair.far)
   var comparison = known?.comparison, through = known?.through

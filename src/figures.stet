@@ -1,4 +1,5 @@
 // Everything that's known about one building at one time.
+import ./differential { Pair, Progress }
 import ./movement { Movement }
 import ./settlement { Sample }
 import ./state { Limits, State }
@@ -20,11 +21,13 @@ pub fn of_site(state: State, at: Moment) -> List<Figures> {
   watched.map(((name, _)) => of_building(state, name, at))
 }
 
+// `earlier` is the spans' progress at an earlier time, which saves going over those rounds again.
 pub fn of_building(
   state: State,
   building: Name,
   at: Moment,
   with_retired: Bool = false,
+  earlier: Map<Pair, Progress> = Map(),
 ) -> Figures {
   limits = state.buildings.get(building)?.limits else panic("the building exists")
   var figures = Figures { name: building, limits }
@@ -38,7 +41,7 @@ pub fn of_building(
   for row in state.walls.all() {
     wall = row.value()
     if wall.building == building {
-      figures.spans.append(walls.spans(state, row.key(), wall, at))
+      figures.spans.append(walls.spans(state, row.key(), wall, at, earlier))
     }
   }
 

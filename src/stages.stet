@@ -1,5 +1,6 @@
 // Sets what happened to a building beside the stages of digging.
-import ./figures
+import ./differential { Pair, Progress }
+import ./figures { Figures }
 import ./state { Stage, State }
 import ./units { Mm, Name }
 import ./verdict { Breach }
@@ -39,24 +40,30 @@ pub fn summarize(state: State, building: Name) -> List<Summary> {
   if starts.is_empty() or first < starts[0] { starts.insert(0, first) }
 
   breached = breached_series(state, building)
-  List.filled_by(starts.size, i => {
+  var summaries = List<Summary>(), earlier = Map<Pair, Progress>()
+  for i, start in starts {
     end = if starts.get(i + 1) is some(next) { next - 1us } else { latest }
-    summarize_period(state, building, breached, Period { start: starts[i], end })
-  })
+    known = figures.of_building(state, building, end, with_retired: true, earlier: earlier)
+    summaries.push(summarize_period(state, known, breached, Period { start, end }))
+    earlier = Map.of(known.spans, span => (span.pair, span.progress))
+  }
+
+  summaries
 }
 
-fn summarize_period(state: State, building: Name, breached: [Series], period: Period) -> Summary {
+// `known` has the building's figures at the period's end.
+fn summarize_period(state: State, known: Figures, breached: [Series], period: Period) -> Summary {
   var summary = Summary { stage: state.stage_at(period.start) }
   for row in state.rounds.all().from(period.start).through(period.end) {
     summary.rounds += 1
     if row.value().verdict is :unusable { summary.unusable += 1 }
   }
 
-  summary.find_peaks(state, building, period)
+  summary.find_peaks(state, known, period)
   summary.alarms = breached.filter_map(series => alarm_during(state, series, period))
   for row in state.markers.all() {
     marker = row.value()
-    if marker.building != building { continue }
+    if marker.building != known.name { continue }
     for at in marker.replacements {
       if period.start <= at <= period.end { summary.replacements.push((row.key(), at)) }
     }
@@ -65,8 +72,7 @@ fn summarize_period(state: State, building: Name, breached: [Series], period: Pe
   summary
 }
 
-fn Summary.find_peaks(edit self, state: State, building: Name, period: Period) {
-  known = figures.of_building(state, building, period.end, with_retired: true)
+fn Summary.find_peaks(edit self, state: State, known: Figures, period: Period) {
   for marker in known.markers {
     sample = marker.sample else continue
     if sample.at < period.start { continue }
