@@ -104,6 +104,11 @@ only at rounds that measured both. Their `differential` is zero at the first suc
 the next, it changes by how much more the further marker sank, or stays as it was if either was
 replaced in between. The span's `at` is the last such round, and with none its figures are all `-`.
 
+Each round carries these figures on from the one before. After a `WALL`, a late `REPLACE` or an
+upgrade, the first round works out the spans that need it from their history, as `SHOW` and `REPORT`
+do for past times. That's quick unless two neighbors were long read in different rounds, which costs
+about 0.2 s a span for two years of hourly rounds. slow/years.py times that case.
+
 ## What the readings can't say
 - **How a wall leaned while a marker was missing.** If the marker was replaced, any leaning between
   the last round that measured the old one with its neighbor and the first that measured the new one

@@ -2,6 +2,7 @@
 // point, and check every figure that's given for its walls.
 import ./bench { Bench, hour }
 import ./units { Mm }
+import ./walls
 
 type MarkerIndex = Int where 0 <= it < 3
 type Hours = Int where -3 <= it <= 12
@@ -19,6 +20,7 @@ type Chore =
   | lay_out(Layout)
   | start_stage
   | open_old_data  // It was saved before rounds kept their progress.
+  | catch_up_one_span
 
 // The engineer does some chores, and then there's a round. Rounds are two hours apart.
 data Turn { chores: List<Chore>, heights: [i8; 3], hidden: Hidden }
@@ -145,6 +147,7 @@ fn Model.do_chore(edit self, edit site: Bench, chore: Chore, now: Int) {
       @stages.push_unique(now)
     }
     :open_old_data => site.state.progress.clear()
+    :catch_up_one_span => _ = walls.catch_up(edit site.state, 0s)
   }
 }
 

@@ -6,15 +6,17 @@ import server/listener
 import server/rules
 import server/store
 import ./access { Keys, Role }
-import ./protocol
+import ./protocol { Command }
 import ./rejection { reject, Rejection }
 import ./reports
 import ./requests
 import ./settings { Settings }
 import ./state { database }
+import ./walls
 
 const max_sign_in_size = 512
 const max_line_size = 128 << 10
+const catch_up_time = 500ms  // for each change, during which all other writes wait
 
 pub const options: listener.Options = listener.Options { read_timeout: 60s, shutdown_timeout: 4s }
 
@@ -55,9 +57,20 @@ fn respond(role: Role, line: [u8], settings: Settings) -> Text {
       now = Clock.now()
       store.read_state(database.state(), state => reports.answer(state, query, settings, now))
     }
-    :command(command) => database.change(rules.no_caller(), (state, tx) => {
+    :command(command) => carry_out(command, settings)
+  }
+}
+
+// A round may first have to compare new walls over years of samples. That's saved in parts, since
+// the store would end one long change, and then the round could never be recorded.
+fn carry_out(command: Command, settings: Settings) -> Text {
+  loop {
+    reply: Text? = database.change(rules.no_caller(), (state, tx) => {
+      if command is :round(_, _) and not walls.catch_up(edit state, catch_up_time) { return none }
       requests.run(edit state, command, settings, tx.now)
     })
+
+    if reply is some(text) { return text }
   }
 }
 

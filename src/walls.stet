@@ -12,8 +12,17 @@ pub data Lean {
 
 pub data Span { name: Text, lean: Lean?, pair: Pair, progress: Progress }
 
-// Returns the wall from end to end, and then each bay between two markers, since a wall that sags
-// in the middle can have level ends.
+// Returns the markers at the wall's ends, and then those of each bay, since a wall that sags in the
+// middle can have level ends.
+fn span_ends(wall: Wall) -> List<(Station, Station)> {
+  stations = wall.stations
+  var ends: List<(Station, Station)> = [(stations[0], stations[stations.size - 1])]
+  if stations.size == 2 { return ends }
+
+  for i in 1..stations.size { ends.push((stations[i - 1], stations[i])) }
+  ends
+}
+
 pub fn spans(
   state: State,
   name: Name,
@@ -21,34 +30,37 @@ pub fn spans(
   at: Moment,
   earlier: Map<Pair, Progress>,
 ) -> List<Span> {
-  stations = wall.stations
-  var found: List<Span> = [span(state, name, stations[0], stations[stations.size - 1], at, earlier)]
-  if stations.size == 2 { return found }
+  var found = List<Span>()
+  for i, (near, far) in span_ends(wall) {
+    pair = Pair { near: near.marker, far: far.marker }
+    progress = differential.compare(state, pair, at, earlier.get(pair))
+    centimeters = (far.distance - near.distance).units
+    lean = progress.comparison.map(last => Lean {
+      at: last.levels.at,
+      differential: last.differential,
+      tilt: units.scale_up(last.differential, 100, centimeters),
+    })
 
-  for i in 1..stations.size {
-    (near, far) = (stations[i - 1], stations[i])
-    found.push(span(state, "{name}:{near.marker}:{far.marker}", near, far, at, earlier))
+    label: Text = if i == 0 { name } else { "{name}:{near.marker}:{far.marker}" }
+    found.push(Span { name: label, lean, pair, progress })
   }
 
   found
 }
 
-fn span(
-  state: State,
-  name: Str,
-  near: Station,
-  far: Station,
-  at: Moment,
-  earlier: Map<Pair, Progress>,
-) -> Span {
-  pair = Pair { near: near.marker, far: far.marker }
-  progress = differential.compare(state, pair, at, earlier.get(pair))
-  centimeters = (far.distance - near.distance).units
-  lean = progress.comparison.map(last => Lean {
-    at: last.levels.at,
-    differential: last.differential,
-    tilt: units.scale_up(last.differential, 100, centimeters),
-  })
+// Works out the progress of spans that have none, and returns false if the time runs out first. It
+// does at least one, so calling it again always gets further.
+pub fn catch_up(edit state: State, allowed: Duration) -> Bool {
+  (latest, _) = state.latest_round() else return true
+  deadline = Clock.monotonic() + allowed
+  for wall in state.walls.all().values() {
+    for (near, far) in span_ends(wall) {
+      pair = Pair { near: near.marker, far: far.marker }
+      if state.progress.has(pair) { continue }
+      state.progress.insert(pair, differential.compare(state, pair, latest, none))
+      if Clock.monotonic() >= deadline { return false }
+    }
+  }
 
-  Span { name, lean, pair, progress }
+  true
 }

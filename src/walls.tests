@@ -211,3 +211,18 @@ test "progress is kept only for markers that are on a wall" {
   _ = survey(edit site, [(2, "A=0 B=0 C=0")])
   expect site.state.progress.all().keys() == [Pair { near: "B", far: "A" }]
 }
+
+test "catching up gets further each time, however little time it has" {
+  var site = site_along("A@0 B@4 C@8")
+  _ = survey(edit site, [(1, "A=0 B=0 C=0"), (2, "A=-1 B=-3"), (3, "B=-4 C=-9")])
+  saved = site.state.progress.all().to_list()
+
+  site.state.progress.clear()
+  for done in 1..=3 {
+    expect not catch_up(edit site.state, 0s)
+    expect site.state.progress.size() == done
+  }
+
+  expect catch_up(edit site.state, 0s)
+  expect site.state.progress.all().to_list() == saved
+}
