@@ -71,7 +71,7 @@ data Model {
   rounds: List<(Int, Turn)> = [],
   replacements: List<(Int, Int)> = [],  // A marker and an hour.
   layout: Layout = :forward,
-  stages: List<Int> = [0],
+  stages: List<Int> = [],
 }
 
 data Expected { name: Text, at: Int, differential: Mm, tilt: Mm }
@@ -122,7 +122,7 @@ fn Model.check_reports(self, edit site: Bench) {
     })
   }
 
-  starts = @stages.filter(start => start <= latest)
+  starts = [0] + @stages.filter(start => 0 < start <= latest)
   peaks = site.report("REPORT chawl").filter(line => line.starts_with("  settlement="))
   expect peaks.map(line => bench.field(line, "tilt")) == List.filled_by(starts.size, n => {
     end = if starts.get(n + 1) is some(next) { next - 1 } else { latest }
@@ -143,8 +143,10 @@ fn Model.do_chore(edit self, edit site: Bench, chore: Chore, now: Int) {
       @layout = layout
     }
     :start_stage => {
-      site.set_up(["STAGE s{now} {hour(now)} 1"])
-      @stages.push_unique(now)
+      has_room = @stages.has(now) or @stages.size < 100
+      expect site.send("STAGE s{now} {hour(now)} 1")
+        == if has_room { "OK" } else { "ERR full stages" }
+      if has_room { @stages.push_unique(now) }
     }
     :open_old_data => site.state.progress.clear()
     :catch_up_one_span => _ = walls.catch_up(edit site.state, 0s)
@@ -152,6 +154,7 @@ fn Model.do_chore(edit self, edit site: Bench, chore: Chore, now: Int) {
 }
 
 test "every wall figure comes from the rounds that measured both markers" (turns: List<Turn>) {
+  set_time_limit(120s)
   var site = new_site(), model = Model {}
   for n, turn in turns {
     for chore in turn.chores { model.do_chore(edit site, chore, 2 * n) }
