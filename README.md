@@ -103,6 +103,7 @@ A wall is checked from end to end and in each bay, and each of those spans compa
 only at rounds that measured both. Their `differential` is zero at the first such round. From one to
 the next, it changes by how much more the further marker sank, or stays as it was if either was
 replaced in between. The span's `at` is the last such round, and with none its figures are all `-`.
+Its tilt is the differential over its length, so it's positive if the further marker sank more.
 
 Each round carries these figures on from the one before. After a `WALL`, a late `REPLACE` or an
 upgrade, the first round works out the spans that need it from their history, as `SHOW` and `REPORT`
@@ -131,7 +132,8 @@ about 0.2 s a span for two years of hourly rounds. slow/years.py times that case
   otherwise grows by exactly what it sank. Finding the previous sample is only tested.
 - From one round that measured both of a span's markers to the next, their differential stays the
   same if either was replaced in between or both sank equally, and otherwise changes by exactly how
-  much more the further one sank. Finding those rounds and the replacements is only tested.
+  much more the further one sank. Finding those rounds and the replacements is only tested, and so
+  is carrying the figures on from an earlier round.
 - Given the buildings' figures, the verdict is `safe` exactly when the round is usable and recent,
   there are buildings, each has markers, all were measured, and no figure is over its limit. It's
   `unusable` exactly when the round isn't usable. Gathering the figures is only tested.
