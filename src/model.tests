@@ -1,0 +1,178 @@
+// A slow, plain model of a whole site, written from README.md and NOTES.md. It keeps only what it
+// was told, and works every figure out from the first round on. It calls none of the server's code.
+import ./units { Mm }
+
+pub data Limits { settlement: Mm, rate: Mm, tilt: Mm }
+
+pub data Marker {
+  name: Text,
+  building: Text,
+  is_retired: Bool = false,
+  replacements: List<Moment> = [],
+}
+
+// Each station is a marker, and how many centimeters along the wall it is.
+pub data Wall { name: Text, building: Text, stations: List<(Text, Int)> }
+
+pub data Alarm { building: Text, subject: Text, measure: Text, value: Mm, limit: Mm, at: Moment }
+
+// `levels` has the true level of each marker that the round measured.
+pub data Round { at: Moment, is_usable: Bool, levels: Map<Text, Mm>, alarms: List<Alarm> = [] }
+
+pub data Model {
+  buildings: Map<Text, Limits> = Map(),
+  markers: List<Marker> = [],
+  walls: List<Wall> = [],
+  rounds: List<Round> = [],  // Each is at a whole minute.
+}
+
+const minutes_per_day = 1_440
+
+fn minutes(from: Moment, to: Moment) -> Int { (to - from).seconds() / 60 }
+
+fn divide_away_from_zero(hundredths: Int, divisor: Int) -> Mm {
+  Mm.units(hundredths.sign() * hundredths.abs().ceil_div(divisor))
+}
+
+pub fn dash<T: Shown>(value: T?) -> Text {
+  if value is some(known) { "{known}" } else { "-" }
+}
+
+pub fn Model.latest(self) -> Moment? { @rounds.last()?.at }
+
+fn Model.was_replaced(self, name: Str, after: Moment, through: Moment) -> Bool {
+  @markers.any(it => it.name == name and it.replacements.any(at => after < at <= through))
+}
+
+// ## Markers
+
+pub data Sample { at: Moment, level: Mm, settlement: Mm, is_replacement: Bool }
+
+pub fn Model.samples(self, marker: Str, until: Moment) -> List<Sample> {
+  var samples = List<Sample>()
+  for round in @rounds {
+    if round.at > until { break }
+    level = round.levels.get(marker) else continue
+    var sample = Sample { at: round.at, level, settlement: 0, is_replacement: false }
+    if samples.last() is some(last) {
+      sample.is_replacement = @was_replaced(marker, last.at, round.at)
+      sample.settlement = last.settlement
+      if not sample.is_replacement { sample.settlement += last.level - level }
+    }
+
+    samples.push(sample)
+  }
+
+  samples
+}
+
+// The rate at the last of these samples.
+pub fn rate(samples: [Sample]) -> Mm? {
+  last = try samples.last()
+  earlier = samples[..samples.size - 1]
+  var rates = List<Mm>()
+  if earlier.last_where(it => last.at - it.at >= 24h) is some(start) {
+    sunk = (last.settlement - start.settlement).units
+    rates.push(divide_away_from_zero(sunk * minutes_per_day, minutes(start.at, last.at)))
+  }
+
+  if earlier.first_where(it => last.at - it.at <= 24h) is some(start) {
+    rates.push(last.settlement - start.settlement)
+  }
+
+  rates.max_by(each => each.abs())
+}
+
+// ## Walls
+
+pub data Lean { at: Moment, differential: Mm }
+
+pub fn Model.lean(self, near: Str, far: Str, until: Moment) -> Lean? {
+  both = @rounds.filter(it => it.at <= until and it.levels.has(near) and it.levels.has(far))
+  var differential: Mm = 0
+  for n in 1..both.size {
+    (before, after) = (both[n - 1], both[n])
+    if [near, far].any(name => @was_replaced(name, before.at, after.at)) { continue }
+    differential += before.levels[far] - after.levels[far]
+    differential -= before.levels[near] - after.levels[near]
+  }
+
+  Lean { at: (try both.last()).at, differential }
+}
+
+pub data Span { name: Text, lean: Lean?, tilt: Mm? }
+
+fn Model.span(self, name: Str, near: (Text, Int), far: (Text, Int), until: Moment) -> Span {
+  lean = @lean(near.0, far.0, until)
+  tilt = lean.map(it => divide_away_from_zero(it.differential.units * 100, far.1 - near.1))
+  Span { name, lean, tilt }
+}
+
+pub fn Model.spans(self, building: Str, until: Moment) -> List<Span> {
+  var spans = List<Span>()
+  for Wall { name, stations, .. } in @walls.filter(it => it.building == building) {
+    spans.push(@span(name, stations[0], stations[stations.size - 1], until))
+    if stations.size == 2 { continue }
+    for n in 1..stations.size {
+      (near, far) = (stations[n - 1], stations[n])
+      spans.push(@span("{name}:{near.0}:{far.0}", near, far, until))
+    }
+  }
+
+  spans
+}
+
+// ## Verdicts
+
+pub fn Model.watched(self, building: Str) -> List<Marker> {
+  @markers.filter(it => it.building == building and not it.is_retired)
+}
+
+// Every figure that's over its limit now.
+pub fn Model.alarms(self) -> List<Alarm> {
+  latest = @latest() else return []
+  var figures = List<Alarm>()
+  for building, limits in @buildings {
+    for Marker { name: subject, .. } in @watched(building) {
+      samples = @samples(subject, latest)
+      Sample { at, settlement, .. } = samples.last() else continue
+      figure = Alarm {
+        building,
+        subject,
+        measure: "settlement",
+        value: settlement,
+        limit: limits.settlement,
+        at,
+      }
+      figures.push(figure)
+      value = rate(samples) else continue
+      figures.push(Alarm { ..figure, measure: "rate", value, limit: limits.rate })
+    }
+
+    for span in @spans(building, latest) {
+      (some(Lean { at, .. }), some(value)) = (span.lean, span.tilt) else continue
+      limit = limits.tilt
+      figures.push(Alarm { building, subject: span.name, measure: "tilt", value, limit, at })
+    }
+  }
+
+  figures.filter(it => it.value.abs() > it.limit)
+}
+
+pub fn Alarm.line(self) -> Text {
+  "exceeded {@building} {@subject} {@measure}={@value} limit={@limit} at={@at}"
+}
+
+// The watched markers that the round didn't measure.
+pub fn Model.unread(self, round: Round) -> List<Marker> {
+  @markers.filter(it => not it.is_retired and not round.levels.has(it.name))
+}
+
+pub fn Model.verdict(self, round: Round, age: Duration) -> Text {
+  if not round.is_usable { return "unusable" }
+  if not @alarms().is_empty() { return "exceeded" }
+  if age > 2h { return "stale" }
+  has_gaps = @buildings.any((name, _) => @watched(name).is_empty())
+  if has_gaps or @buildings.is_empty() or not @unread(round).is_empty() { return "incomplete" }
+  "safe"
+}
