@@ -1,7 +1,7 @@
 // This test draws the history of a site with two buildings and three walls, and compares the
 // server's replies with the slow model's.
 import ./bench { Bench, hour }
-import ./model { dash, Limits, Marker, Model, Round, Wall }
+import ./model { dash, Limits, Marker, Model, Round, Stage, Wall }
 import ./units { Mm }
 import ./walls
 
@@ -43,7 +43,10 @@ type RoundsAgo = Int where 0 <= it <= 5
 type Nudge = Int where -1 <= it <= 1
 data When { rounds_ago: RoundsAgo, microseconds: Nudge }
 
+type StageName = cut | deep | raft
+
 type Chore =
+  | stage(StageName, When)
   | replace(Point, When)
   | lay_out(WallName, Layout)
   | retire(Point)
@@ -56,11 +59,18 @@ type Sight = clear | hides(Point) | hides_two(Point, Point) | sees_two_reference
 
 type Chores = List<Chore> where it.size <= 3
 
-// The engineer does some chores, the markers sink, the instrument is bumped, and there's a round.
-data Turn { gap: Gap, chores: Chores, sinks: [i8; 6], bump: i16, sight: Sight }
+// The engineer does some chores and reads the reports. Then the markers sink, the instrument is
+// bumped, and there's a round.
+data Turn { gap: Gap, chores: Chores, looks_at: When, sinks: [i8; 6], bump: i16, sight: Sight }
 type Turns = List<Turn> where it.size <= 12
 
-type Trial { site: Bench, model: Model = Model {}, heights: [Mm; 6] = [0; 6] }
+type Trial {
+  site: Bench,
+  model: Model = Model {},
+  heights: [Mm; 6] = [0; 6],
+  summaries: List<Text> = [],                       // What each round was first told.
+  accelerations: Map<(Text, Moment), Mm?> = Map(),  // What HISTORY showed, once it was checked.
+}
 
 fn Trial.new() -> Trial {
   var trial = Trial { site: Bench(references: 3) }
@@ -120,8 +130,20 @@ fn Trial.retire(edit self, point: Point) {
   if holder is none { @model.markers[Int(point)].is_retired = true }
 }
 
+fn Trial.start_stage(edit self, name: Str, start: Moment) {
+  other = @model.stages.first_where(it => it.start == start and it.name != name)?.name
+  expect @site.send("STAGE {name} {start} 3")
+    == if other is some(stage) { "ERR conflict {stage}" } else { "OK" }
+  if other is not none { return }
+
+  @model.stages.retain(it => it.name != name)
+  @model.stages.push(Stage { name, start })
+  @model.stages.sort_by(it => it.start)
+}
+
 fn Trial.do_chore(edit self, chore: Chore) {
   match chore {
+    :stage(stage, when) => @start_stage(stage.name, @time_of(when))
     :replace(point, when) => {
       at = @time_of(when)
       @site.set_up(["REPLACE {point.name} {at}"])
@@ -173,8 +195,9 @@ fn Trial.send_round(edit self, turn: Turn) {
 
   shift: Mm? = if is_usable { bump } else { none }
   counts = "exceeded={alarms.size} unread={@model.unread(round).size} ignored={ignored}"
-  expect @site.send(request)
-    == "OK {@model.verdict(round, 0s)} shift={dash(shift)} moved=- {counts}"
+  summary = "{@model.verdict(round, 0s)} shift={dash(shift)} moved=- {counts}"
+  expect @site.send(request) == "OK {summary}"
+  @summaries.push(summary)
 }
 
 // ## Checks
@@ -182,7 +205,7 @@ fn Trial.send_round(edit self, turn: Turn) {
 fn Trial.check_status(edit self) {
   round = copy @model.rounds.last() else return
   verdict = @model.verdict(round, @site.now - round.at)
-  var lines: List<Text> = ["site {verdict} round={round.at} stage=-"]
+  var lines: List<Text> = ["site {verdict} round={round.at} stage={@model.stage_at(round.at)}"]
   lines.append(@model.alarms().map(alarm => alarm.line()))
   for building, _ in @model.buildings {
     if @model.watched(building).is_empty() { lines.push("unmarked {building}") }
@@ -214,6 +237,126 @@ fn Trial.check(edit self) {
   @check_status()
 }
 
+fn Trial.check_history(edit self, marker: Str) {
+  samples = @model.samples(marker, @site.now)
+  lines = @site.report("HISTORY {marker}")
+  expect lines.size == samples.size
+  for n, sample in samples {
+    // It has to be the nearest hundredth. Nothing says which way a tie goes.
+    acceleration = Mm.read(bench.field(lines[n], "acceleration"))
+    exact = model.acceleration(samples[..n + 1])
+    expect (acceleration is none) == (exact is none)
+    if (acceleration, exact) is (some(shown), some((numerator, denominator))) {
+      expect 2 * (shown.units * denominator - numerator).abs() <= denominator
+    }
+
+    @accelerations[(marker, sample.at)] = acceleration
+    position = "level={sample.level} settlement={sample.settlement}"
+    stage =
+      "stage={@model.stage_at(sample.at)}{if sample.is_replacement { " replaced" } else { "" }}"
+    expect lines[n] == "sample {sample.at} {position} {@motion(marker, sample.at)} {stage}"
+  }
+}
+
+fn Trial.motion(self, marker: Str, at: Moment) -> Text {
+  samples = @model.samples(marker, at)
+  last = samples.last() else return "rate=- acceleration=-"
+  "rate={dash(model.rate(samples))} acceleration={dash(@accelerations[(marker, last.at)])}"
+}
+
+fn Trial.check_show(edit self, building: Str, at: Moment) {
+  var lines = List<Text>()
+  for Marker { name, .. } in @model.watched(building) {
+    last = copy @model.samples(name, at).last()
+    settled = "settlement={dash(last?.settlement)}"
+    lines.push("marker {name} {settled} {@motion(name, at)} at={dash(last?.at)}")
+  }
+
+  for span in @model.spans(building, at) {
+    ratio =
+      span.tilt.map(tilt => if tilt == 0 { Text("0") } else { "1:{100_000 / tilt.abs().units}" })
+    lean = "differential={dash(span.lean?.differential)} tilt={dash(span.tilt)}"
+    lines.push("wall {span.name} {lean} ratio={dash(ratio)} at={dash(span.lean?.at)}")
+  }
+
+  expect @site.report("SHOW {building} {at}") == lines
+}
+
+// The largest of the figures, up or down, and the first subject that has it.
+fn peak(figures: [(Text, Mm?)]) -> Text {
+  known = figures.filter_map(((subject, figure)) => (subject, try figure))
+  (subject, value) = known.min_by(it => -it.1.abs()) else return "-"
+  "{value}@{subject}"
+}
+
+fn Trial.peaks(self, building: Str, start: Moment, end: Moment) -> Text {
+  var columns = List.filled(4, List<(Text, Mm?)>())
+  for Marker { name, .. } in @model.markers.filter(it => it.building == building) {
+    samples = @model.samples(name, end)
+    last = samples.last_where(it => it.at >= start) else continue
+    change = last.settlement - (samples.last_where(it => it.at < start)?.settlement else 0)
+    row: List<Mm?> = [last.settlement, change, model.rate(samples), @accelerations[(name, last.at)]]
+    for n, figure in row { columns[n].push((name, figure)) }
+  }
+
+  spans = @model.spans(building, end).filter(span => span.lean is some(it) and it.at >= start)
+  columns.push(spans.map(span => (span.name, span.tilt)))
+  labels = ["settlement", "change", "rate", "acceleration", "tilt"]
+  List.filled_by(5, n => "{labels[n]}={peak(columns[n])}").join(" ")
+}
+
+fn Trial.stage_lines(self, building: Str, title: Str, start: Moment, end: Moment) -> List<Text> {
+  rounds = @model.rounds.filter(it => start <= it.at <= end)
+  var lines: List<Text> = [
+    "stage {title} rounds={rounds.size} unusable={rounds.count(it => not it.is_usable)}",
+    "  {@peaks(building, start, end)}",
+  ]
+
+  alarms = rounds.flat_map(it => it.alarms).filter(it => it.building == building)
+  for series in alarms
+      .sorted_by(it => (it.subject, it.measure))
+      .chunks_by(it => (it.subject, it.measure)) {
+    lines.push("  {series[0].line()} last={series[series.size - 1].at}")
+  }
+
+  for marker in @model.markers.filter(it => it.building == building) {
+    for at in marker.replacements {
+      if start <= at <= end { lines.push("  replaced {marker.name} at={at}") }
+    }
+  }
+
+  lines
+}
+
+fn Trial.check_report(edit self, building: Str) {
+  latest = @model.latest() else return
+  first = @model.rounds[0].at
+  begun = @model.stages.filter(it => it.start <= latest)
+  var periods = begun.map(it => ("{it.name} from={it.start} depth=3.00", it.start))
+  if begun.all(it => first < it.start) { periods.insert(0, ("- from=- depth=-", first)) }
+
+  var lines = List<Text>()
+  for n, (title, start) in periods {
+    end = if periods.get(n + 1) is some((_, next)) { next - 1us } else { latest }
+    lines.append(@stage_lines(building, title, start, end))
+  }
+
+  expect @site.report("REPORT {building}") == lines
+}
+
+fn Trial.check_the_past(edit self, when: When) {
+  for point in Point.all { @check_history(point.name) }
+  for building in ["chawl", "temple"] {
+    @check_show(building, @time_of(when))
+    @check_report(building)
+  }
+
+  expect @site.report("ROUNDS") == List.filled_by(@summaries.size, n => {
+    at = @model.rounds[n].at
+    "round {at} {@summaries[n]} stage={@model.stage_at(at)}"
+  })
+}
+
 test "after every command, each reply and the walls' saved progress follow from the history" (
   turns: Turns,
 ) {
@@ -226,7 +369,10 @@ test "after every command, each reply and the walls' saved progress follow from 
       trial.check()
     }
 
+    trial.check_the_past(turn.looks_at)
     trial.send_round(turn)
     trial.check()
   }
+
+  trial.check_the_past(When { rounds_ago: 0, microseconds: 0 })
 }

@@ -19,10 +19,13 @@ pub data Alarm { building: Text, subject: Text, measure: Text, value: Mm, limit:
 // `levels` has the true level of each marker that the round measured.
 pub data Round { at: Moment, is_usable: Bool, levels: Map<Text, Mm>, alarms: List<Alarm> = [] }
 
+pub data Stage { name: Text, start: Moment }
+
 pub data Model {
   buildings: Map<Text, Limits> = Map(),
   markers: List<Marker> = [],
   walls: List<Wall> = [],
+  stages: List<Stage> = [],  // in order of time
   rounds: List<Round> = [],  // Each is at a whole minute.
 }
 
@@ -39,6 +42,10 @@ pub fn dash<T: Shown>(value: T?) -> Text {
 }
 
 pub fn Model.latest(self) -> Moment? { @rounds.last()?.at }
+
+pub fn Model.stage_at(self, at: Moment) -> Text {
+  dash(@stages.last_where(it => it.start <= at)?.name)
+}
 
 fn Model.was_replaced(self, name: Str, after: Moment, through: Moment) -> Bool {
   @markers.any(it => it.name == name and it.replacements.any(at => after < at <= through))
@@ -81,6 +88,17 @@ pub fn rate(samples: [Sample]) -> Mm? {
   }
 
   rates.max_by(each => each.abs())
+}
+
+// The exact acceleration at the last of these samples, as a fraction of hundredths.
+pub fn acceleration(samples: [Sample]) -> (Int, Int)? {
+  last = try samples.last()
+  middle = try samples.last_where(it => last.at - it.at >= 24h)
+  first = try samples.last_where(it => middle.at - it.at >= 24h)
+  (early, late) = (minutes(first.at, middle.at), minutes(middle.at, last.at))
+  gain = (last.settlement - middle.settlement).units * early
+    - (middle.settlement - first.settlement).units * late
+  (2 * gain * minutes_per_day * minutes_per_day, early * late * (early + late))
 }
 
 // ## Walls
