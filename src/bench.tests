@@ -6,7 +6,7 @@ import ./requests
 import ./settings { Settings }
 import ./state { State }
 
-const defaults = Settings { tolerance: 1, stale_after: 2h }
+const defaults = Settings { tolerance: 1, stale_after: 2h, catch_up_time: 0s }
 
 pub const limits = "settlement=25 rate=5 tilt=2"
 

@@ -36,11 +36,18 @@ fn run_listener(address: net.Address, keys: Keys, settings: Settings) {
 
 // The exit code is 2 for a bad setting, 3 if the data is in use, 4 if it's damaged, and 1 for any
 // other failure.
-fn main() {
+fn main() { run(catch_up_time: 500ms) }
+
+fn run(catch_up_time: Duration) {
   system.private_file_modes()  // so that this machine's other users can't read what it saves
   options = cli.read<Options>("sinking")
   keys = access.keys_from_env()
-  settings = Settings { tolerance: options.tolerance, stale_after: options.stale_after }
+  settings = Settings {
+    tolerance: options.tolerance,
+    stale_after: options.stale_after,
+    catch_up_time,
+  }
+
   data: Path = options.data?.path() else "data"
   with saved_state.Store = saved_state_disk.open_in(database, data) {
     database.upkeep().run(() => run_listener(options.listen, keys, settings))

@@ -1,7 +1,7 @@
 // These tests run the real main on a simulated network, disk and clock.
 import tasks
 import server/scenarios {
-  checkpoint, close, power_loss, send_sigterm, set_disk_fault, start, wait, write_bytes,
+  checkpoint, close, kill, power_loss, send_sigterm, set_disk_fault, start, wait, write_bytes,
 }
 import ./bench
 
@@ -10,15 +10,16 @@ with scenarios
 const instrument_token = "instrument-0123456789abcdef"
 const engineer_token = "engineer-0123456789abcdef"
 
+const server_settings: List<Text> = [
+  "--listen",
+  "127.0.0.1:8090",
+  "INSTRUMENT_TOKEN={instrument_token}",
+  "ENGINEER_TOKEN={engineer_token}",
+]
+
 // Starts the server, and signs in the connections named "engineer" and "instrument".
 fn with_server(scenario: fn()) {
-  settings: List<Text> = [
-    "--listen",
-    "127.0.0.1:8090",
-    "INSTRUMENT_TOKEN={instrument_token}",
-    "ENGINEER_TOKEN={engineer_token}",
-  ]
-  scenarios.run(main, settings: settings.map(setting => setting[..]), () => {
+  scenarios.run(main, settings: server_settings.map(setting => setting[..]), () => {
     connect()
     scenario()
   })
@@ -249,5 +250,119 @@ test "an instrument may be quiet for hours, and the site is stale meanwhile" {
     wait(3h, jumps: 10)
     expect send("engineer", "STATUS").starts_with("OK 1\nsite stale ")
     expect send("instrument", round(1, 500)).starts_with("OK safe ")
+  })
+}
+
+// ## Catching up in several changes
+
+// Work takes no time in a scene, so this is how to have each span take a change of its own.
+fn main_with_no_time_to_catch_up() -> u8 {
+  run(catch_up_time: 0s) catch _ { return 1 }
+  0
+}
+
+// Sets up a wall after three rounds, so that the next has to catch up on its three spans. B was
+// replaced before the second round, which the server hasn't been told.
+fn with_new_wall(scenario: fn()) {
+  settings = server_settings.map(setting => setting[..])
+  scenarios.run(main_with_no_time_to_catch_up, settings: settings, () => {
+    connect()
+    for name in ["R1", "R2", "R3"] { expect send("engineer", "REFERENCE {name} 0") == "OK" }
+    expect send("engineer", "BUILDING chawl settlement=99 rate=99 tilt=2") == "OK"
+    for name in ["A", "B", "C"] { expect send("engineer", "MARKER {name} chawl") == "OK" }
+    for i, markers in ["A=0 B=0 C=0", "A=-1 B=40 C=-3", "A=-2 B=38"] {
+      expect send("instrument", "ROUND 2020-01-0{i + 1}T00:00:00Z R1=0 R2=0 {markers} R3=0")
+        .starts_with("OK ")
+    }
+
+    expect send("engineer", "WALL north A@0 B@4 C@8") == "OK"
+    scenario()
+  })
+}
+
+const fourth_round = "ROUND 2020-01-04T00:00:00Z R1=0 R2=0 A=-3 B=36 C=-8 R3=0"
+const fourth_reply = "OK exceeded shift=0.00 moved=- exceeded=2 unread=0 ignored=0"
+const replace_b = "REPLACE B 2020-01-02T00:00:00Z"
+
+fn differentials() -> List<Text> {
+  send("engineer", "SHOW chawl").lines()[4..].map(line => bench.field(line, "differential"))
+}
+
+// Each change then takes a second, and the round takes four.
+fn start_fourth_round_on_slow_disk(wait_for: Duration) {
+  set_disk_fault(:slow(1s))
+  expect write_bytes("instrument", "{fourth_round}\n", wait_for).bytes().is_empty()
+}
+
+test "whatever fails while a round catches up, it counts once and the wall is right" {
+  set_time_limit(120s)
+  with_new_wall(() => {
+    reply = simulate(() => send("instrument", fourth_round))
+
+    reconnect()
+    if send("engineer", "ROUNDS").starts_with("OK 4\n") {
+      expect differentials() == ["5.00", "-39.00", "44.00"]
+    } else {
+      expect not reply.starts_with("OK")
+      expect differentials() == ["2.00", "-40.00", "43.00"]
+    }
+
+    expect send("instrument", fourth_round) == fourth_reply
+    expect differentials() == ["5.00", "-39.00", "44.00"]
+    expect settlements() == ["0.00", "1.00", "2.00", "3.00"]
+  })
+}
+
+test "after a crash between a round's changes, a replacement corrects what was saved" {
+  with_new_wall(() => {
+    start_fourth_round_on_slow_disk(each(1.5s, 2.5s))
+    if each(true, false) { kill() } else { power_loss() }
+    set_disk_fault(:ok)
+    start([])
+    reconnect()
+    expect send("engineer", "ROUNDS").starts_with("OK 3\n")
+
+    expect send("engineer", replace_b) == "OK"
+    expect send("instrument", fourth_round).starts_with("OK safe ")
+    expect differentials() == ["5.00", "2.00", "1.00"]
+  })
+}
+
+test "a write that comes between a round's changes counts in that round" {
+  (request, verdict, expected) = each(
+    (replace_b, "safe", "5.00 2.00 1.00"),
+    ("WALL north C@0 A@8", "safe", "-5.00"),
+    ("WALL north B@0 A@4 C@8", "exceeded", "44.00 39.00 5.00"),
+    ("RETIRE north", "safe", ""),
+  )
+
+  with_new_wall(() => {
+    start_fourth_round_on_slow_disk(each(0.5s, 1.5s, 2.5s))
+    expect send("engineer", request) == "OK"
+    expect write_bytes("instrument", "", 10s).bytes().starts_with("OK {verdict} ")
+    expect differentials().join(" ") == expected
+  })
+}
+
+test "two rounds can catch up at once, and the earlier is refused if it finishes second" {
+  with_new_wall(() => {
+    expect send("second", "AUTH {instrument_token}") == "OK instrument"
+    (fourth, fifth, replaced) = simulate(
+      only: [],
+      () => tasks.all(
+        () => send("instrument", fourth_round),
+        () => send("second", "ROUND 2020-01-05T00:00:00Z R1=0 R2=0 A=-4 B=33 C=-12 R3=0"),
+        () => send("engineer", replace_b),
+      ),
+    )
+    expect fifth.starts_with("OK ") and replaced == "OK"
+    expect differentials() == ["8.00", "4.00", "2.00"]
+
+    if fourth == "ERR late 2020-01-05T00:00:00.000Z" {
+      expect settlements() == ["0.00", "1.00", "2.00", "4.00"]
+    } else {
+      expect fourth.starts_with("OK ")
+      expect settlements() == ["0.00", "1.00", "2.00", "3.00", "4.00"]
+    }
   })
 }

@@ -162,6 +162,7 @@ pub fn Model.alarms(self) -> List<Alarm> {
         limit: limits.settlement,
         at,
       }
+
       figures.push(figure)
       value = rate(samples) else continue
       figures.push(Alarm { ..figure, measure: "rate", value, limit: limits.rate })

@@ -1,10 +1,14 @@
-// What whoever runs the server chose.
+// How the server was set up to run.
 import ./units { Tolerance }
 
 // How far a client's clock may be ahead of the server's.
 const max_clock_lead = 5m
 
-pub data Settings { tolerance: Tolerance, stale_after: Duration }
+pub data Settings {
+  tolerance: Tolerance,
+  stale_after: Duration,
+  catch_up_time: Duration,  // for each change that catches up on walls, while other writes wait
+}
 
 pub fn is_in_future(at: Moment, now: Moment) -> Bool { at > now + max_clock_lead }
 

@@ -16,7 +16,6 @@ import ./walls
 
 const max_sign_in_size = 512
 const max_line_size = 128 << 10
-const catch_up_time = 500ms  // for each change, during which all other writes wait
 
 pub const options: listener.Options = listener.Options { read_timeout: 60s, shutdown_timeout: 4s }
 
@@ -66,7 +65,10 @@ fn respond(role: Role, line: [u8], settings: Settings) -> Text {
 fn carry_out(command: Command, settings: Settings) -> Text {
   loop {
     reply: Text? = database.change(rules.no_caller(), (state, tx) => {
-      if command is :round(_, _) and not walls.catch_up(edit state, catch_up_time) { return none }
+      if command is :round(_, _) and not walls.catch_up(edit state, settings.catch_up_time) {
+        return none
+      }
+
       requests.run(edit state, command, settings, tx.now)
     })
 
