@@ -2,7 +2,7 @@
 //
 // A reference's offset is its reading minus its level. Every reference that hasn't moved has the
 // same offset, the instrument's shift, wherever the instrument stands.
-import ./units { Height, Level, Offset, Tolerance }
+import ./units { Height, Level, Mm, Offset, Tolerance }
 
 pub const min_agreeing = 3
 
@@ -19,12 +19,12 @@ pub fn Sighting.agrees(self, shift: Offset, tolerance: Tolerance) -> Bool {
 }
 
 // It was read, and every reading gave an offset from `low` to `high`.
-spec fn Sighting.is_within(self, low: Offset, high: Offset) -> Bool {
+pub spec fn Sighting.is_within(self, low: Mm, high: Mm) -> Bool {
   @offsets.size > 0 and every offset in @offsets { low <= offset <= high }
 }
 
 // At least three references lie in this band, and they include most of the trusted ones.
-spec fn most_are_within(sightings: [Sighting], low: Offset, high: Offset) -> Bool {
+pub spec fn most_are_within(sightings: [Sighting], low: Mm, high: Mm) -> Bool {
   sightings.count(each => each.is_within(low, high)) >= 3
     and 2 * sightings.count(each => each.is_trusted and each.is_within(low, high))
       > sightings.count(each => each.is_trusted)
@@ -35,9 +35,7 @@ spec fn most_are_within(sightings: [Sighting], low: Offset, high: Offset) -> Boo
 pub fn find_shift(sightings: [Sighting], tolerance: Tolerance) -> Offset? {
   // A round is usable only if enough references agree.
   claim if result is some(shift) {
-    sightings.count(each => each.agrees(shift, tolerance)) >= 3
-      and 2 * sightings.count(each => each.is_trusted and each.agrees(shift, tolerance))
-        > sightings.count(each => each.is_trusted)
+    most_are_within(sightings, shift - tolerance, shift + tolerance)
   }
 
   // If most references held still, to within the tolerance of each other, the round is usable, and

@@ -1,10 +1,10 @@
 // Takes in a round from the instrument.
-import ./datum { Shot, Sighting }
 import ./figures { Figures }
 import ./rejection { reject }
 import ./settlement
-import ./state { Reading, Reference, Round, State }
-import ./units { Level, Name, Offset, Tolerance }
+import ./state { Reading, Reference, Round, Standing, State }
+import ./survey { Named, Survey }
+import ./units { Level, Name, Tolerance }
 import ./verdict
 
 // Judges a round and records it. If it's already recorded, this returns the same answer again, so
@@ -18,17 +18,13 @@ pub fn collect(edit state: State, at: Moment, readings: [Reading], tolerance: To
   if state.latest_round() is some((latest, _)) and at < latest { fail reject(:late, "{latest}") }
   check_no_marker_repeats(state, readings)
 
-  sightings = sight_references(state, readings)
-  shift = datum.find_shift(sightings.values(), tolerance)
+  references = state.references.all().to_list()
+  surveyed = survey.reduce(references, readings, tolerance)
+  shift = surveyed?.shift
   var moved = List<Name>()
-  if shift is some(found) {
-    moved = judge_references(edit state, sightings, found, tolerance)
-    shots = readings.map(reading => Shot {
-      height: reading.height,
-      is_anchor: sightings.get(reading.point)?.is_trusted == true and not moved.has(reading.point),
-    })
-
-    for i, level in datum.levels(shots, found) {
+  if surveyed is some(found) {
+    moved = judge_references(edit state, references, found, tolerance)
+    for i, level in found.levels {
       if level is some(known) { add_sample(edit state, readings[i].point, at, known) }
     }
   }
@@ -59,31 +55,25 @@ fn check_no_marker_repeats(state: State, readings: [Reading]) {
   }
 }
 
-fn sight_references(state: State, readings: [Reading]) -> Map<Name, Sighting> {
-  var sightings = Map<Name, Sighting>()
-  for (name, reference) in state.references.all().to_list() {
-    own = readings.filter(reading => reading.point == name)
-    offsets: List<Offset> = own.map(reading => reading.height - reference.level)
-    sightings[name] = Sighting { is_trusted: reference.standing is :trusted, offsets }
-  }
-
-  sightings
-}
-
 // Updates the standing of each reference that was read, and returns those that don't agree.
 fn judge_references(
   edit state: State,
-  sightings: Map<Name, Sighting>,
-  shift: Offset,
+  references: [Named],
+  found: Survey,
   tolerance: Tolerance,
 ) -> List<Name> {
   var moved = List<Name>()
-  for name, sighting in sightings {
-    furthest = sighting.offsets.max_by(offset => (shift - offset).abs()) else continue
-    edit reference = state.references.get_to_edit(name) else panic("each sighting has a reference")
-    reference.settlement = shift - furthest
-    reference.standing = if sighting.agrees(shift, tolerance) { :trusted } else { :moved }
-    if reference.standing is :moved { moved.push(name) }
+  for i, (name, reference) in references {
+    sighting = found.sightings[i]
+    furthest = sighting.offsets.max_by(offset => (found.shift - offset).abs()) else continue
+    standing: Standing = if sighting.agrees(found.shift, tolerance) { :trusted } else { :moved }
+    state.references.put(name, Reference {
+      ..reference,
+      standing,
+      settlement: found.shift - furthest,
+    })
+
+    if standing is :moved { moved.push(name) }
   }
 
   moved

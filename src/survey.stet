@@ -1,0 +1,196 @@
+// Turns one round's readings into levels in the site's datum. The claims here are about the
+// references and the readings as they're stored, so they cover every step in between.
+import ./datum { Shot, Sighting }
+import ./state { Reading, Reference }
+import ./units { Level, Mm, Name, Offset, Tolerance }
+
+pub type Named = (Name, Reference)
+
+// It has a sighting for each reference, and a level or none for each reading.
+pub data Survey { shift: Offset, sightings: List<Sighting>, levels: List<Level?> }
+
+// The reference was read, and always from `low` to `high` above its level.
+pub spec fn reads_within(named: Named, readings: [Reading], low: Mm, high: Mm) -> Bool {
+  (any reading in readings { reading.point == named.0 }) and every reading in readings {
+    if reading.point == named.0 { low <= reading.height - named.1.level <= high }
+  }
+}
+
+// That's so of at least three references, and of more than half of the trusted ones.
+pub spec fn most_read_within(references: [Named], readings: [Reading], low: Mm, high: Mm) -> Bool {
+  references.count(each => reads_within(each, readings, low, high)) >= 3
+    and 2 * references.count(each => is_trusted(each) and reads_within(each, readings, low, high))
+      > references.count(each => is_trusted(each))
+}
+
+spec fn is_trusted(named: Named) -> Bool { named.1.standing is :trusted }
+
+spec fn is_anchor(
+  point: Name,
+  references: [Named],
+  readings: [Reading],
+  low: Mm,
+  high: Mm,
+) -> Bool {
+  any each in references {
+    each.0 == point and is_trusted(each) and reads_within(each, readings, low, high)
+  }
+}
+
+// The reading was taken between readings of trusted references that are within the band.
+pub spec fn is_vouched_for(
+  i: Int,
+  references: [Named],
+  readings: [Reading],
+  low: Mm,
+  high: Mm,
+) -> Bool {
+  (any j, it in readings {
+    j <= i and is_anchor(it.point, references, readings, low, high)
+  })
+    and any j, it in readings {
+      j >= i and is_anchor(it.point, references, readings, low, high)
+    }
+}
+
+// Returns none if the round is unusable.
+pub fn reduce(references: [Named], readings: [Reading], tolerance: Tolerance) -> Survey? {
+  claim if result is some(it) {
+    it.levels.size == readings.size and it.sightings.size == references.size
+  }
+
+  // A round is usable only if enough references agree.
+  claim if result is some(it) {
+    most_read_within(references, readings, it.shift - tolerance, it.shift + tolerance)
+  }
+
+  // If most references held still, the round is usable, wherever the instrument stood and whatever
+  // the others did.
+  claim every low: Offset, high: Offset {
+    if high - low <= tolerance and most_read_within(references, readings, low, high) {
+      result is some(it) and low <= it.shift <= high
+    }
+  }
+
+  // A reading gets a level exactly when it's between readings of trusted references that agree.
+  claim if result is some(Survey { shift, levels, .. }) {
+    every i in 0..readings.size {
+      (levels[i] is not none)
+        == is_vouched_for(i, references, readings, shift - tolerance, shift + tolerance)
+    }
+  }
+
+  claim if result is some(Survey { shift, levels, .. }) {
+    every i in 0..readings.size {
+      if levels[i] is some(level) { level + shift == readings[i].height }
+    }
+  }
+
+  sightings = references.map(each => sight(each, readings))
+  prove every low: Mm, high: Mm {
+    datum.most_are_within(sightings, low, high) == most_read_within(references, readings, low, high)
+  } by {
+    counts_match(references, sightings, readings, low, high)
+  }
+
+  shift = try datum.find_shift(sightings, tolerance)
+  anchors = pick_anchors(references, sightings, shift, tolerance)
+  shots = readings.map(it => Shot { height: it.height, is_anchor: anchors.has(it.point) })
+  prove every j, it in readings {
+    shots[j].is_anchor
+      == is_anchor(it.point, references, readings, shift - tolerance, shift + tolerance)
+  }
+
+  Survey { shift, sightings, levels: datum.levels(shots, shift) }
+}
+
+fn sight(named: Named, readings: [Reading]) -> Sighting {
+  claim result.is_trusted == is_trusted(named)
+  claim every low: Mm, high: Mm {
+    result.is_within(low, high) == reads_within(named, readings, low, high)
+  }
+
+  (name, reference) = named
+  own = readings.filter(reading => reading.point == name)
+  offsets: List<Offset> = own.map(reading => reading.height - reference.level)
+  Sighting { is_trusted: reference.standing is :trusted, offsets }
+}
+
+fn pick_anchors(
+  references: [Named],
+  sightings: [Sighting],
+  shift: Offset,
+  tolerance: Tolerance,
+) -> Set<Name> {
+  require sightings.size == references.size
+  claim every name: Name {
+    result.has(name) == any i in 0..references.size {
+      references[i].0 == name and sightings[i].is_trusted and sightings[i].agrees(shift, tolerance)
+    }
+  }
+
+  var anchors = Set<Name>()
+  for i, sighting in sightings {
+    if sighting.is_trusted and sighting.agrees(shift, tolerance) { anchors.add(references[i].0) }
+  }
+
+  anchors
+}
+
+proof fn counts_match(
+  references: [Named],
+  sightings: [Sighting],
+  readings: [Reading],
+  low: Mm,
+  high: Mm,
+) {
+  require sightings.size == references.size
+  require every i, each in references {
+    sightings[i].is_trusted == is_trusted(each)
+      and sightings[i].is_within(low, high) == reads_within(each, readings, low, high)
+  }
+
+  claim sightings.count(each => each.is_trusted) == references.count(each => is_trusted(each))
+  claim sightings.count(each => each.is_within(low, high))
+    == references.count(each => reads_within(each, readings, low, high))
+  claim sightings.count(each => each.is_trusted and each.is_within(low, high))
+    == references.count(each => is_trusted(each) and reads_within(each, readings, low, high))
+
+  if references.size > 0 {
+    last = references.size - 1
+    counts_match(references[..last], sightings[..last], readings, low, high)
+  }
+}
+
+// Where the instrument stood for a reading, if it was knocked once during the round.
+pub data Knock { before: Offset, after: Offset, at_reading: Int }
+
+spec fn Knock.shift_at(self, i: Int) -> Offset {
+  if i < @at_reading { @before } else { @after }
+}
+
+// However hard the instrument is knocked, and whenever, no level is wrong by more than the
+// tolerance and the noise in the trusted references' readings.
+pub proof fn a_knock_moves_no_marker(
+  references: [Named],
+  readings: [Reading],
+  tolerance: Tolerance,
+  knock: Knock,
+  noise: Tolerance,
+) {
+  require every i, reading in readings {
+    every each in references {
+      if each.0 == reading.point and is_trusted(each) {
+        -noise <= reading.height - knock.shift_at(i) - each.1.level <= noise
+      }
+    }
+  }
+
+  claim if reduce(references, readings, tolerance) is some(survey) {
+    every i, reading in readings {
+      if survey.levels[i] is some(level) {
+        -tolerance - noise <= level - (reading.height - knock.shift_at(i)) <= tolerance + noise
+      }
+    }
+  }
+}
