@@ -1,5 +1,6 @@
 // Follows two markers from each round that measured both to the next. A round that measured only
 // one is left out, or a building that sinks evenly would seem to lean toward that marker.
+import server/store
 import ./state { State }
 import ./units { Level, Mm, Name }
 
@@ -83,10 +84,10 @@ pub fn compare(state: State, pair: Pair, at: Moment, earlier: Progress?) -> Prog
 }
 
 // Drops the progress that a marker's replacement at this time makes wrong.
-pub fn forget_from(edit state: State, marker: Name, at: Moment) {
-  for (pair, progress) in state.progress.all().to_list() {
+pub fn forget_from(edit saved: store.Table<Pair, Progress>, marker: Name, at: Moment) {
+  for (pair, progress) in saved.all().to_list() {
     if pair.near != marker and pair.far != marker { continue }
-    if progress.comparison is some(last) and last.levels.at >= at { state.progress.remove(pair) }
+    if progress.comparison is some(last) and last.levels.at >= at { saved.remove(pair) }
   }
 }
 

@@ -1,7 +1,10 @@
 // Takes in a round from the instrument.
+part proofs/rounds
+
 import ./figures { Figures }
+import ./history
 import ./rejection { reject }
-import ./settlement
+import ./settlement { Sample }
 import ./state { Reading, Reference, Round, Standing, State }
 import ./survey { Named, Survey }
 import ./units { Level, Name, Tolerance }
@@ -10,6 +13,8 @@ import ./verdict
 // Judges a round and records it. If it's already recorded, this returns the same answer again, so
 // an instrument that got no reply can safely resend.
 pub fn collect(edit state: State, at: Moment, readings: [Reading], tolerance: Tolerance) -> Round {
+  claim if succeeds and history.is_consistent(old state) { history.is_consistent(state) }
+
   if state.rounds.get(at) is some(round) {
     if state.readings.get(at) != readings { fail reject(:conflict, "{at}") }
     return round
@@ -24,9 +29,7 @@ pub fn collect(edit state: State, at: Moment, readings: [Reading], tolerance: To
   var moved = List<Name>()
   if surveyed is some(found) {
     moved = judge_references(edit state, references, found, tolerance)
-    for i, level in found.levels {
-      if level is some(known) { add_sample(edit state, readings[i].point, at, known) }
-    }
+    add_samples(edit state, at, readings, found.levels)
   }
 
   buildings = figures.of_site(state, at)
@@ -79,10 +82,28 @@ fn judge_references(
   moved
 }
 
+fn add_samples(edit state: State, at: Moment, readings: [Reading], levels: [Level?]) {
+  claim if is_ready(old state, at) { is_ready(state, at) and differ_only_at(old state, state, at) }
+
+  for i, level in levels {
+    invariant if is_ready(old state, at) {
+      is_ready(state, at) and differ_only_at(old state, state, at)
+    }
+
+    if level is some(known) { add_sample(edit state, readings[i].point, at, known) }
+  }
+}
+
 fn add_sample(edit state: State, point: Name, at: Moment, level: Level) {
+  claim if is_ready(old state, at) { is_ready(state, at) and differ_only_at(old state, state, at) }
+
   marker = state.watched_marker(point) else return
-  sample = settlement.next_sample(state.sample_as_of(point, at), at, level, marker.replacements)
-  state.samples.insert((point, at), sample)
+  previous = state.sample_before(point, at)
+  state.samples.insert(
+    (point, at),
+    settlement.next_sample(previous, at, level, marker.replacements),
+  )
+  proof if is_ready(old state, at) { sample_was_added(old state, state, point, at, previous) }
 }
 
 // This also drops the pairs that are no longer on a wall.

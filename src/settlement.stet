@@ -1,4 +1,5 @@
 // Follows one marker from each usable reading to the next.
+import ./history
 import ./units { Level, Mm }
 
 // Settlement counts downward from the marker's first level, so heave is negative.
@@ -24,10 +25,40 @@ pub fn next_sample(previous: Sample?, at: Moment, level: Level, replacements: [M
     }
   }
 
+  claim history.follows(result, previous, replacements)
+
   last = previous else return Sample { at, level, settlement: 0 }
   if replacements.any(time => last.at < time <= at) {
     return Sample { at, level, settlement: last.settlement, is_replacement: true }
   }
 
   Sample { at, level, settlement: last.settlement + (last.level - level) }
+}
+
+// Each keeps its time and its level, and follows from the one before it.
+pub spec fn are_recalculated(
+  fresh: [Sample],
+  previous: Sample?,
+  stale: [Sample],
+  replacements: [Moment],
+) -> Bool {
+  fresh.size == stale.size and every i, it in fresh {
+    it.at == stale[i].at
+      and it.level == stale[i].level
+      and history.follows(it, if i == 0 { previous } else { some(fresh[i - 1]) }, replacements)
+  }
+}
+
+pub fn recalculate(previous: Sample?, stale: [Sample], replacements: [Moment]) -> List<Sample> {
+  claim are_recalculated(result, previous, stale, replacements)
+
+  var fresh = List<Sample>()
+  for done, sample in stale {
+    invariant are_recalculated(fresh, previous, stale[..done], replacements)
+
+    last = if done == 0 { previous } else { some(fresh[done - 1]) }
+    fresh.push(next_sample(last, sample.at, sample.level, replacements))
+  }
+
+  fresh
 }

@@ -1,9 +1,12 @@
 // The engineer's commands, which describe the site. Each edits a draft of the State, which is
 // discarded if the command is rejected.
+part proofs/site
+
 import ./differential
+import ./history { Samples }
 import ./protocol { Setup }
 import ./rejection { reject }
-import ./settlement
+import ./settlement { Sample }
 import ./state { Building, Limits, Marker, Reference, Stage, State, Station, Wall }
 import ./units { Height, Name }
 
@@ -16,6 +19,8 @@ const max_replacements = 1_000           // of one marker
 const max_recalculated_samples = 10_000  // Rounds have to wait while they're rewritten.
 
 pub fn apply(edit state: State, setup: Setup) {
+  claim if succeeds and history.is_consistent(old state) { history.is_consistent(state) }
+
   match setup {
     :reference(name, level) => set_reference(edit state, name, level)
     :building(name, limits) => set_building(edit state, name, limits)
@@ -43,9 +48,8 @@ fn set_building(edit state: State, name: Name, limits: Limits) {
 // A retired marker that's added again goes on from its last sample.
 fn add_marker(edit state: State, name: Name, building: Name) {
   if state.buildings.get(building)?.is_retired != false { fail reject(:missing, building) }
-  if edit state.markers.get_to_edit(name) is some(marker) and marker.building == building {
-    marker.is_retired = false
-    return
+  if state.markers.get(name) is some(marker) and marker.building == building {
+    return state.markers.put(name, Marker { ..marker, is_retired: false })
   }
 
   check_unused(state, name)
@@ -83,26 +87,46 @@ fn set_stage(edit state: State, stage: Stage) {
   if state.stages.size() > max_stages { fail reject(:full, "stages") }
 }
 
+// The marker has this replacement as well as its earlier ones, and no other marker has changed.
+spec fn is_added(at: Moment, was: State, now: State, name: Name) -> Bool {
+  now.markers.differs_only_at(was.markers, name) and every time: Moment {
+    history.replacements(now, name).has(time)
+      == (time == at or history.replacements(was, name).has(time))
+  }
+}
+
 // Readings from `at` on are of the new marker. The instrument has often sent some before the
 // engineer gets to say so, and those are recalculated.
 fn replace_marker(edit state: State, name: Name, at: Moment) {
+  claim if succeeds { is_added(at, old state, state, name) }
+  claim if succeeds and history.is_consistent(old state) {
+    history.is_consistent(state) and history.have_same_levels(old state.samples, state.samples)
+  }
+
   var marker = state.markers.get(name) else fail reject(:missing, name)
   marker.replacements.push_unique(at)
   if marker.replacements.size > max_replacements { fail reject(:full, "replacements") }
 
-  since =
-    state.samples.all().under(name).from((name, at)).limit(max_recalculated_samples + 1).values()
-  if since.size > max_recalculated_samples { fail reject(:old, "{at}") }
-
-  var previous = state.sample_as_of(name, at - 1us)
-  for stale in since {
-    sample = settlement.next_sample(previous, stale.at, stale.level, marker.replacements)
-    state.samples.put((name, sample.at), sample)
-    previous = sample
-  }
-
+  stale = state.samples_from(name, at, max_recalculated_samples) else fail reject(:old, "{at}")
+  previous = state.sample_before(name, at)
+  fresh = settlement.recalculate(previous, stale, marker.replacements)
+  put_samples(edit state.samples, name, fresh)
   state.markers.put(name, marker)
-  differential.forget_from(edit state, name, at)
+  differential.forget_from(edit state.progress, name, at)
+
+  proof if history.is_consistent(old state) {
+    samples_were_recalculated(old state, state, name, at, previous, stale, fresh)
+  }
+}
+
+fn put_samples(edit samples: Samples, name: Name, fresh: [Sample]) {
+  claim if history.is_in_order(fresh) { are_put(old samples, samples, name, fresh) }
+
+  for done, sample in fresh {
+    invariant if history.is_in_order(fresh) { are_put(old samples, samples, name, fresh[..done]) }
+
+    samples.put((name, sample.at), sample)
+  }
 }
 
 // A marker or a building is only set aside, so that its history can still be read.

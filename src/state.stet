@@ -2,6 +2,7 @@
 import server/saved_state
 import server/store
 import ./differential { Pair, Progress }
+import ./history
 import ./settlement { Sample }
 import ./units { Distance, Height, Limit, Mm, Name, Offset }
 import ./verdict { Breach, Verdict }
@@ -84,6 +85,11 @@ pub State is saved_state.Stored {
     })
 
     tx.guard_rule("only a usable round measures a marker", samples_are_usable)
+
+    // This is proved for every change, and never runs. Only tests skip the proof.
+    if not tx.skips_proof {
+      proved require if history.is_consistent(before) { history.is_consistent(after) }
+    }
   }
 }
 
@@ -105,13 +111,33 @@ pub fn State.stage_named(self, name: Name) -> Stage? {
 }
 
 pub fn State.latest_round(self) -> (Moment, Round)? {
+  claim if result is some((at, round)) { @rounds.row(at) == round }
+  claim every at: Moment {
+    if @rounds.row(at) is not none { result is some((latest, _)) and at <= latest }
+  }
+
   @rounds.all().reversed().limit(1).to_list().first()
 }
 
 // Returns a marker's last sample at or before a time.
 pub fn State.sample_as_of(self, marker: Name, at: Moment) -> Sample? {
+  claim if history.is_filed_by_time(@samples) { history.is_latest(result, @samples, marker, at) }
+
   var earlier = @samples.all().under(marker).through((marker, at)).reversed()
-  (try earlier.next()).value()
+  row = try earlier.next()
+  prove row.key().0 == marker and row.key().1 <= at
+  prove @samples.row((marker, row.key().1)) == row.value()
+  row.value()
+}
+
+pub fn State.sample_before(self, marker: Name, at: Moment) -> Sample? {
+  claim if history.is_filed_by_time(@samples) { history.is_previous(result, @samples, marker, at) }
+
+  var earlier = @samples.all().under(marker).before((marker, at)).reversed()
+  row = try earlier.next()
+  prove row.key().0 == marker and row.key().1 < at
+  prove @samples.row((marker, row.key().1)) == row.value()
+  row.value()
 }
 
 pub fn State.first_sample(self, marker: Name) -> Sample? {
@@ -121,6 +147,33 @@ pub fn State.first_sample(self, marker: Name) -> Sample? {
 
 // Returns a marker's first sample at or after a time.
 pub fn State.first_sample_from(self, marker: Name, at: Moment) -> Sample? {
+  claim if history.is_filed_by_time(@samples) { history.is_next(result, @samples, marker, at) }
+
   var later = @samples.all().under(marker).from((marker, at))
-  (try later.next()).value()
+  row = try later.next()
+  prove row.key().0 == marker and row.key().1 >= at
+  prove @samples.row((marker, row.key().1)) == row.value()
+  row.value()
+}
+
+// Returns a marker's samples at or after a time, in order, or none if there are more than `most`.
+pub fn State.samples_from(self, marker: Name, at: Moment, most: u32) -> List<Sample>? {
+  claim if history.is_filed_by_time(@samples) and result is some(found) {
+    history.are_all_from(found, @samples, marker, at)
+  }
+
+  rows = @samples.all().under(marker).from((marker, at)).limit(Int(most) + 1).to_list()
+  if rows.size > most { return none }
+  prove every i in 0..rows.size {
+    rows[i].0.0 == marker and rows[i].0.1 >= at and @samples.row((marker, rows[i].0.1)) == rows[i].1
+  }
+
+  prove every i in 0..rows.size, j in 0..i { rows[j].0.1 < rows[i].0.1 }
+  prove every t: Moment {
+    if t >= at and @samples.row((marker, t)) is not none {
+      any i in 0..rows.size { rows[i].0.1 == t }
+    }
+  }
+
+  rows.map(row => row.1)
 }

@@ -1,0 +1,113 @@
+// What the stored samples have to be. Only claims use this, and state.stet has every change prove
+// that it stays true.
+part proofs/history
+
+import server/store
+import ./settlement { Sample }
+import ./state { State }
+import ./units { Name }
+
+pub type Samples = store.Table<(Name, Moment), Sample, store.OnDisk>
+
+// ## Finding samples
+
+pub spec fn is_filed_by_time(samples: Samples) -> Bool {
+  every marker: Name, at: Moment {
+    if samples.row((marker, at)) is some(it) { it.at == at }
+  }
+}
+
+// `found` is the marker's last sample at or before a time, and is none only if there isn't one.
+pub spec fn is_latest(found: Sample?, samples: Samples, marker: Name, at: Moment) -> Bool {
+  (if found is some(it) { it.at <= at and samples.row((marker, it.at)) == it })
+    and every time: Moment {
+      if time <= at and samples.row((marker, time)) is not none {
+        found is some(it) and time <= it.at
+      }
+    }
+}
+
+// The same, but strictly before that time.
+pub spec fn is_previous(found: Sample?, samples: Samples, marker: Name, at: Moment) -> Bool {
+  (if found is some(it) { it.at < at and samples.row((marker, it.at)) == it })
+    and every time: Moment {
+      if time < at and samples.row((marker, time)) is not none {
+        found is some(it) and time <= it.at
+      }
+    }
+}
+
+// `found` is the marker's first sample at or after a time.
+pub spec fn is_next(found: Sample?, samples: Samples, marker: Name, at: Moment) -> Bool {
+  (if found is some(it) { it.at >= at and samples.row((marker, it.at)) == it })
+    and every time: Moment {
+      if time >= at and samples.row((marker, time)) is not none {
+        found is some(it) and time >= it.at
+      }
+    }
+}
+
+pub spec fn is_in_order(found: [Sample]) -> Bool {
+  every i in 0..found.size, j in 0..i { found[j].at < found[i].at }
+}
+
+// `found` has each of the marker's samples at or after a time, in order.
+pub spec fn are_all_from(found: [Sample], samples: Samples, marker: Name, at: Moment) -> Bool {
+  (every it in found { it.at >= at and samples.row((marker, it.at)) == it })
+    and is_in_order(found)
+    and every time: Moment {
+      if time >= at and samples.row((marker, time)) is not none {
+        any it in found { it.at == time }
+      }
+    }
+}
+
+// ## Settlement
+
+// The two tables have samples at the same times, with the same levels.
+pub spec fn have_same_levels(was: Samples, now: Samples) -> Bool {
+  every marker: Name, at: Moment { now.row((marker, at))?.level == was.row((marker, at))?.level }
+}
+
+// Settlement starts at zero. A new marker carries forward the old one's, and otherwise it grows by
+// exactly what the marker sank.
+pub spec fn follows(sample: Sample, previous: Sample?, replaced: [Moment]) -> Bool {
+  last = previous else return sample.settlement == 0 and not sample.is_replacement
+  if any time in replaced { last.at < time <= sample.at } {
+    sample.is_replacement and sample.settlement == last.settlement
+  } else {
+    not sample.is_replacement and sample.settlement + sample.level == last.settlement + last.level
+  }
+}
+
+// The marker's sample at this time, if it has one, follows from the one before it.
+pub spec fn follows_at(samples: Samples, marker: Name, at: Moment, replaced: [Moment]) -> Bool {
+  sample = samples.row((marker, at)) else return true
+  sample.at == at and every previous: Sample? {
+    if is_previous(previous, samples, marker, at) { follows(sample, previous, replaced) }
+  }
+}
+
+pub spec fn replacements(state: State, marker: Name) -> [Moment] {
+  state.markers.row(marker)?.replacements else []
+}
+
+pub spec fn each_sample_follows(state: State) -> Bool {
+  every marker: Name, at: Moment {
+    follows_at(state.samples, marker, at, replacements(state, marker))
+  }
+}
+
+// ## The whole site
+
+pub spec fn each_sample_has_a_round(state: State) -> Bool {
+  every marker: Name, at: Moment {
+    if state.samples.row((marker, at)) is not none { state.rounds.row(at) is not none }
+  }
+}
+
+pub spec fn is_consistent(state: State) -> Bool {
+  is_filed_by_time(state.samples) and each_sample_has_a_round(state) and each_sample_follows(state)
+}
+
+pub proof fn a_new_site_is_consistent() { claim is_consistent(State {}) }

@@ -1,0 +1,38 @@
+part of rounds
+
+// The samples are right so far, and none is later than the round that's being added.
+spec fn is_ready(state: State, at: Moment) -> Bool {
+  history.is_filed_by_time(state.samples)
+    and history.each_sample_follows(state)
+    and every marker: Name, time: Moment {
+      if time > at { state.samples.row((marker, time)) is none }
+    }
+}
+
+// Nothing has changed but the samples at this time.
+spec fn differ_only_at(was: State, now: State, at: Moment) -> Bool {
+  identical(now, State { ..was, samples: now.samples }) and every marker: Name, time: Moment {
+    time == at or now.samples.row((marker, time)) == was.samples.row((marker, time))
+  }
+}
+
+proof fn sample_was_added(was: State, now: State, point: Name, at: Moment, previous: Sample?) {
+  require is_ready(was, at), identical(now.markers, was.markers)
+  require now.samples.differs_only_at(was.samples, (point, at))
+  require history.is_previous(previous, was.samples, point, at)
+  require now.samples.row((point, at)) is some(it)
+    and it.at == at
+    and history.follows(it, previous, history.replacements(now, point))
+  claim is_ready(now, at)
+
+  prove every name: Name, time: Moment {
+    if name != point or time < at {
+      history.follows_at(now.samples, name, time, history.replacements(now, name))
+    }
+  } by {
+    history.still_follows(was, now, name, time)
+  }
+
+  prove history.is_previous(previous, now.samples, point, at)
+  prove history.follows_at(now.samples, point, at, history.replacements(now, point))
+}

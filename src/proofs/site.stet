@@ -1,0 +1,61 @@
+part of site
+
+// The table has these samples for the marker, and is otherwise as it was.
+spec fn are_put(was: Samples, now: Samples, name: Name, fresh: [Sample]) -> Bool {
+  (every it in fresh { now.row((name, it.at)) == it }) and every marker: Name, at: Moment {
+    now.row((marker, at)) == was.row((marker, at))
+      or (marker == name and any it in fresh { it.at == at })
+  }
+}
+
+// Each sample from the replacement on follows the one before it in the list, which is also the one
+// before it in the table. The earlier ones are untouched.
+proof fn samples_were_recalculated(
+  was: State,
+  now: State,
+  name: Name,
+  at: Moment,
+  previous: Sample?,
+  stale: [Sample],
+  fresh: [Sample],
+) {
+  require history.is_consistent(was),
+    identical(now.rounds, was.rounds),
+    is_added(at, was, now, name)
+  require history.is_previous(previous, was.samples, name, at)
+  require history.are_all_from(stale, was.samples, name, at)
+  require settlement.are_recalculated(fresh, previous, stale, history.replacements(now, name))
+  require are_put(was.samples, now.samples, name, fresh)
+  claim history.is_consistent(now)
+  claim history.have_same_levels(was.samples, now.samples)
+
+  prove every marker: Name, time: Moment {
+    if marker != name or time < at {
+      now.samples.row((marker, time)) == was.samples.row((marker, time))
+    }
+  }
+
+  prove history.have_same_levels(was.samples, now.samples)
+  prove history.is_filed_by_time(now.samples)
+  prove history.each_sample_has_a_round(now)
+  prove every i, it in fresh {
+    history.is_previous(
+      if i == 0 { previous } else { some(fresh[i - 1]) },
+      now.samples,
+      name,
+      it.at,
+    )
+  }
+
+  prove every it in fresh {
+    history.follows_at(now.samples, name, it.at, history.replacements(now, name))
+  }
+
+  prove every marker: Name, time: Moment {
+    if marker != name or time < at {
+      history.follows_at(now.samples, marker, time, history.replacements(now, marker))
+    }
+  } by {
+    history.still_follows(was, now, marker, time)
+  }
+}
