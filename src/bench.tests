@@ -1,5 +1,6 @@
 // A site that tests can send requests to, with no server and no disk.
 import time
+import server/saved_state
 import ./protocol
 import ./reports
 import ./requests
@@ -27,8 +28,15 @@ pub fn Bench.new(references: Int) -> Bench {
 pub fn Bench.send(edit self, line: Str) -> Text {
   var draft = copy @state
   reply = respond(edit draft, line, @now) catch e { return e.reply() }
+  expect broken_rule(@state, draft) is none
   @state = draft
   reply
+}
+
+pub fn broken_rule(before: State, after: State) -> Text? {
+  var tx = saved_state.fake_tx("", Moment.epoch())
+  saved_state.run_rules(before, after, edit tx)
+  tx.broken_rule.map(rule => "{rule}")
 }
 
 fn respond(edit state: State, line: Str, now: Moment) -> Text {

@@ -1,4 +1,5 @@
 import ./bench { Bench, hour }
+import ./state
 
 fn settlements(edit site: Bench, marker: Str) -> List<Text> {
   site.report("HISTORY {marker}").map(line => bench.field(line, "settlement"))
@@ -107,7 +108,9 @@ test "a replacement has to be of a marker, and within reach" {
 
 test "a replacement can reach back 10,000 readings" {
   var site = site_with_marker()
+  round = state.Round { verdict: :safe, shift: 0, moved: [], exceeded: 0, unread: 0, ignored: 0 }
   for n in 0..=10_000 {
+    site.state.rounds.put(hour(n), round)
     site.state.samples.put(("A", hour(n)), Sample { at: hour(n), level: Mm(-n), settlement: Mm(n) })
   }
 

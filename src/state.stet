@@ -86,11 +86,48 @@ pub State is saved_state.Stored {
 
     tx.guard_rule("only a usable round measures a marker", samples_are_usable)
 
+    rounds_are_in_order = after.rounds.all_changes(before.rounds, (at, _, _) => {
+      before.latest_round() is not some((latest, _)) or latest < at
+    })
+
+    tx.guard_rule("a new round is later than all the others", rounds_are_in_order)
+
+    levels_are_fixed = after.samples.all_changes(before.samples, ((_, at), was, now) => {
+      sample = now else return false
+      sample.at == at
+        and if was is some(it) { it.level == sample.level } else { not before.rounds.has(at) }
+    })
+
+    tx.guard_rule("a sample comes with its round, and keeps its level", levels_are_fixed)
+
+    markers_are_kept = after.markers.all_changes(before.markers, (_, was, now) => {
+      marker = was else return true
+      now is some(it)
+        and it.building == marker.building
+        and marker.replacements.all(time => it.replacements.has(time))
+    })
+
+    tx.guard_rule("a marker keeps its building and its replacements", markers_are_kept)
+
+    safe_means_measured = after.rounds.all_changes(before.rounds, (at, _, round) => {
+      round?.verdict != :safe or after.has_every_marker_within_limit(at)
+    })
+
+    tx.guard_rule("a safe round found every marker within its limit", safe_means_measured)
+
     // This is proved for every change, and never runs. Only tests skip the proof.
     if not tx.skips_proof {
       proved require if history.is_consistent(before) { history.is_consistent(after) }
     }
   }
+}
+
+fn State.has_every_marker_within_limit(self, at: Moment) -> Bool {
+  watched = @markers.all().to_list().filter(((_, marker)) => not marker.is_retired)
+  not watched.is_empty() and watched.all(((name, marker)) => {
+    sample = @samples.get((name, at)) else return false
+    @buildings.get(marker.building) is some(it) and sample.settlement.abs() <= it.limits.settlement
+  })
 }
 
 pub fn State.has_point(self, name: Name) -> Bool {

@@ -1,35 +1,93 @@
-// These tests break each rule in `State.rules` on purpose, which the commands never do.
+// These tests break each rule that `State.rules` checks on purpose, which the commands never do.
 import ./bench { Bench, hour }
+import ./units { Level }
 
-// Starts from a safe round at hour 0, an exceeded one at hour 1 and an unusable one at hour 2.
-fn is_allowed(make_edit: fn(edit State)) -> Bool {
+// Starts from a safe round at hour 0, exceeded ones at hours 1 and 2, an incomplete one at hour 3
+// and an unusable one at hour 4. Returns the first rule that the edit breaks.
+fn broken_by(make_edit: fn(edit State)) -> Text? {
   var site = Bench(references: 3)
   site.set_up(["BUILDING chawl {bench.limits}", "MARKER A chawl"])
-  _ = site.steady(0, "A=0")
-  _ = site.steady(1, "A=-30")
-  _ = site.round(2, "A=0")
+  site.set_up(["REPLACE A {hour(-1)}"])
+  for at, reading in ["A=0", "A=-30", "A=-31", ""] { _ = site.steady(at, reading) }
+  _ = site.round(4, "A=0")
 
-  var after = copy site.state, tx = saved_state.fake_tx("", Moment.epoch())
+  var after = copy site.state
   make_edit(edit after)
-  saved_state.run_rules(site.state, after, edit tx)
-  tx.broken_rule is none
+  bench.broken_rule(site.state, after)
 }
 
-fn put_sample(edit state: State, at: Moment) {
-  state.samples.put(("A", at), Sample { at, level: 0, settlement: 7 })
+fn put_sample(edit state: State, at_hour: Int, level: Level, settlement: Mm) {
+  state.samples.put(("A", hour(at_hour)), Sample { at: hour(at_hour), level, settlement })
+}
+
+fn add_round(edit state: State, at: Moment, verdict: Verdict) {
+  shift: Offset? = if verdict is :unusable { none } else { 0 }
+  state.rounds.put(at, Round { verdict, shift, moved: [], exceeded: 0, unread: 0, ignored: 0 })
+}
+
+// Adds a round at hour 5 that measures A.
+fn measure(edit state: State, verdict: Verdict, level: Level, settlement: Mm) {
+  add_round(edit state, hour(5), verdict)
+  put_sample(edit state, 5, level, settlement)
 }
 
 test "a round, its readings and its alarms can't be changed" {
-  expect not is_allowed(state => {
+  rule = "a round is never changed or removed"
+  expect broken_by(state => {
     _ = state.rounds.update(hour(1), round => { round.verdict = :safe })
-  })
+  }) == rule
 
-  expect not is_allowed(state => state.readings.remove(hour(2)))
-  expect not is_allowed(state => state.breaches.remove(("chawl", "A", "rate", hour(1))))
+  expect broken_by(state => state.readings.remove(hour(2))) == rule
+  expect broken_by(state => state.breaches.remove(("chawl", "A", "rate", hour(1)))) == rule
 }
 
 test "only a usable round can have samples" {
-  expect is_allowed(state => put_sample(edit state, hour(1)))
-  expect not is_allowed(state => put_sample(edit state, hour(2)))
-  expect not is_allowed(state => put_sample(edit state, hour(3)))
+  rule = "only a usable round measures a marker"
+  expect broken_by(state => measure(edit state, :exceeded, -32, 32)) is none
+  expect broken_by(state => measure(edit state, :unusable, -32, 32)) == rule
+  expect broken_by(state => put_sample(edit state, each(4, 5), -32, 32)) == rule
+}
+
+test "a round can't be slipped in before the latest" {
+  expect broken_by(state => add_round(edit state, hour(4) + 1us, :unusable)) is none
+  expect broken_by(state => add_round(edit state, hour(4) - 1us, :unusable))
+    == "a new round is later than all the others"
+}
+
+test "a sample can't be added to an old round, removed, misfiled or given another level" {
+  rule = "a sample comes with its round, and keeps its level"
+  expect broken_by(state => put_sample(edit state, 3, -32, 32)) == rule
+  expect broken_by(state => state.samples.remove(("A", hour(2)))) == rule
+  expect broken_by(state => put_sample(edit state, 2, -32, 32)) == rule
+  expect broken_by(state => {
+    _ = state.samples.update(("A", hour(2)), sample => { sample.at = hour(3) })
+  }) == rule
+}
+
+test "a marker can't be removed or moved, or lose a replacement" {
+  rule = "a marker keeps its building and its replacements"
+  expect broken_by(state => state.markers.remove("A")) == rule
+  expect broken_by(state => state.markers.put("A", Marker { building: "chawl" })) == rule
+  expect broken_by(state => {
+    _ = state.markers.update("A", marker => { marker.building = "temple" })
+  }) == rule
+}
+
+test "a safe round has to have measured every marker, within its limit" {
+  rule = "a safe round found every marker within its limit"
+  expect broken_by(state => measure(edit state, :safe, -25, 25)) is none
+  expect broken_by(state => measure(edit state, :safe, -25.01, 25.01)) == rule
+  expect broken_by(state => measure(edit state, :safe, 25.01, -25.01)) == rule
+  expect broken_by(state => add_round(edit state, hour(5), :safe)) == rule
+
+  is_retired = each(false, true)
+  expect broken_by(state => {
+    state.markers.put("B", Marker { building: "chawl", is_retired })
+    measure(edit state, :safe, 0, 0)
+  }) == if is_retired { none } else { some(rule) }
+
+  expect broken_by(state => {
+    _ = state.markers.update("A", marker => { marker.is_retired = true })
+    add_round(edit state, hour(5), :safe)
+  }) == rule
 }
