@@ -1,6 +1,8 @@
 // Follows two markers from each round that measured both to the next. A round that measured only
 // one is left out, or a building that sinks evenly would seem to lean toward that marker.
 import server/store
+import ./history
+import ./leaning
 import ./state { State }
 import ./units { Level, Mm, Name }
 
@@ -17,6 +19,8 @@ pub data Comparison { levels: Levels, differential: Mm }
 
 // The comparison at the last round, through a time, that measured both markers.
 pub data Progress { through: Moment, comparison: Comparison? }
+
+pub type Saved = store.Table<Pair, Progress>
 
 // `replacements` has the times when either marker was replaced.
 fn next_comparison(previous: Comparison?, levels: Levels, replacements: [Moment]) -> Comparison {
@@ -36,6 +40,8 @@ fn next_comparison(previous: Comparison?, levels: Levels, replacements: [Moment]
       and last.levels.far - levels.far == last.levels.near - levels.near {
     result.differential == last.differential
   }
+
+  claim leaning.as_seen(result) == leaning.step(leaning.as_seen(previous), levels, replacements)
 
   last = previous else return Comparison { levels, differential: 0 }
   if replacements.any(time => last.levels.at < time <= levels.at) {
@@ -59,35 +65,82 @@ pub proof fn rounds_can_be_skipped(
     == next_comparison(first, last, replacements)
 }
 
+pub spec fn can_start_from(state: State, pair: Pair, earlier: Progress?) -> Bool {
+  history.is_filed_by_time(state.samples)
+    and (if state.progress.row(pair) is some(it) { leaning.is_right(it, state, pair) })
+    and if earlier is some(it) { leaning.is_right(it, state, pair) }
+}
+
 // Compares two markers as of a time. It carries on from the latest round's progress, or from the
 // caller's `earlier` one if that's missing or has gone past the time. From there it visits only the
 // first and last rounds between one replacement and the next.
 pub fn compare(state: State, pair: Pair, at: Moment, earlier: Progress?) -> Progress {
   require if earlier is some(progress) { progress.through <= at }
+  claim result.through == at
+  claim if can_start_from(state, pair, earlier) { leaning.is_right(result, state, pair) }
 
   var known = state.progress.get(pair) else earlier
   if known?.comparison?.levels.at is some(latest) and latest > at { known = earlier }
 
   replacements = replacements_of(state, pair.near) + replacements_of(state, pair.far)
+  prove replacements == leaning.replacements(state, pair)
+  spec is_sound = can_start_from(state, pair, earlier)
   var comparison = known?.comparison, through = known?.through
   while first_levels(state, pair, through, at) is some(first) {
+    invariant if is_sound {
+      leaning.as_seen(comparison)
+        == leaning.seen_through(through, state.samples, pair, replacements)
+    }
+
+    invariant if is_sound and comparison is some(it) { it.levels.at <= at }
+
     next_replacement = replacements.filter(time => first.at < time <= at).min()
     end = if next_replacement is some(time) { time - 1us } else { at }
     last = last_levels(state, pair, end) else panic("both were measured at `first`")
+
+    proof if is_sound {
+      leaning.takes_one_step(through, first, state.samples, pair, replacements)
+      leaning.skips_to_the_last(first.at, end, state.samples, pair, replacements)
+    }
 
     comparison = next_comparison(comparison, first, replacements)
     comparison = next_comparison(comparison, last, replacements)
     through = end
   }
 
+  proof if is_sound and through is some(time) {
+    leaning.stands_still(min(time, at), max(time, at), state.samples, pair, replacements)
+  }
+
   Progress { through: at, comparison }
 }
 
+// Whether the progress counted a round that a marker's replacement at this time changes.
+fn Progress.is_spoiled(self, pair: Pair, marker: Name, at: Moment) -> Bool {
+  (pair.near == marker or pair.far == marker) and @comparison is some(last) and last.levels.at >= at
+}
+
+pub spec fn has_forgotten(was: Saved, now: Saved, marker: Name, at: Moment) -> Bool {
+  every pair: Pair {
+    if now.row(pair) is some(it) { was.row(pair) == it and not it.is_spoiled(pair, marker, at) }
+  }
+}
+
 // Drops the progress that a marker's replacement at this time makes wrong.
-pub fn forget_from(edit saved: store.Table<Pair, Progress>, marker: Name, at: Moment) {
-  for (pair, progress) in saved.all().to_list() {
-    if pair.near != marker and pair.far != marker { continue }
-    if progress.comparison is some(last) and last.levels.at >= at { saved.remove(pair) }
+pub fn forget_from(edit saved: Saved, marker: Name, at: Moment) {
+  claim has_forgotten(old saved, saved, marker, at)
+
+  rows = saved.all().to_list()
+  for done, (pair, progress) in rows {
+    invariant every other: Pair {
+      saved.row(other) is none or saved.row(other) == (old saved).row(other)
+    }
+
+    invariant every i in 0..done {
+      if rows[i].1.is_spoiled(rows[i].0, marker, at) { saved.row(rows[i].0) is none }
+    }
+
+    if progress.is_spoiled(pair, marker, at) { saved.remove(pair) }
   }
 }
 
@@ -98,8 +151,33 @@ fn replacements_of(state: State, marker: Name) -> List<Moment> {
 // Finds the first round after `after` and through `end` that measured both markers. Each marker
 // skips to the other's next sample, so a long gap costs no more than a short one.
 fn first_levels(state: State, pair: Pair, after: Moment?, end: Moment) -> Levels? {
+  claim if history.is_filed_by_time(state.samples) and result is some(it) {
+    leaning.is_after(it.at, after)
+      and it.at <= end
+      and leaning.levels_at(state.samples, pair, it.at) == it
+  }
+
+  claim if history.is_filed_by_time(state.samples) {
+    every time: Moment {
+      if leaning.is_after(time, after)
+          and time <= end
+          and leaning.levels_at(state.samples, pair, time) is not none {
+        result is some(it) and it.at <= time
+      }
+    }
+  }
+
+  if after is some(time) and time >= end { return none }
   var at = if after is some(time) { time + 1us } else { (try state.first_sample(pair.near)).at }
   while at <= end {
+    invariant if history.is_filed_by_time(state.samples) {
+      leaning.is_after(at, after) and every time: Moment {
+        if leaning.is_after(time, after) and time < at {
+          leaning.levels_at(state.samples, pair, time) is none
+        }
+      }
+    }
+
     near = try state.first_sample_from(pair.near, at)
     far = try state.first_sample_from(pair.far, near.at)
     at = far.at
@@ -111,8 +189,20 @@ fn first_levels(state: State, pair: Pair, after: Moment?, end: Moment) -> Levels
 
 // Finds the last round through `end` that measured both markers, in the same way.
 fn last_levels(state: State, pair: Pair, end: Moment) -> Levels? {
+  claim if history.is_filed_by_time(state.samples) and result is some(it) {
+    it.at <= end and leaning.levels_at(state.samples, pair, it.at) == it and every time: Moment {
+      if it.at < time <= end { leaning.levels_at(state.samples, pair, time) is none }
+    }
+  }
+
   var at = end
   loop {
+    invariant if history.is_filed_by_time(state.samples) {
+      at <= end and every time: Moment {
+        if at < time <= end { leaning.levels_at(state.samples, pair, time) is none }
+      }
+    }
+
     near = try state.sample_as_of(pair.near, at)
     far = try state.sample_as_of(pair.far, near.at)
     at = far.at

@@ -1,5 +1,6 @@
 // Everything that's known about one building at one time.
 import ./differential { Pair, Progress }
+import ./history
 import ./movement { Movement }
 import ./settlement { Sample }
 import ./state { Limits, State }
@@ -16,7 +17,22 @@ pub data Figures {
   spans: List<Span> = [],
 }
 
+pub spec fn Figures.are_right(self, state: State, at: Moment) -> Bool {
+  (every marker in @markers {
+    history.is_latest(marker.sample, state.samples, marker.name, at)
+  }) and every span in @spans { span.is_right(state, at) }
+}
+
+pub spec fn can_be_trusted(state: State) -> Bool {
+  history.is_filed_by_time(state.samples)
+    and every pair: Pair { differential.can_start_from(state, pair, none) }
+}
+
 pub fn of_site(state: State, at: Moment) -> List<Figures> {
+  claim if can_be_trusted(state) {
+    every building in result { building.are_right(state, at) }
+  }
+
   watched = state.buildings.all().to_list().filter(((_, building)) => not building.is_retired)
   watched.map(((name, _)) => of_building(state, name, at))
 }
@@ -29,9 +45,16 @@ pub fn of_building(
   with_retired: Bool = false,
   earlier: Map<Pair, Progress> = Map(),
 ) -> Figures {
+  claim if history.is_filed_by_time(state.samples) and walls.can_start_from(state, earlier) {
+    result.are_right(state, at)
+  }
+
+  spec is_sound = history.is_filed_by_time(state.samples) and walls.can_start_from(state, earlier)
   limits = state.buildings.get(building)?.limits else panic("the building exists")
   var figures = Figures { name: building, limits }
   for row in state.markers.all() {
+    invariant if is_sound { figures.are_right(state, at) }
+
     marker = row.value()
     if marker.building == building and (with_retired or not marker.is_retired) {
       figures.markers.push(of_marker(state, row.key(), at))
@@ -39,6 +62,8 @@ pub fn of_building(
   }
 
   for row in state.walls.all() {
+    invariant if is_sound { figures.are_right(state, at) }
+
     wall = row.value()
     if wall.building == building {
       figures.spans.append(walls.spans(state, row.key(), wall, at, earlier))

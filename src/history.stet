@@ -3,6 +3,7 @@
 part proofs/history
 
 import server/store
+import ./leaning
 import ./settlement { Sample }
 import ./state { State }
 import ./units { Name }
@@ -106,8 +107,12 @@ pub spec fn each_sample_has_a_round(state: State) -> Bool {
   }
 }
 
-pub spec fn is_consistent(state: State) -> Bool {
+pub spec fn samples_are_right(state: State) -> Bool {
   is_filed_by_time(state.samples) and each_sample_has_a_round(state) and each_sample_follows(state)
+}
+
+pub spec fn is_consistent(state: State) -> Bool {
+  samples_are_right(state) and leaning.saved_progress_is_right(state)
 }
 
 pub proof fn a_new_site_is_consistent() { claim is_consistent(State {}) }

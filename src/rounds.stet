@@ -1,8 +1,10 @@
 // Takes in a round from the instrument.
 part proofs/rounds
 
+import ./differential { Pair, Saved }
 import ./figures { Figures }
 import ./history
+import ./leaning
 import ./rejection { reject }
 import ./settlement { Sample }
 import ./state { Reading, Reference, Round, Standing, State }
@@ -32,7 +34,9 @@ pub fn collect(edit state: State, at: Moment, readings: [Reading], tolerance: To
     add_samples(edit state, at, readings, found.levels)
   }
 
+  proof if history.is_consistent(old state) { progress_is_kept(old state, state, at) }
   buildings = figures.of_site(state, at)
+  spec measured = state
   round = Round {
     verdict: verdict.judge(buildings, at, is_usable: shift is not none, is_recent: true),
     shift,
@@ -45,7 +49,10 @@ pub fn collect(edit state: State, at: Moment, readings: [Reading], tolerance: To
   state.rounds.insert(at, round)
   state.readings.insert(at, copy readings)
   for building in buildings { record_breaches(edit state, building, at) }
-  save_progress(edit state, buildings)
+  save_progress(edit state.progress, buildings)
+  prove identical(state.samples, measured.samples) and identical(state.markers, measured.markers)
+  prove if history.is_consistent(old state) { history.samples_are_right(state) }
+  prove if history.is_consistent(old state) { leaning.saved_progress_is_right(state) }
   round
 }
 
@@ -107,10 +114,18 @@ fn add_sample(edit state: State, point: Name, at: Moment, level: Level) {
 }
 
 // This also drops the pairs that are no longer on a wall.
-fn save_progress(edit state: State, buildings: [Figures]) {
-  state.progress.clear()
+fn save_progress(edit saved: Saved, buildings: [Figures]) {
+  claim comes_from(saved, buildings)
+
+  saved.clear()
   for building in buildings {
-    for span in building.spans { state.progress.put(span.pair, span.progress) }
+    invariant comes_from(saved, buildings)
+
+    for span in building.spans {
+      invariant comes_from(saved, buildings)
+
+      saved.put(span.pair, span.progress)
+    }
   }
 }
 

@@ -2,8 +2,9 @@
 // discarded if the command is rejected.
 part proofs/site
 
-import ./differential
+import ./differential { Pair }
 import ./history { Samples }
+import ./leaning
 import ./protocol { Setup }
 import ./rejection { reject }
 import ./settlement { Sample }
@@ -116,6 +117,7 @@ fn replace_marker(edit state: State, name: Name, at: Moment) {
 
   proof if history.is_consistent(old state) {
     samples_were_recalculated(old state, state, name, at, previous, stale, fresh)
+    progress_was_forgotten(old state, state, name, at)
   }
 }
 

@@ -178,8 +178,17 @@ pub fn State.sample_before(self, marker: Name, at: Moment) -> Sample? {
 }
 
 pub fn State.first_sample(self, marker: Name) -> Sample? {
+  claim if history.is_filed_by_time(@samples) {
+    every at: Moment {
+      if @samples.row((marker, at)) is not none { result is some(first) and first.at <= at }
+    }
+  }
+
   var samples = @samples.all().under(marker)
-  (try samples.next()).value()
+  row = try samples.next()
+  prove row.key().0 == marker
+  prove @samples.row((marker, row.key().1)) == row.value()
+  row.value()
 }
 
 // Returns a marker's first sample at or after a time.

@@ -1,5 +1,7 @@
 // Uneven settlement along a wall.
 import ./differential { Pair, Progress }
+import ./history
+import ./leaning
 import ./state { State, Station, Wall }
 import ./units { Mm, Name }
 
@@ -23,6 +25,19 @@ fn span_ends(wall: Wall) -> List<(Station, Station)> {
   ends
 }
 
+// The samples and the saved progress can be trusted, and so can the caller's `earlier` progress.
+pub spec fn can_start_from(state: State, earlier: Map<Pair, Progress>) -> Bool {
+  every pair: Pair { differential.can_start_from(state, pair, earlier.get(pair)) }
+}
+
+// The span's figures are what its whole history gives.
+pub spec fn Span.is_right(self, state: State, at: Moment) -> Bool {
+  @progress.through == at
+    and leaning.is_right(@progress, state, @pair)
+    and @lean.map(it => (it.at, it.differential))
+      == @progress.comparison.map(it => (it.levels.at, it.differential))
+}
+
 pub fn spans(
   state: State,
   name: Name,
@@ -30,8 +45,16 @@ pub fn spans(
   at: Moment,
   earlier: Map<Pair, Progress>,
 ) -> List<Span> {
+  claim if can_start_from(state, earlier) {
+    every span in result { span.is_right(state, at) }
+  }
+
   var found = List<Span>()
   for i, (near, far) in span_ends(wall) {
+    invariant if can_start_from(state, earlier) {
+      every span in found { span.is_right(state, at) }
+    }
+
     pair = Pair { near: near.marker, far: far.marker }
     progress = differential.compare(state, pair, at, earlier.get(pair))
     centimeters = (far.distance - near.distance).units
@@ -51,10 +74,17 @@ pub fn spans(
 // Works out the progress of spans that have none, and returns false if the time runs out first. It
 // does at least one, so calling it again always gets further.
 pub fn catch_up(edit state: State, allowed: Duration) -> Bool {
+  claim identical(state, State { ..old state, progress: state.progress })
+  claim if history.is_consistent(old state) { leaning.saved_progress_is_right(state) }
+
   (latest, _) = state.latest_round() else return true
   deadline = Clock.monotonic() + allowed
   for wall in state.walls.all().values() {
+    invariant if history.is_consistent(old state) { leaning.saved_progress_is_right(state) }
+
     for (near, far) in span_ends(wall) {
+      invariant if history.is_consistent(old state) { leaning.saved_progress_is_right(state) }
+
       pair = Pair { near: near.marker, far: far.marker }
       if state.progress.has(pair) { continue }
       state.progress.insert(pair, differential.compare(state, pair, latest, none))

@@ -36,3 +36,34 @@ proof fn sample_was_added(was: State, now: State, point: Name, at: Moment, previ
   prove history.is_previous(previous, now.samples, point, at)
   prove history.follows_at(now.samples, point, at, history.replacements(now, point))
 }
+
+spec fn comes_from(saved: Saved, buildings: [Figures]) -> Bool {
+  every pair: Pair {
+    if saved.row(pair) is some(progress) {
+      any building in buildings {
+        any span in building.spans { span.pair == pair and span.progress == progress }
+      }
+    }
+  }
+}
+
+// The new round's samples are later than any that the saved progress counted.
+proof fn progress_is_kept(was: State, now: State, at: Moment) {
+  require leaning.saved_progress_is_right(was), history.is_filed_by_time(now.samples)
+  require identical(now.progress, was.progress), identical(now.markers, was.markers)
+  require every time: Moment {
+    if was.rounds.row(time) is not none { time < at }
+  }
+
+  require every marker: Name, time: Moment {
+    time == at or now.samples.row((marker, time)) == was.samples.row((marker, time))
+  }
+
+  claim figures.can_be_trusted(now)
+
+  prove every pair: Pair {
+    if now.progress.row(pair) is some(it) { leaning.is_right(it, now, pair) }
+  } by {
+    if now.progress.row(pair) is some(kept) { leaning.is_still_right(kept, pair, was, now) }
+  }
+}

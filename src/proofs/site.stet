@@ -19,14 +19,14 @@ proof fn samples_were_recalculated(
   stale: [Sample],
   fresh: [Sample],
 ) {
-  require history.is_consistent(was),
+  require history.samples_are_right(was),
     identical(now.rounds, was.rounds),
     is_added(at, was, now, name)
   require history.is_previous(previous, was.samples, name, at)
   require history.are_all_from(stale, was.samples, name, at)
   require settlement.are_recalculated(fresh, previous, stale, history.replacements(now, name))
   require are_put(was.samples, now.samples, name, fresh)
-  claim history.is_consistent(now)
+  claim history.samples_are_right(now)
   claim history.have_same_levels(was.samples, now.samples)
 
   prove every marker: Name, time: Moment {
@@ -57,5 +57,20 @@ proof fn samples_were_recalculated(
     }
   } by {
     history.still_follows(was, now, marker, time)
+  }
+}
+
+proof fn progress_was_forgotten(was: State, now: State, name: Name, at: Moment) {
+  require leaning.saved_progress_is_right(was),
+    identical(now.rounds, was.rounds),
+    is_added(at, was, now, name)
+  require history.have_same_levels(was.samples, now.samples)
+  require differential.has_forgotten(was.progress, now.progress, name, at)
+  claim leaning.saved_progress_is_right(now)
+
+  prove every pair: Pair {
+    if now.progress.row(pair) is some(it) { leaning.is_right(it, now, pair) }
+  } by {
+    if now.progress.row(pair) is some(kept) { leaning.is_still_right(kept, pair, was, now) }
   }
 }

@@ -1,0 +1,76 @@
+// What a span's figures have to be, going through its whole history. Only claims use this.
+part proofs/leaning
+
+import ./differential { Comparison, Levels, Pair, Progress }
+import ./history { Samples }
+import ./state { State }
+import ./units { Name }
+
+// The differential is in hundredths of a millimeter.
+pub spec data Seen { levels: Levels, differential: Int }
+
+// The two markers' levels at this time, if a round then measured both.
+pub spec fn levels_at(samples: Samples, pair: Pair, at: Moment) -> Levels? {
+  near = try samples.row((pair.near, at))
+  far = try samples.row((pair.far, at))
+  Levels { at, near: near.level, far: far.level }
+}
+
+pub spec fn gap(levels: Levels) -> Int { levels.near.units - levels.far.units }
+
+// The differential starts at zero, stands still across a replacement, and otherwise changes by how
+// much more the far marker sank.
+pub spec fn step(previous: Seen?, levels: Levels, replaced: [Moment]) -> Seen {
+  last = previous else return Seen { levels, differential: 0 }
+  if any time in replaced { last.levels.at < time <= levels.at } {
+    Seen { levels, differential: last.differential }
+  } else {
+    Seen { levels, differential: last.differential + gap(levels) - gap(last.levels) }
+  }
+}
+
+// Takes that step at each microsecond, from the beginning of time, when both markers were measured.
+pub spec fn seen_by(at: Moment, samples: Samples, pair: Pair, replaced: [Moment]) -> Seen? {
+  opaque
+
+  decreases at.micros() + (1 << 59)
+  claim if result is some(it) {
+    it.levels.at <= at and levels_at(samples, pair, it.levels.at) == it.levels
+  }
+
+  claim every time: Moment {
+    if time <= at and levels_at(samples, pair, time) is not none {
+      result is some(it) and time <= it.levels.at
+    }
+  }
+
+  previous = if at - 1us < at { seen_by(at - 1us, samples, pair, replaced) } else { none }
+  levels = levels_at(samples, pair, at) else return previous
+  step(previous, levels, replaced)
+}
+
+pub spec fn replacements(state: State, pair: Pair) -> [Moment] {
+  history.replacements(state, pair.near) + history.replacements(state, pair.far)
+}
+
+pub spec fn seen(state: State, pair: Pair, at: Moment) -> Seen? {
+  seen_by(at, state.samples, pair, replacements(state, pair))
+}
+
+pub spec fn as_seen(comparison: Comparison?) -> Seen? {
+  it = try comparison
+  Seen { levels: it.levels, differential: it.differential.units }
+}
+
+pub spec fn is_right(progress: Progress, state: State, pair: Pair) -> Bool {
+  as_seen(progress.comparison) == seen(state, pair, progress.through)
+}
+
+// Each row is what the history gives, through the time of some round.
+pub spec fn saved_progress_is_right(state: State) -> Bool {
+  every pair: Pair {
+    if state.progress.row(pair) is some(it) {
+      is_right(it, state, pair) and state.rounds.row(it.through) is not none
+    }
+  }
+}

@@ -1,0 +1,158 @@
+part of leaning
+
+// Nothing changes from one round that measured both markers until the next.
+pub proof fn stands_still(
+  from: Moment,
+  to: Moment,
+  samples: Samples,
+  pair: Pair,
+  replaced: [Moment],
+) {
+  require from <= to
+  require every time: Moment {
+    if from < time <= to { levels_at(samples, pair, time) is none }
+  }
+
+  decreases to.micros() - from.micros()
+  claim seen_by(to, samples, pair, replaced) == seen_by(from, samples, pair, replaced)
+
+  if from < to {
+    stands_still(from, to - 1us, samples, pair, replaced)
+    prove seen_by(to, samples, pair, replaced) == seen_by(to - 1us, samples, pair, replaced) by {
+      unfold seen_by(to, samples, pair, replaced) 1
+    }
+  }
+}
+
+// The first round after `from` that measured both takes one step. With no `from`, it's the first of
+// all.
+pub proof fn takes_one_step(
+  from: Moment?,
+  levels: Levels,
+  samples: Samples,
+  pair: Pair,
+  replaced: [Moment],
+) {
+  require levels_at(samples, pair, levels.at) == levels
+  require if from is some(start) { start < levels.at }
+  require every time: Moment {
+    if is_after(time, from) and time < levels.at { levels_at(samples, pair, time) is none }
+  }
+
+  claim seen_by(levels.at, samples, pair, replaced)
+    == step(seen_through(from, samples, pair, replaced), levels, replaced)
+
+  if from is some(start) {
+    stands_still(start, levels.at - 1us, samples, pair, replaced)
+  }
+}
+
+pub spec fn is_after(time: Moment, from: Moment?) -> Bool {
+  if from is some(start) { start < time } else { true }
+}
+
+pub spec fn seen_through(at: Moment?, samples: Samples, pair: Pair, replaced: [Moment]) -> Seen? {
+  seen_by(try at, samples, pair, replaced)
+}
+
+// Between replacements, only the first and last rounds matter.
+pub proof fn skips_to_the_last(
+  from: Moment,
+  to: Moment,
+  samples: Samples,
+  pair: Pair,
+  replaced: [Moment],
+) {
+  require from <= to, levels_at(samples, pair, from) is not none
+  require every time in replaced { not (from < time <= to) }
+  decreases to.micros() - from.micros()
+  claim seen_by(from, samples, pair, replaced) is some(first)
+    and seen_by(to, samples, pair, replaced) is some(last)
+    and last.differential == first.differential + gap(last.levels) - gap(first.levels)
+
+  if from < to { skips_to_the_last(from, to - 1us, samples, pair, replaced) }
+}
+
+// Later samples make no difference, and nor do replacements after the last round that measured
+// both.
+pub proof fn ignores_the_future(
+  at: Moment,
+  pair: Pair,
+  was: Samples,
+  now: Samples,
+  before: [Moment],
+  after: [Moment],
+) {
+  require every time: Moment {
+    if time <= at { levels_at(now, pair, time) == levels_at(was, pair, time) }
+  }
+
+  require every time: Moment {
+    if seen_by(at, was, pair, before) is some(it) and time <= it.levels.at {
+      after.has(time) == before.has(time)
+    }
+  }
+
+  decreases at.micros() + (1 << 59)
+  claim seen_by(at, now, pair, after) == seen_by(at, was, pair, before)
+
+  spec previous = if at - 1us < at { seen_by(at - 1us, was, pair, before) } else { none }
+  if at - 1us < at {
+    prove if previous is some(last) {
+      seen_by(at, was, pair, before) is some(it) and last.levels.at <= it.levels.at
+    }
+
+    ignores_the_future(at - 1us, pair, was, now, before, after)
+  }
+
+  if levels_at(was, pair, at) is some(levels) {
+    prove seen_by(at, was, pair, before) == step(previous, levels, before) by {
+      unfold seen_by(at, was, pair, before) 1
+    }
+
+    prove seen_by(at, now, pair, after) == step(previous, levels, after) by {
+      unfold seen_by(at, now, pair, after) 1
+    }
+
+    prove every time in before {
+      if time <= at { after.has(time) }
+    }
+
+    prove every time in after {
+      if time <= at { before.has(time) }
+    }
+  } else {
+    prove seen_by(at, was, pair, before) == previous by { unfold seen_by(at, was, pair, before) 1 }
+    prove seen_by(at, now, pair, after) == previous by { unfold seen_by(at, now, pair, after) 1 }
+  }
+}
+
+// Progress is still right if that's all that has changed.
+pub proof fn is_still_right(progress: Progress, pair: Pair, was: State, now: State) {
+  require is_right(progress, was, pair)
+  require every marker: Name, time: Moment {
+    if time <= progress.through {
+      now.samples.row((marker, time))?.level == was.samples.row((marker, time))?.level
+    }
+  }
+
+  require every time: Moment {
+    if progress.comparison is some(it) and time <= it.levels.at {
+      history.replacements(now, pair.near).has(time)
+          == history.replacements(was, pair.near).has(time)
+        and history.replacements(now, pair.far).has(time)
+          == history.replacements(was, pair.far).has(time)
+    }
+  }
+
+  claim is_right(progress, now, pair)
+
+  ignores_the_future(
+    progress.through,
+    pair,
+    was.samples,
+    now.samples,
+    replacements(was, pair),
+    replacements(now, pair),
+  )
+}
