@@ -74,3 +74,48 @@ pub spec fn saved_progress_is_right(state: State) -> Bool {
     }
   }
 }
+
+// ## What must never happen
+
+// A building that sinks evenly never shows a tilt. `sunk` says how far it had sunk at each time,
+// and each marker stays at a fixed height on it, which changes only when that marker is replaced.
+// The markers may have been measured in any rounds at all.
+pub proof fn even_sinking_is_never_tilt(
+  state: State,
+  pair: Pair,
+  at: Moment,
+  sunk: fn(Moment) -> Int,
+) {
+  require sinks_with(state, pair.near, sunk), sinks_with(state, pair.far, sunk)
+  decreases at.micros() + (1 << 59)
+  claim if seen(state, pair, at) is some(it) { it.differential == 0 }
+
+  if at - 1us < at { even_sinking_is_never_tilt(state, pair, at - 1us, sunk) }
+}
+
+spec fn sinks_with(state: State, marker: Name, sunk: fn(Moment) -> Int) -> Bool {
+  every from: Moment, to: Moment {
+    if from < to
+        and state.samples.row((marker, from)) is some(first)
+        and state.samples.row((marker, to)) is some(last)
+        and not any time in history.replacements(state, marker) { from < time <= to } {
+      first.level.units - last.level.units == sunk(to) - sunk(from)
+    }
+  }
+}
+
+// A replacement neither adds to a tilt nor takes away from it. At the first round to measure the
+// new marker with its neighbor, the differential is what it was just before the replacement.
+pub proof fn replacing_keeps_the_tilt(state: State, pair: Pair, replaced_at: Moment, at: Moment) {
+  require history.replacements(state, pair.near).has(replaced_at)
+    or history.replacements(state, pair.far).has(replaced_at)
+  require replaced_at - 1us < replaced_at <= at
+  require every time: Moment {
+    if replaced_at <= time < at { levels_at(state.samples, pair, time) is none }
+  }
+
+  claim (seen(state, pair, at)?.differential else 0)
+    == (seen(state, pair, replaced_at - 1us)?.differential else 0)
+
+  stands_still(replaced_at - 1us, at - 1us, state.samples, pair, replacements(state, pair))
+}

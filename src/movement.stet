@@ -1,8 +1,10 @@
 // How fast a marker is sinking, and whether that's speeding up. Both are measured over a day or
 // more, since between two rounds the instrument's noise would swamp them.
+import ./history { Samples }
 import ./settlement { Sample }
 import ./state { State }
-import ./units { Mm, Name }
+import ./units { Limit, Mm, Name }
+import ./verdict
 
 const day = 24h
 const seconds_per_day = 86_400
@@ -13,18 +15,50 @@ pub data Movement {
   acceleration: Mm? = none,
 }
 
+// Between the two samples, the marker moved no faster than the limit allows, up or down. It may use
+// a whole day's allowance in less than a day.
+spec fn is_slow_enough(start: Sample?, to: Sample, limit: Limit) -> Bool {
+  from = start else return true
+  moved = (to.settlement.units - from.settlement.units).abs()
+  from.at >= to.at or moved * 86_400 <= limit.units * max((to.at - from.at).seconds(), 86_400)
+}
+
+// That's so since the last sample that's at least a day old, and since the first of the last day.
+pub spec fn keeps_rate(samples: Samples, marker: Name, sample: Sample, limit: Limit) -> Bool {
+  every start: Sample? {
+    if history.is_latest(start, samples, marker, sample.at - 24h)
+        or history.is_next(start, samples, marker, sample.at - 24h) {
+      is_slow_enough(start, sample, limit)
+    }
+  }
+}
+
+// The rate is within a limit exactly when the marker kept to it.
+pub spec fn Movement.is_right(self, samples: Samples, marker: Name, sample: Sample) -> Bool {
+  every limit: Limit {
+    verdict.is_within(@rate, limit) == keeps_rate(samples, marker, sample, limit)
+  }
+}
+
 pub fn at_sample(state: State, marker: Name, sample: Sample) -> Movement {
+  claim if history.is_filed_by_time(state.samples) {
+    result.is_right(state.samples, marker, sample)
+  }
+
   day_before = state.sample_as_of(marker, sample.at - day)
 
   // After a long gap, the rate since `day_before` would spread a sudden drop over the whole gap. So
   // the day's first sample is tried too, and the faster rate counts.
   first_of_day = state.first_sample_from(marker, sample.at - day)
-  var rates = List<Mm>()
-  for start in [day_before, first_of_day] {
-    if start is some(earlier) and earlier.at < sample.at { rates.push(rate(earlier, sample)) }
+  var movement = Movement { rate: faster(rate(day_before, sample), rate(first_of_day, sample)) }
+  prove if history.is_filed_by_time(state.samples) {
+    every limit: Limit {
+      keeps_rate(state.samples, marker, sample, limit)
+        == (is_slow_enough(day_before, sample, limit)
+          and is_slow_enough(first_of_day, sample, limit))
+    }
   }
 
-  var movement = Movement { rate: rates.max_by(each => each.abs()) }
   if day_before is some(middle) and state.sample_as_of(marker, middle.at - day) is some(first) {
     movement.acceleration = acceleration(first, middle, sample)
   }
@@ -33,9 +67,26 @@ pub fn at_sample(state: State, marker: Name, sample: Sample) -> Movement {
 }
 
 // A change in less than a day counts as that day's whole movement.
-fn rate(from: Sample, to: Sample) -> Mm {
+fn rate(start: Sample?, to: Sample) -> Mm? {
+  claim every limit: Limit {
+    verdict.is_within(result, limit) == is_slow_enough(start, to, limit)
+  }
+
+  from = try start
+  if from.at >= to.at { return none }
   seconds = max((to.at - from.at).seconds(), seconds_per_day)
   units.scale_up(to.settlement - from.settlement, seconds_per_day, seconds)
+}
+
+fn faster(one: Mm?, other: Mm?) -> Mm? {
+  claim every limit: Limit {
+    verdict.is_within(result, limit)
+      == (verdict.is_within(one, limit) and verdict.is_within(other, limit))
+  }
+
+  first = one else return other
+  second = other else return one
+  if second.abs() > first.abs() { second } else { first }
 }
 
 // The change from the first interval's rate to the second's, over the time between their middles.

@@ -15,7 +15,7 @@ pub type Measure = settlement | rate | tilt
 pub data Breach { subject: Text, measure: Measure, at: Moment, value: Mm, limit: Limit }
 
 // Heave counts as much as settlement does.
-spec fn is_within(value: Mm?, limit: Limit) -> Bool {
+pub spec fn is_within(value: Mm?, limit: Limit) -> Bool {
   if value is some(known) { -limit <= known <= limit } else { true }
 }
 
