@@ -111,8 +111,26 @@ pub spec fn samples_are_right(state: State) -> Bool {
   is_filed_by_time(state.samples) and each_sample_has_a_round(state) and each_sample_follows(state)
 }
 
+pub spec fn is_watched(state: State, marker: Name, building: Name) -> Bool {
+  state.markers.row(marker) is some(it) and it.building == building and not it.is_retired
+}
+
+// No marker or wall that's in use belongs to something retired, where a verdict would miss it.
+pub spec fn nothing_is_orphaned(state: State) -> Bool {
+  (every name: Name {
+    if state.markers.row(name) is some(it) and not it.is_retired {
+      state.buildings.row(it.building)?.is_retired == false
+    }
+  })
+    and every name: Name {
+      if state.walls.row(name) is some(wall) {
+        every it in wall.stations { is_watched(state, it.marker, wall.building) }
+      }
+    }
+}
+
 pub spec fn is_consistent(state: State) -> Bool {
-  samples_are_right(state) and leaning.saved_progress_is_right(state)
+  nothing_is_orphaned(state) and samples_are_right(state) and leaning.saved_progress_is_right(state)
 }
 
 pub proof fn a_new_site_is_consistent() { claim is_consistent(State {}) }

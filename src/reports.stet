@@ -1,13 +1,15 @@
 // What the engineer reads. Each report is a list of lines.
-import ./figures
+import ./figures { Figures }
+import ./history
 import ./movement { Movement }
 import ./protocol { Query }
 import ./rejection { reject }
+import ./safety
 import ./settings { Settings }
 import ./stages { Peak }
 import ./state { Round, Stage, State }
 import ./units { Name }
-import ./verdict { Breach }
+import ./verdict { Breach, Verdict }
 import ./walls { Span }
 
 const page_size = 1_000
@@ -22,7 +24,7 @@ pub fn answer(state: State, query: Query, settings: Settings, now: Moment) -> Te
     :stages => state.stages.all().values().map(stage => stage_line(stage))
     :report(building) => report(state, building)
     :show(building, at) => show(state, building, at else state.latest_round()?.0 else now)
-    :history(marker, before) => history(state, marker, before)
+    :history(marker, before) => marker_history(state, marker, before)
   }
 
   var reply = "OK {lines.size}"
@@ -30,17 +32,41 @@ pub fn answer(state: State, query: Query, settings: Settings, now: Moment) -> Te
   reply
 }
 
+data Status { at: Moment, judged: Verdict, buildings: List<Figures> }
+
 // Judges the latest round again, by today's limits and with any replacements since.
-fn status(state: State, settings: Settings, now: Moment) -> List<Text> {
-  (at, round) = state.latest_round() else return ["site stale round=- stage=-"]
+fn judge_now(state: State, settings: Settings, now: Moment) -> Status? {
+  claim every at: Moment {
+    if state.rounds.row(at) is not none { result is some(it) and at <= it.at }
+  }
+
+  claim if result is some(it) {
+    state.rounds.row(it.at) is some(round) and (it.judged is :unusable) == (round.shift is none)
+  }
+
+  claim if history.is_consistent(state) and result is some(it) {
+    (it.judged is :safe)
+      == (state.rounds.row(it.at)?.shift is not none
+        and now - it.at <= settings.stale_after
+        and it.at <= now + 5m
+        and safety.is_safe(state, it.at))
+  }
+
+  (at, round) = try state.latest_round()
   buildings = figures.of_site(state, at)
+  proof if history.is_consistent(state) { safety.figures_decide(buildings, state, at) }
   judged = verdict.judge(
     buildings,
     at,
     is_usable: round.shift is not none,
     is_recent: settings.is_recent(at, now),
   )
+  Status { at, judged, buildings }
+}
 
+fn status(state: State, settings: Settings, now: Moment) -> List<Text> {
+  Status { at, judged, buildings } =
+    judge_now(state, settings, now) else return ["site stale round=- stage=-"]
   var lines: List<Text> = ["site {judged.name} round={at} {stage_field(state, at)}"]
   for building in buildings {
     for breach in verdict.breaches(building) { lines.push(breach_line(building.name, breach)) }
@@ -136,7 +162,7 @@ fn span_line(span: Span) -> Text {
   "wall {span.name} differential={lean.differential} tilt={lean.tilt} ratio={ratio} at={lean.at}"
 }
 
-fn history(state: State, marker: Name, before: Moment?) -> List<Text> {
+fn marker_history(state: State, marker: Name, before: Moment?) -> List<Text> {
   if not state.markers.has(marker) { fail reject(:missing, marker) }
   var samples = state.samples.all().under(marker)
   if before is some(end) { samples = samples.before((marker, end)) }

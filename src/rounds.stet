@@ -6,6 +6,7 @@ import ./figures { Figures }
 import ./history
 import ./leaning
 import ./rejection { reject }
+import ./safety
 import ./settlement { Sample }
 import ./state { Reading, Reference, Round, Standing, State }
 import ./survey { Named, Survey }
@@ -16,6 +17,9 @@ import ./verdict
 // an instrument that got no reply can safely resend.
 pub fn collect(edit state: State, at: Moment, readings: [Reading], tolerance: Tolerance) -> Round {
   claim if succeeds and history.is_consistent(old state) { history.is_consistent(state) }
+  claim if succeeds and history.is_consistent(old state) {
+    safety.new_rounds_are_judged(old state, state)
+  }
 
   if state.rounds.get(at) is some(round) {
     if state.readings.get(at) != readings { fail reject(:conflict, "{at}") }
@@ -36,6 +40,7 @@ pub fn collect(edit state: State, at: Moment, readings: [Reading], tolerance: To
 
   proof if history.is_consistent(old state) { progress_is_kept(old state, state, at) }
   buildings = figures.of_site(state, at)
+  proof if history.is_consistent(old state) { safety.figures_decide(buildings, state, at) }
   spec measured = state
   round = Round {
     verdict: verdict.judge(buildings, at, is_usable: shift is not none, is_recent: true),

@@ -133,6 +133,8 @@ fn put_samples(edit samples: Samples, name: Name, fresh: [Sample]) {
 
 // A marker or a building is only set aside, so that its history can still be read.
 fn retire(edit state: State, name: Name) {
+  claim if succeeds and history.is_consistent(old state) { history.is_consistent(state) }
+
   if state.references.has(name) { return state.references.remove(name) }
   if state.walls.has(name) { return state.walls.remove(name) }
   if state.stage_named(name) is some(stage) { return state.stages.remove(stage.start) }
@@ -145,9 +147,21 @@ fn retire(edit state: State, name: Name) {
     if marker.building == name and not marker.is_retired { fail reject(:needed, marker_name) }
   }
 
+  prove every other: Name {
+    if state.walls.row(other) is some(wall) {
+      every it in wall.stations { it.marker != name }
+    }
+  }
+
+  prove every other: Name { not history.is_watched(state, other, name) }
   was_found = state.markers.update(name, marker => { marker.is_retired = true })
     or state.buildings.update(name, building => { building.is_retired = true })
   if not was_found { fail reject(:missing, name) }
+  prove every other: Name {
+    history.replacements(state, other) == history.replacements(old state, other)
+  }
+
+  prove if history.nothing_is_orphaned(old state) { history.nothing_is_orphaned(state) }
 }
 
 fn check_unused(state: State, name: Name) {

@@ -1,9 +1,11 @@
 // Sets what happened to a building beside the stages of digging.
 import ./differential { Pair, Progress }
 import ./figures { Figures }
+import ./history
 import ./state { Stage, State }
 import ./units { Mm, Name }
 import ./verdict { Breach }
+import ./walls
 
 // The largest figure of its kind, up or down, and the marker or span that has it.
 pub data Peak { value: Mm, subject: Text }
@@ -42,6 +44,8 @@ pub fn summarize(state: State, building: Name) -> List<Summary> {
   breached = breached_series(state, building)
   var summaries = List<Summary>(), earlier = Map<Pair, Progress>()
   for i, start in starts {
+    invariant if history.is_consistent(state) { walls.can_start_from(state, earlier) }
+
     end = if starts.get(i + 1) is some(next) { next - 1us } else { latest }
     known = figures.of_building(state, building, end, with_retired: true, earlier: earlier)
     summaries.push(summarize_period(state, known, breached, Period { start, end }))
@@ -53,6 +57,9 @@ pub fn summarize(state: State, building: Name) -> List<Summary> {
 
 // `known` has the building's figures at the period's end.
 fn summarize_period(state: State, known: Figures, breached: [Series], period: Period) -> Summary {
+  proved require known.are_whole(state, true)
+  proved require if history.is_consistent(state) { known.are_right(state, period.end) }
+
   var summary = Summary { stage: state.stage_at(period.start) }
   for row in state.rounds.all().from(period.start).through(period.end) {
     summary.rounds += 1

@@ -3,6 +3,7 @@ import server/saved_state
 import server/store
 import ./differential { Pair, Progress }
 import ./history
+import ./safety
 import ./settlement { Sample }
 import ./units { Distance, Height, Limit, Mm, Name, Offset }
 import ./verdict { Breach, Verdict }
@@ -115,9 +116,12 @@ pub State is saved_state.Stored {
 
     tx.guard_rule("a safe round found every marker within its limit", safe_means_measured)
 
-    // This is proved for every change, and never runs. Only tests skip the proof.
+    // These are proved for every change, and never run. Only tests skip the proofs.
     if not tx.skips_proof {
       proved require if history.is_consistent(before) { history.is_consistent(after) }
+      proved require if history.is_consistent(before) {
+        safety.new_rounds_are_judged(before, after)
+      }
     }
   }
 }

@@ -19,7 +19,7 @@ pub spec fn is_within(value: Mm?, limit: Limit) -> Bool {
   if value is some(known) { -limit <= known <= limit } else { true }
 }
 
-spec fn keeps_limits(building: Figures) -> Bool {
+pub spec fn keeps_limits(building: Figures) -> Bool {
   (every marker in building.markers {
     if marker.sample is some(sample) {
       is_within(sample.settlement, building.limits.settlement)
@@ -28,9 +28,14 @@ spec fn keeps_limits(building: Figures) -> Bool {
   }) and every span in building.spans { is_within(span.lean?.tilt, building.limits.tilt) }
 }
 
-spec fn was_all_measured(building: Figures, at: Moment) -> Bool {
+pub spec fn was_all_measured(building: Figures, at: Moment) -> Bool {
   building.markers.size > 0
     and every marker in building.markers { marker.sample is some(sample) and sample.at == at }
+}
+
+pub spec fn are_all_safe(buildings: [Figures], at: Moment) -> Bool {
+  buildings.size > 0
+    and every each in buildings { keeps_limits(each) and was_all_measured(each, at) }
 }
 
 // A figure stays in breach until it's measured within its limit, even if its marker is hidden.
@@ -81,11 +86,7 @@ pub fn unread(building: Figures, at: Moment) -> List<MarkerFigures> {
 pub fn judge(buildings: [Figures], at: Moment, is_usable: Bool, is_recent: Bool) -> Verdict {
   claim (result is :unusable) == not is_usable
   claim (result is :exceeded) == (is_usable and any each in buildings { not keeps_limits(each) })
-  claim (result is :safe)
-    == (is_usable
-      and is_recent
-      and buildings.size > 0
-      and every each in buildings { keeps_limits(each) and was_all_measured(each, at) })
+  claim (result is :safe) == (is_usable and is_recent and are_all_safe(buildings, at))
 
   if not is_usable { return :unusable }
   if buildings.any(each => not breaches(each).is_empty()) { return :exceeded }

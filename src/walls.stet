@@ -1,9 +1,10 @@
 // Uneven settlement along a wall.
-import ./differential { Pair, Progress }
+import ./differential { Comparison, Pair, Progress }
 import ./history
 import ./leaning
 import ./state { State, Station, Wall }
-import ./units { Mm, Name }
+import ./units { Limit, Mm, Name }
+import ./verdict
 
 // Both figures are positive if the end that's further along the wall has sunk more.
 pub data Lean {
@@ -14,9 +15,52 @@ pub data Lean {
 
 pub data Span { name: Text, lean: Lean?, pair: Pair, progress: Progress }
 
+// A wall is checked from end to end, and from each station to the next.
+pub spec fn is_span(wall: Wall, near: Int, far: Int) -> Bool {
+  0 <= near < far < wall.stations.size
+    and (far == near + 1 or (near == 0 and far == wall.stations.size - 1))
+}
+
+// The differential is in hundredths of a millimeter, and the distances in hundredths of a meter.
+pub spec fn keeps_tilt(differential: Int, near: Station, far: Station, limit: Limit) -> Bool {
+  differential.abs() * 100 <= limit.units * (far.distance.units - near.distance.units)
+}
+
+// The tilt is within a limit exactly when the differential is, for the distance between the two.
+spec fn Lean.is_between(self, near: Station, far: Station) -> Bool {
+  every limit: Limit {
+    verdict.is_within(@tilt, limit) == keeps_tilt(@differential.units, near, far, limit)
+  }
+}
+
+pub spec fn Span.joins(self, near: Station, far: Station) -> Bool {
+  @pair == Pair { near: near.marker, far: far.marker }
+    and if @lean is some(lean) { lean.is_between(near, far) }
+}
+
+pub spec fn Span.is_on(self, wall: Wall) -> Bool {
+  any i, near in wall.stations {
+    any j, far in wall.stations { is_span(wall, i, j) and @joins(near, far) }
+  }
+}
+
+pub spec fn cover(found: [Span], wall: Wall) -> Bool {
+  every i, near in wall.stations {
+    every j, far in wall.stations {
+      if is_span(wall, i, j) {
+        any span in found { span.joins(near, far) }
+      }
+    }
+  }
+}
+
 // Returns the markers at the wall's ends, and then those of each bay, since a wall that sags in the
 // middle can have level ends.
 fn span_ends(wall: Wall) -> List<(Station, Station)> {
+  claim result.size == if wall.stations.size == 2 { 1 } else { wall.stations.size }
+  claim result[0] == (wall.stations[0], wall.stations[wall.stations.size - 1])
+  claim every i in 1..result.size { result[i] == (wall.stations[i - 1], wall.stations[i]) }
+
   stations = wall.stations
   var ends: List<(Station, Station)> = [(stations[0], stations[stations.size - 1])]
   if stations.size == 2 { return ends }
@@ -30,12 +74,15 @@ pub spec fn can_start_from(state: State, earlier: Map<Pair, Progress>) -> Bool {
   every pair: Pair { differential.can_start_from(state, pair, earlier.get(pair)) }
 }
 
+spec fn shows(lean: Lean?, comparison: Comparison?) -> Bool {
+  lean?.at == comparison?.levels.at and lean?.differential == comparison?.differential
+}
+
 // The span's figures are what its whole history gives.
 pub spec fn Span.is_right(self, state: State, at: Moment) -> Bool {
   @progress.through == at
     and leaning.is_right(@progress, state, @pair)
-    and @lean.map(it => (it.at, it.differential))
-      == @progress.comparison.map(it => (it.levels.at, it.differential))
+    and shows(@lean, @progress.comparison)
 }
 
 pub fn spans(
@@ -45,30 +92,47 @@ pub fn spans(
   at: Moment,
   earlier: Map<Pair, Progress>,
 ) -> List<Span> {
+  claim cover(result, wall) and every span in result { span.is_on(wall) }
   claim if can_start_from(state, earlier) {
     every span in result { span.is_right(state, at) }
   }
 
+  ends = span_ends(wall)
   var found = List<Span>()
-  for i, (near, far) in span_ends(wall) {
+  for i, (near, far) in ends {
+    invariant found.size == i and every j, span in found { span.joins(ends[j].0, ends[j].1) }
     invariant if can_start_from(state, earlier) {
       every span in found { span.is_right(state, at) }
     }
 
     pair = Pair { near: near.marker, far: far.marker }
     progress = differential.compare(state, pair, at, earlier.get(pair))
-    centimeters = (far.distance - near.distance).units
-    lean = progress.comparison.map(last => Lean {
-      at: last.levels.at,
-      differential: last.differential,
-      tilt: units.scale_up(last.differential, 100, centimeters),
-    })
-
+    lean = lean_of(progress.comparison, near, far)
     label: Text = if i == 0 { name } else { "{name}:{near.marker}:{far.marker}" }
     found.push(Span { name: label, lean, pair, progress })
   }
 
+  prove every i, near in wall.stations {
+    every j, far in wall.stations {
+      if is_span(wall, i, j) {
+        found[if i == 0 and j == wall.stations.size - 1 { 0 } else { j }].joins(near, far)
+      }
+    }
+  }
+
+  prove is_span(wall, 0, wall.stations.size - 1) and found[0].is_on(wall)
+  prove every j in 1..found.size { is_span(wall, j - 1, j) and found[j].is_on(wall) }
   found
+}
+
+fn lean_of(comparison: Comparison?, near: Station, far: Station) -> Lean? {
+  claim shows(result, comparison)
+  claim if result is some(lean) { lean.is_between(near, far) }
+
+  last = try comparison
+  centimeters = (far.distance - near.distance).units
+  tilt = units.scale_up(last.differential, 100, centimeters)
+  Lean { at: last.levels.at, differential: last.differential, tilt }
 }
 
 // Works out the progress of spans that have none, and returns false if the time runs out first. It
