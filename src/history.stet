@@ -133,4 +133,18 @@ pub spec fn is_consistent(state: State) -> Bool {
   nothing_is_orphaned(state) and samples_are_right(state) and leaning.saved_progress_is_right(state)
 }
 
+pub spec fn keeps_alarms(was: State, now: State) -> Bool {
+  every key: (Name, Text, Text, Moment) {
+    if was.breaches.row(key) is some(it) { now.breaches.row(key) == it }
+  }
+}
+
+// No round that was recorded is changed or removed, and nor are its readings or its alarms.
+pub spec fn keeps_rounds(was: State, now: State) -> Bool {
+  keeps_alarms(was, now) and every at: Moment {
+    (if was.rounds.row(at) is some(it) { now.rounds.row(at) == it })
+      and if was.readings.row(at) is some(it) { now.readings.row(at) == it }
+  }
+}
+
 pub proof fn a_new_site_is_consistent() { claim is_consistent(State {}) }

@@ -1,6 +1,8 @@
 // Takes in a round from the instrument.
 part proofs/rounds
 
+import server/store
+import ./datum { Sighting }
 import ./differential { Pair, Saved }
 import ./figures { Figures }
 import ./history
@@ -10,15 +12,92 @@ import ./safety
 import ./settlement { Sample }
 import ./state { Reading, Reference, Round, Standing, State }
 import ./survey { Named, Survey }
-import ./units { Level, Name, Tolerance }
+import ./units { Level, Mm, Name, Offset, Tolerance }
 import ./verdict
+
+// The samples at this time are just the watched markers' readings that were given a level.
+spec fn has_samples(state: State, at: Moment, readings: [Reading], levels: [Level?]) -> Bool {
+  levels.size <= readings.size
+    and (every i, level in levels {
+      if level is not none and state.markers.row(readings[i].point)?.is_retired == false {
+        state.samples.row((readings[i].point, at))?.level == level
+      }
+    })
+    and every marker: Name {
+      if state.samples.row((marker, at)) is some(sample) {
+        state.markers.row(marker)?.is_retired == false
+          and any i, level in levels { readings[i].point == marker and level == sample.level }
+      }
+    }
+}
+
+// A reference keeps its level. If it was read, it's now trusted exactly when it agreed.
+spec fn is_judged(now: Reference?, was: Named, readings: [Reading], low: Mm, high: Mm) -> Bool {
+  reference = now else return false
+  if every reading in readings { reading.point != was.0 } { return reference == was.1 }
+  reference.level == was.1.level
+    and (reference.standing is :trusted) == survey.reads_within(was, readings, low, high)
+}
+
+// What's saved is what the survey found, and an unusable round changes no marker or reference.
+spec fn is_measured(
+  was: State,
+  now: State,
+  at: Moment,
+  readings: [Reading],
+  tolerance: Tolerance,
+  shift: Offset?,
+) -> Bool {
+  references = was.references.entries()
+  found = survey.reduce(references, readings, tolerance)
+    else return shift is none
+      and identical(now.samples, was.samples)
+      and identical(now.references, was.references)
+  shift == found.shift and has_samples(now, at, readings, found.levels) and every it in references {
+    is_judged(
+      now.references.row(it.0),
+      it,
+      readings,
+      found.shift - tolerance,
+      found.shift + tolerance,
+    )
+  }
+}
+
+spec fn repeats_a_marker(state: State, readings: [Reading]) -> Bool {
+  any i, it in readings {
+    state.markers.row(it.point)?.is_retired == false
+      and any j in 0..i { readings[j].point == it.point }
+  }
+}
 
 // Judges a round and records it. If it's already recorded, this returns the same answer again, so
 // an instrument that got no reply can safely resend.
 pub fn collect(edit state: State, at: Moment, readings: [Reading], tolerance: Tolerance) -> Round {
-  claim if succeeds and history.is_consistent(old state) { history.is_consistent(state) }
+  claim if succeeds {
+    state.rounds.row(at) == result and state.readings.row(at) == readings
+  }
+
+  claim history.keeps_rounds(old state, state)
+
+  // A round that's sent again changes nothing.
+  claim if (old state).rounds.row(at) is not none {
+    identical(state, old state) and succeeds == (state.readings.row(at) == readings)
+  }
+
+  // Any other is accepted, unless it's late or reads a marker twice.
+  claim if (old state).rounds.row(at) is none {
+    fails
+      == (repeats_a_marker(old state, readings)
+        or any time: Moment { time > at and (old state).rounds.row(time) is not none })
+  }
+
+  claim if succeeds and history.is_consistent(old state) and (old state).rounds.row(at) is none {
+    is_measured(old state, state, at, readings, tolerance, result.shift)
+  }
+
   claim if succeeds and history.is_consistent(old state) {
-    safety.new_rounds_are_judged(old state, state)
+    history.is_consistent(state) and safety.new_rounds_are_judged(old state, state)
   }
 
   if state.rounds.get(at) is some(round) {
@@ -34,7 +113,7 @@ pub fn collect(edit state: State, at: Moment, readings: [Reading], tolerance: To
   shift = surveyed?.shift
   var moved = List<Name>()
   if surveyed is some(found) {
-    moved = judge_references(edit state, references, found, tolerance)
+    moved = judge_references(edit state.references, references, found, tolerance)
     add_samples(edit state, at, readings, found.levels)
   }
 
@@ -53,7 +132,12 @@ pub fn collect(edit state: State, at: Moment, readings: [Reading], tolerance: To
 
   state.rounds.insert(at, round)
   state.readings.insert(at, copy readings)
-  for building in buildings { record_breaches(edit state, building, at) }
+  for building in buildings {
+    invariant history.keeps_alarms(old state, state)
+
+    record_breaches(edit state, building, at)
+  }
+
   save_progress(edit state.progress, buildings)
   prove identical(state.samples, measured.samples) and identical(state.markers, measured.markers)
   prove if history.is_consistent(old state) { history.samples_are_right(state) }
@@ -62,8 +146,22 @@ pub fn collect(edit state: State, at: Moment, readings: [Reading], tolerance: To
 }
 
 fn check_no_marker_repeats(state: State, readings: [Reading]) {
+  claim fails == repeats_a_marker(state, readings)
+
   var seen = Set<Name>()
-  for reading in readings {
+  for done, reading in readings {
+    invariant every name: Name {
+      seen.has(name)
+        == (state.markers.row(name)?.is_retired == false
+          and any j in 0..done { readings[j].point == name })
+    }
+
+    invariant every i in 0..done {
+      if state.markers.row(readings[i].point)?.is_retired == false {
+        every j in 0..i { readings[j].point != readings[i].point }
+      }
+    }
+
     if state.watched_marker(reading.point) is not none and not seen.add(reading.point) {
       fail reject(:repeated, reading.point)
     }
@@ -72,21 +170,31 @@ fn check_no_marker_repeats(state: State, readings: [Reading]) {
 
 // Updates the standing of each reference that was read, and returns those that don't agree.
 fn judge_references(
-  edit state: State,
+  edit saved: store.Table<Name, Reference>,
   references: [Named],
   found: Survey,
   tolerance: Tolerance,
 ) -> List<Name> {
+  proved require identical(references, saved.entries()), found.sightings.size == references.size
+  claim every i, it in references {
+    takes_standing(saved.row(it.0), it.1, found.sightings[i], found.shift, tolerance)
+  }
+
+  prove every i in 0..references.size, j in 0..i { references[j].0 != references[i].0 }
   var moved = List<Name>()
   for i, (name, reference) in references {
+    invariant every j, it in references {
+      if j < i {
+        takes_standing(saved.row(it.0), it.1, found.sightings[j], found.shift, tolerance)
+      } else {
+        saved.row(it.0) == it.1
+      }
+    }
+
     sighting = found.sightings[i]
     furthest = sighting.offsets.max_by(offset => (found.shift - offset).abs()) else continue
     standing: Standing = if sighting.agrees(found.shift, tolerance) { :trusted } else { :moved }
-    state.references.put(name, Reference {
-      ..reference,
-      standing,
-      settlement: found.shift - furthest,
-    })
+    saved.put(name, Reference { ..reference, standing, settlement: found.shift - furthest })
 
     if standing is :moved { moved.push(name) }
   }
@@ -95,9 +203,15 @@ fn judge_references(
 }
 
 fn add_samples(edit state: State, at: Moment, readings: [Reading], levels: [Level?]) {
+  require levels.size == readings.size
+  claim if has_samples(old state, at, readings, []) { has_samples(state, at, readings, levels) }
   claim if is_ready(old state, at) { is_ready(state, at) and differ_only_at(old state, state, at) }
 
   for i, level in levels {
+    invariant if has_samples(old state, at, readings, []) {
+      has_samples(state, at, readings, levels[..i])
+    }
+
     invariant if is_ready(old state, at) {
       is_ready(state, at) and differ_only_at(old state, state, at)
     }
@@ -107,6 +221,14 @@ fn add_samples(edit state: State, at: Moment, readings: [Reading], levels: [Leve
 }
 
 fn add_sample(edit state: State, point: Name, at: Moment, level: Level) {
+  claim if state.markers.row(point)?.is_retired == false {
+    (old state).samples.row((point, at)) is none
+      and state.samples.row((point, at))?.level == level
+      and state.samples.differs_only_at(old state.samples, (point, at))
+  } else {
+    identical(state, old state)
+  }
+
   claim if is_ready(old state, at) { is_ready(state, at) and differ_only_at(old state, state, at) }
 
   marker = state.watched_marker(point) else return
@@ -136,7 +258,11 @@ fn save_progress(edit saved: Saved, buildings: [Figures]) {
 
 // A breach that stands from an earlier round was recorded by that round.
 fn record_breaches(edit state: State, building: Figures, at: Moment) {
+  claim history.keeps_alarms(old state, state)
+
   for breach in verdict.breaches(building) {
+    invariant history.keeps_alarms(old state, state)
+
     if breach.at == at {
       state.breaches.insert((building.name, breach.subject, breach.measure.name, at), breach)
     }

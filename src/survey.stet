@@ -53,10 +53,22 @@ pub spec fn is_vouched_for(
     }
 }
 
+pub spec fn is_sighting_of(sighting: Sighting, named: Named, readings: [Reading]) -> Bool {
+  sighting.is_trusted == is_trusted(named)
+    and (sighting.offsets.size > 0) == (any reading in readings { reading.point == named.0 })
+    and every low: Mm, high: Mm {
+      sighting.is_within(low, high) == reads_within(named, readings, low, high)
+    }
+}
+
 // Returns none if the round is unusable.
 pub fn reduce(references: [Named], readings: [Reading], tolerance: Tolerance) -> Survey? {
   claim if result is some(it) {
     it.levels.size == readings.size and it.sightings.size == references.size
+  }
+
+  claim if result is some(it) {
+    every i, each in references { is_sighting_of(it.sightings[i], each, readings) }
   }
 
   // A round is usable only if enough references agree.
@@ -105,10 +117,7 @@ pub fn reduce(references: [Named], readings: [Reading], tolerance: Tolerance) ->
 }
 
 fn sight(named: Named, readings: [Reading]) -> Sighting {
-  claim result.is_trusted == is_trusted(named)
-  claim every low: Mm, high: Mm {
-    result.is_within(low, high) == reads_within(named, readings, low, high)
-  }
+  claim is_sighting_of(result, named, readings)
 
   (name, reference) = named
   own = readings.filter(reading => reading.point == name)

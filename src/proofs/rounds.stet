@@ -67,3 +67,17 @@ proof fn progress_is_kept(was: State, now: State, at: Moment) {
     if now.progress.row(pair) is some(kept) { leaning.is_still_right(kept, pair, was, now) }
   }
 }
+
+// This is `is_judged`, in terms of the reference's sighting.
+spec fn takes_standing(
+  now: Reference?,
+  was: Reference,
+  sighting: Sighting,
+  shift: Offset,
+  tolerance: Tolerance,
+) -> Bool {
+  reference = now else return false
+  if sighting.offsets.size == 0 { return reference == was }
+  reference.level == was.level
+    and (reference.standing is :trusted) == sighting.is_within(shift - tolerance, shift + tolerance)
+}
