@@ -20,6 +20,14 @@ pub fn keys_from_env() -> Keys {
 
 // Returns the role that a connection's first line proves, if any.
 pub fn Keys.sign_in(self, socket: net.Conn, line: [u8]) -> Role? {
+  claim if result is some(:instrument) {
+    auth_throttle.verify_token_text(_, _, @instrument) returned :valid(_)
+  }
+
+  claim if result is some(:engineer) {
+    auth_throttle.verify_token_text(_, _, @engineer) returned :valid(_)
+  }
+
   token = try (try line.strip_prefix("AUTH ")).utf8()
   if auth_throttle.verify_token_text(socket, token, @instrument) is :valid(_) { return :instrument }
   if auth_throttle.verify_token_text(socket, token, @engineer) is :valid(_) { return :engineer }

@@ -15,6 +15,12 @@ import ./state { database }
 import ./talk
 import ./units { Tolerance }
 
+// Nothing reads or changes the site's records without going through the check of its role.
+claim never uses saved_state.Database.state except [talk.respond]
+claim never uses saved_state.Database.change except [talk.carry_out]
+claim never uses talk.carry_out except [talk.respond]
+claim never uses talk.respond except [talk.handle_connection]
+
 data Options is cli.Cli {
   listen: net.Address,         // where the instrument and the engineer connect
   data: cli.File?,             // the folder that holds the site's records (data by default)

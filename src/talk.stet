@@ -4,6 +4,7 @@ import error
 import net
 import server/listener
 import server/rules
+import server/saved_state
 import server/store
 import ./access { Keys, Role }
 import ./protocol { Command }
@@ -20,6 +21,9 @@ const max_line_size = 128 << 10
 pub const options: listener.Options = listener.Options { read_timeout: 60s, shutdown_timeout: 4s }
 
 pub fn handle_connection(edit connection: listener.Connection, keys: Keys, settings: Settings) {
+  // Each request has the role that this connection's token proved.
+  claim before respond(acting_as, _, _) { Keys.sign_in(keys, _, _) returned some(acting_as) }
+
   connection.mark_idle()
   first_line = connection.read_line(max_sign_in_size)
   role =
@@ -48,6 +52,13 @@ pub fn handle_connection(edit connection: listener.Connection, keys: Keys, setti
 }
 
 fn respond(role: Role, line: [u8], settings: Settings) -> Text {
+  // Only the instrument sends rounds, and only the engineer reads them or changes the site.
+  claim before carry_out(asked, _) {
+    role == if asked is :round(_, _) { Role.instrument } else { Role.engineer }
+  }
+
+  claim before saved_state.Database.state(_) { role is :engineer }
+
   request = protocol.parse(line)
   if role != access.role_for(request) { fail reject(:denied, role.name) }
 
