@@ -83,7 +83,6 @@ pub fn compare(state: State, pair: Pair, at: Moment, earlier: Progress?) -> Prog
   if known?.comparison?.levels.at is some(latest) and latest > at { known = earlier }
 
   replacements = replacements_of(state, pair.near) + replacements_of(state, pair.far)
-  prove replacements == leaning.replacements(state, pair)
   spec is_sound = can_start_from(state, pair, earlier)
   var comparison = known?.comparison, through = known?.through
   while first_levels(state, pair, through, at) is some(first) {
@@ -197,6 +196,7 @@ fn last_levels(state: State, pair: Pair, end: Moment) -> Levels? {
 
   var at = end
   loop {
+    // No round that was skipped measured both.
     invariant if history.is_filed_by_time(state.samples) {
       at <= end and every time: Moment {
         if at < time <= end { leaning.levels_at(state.samples, pair, time) is none }

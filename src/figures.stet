@@ -137,10 +137,6 @@ fn of_markers(state: State, building: Name, at: Moment, with_retired: Bool) -> L
       }
     }
 
-    invariant if history.is_filed_by_time(state.samples) {
-      every it in found { it.are_right(state, at) }
-    }
-
     marker = row.value()
     if marker.building == building and (with_retired or not marker.is_retired) {
       found.push(of_marker(state, row.key(), at))
@@ -165,10 +161,6 @@ fn of_walls(state: State, building: Name, at: Moment, earlier: Map<Pair, Progres
           and _rest.rows_left().get(name) is none {
         walls.cover(found, it)
       }
-    }
-
-    invariant if walls.can_start_from(state, earlier) {
-      every it in found { it.is_right(state, at) }
     }
 
     wall = row.value()

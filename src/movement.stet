@@ -51,13 +51,6 @@ pub fn at_sample(state: State, marker: Name, sample: Sample) -> Movement {
   // the day's first sample is tried too, and the faster rate counts.
   first_of_day = state.first_sample_from(marker, sample.at - day)
   var movement = Movement { rate: faster(rate(day_before, sample), rate(first_of_day, sample)) }
-  prove if history.is_filed_by_time(state.samples) {
-    every limit: Limit {
-      keeps_rate(state.samples, marker, sample, limit)
-        == (is_slow_enough(day_before, sample, limit)
-          and is_slow_enough(first_of_day, sample, limit))
-    }
-  }
 
   if day_before is some(middle) and state.sample_as_of(marker, middle.at - day) is some(first) {
     movement.acceleration = acceleration(first, middle, sample)

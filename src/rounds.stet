@@ -156,12 +156,6 @@ fn check_no_marker_repeats(state: State, readings: [Reading]) {
           and any j in 0..done { readings[j].point == name })
     }
 
-    invariant every i in 0..done {
-      if state.markers.row(readings[i].point)?.is_retired == false {
-        every j in 0..i { readings[j].point != readings[i].point }
-      }
-    }
-
     if state.watched_marker(reading.point) is not none and not seen.add(reading.point) {
       fail reject(:repeated, reading.point)
     }
@@ -183,14 +177,6 @@ fn judge_references(
   prove every i in 0..references.size, j in 0..i { references[j].0 != references[i].0 }
   var moved = List<Name>()
   for i, (name, reference) in references {
-    invariant every j, it in references {
-      if j < i {
-        takes_standing(saved.row(it.0), it.1, found.sightings[j], found.shift, tolerance)
-      } else {
-        saved.row(it.0) == it.1
-      }
-    }
-
     sighting = found.sightings[i]
     furthest = sighting.offsets.max_by(offset => (found.shift - offset).abs()) else continue
     standing: Standing = if sighting.agrees(found.shift, tolerance) { :trusted } else { :moved }
@@ -208,14 +194,6 @@ fn add_samples(edit state: State, at: Moment, readings: [Reading], levels: [Leve
   claim if is_ready(old state, at) { is_ready(state, at) and differ_only_at(old state, state, at) }
 
   for i, level in levels {
-    invariant if has_samples(old state, at, readings, []) {
-      has_samples(state, at, readings, levels[..i])
-    }
-
-    invariant if is_ready(old state, at) {
-      is_ready(state, at) and differ_only_at(old state, state, at)
-    }
-
     if level is some(known) { add_sample(edit state, readings[i].point, at, known) }
   }
 }
@@ -246,13 +224,7 @@ fn save_progress(edit saved: Saved, buildings: [Figures]) {
 
   saved.clear()
   for building in buildings {
-    invariant comes_from(saved, buildings)
-
-    for span in building.spans {
-      invariant comes_from(saved, buildings)
-
-      saved.put(span.pair, span.progress)
-    }
+    for span in building.spans { saved.put(span.pair, span.progress) }
   }
 }
 
@@ -261,8 +233,6 @@ fn record_breaches(edit state: State, building: Figures, at: Moment) {
   claim history.keeps_alarms(old state, state)
 
   for breach in verdict.breaches(building) {
-    invariant history.keeps_alarms(old state, state)
-
     if breach.at == at {
       state.breaches.insert((building.name, breach.subject, breach.measure.name, at), breach)
     }

@@ -54,8 +54,6 @@ pub fn recalculate(previous: Sample?, stale: [Sample], replacements: [Moment]) -
 
   var fresh = List<Sample>()
   for done, sample in stale {
-    invariant are_recalculated(fresh, previous, stale[..done], replacements)
-
     last = if done == 0 { previous } else { some(fresh[done - 1]) }
     fresh.push(next_sample(last, sample.at, sample.level, replacements))
   }

@@ -124,11 +124,7 @@ fn replace_marker(edit state: State, name: Name, at: Moment) {
 fn put_samples(edit samples: Samples, name: Name, fresh: [Sample]) {
   claim if history.is_in_order(fresh) { are_put(old samples, samples, name, fresh) }
 
-  for done, sample in fresh {
-    invariant if history.is_in_order(fresh) { are_put(old samples, samples, name, fresh[..done]) }
-
-    samples.put((name, sample.at), sample)
-  }
+  for sample in fresh { samples.put((name, sample.at), sample) }
 }
 
 // A marker or a building is only set aside, so that its history can still be read.
@@ -157,11 +153,6 @@ fn retire(edit state: State, name: Name) {
   was_found = state.markers.update(name, marker => { marker.is_retired = true })
     or state.buildings.update(name, building => { building.is_retired = true })
   if not was_found { fail reject(:missing, name) }
-  prove every other: Name {
-    history.replacements(state, other) == history.replacements(old state, other)
-  }
-
-  prove if history.nothing_is_orphaned(old state) { history.nothing_is_orphaned(state) }
 }
 
 fn check_unused(state: State, name: Name) {

@@ -101,9 +101,6 @@ pub fn spans(
   var found = List<Span>()
   for i, (near, far) in ends {
     invariant found.size == i and every j, span in found { span.joins(ends[j].0, ends[j].1) }
-    invariant if can_start_from(state, earlier) {
-      every span in found { span.is_right(state, at) }
-    }
 
     pair = Pair { near: near.marker, far: far.marker }
     progress = differential.compare(state, pair, at, earlier.get(pair))
@@ -112,16 +109,6 @@ pub fn spans(
     found.push(Span { name: label, lean, pair, progress })
   }
 
-  prove every i, near in wall.stations {
-    every j, far in wall.stations {
-      if is_span(wall, i, j) {
-        found[if i == 0 and j == wall.stations.size - 1 { 0 } else { j }].joins(near, far)
-      }
-    }
-  }
-
-  prove is_span(wall, 0, wall.stations.size - 1) and found[0].is_on(wall)
-  prove every j in 1..found.size { is_span(wall, j - 1, j) and found[j].is_on(wall) }
   found
 }
 
@@ -147,8 +134,6 @@ pub fn catch_up(edit state: State, allowed: Duration) -> Bool {
     invariant if history.is_consistent(old state) { leaning.saved_progress_is_right(state) }
 
     for (near, far) in span_ends(wall) {
-      invariant if history.is_consistent(old state) { leaning.saved_progress_is_right(state) }
-
       pair = Pair { near: near.marker, far: far.marker }
       if state.progress.has(pair) { continue }
       state.progress.insert(pair, differential.compare(state, pair, latest, none))

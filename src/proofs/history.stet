@@ -11,10 +11,4 @@ pub proof fn still_follows(was: State, now: State, marker: Name, at: Moment) {
   }
 
   claim follows_at(now.samples, marker, at, replacements(now, marker))
-
-  prove every previous: Sample? {
-    if is_previous(previous, now.samples, marker, at) {
-      is_previous(previous, was.samples, marker, at)
-    }
-  }
 }

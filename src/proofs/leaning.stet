@@ -16,12 +16,7 @@ pub proof fn stands_still(
   decreases to.micros() - from.micros()
   claim seen_by(to, samples, pair, replaced) == seen_by(from, samples, pair, replaced)
 
-  if from < to {
-    stands_still(from, to - 1us, samples, pair, replaced)
-    prove seen_by(to, samples, pair, replaced) == seen_by(to - 1us, samples, pair, replaced) by {
-      unfold seen_by(to, samples, pair, replaced) 1
-    }
-  }
+  if from < to { stands_still(from, to - 1us, samples, pair, replaced) }
 }
 
 // The first round after `from` that measured both takes one step. With no `from`, it's the first of
@@ -97,22 +92,10 @@ pub proof fn ignores_the_future(
   claim seen_by(at, now, pair, after) == seen_by(at, was, pair, before)
 
   spec previous = if at - 1us < at { seen_by(at - 1us, was, pair, before) } else { none }
-  if at - 1us < at {
-    prove if previous is some(last) {
-      seen_by(at, was, pair, before) is some(it) and last.levels.at <= it.levels.at
-    }
-
-    ignores_the_future(at - 1us, pair, was, now, before, after)
-  }
+  if at - 1us < at { ignores_the_future(at - 1us, pair, was, now, before, after) }
 
   if levels_at(was, pair, at) is some(levels) {
-    prove seen_by(at, was, pair, before) == step(previous, levels, before) by {
-      unfold seen_by(at, was, pair, before) 1
-    }
-
-    prove seen_by(at, now, pair, after) == step(previous, levels, after) by {
-      unfold seen_by(at, now, pair, after) 1
-    }
+    prove seen_by(at, was, pair, before) == step(previous, levels, before)
 
     prove every time in before {
       if time <= at { after.has(time) }
@@ -121,9 +104,6 @@ pub proof fn ignores_the_future(
     prove every time in after {
       if time <= at { before.has(time) }
     }
-  } else {
-    prove seen_by(at, was, pair, before) == previous by { unfold seen_by(at, was, pair, before) 1 }
-    prove seen_by(at, now, pair, after) == previous by { unfold seen_by(at, now, pair, after) 1 }
   }
 }
 

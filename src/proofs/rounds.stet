@@ -29,12 +29,9 @@ proof fn sample_was_added(was: State, now: State, point: Name, at: Moment, previ
     if name != point or time < at {
       history.follows_at(now.samples, name, time, history.replacements(now, name))
     }
-  } by {
-    history.still_follows(was, now, name, time)
   }
 
   prove history.is_previous(previous, now.samples, point, at)
-  prove history.follows_at(now.samples, point, at, history.replacements(now, point))
 }
 
 spec fn comes_from(saved: Saved, buildings: [Figures]) -> Bool {

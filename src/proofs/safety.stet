@@ -8,25 +8,9 @@ pub proof fn figures_decide(buildings: [Figures], state: State, at: Moment) {
 
   prove every each in buildings {
     every span in each.spans { decides(span, each, state, at) }
-  } by {
-    span_decides(span, each, state, at)
   }
 
-  if verdict.are_all_safe(buildings, at) {
-    prove is_covered(state)
-    prove markers_are_safe(state, at)
-    prove walls_are_safe(state, at)
-  }
-
-  if is_safe(state, at) {
-    prove buildings.size > 0
-    prove every each in buildings { verdict.was_all_measured(each, at) }
-    prove every each in buildings {
-      every span in each.spans { verdict.is_within(span.lean?.tilt, each.limits.tilt) }
-    }
-
-    prove every each in buildings { verdict.keeps_limits(each) }
-  }
+  if verdict.are_all_safe(buildings, at) { prove walls_are_safe(state, at) }
 }
 
 spec fn decides(span: Span, building: Figures, state: State, at: Moment) -> Bool {
@@ -36,9 +20,4 @@ spec fn decides(span: Span, building: Figures, state: State, at: Moment) -> Bool
         == span_is_safe(state, near, far, building.name, at)
     }
   }
-}
-
-proof fn span_decides(span: Span, building: Figures, state: State, at: Moment) {
-  require span.is_right(state, at), state.buildings.row(building.name)?.limits == building.limits
-  claim decides(span, building, state, at)
 }

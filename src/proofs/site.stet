@@ -37,7 +37,8 @@ proof fn samples_were_recalculated(
 
   prove history.have_same_levels(was.samples, now.samples)
   prove history.is_filed_by_time(now.samples)
-  prove history.each_sample_has_a_round(now)
+
+  // The list left no sample out, so its neighbors are neighbors in the table.
   prove every i, it in fresh {
     history.is_previous(
       if i == 0 { previous } else { some(fresh[i - 1]) },
