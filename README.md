@@ -110,6 +110,12 @@ upgrade, the first round works out the spans that need it from their history, as
 do for past times. That's quick unless two neighbors were long read in different rounds, which costs
 about 0.2 s a span for two years of hourly rounds. slow/years.py times that case.
 
+A read has no time limit. With hundreds of such spans, `STATUS`, `SHOW` or `REPORT` can take minutes,
+and then gives its whole answer: `SHOW` took about two minutes with 870. Rounds and other requests go
+on meanwhile, sharing one core with it. Hanging up doesn't stop the work, so wait for the reply
+instead of asking again. A shutdown ends the read within seconds, with `ERR down`. Once a round has
+caught up, `STATUS` and `SHOW` for the present are quick again.
+
 ## What the readings can't say
 - **How a wall leaned while a marker was missing.** If the marker was replaced, any leaning between
   the last round that measured the old one with its neighbor and the first that measured the new one

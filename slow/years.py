@@ -1,6 +1,9 @@
 #!/usr/bin/env python3
 """Times rounds after two years of hourly ones, in which neighbors are read in turn and markers are
-often replaced. It takes a few minutes. After `stet build`, run `slow/years.py tmp/main 7400`."""
+often replaced. Then it adds many walls, and tries a read that takes minutes and a crash while a
+round catches up. It takes five to ten minutes.
+
+After `stet build`, run `slow/years.py tmp/main 7400`."""
 import os
 import secrets
 import socket
@@ -9,6 +12,7 @@ import subprocess
 import sys
 import tempfile
 import time
+from concurrent.futures import ThreadPoolExecutor
 from datetime import datetime, timedelta
 
 PROGRAM, PORT = sys.argv[1], int(sys.argv[2])
@@ -23,6 +27,8 @@ def connect(role):
         print(request, file=file, flush=True)
         reply = file.readline()
         assert reply.startswith("OK"), f"{request[:60]} gave {reply!r}"
+        if request.startswith("SHOW "):
+            return [file.readline().strip() for _ in range(int(reply[3:]))]
         return reply
 
     send("AUTH " + TOKENS[f"{role}_TOKEN"])
@@ -42,11 +48,21 @@ def time_round(hour):
     return time.monotonic() - began
 
 
-with tempfile.TemporaryDirectory() as data:
+def start(data):
     command = [PROGRAM, "--listen", f"127.0.0.1:{PORT}", "--data", data]
     server = subprocess.Popen(command, stdout=subprocess.PIPE, env=os.environ | TOKENS)
+    assert server.stdout.readline().startswith(b"listening"), "the server didn't start"
+    return server
+
+
+def time_show(request):
+    began = time.monotonic()
+    return connect("ENGINEER")(request), time.monotonic() - began
+
+
+with tempfile.TemporaryDirectory() as data, ThreadPoolExecutor() as background:
+    server = start(data)
     try:
-        assert server.stdout.readline().startswith(b"listening"), "the server didn't start"
         engineer, instrument = connect("ENGINEER"), connect("INSTRUMENT")
         engineer("BUILDING tower settlement=1000 rate=5 tilt=0")
         for n in range(3):
@@ -66,9 +82,35 @@ with tempfile.TemporaryDirectory() as data:
         for near in range(2, MARKERS, 2):
             for far in range(1, MARKERS, 2):
                 engineer(f"WALL w{near}-{far} M{near}@0 M{far}@1")
+
+        # A read has no such limit, and writes go on while it runs.
+        slow_read = background.submit(time_show, "SHOW tower")
+        time.sleep(5)
+        engineer(f"STAGE dig {hours_in(0)} 3")
+        assert not slow_read.done(), "the write waited for the read"
+        shown, took = slow_read.result()
+        print(f"SHOW with 870 new walls: {took:.1f} s")
+        assert took > 60, "this machine needs more walls for a read to last a minute"
+        assert len(shown) == 2 * MARKERS + 870
+
+        # The server is killed partway through catching up, after another write has come between.
+        cut_off = background.submit(time_round, HOURS)
+        time.sleep(10)
+        engineer(f"STAGE dig {hours_in(0)} 4")
+        server.kill()
+        server.wait()
+        assert cut_off.exception(), "the round was acknowledged"
+
+        server = start(data)
+        instrument = connect("INSTRUMENT")
         first, second = time_round(HOURS), time_round(HOURS + 1)
-        print(f"with 870 new walls: {first:.1f} s, and then {second * 1000:.1f} ms")
+        print(f"the resent round: {first:.1f} s, and then {second * 1000:.1f} ms")
         assert second < 1, "the round went through the history again"
+
+        # The new walls' markers were never read together, so their saved progress can answer.
+        again, took = time_show(f"SHOW tower {hours_in(HOURS - 1)}")
+        print(f"the same SHOW now: {took:.2f} s")
+        assert again == shown
     finally:
         server.kill()
         server.wait()
