@@ -30,6 +30,8 @@ None.
 - A trusted reference that the instrument couldn't see counts against a round being usable.
 - A replacement's first reading counts as a measurement, though it can show no movement.
 - A limit stays exceeded while its marker is unread, and is listed even after an unusable round.
+- `REPORT` lists an exceeded limit only for rounds that measured the figure. One that just stands
+  from before, even under a limit that was lowered since, shows in the verdict and in `STATUS`.
 - A round's verdict and alarms stay as they were first reported. `STATUS`, `SHOW`, `HISTORY` and the
   figures in `REPORT` follow later replacements, limits and walls.
 - References, buildings, markers, walls and stages share one set of names. A retired marker or

@@ -55,11 +55,10 @@ The engineer sees only B's movement:
       settlement=4.00@B change=4.00@B rate=4.00@B acceleration=- tilt=0.50@north
       exceeded chawl B rate=4.00 limit=2.00 at=2027-01-02T01:00:00.000Z last=2027-01-02T01:00:00.000Z
 
-## The protocol
-A request is one line of words, and a connection begins with `AUTH token`. The reply is `OK …` or
-`ERR reason about` (src/rejection.stet explains the reasons). A report is `OK n` and then n lines.
-A write is on disk before it's acknowledged. After `ERR down` or no reply, connect and send it again,
-which is safe for any request.
+## The protocol A request is one line of words, and a connection begins with `AUTH token`. The reply
+is `OK …` or `ERR reason about` (src/rejection.stet explains the reasons). A report is `OK n` and
+then n lines. A write is on disk before it's acknowledged. After `ERR down` or no reply, connect and
+send it again, which is safe for any request.
 
 Heights are millimeters, and distances and depths are meters, each with up to two decimals. Times
 are RFC 3339. A name has up to 32 letters, digits, `-`, `_` and `.`, and begins with a letter or a
@@ -110,11 +109,11 @@ upgrade, the first round works out the spans that need it from their history, as
 do for past times. That's quick unless two neighbors were long read in different rounds, which costs
 about 0.2 s a span for two years of hourly rounds. slow/years.py times that case.
 
-A read has no time limit. With hundreds of such spans, `STATUS`, `SHOW` or `REPORT` can take minutes,
-and then gives its whole answer: `SHOW` took about two minutes with 870. Rounds and other requests go
-on meanwhile, sharing one core with it. Hanging up doesn't stop the work, so wait for the reply
-instead of asking again. A shutdown ends the read within seconds, with `ERR down`. Once a round has
-caught up, `STATUS` and `SHOW` for the present are quick again.
+A read has no time limit. With hundreds of such spans, `STATUS`, `SHOW` or `REPORT` can take
+minutes, and then gives its whole answer: `SHOW` took about two minutes with 870. Rounds and other
+requests go on meanwhile, sharing one core with it. Hanging up doesn't stop the work, so wait for
+the reply instead of asking again. A shutdown ends the read within seconds, with `ERR down`. Once a
+round has caught up, `STATUS` and `SHOW` for the present are quick again.
 
 ## What the readings can't say
 - **How a wall leaned while a marker was missing.** If the marker was replaced, any leaning between
@@ -128,27 +127,59 @@ caught up, `STATUS` and `SHOW` for the present are quick again.
   settlement, so check the references now and then against a benchmark far from the site.
 
 ## What's proved
-- A round gets a shift only if at least three references agree with it, including more than half of
-  the trusted ones.
-- If that many held still, to within the tolerance of each other, the round is usable and its shift
-  is within their range, however far the instrument was bumped and whatever the others did.
-- A reading gets a level exactly when it lies between two anchors, and that level is its height
-  minus the shift. Picking the anchors, which are the trusted references that agree, is only tested.
-- From one sample to the next, settlement stays the same if the marker was replaced in between, and
-  otherwise grows by exactly what it sank. Finding the previous sample is only tested.
-- From one round that measured both of a span's markers to the next, their differential stays the
-  same if either was replaced in between or both sank equally, and otherwise changes by exactly how
-  much more the further one sank. Finding those rounds and the replacements is only tested, and so
-  is carrying the figures on from an earlier round.
-- Given the buildings' figures, the verdict is `safe` exactly when the round is usable and recent,
-  there are buildings, each has markers, all were measured, and no figure is over its limit. It's
-  `unusable` exactly when the round isn't usable. Gathering the figures is only tested.
-- The rounding that's used for rate and tilt never carries a figure across a limit.
+**Of each round** (src/survey.stet and src/rounds.stet):
+- It's usable only if at least three references agree with its shift, including more than half of
+  the trusted ones. An unusable round measures no marker and changes no reference.
+- If that many held still, to within the tolerance of each other, it's usable and its shift is
+  within their range, however far the instrument was bumped before it and whatever the others did.
+- A marker gets a sample exactly when it was read between trusted references that agree, and the
+  sample's level is its height minus the shift.
+- If the instrument is knocked once during the round, however hard, no level is out by more than the
+  tolerance plus the error in the trusted references' readings. That's only as good as those
+  references: one that has just moved counts as an error of that size.
+- After a usable round, a reference that was read is trusted exactly when it agreed.
+- A resent round gets its first result and changes nothing. Once past the check of the clock, a
+  round is refused only if it differs from the one at its time, is late, or reads a marker twice.
 
-**Checked on every write:** a round, its readings and its alarms are never changed or removed, only
-a usable round measures a marker, and a round with no shift is recorded as `unusable`.
+**After every write,** including a late `REPLACE`, each part of catching up, and any command that's
+added later (`State.rules` in src/state.stet):
+- No round, reading or alarm that was recorded has been changed or removed.
+- Each marker's settlement starts at zero. From each sample to the next, it stays the same if the
+  marker was replaced in between, and otherwise grows by exactly what it sank.
+- The walls' saved progress equals what their whole history gives.
+- A new round is recorded as `safe` exactly when it's usable, there are buildings, each has markers,
+  it measured every one, and no settlement, rate or tilt is over its limit (src/safety.stet).
 
-**Only tested:** everything else. That includes rate, acceleration, tilt, the reports, sign-in, and
-that acknowledged rounds survive crashes and count once. The whole path from readings to settlement
-is compared with a simulated site whose true heights are known, and the walls' figures with a slow
-model that visits every round.
+**Of the figures** that rounds, `STATUS`, `SHOW` and `REPORT` work from:
+- They leave out none of a building's markers or spans, and use each marker's latest sample.
+- A span's differential follows the rule above, over every round that measured both its markers
+  (src/leaning.stet). So it's zero if both sank equally, whichever rounds missed them, once the
+  replacements are reported. And it's the same after a replacement as it was just before.
+- A rate or a tilt is over a limit exactly when the movement behind it is, so rounding never
+  matters.
+- `STATUS` judges the latest round. It's `safe` on the same terms as a round, by today's site, if
+  that round is also recent, and is `unusable` exactly when that round was.
+
+**Of each request:** it's run only for the role whose token was verified on its connection. Only the
+instrument's role sends rounds, and only the engineer's reads or changes anything else.
+
+**Where the proofs stop.** They start from a parsed request and end at the figures, before those are
+put into words. They cover calls that return, and don't rule out a panic or a slow answer. They take
+the store and the comparing of tokens on trust. Those about saved data show that a new site is
+consistent and that every write keeps it so, and nothing checks that of data from an older build.
+
+**Checked on every write,** as the server runs: a round, its readings and its alarms are never
+changed or removed, and a new round is the latest. A sample is added only with its round, which is
+usable, and keeps its level. A marker keeps its building and its replacements. A round with no shift
+is recorded as `unusable`, and a `safe` one has a settlement within the limit for every marker.
+
+**Only tested:** everything else. That includes parsing, the check of the clock, the site's quotas,
+the wording of replies, the signs of rate and tilt, acceleration, a round's counts and which alarms
+it records, the peaks and stages in `REPORT`, and surviving crashes.
+- src/histories.tests compares the replies to rounds, `STATUS`, `SHOW`, `HISTORY`, `ROUNDS` and
+  `REPORT` with a slow model of a whole site, on drawn histories.
+- src/requests.tests compares settlement with a simulated site whose true heights are known, as
+  references move and the instrument is knocked.
+- src/main.tests runs the server through crashes, a bad disk and races, including between the
+  changes of a round that's catching up.
+- slow/years.py tries the read that takes minutes. The gate doesn't run it.
