@@ -91,6 +91,22 @@ test "a wall runs one way along distinct markers of one building" {
   expect tilts(edit site).size == 1
 }
 
+test "a wall's name can't be taken for another building, until that wall is retired" {
+  var site = site_with_wall()
+  site.set_up(["BUILDING temple {bench.limits}", "MARKER S temple", "MARKER T temple"])
+  _ = site.steady(0, "A=0 B=0 C=0 S=0 T=0")
+  expect site.steady(240, "A=0 B=-12 C=-12 S=0 T=0").starts_with("OK exceeded ")
+
+  reply = site.send("WALL north S@0 T@4")
+  expect site.report("STATUS") == [
+    "site exceeded round={hour(240)} stage=-",
+    "exceeded chawl north:A:B tilt=3.00 limit=2.00 at={hour(240)}",
+  ]
+  expect reply == "ERR taken north"
+
+  site.set_up(["RETIRE north", "WALL north S@0 T@4"])
+}
+
 // ## Markers that go unread
 
 // Midnight on that day of January 2026, as the bench counts hours.
