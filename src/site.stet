@@ -19,8 +19,21 @@ const max_stages = 100
 const max_replacements = 1_000           // of one marker
 const max_recalculated_samples = 10_000  // Rounds have to wait while they're rewritten.
 
+// If this name was a wall or a marker in use, it still is, and on the same building.
+spec fn stays_watched(name: Name, was: State, now: State) -> Bool {
+  (if was.walls.row(name) is some(wall) { now.walls.row(name)?.building == wall.building })
+    and if was.markers.row(name) is some(marker) and not marker.is_retired {
+      history.is_watched(now, name, marker.building)
+    }
+}
+
 pub fn apply(edit state: State, setup: Setup) {
   claim if succeeds and history.is_consistent(old state) { history.is_consistent(state) }
+
+  // A building never loses a wall or a marker, unless the engineer retires that one by name.
+  claim every name: Name {
+    if succeeds and setup != :retire(name) { stays_watched(name, old state, state) }
+  }
 
   match setup {
     :reference(name, level) => set_reference(edit state, name, level)
