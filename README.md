@@ -75,7 +75,7 @@ between.
 | `REFERENCE name level` | Add a reference, or give its new level after a survey. All levels are in one datum. With no survey, use the instrument's first readings, and for a later reference, its reading minus that round's `shift` |
 | `BUILDING name settlement=mm rate=mm tilt=mm` | Add a building, or change its limits |
 | `MARKER name building` | Add a marker, whose settlement is zero at its first usable reading |
-| `WALL name marker@meters marker@meters …` | Say how far along a wall its markers are |
+| `WALL name marker@meters marker@meters …` | Add a wall or lay it out again, by how far along it its markers are. Walls of different buildings need different names |
 | `STAGE name start depth` | Add or correct a stage of digging, before or after it starts |
 | `REPLACE marker time` | Say that readings from that time on are of a new marker. Any that have already arrived are recalculated |
 | `RETIRE name` | Stop using any of the above |

@@ -72,9 +72,9 @@ fn add_marker(edit state: State, name: Name, building: Name) {
 }
 
 fn set_wall(edit state: State, name: Name, stations: [Station]) {
-  if not state.walls.has(name) { check_unused(state, name) }
-
   building = building_of(state, stations[0].marker)
+  if state.walls.get(name)?.building != building { check_unused(state, name) }
+
   for i in 1..stations.size {
     Station { marker, distance } = stations[i]
     if building_of(state, marker) != building { fail reject(:bad, "building of {marker}") }
