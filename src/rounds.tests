@@ -39,6 +39,18 @@ test "references that sink one by one make rounds unusable until one is surveyed
     == "OK incomplete shift=0.00 moved=R2,R3 exceeded=0 unread=0 ignored=0"
 }
 
+test "references that have sunk don't get their votes back when their old levels are sent again" {
+  var site = Bench(references: 5)
+  _ = site.round(0, "R1=995 R2=2000 R3=3000 R4=4000 R5=5000")
+  _ = site.round(1, "R1=995 R2=1995 R3=3000 R4=4000 R5=5000")
+  before = site.report("REFERENCES")
+
+  for n in 1..=5 { site.set_up(["REFERENCE R{n} {n * 1000}"]) }
+  expect site.round(2, "R1=995 R2=1995 R3=2995 R4=4000 R5=5000")
+    == "OK unusable shift=- moved=- exceeded=0 unread=0 ignored=0"
+  expect site.report("REFERENCES") == before
+}
+
 test "a resent round gets its first answer, and a different or late one is refused" {
   var site = Bench(references: 3)
   first = site.round(1, "R1=1000 R2=2000 R3=3000")
