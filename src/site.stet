@@ -35,6 +35,16 @@ pub fn apply(edit state: State, setup: Setup) {
     if succeeds and setup != :retire(name) { stays_watched(name, old state, state) }
   }
 
+  // What the rounds found of a reference stands for as long as it has the level that they judged.
+  claim every name: Name {
+    if succeeds
+        and (old state).references.row(name) is some(was)
+        and state.references.row(name) is some(now)
+        and now.level == was.level {
+      now == was
+    }
+  }
+
   match setup {
     :reference(name, level) => set_reference(edit state, name, level)
     :building(name, limits) => set_building(edit state, name, limits)

@@ -69,3 +69,27 @@ test "retiring a lost reference stops it counting against the majority" {
   site.set_up(["RETIRE R6"])
   expect site.steady(1, "").starts_with("OK incomplete ")
 }
+
+test "any command can be sent again after a round, and changes nothing" {
+  var site = Bench(references: 3)
+  commands: List<Text> = [
+    "REFERENCE R4 4000",
+    "BUILDING chawl {bench.limits}",
+    "MARKER A chawl",
+    "MARKER B chawl",
+    "WALL north A@0 B@5",
+    "STAGE cut {hour(0)} 3",
+    "REPLACE B {hour(0)}",
+  ]
+
+  site.set_up(commands + ["MARKER C chawl", "RETIRE C"])
+  _ = site.steady(0, "A=0 B=0 R4=4000")
+  _ = site.steady(1, "A=-1 B=-30 R4=3990")
+
+  queries = ["STATUS", "REFERENCES", "STAGES", "SHOW chawl", "REPORT chawl", "HISTORY B"]
+  before = queries.map(query => site.report(query))
+  for command in commands + ["RETIRE C"] {
+    site.set_up([command])
+    expect queries.map(query => site.report(query)) == before
+  }
+}
