@@ -87,8 +87,9 @@ between.
 
 Each trusted reference's reading minus its level is a vote for how far the instrument has shifted,
 and the median wins. A reference agrees if all its readings are within the tolerance of that. One
-that doesn't is `moved`, and has no vote until it agrees again or is given a new level. The verdict
-is the first of these that applies:
+that doesn't is `moved`, and has no vote until it agrees again or is given a new level. Sending the
+level that it already has changes nothing, so if a survey finds that it held, retire it and add it
+again. The verdict is the first of these that applies:
 
 | Verdict | Means |
 |-|-|

@@ -51,6 +51,13 @@ test "references that have sunk don't get their votes back when their old levels
   expect site.report("REFERENCES") == before
 }
 
+test "a moved reference that's retired and added again is trusted at its old level" {
+  var site = Bench(references: 4)
+  _ = site.round(0, "R1=1000 R2=2000 R3=3000 R4=3990")
+  site.set_up(["RETIRE R4", "REFERENCE R4 4000"])
+  expect site.report("REFERENCES")[3] == "reference R4 level=4000.00 trusted settlement=-"
+}
+
 test "a resent round gets its first answer, and a different or late one is refused" {
   var site = Bench(references: 3)
   first = site.round(1, "R1=1000 R2=2000 R3=3000")

@@ -56,8 +56,10 @@ pub fn apply(edit state: State, setup: Setup) {
   }
 }
 
-// Adds a reference, or gives one that was surveyed again its new level.
+// Adds a reference, or gives one that was surveyed again its new level. Hearing its old level again
+// is no reason to trust one that has moved.
 fn set_reference(edit state: State, name: Name, level: Height) {
+  if state.references.get(name)?.level == level { return }
   if not state.references.has(name) { check_unused(state, name) }
   state.references.put(name, Reference { level })
   if state.references.size() > max_references { fail reject(:full, "references") }
