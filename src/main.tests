@@ -253,6 +253,24 @@ test "an instrument may be quiet for hours, and the site is stale meanwhile" {
   })
 }
 
+test "the flags set how far a reference may be off, and how soon the site is stale" {
+  with_server(() => {
+    set_up_site()
+    send_sigterm()
+    start(["--listen", "127.0.0.1:8090", "--tolerance", "0.5", "--stale-after", "10m"])
+    reconnect()
+    for (off, verdict) in [("0.51", "unusable"), ("0.5", "safe")] {
+      expect send("instrument", "ROUND {Clock.now()} R1=0 R2=0 A=500 R3={off}")
+        .starts_with("OK {verdict} ")
+    }
+
+    wait(9m, jumps: 10)
+    expect send("engineer", "STATUS").starts_with("OK 1\nsite safe ")
+    wait(2m, jumps: 10)
+    expect send("engineer", "STATUS").starts_with("OK 1\nsite stale ")
+  })
+}
+
 // ## Catching up in several changes
 
 // Work takes no time in a scene, so this is how to have each span take a change of its own.
