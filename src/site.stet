@@ -35,13 +35,11 @@ pub fn apply(edit state: State, setup: Setup) {
     if succeeds and setup != :retire(name) { stays_watched(name, old state, state) }
   }
 
-  // What the rounds found of a reference stands for as long as it has the level that they judged.
+  // What the rounds found of a reference stands, until it's retired or given another level.
   claim every name: Name {
-    if succeeds
-        and (old state).references.row(name) is some(was)
-        and state.references.row(name) is some(now)
-        and now.level == was.level {
-      now == was
+    if succeeds and (old state).references.row(name) is some(was) and setup != :retire(name) {
+      state.references.row(name) == was
+        or (setup is :reference(surveyed, level) and surveyed == name and level != was.level)
     }
   }
 
