@@ -55,10 +55,11 @@ The engineer sees only B's movement:
       settlement=4.00@B change=4.00@B rate=4.00@B acceleration=- tilt=0.50@north
       exceeded chawl B rate=4.00 limit=2.00 at=2027-01-02T01:00:00.000Z last=2027-01-02T01:00:00.000Z
 
-## The protocol A request is one line of words, and a connection begins with `AUTH token`. The reply
-is `OK …` or `ERR reason about` (src/rejection.stet explains the reasons). A report is `OK n` and
-then n lines. A write is on disk before it's acknowledged. After `ERR down` or no reply, connect and
-send it again, which is safe for any request.
+## The protocol
+A request is one line of words, and a connection begins with `AUTH token`. The reply is `OK …` or
+`ERR reason about` (src/rejection.stet explains the reasons). A report is `OK n` and then n lines. A
+write is on disk before it's acknowledged. After `ERR down` or no reply, connect and send it again,
+which is safe for any request.
 
 Heights are millimeters, and distances and depths are meters, each with up to two decimals. Times
 are RFC 3339. A name has up to 32 letters, digits, `-`, `_` and `.`, and begins with a letter or a
@@ -104,6 +105,8 @@ only at rounds that measured both. Their `differential` is zero at the first suc
 the next, it changes by how much more the further marker sank, or stays as it was if either was
 replaced in between. The span's `at` is the last such round, and with none its figures are all `-`.
 Its tilt is the differential over its length, so it's positive if the further marker sank more.
+A marker that's added inside a bay splits it into two that start from zero. To go on checking the
+old bay, make its two markers a `WALL` of their own.
 
 Each round carries these figures on from the one before. After a `WALL`, a late `REPLACE` or an
 upgrade, the first round works out the spans that need it from their history, as `SHOW` and `REPORT`
@@ -123,9 +126,12 @@ round has caught up, `STATUS` and `SHOW` for the present are quick again.
 - **So a differential can differ from the gap between the two markers' settlements,** each of which
   counts from that marker's own readings. A wall's bays needn't add up to its end-to-end figure.
 - **How far a missing marker sank.** A new marker starts from the old one's last settlement, with
-  nothing estimated for the gap.
-- **Whether most references sank together.** That looks like the others rising, and hides as much
-  settlement, so check the references now and then against a benchmark far from the site.
+  nothing estimated for the gap. So its rate can be too low for a day, which can clear an alarm.
+- **Whether most of the trusted references sank together.** That looks like the others rising, and
+  hides as much settlement, so check the references now and then against a benchmark far from the
+  site. While some are `moved`, even by a bump, it takes fewer than half of them all.
+- **Whether the instrument was bumped and came back within one round.** The markers that were read
+  meanwhile seem to have moved.
 
 ## What's proved
 **Of each round** (src/survey.stet and src/rounds.stet):
@@ -151,6 +157,10 @@ added later (`State.rules` in src/state.stet):
 - A new round is recorded as `safe` exactly when it's usable, there are buildings, each has markers,
   it measured every one, and no settlement, rate or tilt is over its limit (src/safety.stet).
 
+**Of the engineer's commands** (src/site.stet):
+- A building loses a wall or a marker only when that one is retired by name.
+- They leave a reference as the rounds found it, unless they give it another level or retire it.
+
 **Of the figures** that rounds, `STATUS`, `SHOW` and `REPORT` work from:
 - They leave out none of a building's markers or spans, and use each marker's latest sample.
 - A span's differential follows the rule above, over every round that measured both its markers
@@ -174,9 +184,10 @@ changed or removed, and a new round is the latest. A sample is added only with i
 usable, and keeps its level. A marker keeps its building and its replacements. A round with no shift
 is recorded as `unusable`, and a `safe` one has a settlement within the limit for every marker.
 
-**Only tested:** everything else. That includes parsing, the check of the clock, the site's quotas,
-the wording of replies, the signs of rate and tilt, acceleration, a round's counts and which alarms
-it records, the peaks and stages in `REPORT`, and surviving crashes.
+**Only tested:** everything else. That includes parsing, the flags, the check of the clock, the
+site's quotas, that the engineer's commands save what they were given, the wording of replies, the
+signs of rate and tilt, acceleration, a round's counts and which alarms it records, the peaks and
+stages in `REPORT`, and surviving crashes.
 - src/histories.tests compares the replies to rounds, `STATUS`, `SHOW`, `HISTORY`, `ROUNDS` and
   `REPORT` with a slow model of a whole site, on drawn histories.
 - src/requests.tests compares settlement with a simulated site whose true heights are known, as
