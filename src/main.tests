@@ -136,10 +136,17 @@ fn settlements() -> List<Text> {
   send("engineer", "HISTORY A").lines()[1..].map(line => bench.field(line, "settlement"))
 }
 
+// A round goes on after its connection is lost, and could otherwise land between two reads.
+fn send_round_through_faults(request: Str) -> Text {
+  reply = simulate(() => send("instrument", request))
+  if not reply.starts_with("OK") { wait(1m) }
+  reply
+}
+
 test "whatever fails, an acknowledged round is kept, and a resent one counts once" {
   with_server(() => {
     set_up_site()
-    reply = simulate(() => send("instrument", round(2, 488)))
+    reply = send_round_through_faults(round(2, 488))
 
     reconnect()
     kept = settlements()
@@ -315,7 +322,7 @@ fn start_fourth_round_on_slow_disk(wait_for: Duration) {
 test "whatever fails while a round catches up, it counts once and the wall is right" {
   set_time_limit(120s)
   with_new_wall(() => {
-    reply = simulate(() => send("instrument", fourth_round))
+    reply = send_round_through_faults(fourth_round)
 
     reconnect()
     if send("engineer", "ROUNDS").starts_with("OK 4\n") {
@@ -325,6 +332,16 @@ test "whatever fails while a round catches up, it counts once and the wall is ri
       expect differentials() == ["2.00", "-40.00", "43.00"]
     }
 
+    expect send("instrument", fourth_round) == fourth_reply
+    expect differentials() == ["5.00", "-39.00", "44.00"]
+    expect settlements() == ["0.00", "1.00", "2.00", "3.00"]
+  })
+}
+
+test "a round that's resent while the first is still catching up counts once" {
+  with_new_wall(() => {
+    start_fourth_round_on_slow_disk(each(0.5s, 1.5s, 2.5s, 3.5s))
+    reconnect()
     expect send("instrument", fourth_round) == fourth_reply
     expect differentials() == ["5.00", "-39.00", "44.00"]
     expect settlements() == ["0.00", "1.00", "2.00", "3.00"]
