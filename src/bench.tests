@@ -81,3 +81,28 @@ pub fn field(line: Str, name: Str) -> Text {
 
   panic("there's no {name} in {line}")
 }
+
+// ## Sites whose references all have the level 0
+
+// Midnight on that day of January 2026.
+pub fn january(day: Int) -> Moment { hour(24 * (day - 366)) }
+
+// It has references R1, R2 and so on, and one building, b, with these limits and markers.
+pub fn Bench.at_zero(references: Int, building_limits: Str, markers: Str) -> Bench {
+  var bench = Bench { now: january(1) }
+  for n in 1..=references { bench.set_up(["REFERENCE R{n} 0"]) }
+  bench.set_up(["BUILDING b {building_limits}"])
+  for marker in markers.words() { bench.set_up(["MARKER {marker} b"]) }
+  bench
+}
+
+// The readings of R1, R2 and so on, at these heights.
+pub fn references_at(heights: [Int]) -> Text {
+  List.filled_by(heights.size, i => "R{i + 1}={heights[i]}").join(" ")
+}
+
+// Sends a round that reads the references both before and after the markers.
+pub fn Bench.sweep(edit self, at: Moment, markers: Str, references: [Int] = [0, 0, 0]) -> Text {
+  @now = max(@now, at)
+  @send("ROUND {at} {references_at(references)} {markers} {references_at(references)}")
+}

@@ -1,5 +1,5 @@
-// These sites have no buildings, so a usable round is "incomplete".
-import ./bench { Bench, hour }
+// The first sites here have no buildings, so a usable round is "incomplete".
+import ./bench { Bench, hour, january, references_at }
 
 test "a reference that moved is named, and is trusted again once it agrees" {
   var site = Bench(references: 4)
@@ -89,4 +89,48 @@ test "rounds are listed a thousand at a time, back from the latest" {
   page = site.report("ROUNDS")
   expect page.size == 1_000 and page[0].starts_with("round {hour(2)} ")
   expect site.report("ROUNDS {hour(2)}").size == 2
+}
+
+// ## References that oppose the trusted ones
+
+fn site_with_seven_references() -> Bench {
+  var site = Bench.at_zero(7, "settlement=5 rate=9 tilt=2", "A")
+  expect site.sweep(january(1), "A=0", [0; 7]).starts_with("OK safe ")
+  site
+}
+
+// The instrument is knocked by 20 mm near the end of the second day's round.
+fn site_after_a_bump() -> Bench {
+  var site = site_with_seven_references()
+  site.now = january(2)
+  readings = "{references_at([0; 7])} A=0 {references_at([0, 0, 0, 0, 20, 20, 20])}"
+  expect site.send("ROUND {site.now} {readings}")
+    == "OK safe shift=0.00 moved=R5,R6,R7 exceeded=0 unread=0 ignored=0"
+  site
+}
+
+const unusable = "OK unusable shift=- moved=- exceeded=0 unread=1 ignored=0"
+
+test "three sunken references can't outvote four that held, and a survey gets the site going" {
+  var site = site_after_a_bump()
+  heights = [15, 15, 15, 20, 20, 20, 20]
+  expect site.sweep(january(3), "A=14", heights) == unusable
+
+  for n in 1..=3 { site.set_up(["REFERENCE R{n} -5"]) }
+  expect site.sweep(january(4), "A=14", heights)
+    == "OK exceeded shift=20.00 moved=- exceeded=1 unread=0 ignored=0"
+  expect site.report("SHOW b")[0].starts_with("marker A settlement=6.00 rate=3.00 ")
+}
+
+test "three references against three make a round unusable" {
+  var site = site_after_a_bump()
+  expect site.sweep(january(3), "A=14", [15, 15, 15, 20, 20, 20]) == unusable
+}
+
+test "references that don't agree with each other can't stop a round, however many they are" {
+  var site = site_with_seven_references()
+  _ = site.sweep(january(2), "A=0", [-5, 0, 0, 0, 0, 0, 0])
+  _ = site.sweep(january(3), "A=0", [-5, -9, -13, 0, 0, 0, 0])
+  expect site.sweep(january(4), "A=-1", [-5, -9, -13, -17, 0, 0, 0])
+    == "OK safe shift=0.00 moved=R1,R2,R3,R4 exceeded=0 unread=0 ignored=0"
 }
