@@ -46,6 +46,16 @@ pub fn find_shift(sightings: [Sighting], tolerance: Tolerance) -> Offset? {
     }
   }
 
+  // While more than half of all the references hold and are read, trusted or not, the others can't
+  // pull the shift more than the tolerance away from them.
+  claim every low: Offset, high: Offset {
+    if high - low <= 2 * tolerance
+        and 2 * sightings.count(each => each.is_within(low, high)) > sightings.size
+        and result is some(shift) {
+      low - tolerance <= shift <= high + tolerance
+    }
+  }
+
   shift = try median_vote(sightings)
   trusted = sightings.count(each => each.is_trusted)
   agreeing = sightings.count(each => each.agrees(shift, tolerance))

@@ -84,6 +84,16 @@ pub fn reduce(references: [Named], readings: [Reading], tolerance: Tolerance) ->
     }
   }
 
+  // While more than half of all the references hold and are read, trusted or not, the others can't
+  // pull the shift more than the tolerance away from them.
+  claim every low: Offset, high: Offset {
+    if high - low <= 2 * tolerance
+        and 2 * references.count(each => reads_within(each, readings, low, high)) > references.size
+        and result is some(it) {
+      low - tolerance <= it.shift <= high + tolerance
+    }
+  }
+
   // A reading gets a level exactly when it's between readings of trusted references that agree.
   claim if result is some(Survey { shift, levels, .. }) {
     every i in 0..readings.size {
