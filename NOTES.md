@@ -1,37 +1,33 @@
 # Notes
 
 ## Open questions
-SPEC.md doesn't settle these. In the first five, a site that isn't safe can be called `safe`.
-1. **Should a round be unusable when most of all the references oppose the trusted ones?** Today
-   only trusted ones vote, and that can break rule 2. Of seven, a bump marks three as `moved`. If
-   three of the other four then sink 5 mm together before the next round, they win for good, and a
-   building that sank 6 mm shows 1. Counting every reference would stop that, but would also make
-   rounds unusable once most have sunk alike, one by one, while three still hold.
-2. **Should a round be unusable when several references seem to rise at once?** If three of five
+SPEC.md doesn't settle these. In the first four, a site that isn't safe can be called `safe`.
+1. **Should a round be unusable when several references seem to rise at once?** If three of five
    sink 5 mm together, the two that held show as `moved` upward, and 5 mm of settlement is hidden.
    The alternative is no figures until someone surveys them.
-3. **Should a replacement's first reading clear a rate alarm?** A marker that sinks 4 mm a day
+2. **Should a replacement's first reading clear a rate alarm?** A marker that sinks 4 mm a day
    against a limit of 2 is lost and replaced. Today its first reading shows `rate=0.00` and slowing,
    though nothing was measured, and what it sank or leaned in the gap is never counted. The
    alternative is to keep the old rate, or say `incomplete`, until the new marker has shown a rate
    of its own.
-4. **Should adding a marker inside a bay clear that bay's tilt alarm?** Today the two new bays start
+3. **Should adding a marker inside a bay clear that bay's tilt alarm?** Today the two new bays start
    from zero, so a bay at 3 mm/m against a limit of 2 is no longer checked. The alternative is to go
    on checking the old bay, or to refuse the `WALL` while it's over its limit.
-5. **Should a `REPLACE` be possible to withdraw?** One for the wrong marker or time erases for good
+4. **Should a `REPLACE` be possible to withdraw?** One for the wrong marker or time erases for good
    whatever that marker sank between two readings, which took 20 mm down to 2.1 when tried. A
    `MARKER` on the wrong building can't be corrected either.
-6. **Should markers that are read beside a reference that has just moved wait for the next round?**
+5. **Should markers that are read beside a reference that has just moved wait for the next round?**
    Today they count, so a bump that's undone within one round can break rule 1 for that round, and
    its alarms stay in `REPORT`. Waiting would catch it if a reference was read meanwhile, but would
    delay a true alarm when a reference and the buildings sink together.
-7. **Should `REPORT` give each alarm's worst value?** Today it gives the first, and figures at the
+6. **Should `REPORT` give each alarm's worst value?** Today it gives the first, and figures at the
    stage's end, so a rate that went 2.1, 17.9, 0 never shows the 17.9. Nor does it list a limit
    that's exceeded only because it was lowered while the marker was unread.
 
 ## Rules that must always hold
 1. A bumped instrument never appears as every building moving.
-2. A reference that has moved never shifts the buildings' figures while most of the others hold.
+2. While more than half of all the references hold and are read, the others never move a round's
+   shift beyond the tolerance.
 3. When too few references agree, the round is marked unusable, and is never reported as safe.
 4. A replaced marker carries forward the settlement of the old one.
 5. The site is called safe only if every marker was just measured and no limit is exceeded.

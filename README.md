@@ -94,11 +94,18 @@ again. The verdict is the first of these that applies:
 
 | Verdict | Means |
 |-|-|
-| `unusable` | Fewer than three references agree, or no more than half of the trusted ones do |
+| `unusable` | Fewer than three references agree, or no more than half of the trusted ones do, or as many of the others, trusted or not, agree with some other shift |
 | `exceeded` | A settlement, rate or tilt is over its limit, up or down |
 | `stale` | There's no recent round (only in `STATUS`) |
 | `incomplete` | The round missed a marker, a building has no markers, or there are no buildings |
 | `safe` | None of those |
+
+**If two groups of references disagree, rounds stay `unusable` until the engineer settles it,** since
+the readings can't say which group sank. `READINGS time` and `REFERENCES` show the groups: in each,
+a reading minus its level is about the same. Survey them against a benchmark far from the site, and
+for each one that moved, send `REFERENCE name level` with its new level, or `RETIRE` it. If one that
+held is marked `moved`, retire it and add it again to give it back its vote. The next round is usable
+if at least three then agree.
 
 A wall is checked from end to end and in each bay, and each of those spans compares its two markers
 only at rounds that measured both. Their `differential` is zero at the first such round. From one to
@@ -127,18 +134,23 @@ round has caught up, `STATUS` and `SHOW` for the present are quick again.
   counts from that marker's own readings. A wall's bays needn't add up to its end-to-end figure.
 - **How far a missing marker sank.** A new marker starts from the old one's last settlement, with
   nothing estimated for the gap. So its rate can be too low for a day, which can clear an alarm.
-- **Whether most of the trusted references sank together.** That looks like the others rising, and
+- **Whether most of the references sank together.** That looks like the others rising, and
   hides as much settlement, so check the references now and then against a benchmark far from the
-  site. While some are `moved`, even by a bump, it takes fewer than half of them all.
+  site. Of those that a round reads, more have to sink alike than hold.
 - **Whether the instrument was bumped and came back within one round.** The markers that were read
   meanwhile seem to have moved.
 
 ## What's proved
 **Of each round** (src/survey.stet and src/rounds.stet):
 - It's usable only if at least three references agree with its shift, including more than half of
-  the trusted ones. An unusable round measures no marker and changes no reference.
-- If that many held still, to within the tolerance of each other, it's usable and its shift is
-  within their range, however far the instrument was bumped before it and whatever the others did.
+  the trusted ones, and fewer of the rest agree with any one other shift. An unusable round measures
+  no marker and changes no reference.
+- If that many held still, to within the tolerance of each other, its shift is within their range,
+  however far the instrument was bumped before it and whatever the others did. It's usable unless as
+  many of the others agree with one shift.
+- While more than half of all the references hold and are read, trusted or not, the shift is never
+  more than the tolerance outside the range of their readings. Holding means that this range is at
+  most twice the tolerance.
 - A marker gets a sample exactly when it was read between trusted references that agree, and the
   sample's level is its height minus the shift.
 - If the instrument is knocked once during the round, however hard, no level is out by more than the

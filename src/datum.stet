@@ -2,6 +2,8 @@
 //
 // A reference's offset is its reading minus its level. Every reference that hasn't moved has the
 // same offset, the instrument's shift, wherever the instrument stands.
+part proofs/datum
+
 import ./units { Height, Level, Mm, Offset, Tolerance }
 
 pub const min_agreeing = 3
@@ -30,19 +32,46 @@ pub spec fn most_are_within(sightings: [Sighting], low: Mm, high: Mm) -> Bool {
       > sightings.count(each => each.is_trusted)
 }
 
+// How many references outside the band agree with the shift that's the tolerance above `from`.
+pub spec fn opponents(
+  sightings: [Sighting],
+  low: Mm,
+  high: Mm,
+  from: Offset,
+  tolerance: Tolerance,
+) -> Int {
+  sightings.count(
+    each => not each.is_within(low, high) and each.is_within(from, from + 2 * tolerance)
+  )
+}
+
+// Of the references outside this band, as many agree with one other shift as lie in it, or more.
+pub spec fn is_opposed(sightings: [Sighting], low: Mm, high: Mm, tolerance: Tolerance) -> Bool {
+  any from: Offset {
+    opponents(sightings, low, high, from, tolerance)
+      >= sightings.count(each => each.is_within(low, high))
+  }
+}
+
 // Returns the instrument's shift, or none if the round is unusable. `sightings` has every
 // reference, read or not, so that a few that sank together can't win while the rest are hidden.
 pub fn find_shift(sightings: [Sighting], tolerance: Tolerance) -> Offset? {
-  // A round is usable only if enough references agree.
+  // A round is usable only if enough references agree, and fewer agree with any other shift.
   claim if result is some(shift) {
     most_are_within(sightings, shift - tolerance, shift + tolerance)
+      and not is_opposed(sightings, shift - tolerance, shift + tolerance, tolerance)
   }
 
-  // If most references held still, to within the tolerance of each other, the round is usable, and
-  // nothing that the others did can pull the shift outside their range.
+  // If most of the trusted references held still, to within the tolerance of each other, nothing
+  // that the others did can pull the shift outside their range. The round is usable unless as many
+  // oppose them.
   claim every low: Offset, high: Offset {
     if high - low <= tolerance and most_are_within(sightings, low, high) {
-      result is some(shift) and low <= shift <= high
+      if result is some(shift) {
+        low <= shift <= high
+      } else {
+        is_opposed(sightings, low, high, tolerance)
+      }
     }
   }
 
@@ -60,7 +89,43 @@ pub fn find_shift(sightings: [Sighting], tolerance: Tolerance) -> Offset? {
   trusted = sightings.count(each => each.is_trusted)
   agreeing = sightings.count(each => each.agrees(shift, tolerance))
   trusted_agreeing = sightings.count(each => each.is_trusted and each.agrees(shift, tolerance))
-  if agreeing >= min_agreeing and 2 * trusted_agreeing > trusted { shift } else { none }
+  if agreeing < min_agreeing or 2 * trusted_agreeing <= trusted { return none }
+
+  // The trusted references may be the ones that sank, so here the rest count too.
+  proof the_larger_side_wins(sightings, shift, tolerance)
+  if has_rival(sightings, shift, tolerance) { none } else { shift }
+}
+
+// Whether as many of the references that don't agree with the shift agree with one other. Any such
+// group lies within twice the tolerance above its lowest offset, so only those have to be tried.
+fn has_rival(sightings: [Sighting], shift: Offset, tolerance: Tolerance) -> Bool {
+  proved require sightings.count(each => each.is_within(shift - tolerance, shift + tolerance)) > 0
+  claim result == is_opposed(sightings, shift - tolerance, shift + tolerance, tolerance)
+
+  agreeing = sightings.count(each => each.agrees(shift, tolerance))
+  for sighting in sightings {
+    from = sighting.offsets.min() else continue
+    opposing = sightings.count(each => {
+      not each.agrees(shift, tolerance) and each.lies_within(from, from + 2 * tolerance)
+    })
+
+    prove opposing == opponents(sightings, shift - tolerance, shift + tolerance, from, tolerance)
+    if opposing >= agreeing { return true }
+  }
+
+  prove every from: Offset {
+    opponents(sightings, shift - tolerance, shift + tolerance, from, tolerance) < agreeing
+  } by {
+    groups_start_at_an_offset(sightings, shift - tolerance, shift + tolerance, from, tolerance)
+  }
+
+  false
+}
+
+fn Sighting.lies_within(self, low: Mm, high: Mm) -> Bool {
+  claim result == @is_within(low, high)
+
+  not @offsets.is_empty() and @offsets.all(offset => low <= offset <= high)
 }
 
 // One reading of a round. An anchor is a reading of a trusted reference that agrees.

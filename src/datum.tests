@@ -35,7 +35,19 @@ test "a reference that's hidden counts against the majority" {
 
 test "references that sink one after another can't outvote those that stayed" {
   expect find_shift(moved_before([-5, -5]) + trusted([-5, 0, 0]), 1) is none
-  expect find_shift(moved_before([-5, -5, -5, -5]) + trusted([0, 0, 0]), 1) == 0
+  expect find_shift(moved_before([-5, -5, -5, -5]) + trusted([0, 0, 0]), 1) is none
+  expect find_shift(moved_before([-5, -5, -5]) + trusted([0, 0, 0, 0]), 1) == 0
+}
+
+test "references oppose the shift if they agree with any one other, even one that none reads" {
+  expect find_shift(trusted([0, 0, 0]) + moved_before([4, 4, 6]), 1) is none
+  expect find_shift(trusted([0, 0, 0]) + moved_before([4, 4, 6.01]), 1) == 0
+}
+
+test "a reference doesn't oppose the shift if it agrees with it, or if its own readings differ" {
+  expect find_shift(trusted([0, 0, 1]) + moved_before([1.5, 1.5]), 1) == 0
+  bumped = Sighting { is_trusted: false, offsets: [5, 9] }
+  expect find_shift(trusted([0, 0, 0]) + moved_before([5, 5]) + [bumped], 1) == 0
 }
 
 test "a reference that's back in place helps to make three" {

@@ -134,3 +134,13 @@ test "references that don't agree with each other can't stop a round, however ma
   expect site.sweep(january(4), "A=-1", [-5, -9, -13, -17, 0, 0, 0])
     == "OK safe shift=0.00 moved=R1,R2,R3,R4 exceeded=0 unread=0 ignored=0"
 }
+
+test "references that really sank alike stop the site until they're surveyed or retired" {
+  var site = site_with_seven_references()
+  expect site.sweep(january(2), "A=0", [-5, -5, -5, 0, 0, 0, 0]).starts_with("OK safe ")
+  expect site.sweep(january(3), "A=0", [-5, -5, -5, -5, 0, 0, 0]) == unusable
+
+  for n in 1..=4 { site.set_up([each("REFERENCE R{n} -5", "RETIRE R{n}")]) }
+  expect site.sweep(january(4), "A=0", [-5, -5, -5, -5, 0, 0, 0])
+    .starts_with("OK safe shift=0.00 moved=- ")
+}

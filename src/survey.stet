@@ -23,6 +23,35 @@ pub spec fn most_read_within(references: [Named], readings: [Reading], low: Mm, 
       > references.count(each => is_trusted(each))
 }
 
+// How many references outside the band agree with the shift that's the tolerance above `from`.
+spec fn opponents(
+  references: [Named],
+  readings: [Reading],
+  low: Mm,
+  high: Mm,
+  from: Offset,
+  tolerance: Tolerance,
+) -> Int {
+  references.count(each => {
+    not reads_within(each, readings, low, high)
+      and reads_within(each, readings, from, from + 2 * tolerance)
+  })
+}
+
+// Of the references outside this band, as many agree with one other shift as lie in it, or more.
+pub spec fn is_opposed(
+  references: [Named],
+  readings: [Reading],
+  low: Mm,
+  high: Mm,
+  tolerance: Tolerance,
+) -> Bool {
+  any from: Offset {
+    opponents(references, readings, low, high, from, tolerance)
+      >= references.count(each => reads_within(each, readings, low, high))
+  }
+}
+
 spec fn is_trusted(named: Named) -> Bool { named.1.standing is :trusted }
 
 spec fn is_anchor(
@@ -71,16 +100,21 @@ pub fn reduce(references: [Named], readings: [Reading], tolerance: Tolerance) ->
     every i, each in references { is_sighting_of(it.sightings[i], each, readings) }
   }
 
-  // A round is usable only if enough references agree.
-  claim if result is some(it) {
-    most_read_within(references, readings, it.shift - tolerance, it.shift + tolerance)
+  // A round is usable only if enough references agree, and fewer agree with any other shift.
+  claim if result is some(Survey { shift, .. }) {
+    most_read_within(references, readings, shift - tolerance, shift + tolerance)
+      and not is_opposed(references, readings, shift - tolerance, shift + tolerance, tolerance)
   }
 
-  // If most references held still, the round is usable, wherever the instrument stood and whatever
-  // the others did.
+  // If most of the trusted references held still, the shift is theirs, wherever the instrument
+  // stood and whatever the others did. The round is usable unless as many oppose them.
   claim every low: Offset, high: Offset {
     if high - low <= tolerance and most_read_within(references, readings, low, high) {
-      result is some(it) and low <= it.shift <= high
+      if result is some(it) {
+        low <= it.shift <= high
+      } else {
+        is_opposed(references, readings, low, high, tolerance)
+      }
     }
   }
 
@@ -111,8 +145,17 @@ pub fn reduce(references: [Named], readings: [Reading], tolerance: Tolerance) ->
   sightings = references.map(each => sight(each, readings))
   prove every low: Mm, high: Mm {
     datum.most_are_within(sightings, low, high) == most_read_within(references, readings, low, high)
+      and sightings.count(each => each.is_within(low, high))
+        == references.count(each => reads_within(each, readings, low, high))
   } by {
     counts_match(references, sightings, readings, low, high)
+  }
+
+  prove every low: Mm, high: Mm, from: Offset {
+    datum.opponents(sightings, low, high, from, tolerance)
+      == opponents(references, readings, low, high, from, tolerance)
+  } by {
+    opponents_match(references, sightings, readings, low, high, from, tolerance)
   }
 
   shift = try datum.find_shift(sightings, tolerance)
@@ -178,6 +221,26 @@ proof fn counts_match(
   if references.size > 0 {
     last = references.size - 1
     counts_match(references[..last], sightings[..last], readings, low, high)
+  }
+}
+
+proof fn opponents_match(
+  references: [Named],
+  sightings: [Sighting],
+  readings: [Reading],
+  low: Mm,
+  high: Mm,
+  from: Offset,
+  tolerance: Tolerance,
+) {
+  require sightings.size == references.size
+  require every i, each in references { is_sighting_of(sightings[i], each, readings) }
+  claim datum.opponents(sightings, low, high, from, tolerance)
+    == opponents(references, readings, low, high, from, tolerance)
+
+  if references.size > 0 {
+    last = references.size - 1
+    opponents_match(references[..last], sightings[..last], readings, low, high, from, tolerance)
   }
 }
 
