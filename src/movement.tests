@@ -1,4 +1,4 @@
-import ./bench { Bench }
+import ./bench { Bench, january }
 
 // Returns the rate and acceleration after these readings, which are each an hour and a height.
 fn movement_after(readings: [(Int, Str)]) -> (Text, Text) {
@@ -38,4 +38,31 @@ test "a sudden drop after a long gap isn't spread over the gap" {
 test "a rate is never rounded toward zero" {
   expect movement_after([(0, "0"), (72, "-6.01")]).0 == "2.01"
   expect movement_after([(0, "0"), (72, "6.01")]).0 == "-2.01"
+}
+
+// ## Replaced markers
+
+test "a replacement keeps the old marker's rate for a day, and isn't shown as slowing" {
+  var site = Bench.at_zero(3, "settlement=25 rate=2 tilt=2", "A")
+  for i, height in [0, -4, -8] { _ = site.sweep(january(1 + i), "A={height}") }
+  site.now = january(4)
+  site.set_up(["REPLACE A 2026-01-04T00:00:00Z"])
+
+  for (at, height, verdict) in [
+    (january(4), "50", "exceeded"),
+    (january(4) + 12h, "49.5", "exceeded"),
+    (january(5), "49", "safe"),
+    (january(6), "48", "safe"),
+  ] {
+    expect site.sweep(at, "A={height}").starts_with("OK {verdict} ")
+  }
+
+  expect column(edit site, "settlement")[3..] == ["8.00", "8.50", "9.00", "10.00"]
+  expect column(edit site, "rate")[3..] == ["4.00", "4.00", "1.00", "1.00"]
+  expect column(edit site, "acceleration")[3..] == ["-", "-", "-", "0.00"]
+}
+
+// That figure for each of A's samples.
+fn column(edit site: Bench, name: Str) -> List<Text> {
+  site.report("HISTORY A").map(line => bench.field(line, name))
 }
