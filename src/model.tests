@@ -76,6 +76,16 @@ pub fn Model.samples(self, marker: Str, until: Moment) -> List<Sample> {
 // The rate at the last of these samples.
 pub fn rate(samples: [Sample]) -> Mm? {
   last = try samples.last()
+  var rates: List<Mm> = [try measured_rate(samples)]
+  if samples.find_last_where(it => it.is_replacement) is some(n) and last.at - samples[n].at < 24h {
+    if rate(samples[..n]) is some(old_rate) { rates.push(old_rate) }
+  }
+
+  rates.min_by(each => -each.abs())
+}
+
+fn measured_rate(samples: [Sample]) -> Mm? {
+  last = try samples.last()
   earlier = samples[..samples.size - 1]
   var rates = List<Mm>()
   if earlier.last_where(it => last.at - it.at >= 24h) is some(start) {
@@ -95,6 +105,8 @@ pub fn acceleration(samples: [Sample]) -> (Int, Int)? {
   last = try samples.last()
   middle = try samples.last_where(it => last.at - it.at >= 24h)
   first = try samples.last_where(it => middle.at - it.at >= 24h)
+  if samples.any(it => it.is_replacement and it.at > first.at) { return none }
+
   (early, late) = (minutes(first.at, middle.at), minutes(middle.at, last.at))
   gain = (last.settlement - middle.settlement).units * early
     - (middle.settlement - first.settlement).units * late

@@ -66,3 +66,27 @@ test "a replacement keeps the old marker's rate for a day, and isn't shown as sl
 fn column(edit site: Bench, name: Str) -> List<Text> {
   site.report("HISTORY A").map(line => bench.field(line, name))
 }
+
+// Some hours pass, the marker sinks, and it's read. It may have been replaced meanwhile.
+type Hours = Int where 1 <= it <= 50
+data Turn { hours: Hours, sinks: i8, is_replaced: Bool, is_told_late: Bool }
+
+test "a replacement's first reading never clears a rate alarm, whatever the limit" (
+  turns: List<Turn>,
+) {
+  var site = Bench.at_zero(3, bench.limits, "A"), height = 0
+  for turn in turns {
+    before = site.report("HISTORY A").last().map(line => bench.field(line, "rate"))
+    site.now += 1h * turn.hours
+    height -= turn.sinks
+    if turn.is_replaced and not turn.is_told_late { site.set_up(["REPLACE A {site.now}"]) }
+    _ = site.sweep(site.now, "A={height}")
+    if not turn.is_replaced { continue }
+    site.set_up(["REPLACE A {site.now}"])
+
+    // This is the highest limit that the old marker was over.
+    limit = Limit.of((Mm.read(before else "-") else continue).abs() - 0.01) else continue
+    site.set_up(["BUILDING b settlement=10000 rate={limit} tilt=2"])
+    expect site.report("STATUS").any(line => line.starts_with("exceeded b A rate="))
+  }
+}
