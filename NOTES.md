@@ -1,26 +1,21 @@
 # Notes
 
 ## Open questions
-SPEC.md doesn't settle these. In the first four, a site that isn't safe can be called `safe`.
+SPEC.md doesn't settle these. In the first three, a site that isn't safe can be called `safe`.
 1. **Should a round be unusable when several references seem to rise at once?** If three of five
    sink 5 mm together, the two that held show as `moved` upward, and 5 mm of settlement is hidden.
    The alternative is no figures until someone surveys them.
-2. **Should a replacement's first reading clear a rate alarm?** A marker that sinks 4 mm a day
-   against a limit of 2 is lost and replaced. Today its first reading shows `rate=0.00` and slowing,
-   though nothing was measured, and what it sank or leaned in the gap is never counted. The
-   alternative is to keep the old rate, or say `incomplete`, until the new marker has shown a rate
-   of its own.
-3. **Should adding a marker inside a bay clear that bay's tilt alarm?** Today the two new bays start
+2. **Should adding a marker inside a bay clear that bay's tilt alarm?** Today the two new bays start
    from zero, so a bay at 3 mm/m against a limit of 2 is no longer checked. The alternative is to go
    on checking the old bay, or to refuse the `WALL` while it's over its limit.
-4. **Should a `REPLACE` be possible to withdraw?** One for the wrong marker or time erases for good
+3. **Should a `REPLACE` be possible to withdraw?** One for the wrong marker or time erases for good
    whatever that marker sank between two readings, which took 20 mm down to 2.1 when tried. A
    `MARKER` on the wrong building can't be corrected either.
-5. **Should markers that are read beside a reference that has just moved wait for the next round?**
+4. **Should markers that are read beside a reference that has just moved wait for the next round?**
    Today they count, so a bump that's undone within one round can break rule 1 for that round, and
    its alarms stay in `REPORT`. Waiting would catch it if a reference was read meanwhile, but would
    delay a true alarm when a reference and the buildings sink together.
-6. **Should `REPORT` give each alarm's worst value?** Today it gives the first, and figures at the
+5. **Should `REPORT` give each alarm's worst value?** Today it gives the first, and figures at the
    stage's end, so a rate that went 2.1, 17.9, 0 never shows the 17.9. Nor does it list a limit
    that's exceeded only because it was lowered while the marker was unread.
 
@@ -36,6 +31,7 @@ SPEC.md doesn't settle these. In the first four, a site that isn't safe can be c
 8. A building that sinks evenly never shows a tilt, whichever markers are hidden, added late or
    replaced, once the replacements are reported.
 9. Replacing a marker neither adds to a wall's tilt nor takes away from it.
+10. A replacement's first reading never clears a rate or tilt alarm.
 
 ## Other rules
 - A bump in the middle of a round is noticed once it's over twice the tolerance. The references on

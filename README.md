@@ -107,6 +107,11 @@ for each one that moved, send `REFERENCE name level` with its new level, or `RET
 held is marked `moved`, retire it and add it again to give it back its vote. The next round is usable
 if at least three then agree.
 
+**A new marker keeps the old one's rate for a day.** At its first sample, and at each one less than
+24 hours after that, the rate is the faster, up or down, of its own and the one shown for the old
+marker's last sample. On a tie it's its own. Acceleration is `-` while the samples that it compares
+span a replacement.
+
 A wall is checked from end to end and in each bay, and each of those spans compares its two markers
 only at rounds that measured both. Their `differential` is zero at the first such round. From one to
 the next, it changes by how much more the further marker sank, or stays as it was if either was
@@ -133,7 +138,7 @@ round has caught up, `STATUS` and `SHOW` for the present are quick again.
 - **So a differential can differ from the gap between the two markers' settlements,** each of which
   counts from that marker's own readings. A wall's bays needn't add up to its end-to-end figure.
 - **How far a missing marker sank.** A new marker starts from the old one's last settlement, with
-  nothing estimated for the gap. So its rate can be too low for a day, which can clear an alarm.
+  nothing estimated for the gap.
 - **Whether most of the references sank together.** That looks like the others rising, and
   hides as much settlement, so check the references now and then against a benchmark far from the
   site. Of those that a round reads, more have to sink alike than hold.

@@ -21,7 +21,7 @@ pub data Figures {
 
 spec fn MarkerFigures.are_right(self, state: State, at: Moment) -> Bool {
   history.is_latest(@sample, state.samples, @name, at)
-    and if @sample is some(it) { @movement.is_right(state.samples, @name, it) }
+    and if @sample is some(it) { movement.is_rate_of(@movement.rate, state, @name, it) }
 }
 
 pub spec fn Figures.are_right(self, state: State, at: Moment) -> Bool {

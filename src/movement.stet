@@ -11,7 +11,7 @@ const seconds_per_day = 86_400
 
 pub data Movement {
   rate: Mm? = none,  // Per day. There's none at a marker's first sample.
-  // Per day, per day. There's none until the marker has two days of samples.
+  // Per day, per day. There's none until the same marker has two days of samples.
   acceleration: Mm? = none,
 }
 
@@ -24,7 +24,7 @@ spec fn is_slow_enough(start: Sample?, to: Sample, limit: Limit) -> Bool {
 }
 
 // That's so since the last sample that's at least a day old, and since the first of the last day.
-pub spec fn keeps_rate(samples: Samples, marker: Name, sample: Sample, limit: Limit) -> Bool {
+spec fn keeps_own_rate(samples: Samples, marker: Name, sample: Sample, limit: Limit) -> Bool {
   every start: Sample? {
     if history.is_latest(start, samples, marker, sample.at - 24h)
         or history.is_next(start, samples, marker, sample.at - 24h) {
@@ -33,30 +33,104 @@ pub spec fn keeps_rate(samples: Samples, marker: Name, sample: Sample, limit: Li
   }
 }
 
+// This was the last replacement by `at`, and the new marker has no sample that's a day old.
+spec fn is_new_since(
+  time: Moment,
+  samples: Samples,
+  marker: Name,
+  replaced: [Moment],
+  at: Moment,
+) -> Bool {
+  replaced.has(time)
+    and time <= at
+    and (every other in replaced { other <= time or other > at })
+    and every other: Moment {
+      if time <= other <= at - 24h { samples.row((marker, other)) is none }
+    }
+}
+
+// The marker kept to the limit. If it's new, so did the old one at its last sample.
+pub spec fn keeps_rate(
+  samples: Samples,
+  marker: Name,
+  replaced: [Moment],
+  sample: Sample,
+  limit: Limit,
+) -> Bool {
+  decreases sample.at.micros() + (1 << 59)
+
+  keeps_own_rate(samples, marker, sample, limit) and every time: Moment, last: Sample {
+    if is_new_since(time, samples, marker, replaced, sample.at)
+        and history.is_previous(last, samples, marker, time) {
+      keeps_rate(samples, marker, replaced, last, limit)
+    }
+  }
+}
+
 // The rate is within a limit exactly when the marker kept to it.
-pub spec fn Movement.is_right(self, samples: Samples, marker: Name, sample: Sample) -> Bool {
+pub spec fn is_rate_of(rate: Mm?, state: State, marker: Name, sample: Sample) -> Bool {
   every limit: Limit {
-    verdict.is_within(@rate, limit) == keeps_rate(samples, marker, sample, limit)
+    verdict.is_within(rate, limit)
+      == keeps_rate(state.samples, marker, history.replacements(state, marker), sample, limit)
   }
 }
 
 pub fn at_sample(state: State, marker: Name, sample: Sample) -> Movement {
   claim if history.is_filed_by_time(state.samples) {
-    result.is_right(state.samples, marker, sample)
+    is_rate_of(result.rate, state, marker, sample)
   }
 
   day_before = state.sample_as_of(marker, sample.at - day)
-
-  // After a long gap, the rate since `day_before` would spread a sudden drop over the whole gap. So
-  // the day's first sample is tried too, and the faster rate counts.
-  first_of_day = state.first_sample_from(marker, sample.at - day)
-  var movement = Movement { rate: faster(rate(day_before, sample), rate(first_of_day, sample)) }
-
-  if day_before is some(middle) and state.sample_as_of(marker, middle.at - day) is some(first) {
+  var movement = Movement { rate: shown_rate(state, marker, day_before, sample) }
+  if day_before is some(middle)
+      and state.sample_as_of(marker, middle.at - day) is some(first)
+      and replaced_between(state, marker, first, sample) is none {
     movement.acceleration = acceleration(first, middle, sample)
   }
 
   movement
+}
+
+fn shown_rate(state: State, marker: Name, day_before: Sample?, sample: Sample) -> Mm? {
+  claim if history.is_filed_by_time(state.samples)
+      and history.is_latest(day_before, state.samples, marker, sample.at - 24h) {
+    is_rate_of(result, state, marker, sample)
+  }
+
+  // After a long gap, the rate since `day_before` would spread a sudden drop over the whole gap. So
+  // the day's first sample is tried too, and the faster rate counts.
+  first_of_day = state.first_sample_from(marker, sample.at - day)
+  measured = faster(rate(day_before, sample), rate(first_of_day, sample))
+
+  // Settlement stands still across a replacement, so until the new marker has a day of its own,
+  // that rate can be too low.
+  replaced_at = replaced_between(state, marker, day_before, sample) else return measured
+  faster(measured, old_rate(state, marker, replaced_at))
+}
+
+// The rate that's shown for the marker's last sample before a replacement.
+fn old_rate(state: State, marker: Name, replaced_at: Moment) -> Mm? {
+  claim if history.is_filed_by_time(state.samples) {
+    is_old_rate(result, state, marker, replaced_at)
+  }
+
+  last = try state.sample_before(marker, replaced_at)
+  shown_rate(state, marker, state.sample_as_of(marker, last.at - day), last)
+}
+
+spec fn is_old_rate(rate: Mm?, state: State, marker: Name, replaced_at: Moment) -> Bool {
+  every previous: Sample? {
+    if history.is_previous(previous, state.samples, marker, replaced_at) {
+      if previous is some(last) { is_rate_of(rate, state, marker, last) } else { rate is none }
+    }
+  }
+}
+
+// Returns the marker's last replacement between two samples. With no `start`, any before `to`
+// counts.
+fn replaced_between(state: State, marker: Name, start: Sample?, to: Sample) -> Moment? {
+  replacements = state.markers.get(marker)?.replacements else panic("the marker exists")
+  replacements.filter(time => time <= to.at and (start is not some(from) or from.at < time)).max()
 }
 
 // A change in less than a day counts as that day's whole movement.

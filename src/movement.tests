@@ -90,3 +90,28 @@ test "a replacement's first reading never clears a rate alarm, whatever the limi
     expect site.report("STATUS").any(line => line.starts_with("exceeded b A rate="))
   }
 }
+
+// Returns A's rates. Each reading is an hour, a height, and whether the marker was just replaced.
+fn rates(readings: [(Int, Int, Bool)]) -> Text {
+  var site = Bench.at_zero(3, bench.limits, "A")
+  for (hours, height, is_new) in readings {
+    _ = site.sweep(january(1) + 1h * hours, "A={height}")
+    if is_new { site.set_up(["REPLACE A {site.now}"]) }
+  }
+
+  column(edit site, "rate").join(" ")
+}
+
+test "the new marker's own rate counts if it's as fast, or if the old one had none" {
+  sank: List<(Int, Int, Bool)> = [(0, 0, false), (24, -4, false), (48, 50, true)]
+  expect rates(sank + [(49, 53, false), (50, 54, false), (51, 45, false)])
+    == "- 4.00 4.00 4.00 -4.00 5.00"
+  expect rates([(0, 0, false), (24, 50, true), (25, 49, false)]) == "- 0.00 1.00"
+}
+
+test "the old rate lasts a day from the new marker's first sample, and through more replacements" {
+  rose: List<(Int, Int, Bool)> = [(0, 0, false), (24, 4, false), (240, 50, true)]
+  expect rates(rose + [(263, 50, false), (264, 50, false)]) == "- -4.00 -4.00 -4.00 0.00"
+  expect rates(rose + [(300, 9, true), (323, 9, false), (400, 7, true), (424, 7, false)])
+    == "- -4.00 -4.00 -4.00 -4.00 -4.00 0.00"
+}

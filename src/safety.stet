@@ -16,7 +16,13 @@ spec fn marker_is_safe(state: State, name: Name, building: Name, at: Moment) -> 
   state.samples.row((name, at)) is some(sample)
     and state.buildings.row(building)?.limits is some(limits)
     and -limits.settlement <= sample.settlement <= limits.settlement
-    and movement.keeps_rate(state.samples, name, sample, limits.rate)
+    and movement.keeps_rate(
+      state.samples,
+      name,
+      history.replacements(state, name),
+      sample,
+      limits.rate,
+    )
 }
 
 // The differential, from the span's whole history, is within the limit for its length.
