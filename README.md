@@ -123,7 +123,8 @@ old bay, make its two markers a `WALL` of their own.
 Each round carries these figures on from the one before. After a `WALL`, a late `REPLACE` or an
 upgrade, the first round works out the spans that need it from their history, as `SHOW` and `REPORT`
 do for past times. That's quick unless two neighbors were long read in different rounds, which costs
-about 0.2 s a span for two years of hourly rounds. slow/years.py times that case.
+about 0.2 s a span for two years of hourly rounds. slow/years.py times that case. The rate
+before each replacement is saved too, and the first round after an upgrade works those out.
 
 A read has no time limit. With hundreds of such spans, `STATUS`, `SHOW` or `REPORT` can take
 minutes, and then gives its whole answer: `SHOW` took about two minutes with 870. Rounds and other
@@ -170,7 +171,8 @@ added later (`State.rules` in src/state.stet):
 - No round, reading or alarm that was recorded has been changed or removed.
 - Each marker's settlement starts at zero. From each sample to the next, it stays the same if the
   marker was replaced in between, and otherwise grows by exactly what it sank.
-- The walls' saved progress equals what their whole history gives.
+- The walls' saved progress equals what their whole history gives, and each old marker's saved rate
+  is over just the limits that its history says.
 - A new round is recorded as `safe` exactly when it's usable, there are buildings, each has markers,
   it measured every one, and no settlement, rate or tilt is over its limit (src/safety.stet).
 
@@ -184,7 +186,8 @@ added later (`State.rules` in src/state.stet):
   (src/leaning.stet). So it's zero if both sank equally, whichever rounds missed them, once the
   replacements are reported. And it's the same after a replacement as it was just before.
 - A rate or a tilt is over a limit exactly when the movement behind it is, so rounding never
-  matters.
+  matters. For a day after a replacement, a rate is also over any limit that the old marker's last
+  one was, so a new marker's first reading never clears that alarm (src/movement.stet).
 - `STATUS` judges the latest round. It's `safe` on the same terms as a round, by today's site, if
   that round is also recent, and is `unusable` exactly when that round was.
 

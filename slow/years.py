@@ -78,6 +78,11 @@ with tempfile.TemporaryDirectory() as data, ThreadPoolExecutor() as background:
         print(f"a round: {early * 1000:.1f} ms at first, and {late * 1000:.1f} ms after two years")
         assert late < 5 * early, "rounds got slower"
 
+        # Until hour 17,000, each M0 keeps the rate of the one before it.
+        replaced = statistics.median(times[16000:16500])
+        print(f"a round after 950 replacements in a row: {replaced * 1000:.1f} ms")
+        assert replaced < 5 * early, "rounds went back through the replacements"
+
         # Comparing these from the start takes longer than the store allows one change.
         for near in range(2, MARKERS, 2):
             for far in range(1, MARKERS, 2):

@@ -82,7 +82,7 @@ pub fn compare(state: State, pair: Pair, at: Moment, earlier: Progress?) -> Prog
   var known = state.progress.get(pair) else earlier
   if known?.comparison?.levels.at is some(latest) and latest > at { known = earlier }
 
-  replacements = replacements_of(state, pair.near) + replacements_of(state, pair.far)
+  replacements = state.replacements_of(pair.near) + state.replacements_of(pair.far)
   spec is_sound = can_start_from(state, pair, earlier)
   var comparison = known?.comparison, through = known?.through
   while first_levels(state, pair, through, at) is some(first) {
@@ -141,10 +141,6 @@ pub fn forget_from(edit saved: Saved, marker: Name, at: Moment) {
 
     if progress.is_spoiled(pair, marker, at) { saved.remove(pair) }
   }
-}
-
-fn replacements_of(state: State, marker: Name) -> List<Moment> {
-  state.markers.get(marker)?.replacements else panic("a wall's markers exist")
 }
 
 // Finds the first round after `after` and through `end` that measured both markers. Each marker

@@ -84,7 +84,7 @@ pub spec fn cover_site(buildings: [Figures], state: State) -> Bool {
 }
 
 pub spec fn can_be_trusted(state: State) -> Bool {
-  history.is_filed_by_time(state.samples)
+  movement.can_be_trusted(state)
     and every pair: Pair { differential.can_start_from(state, pair, none) }
 }
 
@@ -109,7 +109,7 @@ pub fn of_building(
   earlier: Map<Pair, Progress> = Map(),
 ) -> Figures {
   claim result.name == building and result.are_whole(state, with_retired)
-  claim if history.is_filed_by_time(state.samples) and walls.can_start_from(state, earlier) {
+  claim if movement.can_be_trusted(state) and walls.can_start_from(state, earlier) {
     result.are_right(state, at)
   }
 
@@ -120,7 +120,7 @@ pub fn of_building(
 
 fn of_markers(state: State, building: Name, at: Moment, with_retired: Bool) -> List<MarkerFigures> {
   claim has_its_markers(result, state, building, with_retired)
-  claim if history.is_filed_by_time(state.samples) {
+  claim if movement.can_be_trusted(state) {
     every it in result { it.are_right(state, at) }
   }
 
@@ -174,7 +174,7 @@ fn of_walls(state: State, building: Name, at: Moment, earlier: Map<Pair, Progres
 
 fn of_marker(state: State, name: Name, at: Moment) -> MarkerFigures {
   claim result.name == name
-  claim if history.is_filed_by_time(state.samples) { result.are_right(state, at) }
+  claim if movement.can_be_trusted(state) { result.are_right(state, at) }
 
   sample = state.sample_as_of(name, at)
     else return MarkerFigures { name, sample: none, movement: Movement {} }

@@ -2,6 +2,7 @@
 // server's replies with the slow model's.
 import ./bench { Bench, hour }
 import ./model { dash, Limits, Marker, Model, Round, Stage, Wall }
+import ./movement
 import ./units { Mm }
 import ./walls
 
@@ -52,8 +53,9 @@ type Chore =
   | retire(Point)
   | add(Point)
   | set_limits(Point, settlement: u8, rate: u8, tilt: u8)  // of its building, in hundredths
-  | open_old_data                                          // It has no progress.
+  | open_old_data                                          // It has no progress or old rates.
   | catch_up_one_span
+  | catch_up_one_marker
 
 type Sight = clear | hides(Point) | hides_two(Point, Point) | sees_two_references
 
@@ -157,7 +159,11 @@ fn Trial.do_chore(edit self, chore: Chore) {
     }
     :set_limits(point, settlement, rate, tilt) =>
       @set_limits(point.building, Mm.units(settlement), Mm.units(rate), Mm.units(tilt))
-    :open_old_data => @site.state.progress.clear()
+    :open_old_data => {
+      @site.state.progress.clear()
+      @site.state.old_rates.clear()
+    }
+    :catch_up_one_marker => _ = movement.catch_up(edit @site.state, 0s)
     :catch_up_one_span => _ = walls.catch_up(edit @site.state, 0s)
   }
 }

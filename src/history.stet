@@ -4,6 +4,7 @@ part proofs/history
 
 import server/store
 import ./leaning
+import ./movement
 import ./settlement { Sample }
 import ./state { State }
 import ./units { Name }
@@ -130,7 +131,10 @@ pub spec fn nothing_is_orphaned(state: State) -> Bool {
 }
 
 pub spec fn is_consistent(state: State) -> Bool {
-  nothing_is_orphaned(state) and samples_are_right(state) and leaning.saved_progress_is_right(state)
+  nothing_is_orphaned(state)
+    and samples_are_right(state)
+    and leaning.saved_progress_is_right(state)
+    and movement.saved_rates_are_right(state)
 }
 
 pub spec fn keeps_alarms(was: State, now: State) -> Bool {

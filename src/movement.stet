@@ -1,5 +1,8 @@
 // How fast a marker is sinking, and whether that's speeding up. Both are measured over a day or
 // more, since between two rounds the instrument's noise would swamp them.
+part proofs/movement
+
+import server/store
 import ./history { Samples }
 import ./settlement { Sample }
 import ./state { State }
@@ -14,6 +17,9 @@ pub data Movement {
   // Per day, per day. There's none until the same marker has two days of samples.
   acceleration: Mm? = none,
 }
+
+// The rate that's shown for a marker's last sample before one of its replacements.
+pub data OldRate { rate: Mm? }
 
 // Between the two samples, the marker moved no faster than the limit allows, up or down. It may use
 // a whole day's allowance in less than a day.
@@ -43,7 +49,9 @@ spec fn is_new_since(
 ) -> Bool {
   replaced.has(time)
     and time <= at
-    and (every other in replaced { other <= time or other > at })
+    and (every other: Moment {
+      if time < other <= at { not replaced.has(other) }
+    })
     and every other: Moment {
       if time <= other <= at - 24h { samples.row((marker, other)) is none }
     }
@@ -75,10 +83,55 @@ pub spec fn is_rate_of(rate: Mm?, state: State, marker: Name, sample: Sample) ->
   }
 }
 
-pub fn at_sample(state: State, marker: Name, sample: Sample) -> Movement {
-  claim if history.is_filed_by_time(state.samples) {
-    is_rate_of(result.rate, state, marker, sample)
+spec fn is_old_rate(rate: Mm?, state: State, marker: Name, replaced_at: Moment) -> Bool {
+  every limit: Limit {
+    verdict.is_within(rate, limit) == every last: Sample {
+      if history.is_previous(last, state.samples, marker, replaced_at) {
+        keeps_rate(state.samples, marker, history.replacements(state, marker), last, limit)
+      }
+    }
   }
+}
+
+// The samples are in order, and each saved rate is what they give.
+pub spec fn can_be_trusted(state: State) -> Bool {
+  history.is_filed_by_time(state.samples) and every marker: Name, at: Moment {
+    if state.old_rates.row((marker, at)) is some(it) { is_old_rate(it.rate, state, marker, at) }
+  }
+}
+
+// Also, no round that's still to come can change one.
+pub spec fn saved_rates_are_right(state: State) -> Bool {
+  can_be_trusted(state) and every marker: Name, at: Moment {
+    if state.old_rates.row((marker, at)) is not none {
+      any round: Moment { round >= at and state.rounds.row(round) is not none }
+    }
+  }
+}
+
+// A new marker's first sample is over any rate limit that the old one's last sample was over.
+pub proof fn replacing_keeps_a_rate_alarm(
+  samples: Samples,
+  marker: Name,
+  replaced: [Moment],
+  last: Sample,
+  first: Sample,
+  limit: Limit,
+) {
+  require history.is_previous(last, samples, marker, first.at)
+  require any time in replaced { last.at < time <= first.at }
+  claim if not keeps_rate(samples, marker, replaced, last, limit) {
+    not keeps_rate(samples, marker, replaced, first, limit)
+  }
+
+  if replaced.filter(time => time <= first.at).max() is some(time) {
+    prove is_new_since(time, samples, marker, replaced, first.at)
+    prove history.is_previous(last, samples, marker, time)
+  }
+}
+
+pub fn at_sample(state: State, marker: Name, sample: Sample) -> Movement {
+  claim if can_be_trusted(state) { is_rate_of(result.rate, state, marker, sample) }
 
   day_before = state.sample_as_of(marker, sample.at - day)
   var movement = Movement { rate: shown_rate(state, marker, day_before, sample) }
@@ -92,7 +145,7 @@ pub fn at_sample(state: State, marker: Name, sample: Sample) -> Movement {
 }
 
 fn shown_rate(state: State, marker: Name, day_before: Sample?, sample: Sample) -> Mm? {
-  claim if history.is_filed_by_time(state.samples)
+  claim if can_be_trusted(state)
       and history.is_latest(day_before, state.samples, marker, sample.at - 24h) {
     is_rate_of(result, state, marker, sample)
   }
@@ -105,32 +158,29 @@ fn shown_rate(state: State, marker: Name, day_before: Sample?, sample: Sample) -
   // Settlement stands still across a replacement, so until the new marker has a day of its own,
   // that rate can be too low.
   replaced_at = replaced_between(state, marker, day_before, sample) else return measured
+  prove if history.is_latest(day_before, state.samples, marker, sample.at - 24h) {
+    is_new_since(replaced_at, state.samples, marker, history.replacements(state, marker), sample.at)
+  }
+
+  // allow(may-not-terminate): each step goes to an earlier one of at most 1,000 replacements
   faster(measured, old_rate(state, marker, replaced_at))
 }
 
-// The rate that's shown for the marker's last sample before a replacement.
+// The old marker may have been new itself, and so on back, as far as a rate that was saved.
 fn old_rate(state: State, marker: Name, replaced_at: Moment) -> Mm? {
-  claim if history.is_filed_by_time(state.samples) {
-    is_old_rate(result, state, marker, replaced_at)
-  }
+  claim if can_be_trusted(state) { is_old_rate(result, state, marker, replaced_at) }
 
+  if state.old_rates.get((marker, replaced_at)) is some(saved) { return saved.rate }
   last = try state.sample_before(marker, replaced_at)
   shown_rate(state, marker, state.sample_as_of(marker, last.at - day), last)
-}
-
-spec fn is_old_rate(rate: Mm?, state: State, marker: Name, replaced_at: Moment) -> Bool {
-  every previous: Sample? {
-    if history.is_previous(previous, state.samples, marker, replaced_at) {
-      if previous is some(last) { is_rate_of(rate, state, marker, last) } else { rate is none }
-    }
-  }
 }
 
 // Returns the marker's last replacement between two samples. With no `start`, any before `to`
 // counts.
 fn replaced_between(state: State, marker: Name, start: Sample?, to: Sample) -> Moment? {
-  replacements = state.markers.get(marker)?.replacements else panic("the marker exists")
-  replacements.filter(time => time <= to.at and (start is not some(from) or from.at < time)).max()
+  state.replacements_of(marker)
+    .filter(time => time <= to.at and (start is not some(from) or from.at < time))
+    .max()
 }
 
 // A change in less than a day counts as that day's whole movement.
@@ -164,4 +214,59 @@ fn acceleration(first: Sample, middle: Sample, last: Sample) -> Mm {
   late_rate = F64(last.settlement - middle.settlement) / late_days
   Mm.from_float((late_rate - early_rate) / ((early_days + late_days) / 2), :half_even)
     else panic("each interval is at least a day")
+}
+
+// ## Saving the old markers' rates
+
+// Saves the rates that are missing, and returns false if the time runs out first. It saves at least
+// one marker's, so calling it again always gets further.
+pub fn catch_up(edit state: State, allowed: Duration) -> Bool {
+  claim identical(state, State { ..old state, old_rates: state.old_rates })
+  claim if saved_rates_are_right(old state) { saved_rates_are_right(state) }
+
+  deadline = Clock.monotonic() + allowed
+  for marker in state.markers.all().keys() {
+    invariant if saved_rates_are_right(old state) { saved_rates_are_right(state) }
+
+    if save_old_rates(edit state, marker) and Clock.monotonic() >= deadline { return false }
+  }
+
+  true
+}
+
+// Goes on from the marker's last saved rate to the latest round, in order, so that each takes one
+// step. Returns whether it saved any.
+pub fn save_old_rates(edit state: State, marker: Name) -> Bool {
+  claim identical(state, State { ..old state, old_rates: state.old_rates })
+  claim if saved_rates_are_right(old state) { saved_rates_are_right(state) }
+
+  replacements = state.replacements_of(marker)
+  if replacements.is_empty() { return false }
+  (latest, _) = state.latest_round() else return false
+  saved = state.old_rates.all().under(marker).reversed().limit(1).keys().first()
+  missing = replacements.filter(at => at <= latest and (saved is not some((_, last)) or last < at))
+  for at in missing.sorted() {
+    invariant if saved_rates_are_right(old state) { saved_rates_are_right(state) }
+
+    state.old_rates.put((marker, at), OldRate { rate: old_rate(state, marker, at) })
+  }
+
+  not missing.is_empty()
+}
+
+pub type OldRates = store.Table<(Name, Moment), OldRate, store.OnDisk>
+
+pub spec fn has_forgotten(was: OldRates, now: OldRates, marker: Name, at: Moment) -> Bool {
+  every name: Name, time: Moment {
+    if now.row((name, time)) is some(it) {
+      was.row((name, time)) == it and (name != marker or time < at)
+    }
+  }
+}
+
+// Drops the rates that a marker's replacement at this time may make wrong.
+pub fn forget_from(edit saved: OldRates, marker: Name, at: Moment) {
+  claim has_forgotten(old saved, saved, marker, at)
+
+  for key in saved.all().under(marker).from((marker, at)).keys() { saved.remove(key) }
 }

@@ -7,6 +7,7 @@ import ./differential { Pair, Saved }
 import ./figures { Figures }
 import ./history
 import ./leaning
+import ./movement
 import ./rejection { reject }
 import ./safety
 import ./settlement { Sample }

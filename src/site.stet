@@ -5,6 +5,7 @@ part proofs/site
 import ./differential { Pair }
 import ./history { Samples }
 import ./leaning
+import ./movement
 import ./protocol { Setup }
 import ./rejection { reject }
 import ./settlement { Sample }
@@ -137,11 +138,15 @@ fn replace_marker(edit state: State, name: Name, at: Moment) {
   put_samples(edit state.samples, name, fresh)
   state.markers.put(name, marker)
   differential.forget_from(edit state.progress, name, at)
+  movement.forget_from(edit state.old_rates, name, at)
 
   proof if history.is_consistent(old state) {
     samples_were_recalculated(old state, state, name, at, previous, stale, fresh)
     progress_was_forgotten(old state, state, name, at)
+    movement.rates_are_kept(old state, state)
   }
+
+  _ = movement.save_old_rates(edit state, name)
 }
 
 fn put_samples(edit samples: Samples, name: Name, fresh: [Sample]) {

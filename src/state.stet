@@ -3,6 +3,7 @@ import server/saved_state
 import server/store
 import ./differential { Pair, Progress }
 import ./history
+import ./movement { OldRate }
 import ./safety
 import ./settlement { Sample }
 import ./units { Distance, Height, Limit, Mm, Name, Offset }
@@ -64,6 +65,9 @@ pub data State {
   rounds: store.Table<Moment, Round, store.OnDisk> = store.Table(),
   readings: store.Table<Moment, List<Reading>, store.OnDisk> = store.Table(),
   samples: store.Table<(Name, Moment), Sample, store.OnDisk> = store.Table(),
+
+  // By marker and replacement. It's a shortcut too, through a marker that's replaced day after day.
+  old_rates: store.Table<(Name, Moment), OldRate, store.OnDisk> = store.Table(),
 
   // By building, subject, measure and round.
   breaches: store.Table<(Name, Text, Text, Moment), Breach, store.OnDisk> = store.Table(),
@@ -142,6 +146,10 @@ pub fn State.has_point(self, name: Name) -> Bool {
 pub fn State.watched_marker(self, name: Name) -> Marker? {
   marker = try @markers.get(name)
   if marker.is_retired { none } else { marker }
+}
+
+pub fn State.replacements_of(self, marker: Name) -> List<Moment> {
+  @markers.get(marker)?.replacements else panic("the marker exists")
 }
 
 pub fn State.stage_at(self, at: Moment) -> Stage? {

@@ -7,12 +7,13 @@ import server/rules
 import server/saved_state
 import server/store
 import ./access { Keys, Role }
+import ./movement
 import ./protocol { Command }
 import ./rejection { reject, Rejection }
 import ./reports
 import ./requests
 import ./settings { Settings }
-import ./state { database }
+import ./state { database, State }
 import ./walls
 
 const max_sign_in_size = 512
@@ -71,12 +72,13 @@ fn respond(role: Role, line: [u8], settings: Settings) -> Text {
   }
 }
 
-// A round may first have to compare new walls over years of samples. That's saved in parts, since
-// the store would end one long change, and then the round could never be recorded.
+// A round may first have to go through years of samples, for new walls or for old markers' rates.
+// That's saved in parts, since the store would end one long change, and then the round could never
+// be recorded.
 fn carry_out(command: Command, settings: Settings) -> Text {
   loop {
     reply: Text? = database.change(rules.no_caller(), (state, tx) => {
-      if command is :round(_, _) and not walls.catch_up(edit state, settings.catch_up_time) {
+      if command is :round(_, _) and not catch_up(edit state, settings.catch_up_time) {
         return none
       }
 
@@ -85,6 +87,10 @@ fn carry_out(command: Command, settings: Settings) -> Text {
 
     if reply is some(text) { return text }
   }
+}
+
+fn catch_up(edit state: State, allowed: Duration) -> Bool {
+  walls.catch_up(edit state, allowed) and movement.catch_up(edit state, allowed)
 }
 
 // The listener calls this whenever a connection ends, unless handle_connection returned normally.
