@@ -1,4 +1,4 @@
-import ./bench { Bench, hour }
+import ./bench { Bench, hour, january }
 import ./settlement
 
 fn site_with_wall() -> Bench {
@@ -241,4 +241,44 @@ test "catching up gets further each time, however little time it has" {
 
   expect catch_up(edit site.state, 0s)
   expect site.state.progress.all().to_list() == saved
+}
+
+// ## Laying a wall out again
+
+// B and C have sunk by 12 mm, which is too much for the bay from A to B.
+fn leaning_site(stations: Str) -> Bench {
+  var site = Bench.at_zero(3, "settlement=25 rate=20 tilt=2", "A B C M")
+  site.set_up(["WALL north {stations}"])
+  _ = site.sweep(january(1), "A=0 B=0 C=0")
+  _ = site.sweep(january(2), "A=0 B=-12 C=-12")
+  site
+}
+
+// Lays the wall out, and returns each span's name and tilt.
+fn lay_out(edit site: Bench, stations: Str) -> Text {
+  site.set_up(["WALL north {stations}"])
+  lines = site.report("SHOW b").filter(line => line.starts_with("wall "))
+  lines.map(line => "{line.words().list()[1]}={bench.field(line, "tilt")}").join(" ")
+}
+
+test "a bay is still checked after a marker is added inside it, until its wall is retired" {
+  var site = leaning_site("A@0 B@4 C@8")
+  site.set_up(["WALL north A@0 M@2 B@4 C@8"])
+  expect site.sweep(january(3), "A=0 M=0 B=-12 C=-12")
+    == "OK exceeded shift=0.00 moved=- exceeded=1 unread=0 ignored=0"
+  expect site.report("SHOW b").last()
+    == "wall north:A:B differential=12.00 tilt=3.00 ratio=1:333 at=2026-01-03T00:00:00.000Z"
+
+  spans = "north=1.50 north:A:M=0.00 north:M:B=0.00 north:B:C=0.00"
+  expect lay_out(edit site, "A@0 M@2 B@4 C@8") == "{spans} north:A:B=3.00"
+  site.set_up(["RETIRE north"])
+  expect lay_out(edit site, "A@0 M@2 B@4 C@8") == spans
+}
+
+test "a wall's ends stay a span too, for as long as both are on it" {
+  var site = leaning_site("A@0 B@4")
+  expect lay_out(edit site, "A@0 M@2 B@4") == "north=3.00 north:A:M=- north:M:B=-"
+  expect lay_out(edit site, "A@0 M@2 B@4 C@8")
+    == "north=1.50 north:A:M=- north:M:B=- north:B:C=0.00 north:A:B=3.00"
+  expect lay_out(edit site, "A@0 M@2 C@8") == "north=1.50 north:A:M=- north:M:C=-"
 }
