@@ -25,6 +25,7 @@ table WallName | building: Str {
 table Layout | chawl: Str          | temple: Str {
   long       | "a@0 b@3 c@7 d@7.5" | "s@0 t@3"
   backward   | "d@1 b@2 a@9"       | "t@0 s@0.7"
+  shuffled   | "b@0 d@1 a@4 c@6"   | "t@1 s@2"
   short      | "a@2 b@2.3"         | "s@2 t@9"
   retired    | ""                  | ""
 }
@@ -120,8 +121,9 @@ fn Trial.lay_out(edit self, wall: WallName, layout: Layout) {
   }
 
   expect reply == "OK"
+  earlier = @model.walls.first_where(it => it.name == name).map(it => it.earlier + [it.stations])
   @model.walls.retain(it => it.name != name)
-  @model.walls.push(Wall { name, building, stations })
+  @model.walls.push(Wall { name, building, stations, earlier: earlier else [] })
   @model.walls.sort_by(it => it.name[..])
 }
 

@@ -12,7 +12,10 @@ pub data Marker {
 }
 
 // Each station is a marker, and how many centimeters along the wall it is.
-pub data Wall { name: Text, building: Text, stations: List<(Text, Int)> }
+pub type Stations = List<(Text, Int)>
+
+// `earlier` has each of its other layouts since it was added, with the latest last.
+pub data Wall { name: Text, building: Text, stations: Stations, earlier: List<Stations> = [] }
 
 pub data Alarm { building: Text, subject: Text, measure: Text, value: Mm, limit: Mm, at: Moment }
 
@@ -138,14 +141,34 @@ fn Model.span(self, name: Str, near: (Text, Int), far: (Text, Int), until: Momen
   Span { name, lean, tilt }
 }
 
+// Whether the two were a bay or the ends in some layout, and have been in each one since.
+fn Wall.was_span(self, one: Str, other: Str) -> Bool {
+  for layout in reverse @earlier {
+    i = layout.find_where(it => it.0 == one) else return false
+    j = layout.find_where(it => it.0 == other) else return false
+    if (i - j).abs() == 1 or (i - j).abs() == layout.size - 1 { return true }
+  }
+
+  false
+}
+
 pub fn Model.spans(self, building: Str, until: Moment) -> List<Span> {
   var spans = List<Span>()
-  for Wall { name, stations, .. } in @walls.filter(it => it.building == building) {
+  for wall in @walls.filter(it => it.building == building) {
+    Wall { name, stations, .. } = wall
     spans.push(@span(name, stations[0], stations[stations.size - 1], until))
     if stations.size == 2 { continue }
     for n in 1..stations.size {
       (near, far) = (stations[n - 1], stations[n])
       spans.push(@span("{name}:{near.0}:{far.0}", near, far, until))
+    }
+
+    for i, near in stations {
+      for j, far in stations {
+        if 1 < j - i < stations.size - 1 and wall.was_span(near.0, far.0) {
+          spans.push(@span("{name}:{near.0}:{far.0}", near, far, until))
+        }
+      }
     }
   }
 

@@ -11,6 +11,7 @@ import ./rejection { reject }
 import ./settlement { Sample }
 import ./state { Building, Limits, Marker, Reference, Stage, State, Station, Wall }
 import ./units { Height, Name }
+import ./walls
 
 const max_references = 100
 const max_buildings = 100
@@ -34,6 +35,15 @@ pub fn apply(edit state: State, setup: Setup) {
   // A building never loses a wall or a marker, unless the engineer retires that one by name.
   claim every name: Name {
     if succeeds and setup != :retire(name) { stays_watched(name, old state, state) }
+  }
+
+  // Nor does a wall lose a span, however it's laid out again.
+  claim every name: Name {
+    if succeeds
+        and (old state).walls.row(name) is some(was)
+        and state.walls.row(name) is some(now) {
+      walls.keeps_spans(was, now)
+    }
   }
 
   // What the rounds found of a reference stands, until it's retired or given another level.

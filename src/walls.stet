@@ -21,6 +21,30 @@ pub spec fn is_span(wall: Wall, near: Int, far: Int) -> Bool {
     and (far == near + 1 or (near == 0 and far == wall.stations.size - 1))
 }
 
+spec fn has_marker(stations: [Station], marker: Name) -> Bool {
+  any it in stations { it.marker == marker }
+}
+
+spec fn has_span(wall: Wall, near: Name, far: Name) -> Bool {
+  any i, one in wall.stations {
+    any j, other in wall.stations {
+      is_span(wall, i, j) and one.marker == near and other.marker == far
+    }
+  }
+}
+
+// Two markers that were a span still are, one way or the other, if both are still on the wall.
+pub spec fn keeps_spans(was: Wall, now: Wall) -> Bool {
+  every one: Name, other: Name {
+    if has_span(was, one, other)
+        and one != other
+        and has_marker(now.stations, one)
+        and has_marker(now.stations, other) {
+      has_span(now, one, other) or has_span(now, other, one)
+    }
+  }
+}
+
 // The differential is in hundredths of a millimeter, and the distances in hundredths of a meter.
 pub spec fn keeps_tilt(differential: Int, near: Station, far: Station, limit: Limit) -> Bool {
   differential.abs() * 100 <= limit.units * (far.distance.units - near.distance.units)

@@ -282,3 +282,19 @@ test "a wall's ends stay a span too, for as long as both are on it" {
     == "north=1.50 north:A:M=- north:M:B=- north:B:C=0.00 north:A:B=3.00"
   expect lay_out(edit site, "A@0 M@2 C@8") == "north=1.50 north:A:M=- north:M:C=-"
 }
+
+// The markers go on the wall one at a time, each at its own distance, after they've sunk.
+test "one more marker on a wall never clears a tilt alarm" (meters: [u8; 6], sunk: [i8; 6]) {
+  var site = Bench.at_zero(3, "settlement=200 rate=200 tilt=0.2", "M0 M1 M2 M3 M4 M5")
+  _ = site.sweep(january(1), "M0=0 M1=0 M2=0 M3=0 M4=0 M5=0")
+  _ = site.sweep(january(2), List.filled_by(6, i => "M{i}={sunk[i]}").join(" "))
+
+  var alarms = List<Text>()
+  for count in 2..=6 {
+    stations = List.filled_by(count, i => (6 * Int(meters[i]) + i, i)).sorted()
+    site.set_up(["WALL north {stations.map(((distance, i)) => "M{i}@{distance}").join(" ")}"])
+    now = site.report("STATUS")[1..].map(line => bench.field(line, "tilt"))
+    expect alarms.all(tilt => now.count(it => it == tilt) >= alarms.count(it => it == tilt))
+    alarms = now
+  }
+}
