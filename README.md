@@ -82,7 +82,7 @@ between.
 | `RETIRE name` | Stop using any of the above |
 | `STATUS` | Read the verdict now, with exceeded limits, unread markers and moved references |
 | `REPORT building` | Read each stage's largest figures at its end, the limits exceeded during it, and its replacements |
-| `SHOW building [time]` | Read every marker, and each wall from end to end and bay by bay |
+| `SHOW building [time]` | Read every marker, and each wall's spans |
 | `HISTORY marker [before]`, `ROUNDS [before]` | Read the last 1,000 samples or rounds, each with its stage |
 | `REFERENCES`, `STAGES`, `READINGS time` | Read those lists, or a round as it was sent |
 
@@ -117,8 +117,12 @@ only at rounds that measured both. Their `differential` is zero at the first suc
 the next, it changes by how much more the further marker sank, or stays as it was if either was
 replaced in between. The span's `at` is the last such round, and with none its figures are all `-`.
 Its tilt is the differential over its length, so it's positive if the further marker sank more.
-A marker that's added inside a bay splits it into two that start from zero. To go on checking the
-old bay, make its two markers a `WALL` of their own.
+
+**Laying a wall out again keeps its spans.** Two markers that were a bay or its ends stay a span for
+as long as both are on that wall, so a marker that's added to a leaning bay doesn't clear its alarm.
+Such a span is named and checked like a bay, at its markers' present distances. These are listed
+after the bays, in order of their nearer marker and then their further one, and no pair is listed
+twice. Retiring the wall forgets them. Layouts that an older build overwrote are gone.
 
 Each round carries these figures on from the one before. After a `WALL`, a late `REPLACE` or an
 upgrade, the first round works out the spans that need it from their history, as `SHOW` and `REPORT`
@@ -178,6 +182,7 @@ added later (`State.rules` in src/state.stet):
 
 **Of the engineer's commands** (src/site.stet):
 - A building loses a wall or a marker only when that one is retired by name.
+- Two markers that were a span of a wall stay one, while both are on it.
 - They leave a reference as the rounds found it, unless they give it another level or retire it.
 
 **Of the figures** that rounds, `STATUS`, `SHOW` and `REPORT` work from:

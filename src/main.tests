@@ -248,6 +248,34 @@ test "a late replacement corrects a wall for good, and leaves the verdicts as th
   })
 }
 
+// Sets up a building, b, and sends a round on each day from the first of January 2026.
+fn set_up_wall(limits: Str, markers: Str, stations: Str, rounds: [Str]) {
+  for n in 1..=3 { expect send("engineer", "REFERENCE R{n} 0") == "OK" }
+  expect send("engineer", "BUILDING b {limits}") == "OK"
+  for marker in markers.words() { expect send("engineer", "MARKER {marker} b") == "OK" }
+  expect send("engineer", "WALL north {stations}") == "OK"
+  for i, readings in rounds { expect send_day(i + 1, readings).starts_with("OK ") }
+}
+
+fn send_day(day: Int, markers: Str) -> Text {
+  send("instrument", "ROUND {bench.january(day)} R1=0 R2=0 R3=0 {markers} R1=0 R2=0 R3=0")
+}
+
+test "a span that a wall kept survives a power failure" {
+  with_server(() => {
+    rounds = ["A=0 B=0 C=0", "A=0 B=-12 C=-12"]
+    set_up_wall("settlement=25 rate=20 tilt=2", "A B C M", "A@0 B@4 C@8", rounds)
+    expect send("engineer", "WALL north A@0 M@2 B@4 C@8") == "OK"
+    expect send_day(3, "A=0 M=0 B=-12 C=-12").starts_with("OK exceeded ")
+
+    power_loss()
+    start([])
+    reconnect()
+    expect send("engineer", "SHOW b").lines()[9..]
+      == ["wall north:A:B differential=12.00 tilt=3.00 ratio=1:333 at=2026-01-03T00:00:00.000Z"]
+  })
+}
+
 test "an instrument may be quiet for hours, and the site is stale meanwhile" {
   with_server(() => {
     set_up_site()

@@ -16,7 +16,7 @@ import ./walls
 const max_references = 100
 const max_buildings = 100
 const max_markers = 1_000
-const max_stations = 2_000  // in all walls together
+const max_places = 2_000  // the stations and kept spans of all walls together
 const max_stages = 100
 const max_replacements = 1_000           // of one marker
 const max_recalculated_samples = 10_000  // Rounds have to wait while they're rewritten.
@@ -103,8 +103,14 @@ fn set_wall(edit state: State, name: Name, stations: [Station]) {
     if distance <= stations[i - 1].distance { fail reject(:bad, "distance of {marker}") }
   }
 
-  state.walls.put(name, Wall { building, stations })
-  if state.walls.all().values().sum(wall => wall.stations.size) > max_stations {
+  wall = if state.walls.get(name) is some(was) {
+    walls.lay_out_again(was, stations)
+  } else {
+    Wall { building, stations }
+  }
+
+  state.walls.put(name, wall)
+  if state.walls.all().values().sum(it => it.stations.size + it.kept.size) > max_places {
     fail reject(:full, "walls")
   }
 }

@@ -30,9 +30,12 @@ pub data Marker { building: Name, replacements: List<Moment> = [], is_retired: B
 // A marker, and how far along a wall it is.
 pub data Station { marker: Name, distance: Distance }
 
-pub data Wall { building: Name, stations: List<Station> }
+// `kept` has the spans of earlier layouts that aren't now a bay or the ends, as indexes of
+// stations.
+pub data Wall { building: Name, stations: List<Station>, kept: List<(Int, Int)> = [] }
   where stations.size >= 2,
-    every i in 1..stations.size { stations[i - 1].distance < stations[i].distance }
+    every i in 1..stations.size { stations[i - 1].distance < stations[i].distance },
+    every span in kept { 0 <= span.0 < span.1 < stations.size }
 
 // A stage of digging lasts until the next one starts.
 pub data Stage { name: Name, start: Moment, depth: Distance }

@@ -11,7 +11,7 @@ pub type Verdict =
 
 pub type Measure = settlement | rate | tilt
 
-// The subject is a marker, a wall or one of its bays.
+// The subject is a marker, a wall or one of its spans.
 pub data Breach { subject: Text, measure: Measure, at: Moment, value: Mm, limit: Limit }
 
 // Heave counts as much as settlement does.

@@ -15,10 +15,12 @@ pub data Lean {
 
 pub data Span { name: Text, lean: Lean?, pair: Pair, progress: Progress }
 
-// A wall is checked from end to end, and from each station to the next.
+// A wall is checked from end to end, from each station to the next, and in the spans that it kept.
 pub spec fn is_span(wall: Wall, near: Int, far: Int) -> Bool {
   0 <= near < far < wall.stations.size
-    and (far == near + 1 or (near == 0 and far == wall.stations.size - 1))
+    and (far == near + 1
+      or (near == 0 and far == wall.stations.size - 1)
+      or wall.kept.has((near, far)))
 }
 
 spec fn has_marker(stations: [Station], marker: Name) -> Bool {
@@ -78,19 +80,57 @@ pub spec fn cover(found: [Span], wall: Wall) -> Bool {
   }
 }
 
-// Returns the markers at the wall's ends, and then those of each bay, since a wall that sags in the
-// middle can have level ends.
+// Returns the markers at the wall's ends, then those of each bay, since a wall that sags in the
+// middle can have level ends, and then those of each span that it kept.
 fn span_ends(wall: Wall) -> List<(Station, Station)> {
-  claim result.size == if wall.stations.size == 2 { 1 } else { wall.stations.size }
-  claim result[0] == (wall.stations[0], wall.stations[wall.stations.size - 1])
-  claim every i in 1..result.size { result[i] == (wall.stations[i - 1], wall.stations[i]) }
+  claim every it in result {
+    any i, near in wall.stations {
+      any j, far in wall.stations { is_span(wall, i, j) and it == (near, far) }
+    }
+  }
+
+  claim every i, near in wall.stations {
+    every j, far in wall.stations {
+      if is_span(wall, i, j) { result.has((near, far)) }
+    }
+  }
 
   stations = wall.stations
-  var ends: List<(Station, Station)> = [(stations[0], stations[stations.size - 1])]
+  ends: List<(Station, Station)> = [(stations[0], stations[stations.size - 1])]
   if stations.size == 2 { return ends }
 
-  for i in 1..stations.size { ends.push((stations[i - 1], stations[i])) }
-  ends
+  bays = List.filled_by(stations.size - 1, i => (stations[i], stations[i + 1]))
+  ends + bays + wall.kept.map(((near, far)) => (stations[near], stations[far]))
+}
+
+// Returns the wall's new layout, with each of its old spans whose markers are both still on it.
+pub fn lay_out_again(was: Wall, stations: [Station]) -> Wall {
+  claim result.building == was.building and result.stations == stations
+  claim keeps_spans(was, result)
+
+  found = span_ends(was).filter_map(((near, far)) => find_both(stations, near.marker, far.marker))
+  kept = found.filter(((near, far)) => 1 < far - near < stations.size - 1).sorted()
+  wall = Wall { building: was.building, stations, kept }
+  prove every it in found { it.0 == it.1 or is_span(wall, it.0, it.1) }
+  prove every one: Name, other: Name {
+    if has_span(was, one, other) and find_both(stations, one, other) is some(it) { found.has(it) }
+  }
+
+  wall
+}
+
+// Returns the indexes of two markers, with the nearer first.
+fn find_both(stations: [Station], one: Name, other: Name) -> (Int, Int)? {
+  claim (result is not none) == (has_marker(stations, one) and has_marker(stations, other))
+  claim if result is some((near, far)) {
+    0 <= near <= far < stations.size
+      and ((stations[near].marker == one and stations[far].marker == other)
+        or (stations[near].marker == other and stations[far].marker == one))
+  }
+
+  i = try stations.find_where(it => it.marker == one)
+  j = try stations.find_where(it => it.marker == other)
+  (min(i, j), max(i, j))
 }
 
 // The samples and the saved progress can be trusted, and so can the caller's `earlier` progress.

@@ -298,3 +298,28 @@ test "one more marker on a wall never clears a tilt alarm" (meters: [u8; 6], sun
     alarms = now
   }
 }
+
+test "kept spans follow a wall that's turned around, in order and at their present distances" {
+  var site = leaning_site("A@0 B@4 C@8")
+  site.set_up(["MARKER N b"])
+  bays = "north:N:C=- north:C:M=- north:M:B=- north:B:A=-6.00"
+  expect lay_out(edit site, "N@0 C@1 M@2 B@5 A@7")
+    == "north=- {bays} north:C:B=0.00 north:C:A=-2.00"
+}
+
+test "a span is forgotten once one of its markers has left the wall" {
+  var site = leaning_site("A@0 B@4 C@8")
+  site.set_up(["WALL north A@0 M@2 B@4 C@8", "WALL north A@0 M@2 C@8"])
+  expect not lay_out(edit site, "A@0 M@2 B@4 C@8").contains("north:A:B")
+}
+
+test "a kept span takes one of the site's places on walls" {
+  var site = leaning_site("A@0 B@4 C@8")
+  for n in 0..998 { site.set_up(["WALL w{n} A@0 B@4"]) }
+  before = site.report("SHOW b")
+  expect site.send("WALL north A@0 M@2 B@4 C@8") == "ERR full walls"
+  expect site.report("SHOW b") == before
+
+  site.set_up(["RETIRE w0", "WALL w1 A@0 B@4 C@8", "WALL north A@0 M@2 B@4 C@8"])
+  expect site.send("WALL w2 A@0 B@4 C@8") == "ERR full walls"
+}
