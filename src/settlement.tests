@@ -1,4 +1,4 @@
-import ./bench { Bench, hour }
+import ./bench { Bench, hour, january }
 import ./state
 
 fn settlements(edit site: Bench, marker: Str) -> List<Text> {
@@ -118,4 +118,24 @@ test "a replacement can reach back 10,000 readings" {
   expect site.send("REPLACE A {hour(0)}") == "ERR old {hour(0)}"
   site.set_up(["REPLACE A {hour(1)}"])
   expect settlements(edit site, "A").last() == "9999.00"
+}
+
+// ## Withdrawing a replacement
+
+test "a mistaken replacement can be withdrawn, and the settlement that it hid comes back" {
+  var site = Bench.at_zero(3, "settlement=10 rate=2 tilt=2", "A B")
+  site.set_up(["WALL north A@0 B@4"])
+  for i, height in ["0", "-2.1", "-20", "-20"] { _ = site.sweep(january(1 + i), "A={height} B=0") }
+  site.set_up(["REPLACE A 2026-01-03T00:00:00Z"])
+  expect site.report("SHOW b")[0].starts_with("marker A settlement=2.10 ")
+
+  site.set_up(["UNREPLACE A 2026-01-03T00:00:00Z"])
+  shown = site.report("SHOW b")
+  expect shown[0].starts_with("marker A settlement=20.00 rate=0.00 acceleration=-17.90 ")
+  expect shown[2].starts_with("wall north differential=-20.00 tilt=-5.00 ")
+  expect site.report("STATUS")[0].starts_with("site exceeded ")
+  expect not site.send("REPORT b").contains("replaced")
+
+  expect site.send("UNREPLACE A 2026-01-03T00:00:00Z") == "ERR missing 2026-01-03T00:00:00.000Z"
+  expect site.send("UNREPLACE Z 2026-01-03T00:00:00Z") == "ERR missing Z"
 }
