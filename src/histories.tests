@@ -50,6 +50,7 @@ type StageName = cut | deep | raft
 type Chore =
   | stage(StageName, When)
   | replace(Point, When)
+  | unreplace(which: u8)  // of all the replacements so far
   | lay_out(WallName, Layout)
   | retire(Point)
   | add(Point)
@@ -134,6 +135,15 @@ fn Trial.retire(edit self, point: Point) {
   if holder is none { @model.markers[Int(point)].is_retired = true }
 }
 
+fn Trial.unreplace(edit self, which: u8) {
+  known =
+    Point.all.flat_map(point => @model.markers[Int(point)].replacements.map(at => (point, at)))
+  if known.is_empty() { return }
+  (point, at) = known[which % known.size]
+  @site.set_up(["UNREPLACE {point.name} {at}"])
+  @model.markers[Int(point)].replacements.retain(time => time != at)
+}
+
 fn Trial.start_stage(edit self, name: Str, start: Moment) {
   other = @model.stages.first_where(it => it.start == start and it.name != name)?.name
   expect @site.send("STAGE {name} {start} 3")
@@ -153,6 +163,7 @@ fn Trial.do_chore(edit self, chore: Chore) {
       @site.set_up(["REPLACE {point.name} {at}"])
       @model.markers[Int(point)].replacements.push_unique(at)
     }
+    :unreplace(which) => @unreplace(which)
     :lay_out(wall, layout) => @lay_out(wall, layout)
     :retire(point) => @retire(point)
     :add(point) => {

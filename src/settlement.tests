@@ -139,3 +139,40 @@ test "a mistaken replacement can be withdrawn, and the settlement that it hid co
   expect site.send("UNREPLACE A 2026-01-03T00:00:00Z") == "ERR missing 2026-01-03T00:00:00.000Z"
   expect site.send("UNREPLACE Z 2026-01-03T00:00:00Z") == "ERR missing Z"
 }
+
+// Before a round, the engineer may report a real replacement of A, and a mistaken one of A or B.
+type HoursAgo = Int where 0 <= it <= 60
+data Turn { heights: [i8; 2], hides_b: Bool, replaced: HoursAgo?, mistake: (Bool, HoursAgo)? }
+
+// Every figure, but not the alarms that the rounds recorded, which stay as first reported.
+fn all_figures(edit site: Bench) -> List<Text> {
+  queries = ["STATUS", "SHOW b", "SHOW b {january(2)}", "HISTORY A", "HISTORY B", "REPORT b"]
+  queries.flat_map(query => site.report(query)).filter(line => not line.starts_with("  exceeded "))
+}
+
+test "a withdrawn replacement leaves no trace in any figure" (turns: List<Turn>) {
+  var site = Bench.at_zero(3, "settlement=50 rate=20 tilt=9", "A B")
+  site.set_up(["WALL north A@0 B@4"])
+  var never_told = copy site, mistakes = List<Text>()
+  for n, turn in turns {
+    at = january(1) + 12h * n
+    (site.now, never_told.now) = (at, at)
+    if turn.replaced is some(hours) {
+      site.set_up(["REPLACE A {at - 1h * hours}"])
+      never_told.set_up(["REPLACE A {at - 1h * hours}"])
+    }
+
+    if turn.mistake is some((is_a, hours)) {
+      mistake = "{if is_a { "A" } else { "B" }} {at - 1h * hours - 1m}"
+      site.set_up(["REPLACE {mistake}"])
+      mistakes.push_unique(mistake)
+    }
+
+    readings = "A={turn.heights[0]} {if turn.hides_b { "X" } else { "B" }}={turn.heights[1]}"
+    _ = site.sweep(at, readings)
+    _ = never_told.sweep(at, readings)
+  }
+
+  for mistake in mistakes { site.set_up(["UNREPLACE {mistake}"]) }
+  expect all_figures(edit site) == all_figures(edit never_told)
+}
