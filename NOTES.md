@@ -1,18 +1,15 @@
 # Notes
 
 ## Open questions
-SPEC.md doesn't settle these. In the first two, a site that isn't safe can be called `safe`.
+SPEC.md doesn't settle these. In the first, a site that isn't safe can be called `safe`.
 1. **Should a round be unusable when several references seem to rise at once?** If three of five
    sink 5 mm together, the two that held show as `moved` upward, and 5 mm of settlement is hidden.
    The alternative is no figures until someone surveys them.
-2. **Should a `REPLACE` be possible to withdraw?** One for the wrong marker or time erases for good
-   whatever that marker sank between two readings, which took 20 mm down to 2.1 when tried. A
-   `MARKER` on the wrong building can't be corrected either.
-3. **Should markers that are read beside a reference that has just moved wait for the next round?**
+2. **Should markers that are read beside a reference that has just moved wait for the next round?**
    Today they count, so a bump that's undone within one round can break rule 1 for that round, and
    its alarms stay in `REPORT`. Waiting would catch it if a reference was read meanwhile, but would
    delay a true alarm when a reference and the buildings sink together.
-4. **Should `REPORT` give each alarm's worst value?** Today it gives the first, and figures at the
+3. **Should `REPORT` give each alarm's worst value?** Today it gives the first, and figures at the
    stage's end, so a rate that went 2.1, 17.9, 0 never shows the 17.9. Nor does it list a limit
    that's exceeded only because it was lowered while the marker was unread.
 
@@ -30,6 +27,7 @@ SPEC.md doesn't settle these. In the first two, a site that isn't safe can be ca
 9. Replacing a marker neither adds to a wall's tilt nor takes away from it.
 10. Neither a replacement's first reading nor one more marker on a wall ever clears a rate or tilt
     alarm.
+11. A withdrawn replacement leaves no trace in any figure.
 
 ## Other rules
 - A bump in the middle of a round is noticed once it's over twice the tolerance. The references on
@@ -56,6 +54,6 @@ SPEC.md doesn't settle these. In the first two, a site that isn't safe can be ca
   before its markers, and they before their building.
 - A site holds 100 references, 100 buildings, 1,000 markers, 2,000 places on walls and 100 stages,
   counting retired markers and buildings. A span that's kept from an earlier layout takes a place. A
-  marker can be replaced 1,000 times, and a replacement can reach back 10,000 samples. A line has at
-  most 128 KB, and a height is within 10 km of zero.
+  marker can be replaced 1,000 times, and `REPLACE` and `UNREPLACE` can reach back 10,000 samples. A
+  line has at most 128 KB, and a height is within 10 km of zero.
 - A wrong token, a line that isn't a command, or a storage failure closes the connection.

@@ -79,6 +79,7 @@ between.
 | `WALL name marker@meters marker@meters …` | Add a wall or lay it out again, by how far along it its markers are. Walls of different buildings need different names |
 | `STAGE name start depth` | Add or correct a stage of digging, before or after it starts |
 | `REPLACE marker time` | Say that readings from that time on are of a new marker. Any that have already arrived are recalculated |
+| `UNREPLACE marker time` | Withdraw the replacement at exactly that time, even of a retired marker. Every figure is then as if it had never been sent, but recorded verdicts and alarms stay. If there's none, as when this is sent twice, the reply is `ERR missing time` |
 | `RETIRE name` | Stop using any of the above |
 | `STATUS` | Read the verdict now, with exceeded limits, unread markers and moved references |
 | `REPORT building` | Read each stage's largest figures at its end, the limits exceeded during it, and its replacements |
@@ -124,8 +125,8 @@ Such a span is named and checked like a bay, at its markers' present distances. 
 after the bays, in order of their nearer marker and then their further one, and no pair is listed
 twice. Retiring the wall forgets them. Layouts that an older build overwrote are gone.
 
-Each round carries these figures on from the one before. After a `WALL`, a late `REPLACE` or an
-upgrade, the first round works out the spans that need it from their history, as `SHOW` and `REPORT`
+Each round carries these figures on from the one before. After a `WALL`, a late `REPLACE`, an
+`UNREPLACE` or an upgrade, the first round works out the spans that need it from their history, as `SHOW` and `REPORT`
 do for past times. That's quick unless two neighbors were long read in different rounds, which costs
 about 0.2 s a span for two years of hourly rounds. slow/years.py times that case. The rate
 before each replacement is saved too, and the first round after an upgrade works those out.
@@ -170,8 +171,8 @@ round has caught up, `STATUS` and `SHOW` for the present are quick again.
 - A resent round gets its first result and changes nothing. Once past the check of the clock, a
   round is refused only if it differs from the one at its time, is late, or reads a marker twice.
 
-**After every write,** including a late `REPLACE`, each part of catching up, and any command that's
-added later (`State.rules` in src/state.stet):
+**After every write,** including a late `REPLACE`, an `UNREPLACE`, each part of catching up, and any
+command that's added later (`State.rules` in src/state.stet):
 - No round, reading or alarm that was recorded has been changed or removed.
 - Each marker's settlement starts at zero. From each sample to the next, it stays the same if the
   marker was replaced in between, and otherwise grows by exactly what it sank.
@@ -183,6 +184,8 @@ added later (`State.rules` in src/state.stet):
 **Of the engineer's commands** (src/site.stet):
 - A building loses a wall or a marker only when that one is retired by name.
 - Two markers that were a span of a wall stay one, while both are on it.
+- A marker has just the replacements that were reported and not withdrawn. Its settlements and its
+  walls' differentials follow from those, so a withdrawn one leaves no trace in them.
 - They leave a reference as the rounds found it, unless they give it another level or retire it.
 
 **Of the figures** that rounds, `STATUS`, `SHOW` and `REPORT` work from:
@@ -206,8 +209,9 @@ consistent and that every write keeps it so, and nothing checks that of data fro
 
 **Checked on every write,** as the server runs: a round, its readings and its alarms are never
 changed or removed, and a new round is the latest. A sample is added only with its round, which is
-usable, and keeps its level. A marker keeps its building and its replacements. A round with no shift
-is recorded as `unusable`, and a `safe` one has a settlement within the limit for every marker.
+usable, and keeps its level. A marker keeps its building, and loses at most one replacement. A round
+with no shift is recorded as `unusable`, and a `safe` one has a settlement within the limit for every
+marker.
 
 **Only tested:** everything else. That includes parsing, the flags, the check of the clock, the
 site's quotas, that the engineer's commands save what they were given, the wording of replies, the

@@ -276,6 +276,32 @@ test "a span that a wall kept survives a power failure" {
   })
 }
 
+test "a replacement can be withdrawn as a round arrives, and stays so after a power failure" {
+  with_server(() => {
+    rounds = ["A=0 B=0", "A=-2.1 B=0", "A=-20 B=0"]
+    set_up_wall("settlement=10 rate=2 tilt=2", "A B", "A@0 B@4", rounds)
+    expect send("engineer", "REPLACE A 2026-01-03T00:00:00Z") == "OK"
+    expect send("instrument", "UNREPLACE A 2026-01-03T00:00:00Z") == "ERR denied instrument"
+    (fourth, withdrawn) = simulate(
+      only: [],
+      () => tasks.all(
+        () => send_day(4, "A=-20 B=0"),
+        () => send("engineer", "UNREPLACE A 2026-01-03T00:00:00Z"),
+      ),
+    )
+    expect fourth.starts_with("OK ") and withdrawn == "OK"
+
+    power_loss()
+    start([])
+    reconnect()
+    shown = send("engineer", "SHOW b")
+    expect shown.lines()[1].starts_with("marker A settlement=20.00 rate=0.00 acceleration=-17.90 ")
+    expect shown.lines()[3].starts_with("wall north differential=-20.00 tilt=-5.00 ")
+    expect send("engineer", "STATUS").lines()[1].starts_with("site exceeded ")
+    expect not send("engineer", "REPORT b").contains("replaced")
+  })
+}
+
 test "an instrument may be quiet for hours, and the site is stale meanwhile" {
   with_server(() => {
     set_up_site()

@@ -15,6 +15,7 @@ pub type Setup =
   | wall(name: Name, stations: List<Station>)
   | stage(Stage)
   | replace(marker: Name, at: Moment)
+  | unreplace(marker: Name, at: Moment)
   | retire(name: Name)
 
 pub type Query =
@@ -56,6 +57,7 @@ fn parse_setup(words: [Str]) -> Setup? {
       depth: parse_meters(depth, "depth"),
     })
     ["REPLACE", marker, at] => :replace(parse_name(marker), parse_time(at))
+    ["UNREPLACE", marker, at] => :unreplace(parse_name(marker), parse_time(at))
     ["RETIRE", name] => :retire(parse_name(name))
     else => none
   }
@@ -86,6 +88,7 @@ table usage(command: Str) -> Str? {
   "WALL"       => "WALL name marker@meters marker@meters ..."
   "STAGE"      => "STAGE name start depth"
   "REPLACE"    => "REPLACE marker time"
+  "UNREPLACE"  => "UNREPLACE marker time"
   "RETIRE"     => "RETIRE name"
   "STATUS"     => "STATUS"
   "REFERENCES" => "REFERENCES"

@@ -106,8 +106,9 @@ test "a replacement has to be of a marker, and within reach" {
   expect site.send("REPLACE A {hour(0)}") == "ERR full replacements"
 }
 
-test "a replacement can reach back 10,000 readings" {
+test "a replacement or its withdrawal can reach back 10,000 readings" {
   var site = site_with_marker()
+  site.set_up(["REPLACE A {hour(0)}"])
   round = state.Round { verdict: :safe, shift: 0, moved: [], exceeded: 0, unread: 0, ignored: 0 }
   for n in 0..=10_000 {
     site.state.rounds.put(hour(n), round)
@@ -118,6 +119,10 @@ test "a replacement can reach back 10,000 readings" {
   expect site.send("REPLACE A {hour(0)}") == "ERR old {hour(0)}"
   site.set_up(["REPLACE A {hour(1)}"])
   expect settlements(edit site, "A").last() == "9999.00"
+
+  expect site.send("UNREPLACE A {hour(0)}") == "ERR old {hour(0)}"
+  site.set_up(["UNREPLACE A {hour(1)}"])
+  expect settlements(edit site, "A").last() == "10000.00"
 }
 
 // ## Withdrawing a replacement
@@ -138,6 +143,27 @@ test "a mistaken replacement can be withdrawn, and the settlement that it hid co
 
   expect site.send("UNREPLACE A 2026-01-03T00:00:00Z") == "ERR missing 2026-01-03T00:00:00.000Z"
   expect site.send("UNREPLACE Z 2026-01-03T00:00:00Z") == "ERR missing Z"
+}
+
+test "only the replacement at exactly that time is withdrawn, even from a retired marker" {
+  var site = site_with_marker()
+  for at, height in ["500", "499", "600", "598"] { _ = site.steady(at, "A={height}") }
+  site.set_up([
+    "REPLACE A {hour(2) - 1us}",
+    "REPLACE A {hour(2)}",
+    "REPLACE A {hour(3)}",
+    "RETIRE A",
+  ])
+  for at in [hour(2) + 1us, hour(999)] {
+    expect site.send("UNREPLACE A {at}") == "ERR missing {at}"
+  }
+
+  expect site.send("UNREPLACE R1 {hour(2)}") == "ERR missing R1"
+  expect site.send("UNREPLACE A") == "ERR usage UNREPLACE marker time"
+
+  site.set_up(["UNREPLACE A {hour(2)}", "UNREPLACE A {hour(3)}"])
+  expect settlements(edit site, "A") == ["0.00", "1.00", "1.00", "3.00"]
+  expect site.report("SHOW chawl") == []
 }
 
 // Before a round, the engineer may report a real replacement of A, and a mistaken one of A or B.

@@ -46,6 +46,15 @@ pub fn apply(edit state: State, setup: Setup) {
     }
   }
 
+  // A marker has just the replacements that were reported and not withdrawn.
+  claim every name: Name, at: Moment {
+    if succeeds {
+      history.replacements(state, name).has(at)
+        == (setup == :replace(name, at)
+          or (setup != :unreplace(name, at) and history.replacements(old state, name).has(at)))
+    }
+  }
+
   // What the rounds found of a reference stands, until it's retired or given another level.
   claim every name: Name {
     if succeeds and (old state).references.row(name) is some(was) and setup != :retire(name) {
@@ -61,6 +70,7 @@ pub fn apply(edit state: State, setup: Setup) {
     :wall(name, stations) => set_wall(edit state, name, stations)
     :stage(stage) => set_stage(edit state, stage)
     :replace(marker, at) => replace_marker(edit state, marker, at)
+    :unreplace(marker, at) => withdraw_replacement(edit state, marker, at)
     :retire(name) => retire(edit state, name)
   }
 }
@@ -128,25 +138,43 @@ fn set_stage(edit state: State, stage: Stage) {
   if state.stages.size() > max_stages { fail reject(:full, "stages") }
 }
 
-// The marker has this replacement as well as its earlier ones, and no other marker has changed.
-spec fn is_added(at: Moment, was: State, now: State, name: Name) -> Bool {
-  now.markers.differs_only_at(was.markers, name) and every time: Moment {
-    history.replacements(now, name).has(time)
-      == (time == at or history.replacements(was, name).has(time))
-  }
-}
-
 // Readings from `at` on are of the new marker. The instrument has often sent some before the
-// engineer gets to say so, and those are recalculated.
+// engineer gets to say so.
 fn replace_marker(edit state: State, name: Name, at: Moment) {
-  claim if succeeds { is_added(at, old state, state, name) }
-  claim if succeeds and history.is_consistent(old state) {
-    history.is_consistent(state) and history.have_same_levels(old state.samples, state.samples)
-  }
-
   var marker = state.markers.get(name) else fail reject(:missing, name)
   marker.replacements.push_unique(at)
   if marker.replacements.size > max_replacements { fail reject(:full, "replacements") }
+  recalculate_from(edit state, name, marker, at)
+}
+
+fn withdraw_replacement(edit state: State, name: Name, at: Moment) {
+  var marker = state.markers.get(name) else fail reject(:missing, name)
+  if not marker.replacements.has(at) { fail reject(:missing, "{at}") }
+  marker.replacements.retain(time => time != at)
+  recalculate_from(edit state, name, marker, at)
+}
+
+// It's the same marker, except perhaps for a replacement at this time.
+spec fn differs_only_at(at: Moment, was: Marker?, now: Marker?) -> Bool {
+  was is some(before)
+    and now is some(after)
+    and after.building == before.building
+    and after.is_retired == before.is_retired
+    and every time: Moment {
+      time == at or after.replacements.has(time) == before.replacements.has(time)
+    }
+}
+
+// Saves a marker that has gained or lost a replacement at `at`, and all that follows from that.
+fn recalculate_from(edit state: State, name: Name, marker: Marker, at: Moment) {
+  proved require differs_only_at(at, state.markers.row(name), marker)
+  claim if succeeds {
+    state.markers.row(name) == marker and state.markers.differs_only_at(old state.markers, name)
+  }
+
+  claim if succeeds and history.is_consistent(old state) {
+    history.is_consistent(state) and history.have_same_levels(old state.samples, state.samples)
+  }
 
   stale = state.samples_from(name, at, max_recalculated_samples) else fail reject(:old, "{at}")
   previous = state.sample_before(name, at)

@@ -112,10 +112,13 @@ pub State is saved_state.Stored {
       marker = was else return true
       now is some(it)
         and it.building == marker.building
-        and marker.replacements.all(time => it.replacements.has(time))
+        and marker.replacements.count(time => not it.replacements.has(time)) <= 1
     })
 
-    tx.guard_rule("a marker keeps its building and its replacements", markers_are_kept)
+    tx.guard_rule(
+      "a marker keeps its building, and loses one replacement at most",
+      markers_are_kept,
+    )
 
     safe_means_measured = after.rounds.all_changes(before.rounds, (at, _, round) => {
       round?.verdict != :safe or after.has_every_marker_within_limit(at)

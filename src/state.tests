@@ -7,7 +7,7 @@ import ./units { Level }
 fn broken_by(make_edit: fn(edit State)) -> Text? {
   var site = Bench(references: 3)
   site.set_up(["BUILDING chawl {bench.limits}", "MARKER A chawl"])
-  site.set_up(["REPLACE A {hour(-1)}"])
+  site.set_up(["REPLACE A {hour(-2)}", "REPLACE A {hour(-1)}"])
   for at, reading in ["A=0", "A=-30", "A=-31", ""] { _ = site.steady(at, reading) }
   _ = site.round(4, "A=0")
 
@@ -64,8 +64,8 @@ test "a sample can't be added to an old round, removed, misfiled or given anothe
   }) == rule
 }
 
-test "a marker can't be removed or moved, or lose a replacement" {
-  rule = "a marker keeps its building and its replacements"
+test "a marker can't be removed or moved, or lose several replacements at once" {
+  rule = "a marker keeps its building, and loses one replacement at most"
   expect broken_by(state => state.markers.remove("A")) == rule
   expect broken_by(state => state.markers.put("A", Marker { building: "chawl" })) == rule
   expect broken_by(state => {

@@ -102,6 +102,9 @@ try:
     history = timed("HISTORY", lambda: engineer.report(f"HISTORY {MARKERS[0]}"))
     assert f" settlement={ROUNDS - 2}.00 rate=1.00 acceleration=0.00 " in history[-1]
 
+    timed("UNREPLACE", lambda: engineer.send(f"UNREPLACE {MARKERS[0]} {hours_in(1)}"))
+    assert f" settlement={ROUNDS - 1}.00 " in engineer.report(f"HISTORY {MARKERS[0]}")[-1]
+
     server.terminate()
     assert server.wait(10) == 0, "the server didn't stop cleanly"
 finally:

@@ -1,5 +1,11 @@
 part of site
 
+// No marker has changed but this one, and only by a replacement at this time.
+spec fn is_changed_at(at: Moment, was: State, now: State, name: Name) -> Bool {
+  now.markers.differs_only_at(was.markers, name)
+    and differs_only_at(at, was.markers.row(name), now.markers.row(name))
+}
+
 // The table has these samples for the marker, and is otherwise as it was.
 spec fn are_put(was: Samples, now: Samples, name: Name, fresh: [Sample]) -> Bool {
   (every it in fresh { now.row((name, it.at)) == it }) and every marker: Name, at: Moment {
@@ -21,7 +27,7 @@ proof fn samples_were_recalculated(
 ) {
   require history.samples_are_right(was),
     identical(now.rounds, was.rounds),
-    is_added(at, was, now, name)
+    is_changed_at(at, was, now, name)
   require history.is_previous(previous, was.samples, name, at)
   require history.are_all_from(stale, was.samples, name, at)
   require settlement.are_recalculated(fresh, previous, stale, history.replacements(now, name))
@@ -64,7 +70,7 @@ proof fn samples_were_recalculated(
 proof fn progress_was_forgotten(was: State, now: State, name: Name, at: Moment) {
   require leaning.saved_progress_is_right(was),
     identical(now.rounds, was.rounds),
-    is_added(at, was, now, name)
+    is_changed_at(at, was, now, name)
   require history.have_same_levels(was.samples, now.samples)
   require differential.has_forgotten(was.progress, now.progress, name, at)
   claim leaning.saved_progress_is_right(now)
