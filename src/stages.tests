@@ -1,4 +1,4 @@
-import ./bench { Bench, hour }
+import ./bench { Bench, hour, january }
 
 fn site_with_wall() -> Bench {
   var site = Bench(references: 3)
@@ -82,4 +82,17 @@ test "a stage can be corrected or retired, and two can't start together" {
 
   for n in 2..=100 { site.set_up(["STAGE s{n} {hour(n)} 1"]) }
   expect site.send("STAGE more {hour(0)} 1") == "ERR full stages"
+}
+
+test "each alarm ends with the worst that it got" {
+  var site = Bench.at_zero(3, "settlement=10 rate=2 tilt=2", "A B")
+  site.set_up(["WALL north A@0 B@4"])
+  for i, height in ["0", "-2.1", "-20", "-20"] { _ = site.sweep(january(1 + i), "A={height} B=0") }
+
+  (second, third, fourth) = (january(2), january(3), january(4))
+  expect site.report("REPORT b")[2..] == [
+    "  exceeded b A rate=2.10 limit=2.00 at={second} last={third} worst=17.90@{third}",
+    "  exceeded b A settlement=20.00 limit=10.00 at={third} last={fourth} worst=20.00@{third}",
+    "  exceeded b north tilt=-5.00 limit=2.00 at={third} last={fourth} worst=-5.00@{third}",
+  ]
 }
