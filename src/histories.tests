@@ -335,7 +335,9 @@ fn Trial.stage_lines(self, building: Str, title: Str, start: Moment, end: Moment
   for series in alarms
       .sorted_by(it => (it.subject, it.measure))
       .chunks_by(it => (it.subject, it.measure)) {
-    lines.push("  {series[0].line()} last={series[series.size - 1].at}")
+    worst = series.sorted_by(it => (-it.value.abs(), it.at))[0]
+    last = series[series.size - 1]
+    lines.push("  {series[0].line()} last={last.at} worst={worst.value}@{worst.at}")
   }
 
   for marker in @model.markers.filter(it => it.building == building) {
