@@ -53,7 +53,7 @@ The engineer sees only B's movement:
     OK 3
     stage first-cut from=2027-01-01T00:30:00.000Z depth=3.50 rounds=2 unusable=0
       settlement=4.00@B change=4.00@B rate=4.00@B acceleration=- tilt=0.50@north
-      exceeded chawl B rate=4.00 limit=2.00 at=2027-01-02T01:00:00.000Z last=2027-01-02T01:00:00.000Z
+      exceeded chawl B rate=4.00 limit=2.00 at=2027-01-02T01:00:00.000Z last=2027-01-02T01:00:00.000Z worst=4.00@2027-01-02T01:00:00.000Z
 
 ## The protocol
 A request is one line of words, and a connection begins with `AUTH token`. The reply is `OK …` or
@@ -82,7 +82,7 @@ between.
 | `UNREPLACE marker time` | Withdraw the replacement at exactly that time, even of a retired marker. Every figure is then as if it had never been sent, but recorded verdicts and alarms stay. If there's none, as when this is sent twice, the reply is `ERR missing time` |
 | `RETIRE name` | Stop using any of the above |
 | `STATUS` | Read the verdict now, with exceeded limits, unread markers and moved references |
-| `REPORT building` | Read each stage's largest figures at its end, the limits exceeded during it, and its replacements |
+| `REPORT building` | Read each stage's largest figures at its end, the limits exceeded during it, and its replacements. Each `exceeded` line has the first value, and ends with the `worst`: the largest, up or down, and the earliest on a tie |
 | `SHOW building [time]` | Read every marker, and each wall's spans |
 | `HISTORY marker [before]`, `ROUNDS [before]` | Read the last 1,000 samples or rounds, each with its stage |
 | `REFERENCES`, `STAGES`, `READINGS time` | Read those lists, or a round as it was sent |

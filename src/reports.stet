@@ -6,7 +6,7 @@ import ./protocol { Query }
 import ./rejection { reject }
 import ./safety
 import ./settings { Settings }
-import ./stages { Peak }
+import ./stages { Alarm, Peak }
 import ./state { Round, Stage, State }
 import ./units { Name }
 import ./verdict { Breach, Verdict }
@@ -125,8 +125,8 @@ fn report(state: State, building: Name) -> List<Text> {
     settled = "settlement={peak(summary.settlement)} change={peak(summary.change)}"
     motion = "rate={peak(summary.rate)} acceleration={peak(summary.acceleration)}"
     lines.push("  {settled} {motion} tilt={peak(summary.tilt)}")
-    for alarm in summary.alarms {
-      lines.push("  {breach_line(building, alarm.first)} last={alarm.last.at}")
+    for Alarm { first, last, worst } in summary.alarms {
+      lines.push("  {breach_line(building, first)} last={last.at} worst={worst.value}@{worst.at}")
     }
 
     for (marker, at) in summary.replacements { lines.push("  replaced {marker} at={at}") }

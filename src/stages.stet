@@ -10,8 +10,9 @@ import ./walls
 // The largest figure of its kind, up or down, and the marker or span that has it.
 pub data Peak { value: Mm, subject: Text }
 
-// A limit that was exceeded, as the first and last rounds to say so reported it.
-pub data Alarm { first: Breach, last: Breach }
+// A limit that was exceeded, as the first and last rounds to say so reported it. The worst is the
+// earliest of those with the largest value, up or down.
+pub data Alarm { first: Breach, last: Breach, worst: Breach }
 
 // The peaks are as of the stage's end, and only from what was measured during it.
 pub data Summary {
@@ -120,7 +121,13 @@ fn alarm_during(state: State, series: Series, period: Period) -> Alarm? {
   (building, subject, measure) = series
   start = (building, subject, measure, period.start)
   end = (building, subject, measure, period.end)
-  first = try state.breaches.all().from(start).through(end).limit(1).values().first()
-  last = try state.breaches.all().from(start).through(end).reversed().limit(1).values().first()
-  Alarm { first, last }
+  var breaches = state.breaches.all().from(start).through(end)
+  first = (try breaches.next()).value()
+  var alarm = Alarm { first, last: first, worst: first }
+  for row in take breaches {
+    alarm.last = row.value()
+    if alarm.last.value.abs() > alarm.worst.value.abs() { alarm.worst = alarm.last }
+  }
+
+  alarm
 }

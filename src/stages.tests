@@ -28,8 +28,10 @@ test "the report sets movement and exceeded limits beside each stage" {
     "  settlement=3.00@B change=3.00@B rate=2.00@B acceleration=1.00@A tilt=0.20@north",
     "stage deep from={hour(72)} depth=9.50 rounds=3 unusable=1",
     "  settlement=12.00@B change=9.00@B rate=1.00@B acceleration=-7.00@B tilt=1.00@north",
-    "  exceeded chawl B rate=8.00 limit=5.00 at={hour(72)} last={hour(72)}",
-    "  exceeded chawl B settlement=11.00 limit=10.00 at={hour(72)} last={hour(96)}",
+    "  exceeded chawl B rate=8.00 limit=5.00 at={hour(72)}"
+      + " last={hour(72)} worst=8.00@{hour(72)}",
+    "  exceeded chawl B settlement=11.00 limit=10.00 at={hour(72)}"
+      + " last={hour(96)} worst=12.00@{hour(96)}",
   ]
   expect site.report("HISTORY B").map(line => bench.field(line, "stage"))
     == ["-", "shallow", "shallow", "deep", "deep"]
@@ -63,7 +65,8 @@ test "an alarm stays in the report after a replacement, a retirement or a higher
   ])
   expect site.report("REPORT chawl")[1..] == [
     "  settlement=2.00@A change=2.00@A rate=0.20@A acceleration=- tilt=-",
-    "  exceeded chawl B settlement=15.00 limit=10.00 at={hour(240)} last={hour(240)}",
+    "  exceeded chawl B settlement=15.00 limit=10.00 at={hour(240)}"
+      + " last={hour(240)} worst=15.00@{hour(240)}",
     "  replaced B at={hour(200)}",
   ]
   expect site.report("REPORT temple").size == 2
@@ -95,4 +98,13 @@ test "each alarm ends with the worst that it got" {
     "  exceeded b A settlement=20.00 limit=10.00 at={third} last={fourth} worst=20.00@{third}",
     "  exceeded b north tilt=-5.00 limit=2.00 at={third} last={fourth} worst=-5.00@{third}",
   ]
+}
+
+test "the worst is the earliest of the largest, up or down, within its stage" {
+  var site = Bench.at_zero(3, "settlement=10 rate=99 tilt=2", "A")
+  for i, height in [0, -11, 15, -15, -12, -30] { _ = site.sweep(january(1 + i), "A={height}") }
+  site.set_up(["STAGE deep {january(6)} 9"])
+  alarms = site.report("REPORT b").filter(line => line.starts_with("  exceeded "))
+  expect alarms.map(line => bench.field(line, "worst"))
+    == ["-15.00@{january(3)}", "30.00@{january(6)}"]
 }

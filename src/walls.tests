@@ -165,7 +165,7 @@ test "a tilt that was seen isn't hidden by a replacement" {
   expect wall_lines(edit site) == ["wall north differential=12.00 tilt=3.00 ratio=1:333 at={at}"]
   expect site.report("STATUS") == ["site exceeded round={at} stage=-", alarm]
   expect bench.field(site.report("REPORT chawl")[1], "tilt") == "3.00@north"
-  expect site.report("REPORT chawl")[2] == "  {alarm} last={at}"
+  expect site.report("REPORT chawl")[2] == "  {alarm} last={at} worst=3.00@{at}"
 }
 
 test "even sinking isn't tilt, when a marker is hidden as its neighbor is first read" {
