@@ -1,20 +1,14 @@
 # Notes
 
 ## Open questions
-SPEC.md doesn't settle these. In the first, a site that isn't safe can be called `safe`.
-1. **Should a round be unusable when several references seem to rise at once?** If three of five
-   sink 5 mm together, the two that held show as `moved` upward, and 5 mm of settlement is hidden.
-   The alternative is no figures until someone surveys them.
-2. **Should markers that are read beside a reference that has just moved wait for the next round?**
-   Today they count, so a bump that's undone within one round can break rule 1 for that round, and
-   its alarms stay in `REPORT`. Waiting would catch it if a reference was read meanwhile, but would
-   delay a true alarm when a reference and the buildings sink together.
-3. **Should `REPORT` give each alarm's worst value?** Today it gives the first, and figures at the
-   stage's end, so a rate that went 2.1, 17.9, 0 never shows the 17.9. Nor does it list a limit
-   that's exceeded only because it was lowered while the marker was unread.
+1. **Is rule 2 meant to allow for noise in the references that hold?** Today "beyond the tolerance"
+   is measured from the range of their readings. So if three that hold read 0, a fourth reads 1, and
+   the only three trusted ones read 2, the round is usable with a shift of 2: four agree with it,
+   against three. The alternative is to count a reference that agrees with both shifts for both.
 
 ## Rules that must always hold
-1. A bumped instrument never appears as every building moving.
+1. A bumped instrument never appears as every building moving, unless the bump is undone within
+   one round.
 2. While more than half of all the references hold and are read, the others never move a round's
    shift beyond the tolerance.
 3. When too few references agree, the round is marked unusable, and is never reported as safe.
@@ -41,14 +35,14 @@ SPEC.md doesn't settle these. In the first, a site that isn't safe can be called
 - A reading of an unknown or retired point is kept and counted as `ignored`, and is never used.
 - A rate is the faster of two: since the last sample that's at least a day old, and since the first
   sample of the last 24 hours. A change in less than a day isn't scaled up to a day.
+- The old marker's rate that a new one keeps may itself have been kept. So a marker that's replaced
+  again before it has a day of samples goes on showing it.
 - Acceleration compares two intervals of at least a day each. It's shown, and has no limit.
 - A trusted reference that the instrument couldn't see counts against a round being usable.
 - A replacement's first reading counts as a measurement, though it can show no movement.
 - A limit stays exceeded while its marker is unread, and is listed even after an unusable round.
-- `REPORT` lists an exceeded limit only for rounds that measured the figure. One that just stands
-  from before, even under a limit that was lowered since, shows in the verdict and in `STATUS`.
 - A round's verdict and alarms stay as they were first reported. `STATUS`, `SHOW`, `HISTORY` and the
-  figures in `REPORT` follow later replacements, limits and walls.
+  figures in `REPORT` follow later replacements, withdrawals, limits and walls.
 - References, buildings, markers, walls and stages share one set of names. A retired marker or
   building keeps its name and history, and comes back if it's added again. A wall has to be retired
   before its markers, and they before their building.
@@ -56,4 +50,5 @@ SPEC.md doesn't settle these. In the first, a site that isn't safe can be called
   counting retired markers and buildings. A span that's kept from an earlier layout takes a place. A
   marker can be replaced 1,000 times, and `REPLACE` and `UNREPLACE` can reach back 10,000 samples. A
   line has at most 128 KB, and a height is within 10 km of zero.
+- A `WALL` is refused with `ERR full walls` if the spans that it keeps don't fit.
 - A wrong token, a line that isn't a command, or a storage failure closes the connection.

@@ -75,7 +75,7 @@ between.
 |-|-|
 | `REFERENCE name level` | Add a reference, or give its new level after a survey. All levels are in one datum. With no survey, use the instrument's first readings, and for a later reference, its reading minus that round's `shift` |
 | `BUILDING name settlement=mm rate=mm tilt=mm` | Add a building, or change its limits |
-| `MARKER name building` | Add a marker, whose settlement is zero at its first usable reading |
+| `MARKER name building` | Add a marker, whose settlement is zero at its first usable reading. If it's on the wrong building, retire it and add it under a new name |
 | `WALL name marker@meters marker@meters …` | Add a wall or lay it out again, by how far along it its markers are. Walls of different buildings need different names |
 | `STAGE name start depth` | Add or correct a stage of digging, before or after it starts |
 | `REPLACE marker time` | Say that readings from that time on are of a new marker. Any that have already arrived are recalculated |
@@ -101,12 +101,17 @@ again. The verdict is the first of these that applies:
 | `incomplete` | The round missed a marker, a building has no markers, or there are no buildings |
 | `safe` | None of those |
 
-**If two groups of references disagree, rounds stay `unusable` until the engineer settles it,** since
-the readings can't say which group sank. `READINGS time` and `REFERENCES` show the groups: in each,
-a reading minus its level is about the same. Survey them against a benchmark far from the site, and
-for each one that moved, send `REFERENCE name level` with its new level, or `RETIRE` it. If one that
-held is marked `moved`, retire it and add it again to give it back its vote. The next round is usable
-if at least three then agree.
+**If as many references agree with another shift, rounds stay `unusable` until the engineer settles
+it,** since the readings can't say which group sank. That stops a site where that many really sank
+alike, too. `READINGS time` and `REFERENCES` show the groups: in each, a reading minus its level is
+about the same. Survey them against a benchmark far from the site, and for each one that moved, send
+`REFERENCE name level` with its new level, or `RETIRE` it. If one that held is marked `moved`,
+retire it and add it again to give it back its vote. Add new references if that leaves fewer than
+three.
+
+**`REPORT` lists only the alarms that rounds recorded,** for figures that they measured. A limit
+that just stands from before, or that was lowered while its marker was unread, shows in the verdict
+and in `STATUS`.
 
 **A new marker keeps the old one's rate for a day.** At its first sample, and at each one less than
 24 hours after that, the rate is the faster, up or down, of its own and the one shown for the old
@@ -126,10 +131,11 @@ after the bays, in order of their nearer marker and then their further one, and 
 twice. Retiring the wall forgets them. Layouts that an older build overwrote are gone.
 
 Each round carries these figures on from the one before. After a `WALL`, a late `REPLACE`, an
-`UNREPLACE` or an upgrade, the first round works out the spans that need it from their history, as `SHOW` and `REPORT`
-do for past times. That's quick unless two neighbors were long read in different rounds, which costs
-about 0.2 s a span for two years of hourly rounds. slow/years.py times that case. The rate
-before each replacement is saved too, and the first round after an upgrade works those out.
+`UNREPLACE` or an upgrade, the first round works out the spans that need it from their history, as
+`SHOW` and `REPORT` do for past times. That's quick unless two neighbors were long read in different
+rounds, which costs about 0.2 s a span for two years of hourly rounds. slow/years.py times that
+case. The rate before each replacement is saved too, and the first round after an upgrade works
+those out. `REPORT` reads all of a building's recorded alarms, at about 0.25 s a million.
 
 A read has no time limit. With hundreds of such spans, `STATUS`, `SHOW` or `REPORT` can take
 minutes, and then gives its whole answer: `SHOW` took about two minutes with 870. Rounds and other
@@ -194,8 +200,8 @@ command that's added later (`State.rules` in src/state.stet):
   (src/leaning.stet). So it's zero if both sank equally, whichever rounds missed them, once the
   replacements are reported. And it's the same after a replacement as it was just before.
 - A rate or a tilt is over a limit exactly when the movement behind it is, so rounding never
-  matters. For a day after a replacement, a rate is also over any limit that the old marker's last
-  one was, so a new marker's first reading never clears that alarm (src/movement.stet).
+  matters. For a day from a new marker's first sample, its rate is also over any limit that the old
+  marker's last one was, so that reading never clears the alarm (src/movement.stet).
 - `STATUS` judges the latest round. It's `safe` on the same terms as a round, by today's site, if
   that round is also recent, and is `unusable` exactly when that round was.
 
@@ -210,13 +216,14 @@ consistent and that every write keeps it so, and nothing checks that of data fro
 **Checked on every write,** as the server runs: a round, its readings and its alarms are never
 changed or removed, and a new round is the latest. A sample is added only with its round, which is
 usable, and keeps its level. A marker keeps its building, and loses at most one replacement. A round
-with no shift is recorded as `unusable`, and a `safe` one has a settlement within the limit for every
-marker.
+with no shift is recorded as `unusable`, and a `safe` one has a settlement within the limit for
+every marker.
 
 **Only tested:** everything else. That includes parsing, the flags, the check of the clock, the
 site's quotas, that the engineer's commands save what they were given, the wording of replies, the
-signs of rate and tilt, acceleration, a round's counts and which alarms it records, the peaks and
-stages in `REPORT`, and surviving crashes.
+signs of rate and tilt, acceleration, the names and order of spans and when a wall forgets one, a
+round's counts and which alarms it records, the peaks, stages and worst values in `REPORT`, and
+surviving crashes.
 - src/histories.tests compares the replies to rounds, `STATUS`, `SHOW`, `HISTORY`, `ROUNDS` and
   `REPORT` with a slow model of a whole site, on drawn histories.
 - src/requests.tests compares settlement with a simulated site whose true heights are known, as

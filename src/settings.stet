@@ -7,7 +7,7 @@ const max_clock_lead = 5m
 pub data Settings {
   tolerance: Tolerance,
   stale_after: Duration,
-  catch_up_time: Duration,  // for each change that catches up on walls, while other writes wait
+  catch_up_time: Duration,  // for each change that catches up on history, while other writes wait
 }
 
 pub fn is_in_future(at: Moment, now: Moment) -> Bool { at > now + max_clock_lead }
