@@ -126,10 +126,6 @@ fn of_markers(state: State, building: Name, at: Moment, with_retired: Bool) -> L
 
   var found = List<MarkerFigures>()
   for row in state.markers.all() {
-    invariant every it in found {
-      is_listed(state.markers.row(it.name), building, with_retired)
-    }
-
     invariant every name: Name {
       if is_listed(state.markers.row(name), building, with_retired)
           and _rest.rows_left().get(name) is none {

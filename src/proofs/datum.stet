@@ -27,8 +27,6 @@ proof fn groups_start_at_an_offset(
   group = sightings.filter(each => each.is_within(from, from + 2 * tolerance))
   if group.min_by(each => each.offsets.min() else from) is some(lowest)
       and lowest.offsets.min() is some(start) {
-    prove sightings.has(lowest) and start >= from
-    prove every each in group { each.is_within(start, start + 2 * tolerance) }
     count_grows(
       sightings,
       each => not each.is_within(low, high) and each.is_within(from, from + 2 * tolerance),

@@ -27,12 +27,6 @@ proof fn ignores_the_future(
       == is_new_since(time, was, marker, before, sample.at)
   }
 
-  prove every time: Moment, last: Sample {
-    if time <= sample.at {
-      history.is_previous(last, now, marker, time) == history.is_previous(last, was, marker, time)
-    }
-  }
-
   prove every last: Sample {
     if last.at < sample.at and was.row((marker, last.at)) == last {
       keeps_rate(now, marker, after, last, limit) == keeps_rate(was, marker, before, last, limit)
@@ -58,11 +52,6 @@ pub spec fn is_same_before(at: Moment, was: State, now: State, marker: Name) -> 
 proof fn is_still_right(rate: Mm?, was: State, now: State, marker: Name, at: Moment) {
   require is_old_rate(rate, was, marker, at), is_same_before(at, was, now, marker)
   claim is_old_rate(rate, now, marker, at)
-
-  prove every previous: Sample? {
-    history.is_previous(previous, now.samples, marker, at)
-      == history.is_previous(previous, was.samples, marker, at)
-  }
 
   prove every last: Sample, limit: Limit {
     if history.is_previous(last, was.samples, marker, at) {

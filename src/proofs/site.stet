@@ -42,7 +42,6 @@ proof fn samples_were_recalculated(
   }
 
   prove history.have_same_levels(was.samples, now.samples)
-  prove history.is_filed_by_time(now.samples)
 
   // The list left no sample out, so its neighbors are neighbors in the table.
   prove every i, it in fresh {
