@@ -1,10 +1,9 @@
 # Notes
 
 ## Open questions
-1. **Is rule 2 meant to allow for noise in the references that hold?** Today "beyond the tolerance"
-   is measured from the range of their readings. So if three that hold read 0, a fourth reads 1, and
-   the only three trusted ones read 2, the round is usable with a shift of 2: four agree with it,
-   against three. The alternative is to count a reference that agrees with both shifts for both.
+1. **Where does a marker's `due` go among its alerts in `REPORT`?** The ticket puts it last in
+   `STATUS`, and has `REPORT` list alerts as it does alarms, which is by name. So there it comes
+   first, before `rate` and `settlement`.
 
 ## Rules that must always hold
 1. A bumped instrument never appears as every building moving, unless the bump is undone within
@@ -13,7 +12,8 @@
    shift beyond the tolerance.
 3. When too few references agree, the round is marked unusable, and is never reported as safe.
 4. A replaced marker carries forward the settlement of the old one.
-5. The site is called safe only if every marker was just measured and no limit is exceeded.
+5. The site is called safe only if every marker was just measured, no limit is exceeded and nothing
+   is on alert.
 6. A round that was acknowledged is never lost, changed or counted twice.
 7. Only the instrument sends rounds, and only the engineer reads them or changes the site.
 8. A building that sinks evenly never shows a tilt, whichever markers are hidden, added late or
@@ -22,8 +22,14 @@
 10. Neither a replacement's first reading nor one more marker on a wall ever clears a rate or tilt
     alarm.
 11. A withdrawn replacement leaves no trace in any figure.
+12. Alert levels only ever turn `safe` into `alert`. They never change another verdict, a figure or
+    an alarm.
+13. A replacement's first reading changes neither a marker's `trend` nor its `due`.
 
 ## Other rules
+- Rule 2's "beyond the tolerance" is measured from the range of the holding references' readings. So
+  if three that hold read 0, a fourth reads 1, and the only three trusted ones read 2, the round is
+  usable with a shift of 2.
 - A bump in the middle of a round is noticed once it's over twice the tolerance. The references on
   the losing side of it show as `moved` until the next usable round reads them. Two bumps that
   cancel out aren't noticed: the markers read between them count, and any reference read between
@@ -40,9 +46,16 @@
 - Acceleration compares two intervals of at least a day each. It's shown, and has no limit.
 - A trusted reference that the instrument couldn't see counts against a round being usable.
 - A replacement's first reading counts as a measurement, though it can show no movement.
-- A limit stays exceeded while its marker is unread, and is listed even after an unusable round.
-- A round's verdict and alarms stay as they were first reported. `STATUS`, `SHOW`, `HISTORY` and the
-  figures in `REPORT` follow later replacements, withdrawals, limits and walls.
+- A limit stays exceeded, and an alert stands, while its marker is unread. Both are listed even after
+  an unusable round.
+- A round's verdict, alarms and alerts stay as they were first reported. `STATUS`, `SHOW`, `HISTORY`,
+  `FORECAST` and the figures in `REPORT` follow later replacements, withdrawals, limits and walls.
+- `STATUS` uses the levels in force at the latest round's time, so a stage that has begun since then
+  doesn't count yet.
+- An `ALERT` with four dashes still counts as that stage's levels, so it ends the earlier ones.
+- A level may be at or above its limit, and then never gives an alert.
+- `due` is rounded down before it's compared with 365 or with `days`.
+- `ALERTS` and `FORECAST` of a retired building are `OK 0`, as `SHOW` is.
 - References, buildings, markers, walls and stages share one set of names. A retired marker or
   building keeps its name and history, and comes back if it's added again. A wall has to be retired
   before its markers, and they before their building.
