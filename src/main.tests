@@ -103,6 +103,10 @@ test "each role is kept to its own commands" {
   with_server(() => {
     expect send("instrument", "REFERENCE R1 0") == "ERR denied instrument"
     expect send("instrument", "REFERENCES") == "ERR denied instrument"
+    for request in ["ALERT b - settlement=5 rate=- tilt=- days=-", "UNALERT b -", "ALERTS b"] {
+      expect send("instrument", request) == "ERR denied instrument"
+    }
+
     expect send("engineer", "ROUND 2020-01-01T00:00:00Z") == "ERR denied engineer"
     expect send("instrument", "ROUND 2020-01-01T00:00:00Z").starts_with("OK unusable")
     expect send("engineer", "REFERENCES") == "OK 0"

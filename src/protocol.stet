@@ -1,8 +1,8 @@
 // Parses a line into a request. README.md lists the commands.
 import time
 import ./rejection { reject }
-import ./state { Limits, Reading, Stage, Station }
-import ./units { Distance, Height, Limit, Meters, Mm, Name }
+import ./state { AlertLevels, Limits, no_stage, Reading, Stage, Station }
+import ./units { Days, Distance, Height, Limit, Meters, Mm, Name }
 
 pub type Request = command(Command) | query(Query)
 
@@ -16,6 +16,8 @@ pub type Setup =
   | stage(Stage)
   | replace(marker: Name, at: Moment)
   | unreplace(marker: Name, at: Moment)
+  | alert(building: Name, stage: Text, levels: AlertLevels)
+  | unalert(building: Name, stage: Text)
   | retire(name: Name)
 
 pub type Query =
@@ -24,6 +26,7 @@ pub type Query =
   | rounds(before: Moment?)
   | readings(at: Moment)
   | stages
+  | alerts(building: Name)
   | report(building: Name)
   | show(building: Name, at: Moment?)
   | history(marker: Name, before: Moment?)
@@ -58,6 +61,17 @@ fn parse_setup(words: [Str]) -> Setup? {
     })
     ["REPLACE", marker, at] => :replace(parse_name(marker), parse_time(at))
     ["UNREPLACE", marker, at] => :unreplace(parse_name(marker), parse_time(at))
+    ["ALERT", building, stage, settlement, rate, tilt, days] => :alert(
+      parse_name(building),
+      parse_stage(stage),
+      AlertLevels {
+        settlement: parse_level(settlement, "settlement"),
+        rate: parse_level(rate, "rate"),
+        tilt: parse_level(tilt, "tilt"),
+        days: parse_days(days),
+      },
+    )
+    ["UNALERT", building, stage] => :unalert(parse_name(building), parse_stage(stage))
     ["RETIRE", name] => :retire(parse_name(name))
     else => none
   }
@@ -71,6 +85,7 @@ fn parse_query(words: [Str]) -> Query? {
     ["ROUNDS", before] => :rounds(parse_time(before))
     ["READINGS", at] => :readings(parse_time(at))
     ["STAGES"] => :stages
+    ["ALERTS", building] => :alerts(parse_name(building))
     ["REPORT", building] => :report(parse_name(building))
     ["SHOW", building] => :show(parse_name(building), none)
     ["SHOW", building, at] => :show(parse_name(building), parse_time(at))
@@ -89,12 +104,15 @@ table usage(command: Str) -> Str? {
   "STAGE"      => "STAGE name start depth"
   "REPLACE"    => "REPLACE marker time"
   "UNREPLACE"  => "UNREPLACE marker time"
+  "ALERT"      => "ALERT building stage settlement=mm rate=mm tilt=mm days=n"
+  "UNALERT"    => "UNALERT building stage"
   "RETIRE"     => "RETIRE name"
   "STATUS"     => "STATUS"
   "REFERENCES" => "REFERENCES"
   "ROUNDS"     => "ROUNDS [before]"
   "READINGS"   => "READINGS time"
   "STAGES"     => "STAGES"
+  "ALERTS"     => "ALERTS building"
   "REPORT"     => "REPORT building"
   "SHOW"       => "SHOW building [time]"
   "HISTORY"    => "HISTORY marker [before]"
@@ -102,6 +120,10 @@ table usage(command: Str) -> Str? {
 }
 
 fn parse_name(word: Str) -> Name { Name.of(word) else fail reject(:bad, "name") }
+
+fn parse_stage(word: Str) -> Text {
+  if word == no_stage { no_stage } else { parse_name(word) }
+}
 
 fn parse_height(word: Str, point: Str) -> Height {
   if Mm.read(word) is some(mm) and Height.of(mm) is some(height) { return height }
@@ -112,6 +134,16 @@ fn parse_limit(word: Str, label: Str) -> Limit {
   number = word.strip_prefix("{label}=") else fail reject(:bad, label)
   if Mm.read(number) is some(mm) and Limit.of(mm) is some(limit) { return limit }
   fail reject(:bad, label)
+}
+
+fn parse_level(word: Str, label: Str) -> Limit? {
+  if word == "{label}=-" { none } else { parse_limit(word, label) }
+}
+
+fn parse_days(word: Str) -> Days? {
+  if word == "days=-" { return none }
+  if word.strip_prefix("days=")?.to_int() is some(n) and Days.of(n) is some(days) { return days }
+  fail reject(:bad, "days")
 }
 
 fn parse_time(word: Str) -> Moment { time.parse(word) else fail reject(:bad, "time") }

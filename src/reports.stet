@@ -7,7 +7,7 @@ import ./rejection { reject }
 import ./safety
 import ./settings { Settings }
 import ./stages { Alarm, Peak }
-import ./state { Round, Stage, State }
+import ./state { AlertLevels, no_stage, Round, Stage, State }
 import ./units { Name }
 import ./verdict { Breach, Verdict }
 import ./walls { Span }
@@ -22,6 +22,7 @@ pub fn answer(state: State, query: Query, settings: Settings, now: Moment) -> Te
     :rounds(before) => rounds(state, before)
     :readings(at) => readings(state, at)
     :stages => state.stages.all().values().map(stage => stage_line(stage))
+    :alerts(building) => alert_levels(state, building)
     :report(building) => report(state, building)
     :show(building, at) => show(state, building, at else state.latest_round()?.0 else now)
     :history(marker, before) => marker_history(state, marker, before)
@@ -113,6 +114,18 @@ pub fn round_summary(round: Round) -> Text {
 fn readings(state: State, at: Moment) -> List<Text> {
   sent = state.readings.get(at) else fail reject(:missing, "{at}")
   sent.map(reading => "reading {reading.point} {reading.height}")
+}
+
+fn alert_levels(state: State, building: Name) -> List<Text> {
+  if not state.buildings.has(building) { fail reject(:missing, building) }
+  var in_order: List<Text> = [no_stage]
+  for stage in state.stages.all().values() { in_order.push(stage.name) }
+
+  in_order.filter_map(stage => {
+    AlertLevels { settlement, rate, tilt, days } = try state.alert_levels.get((building, stage))
+    sizes = "settlement={figure(settlement)} rate={figure(rate)} tilt={figure(tilt)}"
+    "levels {stage} {sizes} days={figure(days)}"
+  })
 }
 
 fn report(state: State, building: Name) -> List<Text> {

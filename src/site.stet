@@ -9,7 +9,9 @@ import ./movement
 import ./protocol { Setup }
 import ./rejection { reject }
 import ./settlement { Sample }
-import ./state { Building, Limits, Marker, Reference, Stage, State, Station, Wall }
+import ./state {
+  AlertLevels, Building, Limits, Marker, no_stage, Reference, Stage, State, Station, Wall,
+}
 import ./units { Height, Name }
 import ./walls
 
@@ -71,6 +73,8 @@ pub fn apply(edit state: State, setup: Setup) {
     :stage(stage) => set_stage(edit state, stage)
     :replace(marker, at) => replace_marker(edit state, marker, at)
     :unreplace(marker, at) => withdraw_replacement(edit state, marker, at)
+    :alert(building, stage, levels) => set_levels(edit state, building, stage, levels)
+    :unalert(building, stage) => set_levels(edit state, building, stage, none)
     :retire(name) => retire(edit state, name)
   }
 }
@@ -138,6 +142,24 @@ fn set_stage(edit state: State, stage: Stage) {
   if state.stages.size() > max_stages { fail reject(:full, "stages") }
 }
 
+fn set_levels(edit state: State, building: Name, stage: Text, levels: AlertLevels?) {
+  if state.buildings.get(building)?.is_retired != false { fail reject(:missing, building) }
+  if stage != no_stage and state.stage_named(stage) is none { fail reject(:missing, stage) }
+
+  if levels is some(given) {
+    state.alert_levels.put((building, stage), given)
+  } else {
+    state.alert_levels.remove((building, stage))
+  }
+}
+
+// Drops the levels of the building or the stage that has this name.
+fn forget_levels(edit state: State, name: Name) {
+  for (building, stage) in state.alert_levels.all().keys() {
+    if building == name or stage == name { state.alert_levels.remove((building, stage)) }
+  }
+}
+
 // Readings from `at` on are of the new marker. The instrument has often sent some before the
 // engineer gets to say so.
 fn replace_marker(edit state: State, name: Name, at: Moment) {
@@ -203,6 +225,7 @@ fn put_samples(edit samples: Samples, name: Name, fresh: [Sample]) {
 fn retire(edit state: State, name: Name) {
   claim if succeeds and history.is_consistent(old state) { history.is_consistent(state) }
 
+  forget_levels(edit state, name)
   if state.references.has(name) { return state.references.remove(name) }
   if state.walls.has(name) { return state.walls.remove(name) }
   if state.stage_named(name) is some(stage) { return state.stages.remove(stage.start) }

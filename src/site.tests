@@ -80,16 +80,91 @@ test "any command can be sent again after a round, and changes nothing" {
     "WALL north A@0 B@5",
     "STAGE cut {hour(0)} 3",
     "REPLACE B {hour(0)}",
+    "ALERT chawl cut settlement=0.5 rate=- tilt=- days=30",
+    "UNALERT chawl -",
   ]
 
   site.set_up(commands + ["MARKER C chawl", "RETIRE C"])
   _ = site.steady(0, "A=0 B=0 R4=4000")
   _ = site.steady(1, "A=-1 B=-30 R4=3990")
 
-  queries = ["STATUS", "REFERENCES", "STAGES", "SHOW chawl", "REPORT chawl", "HISTORY B"]
+  queries = [
+    "STATUS", "REFERENCES", "STAGES", "SHOW chawl", "REPORT chawl", "HISTORY B", "ALERTS chawl",
+  ]
   before = queries.map(query => site.report(query))
   for command in commands + ["RETIRE C"] {
     site.set_up([command])
     expect queries.map(query => site.report(query)) == before
   }
+}
+
+// ## Alert levels
+
+const levels = "settlement=5 rate=- tilt=0.5 days=7"
+
+fn stages_with_levels(edit site: Bench, building: Str) -> List<Text> {
+  site.report("ALERTS {building}").map(line => Text(line.words().list()[1]))
+}
+
+test "levels are listed in order of time, and each ALERT replaces all four" {
+  var site = Bench.at_zero(3, bench.limits, "")
+  site.set_up(["STAGE dig {hour(0)} 3", "STAGE cut {hour(1)} 6", "STAGE raft {hour(2)} 9"])
+  site.set_up(["ALERT b cut {levels}", "ALERT b dig {levels}", "ALERT b - {levels}"])
+  site.set_up(["ALERT b dig settlement=- rate=0 tilt=- days=365"])
+  expect site.report("ALERTS b") == [
+    "levels - settlement=5.00 rate=- tilt=0.50 days=7",
+    "levels dig settlement=- rate=0.00 tilt=- days=365",
+    "levels cut settlement=5.00 rate=- tilt=0.50 days=7",
+  ]
+
+  site.set_up(["STAGE dig {hour(3)} 3", "BUILDING b settlement=1 rate=1 tilt=1"])
+  expect stages_with_levels(edit site, "b") == ["-", "cut", "dig"]
+  site.set_up(["UNALERT b cut", "UNALERT b cut", "UNALERT b raft", "UNALERT b -"])
+  expect stages_with_levels(edit site, "b") == ["dig"]
+}
+
+test "levels don't come back with a stage or a building that was retired" {
+  var site = Bench.at_zero(3, bench.limits, "")
+  site.set_up(["BUILDING c {bench.limits}", "STAGE dig {hour(0)} 3", "STAGE cut {hour(1)} 6"])
+  for building in ["b", "c"] {
+    for stage in ["-", "dig", "cut"] { site.set_up(["ALERT {building} {stage} {levels}"]) }
+  }
+
+  site.set_up(["RETIRE dig", "STAGE dig {hour(0)} 3"])
+  expect stages_with_levels(edit site, "b") == ["-", "cut"]
+
+  site.set_up(["RETIRE b"])
+  expect site.send("ALERT b - {levels}") == "ERR missing b"
+  expect site.send("UNALERT b -") == "ERR missing b"
+  expect site.send("ALERTS b") == "OK 0"
+
+  site.set_up(["BUILDING b {bench.limits}", "MARKER T c"])
+  expect site.send("RETIRE c") == "ERR needed T"
+  expect site.send("ALERTS b") == "OK 0"
+  expect stages_with_levels(edit site, "c") == ["-", "cut"]
+}
+
+test "levels that are malformed, or for something unknown, are refused" {
+  var site = Bench.at_zero(3, bench.limits, "A")
+  for (request, reply) in [
+    ("ALERT z y {levels}", "missing z"),
+    ("ALERT b y {levels}", "missing y"),
+    ("ALERT b A {levels}", "missing A"),
+    ("UNALERT z y", "missing z"),
+    ("UNALERT b y", "missing y"),
+    ("ALERTS z", "missing z"),
+    ("ALERT b - settlement=5 rate=3 tilt=1 days=0", "bad days"),
+    ("ALERT b - settlement=5 rate=3 tilt=1 days=366", "bad days"),
+    ("ALERT b - settlement=5 rate=3 tilt=1 days=1.5", "bad days"),
+    ("ALERT b - settlement=5 rate=3 tilt=1 7", "bad days"),
+    ("ALERT b - settlement=-1 rate=3 tilt=1 days=7", "bad settlement"),
+    ("ALERT b - settlement=5 tilt=- rate=- days=7", "bad rate"),
+    ("ALERT b -", "usage ALERT building stage settlement=mm rate=mm tilt=mm days=n"),
+    ("UNALERT b", "usage UNALERT building stage"),
+    ("ALERTS", "usage ALERTS building"),
+  ] {
+    expect site.send(request) == "ERR {reply}"
+  }
+
+  expect site.send("ALERTS b") == "OK 0"
 }

@@ -6,7 +6,7 @@ import ./history
 import ./movement { OldRate }
 import ./safety
 import ./settlement { Sample }
-import ./units { Distance, Height, Limit, Mm, Name, Offset }
+import ./units { Days, Distance, Height, Limit, Mm, Name, Offset }
 import ./verdict { Breach, Verdict }
 
 // A mark that's meant to be fixed. Its standing and settlement come from the last usable round that
@@ -21,6 +21,14 @@ pub type Standing = trusted | moved
 
 // In millimeters, millimeters per day, and millimeters per meter.
 pub data Limits { settlement: Limit, rate: Limit, tilt: Limit }
+
+// When to warn that a limit is near. The first three are in the limits' units.
+pub data AlertLevels {
+  settlement: Limit? = none,
+  rate: Limit? = none,
+  tilt: Limit? = none,
+  days: Days? = none,  // until a marker's settlement is due to reach its limit
+}
 
 pub data Building { limits: Limits, is_retired: Bool = false }
 
@@ -39,6 +47,9 @@ pub data Wall { building: Name, stations: List<Station>, kept: List<(Int, Int)> 
 
 // A stage of digging lasts until the next one starts.
 pub data Stage { name: Name, start: Moment, depth: Distance }
+
+// Stands for a stage that begins before all the others. It isn't a valid name.
+pub const no_stage = "-"
 
 // A height as the instrument sent it, which is relative to wherever the instrument stood.
 pub data Reading { point: Name, height: Height }
@@ -59,6 +70,9 @@ pub data State {
   markers: store.Table<Name, Marker> = store.Table(),
   walls: store.Table<Name, Wall> = store.Table(),
   stages: store.Table<Moment, Stage> = store.Table(),
+
+  // By building and stage. The stage may be `no_stage`.
+  alert_levels: store.Table<(Name, Text), AlertLevels> = store.Table(),
 
   // Where the latest round got to with each span's markers, so the next needn't start again. It's
   // only a shortcut, and a missing row is worked out from the samples.
@@ -162,7 +176,7 @@ pub fn State.stage_at(self, at: Moment) -> Stage? {
   @stages.all().through(at).reversed().limit(1).values().first()
 }
 
-pub fn State.stage_named(self, name: Name) -> Stage? {
+pub fn State.stage_named(self, name: Str) -> Stage? {
   @stages.all().values().first_where(stage => stage.name == name)
 }
 

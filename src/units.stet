@@ -12,6 +12,8 @@ pub type Tolerance = Mm where 0 <= it <= 1_000
 pub type Meters = Decimal(2)
 pub type Distance = Meters where 0 <= it <= 10_000
 
+pub type Days = Int where 1 <= it <= 365
+
 pub type Name = Text where is_name(it)
 
 fn is_name(text: Str) -> Bool {
