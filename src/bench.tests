@@ -106,3 +106,12 @@ pub fn Bench.sweep(edit self, at: Moment, markers: Str, references: [Int] = [0, 
   @now = max(@now, at)
   @send("ROUND {at} {references_at(references)} {markers} {references_at(references)}")
 }
+
+// It has markers A and B, 10 meters apart on the wall north.
+pub fn Bench.with_wall() -> Bench {
+  var bench = Bench.at_zero(3, "settlement=25 rate=4 tilt=2", "A B")
+  bench.set_up(["WALL north A@0 B@10"])
+  bench
+}
+
+pub fn Bench.day(edit self, day: Int, markers: Str) -> Text { @sweep(january(day), markers) }

@@ -306,6 +306,44 @@ test "a replacement can be withdrawn as a round arrives, and stays so after a po
   })
 }
 
+test "levels survive a power failure, and follow their stages" {
+  with_server(() => {
+    set_up_wall("settlement=25 rate=4 tilt=2", "A B", "A@0 B@10", [])
+    for (stage, day) in [("one", 2), ("two", 4), ("three", 6)] {
+      expect send("engineer", "STAGE {stage} {bench.january(day)} 3") == "OK"
+    }
+
+    expect send("engineer", "ALERT b three settlement=10 rate=- tilt=- days=-") == "OK"
+    expect send("engineer", "ALERT b one settlement=2 rate=- tilt=- days=-") == "OK"
+    power_loss()
+    start(["--listen", "127.0.0.1:8090", "--stale-after", "100000h"])
+    reconnect()
+    three = "levels three settlement=10.00 rate=- tilt=- days=-"
+    expect send("engineer", "ALERTS b")
+      == "OK 2\nlevels one settlement=2.00 rate=- tilt=- days=-\n{three}"
+
+    for i, (height, verdict) in [
+      (0, "safe"),
+      (-2, "safe"),
+      (-3, "alert"),
+      (-4, "alert"),
+      (-5, "alert"),
+      (-6, "safe"),
+    ] {
+      expect send_day(i + 1, "A={height} B=0").starts_with("OK {verdict} ")
+    }
+
+    sixth = bench.january(6)
+    expect send("engineer", "STAGE three {bench.january(7)} 3") == "OK"
+    expect send("engineer", "STATUS")
+      == "OK 2\nsite alert round={sixth} stage=two\nalert b A settlement=6.00 level=2.00 at={sixth}"
+
+    expect send("engineer", "RETIRE one") == "OK"
+    expect send("engineer", "STATUS") == "OK 1\nsite safe round={sixth} stage=two"
+    expect send("engineer", "ALERTS b") == "OK 1\n{three}"
+  })
+}
+
 test "an instrument may be quiet for hours, and the site is stale meanwhile" {
   with_server(() => {
     set_up_site()

@@ -1,4 +1,5 @@
 // What the engineer reads. Each report is a list of lines.
+import ./alerts { Alert }
 import ./figures { Figures }
 import ./history
 import ./movement { Movement }
@@ -33,9 +34,10 @@ pub fn answer(state: State, query: Query, settings: Settings, now: Moment) -> Te
   reply
 }
 
-data Status { at: Moment, judged: Verdict, buildings: List<Figures> }
+data Status { at: Moment, judged: Verdict, buildings: List<Figures>, on_alert: List<Alert> }
 
-// Judges the latest round again, by today's limits and with any replacements since.
+// Judges the latest round again, by today's limits, levels and stages, and with any replacements
+// since.
 fn judge_now(state: State, settings: Settings, now: Moment) -> Status? {
   claim every at: Moment {
     if state.rounds.row(at) is not none { result is some(it) and at <= it.at }
@@ -56,22 +58,26 @@ fn judge_now(state: State, settings: Settings, now: Moment) -> Status? {
   (at, round) = try state.latest_round()
   buildings = figures.of_site(state, at)
   proof if history.is_consistent(state) { safety.figures_decide(buildings, state, at) }
+  on_alert = alerts.of_site(state, buildings, at)
   judged = verdict.judge(
     buildings,
     at,
     is_usable: round.shift is not none,
     is_recent: settings.is_recent(at, now),
+    has_alerts: not on_alert.is_empty(),
   )
-  Status { at, judged, buildings }
+  Status { at, judged, buildings, on_alert }
 }
 
 fn status(state: State, settings: Settings, now: Moment) -> List<Text> {
-  Status { at, judged, buildings } =
+  Status { at, judged, buildings, on_alert } =
     judge_now(state, settings, now) else return ["site stale round=- stage=-"]
   var lines: List<Text> = ["site {judged.name} round={at} {stage_field(state, at)}"]
   for building in buildings {
     for breach in verdict.breaches(building) { lines.push(breach_line(building.name, breach)) }
   }
+
+  for Alert { building, breach } in on_alert { lines.push(alert_line(building, breach)) }
 
   for building in buildings {
     if building.markers.is_empty() { lines.push("unmarked {building.name}") }
@@ -94,6 +100,11 @@ fn breach_line(building: Name, breach: Breach) -> Text {
   "exceeded {building} {subject} {measure.name}={value} limit={limit} at={at}"
 }
 
+fn alert_line(building: Name, breach: Breach) -> Text {
+  Breach { subject, measure, at, value, limit } = breach
+  "alert {building} {subject} {measure.name}={value} level={limit} at={at}"
+}
+
 fn references(state: State) -> List<Text> {
   state.references.all().to_list().map(((name, it)) => {
     "reference {name} level={it.level} {it.standing.name} settlement={figure(it.settlement)}"
@@ -107,7 +118,8 @@ fn rounds(state: State, before: Moment?) -> List<Text> {
 }
 
 pub fn round_summary(round: Round) -> Text {
-  counts = "exceeded={round.exceeded} unread={round.unread} ignored={round.ignored}"
+  var counts = "exceeded={round.exceeded} unread={round.unread} ignored={round.ignored}"
+  if round.alerts > 0 { counts.add(" alerts={round.alerts}") }
   "{round.verdict.name} shift={figure(round.shift)} moved={names(round.moved)} {counts}"
 }
 

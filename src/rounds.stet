@@ -2,6 +2,7 @@
 part proofs/rounds
 
 import server/store
+import ./alerts
 import ./datum { Sighting }
 import ./differential { Pair, Saved }
 import ./figures { Figures }
@@ -122,13 +123,21 @@ pub fn collect(edit state: State, at: Moment, readings: [Reading], tolerance: To
   buildings = figures.of_site(state, at)
   proof if history.is_consistent(old state) { safety.figures_decide(buildings, state, at) }
   spec measured = state
+  on_alert = alerts.of_site(state, buildings, at)
   round = Round {
-    verdict: verdict.judge(buildings, at, is_usable: shift is not none, is_recent: true),
+    verdict: verdict.judge(
+      buildings,
+      at,
+      is_usable: shift is not none,
+      is_recent: true,
+      has_alerts: not on_alert.is_empty(),
+    ),
     shift,
     moved,
     exceeded: buildings.sum(each => verdict.breaches(each).size),
     unread: buildings.sum(each => verdict.unread(each, at).size),
     ignored: readings.count(each => not state.has_point(each.point)),
+    alerts: on_alert.size,
   }
 
   state.rounds.insert(at, round)

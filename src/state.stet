@@ -62,6 +62,7 @@ pub data Round {
   exceeded: Int,      // How many figures were over their limits.
   unread: Int,        // How many markers it didn't measure.
   ignored: Int,       // How many readings were of points that the site doesn't have.
+  alerts: Int = 0,    // How many figures were on alert.
 } where (verdict is :unusable) == (shift is none)
 
 pub data State {
@@ -135,10 +136,16 @@ pub State is saved_state.Stored {
     )
 
     safe_means_measured = after.rounds.all_changes(before.rounds, (at, _, round) => {
-      round?.verdict != :safe or after.has_every_marker_within_limit(at)
+      round?.verdict is not some(:safe | :alert) or after.has_every_marker_within_limit(at)
     })
 
     tx.guard_rule("a safe round found every marker within its limit", safe_means_measured)
+
+    safe_means_no_alerts = after.rounds.all_changes(before.rounds, (_, _, round) => {
+      round?.verdict != :safe or round?.alerts == 0
+    })
+
+    tx.guard_rule("a safe round has nothing on alert", safe_means_no_alerts)
 
     // These are proved for every change, and never run. Only tests skip the proofs.
     if not tx.skips_proof {

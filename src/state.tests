@@ -78,6 +78,7 @@ test "a safe round has to have measured every marker, within its limit" {
   expect broken_by(state => measure(edit state, :safe, -25, 25)) is none
   expect broken_by(state => measure(edit state, :safe, -25.01, 25.01)) == rule
   expect broken_by(state => measure(edit state, :safe, 25.01, -25.01)) == rule
+  expect broken_by(state => measure(edit state, :alert, -25.01, 25.01)) == rule
   expect broken_by(state => add_round(edit state, hour(5), :safe)) == rule
 
   is_retired = each(false, true)
@@ -90,4 +91,12 @@ test "a safe round has to have measured every marker, within its limit" {
     _ = state.markers.update("A", marker => { marker.is_retired = true })
     add_round(edit state, hour(5), :safe)
   }) == rule
+}
+
+test "a safe round can't have alerts" {
+  verdict = each(Verdict.safe, Verdict.alert)
+  expect broken_by(state => {
+    measure(edit state, verdict, 0, 0)
+    _ = state.rounds.update(hour(5), round => { round.alerts = 1 })
+  }) == if verdict is :safe { some("a safe round has nothing on alert") } else { none }
 }

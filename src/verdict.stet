@@ -7,6 +7,7 @@ pub type Verdict =
   | exceeded    // Some figure is over its limit.
   | stale       // The instrument has gone quiet.
   | incomplete  // The round didn't measure every marker.
+  | alert       // Some figure is near its limit.
   | safe
 
 pub type Measure = settlement | rate | tilt
@@ -83,15 +84,27 @@ pub fn unread(building: Figures, at: Moment) -> List<MarkerFigures> {
 }
 
 // Judges the site by the round at this time.
-pub fn judge(buildings: [Figures], at: Moment, is_usable: Bool, is_recent: Bool) -> Verdict {
+pub fn judge(
+  buildings: [Figures],
+  at: Moment,
+  is_usable: Bool,
+  is_recent: Bool,
+  has_alerts: Bool,
+) -> Verdict {
   claim (result is :unusable) == not is_usable
   claim (result is :exceeded) == (is_usable and any each in buildings { not keeps_limits(each) })
-  claim (result is :safe) == (is_usable and is_recent and are_all_safe(buildings, at))
+  claim (result is :stale)
+    == (is_usable and not is_recent and every each in buildings { keeps_limits(each) })
+
+  // An alert turns `safe` into `alert`, and changes no other verdict.
+  claim (result is :safe | :alert) == (is_usable and is_recent and are_all_safe(buildings, at))
+  claim if result is :safe | :alert { (result is :alert) == has_alerts }
 
   if not is_usable { return :unusable }
   if buildings.any(each => not breaches(each).is_empty()) { return :exceeded }
   if not is_recent { return :stale }
 
   has_gaps = buildings.any(each => each.markers.is_empty() or not unread(each, at).is_empty())
-  if buildings.is_empty() or has_gaps { :incomplete } else { :safe }
+  if buildings.is_empty() or has_gaps { return :incomplete }
+  if has_alerts { :alert } else { :safe }
 }

@@ -1,0 +1,89 @@
+import ./bench { Bench, january }
+
+const counts = "shift=0.00 moved=- exceeded=0 unread=0 ignored=0"
+
+// The ticket's case 1, through day 4.
+fn site_on_alert() -> Bench {
+  var site = Bench.with_wall()
+  site.set_up(["ALERT b - settlement=5 rate=3 tilt=0.5 days=-"])
+  for i, height in [0, -3, -5] {
+    expect site.day(i + 1, "A={height} B=0") == "OK safe {counts}"
+  }
+
+  expect site.day(4, "A=-8.5 B=0") == "OK alert {counts} alerts=3"
+  site
+}
+
+fn alerts_of_day_four() -> List<Text> {
+  [
+    "alert b A settlement=8.50 level=5.00 at={january(4)}",
+    "alert b A rate=3.50 level=3.00 at={january(4)}",
+    "alert b north tilt=-0.85 level=0.50 at={january(4)}",
+  ]
+}
+
+test "a figure is on alert from when it passes its level until it passes its limit" {
+  var site = site_on_alert()
+  expect site.report("STATUS") == ["site alert round={january(4)} stage=-"] + alerts_of_day_four()
+
+  expect site.day(5, "A=-13 B=0")
+    == "OK exceeded shift=0.00 moved=- exceeded=1 unread=0 ignored=0 alerts=2"
+  expect site.report("STATUS")[1..] == [
+    "exceeded b A rate=4.50 limit=4.00 at={january(5)}",
+    "alert b A settlement=13.00 level=5.00 at={january(5)}",
+    "alert b north tilt=-1.30 level=0.50 at={january(5)}",
+  ]
+}
+
+test "a figure at its limit is on alert, up or down, unless its level is as high" {
+  (level, height, verdict) = each(
+    ("0", "0", "safe"),
+    ("0", "0.01", "alert"),
+    ("5", "25", "alert"),
+    ("5", "-25", "alert"),
+    ("5", "25.01", "exceeded"),
+    ("25", "-25", "safe"),
+    ("30", "-31", "exceeded"),
+  )
+
+  var site = Bench.with_wall()
+  site.set_up(["ALERT b - settlement={level} rate=- tilt=- days=-"])
+  _ = site.day(1, "A=0 B=0")
+  reply = site.day(20, "A={height} B={height}")
+  expect reply.starts_with("OK {verdict} ")
+  expect reply.ends_with(if verdict == "alert" { " alerts=2" } else { " ignored=0" })
+}
+
+test "an alert stands while its marker is unread, and after an unusable round" {
+  var site = site_on_alert()
+  expect site.day(5, "B=0")
+    == "OK incomplete shift=0.00 moved=- exceeded=0 unread=1 ignored=0 alerts=3"
+  expect site.sweep(january(6), "A=-8.5 B=0", references: [0, 0])
+    == "OK unusable shift=- moved=- exceeded=0 unread=2 ignored=0 alerts=3"
+  expect site.report("STATUS")
+    == ["site unusable round={january(6)} stage=-"]
+      + alerts_of_day_four()
+      + ["unread b A last={january(4)}", "unread b B last={january(5)}"]
+}
+
+test "a quiet instrument makes the site stale, and its alerts are still listed" {
+  var site = site_on_alert()
+  site.now += 3h
+  expect site.report("STATUS") == ["site stale round={january(4)} stage=-"] + alerts_of_day_four()
+}
+
+test "four dashes end an earlier stage's levels, from the first round of their own stage" {
+  var site = site_on_alert()
+  site.set_up(["STAGE raft {january(5)} 9", "ALERT b raft settlement=- rate=- tilt=- days=-"])
+  site.now = january(5)
+  expect site.report("STATUS")[1..] == alerts_of_day_four()
+  expect site.day(5, "A=-8.5 B=0") == "OK safe {counts}"
+}
+
+test "the status follows the levels, and a round's record doesn't" {
+  var site = site_on_alert()
+  site.set_up(["UNALERT b -", "UNALERT b -"])
+  expect site.report("STATUS") == ["site safe round={january(4)} stage=-"]
+  expect site.day(4, "A=-8.5 B=0") == "OK alert {counts} alerts=3"
+  expect site.report("ROUNDS")[3..] == ["round {january(4)} alert {counts} alerts=3 stage=-"]
+}
