@@ -22,6 +22,15 @@ fn alerts_of_day_four() -> List<Text> {
   ]
 }
 
+fn report_of_day_four() -> List<Text> {
+  at = january(4)
+  [
+    "  alert b A rate=3.50 level=3.00 at={at} last={at} worst=3.50@{at}",
+    "  alert b A settlement=8.50 level=5.00 at={at} last={at} worst=8.50@{at}",
+    "  alert b north tilt=-0.85 level=0.50 at={at} last={at} worst=-0.85@{at}",
+  ]
+}
+
 test "a figure is on alert from when it passes its level until it passes its limit" {
   var site = site_on_alert()
   expect site.report("STATUS") == ["site alert round={january(4)} stage=-"] + alerts_of_day_four()
@@ -64,6 +73,7 @@ test "an alert stands while its marker is unread, and after an unusable round" {
     == ["site unusable round={january(6)} stage=-"]
       + alerts_of_day_four()
       + ["unread b A last={january(4)}", "unread b B last={january(5)}"]
+  expect site.report("REPORT b")[2..] == report_of_day_four()
 }
 
 test "a quiet instrument makes the site stale, and its alerts are still listed" {
@@ -86,4 +96,22 @@ test "the status follows the levels, and a round's record doesn't" {
   expect site.report("STATUS") == ["site safe round={january(4)} stage=-"]
   expect site.day(4, "A=-8.5 B=0") == "OK alert {counts} alerts=3"
   expect site.report("ROUNDS")[3..] == ["round {january(4)} alert {counts} alerts=3 stage=-"]
+  expect site.report("REPORT b")[2..] == report_of_day_four()
+}
+
+test "the report gives each stage's alerts after its alarms, with their worst values" {
+  var site = Bench.with_wall()
+  site.set_up(["ALERT b - settlement=- rate=1 tilt=- days=-"])
+  for i, height in [0, -2, 1, -2, -7, -9] { _ = site.day(i + 1, "A={height} B=0") }
+  site.set_up(["STAGE deep {january(6)} 9"])
+
+  lines = site.report("REPORT b")
+  (second, third, fourth) = (january(2), january(3), january(4))
+  (fifth, sixth) = (january(5), january(6))
+  expect lines[2..4] == [
+    "  exceeded b A rate=5.00 limit=4.00 at={fifth} last={fifth} worst=5.00@{fifth}",
+    "  alert b A rate=2.00 level=1.00 at={second} last={fourth} worst=-3.00@{third}",
+  ]
+  expect lines[6..]
+    == ["  alert b A rate=2.00 level=1.00 at={sixth} last={sixth} worst=2.00@{sixth}"]
 }

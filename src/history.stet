@@ -139,11 +139,12 @@ pub spec fn is_consistent(state: State) -> Bool {
 
 pub spec fn keeps_alarms(was: State, now: State) -> Bool {
   every key: (Name, Text, Text, Moment) {
-    if was.breaches.row(key) is some(it) { now.breaches.row(key) == it }
+    (if was.breaches.row(key) is some(it) { now.breaches.row(key) == it })
+      and if was.alerts.row(key) is some(it) { now.alerts.row(key) == it }
   }
 }
 
-// No round that was recorded is changed or removed, and nor are its readings or its alarms.
+// No round that was recorded is changed or removed, and nor are its readings, alarms or alerts.
 pub spec fn keeps_rounds(was: State, now: State) -> Bool {
   keeps_alarms(was, now) and every at: Moment {
     (if was.rounds.row(at) is some(it) { now.rounds.row(at) == it })

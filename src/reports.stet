@@ -150,14 +150,23 @@ fn report(state: State, building: Name) -> List<Text> {
     settled = "settlement={peak(summary.settlement)} change={peak(summary.change)}"
     motion = "rate={peak(summary.rate)} acceleration={peak(summary.acceleration)}"
     lines.push("  {settled} {motion} tilt={peak(summary.tilt)}")
-    for Alarm { first, last, worst } in summary.alarms {
-      lines.push("  {breach_line(building, first)} last={last.at} worst={worst.value}@{worst.at}")
+    for it in summary.alarms {
+      lines.push("  {breach_line(building, it.first)} {course(it)}")
+    }
+
+    for it in summary.alerts {
+      lines.push("  {alert_line(building, it.first)} {course(it)}")
     }
 
     for (marker, at) in summary.replacements { lines.push("  replaced {marker} at={at}") }
   }
 
   lines
+}
+
+fn course(alarm: Alarm) -> Text {
+  Alarm { last, worst, .. } = alarm
+  "last={last.at} worst={worst.value}@{worst.at}"
 }
 
 fn stage_line(stage: Stage?) -> Text {

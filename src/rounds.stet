@@ -2,7 +2,7 @@
 part proofs/rounds
 
 import server/store
-import ./alerts
+import ./alerts { Alert }
 import ./datum { Sighting }
 import ./differential { Pair, Saved }
 import ./figures { Figures }
@@ -12,10 +12,10 @@ import ./movement
 import ./rejection { reject }
 import ./safety
 import ./settlement { Sample }
-import ./state { Reading, Reference, Round, Standing, State }
+import ./state { Breaches, Reading, Reference, Round, Standing, State }
 import ./survey { Named, Survey }
 import ./units { Level, Mm, Name, Offset, Tolerance }
-import ./verdict
+import ./verdict { Breach }
 
 // The samples at this time are just the watched markers' readings that were given a level.
 spec fn has_samples(state: State, at: Moment, readings: [Reading], levels: [Level?]) -> Bool {
@@ -145,8 +145,12 @@ pub fn collect(edit state: State, at: Moment, readings: [Reading], tolerance: To
   for building in buildings {
     invariant history.keeps_alarms(old state, state)
 
-    record_breaches(edit state, building, at)
+    for breach in verdict.breaches(building) {
+      record(edit state.breaches, building.name, breach, at)
+    }
   }
+
+  for Alert { building, breach } in on_alert { record(edit state.alerts, building, breach, at) }
 
   save_progress(edit state.progress, buildings)
   prove identical(state.samples, measured.samples) and identical(state.markers, measured.markers)
@@ -239,12 +243,8 @@ fn save_progress(edit saved: Saved, buildings: [Figures]) {
 }
 
 // A breach that stands from an earlier round was recorded by that round.
-fn record_breaches(edit state: State, building: Figures, at: Moment) {
-  claim history.keeps_alarms(old state, state)
-
-  for breach in verdict.breaches(building) {
-    if breach.at == at {
-      state.breaches.insert((building.name, breach.subject, breach.measure.name, at), breach)
-    }
+fn record(edit saved: Breaches, building: Name, breach: Breach, at: Moment) {
+  if breach.at == at {
+    saved.insert((building, breach.subject, breach.measure.name, at), breach)
   }
 }

@@ -2,7 +2,7 @@
 import ./differential { Pair, Progress }
 import ./figures { Figures }
 import ./history
-import ./state { Stage, State }
+import ./state { Breaches, Stage, State }
 import ./units { Mm, Name }
 import ./verdict { Breach }
 import ./walls
@@ -10,8 +10,8 @@ import ./walls
 // The largest figure of its kind, up or down, and the marker or span that has it.
 pub data Peak { value: Mm, subject: Text }
 
-// A limit that was exceeded, as the first and last rounds to say so reported it. The worst is the
-// earliest of those with the largest value, up or down.
+// A limit or a level that was passed, as the first and last rounds to say so reported it. The worst
+// is the earliest of those with the largest value, up or down.
 pub data Alarm { first: Breach, last: Breach, worst: Breach }
 
 // The peaks are as of the stage's end, and only from what was measured during it.
@@ -25,6 +25,7 @@ pub data Summary {
   acceleration: Peak? = none,
   tilt: Peak? = none,
   alarms: List<Alarm> = [],
+  alerts: List<Alarm> = [],
   replacements: List<(Name, Moment)> = [],
 }
 
@@ -42,14 +43,15 @@ pub fn summarize(state: State, building: Name) -> List<Summary> {
   var starts = state.stages.all().through(latest).keys()
   if starts.is_empty() or first < starts[0] { starts.insert(0, first) }
 
-  breached = breached_series(state, building)
+  breached = breached_series(state.breaches, building)
+  alerted = breached_series(state.alerts, building)
   var summaries = List<Summary>(), earlier = Map<Pair, Progress>()
   for i, start in starts {
     invariant if history.is_consistent(state) { walls.can_start_from(state, earlier) }
 
     end = if starts.get(i + 1) is some(next) { next - 1us } else { latest }
     known = figures.of_building(state, building, end, with_retired: true, earlier: earlier)
-    summaries.push(summarize_period(state, known, breached, Period { start, end }))
+    summaries.push(summarize_period(state, known, breached, alerted, Period { start, end }))
     earlier = Map.of(known.spans, span => (span.pair, span.progress))
   }
 
@@ -57,7 +59,13 @@ pub fn summarize(state: State, building: Name) -> List<Summary> {
 }
 
 // `known` has the building's figures at the period's end.
-fn summarize_period(state: State, known: Figures, breached: [Series], period: Period) -> Summary {
+fn summarize_period(
+  state: State,
+  known: Figures,
+  breached: [Series],
+  alerted: [Series],
+  period: Period,
+) -> Summary {
   proved require known.are_whole(state, true)
   proved require if history.is_consistent(state) { known.are_right(state, period.end) }
 
@@ -68,7 +76,8 @@ fn summarize_period(state: State, known: Figures, breached: [Series], period: Pe
   }
 
   summary.find_peaks(state, known, period)
-  summary.alarms = breached.filter_map(series => alarm_during(state, series, period))
+  summary.alarms = breached.filter_map(series => alarm_during(state.breaches, series, period))
+  summary.alerts = alerted.filter_map(series => alarm_during(state.alerts, series, period))
   for row in state.markers.all() {
     marker = row.value()
     if marker.building != known.name { continue }
@@ -107,21 +116,21 @@ fn raise(edit peak: Peak?, figure: Mm?, subject: Str) {
 }
 
 // This skips from one series to the next, since each may have a breach for every round.
-fn breached_series(state: State, building: Name) -> List<Series> {
+fn breached_series(saved: Breaches, building: Name) -> List<Series> {
   var found = List<Series>()
   loop {
-    var rest = state.breaches.all().under(building)
+    var rest = saved.all().under(building)
     if found.last() is some(previous) { rest = rest.after(previous) }
     (_, subject, measure, _) = rest.next()?.key() else return found
     found.push((building, subject, measure))
   }
 }
 
-fn alarm_during(state: State, series: Series, period: Period) -> Alarm? {
+fn alarm_during(saved: Breaches, series: Series, period: Period) -> Alarm? {
   (building, subject, measure) = series
   start = (building, subject, measure, period.start)
   end = (building, subject, measure, period.end)
-  var breaches = state.breaches.all().from(start).through(end)
+  var breaches = saved.all().from(start).through(end)
   first = (try breaches.next()).value()
   var alarm = Alarm { first, last: first, worst: first }
   for row in take breaches {

@@ -65,6 +65,9 @@ pub data Round {
   alerts: Int = 0,    // How many figures were on alert.
 } where (verdict is :unusable) == (shift is none)
 
+// By building, subject, measure and round.
+pub type Breaches = store.Table<(Name, Text, Text, Moment), Breach, store.OnDisk>
+
 pub data State {
   references: store.Table<Name, Reference> = store.Table(),
   buildings: store.Table<Name, Building> = store.Table(),
@@ -87,8 +90,8 @@ pub data State {
   // By marker and replacement. It's a shortcut too, through a marker that's replaced day after day.
   old_rates: store.Table<(Name, Moment), OldRate, store.OnDisk> = store.Table(),
 
-  // By building, subject, measure and round.
-  breaches: store.Table<(Name, Text, Text, Moment), Breach, store.OnDisk> = store.Table(),
+  breaches: Breaches = store.Table(),  // of limits
+  alerts: Breaches = store.Table(),    // of alert levels
 }
 
 pub State is store.Tables
@@ -101,6 +104,7 @@ pub State is saved_state.Stored {
     rounds_are_fixed = after.rounds.all_old_rows(before.rounds, _ => false)
       and after.readings.all_old_rows(before.readings, _ => false)
       and after.breaches.all_old_rows(before.breaches, _ => false)
+      and after.alerts.all_old_rows(before.alerts, _ => false)
     tx.guard_rule("a round is never changed or removed", rounds_are_fixed)
 
     samples_are_usable = after.samples.all_changes(before.samples, ((_, at), _, _) => {

@@ -100,3 +100,13 @@ test "a safe round can't have alerts" {
     _ = state.rounds.update(hour(5), round => { round.alerts = 1 })
   }) == if verdict is :safe { some("a safe round has nothing on alert") } else { none }
 }
+
+test "a round's alerts can't be removed" {
+  var site = Bench.with_wall()
+  site.set_up(["ALERT b - settlement=0 rate=- tilt=- days=-"])
+  for day in 1..=2 { _ = site.day(day, "A={day} B=0") }
+
+  var after = copy site.state
+  after.alerts.remove(("b", "A", "settlement", bench.january(2)))
+  expect bench.broken_rule(site.state, after) == "a round is never changed or removed"
+}
