@@ -115,3 +115,9 @@ pub fn Bench.with_wall() -> Bench {
 }
 
 pub fn Bench.day(edit self, day: Int, markers: Str) -> Text { @sweep(january(day), markers) }
+
+// Moves the clock to that time, if it's later, and reports a replacement then.
+pub fn Bench.replace(edit self, marker: Str, at: Moment) {
+  @now = max(@now, at)
+  @set_up(["REPLACE {marker} {at}"])
+}

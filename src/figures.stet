@@ -118,7 +118,12 @@ pub fn of_building(
   Figures { name: building, limits, markers, spans: of_walls(state, building, at, earlier) }
 }
 
-fn of_markers(state: State, building: Name, at: Moment, with_retired: Bool) -> List<MarkerFigures> {
+pub fn of_markers(
+  state: State,
+  building: Name,
+  at: Moment,
+  with_retired: Bool,
+) -> List<MarkerFigures> {
   claim has_its_markers(result, state, building, with_retired)
   claim if movement.can_be_trusted(state) {
     every it in result { it.are_right(state, at) }

@@ -103,7 +103,12 @@ test "each role is kept to its own commands" {
   with_server(() => {
     expect send("instrument", "REFERENCE R1 0") == "ERR denied instrument"
     expect send("instrument", "REFERENCES") == "ERR denied instrument"
-    for request in ["ALERT b - settlement=5 rate=- tilt=- days=-", "UNALERT b -", "ALERTS b"] {
+    for request in [
+      "ALERT b - settlement=5 rate=- tilt=- days=-",
+      "UNALERT b -",
+      "ALERTS b",
+      "FORECAST b",
+    ] {
       expect send("instrument", request) == "ERR denied instrument"
     }
 

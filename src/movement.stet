@@ -177,7 +177,7 @@ fn old_rate(state: State, marker: Name, replaced_at: Moment) -> Mm? {
 
 // Returns the marker's last replacement between two samples. With no `start`, any before `to`
 // counts.
-fn replaced_between(state: State, marker: Name, start: Sample?, to: Sample) -> Moment? {
+pub fn replaced_between(state: State, marker: Name, start: Sample?, to: Sample) -> Moment? {
   state.replacements_of(marker)
     .filter(time => time <= to.at and (start is not some(from) or from.at < time))
     .max()

@@ -29,6 +29,7 @@ pub type Query =
   | alerts(building: Name)
   | report(building: Name)
   | show(building: Name, at: Moment?)
+  | forecast(building: Name)
   | history(marker: Name, before: Moment?)
 
 pub fn parse(line: [u8]) -> Request {
@@ -89,6 +90,7 @@ fn parse_query(words: [Str]) -> Query? {
     ["REPORT", building] => :report(parse_name(building))
     ["SHOW", building] => :show(parse_name(building), none)
     ["SHOW", building, at] => :show(parse_name(building), parse_time(at))
+    ["FORECAST", building] => :forecast(parse_name(building))
     ["HISTORY", marker] => :history(parse_name(marker), none)
     ["HISTORY", marker, before] => :history(parse_name(marker), parse_time(before))
     else => none
@@ -115,6 +117,7 @@ table usage(command: Str) -> Str? {
   "ALERTS"     => "ALERTS building"
   "REPORT"     => "REPORT building"
   "SHOW"       => "SHOW building [time]"
+  "FORECAST"   => "FORECAST building"
   "HISTORY"    => "HISTORY marker [before]"
   else         => none
 }

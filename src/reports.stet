@@ -1,6 +1,7 @@
 // What the engineer reads. Each report is a list of lines.
 import ./alerts { Alert }
 import ./figures { Figures }
+import ./forecast
 import ./history
 import ./movement { Movement }
 import ./protocol { Query }
@@ -26,6 +27,7 @@ pub fn answer(state: State, query: Query, settings: Settings, now: Moment) -> Te
     :alerts(building) => alert_levels(state, building)
     :report(building) => report(state, building)
     :show(building, at) => show(state, building, at else state.latest_round()?.0 else now)
+    :forecast(building) => forecasts(state, building, state.latest_round()?.0 else now)
     :history(marker, before) => marker_history(state, marker, before)
   }
 
@@ -194,6 +196,16 @@ fn span_line(span: Span) -> Text {
   lean = span.lean else return "wall {span.name} differential=- tilt=- ratio=- at=-"
   ratio: Text = if lean.tilt == 0 { "0" } else { "1:{100_000 / lean.tilt.abs().units}" }
   "wall {span.name} differential={lean.differential} tilt={lean.tilt} ratio={ratio} at={lean.at}"
+}
+
+fn forecasts(state: State, building: Name, at: Moment) -> List<Text> {
+  limits = state.buildings.get(building)?.limits else fail reject(:missing, building)
+  figures.of_markers(state, building, at, with_retired: false).map(marker => {
+    ahead = marker.sample.map(it => forecast.at_sample(state, marker.name, it, limits.settlement))
+    settled = "settlement={figure(marker.sample?.settlement)}"
+    outlook = "trend={figure(ahead?.trend)} due={figure(ahead?.due)}"
+    "marker {marker.name} {settled} {outlook} at={figure(marker.sample?.at)}"
+  })
 }
 
 fn marker_history(state: State, marker: Name, before: Moment?) -> List<Text> {

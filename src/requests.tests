@@ -163,4 +163,5 @@ test "the most extreme heights, distances and times can all be reported" {
   }
 
   for query in ["STATUS", "SHOW b", "REPORT b", "HISTORY A"] { expect site.report(query).size >= 3 }
+  expect site.report("FORECAST b").map(line => bench.field(line, "trend")) == ["27.25", "9.09"]
 }

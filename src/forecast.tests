@@ -1,0 +1,97 @@
+import ./bench { Bench, hour, january }
+
+// The ticket's case 5, through day 11.
+fn site_speeding_up() -> Bench {
+  var site = Bench.with_wall()
+  for i, height in [0, -1, -2, -3, -4, -5, -6, -7, -9, -11, -13] {
+    expect site.day(i + 1, "A={height} B=0").starts_with("OK safe ")
+  }
+
+  site
+}
+
+// Each marker's figures, without its name and time.
+fn Bench.forecasts(edit self) -> List<Text> {
+  @report("FORECAST b").map(line => line.words().list()[2..5].join(" "))
+}
+
+test "the trend is over the last seven days" {
+  var site = site_speeding_up()
+  expect site.report("FORECAST b") == [
+    "marker A settlement=13.00 trend=1.43 due=8 at={january(11)}",
+    "marker B settlement=0.00 trend=0.00 due=- at={january(11)}",
+  ]
+
+  _ = site.day(12, "A=-15 B=0")
+  expect site.forecasts()[0] == "settlement=15.00 trend=1.58 due=6"
+}
+
+test "the step across a replacement is left out, however late that's reported" {
+  var site = site_speeding_up()
+  _ = site.day(12, "A=-15 B=0")
+  is_late = each(false, true)
+  if not is_late { site.replace("A", january(22)) }
+  _ = site.day(22, "A=40 B=0")
+  if is_late { site.replace("A", january(22)) }
+  expect site.report("FORECAST b")[0]
+    == "marker A settlement=15.00 trend=1.58 due=6 at={january(22)}"
+
+  _ = site.day(23, "A=37 B=0")
+  expect site.forecasts()[0] == "settlement=18.00 trend=1.86 due=3"
+
+  site.set_up(["UNREPLACE A {january(22)}"])
+  expect site.forecasts()[0] == "settlement=-37.00 trend=-4.73 due=-"
+}
+
+test "a forecast needs a day of steps, and a limit that's still ahead, up or down" {
+  var site = Bench.with_wall()
+  expect site.report("FORECAST b")[0] == "marker A settlement=- trend=- due=- at=-"
+
+  _ = site.day(1, "A=0 B=0")
+  _ = site.sweep(january(1) + 12h, "A=1 B=-0.01")
+  expect site.forecasts() == ["settlement=-1.00 trend=- due=-", "settlement=0.01 trend=- due=-"]
+
+  _ = site.day(2, "A=2 B=-0.05")
+  expect site.forecasts()
+    == ["settlement=-2.00 trend=-2.00 due=11", "settlement=0.05 trend=0.05 due=-"]
+
+  _ = site.day(3, "A=-25 B=-25.01")
+  expect site.forecasts()
+    == ["settlement=25.00 trend=12.50 due=0", "settlement=25.01 trend=12.51 due=-"]
+}
+
+test "a day and a week are exact to the microsecond" {
+  var site = Bench.with_wall()
+  _ = site.day(1, "A=0 B=0")
+  _ = site.sweep(january(2) - 1us, "A=-7")
+  expect site.forecasts()[0] == "settlement=7.00 trend=- due=-"
+
+  _ = site.sweep(january(2), "B=-7")
+  _ = site.sweep(january(9) - 1us, "A=-7 B=-7")
+  expect site.forecasts()
+    == ["settlement=7.00 trend=0.00 due=-", "settlement=7.00 trend=0.88 due=20"]
+}
+
+test "due is rounded down before it's compared with a year" {
+  (limit, due) = each(("36.69", "365"), ("36.7", "-"))
+  var site = Bench.at_zero(3, "settlement={limit} rate=4 tilt=2", "A")
+  _ = site.day(1, "A=0")
+  _ = site.day(2, "A=-0.1")
+  expect site.forecasts() == ["settlement=0.10 trend=0.10 due={due}"]
+}
+
+test "a marker that has turned back is due at the opposite limit" {
+  var site = Bench.with_wall()
+  for (n, height) in [(1, 0), (8, 20), (15, 13)] { _ = site.day(n, "A={height} B={-height}") }
+  expect site.forecasts()
+    == ["settlement=-13.00 trend=1.00 due=38", "settlement=13.00 trend=-1.00 due=38"]
+}
+
+test "a forecast is of a known building's markers that are in use" {
+  var site = Bench.at_zero(3, bench.limits, "A B")
+  _ = site.sweep(hour(0), "A=0 B=0")
+  site.set_up(["RETIRE A"])
+  expect site.report("FORECAST b") == ["marker B settlement=0.00 trend=- due=- at={hour(0)}"]
+  expect site.send("FORECAST z") == "ERR missing z"
+  expect site.send("FORECAST") == "ERR usage FORECAST building"
+}
