@@ -1,7 +1,9 @@
 // Compares the buildings' figures with their alert levels, which warn that a limit is near.
 import ./figures { Figures, MarkerFigures }
+import ./forecast
+import ./settlement { Sample }
 import ./state { AlertLevels, Limits, no_stage, State }
-import ./units { Limit, Mm, Name }
+import ./units { Days, Limit, Mm, Name }
 import ./verdict { Breach, Measure }
 import ./walls { Span }
 
@@ -12,7 +14,7 @@ pub data Alert { building: Name, breach: Breach }
 // figure is measured again.
 pub fn of_site(state: State, buildings: [Figures], at: Moment) -> List<Alert> {
   buildings.flat_map(building => {
-    found = of_building(building, levels_at(state, building.name, at))
+    found = of_building(state, building, levels_at(state, building.name, at))
     found.map(breach => Alert { building: building.name, breach })
   })
 }
@@ -26,17 +28,23 @@ fn levels_at(state: State, building: Name, at: Moment) -> AlertLevels {
   state.alert_levels.get((building, no_stage)) else AlertLevels {}
 }
 
-fn of_building(building: Figures, levels: AlertLevels) -> List<Breach> {
-  building.markers.flat_map(marker => of_marker(marker, levels, building.limits))
+fn of_building(state: State, building: Figures, levels: AlertLevels) -> List<Breach> {
+  building.markers.flat_map(marker => of_marker(state, marker, levels, building.limits))
     + building.spans.filter_map(span => of_span(span, levels, building.limits))
 }
 
-fn of_marker(marker: MarkerFigures, levels: AlertLevels, limits: Limits) -> List<Breach> {
+fn of_marker(
+  state: State,
+  marker: MarkerFigures,
+  levels: AlertLevels,
+  limits: Limits,
+) -> List<Breach> {
   sample = marker.sample else return []
   (name, at) = (marker.name, sample.at)
   [
     if_near(name, :settlement, at, sample.settlement, levels.settlement, limits.settlement),
     if_near(name, :rate, at, marker.movement.rate, levels.rate, limits.rate),
+    if_due(state, name, sample, levels.days, limits.settlement),
   ].filter_map(it => it)
 }
 
@@ -60,4 +68,11 @@ fn if_near(
   } else {
     none
   }
+}
+
+fn if_due(state: State, marker: Name, last: Sample, level: Days?, limit: Limit) -> Breach? {
+  days = try level
+  due = try forecast.at_sample(state, marker, last, limit).due
+  if due >= days { return none }
+  Breach { subject: marker, measure: :due, at: last.at, value: Mm(due), limit: Mm(days) }
 }

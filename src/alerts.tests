@@ -115,3 +115,24 @@ test "the report gives each stage's alerts after its alarms, with their worst va
   expect lines[6..]
     == ["  alert b A rate=2.00 level=1.00 at={sixth} last={sixth} worst=2.00@{sixth}"]
 }
+
+test "a marker's due comes after its other alerts, and its worst is the earliest of the fewest" {
+  var site = Bench.with_wall()
+  site.set_up(["ALERT b - settlement=1 rate=- tilt=0.1 days=30"])
+  for i, height in [0, -2, -5, -7, -7] { _ = site.day(i + 1, "A={height} B=0") }
+  _ = site.day(6, "B=-2")
+
+  (fifth, sixth) = (january(5), january(6))
+  expect site.report("STATUS")[1..] == [
+    "alert b A settlement=7.00 level=1.00 at={fifth}",
+    "alert b A due=10 level=30 at={fifth}",
+    "alert b B settlement=2.00 level=1.00 at={sixth}",
+    "alert b north tilt=-0.70 level=0.10 at={fifth}",
+    "unread b A last={fifth}",
+  ]
+
+  // It's due in 11, 8, 7 and 10 days, and then in 7 again.
+  _ = site.day(7, "A=-11 B=-2")
+  expect site.report("REPORT b")[2]
+    == "  alert b A due=11 level=30 at={january(2)} last={january(7)} worst=7@{january(4)}"
+}

@@ -3,6 +3,7 @@ import ./bench { Bench, hour, january }
 // The ticket's case 5, through day 11.
 fn site_speeding_up() -> Bench {
   var site = Bench.with_wall()
+  site.set_up(["ALERT b - settlement=- rate=- tilt=- days=7"])
   for i, height in [0, -1, -2, -3, -4, -5, -6, -7, -9, -11, -13] {
     expect site.day(i + 1, "A={height} B=0").starts_with("OK safe ")
   }
@@ -15,15 +16,19 @@ fn Bench.forecasts(edit self) -> List<Text> {
   @report("FORECAST b").map(line => line.words().list()[2..5].join(" "))
 }
 
-test "the trend is over the last seven days" {
+test "the trend is over the last seven days, and too few days left is an alert" {
   var site = site_speeding_up()
   expect site.report("FORECAST b") == [
     "marker A settlement=13.00 trend=1.43 due=8 at={january(11)}",
     "marker B settlement=0.00 trend=0.00 due=- at={january(11)}",
   ]
 
-  _ = site.day(12, "A=-15 B=0")
+  expect site.day(12, "A=-15 B=0").starts_with("OK alert ")
   expect site.forecasts()[0] == "settlement=15.00 trend=1.58 due=6"
+  expect site.report("STATUS")[1..] == ["alert b A due=6 level=7 at={january(12)}"]
+
+  site.set_up(["ALERT b - settlement=- rate=- tilt=- days=6"])
+  expect site.report("STATUS") == ["site safe round={january(12)} stage=-"]
 }
 
 test "the step across a replacement is left out, however late that's reported" {
@@ -31,13 +36,18 @@ test "the step across a replacement is left out, however late that's reported" {
   _ = site.day(12, "A=-15 B=0")
   is_late = each(false, true)
   if not is_late { site.replace("A", january(22)) }
-  _ = site.day(22, "A=40 B=0")
+  expect site.day(22, "A=40 B=0").starts_with(if is_late { "OK exceeded " } else { "OK alert " })
   if is_late { site.replace("A", january(22)) }
+  expect site.report("STATUS")[1..] == ["alert b A due=6 level=7 at={january(22)}"]
   expect site.report("FORECAST b")[0]
     == "marker A settlement=15.00 trend=1.58 due=6 at={january(22)}"
 
   _ = site.day(23, "A=37 B=0")
   expect site.forecasts()[0] == "settlement=18.00 trend=1.86 due=3"
+  expect site.report("REPORT b").last_items(2) == [
+    "  alert b A due=6 level=7 at={january(12)} last={january(23)} worst=3@{january(23)}",
+    "  replaced A at={january(22)}",
+  ]
 
   site.set_up(["UNREPLACE A {january(22)}"])
   expect site.forecasts()[0] == "settlement=-37.00 trend=-4.73 due=-"

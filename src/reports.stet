@@ -10,8 +10,8 @@ import ./safety
 import ./settings { Settings }
 import ./stages { Alarm, Peak }
 import ./state { AlertLevels, no_stage, Round, Stage, State }
-import ./units { Name }
-import ./verdict { Breach, Verdict }
+import ./units { Mm, Name }
+import ./verdict { Breach, Measure, Verdict }
 import ./walls { Span }
 
 const page_size = 1_000
@@ -104,7 +104,11 @@ fn breach_line(building: Name, breach: Breach) -> Text {
 
 fn alert_line(building: Name, breach: Breach) -> Text {
   Breach { subject, measure, at, value, limit } = breach
-  "alert {building} {subject} {measure.name}={value} level={limit} at={at}"
+  "alert {building} {subject} {measure.name}={amount(measure, value)} level={amount(measure, limit)} at={at}"
+}
+
+fn amount(measure: Measure, value: Mm) -> Text {
+  if measure is :due { "{value.to_int(:down)}" } else { "{value}" }
 }
 
 fn references(state: State) -> List<Text> {
@@ -168,7 +172,7 @@ fn report(state: State, building: Name) -> List<Text> {
 
 fn course(alarm: Alarm) -> Text {
   Alarm { last, worst, .. } = alarm
-  "last={last.at} worst={worst.value}@{worst.at}"
+  "last={last.at} worst={amount(worst.measure, worst.value)}@{worst.at}"
 }
 
 fn stage_line(stage: Stage?) -> Text {

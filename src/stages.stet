@@ -11,7 +11,7 @@ import ./walls
 pub data Peak { value: Mm, subject: Text }
 
 // A limit or a level that was passed, as the first and last rounds to say so reported it. The worst
-// is the earliest of those with the largest value, up or down.
+// is the earliest on a tie.
 pub data Alarm { first: Breach, last: Breach, worst: Breach }
 
 // The peaks are as of the stage's end, and only from what was measured during it.
@@ -135,7 +135,7 @@ fn alarm_during(saved: Breaches, series: Series, period: Period) -> Alarm? {
   var alarm = Alarm { first, last: first, worst: first }
   for row in take breaches {
     alarm.last = row.value()
-    if alarm.last.value.abs() > alarm.worst.value.abs() { alarm.worst = alarm.last }
+    if alarm.last.is_worse_than(alarm.worst) { alarm.worst = alarm.last }
   }
 
   alarm

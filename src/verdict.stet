@@ -10,10 +10,15 @@ pub type Verdict =
   | alert       // Some figure is near its limit.
   | safe
 
-pub type Measure = settlement | rate | tilt
+pub type Measure = settlement | rate | tilt | due
 
-// The subject is a marker, a wall or one of its spans.
+// The subject is a marker, a wall or one of its spans. For `due`, both numbers are whole days.
 pub data Breach { subject: Text, measure: Measure, at: Moment, value: Mm, limit: Limit }
+
+// Fewer days are worse, and so is any other figure that's larger, up or down.
+pub fn Breach.is_worse_than(self, other: Breach) -> Bool {
+  if @measure is :due { @value < other.value } else { @value.abs() > other.value.abs() }
+}
 
 // Heave counts as much as settlement does.
 pub spec fn is_within(value: Mm?, limit: Limit) -> Bool {
