@@ -1,4 +1,5 @@
 import ./bench { Bench, hour, january }
+import ./model { Marker, Model, Round }
 
 // The ticket's case 5, through day 11.
 fn site_speeding_up() -> Bench {
@@ -104,4 +105,42 @@ test "a forecast is of a known building's markers that are in use" {
   expect site.report("FORECAST b") == ["marker B settlement=0.00 trend=- due=- at={hour(0)}"]
   expect site.send("FORECAST z") == "ERR missing z"
   expect site.send("FORECAST") == "ERR usage FORECAST building"
+}
+
+// ## One marker, for longer than src/histories.tests draws
+
+table Pause | minutes: Int {
+  one_day   | 1_440
+  half_day  | 720
+  minute    | 1
+  two_days  | 2_880
+  six_days  | 8_640
+}
+
+// It's replaced that many times before it's read.
+data Visit { pause: Pause, sinks: i8, replaced: Twice? }
+type Twice = Int where 1 <= it <= 2
+type Visits = List<Visit> where it.size <= 40
+
+test "a forecast is the slow model's, and a new marker's first reading doesn't change it" (
+  visits: Visits,
+) {
+  set_time_limit(120s)
+  var site = Bench.at_zero(3, "settlement=4 rate=4 tilt=2", "A"), height: Mm = 0
+  var slow = Model { markers: [Marker { name: "A", building: "b" }] }
+  for i, visit in visits {
+    at = site.now + 1m * visit.pause.minutes
+    before = site.forecasts()
+    for n in 0..(visit.replaced else 0) {
+      site.replace("A", at - 1s * n)
+      slow.markers[0].replacements.push(at - 1s * n)
+    }
+
+    height -= Mm.units(visit.sinks)
+    _ = site.sweep(at, "A={height}")
+    slow.rounds.push(Round { at, is_usable: true, levels: Map.of_pairs([("A", height)]) })
+
+    expect site.report("FORECAST b") == [slow.forecast_line("A", 4)]
+    if i > 0 and visit.replaced is not none { expect site.forecasts() == before }
+  }
 }

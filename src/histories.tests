@@ -1,9 +1,9 @@
 // This test draws the history of a site with two buildings and three walls, and compares the
 // server's replies with the slow model's.
 import ./bench { Bench, hour }
-import ./model { dash, Limits, Marker, Model, Round, Stage, Wall }
+import ./model { dash, Levels, Limits, Marker, Model, Round, Stage, Wall }
 import ./movement
-import ./units { Mm }
+import ./units { Days, Mm }
 import ./walls
 
 table Point | building: Str {
@@ -47,8 +47,15 @@ data When { rounds_ago: RoundsAgo, microseconds: Nudge }
 
 type StageName = cut | deep | raft
 
+// The first three are in hundredths, and small enough to be mostly under the limits.
+type Small = Int where 0 <= it <= 50
+data DrawnLevels { settlement: Small?, rate: Small?, tilt: Small?, days: Days? }
+
 type Chore =
   | stage(StageName, When)
+  | retire_stage(StageName)
+  | alert(Point, StageName?, DrawnLevels)  // for its building
+  | unalert(Point, StageName?)
   | replace(Point, When)
   | unreplace(which: u8)  // of all the replacements so far
   | lay_out(WallName, Layout)
@@ -85,6 +92,7 @@ fn Trial.new() -> Trial {
   }
 
   for name in [WallName.north, :porch] { trial.lay_out(name, :long) }
+  trial.set_levels("temple", "-", DrawnLevels { settlement: 50, rate: 50, tilt: 25, days: 5 })
   trial
 }
 
@@ -155,9 +163,40 @@ fn Trial.start_stage(edit self, name: Str, start: Moment) {
   @model.stages.sort_by(it => it.start)
 }
 
+fn Trial.retire_stage(edit self, name: Str) {
+  exists = @model.stages.any(it => it.name == name)
+  expect @site.send("RETIRE {name}") == if exists { "OK" } else { "ERR missing {name}" }
+  @model.stages.retain(it => it.name != name)
+  @model.alert_levels.retain(((_, stage), _) => stage != name)
+}
+
+fn Trial.set_levels(edit self, building: Str, stage: Str, drawn: DrawnLevels?) {
+  levels = drawn.map(it => Levels {
+    settlement: it.settlement.map(n => Mm.units(n)),
+    rate: it.rate.map(n => Mm.units(n)),
+    tilt: it.tilt.map(n => Mm.units(n)),
+    days: it.days,
+  })
+
+  var request = "UNALERT {building} {stage}"
+  if levels is some(it) { request = "ALERT {building} {stage} {it.fields()}" }
+  exists = stage == "-" or @model.stages.any(it => it.name == stage)
+  expect @site.send(request) == if exists { "OK" } else { "ERR missing {stage}" }
+
+  _ = @model.alert_levels.swap_remove((building, stage))
+  if exists and levels is some(it) { @model.alert_levels[(building, stage)] = it }
+}
+
+fn Levels.fields(self) -> Text {
+  "settlement={dash(@settlement)} rate={dash(@rate)} tilt={dash(@tilt)} days={dash(@days)}"
+}
+
 fn Trial.do_chore(edit self, chore: Chore) {
   match chore {
     :stage(stage, when) => @start_stage(stage.name, @time_of(when))
+    :retire_stage(stage) => @retire_stage(stage.name)
+    :alert(point, stage, levels) => @set_levels(point.building, stage?.name else "-", levels)
+    :unalert(point, stage) => @set_levels(point.building, stage?.name else "-", none)
     :replace(point, when) => {
       at = @time_of(when)
       @site.set_up(["REPLACE {point.name} {at}"])
@@ -209,11 +248,12 @@ fn Trial.send_round(edit self, turn: Turn) {
   if is_usable { request.add(" R3={3000 + bump}") }
 
   @model.rounds.push(round)
-  alarms = @model.alarms()
-  @model.rounds[@model.rounds.size - 1].alarms = alarms.filter(alarm => alarm.at == round.at)
+  (alarms, alerts) = (@model.alarms(), @model.alerts())
+  @model.rounds[@model.rounds.size - 1].alarms = (alarms + alerts).filter(it => it.at == round.at)
 
   shift: Mm? = if is_usable { bump } else { none }
-  counts = "exceeded={alarms.size} unread={@model.unread(round).size} ignored={ignored}"
+  var counts = "exceeded={alarms.size} unread={@model.unread(round).size} ignored={ignored}"
+  if not alerts.is_empty() { counts.add(" alerts={alerts.size}") }
   summary = "{@model.verdict(round, 0s)} shift={dash(shift)} moved=- {counts}"
   expect @site.send(request) == "OK {summary}"
   @summaries.push(summary)
@@ -225,7 +265,7 @@ fn Trial.check_status(edit self) {
   round = copy @model.rounds.last() else return
   verdict = @model.verdict(round, @site.now - round.at)
   var lines: List<Text> = ["site {verdict} round={round.at} stage={@model.stage_at(round.at)}"]
-  lines.append(@model.alarms().map(alarm => alarm.line()))
+  lines.append((@model.alarms() + @model.alerts()).map(alarm => alarm.line()))
   for building, _ in @model.buildings {
     if @model.watched(building).is_empty() { lines.push("unmarked {building}") }
     for marker in @model.unread(round).filter(it => it.building == building) {
@@ -301,6 +341,19 @@ fn Trial.check_show(edit self, building: Str, at: Moment) {
   expect @site.report("SHOW {building} {at}") == lines
 }
 
+fn Trial.check_forecast(edit self, building: Str) {
+  limit = @model.buildings[building].settlement
+  expect @site.report("FORECAST {building}")
+    == @model.watched(building).map(it => @model.forecast_line(it.name, limit))
+}
+
+fn Trial.check_levels(edit self, building: Str) {
+  stages = [Text("-")] + @model.stages.map(it => it.name)
+  expect @site.report("ALERTS {building}") == stages.filter_map(stage => {
+    "levels {stage} {(try @model.alert_levels.get((building, stage))).fields()}"
+  })
+}
+
 // The largest of the figures, up or down, and the first subject that has it.
 fn peak(figures: [(Text, Mm?)]) -> Text {
   known = figures.filter_map(((subject, figure)) => (subject, try figure))
@@ -333,11 +386,13 @@ fn Trial.stage_lines(self, building: Str, title: Str, start: Moment, end: Moment
 
   alarms = rounds.flat_map(it => it.alarms).filter(it => it.building == building)
   for series in alarms
-      .sorted_by(it => (it.subject, it.measure))
-      .chunks_by(it => (it.subject, it.measure)) {
-    worst = series.sorted_by(it => (-it.value.abs(), it.at))[0]
+      .sorted_by(it => (it.is_alert, it.subject, it.measure))
+      .chunks_by(it => (it.is_alert, it.subject, it.measure)) {
+    worst = series.sorted_by(
+      it => (if it.measure == "due" { it.value } else { -it.value.abs() }, it.at)
+    )[0]
     last = series[series.size - 1]
-    lines.push("  {series[0].line()} last={last.at} worst={worst.value}@{worst.at}")
+    lines.push("  {series[0].line()} last={last.at} worst={worst.text_of(worst.value)}@{worst.at}")
   }
 
   for marker in @model.markers.filter(it => it.building == building) {
@@ -370,6 +425,8 @@ fn Trial.check_the_past(edit self, when: When) {
   for building in ["chawl", "temple"] {
     @check_show(building, @time_of(when))
     @check_report(building)
+    @check_forecast(building)
+    @check_levels(building)
   }
 
   expect @site.report("ROUNDS") == List.filled_by(@summaries.size, n => {

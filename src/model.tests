@@ -4,6 +4,8 @@ import ./units { Mm }
 
 pub data Limits { settlement: Mm, rate: Mm, tilt: Mm }
 
+pub data Levels { settlement: Mm? = none, rate: Mm? = none, tilt: Mm? = none, days: Int? = none }
+
 pub data Marker {
   name: Text,
   building: Text,
@@ -17,7 +19,15 @@ pub type Stations = List<(Text, Int)>
 // `earlier` has each of its other layouts since it was added, with the latest last.
 pub data Wall { name: Text, building: Text, stations: Stations, earlier: List<Stations> = [] }
 
-pub data Alarm { building: Text, subject: Text, measure: Text, value: Mm, limit: Mm, at: Moment }
+pub data Alarm {
+  building: Text,
+  subject: Text,
+  measure: Text,
+  value: Mm,
+  limit: Mm,
+  at: Moment,
+  is_alert: Bool = false,
+}
 
 // `levels` has the true level of each marker that the round measured.
 pub data Round { at: Moment, is_usable: Bool, levels: Map<Text, Mm>, alarms: List<Alarm> = [] }
@@ -28,8 +38,9 @@ pub data Model {
   buildings: Map<Text, Limits> = Map(),
   markers: List<Marker> = [],
   walls: List<Wall> = [],
-  stages: List<Stage> = [],  // in order of time
-  rounds: List<Round> = [],  // Each is at a whole minute.
+  stages: List<Stage> = [],                         // in order of time
+  alert_levels: Map<(Text, Text), Levels> = Map(),  // by building and stage
+  rounds: List<Round> = [],                         // Each is at a whole minute.
 }
 
 const minutes_per_day = 1_440
@@ -116,6 +127,37 @@ pub fn acceleration(samples: [Sample]) -> (Int, Int)? {
   (2 * gain * minutes_per_day * minutes_per_day, early * late * (early + late))
 }
 
+// The trend at the last of these samples.
+pub fn trend(samples: [Sample]) -> Mm? {
+  var sunk: Mm = 0, total = 0
+  for n in reverse 1..samples.size {
+    if samples[n].is_replacement or total >= 7 * minutes_per_day { continue }
+    sunk += samples[n - 1].level - samples[n].level
+    total += minutes(samples[n - 1].at, samples[n].at)
+  }
+
+  if total < minutes_per_day { return none }
+  divide_away_from_zero(sunk.units * minutes_per_day, total)
+}
+
+// The last day on which the marker would still be within its limit.
+pub fn due(samples: [Sample], limit: Mm) -> Int? {
+  (settlement, daily) = ((try samples.last()).settlement, try trend(samples))
+  if settlement.abs() > limit { return none }
+  for days in 0..=365 {
+    if (settlement + daily * (days + 1)).abs() > limit { return days }
+  }
+
+  none
+}
+
+pub fn Model.forecast_line(self, marker: Str, limit: Mm) -> Text {
+  samples = @samples(marker, @latest() else Moment.epoch())
+  outlook = "trend={dash(trend(samples))} due={dash(due(samples, limit))}"
+  last = samples.last()
+  "marker {marker} settlement={dash(last?.settlement)} {outlook} at={dash(last?.at)}"
+}
+
 // ## Walls
 
 pub data Lean { at: Moment, differential: Mm }
@@ -181,8 +223,8 @@ pub fn Model.watched(self, building: Str) -> List<Marker> {
   @markers.filter(it => it.building == building and not it.is_retired)
 }
 
-// Every figure that's over its limit now.
-pub fn Model.alarms(self) -> List<Alarm> {
+// Every figure that's known now, with its limit.
+fn Model.figures(self) -> List<Alarm> {
   latest = @latest() else return []
   var figures = List<Alarm>()
   for building, limits in @buildings {
@@ -201,6 +243,8 @@ pub fn Model.alarms(self) -> List<Alarm> {
       figures.push(figure)
       value = rate(samples) else continue
       figures.push(Alarm { ..figure, measure: "rate", value, limit: limits.rate })
+      days = due(samples, limits.settlement) else continue
+      figures.push(Alarm { ..figure, measure: "due", value: Mm(days) })
     }
 
     for span in @spans(building, latest) {
@@ -210,11 +254,52 @@ pub fn Model.alarms(self) -> List<Alarm> {
     }
   }
 
-  figures.filter(it => it.value.abs() > it.limit)
+  figures
+}
+
+pub fn Model.alarms(self) -> List<Alarm> {
+  @figures().filter(it => it.measure != "due" and it.value.abs() > it.limit)
+}
+
+fn Model.levels(self, building: Str, at: Moment) -> Levels {
+  var levels = @alert_levels.get((building, "-")) else Levels {}
+  for stage in @stages.filter(it => it.start <= at) {
+    levels = @alert_levels.get((building, stage.name)) else levels
+  }
+
+  levels
+}
+
+// Every figure that's on alert now, with its level as its limit.
+pub fn Model.alerts(self) -> List<Alarm> {
+  latest = @latest() else return []
+  @figures().filter_map(it => {
+    levels = @levels(it.building, latest)
+    level = try match it.measure {
+      "settlement" => levels.settlement
+      "rate" => levels.rate
+      "tilt" => levels.tilt
+      else => levels.days.map(days => Mm(days))
+    }
+
+    is_on_alert = if it.measure == "due" {
+      it.value < level
+    } else {
+      it.value.abs() > level and not (it.value.abs() > it.limit)
+    }
+
+    if is_on_alert { Alarm { ..it, limit: level, is_alert: true } } else { none }
+  })
+}
+
+pub fn Alarm.text_of(self, number: Mm) -> Text {
+  if @measure == "due" { "{number.units / 100}" } else { "{number}" }
 }
 
 pub fn Alarm.line(self) -> Text {
-  "exceeded {@building} {@subject} {@measure}={@value} limit={@limit} at={@at}"
+  (kind, bound) = if @is_alert { ("alert", "level") } else { ("exceeded", "limit") }
+  numbers = "{@measure}={@text_of(@value)} {bound}={@text_of(@limit)}"
+  "{kind} {@building} {@subject} {numbers} at={@at}"
 }
 
 // The watched markers that the round didn't measure.
@@ -228,5 +313,5 @@ pub fn Model.verdict(self, round: Round, age: Duration) -> Text {
   if age > 2h { return "stale" }
   has_gaps = @buildings.any((name, _) => @watched(name).is_empty())
   if has_gaps or @buildings.is_empty() or not @unread(round).is_empty() { return "incomplete" }
-  "safe"
+  if @alerts().is_empty() { "safe" } else { "alert" }
 }
