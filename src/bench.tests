@@ -114,6 +114,13 @@ pub fn Bench.with_wall() -> Bench {
   bench
 }
 
+// Leaves the saved rates as the build before the forecast did.
+pub fn Bench.forget_step_times(edit self) {
+  for key in @state.old_rates.all().keys() {
+    _ = @state.old_rates.update(key, row => { row.step_time = none })
+  }
+}
+
 pub fn Bench.day(edit self, day: Int, markers: Str) -> Text { @sweep(january(day), markers) }
 
 // Moves the clock to that time, if it's later, and reports a replacement then.

@@ -31,22 +31,47 @@ fn due(settlement: Mm, trend: Mm, limit: Limit) -> Int? {
   if days > max_due { none } else { days }
 }
 
-// Finds the latest steps that total a week, or else all of them. Between replacements only the
-// first and last samples matter, so it skips the rest.
+// Finds the latest steps that total a week, or else all of them. It reads only a few samples,
+// however many rounds and replacements there were.
 fn latest_steps(state: State, marker: Name, last: Sample) -> Steps {
-  var end = last, time = 0s
-  loop {
-    enough = state.sample_as_of(marker, end.at - (week - time))
-    replaced_at = movement.replaced_between(state, marker, enough, end)
-    found = if replaced_at is some(at) {
-      state.first_sample_from(marker, at)
-    } else {
-      enough else state.first_sample(marker)
-    }
-
-    start = found else panic("`end` is a sample")
-    time += end.at - start.at
-    if time >= week { return Steps { start, time } }
-    end = state.sample_before(marker, start.at) else return Steps { start, time }
+  week_before = state.sample_as_of(marker, last.at - week)
+  if week_before is some(start) and movement.replaced_between(state, marker, start, last) is none {
+    return Steps { start, time: last.at - start.at }
   }
+
+  total = step_time(state, marker, last)
+  if total < week {
+    return Steps { start: state.first_sample(marker) else panic("it has `last`"), time: total }
+  }
+
+  // The steps start at one of the samples of the first marker to take the total past the surplus.
+  surplus = total - week
+  replacements = state.replacements_of(marker).filter(at => at <= last.at).sorted()
+  n = replacements.partition_point(at => step_time_before(state, marker, at) <= surplus)
+  end = if replacements.get(n) is some(at) {
+    state.sample_before(marker, at) else panic("there were steps before it")
+  } else {
+    last
+  }
+
+  since_end = total - step_time(state, marker, end)
+  start = state.sample_as_of(marker, end.at - (week - since_end)) else panic("there's a surplus")
+  Steps { start, time: since_end + (end.at - start.at) }
+}
+
+// The time in all of a marker's steps up to a sample, except those across a replacement.
+fn step_time(state: State, marker: Name, sample: Sample) -> Duration {
+  replaced_at = movement.replaced_between(state, marker, none, sample)
+    else return sample.at - (state.first_sample(marker) else panic("it has `sample`")).at
+  first = state.first_sample_from(marker, replaced_at) else panic("it has `sample`")
+
+  // allow(may-not-terminate): each step goes to an earlier one of at most 1,000 replacements
+  step_time_before(state, marker, replaced_at) + (sample.at - first.at)
+}
+
+// The same, up to the last sample before a replacement.
+pub fn step_time_before(state: State, marker: Name, replaced_at: Moment) -> Duration {
+  if state.old_rates.get((marker, replaced_at))?.step_time is some(saved) { return saved }
+  last = state.sample_before(marker, replaced_at) else return 0s
+  step_time(state, marker, last)
 }

@@ -118,7 +118,8 @@ table Pause | minutes: Int {
 }
 
 // It's replaced that many times before it's read.
-data Visit { pause: Pause, sinks: i8, replaced: Twice? }
+data Visit { pause: Pause, sinks: i8, replaced: Twice?, then: Upkeep }
+type Upkeep = nothing | catch_up | forget_step_times | forget_rates
 type Twice = Int where 1 <= it <= 2
 type Visits = List<Visit> where it.size <= 40
 
@@ -139,6 +140,15 @@ test "a forecast is the slow model's, and a new marker's first reading doesn't c
     height -= Mm.units(visit.sinks)
     _ = site.sweep(at, "A={height}")
     slow.rounds.push(Round { at, is_usable: true, levels: Map.of_pairs([("A", height)]) })
+    match visit.then {
+      :nothing => {}
+      :catch_up => {
+        _ = movement.catch_up(edit site.state, 0s)
+        expect site.state.old_rates.all().values().all(row => row.step_time is not none)
+      }
+      :forget_step_times => site.forget_step_times()
+      :forget_rates => site.state.old_rates.clear()
+    }
 
     expect site.report("FORECAST b") == [slow.forecast_line("A", 4)]
     if i > 0 and visit.replaced is not none { expect site.forecasts() == before }

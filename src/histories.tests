@@ -63,6 +63,7 @@ type Chore =
   | add(Point)
   | set_limits(Point, settlement: u8, rate: u8, tilt: u8)  // of its building, in hundredths
   | open_old_data                                          // It has no progress or old rates.
+  | open_data_with_no_step_times
   | catch_up_one_span
   | catch_up_one_marker
 
@@ -215,6 +216,7 @@ fn Trial.do_chore(edit self, chore: Chore) {
       @site.state.progress.clear()
       @site.state.old_rates.clear()
     }
+    :open_data_with_no_step_times => @site.forget_step_times()
     :catch_up_one_marker => _ = movement.catch_up(edit @site.state, 0s)
     :catch_up_one_span => _ = walls.catch_up(edit @site.state, 0s)
   }

@@ -3,6 +3,7 @@
 part proofs/movement
 
 import server/store
+import ./forecast
 import ./history { Samples }
 import ./settlement { Sample }
 import ./state { State }
@@ -18,8 +19,11 @@ pub data Movement {
   acceleration: Mm? = none,
 }
 
-// The rate that's shown for a marker's last sample before one of its replacements.
-pub data OldRate { rate: Mm? }
+// What's known at a marker's last sample before one of its replacements.
+pub data OldRate {
+  rate: Mm?,                    // The one that's shown for that sample.
+  step_time: Duration? = none,  // What a trend can draw on by then. An older build saved none.
+}
 
 // Between the two samples, the marker moved no faster than the limit allows, up or down. It may use
 // a whole day's allowance in less than a day.
@@ -235,7 +239,7 @@ pub fn catch_up(edit state: State, allowed: Duration) -> Bool {
 }
 
 // Goes on from the marker's last saved rate to the latest round, in order, so that each takes one
-// step. Returns whether it saved any.
+// step. It starts again if an older build saved them. Returns whether it saved any.
 pub fn save_old_rates(edit state: State, marker: Name) -> Bool {
   claim identical(state, State { ..old state, old_rates: state.old_rates })
   claim if saved_rates_are_right(old state) { saved_rates_are_right(state) }
@@ -243,12 +247,14 @@ pub fn save_old_rates(edit state: State, marker: Name) -> Bool {
   replacements = state.replacements_of(marker)
   if replacements.is_empty() { return false }
   (latest, _) = state.latest_round() else return false
-  saved = state.old_rates.all().under(marker).reversed().limit(1).keys().first()
+  newest = state.old_rates.all().under(marker).reversed().limit(1).to_list()
+  saved = newest.first_where(((_, row)) => row.step_time is not none)?.0
   missing = replacements.filter(at => at <= latest and (saved is not some((_, last)) or last < at))
   for at in missing.sorted() {
     invariant if saved_rates_are_right(old state) { saved_rates_are_right(state) }
 
-    state.old_rates.put((marker, at), OldRate { rate: old_rate(state, marker, at) })
+    step_time = forecast.step_time_before(state, marker, at)
+    state.old_rates.put((marker, at), OldRate { rate: old_rate(state, marker, at), step_time })
   }
 
   not missing.is_empty()
