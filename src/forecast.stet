@@ -1,7 +1,9 @@
 // When a marker's settlement will reach its limit, if it goes on as it has for the last week.
+import ./history
 import ./movement
 import ./settlement { Sample }
 import ./state { State }
+import ./steps
 import ./units { Limit, Mm, Name }
 
 const day = 24h
@@ -17,14 +19,55 @@ pub data Forecast {
 // replacement, in which settlement stands still.
 data Steps { start: Sample, time: Duration }
 
+// It's within its limit now, and wouldn't be after this many days at its trend.
+pub spec fn passes_within(days: Int, settlement: Mm, trend: Mm?, limit: Limit) -> Bool {
+  trend is some(daily)
+    and -limit <= settlement <= limit
+    and (settlement.units + daily.units * days).abs() > limit.units
+}
+
+pub spec fn is_sample_of(state: State, marker: Name, sample: Sample) -> Bool {
+  movement.can_be_trusted(state) and state.samples.row((marker, sample.at)) == sample
+}
+
 pub fn at_sample(state: State, marker: Name, last: Sample, limit: Limit) -> Forecast {
+  claim if is_sample_of(state, marker, last) { steps.is_trend(result.trend, last, state, marker) }
+  claim if is_sample_of(state, marker, last) {
+    every trend: Mm? {
+      if steps.is_trend(trend, last, state, marker) { trend == result.trend }
+    }
+  }
+
+  claim if result.due is some(days) { 0 <= days <= 365 }
+  claim every days in 1..=366 {
+    (result.due is some(it) and it < days)
+      == passes_within(days, last.settlement, result.trend, limit)
+  }
+
   Steps { start, time } = latest_steps(state, marker, last)
-  if time < day { return Forecast {} }
-  trend = units.scale_up(last.settlement - start.settlement, day.micros(), time.micros())
+  prove if is_sample_of(state, marker, last) {
+    every other: Sample {
+      if steps.is_start(other, last, state, marker) { other == start }
+    }
+  }
+
+  trend = per_day(last.settlement - start.settlement, time)
   Forecast { trend, due: due(last.settlement, trend, limit) }
 }
 
-fn due(settlement: Mm, trend: Mm, limit: Limit) -> Int? {
+fn per_day(sunk: Mm, time: Duration) -> Mm? {
+  claim steps.is_trend_over(result, sunk.units, time.micros())
+
+  if time < day { none } else { units.scale_up(sunk, day.micros(), time.micros()) }
+}
+
+fn due(settlement: Mm, daily: Mm?, limit: Limit) -> Int? {
+  claim if result is some(days) { 0 <= days <= 365 }
+  claim every days in 1..=366 {
+    (result is some(it) and it < days) == passes_within(days, settlement, daily, limit)
+  }
+
+  trend = try daily
   if trend == 0 or settlement.abs() > limit { return none }
   left = if trend > 0 { limit - settlement } else { limit + settlement }
   days = left.units / trend.abs().units
@@ -34,8 +77,16 @@ fn due(settlement: Mm, trend: Mm, limit: Limit) -> Int? {
 // Finds the latest steps that total a week, or else all of them. It reads only a few samples,
 // however many rounds and replacements there were.
 fn latest_steps(state: State, marker: Name, last: Sample) -> Steps {
-  week_before = state.sample_as_of(marker, last.at - week)
-  if week_before is some(start) and movement.replaced_between(state, marker, start, last) is none {
+  claim if is_sample_of(state, marker, last) {
+    steps.is_start(result.start, last, state, marker)
+      and result.time.micros() == steps.time_between(result.start.at, last.at, state, marker)
+  }
+
+  spec is_sound = is_sample_of(state, marker, last)
+  if state.sample_as_of(marker, last.at - week) is some(start)
+      and last.at - start.at >= week
+      and movement.replaced_between(state, marker, start, last) is none {
+    proof if is_sound { steps.starts_at(start, last, last, state, marker) }
     return Steps { start, time: last.at - start.at }
   }
 
@@ -44,26 +95,91 @@ fn latest_steps(state: State, marker: Name, last: Sample) -> Steps {
     return Steps { start: state.first_sample(marker) else panic("it has `last`"), time: total }
   }
 
-  // The steps start at one of the samples of the first marker to take the total past the surplus.
   surplus = total - week
-  replacements = state.replacements_of(marker).filter(at => at <= last.at).sorted()
-  n = replacements.partition_point(at => step_time_before(state, marker, at) <= surplus)
-  end = if replacements.get(n) is some(at) {
-    state.sample_before(marker, at) else panic("there were steps before it")
-  } else {
-    last
-  }
-
+  end = first_past(state, marker, last, surplus)
   since_end = total - step_time(state, marker, end)
   start = state.sample_as_of(marker, end.at - (week - since_end)) else panic("there's a surplus")
+  proof if is_sound {
+    steps.has_the_rest(end.at, surplus.micros(), state, marker)
+    steps.starts_at(start, end, last, state, marker)
+  }
+
   Steps { start, time: since_end + (end.at - start.at) }
+}
+
+// Of the markers that have been in this place, finds the first whose steps took the total past this
+// time, and returns its last sample.
+fn first_past(state: State, marker: Name, last: Sample, time: Duration) -> Sample {
+  spec is_sound =
+    is_sample_of(state, marker, last) and 0 <= time.micros() < steps.time_by(last.at, state, marker)
+  claim if is_sound {
+    is_sample_of(state, marker, result)
+      and result.at <= last.at
+      and steps.time_by(result.at, state, marker) > time.micros()
+  }
+
+  claim if is_sound {
+    every at: Moment {
+      if any it in history.replacements(state, marker) { at < it <= result.at } {
+        steps.time_by(at, state, marker) <= time.micros()
+      }
+    }
+  }
+
+  replacements = state.replacements_of(marker).filter(at => at <= last.at).sorted()
+
+  // A proof can't follow `partition_point` through reads of the disk.
+  var low = 0, high = replacements.size
+  while low < high {
+    invariant 0 <= low <= high <= replacements.size
+    invariant if is_sound and low > 0 {
+      steps.time_before(replacements[low - 1], state, marker) <= time.micros()
+    }
+
+    invariant if is_sound and high < replacements.size {
+      steps.time_before(replacements[high], state, marker) > time.micros()
+    }
+
+    middle = (low + high) / 2
+    if step_time_before(state, marker, replacements[middle]) <= time {
+      low = middle + 1
+    } else {
+      high = middle
+    }
+  }
+
+  prove every it in history.replacements(state, marker) {
+    if it <= last.at {
+      (low > 0 and it <= replacements[low - 1])
+        or (low < replacements.size and it >= replacements[low])
+    }
+  }
+
+  proof if low > 0 { steps.all_before(replacements[low - 1], state, marker) }
+  replaced_at = replacements.get(low) else return last
+  end = state.sample_before(marker, replaced_at) else panic("there were steps before it")
+  proof if is_sound { steps.stands_still(end.at, replaced_at - 1us, state, marker) }
+  end
 }
 
 // The time in all of a marker's steps up to a sample, except those across a replacement.
 fn step_time(state: State, marker: Name, sample: Sample) -> Duration {
-  replaced_at = movement.replaced_between(state, marker, none, sample)
-    else return sample.at - (state.first_sample(marker) else panic("it has `sample`")).at
+  claim if is_sample_of(state, marker, sample) {
+    result.micros() == steps.time_by(sample.at, state, marker)
+  }
+
+  spec is_sound = is_sample_of(state, marker, sample)
+  replaced_at = movement.replaced_between(state, marker, none, sample) else {
+    first = state.first_sample(marker) else panic("it has `sample`")
+    proof if is_sound { steps.counts_all(first.at, sample.at, state, marker) }
+    return sample.at - first.at
+  }
+
   first = state.first_sample_from(marker, replaced_at) else panic("it has `sample`")
+  proof if is_sound {
+    steps.skips_a_replacement(replaced_at, first, state, marker)
+    steps.counts_all(first.at, sample.at, state, marker)
+  }
 
   // allow(may-not-terminate): each step goes to an earlier one of at most 1,000 replacements
   step_time_before(state, marker, replaced_at) + (sample.at - first.at)
@@ -71,7 +187,15 @@ fn step_time(state: State, marker: Name, sample: Sample) -> Duration {
 
 // The same, up to the last sample before a replacement.
 pub fn step_time_before(state: State, marker: Name, replaced_at: Moment) -> Duration {
+  claim if movement.can_be_trusted(state) {
+    result.micros() == steps.time_before(replaced_at, state, marker)
+  }
+
   if state.old_rates.get((marker, replaced_at))?.step_time is some(saved) { return saved }
   last = state.sample_before(marker, replaced_at) else return 0s
+  proof if movement.can_be_trusted(state) {
+    steps.stands_still(last.at, replaced_at - 1us, state, marker)
+  }
+
   step_time(state, marker, last)
 }

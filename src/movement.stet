@@ -7,6 +7,7 @@ import ./forecast
 import ./history { Samples }
 import ./settlement { Sample }
 import ./state { State }
+import ./steps
 import ./units { Limit, Mm, Name }
 import ./verdict
 
@@ -97,10 +98,17 @@ spec fn is_old_rate(rate: Mm?, state: State, marker: Name, replaced_at: Moment) 
   }
 }
 
-// The samples are in order, and each saved rate is what they give.
+spec fn OldRate.is_right(self, state: State, marker: Name, replaced_at: Moment) -> Bool {
+  is_old_rate(@rate, state, marker, replaced_at)
+    and if @step_time is some(time) {
+      time.micros() == steps.time_before(replaced_at, state, marker)
+    }
+}
+
+// The samples are in order, and each saved row is what they give.
 pub spec fn can_be_trusted(state: State) -> Bool {
   history.is_filed_by_time(state.samples) and every marker: Name, at: Moment {
-    if state.old_rates.row((marker, at)) is some(it) { is_old_rate(it.rate, state, marker, at) }
+    if state.old_rates.row((marker, at)) is some(it) { it.is_right(state, marker, at) }
   }
 }
 

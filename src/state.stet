@@ -222,6 +222,10 @@ pub fn State.sample_before(self, marker: Name, at: Moment) -> Sample? {
 }
 
 pub fn State.first_sample(self, marker: Name) -> Sample? {
+  claim if history.is_filed_by_time(@samples) and result is some(it) {
+    @samples.row((marker, it.at)) == it
+  }
+
   claim if history.is_filed_by_time(@samples) {
     every at: Moment {
       if @samples.row((marker, at)) is not none { result is some(first) and first.at <= at }

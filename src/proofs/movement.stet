@@ -49,10 +49,11 @@ pub spec fn is_same_before(at: Moment, was: State, now: State, marker: Name) -> 
   }
 }
 
-proof fn is_still_right(rate: Mm?, was: State, now: State, marker: Name, at: Moment) {
-  require is_old_rate(rate, was, marker, at), is_same_before(at, was, now, marker)
-  claim is_old_rate(rate, now, marker, at)
+proof fn is_still_right(row: OldRate, was: State, now: State, marker: Name, at: Moment) {
+  require row.is_right(was, marker, at), is_same_before(at, was, now, marker)
+  claim row.is_right(now, marker, at)
 
+  if at - 1us < at { steps.ignores_the_future(at - 1us, was, now, marker) }
   prove every last: Sample, limit: Limit {
     if history.is_previous(last, was.samples, marker, at) {
       keeps_rate(now.samples, marker, history.replacements(now, marker), last, limit)
@@ -85,10 +86,8 @@ pub proof fn rates_are_kept(was: State, now: State) {
   claim can_be_trusted(now)
 
   prove every marker: Name, at: Moment {
-    if now.old_rates.row((marker, at)) is some(it) { is_old_rate(it.rate, now, marker, at) }
+    if now.old_rates.row((marker, at)) is some(it) { it.is_right(now, marker, at) }
   } by {
-    if now.old_rates.row((marker, at)) is some(kept) {
-      is_still_right(kept.rate, was, now, marker, at)
-    }
+    if now.old_rates.row((marker, at)) is some(kept) { is_still_right(kept, was, now, marker, at) }
   }
 }
