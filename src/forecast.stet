@@ -26,6 +26,15 @@ pub spec fn passes_within(days: Int, settlement: Mm, trend: Mm?, limit: Limit) -
     and (settlement.units + daily.units * days).abs() > limit.units
 }
 
+// At this sample, the marker isn't due to reach its limit in fewer than this many days.
+pub spec fn keeps_days(state: State, marker: Name, last: Sample, limit: Limit, days: Int) -> Bool {
+  every trend: Mm? {
+    if steps.is_trend(trend, last, state, marker) {
+      not passes_within(days, last.settlement, trend, limit)
+    }
+  }
+}
+
 pub spec fn is_sample_of(state: State, marker: Name, sample: Sample) -> Bool {
   movement.can_be_trusted(state) and state.samples.row((marker, sample.at)) == sample
 }

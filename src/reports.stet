@@ -50,16 +50,23 @@ fn judge_now(state: State, settings: Settings, now: Moment) -> Status? {
   }
 
   claim if history.is_consistent(state) and result is some(it) {
-    (it.judged is :safe)
-      == (state.rounds.row(it.at)?.shift is not none
+    safety.is_judged(
+      it.judged,
+      state.rounds.row(it.at)?.shift is not none
         and now - it.at <= settings.stale_after
-        and it.at <= now + 5m
-        and safety.is_safe(state, it.at))
+        and it.at <= now + 5m,
+      state,
+      it.at,
+    )
   }
 
   (at, round) = try state.latest_round()
   buildings = figures.of_site(state, at)
-  proof if history.is_consistent(state) { safety.figures_decide(buildings, state, at) }
+  proof if history.is_consistent(state) {
+    safety.figures_decide(buildings, state, at)
+    safety.alerts_decide(buildings, state, at)
+  }
+
   on_alert = alerts.of_site(state, buildings, at)
   judged = verdict.judge(
     buildings,

@@ -121,7 +121,11 @@ pub fn collect(edit state: State, at: Moment, readings: [Reading], tolerance: To
 
   proof if history.is_consistent(old state) { progress_is_kept(old state, state, at) }
   buildings = figures.of_site(state, at)
-  proof if history.is_consistent(old state) { safety.figures_decide(buildings, state, at) }
+  proof if history.is_consistent(old state) {
+    safety.figures_decide(buildings, state, at)
+    safety.alerts_decide(buildings, state, at)
+  }
+
   spec measured = state
   on_alert = alerts.of_site(state, buildings, at)
   round = Round {
@@ -154,6 +158,7 @@ pub fn collect(edit state: State, at: Moment, readings: [Reading], tolerance: To
 
   save_progress(edit state.progress, buildings)
   prove identical(state.samples, measured.samples) and identical(state.markers, measured.markers)
+  proof safety.records_change_no_alert(measured, state, at)
   prove if history.is_consistent(old state) { history.samples_are_right(state) }
   prove if history.is_consistent(old state) { leaning.saved_progress_is_right(state) }
   round

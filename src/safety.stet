@@ -1,14 +1,18 @@
 // What it takes for the site to be called safe, in terms of what's stored.
 part proofs/safety
 
+import ./alerts
 import ./differential { Pair }
 import ./figures { Figures }
+import ./forecast
 import ./history
 import ./leaning
 import ./movement
-import ./state { State, Station }
-import ./units { Name }
-import ./verdict
+import ./settlement { Sample }
+import ./state { AlertLevels, State, Station }
+import ./steps
+import ./units { Mm, Name }
+import ./verdict { Verdict }
 import ./walls { Span }
 
 // The round at this time measured the marker, and found it within its building's limits.
@@ -67,15 +71,80 @@ spec fn walls_are_safe(state: State, at: Moment) -> Bool {
 }
 
 // There are buildings, each has markers, all were measured, and nothing is over its limit.
-pub spec fn is_safe(state: State, at: Moment) -> Bool {
+pub spec fn is_within_limits(state: State, at: Moment) -> Bool {
   is_covered(state) and markers_are_safe(state, at) and walls_are_safe(state, at)
 }
 
-// A round is recorded as safe exactly when it's usable and leaves the site safe.
+spec fn marker_keeps(
+  levels: AlertLevels,
+  state: State,
+  name: Name,
+  building: Name,
+  at: Moment,
+) -> Bool {
+  sample = state.samples.row((name, at)) else return false
+  limits = state.buildings.row(building)?.limits else return false
+  (if levels.settlement is some(level) { -level <= sample.settlement <= level })
+    and (if levels.rate is some(level) {
+      movement.keeps_rate(state.samples, name, history.replacements(state, name), sample, level)
+    })
+    and if levels.days is some(days) {
+      forecast.keeps_days(state, name, sample, limits.settlement, days)
+    }
+}
+
+spec fn span_keeps(
+  levels: AlertLevels,
+  state: State,
+  near: Station,
+  far: Station,
+  at: Moment,
+) -> Bool {
+  seen = leaning.seen(state, Pair { near: near.marker, far: far.marker }, at) else return true
+  if levels.tilt is some(level) {
+    walls.keeps_tilt(seen.differential, near, far, level)
+  } else {
+    true
+  }
+}
+
+spec fn building_keeps(levels: AlertLevels, state: State, building: Name, at: Moment) -> Bool {
+  (every name: Name {
+    if history.is_watched(state, name, building) { marker_keeps(levels, state, name, building, at) }
+  })
+    and every name: Name {
+      if state.walls.row(name) is some(wall) and wall.building == building {
+        every i, near in wall.stations {
+          every j, far in wall.stations {
+            if walls.is_span(wall, i, j) { span_keeps(levels, state, near, far, at) }
+          }
+        }
+      }
+    }
+}
+
+// Nothing is over the levels that are in force at this time, or due sooner than they allow.
+pub spec fn is_within_levels(state: State, at: Moment) -> Bool {
+  every building: Name, levels: AlertLevels {
+    if alerts.are_in_force(levels, state, building, at) {
+      building_keeps(levels, state, building, at)
+    }
+  }
+}
+
+// Levels only ever decide between `safe` and `alert`. `counts` says whether the round is usable and
+// recent.
+pub spec fn is_judged(judged: Verdict, counts: Bool, state: State, at: Moment) -> Bool {
+  (judged is :safe | :alert) == (counts and is_within_limits(state, at))
+    and if judged is :safe | :alert { (judged is :safe) == is_within_levels(state, at) }
+}
+
+// A round is recorded as safe exactly when it's usable and leaves the site within its limits and
+// its levels.
 pub spec fn new_rounds_are_judged(before: State, after: State) -> Bool {
   every at: Moment {
     if before.rounds.row(at) is none and after.rounds.row(at) is some(round) {
-      (round.verdict is :safe) == (round.shift is not none and is_safe(after, at))
+      is_judged(round.verdict, round.shift is not none, after, at)
     }
   }
 }

@@ -57,6 +57,24 @@ pub fn apply(edit state: State, setup: Setup) {
     }
   }
 
+  // Levels stay as they were last given, until they're removed or their building or stage is
+  // retired.
+  claim every building: Name, stage: Text {
+    if succeeds {
+      state.alert_levels.row((building, stage)) == match setup {
+        :alert(name, during, levels) if name == building and during == stage => some(levels)
+        :unalert(name, during) if name == building and during == stage => none
+        :retire(name) if name == building or name == stage => none
+        else => (old state).alert_levels.row((building, stage))
+      }
+    }
+  }
+
+  // Giving or removing them changes nothing else.
+  claim if setup is :alert(_, _, _) | :unalert(_, _) {
+    identical(state, State { ..old state, alert_levels: state.alert_levels })
+  }
+
   // What the rounds found of a reference stands, until it's retired or given another level.
   claim every name: Name {
     if succeeds and (old state).references.row(name) is some(was) and setup != :retire(name) {

@@ -1,10 +1,10 @@
 part of safety
 
-// The figures that were gathered say that the site is safe exactly when it is.
+// The figures that were gathered say that the site is within its limits exactly when it is.
 pub proof fn figures_decide(buildings: [Figures], state: State, at: Moment) {
   require history.nothing_is_orphaned(state), figures.cover_site(buildings, state)
   require every each in buildings { each.are_right(state, at) }
-  claim is_safe(state, at) == verdict.are_all_safe(buildings, at)
+  claim is_within_limits(state, at) == verdict.are_all_safe(buildings, at)
 
   prove every each in buildings {
     every span in each.spans { decides(span, each, state, at) }
@@ -19,5 +19,73 @@ spec fn decides(span: Span, building: Figures, state: State, at: Moment) -> Bool
       verdict.is_within(span.lean?.tilt, building.limits.tilt)
         == span_is_safe(state, near, far, building.name, at)
     }
+  }
+}
+
+// With nothing over a limit, they have no alerts exactly when the site is within its levels.
+pub proof fn alerts_decide(buildings: [Figures], state: State, at: Moment) {
+  require history.nothing_is_orphaned(state), figures.cover_site(buildings, state)
+  require every each in buildings { each.are_right(state, at) }
+  claim if verdict.are_all_safe(buildings, at) {
+    is_within_levels(state, at) == every each in buildings { alerts.is_calm(state, each, at) }
+  }
+
+  if not verdict.are_all_safe(buildings, at) { return }
+  prove every each in buildings {
+    every levels: AlertLevels {
+      alerts.keeps_levels(state, each, levels) == building_keeps(levels, state, each.name, at)
+    }
+  } by {
+    levels_decide(levels, each, state, at)
+  }
+
+  prove every building: Name, levels: AlertLevels {
+    if state.buildings.row(building)?.is_retired != false {
+      building_keeps(levels, state, building, at)
+    }
+  }
+}
+
+proof fn levels_decide(levels: AlertLevels, building: Figures, state: State, at: Moment) {
+  require building.are_whole(state, false), building.are_right(state, at)
+  require verdict.keeps_limits(building), verdict.was_all_measured(building, at)
+  claim alerts.keeps_levels(state, building, levels)
+    == building_keeps(levels, state, building.name, at)
+
+  prove every it in building.markers {
+    alerts.marker_is_calm(state, it, levels, building.limits)
+      == marker_keeps(levels, state, it.name, building.name, at)
+  }
+
+  prove every span in building.spans {
+    every near: Station, far: Station {
+      if span.joins(near, far) and levels.tilt is some(level) {
+        verdict.is_within(span.lean?.tilt, level) == span_keeps(levels, state, near, far, at)
+      }
+    }
+  }
+}
+
+// What a round records of itself makes no difference to what's on alert.
+pub proof fn records_change_no_alert(was: State, now: State, at: Moment) {
+  require identical(now.samples, was.samples), identical(now.markers, was.markers)
+  require identical(now.buildings, was.buildings), identical(now.walls, was.walls)
+  require identical(now.stages, was.stages), identical(now.alert_levels, was.alert_levels)
+  claim is_within_levels(now, at) == is_within_levels(was, at)
+
+  prove every building: Name, levels: AlertLevels {
+    alerts.are_in_force(levels, now, building, at) == alerts.are_in_force(levels, was, building, at)
+  }
+
+  prove every name: Name, last: Sample, trend: Mm? {
+    steps.is_trend(trend, last, now, name) == steps.is_trend(trend, last, was, name)
+  }
+
+  prove every name: Name, building: Name, levels: AlertLevels {
+    marker_keeps(levels, now, name, building, at) == marker_keeps(levels, was, name, building, at)
+  }
+
+  prove every building: Name, levels: AlertLevels {
+    building_keeps(levels, now, building, at) == building_keeps(levels, was, building, at)
   }
 }
