@@ -1,7 +1,8 @@
 #!/usr/bin/env python3
 """Times rounds after two years of hourly ones, in which neighbors are read in turn and markers are
-often replaced. Then it adds many walls, and tries a read that takes minutes and a crash while a
-round catches up. It takes five to ten minutes.
+often replaced. The building has alert levels, so each round makes a forecast. Then it adds many
+walls, and tries a read that takes minutes and a crash while a round catches up. It takes five to
+ten minutes.
 
 After `stet build`, run `slow/years.py tmp/main 7400`."""
 import os
@@ -65,6 +66,7 @@ with tempfile.TemporaryDirectory() as data, ThreadPoolExecutor() as background:
     try:
         engineer, instrument = connect("ENGINEER"), connect("INSTRUMENT")
         engineer("BUILDING tower settlement=1000 rate=5 tilt=0")
+        engineer("ALERT tower - settlement=900 rate=4 tilt=- days=7")
         for n in range(3):
             engineer(f"REFERENCE R{n + 1} 0")
         for n in range(MARKERS):

@@ -349,6 +349,31 @@ test "levels survive a power failure, and follow their stages" {
   })
 }
 
+test "levels can be given as a round arrives and their stage is retired" {
+  with_server(() => {
+    set_up_site()
+    stage = "STAGE dig 2020-01-01T00:00:00Z 3"
+    expect send("engineer", stage) == "OK"
+    expect send("second", "AUTH {engineer_token}") == "OK engineer"
+    (judged, given, retired) = simulate(
+      only: [],
+      () => tasks.all(
+        () => send("instrument", round(2, 498)),
+        () => send("engineer", "ALERT chawl dig settlement=1 rate=- tilt=- days=-"),
+        () => send("second", "RETIRE dig"),
+      ),
+    )
+    expect (given == "OK" or given == "ERR missing dig") and retired == "OK"
+
+    was_recorded = send("engineer", "REPORT chawl").contains("  alert chawl A settlement=2.00 ")
+    expect judged.starts_with(if was_recorded { "OK alert " } else { "OK safe " })
+    if was_recorded { expect given == "OK" }
+
+    expect send("engineer", stage) == "OK"
+    expect send("engineer", "ALERTS chawl") == "OK 0"
+  })
+}
+
 test "an instrument may be quiet for hours, and the site is stale meanwhile" {
   with_server(() => {
     set_up_site()

@@ -75,6 +75,32 @@ def send_round(instrument, day):
     return instrument.send(" ".join(["ROUND", hours_in(24 * day)] + references + markers + references))
 
 
+def check_alerts(engineer, instrument):
+    """With the highest limits, and levels of zero in every stage, nearly everything is on alert."""
+    engineer.send("BUILDING tower settlement=10000 rate=10000 tilt=10000")
+    for stage in ["-"] + [f"s{n}" for n in range(100)]:
+        engineer.send(f"ALERT tower {stage} settlement=0 rate=0 tilt=0 days=365")
+    assert len(timed("ALERTS", lambda: engineer.report("ALERTS tower"))) == 101
+
+    reply = timed("a round with alerts", lambda: send_round(instrument, ROUNDS))
+    dues = [10000 // rate - ROUNDS for rate in range(1, 10000 // ROUNDS + 1)]
+    alerts = 3000 + len(dues) + sum(due < 365 for due in dues)
+    assert reply.endswith(f" exceeded={1000 - len(dues)} unread=0 ignored=0 alerts={alerts}"), reply
+
+    # REPORT has been tried with all the stages, which is slow.
+    for n in range(99):
+        engineer.send(f"RETIRE s{n}")
+    assert len(engineer.report("ALERTS tower")) == 2
+    for request in ["STATUS", "REPORT tower"]:
+        lines = timed(request, lambda: engineer.report(request))
+        assert sum(line.startswith("alert ") for line in lines) == alerts, request
+
+    forecasts = timed("FORECAST", lambda: engineer.report("FORECAST tower"))
+    shown = [str(due) if due <= 365 else "-" for due in dues] + ["-"] * (1000 - len(dues))
+    expected = {m: [f"trend={n + 1}.00", f"due={shown[n]}"] for n, m in enumerate(MARKERS)}
+    assert {line.split()[1]: line.split()[3:5] for line in forecasts} == expected
+
+
 server = start()
 try:
     engineer, instrument = Client("engineer"), Client("instrument")
@@ -104,6 +130,8 @@ try:
 
     timed("UNREPLACE", lambda: engineer.send(f"UNREPLACE {MARKERS[0]} {hours_in(1)}"))
     assert f" settlement={ROUNDS - 1}.00 " in engineer.report(f"HISTORY {MARKERS[0]}")[-1]
+
+    check_alerts(engineer, Client("instrument"))
 
     server.terminate()
     assert server.wait(10) == 0, "the server didn't stop cleanly"
