@@ -1,7 +1,8 @@
 # Is Next Door Sinking
 A TCP server that collects survey heights around an excavation. For each round from the instrument,
 it first finds the reference marks that still agree, then recalculates the markers on the
-neighboring buildings, and compares their settlement, rate and tilt with the engineer's limits.
+neighboring buildings, and compares their settlement, rate and tilt with the engineer's limits. It
+warns before a limit is reached, by alert levels for each stage of digging and by a forecast.
 
 ## Running it
     stet build
@@ -80,10 +81,14 @@ between.
 | `STAGE name start depth` | Add or correct a stage of digging, before or after it starts |
 | `REPLACE marker time` | Say that readings from that time on are of a new marker. Any that have already arrived are recalculated |
 | `UNREPLACE marker time` | Withdraw the replacement at exactly that time, even of a retired marker. Every figure is then as if it had never been sent, but recorded verdicts and alarms stay. If there's none, as when this is sent twice, the reply is `ERR missing time` |
+| `ALERT building stage settlement=mm rate=mm tilt=mm days=n` | Give a building's alert levels for a stage, in place of any that it had. `days` is from 1 to 365, and any of the four may be `-`, for none |
+| `UNALERT building stage` | Remove them. The reply is `OK` even if there were none |
 | `RETIRE name` | Stop using any of the above |
-| `STATUS` | Read the verdict now, with exceeded limits, unread markers and moved references |
-| `REPORT building` | Read each stage's largest figures at its end, the limits exceeded during it, and its replacements. Each `exceeded` line has the first value, and ends with the `worst`: the largest, up or down, and the earliest on a tie |
+| `STATUS` | Read the verdict now, with exceeded limits, alerts, unread markers and moved references |
+| `REPORT building` | Read each stage's largest figures at its end, the limits exceeded during it, its alerts, and its replacements. Each `exceeded` or `alert` line has the first value, and ends with the `worst`: the largest, up or down, or the smallest `due`, and the earliest on a tie |
 | `SHOW building [time]` | Read every marker, and each wall's spans |
+| `FORECAST building` | Read each marker's `trend`, and the days until it's `due` to reach its settlement limit. This needs no levels |
+| `ALERTS building` | Read its alert levels, in order of time |
 | `HISTORY marker [before]`, `ROUNDS [before]` | Read the last 1,000 samples or rounds, each with its stage |
 | `REFERENCES`, `STAGES`, `READINGS time` | Read those lists, or a round as it was sent |
 
@@ -99,6 +104,7 @@ again. The verdict is the first of these that applies:
 | `exceeded` | A settlement, rate or tilt is over its limit, up or down |
 | `stale` | There's no recent round (only in `STATUS`) |
 | `incomplete` | The round missed a marker, a building has no markers, or there are no buildings |
+| `alert` | Something is on alert |
 | `safe` | None of those |
 
 **If as many references agree with another shift, rounds stay `unusable` until the engineer settles
@@ -112,6 +118,22 @@ three.
 **`REPORT` lists only the alarms that rounds recorded,** for figures that they measured. A limit
 that just stands from before, or that was lowered while its marker was unread, shows in the verdict
 and in `STATUS`.
+
+**A settlement, rate or tilt is on alert if it's over its level, up or down, but not over its
+limit.** A `due` is on alert if it's less than `days`. Levels are in force from their stage's start
+until the next stage for which the building has levels, and the stage `-` begins before all others.
+They survive another `BUILDING`, move with a corrected `STAGE`, and are forgotten when their stage
+or building is retired. A round uses the levels in force at its time, and its reply ends with
+`alerts=n` unless n is 0. `STATUS` judges the latest round again, by today's levels and stages.
+Rounds record alerts for `REPORT` just as they do alarms.
+
+**The forecast is a straight line, for settlement only, and so runs late when a marker speeds up.**
+A marker's steps run from each of its samples to the next, leaving out those across a replacement.
+`trend` is the settlement in the latest steps that total at least seven days, or in all of them if
+they don't, over their time. It's in mm a day, and is rounded away from zero, as a rate is. `due` is
+the whole days from the last sample until settlement reaches the building's limit, up or down, at
+that trend. Both are `-` if the steps total under 24 hours. `due` is also `-` if the trend is zero,
+if settlement is already over the limit, or if it would be over 365.
 
 **A new marker keeps the old one's rate for a day.** At its first sample, and at each one less than
 24 hours after that, the rate is the faster, up or down, of its own and the one shown for the old
@@ -134,8 +156,10 @@ Each round carries these figures on from the one before. After a `WALL`, a late 
 `UNREPLACE` or an upgrade, the first round works out the spans that need it from their history, as
 `SHOW` and `REPORT` do for past times. That's quick unless two neighbors were long read in different
 rounds, which costs about 0.2 s a span for two years of hourly rounds. slow/years.py times that
-case. The rate before each replacement is saved too, and the first round after an upgrade works
-those out. `REPORT` reads all of a building's recorded alarms, at about 0.25 s a million.
+case. The rate and the steps' time before each replacement are saved too, and the first round after
+an upgrade works those out. Until then, `FORECAST` takes about 0.2 s for a marker that was replaced
+1,000 times. `REPORT` reads all of a building's recorded alarms and alerts, at about 0.25 s a
+million.
 
 A read has no time limit. With hundreds of such spans, `STATUS`, `SHOW` or `REPORT` can take
 minutes, and then gives its whole answer: `SHOW` took about two minutes with 870. Rounds and other
@@ -179,19 +203,23 @@ round has caught up, `STATUS` and `SHOW` for the present are quick again.
 
 **After every write,** including a late `REPLACE`, an `UNREPLACE`, each part of catching up, and any
 command that's added later (`State.rules` in src/state.stet):
-- No round, reading or alarm that was recorded has been changed or removed.
+- No round, reading, alarm or alert that was recorded has been changed or removed.
 - Each marker's settlement starts at zero. From each sample to the next, it stays the same if the
   marker was replaced in between, and otherwise grows by exactly what it sank.
-- The walls' saved progress equals what their whole history gives, and each old marker's saved rate
-  is over just the limits that its history says.
-- A new round is recorded as `safe` exactly when it's usable, there are buildings, each has markers,
-  it measured every one, and no settlement, rate or tilt is over its limit (src/safety.stet).
+- The walls' saved progress equals what their whole history gives, and so does the steps' time that's
+  saved with a replacement. Each old marker's saved rate is over just the limits that its history
+  says.
+- A new round is recorded as `safe` or `alert` exactly when it's usable, there are buildings, each
+  has markers, it measured every one, and no settlement, rate or tilt is over its limit. Of the two,
+  it's `safe` exactly when nothing is on alert by the levels in force at its time (src/safety.stet).
 
 **Of the engineer's commands** (src/site.stet):
 - A building loses a wall or a marker only when that one is retired by name.
 - Two markers that were a span of a wall stay one, while both are on it.
 - A marker has just the replacements that were reported and not withdrawn. Its settlements and its
   walls' differentials follow from those, so a withdrawn one leaves no trace in them.
+- Alert levels stay as they were last given, until they're removed or their building or stage is
+  retired. `ALERT` and `UNALERT` change nothing else.
 - They leave a reference as the rounds found it, unless they give it another level or retire it.
 
 **Of the figures** that rounds, `STATUS`, `SHOW` and `REPORT` work from:
@@ -202,8 +230,13 @@ command that's added later (`State.rules` in src/state.stet):
 - A rate or a tilt is over a limit exactly when the movement behind it is, so rounding never
   matters. For a day from a new marker's first sample, its rate is also over any limit that the old
   marker's last one was, so that reading never clears the alarm (src/movement.stet).
-- `STATUS` judges the latest round. It's `safe` on the same terms as a round, by today's site, if
-  that round is also recent, and is `unusable` exactly when that round was.
+- A marker's `trend` and `due` follow the rules above, over its whole history (src/steps.stet and
+  src/forecast.stet). At a new marker's first sample, its settlement and trend are those of the old
+  one's last, and so its `due` is too.
+- Alerts only ever decide between `safe` and `alert`, and change no other verdict
+  (src/verdict.stet).
+- `STATUS` judges the latest round. It's `safe` or `alert` on the same terms as a round, by today's
+  site, if that round is also recent, and is `unusable` exactly when that round was.
 
 **Of each request:** it's run only for the role whose token was verified on its connection. Only the
 instrument's role sends rounds, and only the engineer's reads or changes anything else.
@@ -213,19 +246,21 @@ put into words. They cover calls that return, and don't rule out a panic or a sl
 the store and the comparing of tokens on trust. Those about saved data show that a new site is
 consistent and that every write keeps it so, and nothing checks that of data from an older build.
 
-**Checked on every write,** as the server runs: a round, its readings and its alarms are never
-changed or removed, and a new round is the latest. A sample is added only with its round, which is
-usable, and keeps its level. A marker keeps its building, and loses at most one replacement. A round
-with no shift is recorded as `unusable`, and a `safe` one has a settlement within the limit for
-every marker.
+**Checked on every write,** as the server runs: a round, its readings, its alarms and its alerts
+are never changed or removed, and a new round is the latest. A sample is added only with its round,
+which is usable, and keeps its level. A marker keeps its building, and loses at most one
+replacement. A round with no shift is recorded as `unusable`. One that's `safe` or `alert` has a
+settlement within the limit for every marker, and a `safe` one counts no alerts.
 
 **Only tested:** everything else. That includes parsing, the flags, the check of the clock, the
 site's quotas, that the engineer's commands save what they were given, the wording of replies, the
 signs of rate and tilt, acceleration, the names and order of spans and when a wall forgets one, a
-round's counts and which alarms it records, the peaks, stages and worst values in `REPORT`, and
-surviving crashes.
-- src/histories.tests compares the replies to rounds, `STATUS`, `SHOW`, `HISTORY`, `ROUNDS` and
-  `REPORT` with a slow model of a whole site, on drawn histories.
+round's counts and which alarms and alerts it records, which alerts `STATUS` lists, that `FORECAST`
+is given the right limit, the peaks, stages and worst values in `REPORT`, and surviving crashes.
+- src/histories.tests compares the replies to rounds, `STATUS`, `SHOW`, `FORECAST`, `ALERTS`,
+  `HISTORY`, `ROUNDS` and `REPORT` with a slow model of a whole site, on drawn histories. The
+  model's figures and alarms take no account of levels. src/forecast.tests draws longer histories of
+  one marker.
 - src/requests.tests compares settlement with a simulated site whose true heights are known, as
   references move and the instrument is knocked.
 - src/main.tests runs the server through crashes, a bad disk and races, including between the

@@ -91,6 +91,8 @@ fn latest_steps(state: State, marker: Name, last: Sample) -> Steps {
       and result.time.micros() == steps.time_between(result.start.at, last.at, state, marker)
   }
 
+  // Usually one marker has been there all week. Subtracting stops at the earliest Moment, so the
+  // week is tested too.
   spec is_sound = is_sample_of(state, marker, last)
   if state.sample_as_of(marker, last.at - week) is some(start)
       and last.at - start.at >= week
