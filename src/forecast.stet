@@ -54,6 +54,8 @@ pub fn at_sample(state: State, marker: Name, last: Sample, limit: Limit) -> Fore
   }
 
   Steps { start, time } = latest_steps(state, marker, last)
+
+  // The steps can start at only one sample, so there's only one trend.
   prove if is_sample_of(state, marker, last) {
     every other: Sample {
       if steps.is_start(other, last, state, marker) { other == start }
@@ -142,7 +144,6 @@ fn first_past(state: State, marker: Name, last: Sample, time: Duration) -> Sampl
   // A proof can't follow `partition_point` through reads of the disk.
   var low = 0, high = replacements.size
   while low < high {
-    invariant 0 <= low <= high <= replacements.size
     invariant if is_sound and low > 0 {
       steps.time_before(replacements[low - 1], state, marker) <= time.micros()
     }
@@ -156,13 +157,6 @@ fn first_past(state: State, marker: Name, last: Sample, time: Duration) -> Sampl
       low = middle + 1
     } else {
       high = middle
-    }
-  }
-
-  prove every it in history.replacements(state, marker) {
-    if it <= last.at {
-      (low > 0 and it <= replacements[low - 1])
-        or (low < replacements.size and it >= replacements[low])
     }
   }
 

@@ -238,8 +238,6 @@ pub fn catch_up(edit state: State, allowed: Duration) -> Bool {
 
   deadline = Clock.monotonic() + allowed
   for marker in state.markers.all().keys() {
-    invariant if saved_rates_are_right(old state) { saved_rates_are_right(state) }
-
     if save_old_rates(edit state, marker) and Clock.monotonic() >= deadline { return false }
   }
 
@@ -259,8 +257,6 @@ pub fn save_old_rates(edit state: State, marker: Name) -> Bool {
   saved = newest.first_where(((_, row)) => row.step_time is not none)?.0
   missing = replacements.filter(at => at <= latest and (saved is not some((_, last)) or last < at))
   for at in missing.sorted() {
-    invariant if saved_rates_are_right(old state) { saved_rates_are_right(state) }
-
     step_time = forecast.step_time_before(state, marker, at)
     state.old_rates.put((marker, at), OldRate { rate: old_rate(state, marker, at), step_time })
   }

@@ -98,11 +98,6 @@ pub proof fn replacing_keeps_the_forecast(
   claim first.settlement == last.settlement
   claim if is_trend(trend, last, state, marker) { is_trend(trend, first, state, marker) }
 
-  prove history.follows_at(state.samples, marker, first.at, history.replacements(state, marker))
-
   stands_still(last.at, first.at - 1us, state, marker)
   prove time_by(first.at, state, marker) == time_by(last.at, state, marker)
-  prove every start: Sample {
-    if is_start(start, last, state, marker) { is_start(start, first, state, marker) }
-  }
 }

@@ -38,12 +38,6 @@ pub proof fn alerts_decide(buildings: [Figures], state: State, at: Moment) {
   } by {
     levels_decide(levels, each, state, at)
   }
-
-  prove every building: Name, levels: AlertLevels {
-    if state.buildings.row(building)?.is_retired != false {
-      building_keeps(levels, state, building, at)
-    }
-  }
 }
 
 proof fn levels_decide(levels: AlertLevels, building: Figures, state: State, at: Moment) {
@@ -51,19 +45,6 @@ proof fn levels_decide(levels: AlertLevels, building: Figures, state: State, at:
   require verdict.keeps_limits(building), verdict.was_all_measured(building, at)
   claim alerts.keeps_levels(state, building, levels)
     == building_keeps(levels, state, building.name, at)
-
-  prove every it in building.markers {
-    alerts.marker_is_calm(state, it, levels, building.limits)
-      == marker_keeps(levels, state, it.name, building.name, at)
-  }
-
-  prove every span in building.spans {
-    every near: Station, far: Station {
-      if span.joins(near, far) and levels.tilt is some(level) {
-        verdict.is_within(span.lean?.tilt, level) == span_keeps(levels, state, near, far, at)
-      }
-    }
-  }
 }
 
 // What a round records of itself makes no difference to what's on alert.
@@ -79,10 +60,6 @@ pub proof fn records_change_no_alert(was: State, now: State, at: Moment) {
 
   prove every name: Name, last: Sample, trend: Mm? {
     steps.is_trend(trend, last, now, name) == steps.is_trend(trend, last, was, name)
-  }
-
-  prove every name: Name, building: Name, levels: AlertLevels {
-    marker_keeps(levels, now, name, building, at) == marker_keeps(levels, was, name, building, at)
   }
 
   prove every building: Name, levels: AlertLevels {

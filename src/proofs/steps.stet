@@ -59,13 +59,6 @@ pub proof fn ignores_the_future(at: Moment, was: State, now: State, marker: Name
     == walk(at, was.samples, marker, history.replacements(was, marker))
 
   if at - 1us < at { ignores_the_future(at - 1us, was, now, marker) }
-  prove every time in history.replacements(was, marker) {
-    if time <= at { history.replacements(now, marker).has(time) }
-  }
-
-  prove every time in history.replacements(now, marker) {
-    if time <= at { history.replacements(was, marker).has(time) }
-  }
 }
 
 // If the steps go back far enough within one marker's samples, that's where they start.
