@@ -46,10 +46,11 @@
 - Acceleration compares two intervals of at least a day each. It's shown, and has no limit.
 - A trusted reference that the instrument couldn't see counts against a round being usable.
 - A replacement's first reading counts as a measurement, though it can show no movement.
-- A limit stays exceeded, and an alert stands, while its marker is unread. Both are listed even after
-  an unusable round.
-- A round's verdict, alarms and alerts stay as they were first reported. `STATUS`, `SHOW`, `HISTORY`,
-  `FORECAST` and the figures in `REPORT` follow later replacements, withdrawals, limits and walls.
+- A limit stays exceeded, and an alert stands, while its marker is unread. Both are listed even
+  after an unusable round.
+- A round's verdict, alarms and alerts stay as they were first reported. `STATUS`, `SHOW`,
+  `HISTORY`, `FORECAST` and the figures in `REPORT` follow later replacements, withdrawals, limits
+  and walls.
 - `STATUS` uses the levels in force at the latest round's time, so a stage that has begun since then
   doesn't count yet.
 - An `ALERT` with four dashes still counts as that stage's levels, so it ends the earlier ones.

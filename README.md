@@ -206,9 +206,9 @@ command that's added later (`State.rules` in src/state.stet):
 - No round, reading, alarm or alert that was recorded has been changed or removed.
 - Each marker's settlement starts at zero. From each sample to the next, it stays the same if the
   marker was replaced in between, and otherwise grows by exactly what it sank.
-- The walls' saved progress equals what their whole history gives, and so does the steps' time that's
-  saved with a replacement. Each old marker's saved rate is over just the limits that its history
-  says.
+- The walls' saved progress equals what their whole history gives, and so does the steps' time
+  that's saved with a replacement. Each old marker's saved rate is over just the limits that its
+  history says.
 - A new round is recorded as `safe` or `alert` exactly when it's usable, there are buildings, each
   has markers, it measured every one, and no settlement, rate or tilt is over its limit. Of the two,
   it's `safe` exactly when nothing is on alert by the levels in force at its time (src/safety.stet).
