@@ -1,9 +1,7 @@
 # Notes
 
 ## Open questions
-1. **Where does a marker's `due` go among its alerts in `REPORT`?** The ticket puts it last in
-   `STATUS`, and has `REPORT` list alerts as it does alarms, which is by name. So there it comes
-   first, before `rate` and `settlement`.
+None.
 
 ## Rules that must always hold
 1. A bumped instrument never appears as every building moving, unless the bump is undone within
@@ -25,6 +23,8 @@
 12. Alert levels only ever turn `safe` into `alert`. They never change another verdict, a figure or
     an alarm.
 13. A replacement's first reading changes neither a marker's `trend` nor its `due`.
+14. A discarded reading has no part in any figure that's worked out afterwards.
+15. Discarding changes no figure of another marker, nor of a span between two others.
 
 ## Other rules
 - Rule 2's "beyond the tolerance" is measured from the range of the holding references' readings. So
@@ -49,8 +49,16 @@
 - A limit stays exceeded, and an alert stands, while its marker is unread. Both are listed even
   after an unusable round.
 - A round's verdict, alarms and alerts stay as they were first reported. `STATUS`, `SHOW`,
-  `HISTORY`, `FORECAST` and the figures in `REPORT` follow later replacements, withdrawals, limits
-  and walls.
+  `HISTORY`, `FORECAST` and the figures in `REPORT` follow later replacements, withdrawals,
+  discards, limits and walls.
+- A discard leaves its round as it was in `READINGS` and `ROUNDS`, and resending the round doesn't
+  bring the sample back.
+- A marker whose reading in the latest round is discarded is `unread` in `STATUS`, so by rule 5 the
+  site isn't `safe` until a round measures it again.
+- A repeated `DISCARD` is `OK` however old it has become. A time with no sample is `ERR missing`
+  even if it's out of reach or in the future.
+- `REPORT` lists alarms and alerts by name, so a marker's `due` comes first there, and last in
+  `STATUS`.
 - `STATUS` uses the levels in force at the latest round's time, so a stage that has begun since then
   doesn't count yet.
 - An `ALERT` with four dashes still counts as that stage's levels, so it ends the earlier ones.
@@ -62,7 +70,8 @@
   before its markers, and they before their building.
 - A site holds 100 references, 100 buildings, 1,000 markers, 2,000 places on walls and 100 stages,
   counting retired markers and buildings. A span that's kept from an earlier layout takes a place. A
-  marker can be replaced 1,000 times, and `REPLACE` and `UNREPLACE` can reach back 10,000 samples. A
-  line has at most 128 KB, and a height is within 10 km of zero.
+  marker can be replaced 1,000 times, and `REPLACE`, `UNREPLACE` and `DISCARD` can reach back 10,000
+  samples, not counting discarded ones. A line has at most 128 KB, and a height is within 10 km of
+  zero.
 - A `WALL` is refused with `ERR full walls` if the spans that it keeps don't fit.
 - A wrong token, a line that isn't a command, or a storage failure closes the connection.
