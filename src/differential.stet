@@ -114,7 +114,7 @@ pub fn compare(state: State, pair: Pair, at: Moment, earlier: Progress?) -> Prog
   Progress { through: at, comparison }
 }
 
-// Whether the progress counted a round that a marker's replacement at this time changes.
+// Whether the progress counted a round that a marker's replacement or discard at this time changes.
 fn Progress.is_spoiled(self, pair: Pair, marker: Name, at: Moment) -> Bool {
   (pair.near == marker or pair.far == marker) and @comparison is some(last) and last.levels.at >= at
 }
@@ -125,7 +125,7 @@ pub spec fn has_forgotten(was: Saved, now: Saved, marker: Name, at: Moment) -> B
   }
 }
 
-// Drops the progress that a marker's replacement at this time makes wrong.
+// Drops the progress that a marker's replacement or discard at this time makes wrong.
 pub fn forget_from(edit saved: Saved, marker: Name, at: Moment) {
   claim has_forgotten(old saved, saved, marker, at)
 

@@ -108,6 +108,7 @@ test "each role is kept to its own commands" {
       "UNALERT b -",
       "ALERTS b",
       "FORECAST b",
+      "DISCARD A 2020-01-01T00:00:00Z",
     ] {
       expect send("instrument", request) == "ERR denied instrument"
     }

@@ -274,7 +274,7 @@ pub spec fn has_forgotten(was: OldRates, now: OldRates, marker: Name, at: Moment
   }
 }
 
-// Drops the rates that a marker's replacement at this time may make wrong.
+// Drops the rates that a marker's replacement or discard at this time may make wrong.
 pub fn forget_from(edit saved: OldRates, marker: Name, at: Moment) {
   claim has_forgotten(old saved, saved, marker, at)
 

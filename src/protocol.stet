@@ -16,6 +16,7 @@ pub type Setup =
   | stage(Stage)
   | replace(marker: Name, at: Moment)
   | unreplace(marker: Name, at: Moment)
+  | discard(marker: Name, at: Moment)
   | alert(building: Name, stage: Text, levels: AlertLevels)
   | unalert(building: Name, stage: Text)
   | retire(name: Name)
@@ -62,6 +63,7 @@ fn parse_setup(words: [Str]) -> Setup? {
     })
     ["REPLACE", marker, at] => :replace(parse_name(marker), parse_time(at))
     ["UNREPLACE", marker, at] => :unreplace(parse_name(marker), parse_time(at))
+    ["DISCARD", marker, at] => :discard(parse_name(marker), parse_time(at))
     ["ALERT", building, stage, settlement, rate, tilt, days] => :alert(
       parse_name(building),
       parse_stage(stage),
@@ -106,6 +108,7 @@ table usage(command: Str) -> Str? {
   "STAGE"      => "STAGE name start depth"
   "REPLACE"    => "REPLACE marker time"
   "UNREPLACE"  => "UNREPLACE marker time"
+  "DISCARD"    => "DISCARD marker time"
   "ALERT"      => "ALERT building stage settlement=mm rate=mm tilt=mm days=n"
   "UNALERT"    => "UNALERT building stage"
   "RETIRE"     => "RETIRE name"

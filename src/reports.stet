@@ -39,7 +39,7 @@ pub fn answer(state: State, query: Query, settings: Settings, now: Moment) -> Te
 data Status { at: Moment, judged: Verdict, buildings: List<Figures>, on_alert: List<Alert> }
 
 // Judges the latest round again, by today's limits, levels and stages, and with any replacements
-// since.
+// or discards since.
 fn judge_now(state: State, settings: Settings, now: Moment) -> Status? {
   claim every at: Moment {
     if state.rounds.row(at) is not none { result is some(it) and at <= it.at }

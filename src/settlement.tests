@@ -106,9 +106,8 @@ test "a replacement has to be of a marker, and within reach" {
   expect site.send("REPLACE A {hour(0)}") == "ERR full replacements"
 }
 
-test "a replacement or its withdrawal can reach back 10,000 readings" {
-  var site = site_with_marker()
-  site.set_up(["REPLACE A {hour(0)}"])
+// A sinks a millimeter an hour, from hour 0 through hour 10,000.
+fn add_long_history(edit site: Bench) {
   round = state.Round { verdict: :safe, shift: 0, moved: [], exceeded: 0, unread: 0, ignored: 0 }
   for n in 0..=10_000 {
     site.state.rounds.put(hour(n), round)
@@ -116,6 +115,12 @@ test "a replacement or its withdrawal can reach back 10,000 readings" {
   }
 
   site.now = hour(10_000)
+}
+
+test "a replacement or its withdrawal can reach back 10,000 readings" {
+  var site = site_with_marker()
+  site.set_up(["REPLACE A {hour(0)}"])
+  add_long_history(edit site)
   expect site.send("REPLACE A {hour(0)}") == "ERR old {hour(0)}"
   site.set_up(["REPLACE A {hour(1)}"])
   expect settlements(edit site, "A").last() == "9999.00"
@@ -123,6 +128,22 @@ test "a replacement or its withdrawal can reach back 10,000 readings" {
   expect site.send("UNREPLACE A {hour(0)}") == "ERR old {hour(0)}"
   site.set_up(["UNREPLACE A {hour(1)}"])
   expect settlements(edit site, "A").last() == "10000.00"
+}
+
+test "a discard reaches back just as far, and can be sent again from beyond that" {
+  var site = site_with_marker()
+  add_long_history(edit site)
+  expect site.send("DISCARD A {hour(0)}") == "ERR old {hour(0)}"
+  expect site.send("DISCARD A {hour(-1)}") == "ERR missing {hour(-1)}"
+  site.set_up(["DISCARD A {hour(1)}"])
+  expect settlements(edit site, "A").last() == "10000.00"
+
+  site.set_up(["DISCARD A {hour(0)}"])
+  expect settlements(edit site, "A").last() == "9998.00"
+
+  for n in 10_001..=10_002 { _ = site.steady(n, "A={-n}") }
+  expect site.send("DISCARD A {hour(2)}") == "ERR old {hour(2)}"
+  site.set_up(["DISCARD A {hour(1)}"])
 }
 
 // ## Withdrawing a replacement

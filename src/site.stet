@@ -91,6 +91,7 @@ pub fn apply(edit state: State, setup: Setup) {
     :stage(stage) => set_stage(edit state, stage)
     :replace(marker, at) => replace_marker(edit state, marker, at)
     :unreplace(marker, at) => withdraw_replacement(edit state, marker, at)
+    :discard(marker, at) => discard_reading(edit state, marker, at)
     :alert(building, stage, levels) => set_levels(edit state, building, stage, levels)
     :unalert(building, stage) => set_levels(edit state, building, stage, none)
     :retire(name) => retire(edit state, name)
@@ -194,6 +195,15 @@ fn withdraw_replacement(edit state: State, name: Name, at: Moment) {
   recalculate_from(edit state, name, marker, at)
 }
 
+// The round and its readings stay as they were recorded. Only the marker's sample goes.
+fn discard_reading(edit state: State, name: Name, at: Moment) {
+  marker = state.markers.get(name) else fail reject(:missing, name)
+  if state.discards.has((name, at)) { return }
+  if not state.samples.has((name, at)) { fail reject(:missing, "{at}") }
+  recalculate_from(edit state, name, marker, at, drops_sample: true)
+  state.discards.insert((name, at), ())
+}
+
 // It's the same marker, except perhaps for a replacement at this time.
 spec fn differs_only_at(at: Moment, was: Marker?, now: Marker?) -> Bool {
   was is some(before)
@@ -205,8 +215,15 @@ spec fn differs_only_at(at: Moment, was: Marker?, now: Marker?) -> Bool {
     }
 }
 
-// Saves a marker that has gained or lost a replacement at `at`, and all that follows from that.
-fn recalculate_from(edit state: State, name: Name, marker: Marker, at: Moment) {
+// Saves a marker that has gained or lost a replacement at `at`, or drops its sample there, and
+// works out all that follows from that.
+fn recalculate_from(
+  edit state: State,
+  name: Name,
+  marker: Marker,
+  at: Moment,
+  drops_sample: Bool = false,
+) {
   proved require differs_only_at(at, state.markers.row(name), marker)
   claim if succeeds {
     state.markers.row(name) == marker and state.markers.differs_only_at(old state.markers, name)
@@ -216,7 +233,12 @@ fn recalculate_from(edit state: State, name: Name, marker: Marker, at: Moment) {
     history.is_consistent(state) and history.have_same_levels(old state.samples, state.samples)
   }
 
-  stale = state.samples_from(name, at, max_recalculated_samples) else fail reject(:old, "{at}")
+  var stale = state.samples_from(name, at, max_recalculated_samples) else fail reject(:old, "{at}")
+  if drops_sample {
+    state.samples.remove((name, at))
+    _ = stale.remove(0)
+  }
+
   previous = state.sample_before(name, at)
   fresh = settlement.recalculate(previous, stale, marker.replacements)
   put_samples(edit state.samples, name, fresh)

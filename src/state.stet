@@ -87,6 +87,10 @@ pub data State {
   readings: store.Table<Moment, List<Reading>, store.OnDisk> = store.Table(),
   samples: store.Table<(Name, Moment), Sample, store.OnDisk> = store.Table(),
 
+  // By marker and round, the readings that the engineer set aside. Their samples are gone, so no
+  // figure can use them.
+  discards: store.Table<(Name, Moment), (), store.OnDisk> = store.Table(),
+
   // By marker and replacement. It's a shortcut too, through a marker that's replaced day after day.
   old_rates: store.Table<(Name, Moment), OldRate, store.OnDisk> = store.Table(),
 
@@ -119,13 +123,19 @@ pub State is saved_state.Stored {
 
     tx.guard_rule("a new round is later than all the others", rounds_are_in_order)
 
-    levels_are_fixed = after.samples.all_changes(before.samples, ((_, at), was, now) => {
-      sample = now else return false
+    levels_are_fixed = after.samples.all_changes(before.samples, ((marker, at), was, now) => {
+      sample = now else return after.discards.has((marker, at))
       sample.at == at
         and if was is some(it) { it.level == sample.level } else { not before.rounds.has(at) }
     })
 
     tx.guard_rule("a sample comes with its round, and keeps its level", levels_are_fixed)
+
+    discards_are_final = after.discards.all_changes(before.discards, (key, was, _) => {
+      was is none and before.samples.has(key) and not after.samples.has(key)
+    })
+
+    tx.guard_rule("a discard takes a sample away, and is never undone", discards_are_final)
 
     markers_are_kept = after.markers.all_changes(before.markers, (_, was, now) => {
       marker = was else return true

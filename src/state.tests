@@ -110,3 +110,27 @@ test "a round's alerts can't be removed" {
   after.alerts.remove(("b", "A", "settlement", bench.january(2)))
   expect bench.broken_rule(site.state, after) == "a round is never changed or removed"
 }
+
+test "a discard has to take away a sample that was there" {
+  rule = "a discard takes a sample away, and is never undone"
+  expect broken_by(state => state.discards.put(("A", hour(each(2, 3))), ())) == rule
+  expect broken_by(state => {
+    state.samples.remove(("A", hour(2)))
+    state.discards.put(("A", hour(2)), ())
+  }) is none
+}
+
+test "a discard can't be removed, and its sample can't come back" {
+  var site = Bench.with_wall()
+  _ = site.sweep(hour(0), "A=0 B=0")
+  site.set_up(["DISCARD A {hour(0)}"])
+
+  var forgotten = copy site.state, revived = copy site.state
+  forgotten.discards.remove(("A", hour(0)))
+  expect bench.broken_rule(site.state, forgotten)
+    == "a discard takes a sample away, and is never undone"
+
+  put_sample(edit revived, 0, 0, 0)
+  expect bench.broken_rule(site.state, revived)
+    == "a sample comes with its round, and keeps its level"
+}

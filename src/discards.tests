@@ -1,0 +1,137 @@
+// Setting aside a wild shot.
+import ./bench { Bench, january }
+
+// A reads these heights on each day from the first, and B reads 0.
+fn site_where_a_reads(heights: [Int]) -> Bench {
+  var site = Bench.with_wall()
+  for i, height in heights { _ = site.day(i + 1, "A={height} B=0") }
+  site
+}
+
+fn Bench.discard(edit self, marker: Str, day: Int) { @set_up(["DISCARD {marker} {january(day)}"]) }
+
+fn Bench.has_samples_on(edit self, marker: Str, days: [Int]) -> Bool {
+  times = @report("HISTORY {marker}").map(line => Text(line.words().list()[1]))
+  times == days.map(day => "{january(day)}")
+}
+
+test "discarding a wild shot clears its alarm at once" {
+  var site = site_where_a_reads([0, -1, -16, -3])
+  expect site.report("STATUS").has("exceeded b A rate=-13.00 limit=4.00 at={january(4)}")
+
+  for _ in 0..2 {
+    site.discard("A", 3)
+    expect site.report("STATUS") == ["site safe round={january(4)} stage=-"]
+    expect site.report("SHOW b")[0]
+      == "marker A settlement=3.00 rate=1.00 acceleration=0.00 at={january(4)}"
+    expect site.has_samples_on("A", [1, 2, 4])
+  }
+}
+
+test "with its first reading discarded, a marker and its wall start from the second" {
+  var site = site_where_a_reads([30, 0, -1])
+  expect site.report("STATUS")[1..] == [
+    "exceeded b A settlement=31.00 limit=25.00 at={january(3)}",
+    "exceeded b north tilt=-3.10 limit=2.00 at={january(3)}",
+  ]
+
+  site.discard("A", 1)
+  expect site.report("STATUS") == ["site safe round={january(3)} stage=-"]
+  shown = site.report("SHOW b")
+  expect shown[0] == "marker A settlement=1.00 rate=1.00 acceleration=- at={january(3)}"
+  expect shown[2] == "wall north differential=-1.00 tilt=-0.10 ratio=1:10000 at={january(3)}"
+}
+
+test "a discarded shot raises no alert a week later" {
+  is_discarded = each(false, true)
+  var site = Bench.with_wall()
+  site.set_up(["ALERT b - settlement=- rate=- tilt=- days=14"])
+  for day in 1..=4 { _ = site.day(day, "A={if day == 2 { 20 } else { 0 }} B=0") }
+  if is_discarded { site.discard("A", 2) }
+
+  for day in 5..=8 {
+    reply = site.day(day, "A=0 B=0")
+    if is_discarded { expect reply.starts_with("OK safe ") }
+  }
+
+  (verdict, outlook) = if is_discarded {
+    ("safe", "trend=0.00 due=-")
+  } else {
+    ("alert", "trend=2.86 due=8")
+  }
+
+  expect site.day(9, "A=0 B=0").starts_with("OK {verdict} ")
+  expect site.report("FORECAST b")[0] == "marker A settlement=0.00 {outlook} at={january(9)}"
+}
+
+test "with a new marker's first reading discarded, its second carries the settlement forward" {
+  var site = site_where_a_reads([0, -2])
+  site.replace("A", january(3))
+  for i, height in [55, 40, 39] { _ = site.day(3 + i, "A={height} B=0") }
+  expect site.report("SHOW b")[0].starts_with("marker A settlement=18.00 ")
+
+  site.discard("A", 3)
+  expect site.report("HISTORY A")[2..] == [
+    "sample {january(4)} level=40.00 settlement=2.00 rate=2.00 acceleration=- stage=- replaced",
+    "sample {january(5)} level=39.00 settlement=3.00 rate=1.00 acceleration=- stage=-",
+  ]
+  expect site.report("SHOW b")[2].starts_with("wall north differential=-3.00 tilt=-0.30 ")
+}
+
+test "a new marker doesn't keep the rate of the old one's discarded shot" {
+  var site = site_where_a_reads([0, -1, -16, 40])
+  site.replace("A", january(4))
+  expect site.report("SHOW b")[0].starts_with("marker A settlement=16.00 rate=15.00 ")
+
+  site.discard("A", 3)
+  expect site.report("SHOW b")[0].starts_with("marker A settlement=1.00 rate=1.00 ")
+}
+
+test "only a marker's sample can be discarded, and a refusal changes nothing" {
+  var site = site_where_a_reads([0])
+  _ = site.day(2, "B=0")
+  expect site.sweep(january(3), "A=0 B=0", references: [0, 0]).starts_with("OK unusable ")
+  _ = site.day(4, "A=0 B=0")
+
+  for name in ["Z", "R1"] {
+    expect site.send("DISCARD {name} {january(1)}") == "ERR missing {name}"
+  }
+
+  for at in [january(2), january(3), january(5), january(1) + 1us, january(4) - 1us] {
+    expect site.send("DISCARD A {at}") == "ERR missing {at}"
+  }
+
+  expect site.send("DISCARD A") == "ERR usage DISCARD marker time"
+  expect site.has_samples_on("A", [1, 4])
+}
+
+test "a marker whose latest reading is discarded is unread, so the site isn't safe" {
+  var site = site_where_a_reads([0, -16])
+  site.discard("A", 2)
+  expect site.report("STATUS")
+    == ["site incomplete round={january(2)} stage=-", "unread b A last={january(1)}"]
+
+  site.discard("A", 1)
+  expect site.report("STATUS")[1..] == ["unread b A last=-"]
+  expect site.report("SHOW b")[2] == "wall north differential=- tilt=- ratio=- at=-"
+  expect site.day(3, "A=-30 B=0").starts_with("OK safe ")
+}
+
+test "the round stays as it was sent, and resending it doesn't bring the sample back" {
+  var site = site_where_a_reads([0])
+  reply = site.day(2, "A=-16 B=0")
+  (rounds, readings) = (site.report("ROUNDS"), site.report("READINGS {january(2)}"))
+
+  site.discard("A", 2)
+  expect site.day(2, "A=-16 B=0") == reply
+  expect site.report("ROUNDS") == rounds and site.report("READINGS {january(2)}") == readings
+  expect site.has_samples_on("A", [1])
+}
+
+test "a retired marker's reading can be discarded, and it stays retired" {
+  var site = site_where_a_reads([30, 0, -1])
+  site.set_up(["RETIRE north", "RETIRE A"])
+  site.discard("A", 1)
+  expect site.has_samples_on("A", [2, 3])
+  expect site.report("SHOW b").size == 1
+}
