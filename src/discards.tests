@@ -135,3 +135,38 @@ test "a retired marker's reading can be discarded, and it stays retired" {
   expect site.has_samples_on("A", [2, 3])
   expect site.report("SHOW b").size == 1
 }
+
+// ## In the report
+
+test "the report lists discards after the replacements, by marker and then time" {
+  var site = Bench.with_wall()
+  for i, markers in ["A=0 B=0", "A=-3 B=2", "A=0 B=3", "A=0 B=0"] { _ = site.day(i + 1, markers) }
+  site.replace("B", january(4))
+  for (marker, day) in [("B", 3), ("B", 2), ("A", 2)] { site.discard(marker, day) }
+  expect site.report("REPORT b") == [
+    "stage - from=- depth=- rounds=4 unusable=0",
+    "  settlement=0.00@A change=0.00@A rate=0.00@A acceleration=0.00@A tilt=0.00@north",
+    "  replaced B at={january(4)}",
+    "  discarded A at={january(2)}",
+    "  discarded B at={january(2)}",
+    "  discarded B at={january(3)}",
+  ]
+}
+
+test "a discard is listed in its round's stage and building, beside the alarm that it raised" {
+  var site = site_where_a_reads([0, -16])
+  site.set_up(["BUILDING c {bench.limits}", "STAGE dig {january(2)} 3"])
+  site.set_up(["RETIRE north", "RETIRE A"])
+  site.discard("A", 2)
+  site.discard("B", 1)
+  expect site.report("REPORT b") == [
+    "stage - from=- depth=- rounds=1 unusable=0",
+    "  settlement=0.00@A change=0.00@A rate=- acceleration=- tilt=-",
+    "  discarded B at={january(1)}",
+    "stage dig from={january(2)} depth=3.00 rounds=1 unusable=0",
+    "  settlement=0.00@B change=0.00@B rate=- acceleration=- tilt=-",
+    "  exceeded b A rate=16.00 limit=4.00 at={january(2)} last={january(2)} worst=16.00@{january(2)}",
+    "  discarded A at={january(2)}",
+  ]
+  expect not site.send("REPORT c").contains("discarded")
+}

@@ -172,6 +172,7 @@ fn report(state: State, building: Name) -> List<Text> {
     }
 
     for (marker, at) in summary.replacements { lines.push("  replaced {marker} at={at}") }
+    for (marker, at) in summary.discards { lines.push("  discarded {marker} at={at}") }
   }
 
   lines

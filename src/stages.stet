@@ -27,6 +27,7 @@ pub data Summary {
   alarms: List<Alarm> = [],
   alerts: List<Alarm> = [],
   replacements: List<(Name, Moment)> = [],
+  discards: List<(Name, Moment)> = [],
 }
 
 // Both ends are included.
@@ -45,13 +46,16 @@ pub fn summarize(state: State, building: Name) -> List<Summary> {
 
   breached = breached_series(state.breaches, building)
   alerted = breached_series(state.alerts, building)
+  discards = discards_of(state, building)
   var summaries = List<Summary>(), earlier = Map<Pair, Progress>()
   for i, start in starts {
     invariant if history.is_consistent(state) { walls.can_start_from(state, earlier) }
 
     end = if starts.get(i + 1) is some(next) { next - 1us } else { latest }
     known = figures.of_building(state, building, end, with_retired: true, earlier: earlier)
-    summaries.push(summarize_period(state, known, breached, alerted, Period { start, end }))
+    var summary = summarize_period(state, known, breached, alerted, Period { start, end })
+    summary.discards = discards.filter(((_, at)) => start <= at <= end)
+    summaries.push(summary)
     earlier = Map.of(known.spans, span => (span.pair, span.progress))
   }
 
@@ -113,6 +117,12 @@ fn raise(edit peak: Peak?, figure: Mm?, subject: Str) {
   value = figure else return
   if peak is some(highest) and highest.value.abs() >= value.abs() { return }
   peak = Peak { value, subject }
+}
+
+// In order of marker and then time. Retired markers count too.
+fn discards_of(state: State, building: Name) -> List<(Name, Moment)> {
+  markers = state.markers.all().to_list().filter(((_, marker)) => marker.building == building)
+  markers.flat_map(((name, _)) => state.discards.all().under(name).keys())
 }
 
 // This skips from one series to the next, since each may have a breach for every round.
