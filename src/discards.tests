@@ -170,3 +170,56 @@ test "a discard is listed in its round's stage and building, beside the alarm th
   ]
   expect not site.send("REPORT c").contains("discarded")
 }
+
+// ## What must never happen
+
+// A's reading may be wild by this much, and is then discarded that many rounds later.
+type Delay = Int where 0 <= it <= 5
+data Turn { heights: [i8; 3], wild: (i16, Delay)?, hides_b: Bool, replaces_a: Bool }
+type Turns = List<Turn> where it.size <= 20
+
+// Every figure, but not what the rounds recorded or the list of discards.
+fn Bench.figures(edit self) -> List<Text> {
+  ["STATUS", "SHOW b", "SHOW b {january(4)}", "FORECAST b", "HISTORY A", "HISTORY B", "REPORT b"]
+    .flat_map(query => @report(query))
+    .filter(line => not ["  exceeded ", "  alert ", "  discarded "].any(it => line.starts_with(it)))
+}
+
+// Those of B, of C and of the bay between them.
+fn Bench.other_figures(edit self) -> List<Text> {
+  ["SHOW b", "FORECAST b", "HISTORY B", "HISTORY C"]
+    .flat_map(query => @report(query))
+    .filter(
+      line => not ["marker A ", "wall north ", "wall north:A:"].any(it => line.starts_with(it))
+    )
+}
+
+test "a discarded reading might never have been taken, and discarding it changes no others" (
+  turns: Turns,
+) {
+  set_time_limit(120s)
+  var site = Bench.at_zero(3, "settlement=100 rate=50 tilt=9", "A B C")
+  site.set_up(["WALL north A@0 B@4 C@8", "ALERT b - settlement=50 rate=20 tilt=4 days=14"])
+  site.set_up(["STAGE dig {january(3)} 3"])
+  var never_read = copy site, waiting = List<(Int, Moment)>()
+  for n, turn in turns {
+    at = january(1) + 12h * n
+    if turn.replaces_a {
+      site.replace("A", at)
+      never_read.replace("A", at)
+    }
+
+    [a, b, c] = turn.heights
+    others: Text = if turn.hides_b { "C={c}" } else { "B={b} C={c}" }
+    _ = site.sweep(at, "A={Int(a) + (turn.wild?.0 else 0)} {others}")
+    _ = never_read.sweep(at, if turn.wild is none { "A={a} {others}" } else { others })
+    if turn.wild is some((_, delay)) { waiting.push((min(n + delay, turns.size - 1), at)) }
+
+    before = site.other_figures()
+    for (_, shot) in waiting.filter(it => it.0 == n) { site.set_up(["DISCARD A {shot}"]) }
+    expect site.other_figures() == before
+
+    waiting.retain(it => it.0 > n)
+    if waiting.is_empty() { expect site.figures() == never_read.figures() }
+  }
+}

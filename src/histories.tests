@@ -58,6 +58,7 @@ type Chore =
   | unalert(Point, StageName?)
   | replace(Point, When)
   | unreplace(which: u8)  // of all the replacements so far
+  | discard(Point, RoundsAgo)
   | lay_out(WallName, Layout)
   | retire(Point)
   | add(Point)
@@ -153,6 +154,12 @@ fn Trial.unreplace(edit self, which: u8) {
   @model.markers[Int(point)].replacements.retain(time => time != at)
 }
 
+fn Trial.discard(edit self, point: Point, at: Moment) {
+  had_sample = @model.discard(point.name, at)
+  expect @site.send("DISCARD {point.name} {at}")
+    == if had_sample { "OK" } else { "ERR missing {at}" }
+}
+
 fn Trial.start_stage(edit self, name: Str, start: Moment) {
   other = @model.stages.first_where(it => it.start == start and it.name != name)?.name
   expect @site.send("STAGE {name} {start} 3")
@@ -204,6 +211,7 @@ fn Trial.do_chore(edit self, chore: Chore) {
       @model.markers[Int(point)].replacements.push_unique(at)
     }
     :unreplace(which) => @unreplace(which)
+    :discard(point, rounds_ago) => @discard(point, @time_of(When { rounds_ago, microseconds: 0 }))
     :lay_out(wall, layout) => @lay_out(wall, layout)
     :retire(point) => @retire(point)
     :add(point) => {
@@ -400,6 +408,12 @@ fn Trial.stage_lines(self, building: Str, title: Str, start: Moment, end: Moment
   for marker in @model.markers.filter(it => it.building == building) {
     for at in marker.replacements {
       if start <= at <= end { lines.push("  replaced {marker.name} at={at}") }
+    }
+  }
+
+  for marker in @model.markers.filter(it => it.building == building) {
+    for at in marker.discards.sorted() {
+      if start <= at <= end { lines.push("  discarded {marker.name} at={at}") }
     }
   }
 

@@ -11,6 +11,7 @@ pub data Marker {
   building: Text,
   is_retired: Bool = false,
   replacements: List<Moment> = [],
+  discards: List<Moment> = [],
 }
 
 // Each station is a marker, and how many centimeters along the wall it is.
@@ -29,7 +30,7 @@ pub data Alarm {
   is_alert: Bool = false,
 }
 
-// `levels` has the true level of each marker that the round measured.
+// `levels` has the true level of each marker that the round measured, until that's discarded.
 pub data Round { at: Moment, is_usable: Bool, levels: Map<Text, Mm>, alarms: List<Alarm> = [] }
 
 pub data Stage { name: Text, start: Moment }
@@ -66,6 +67,16 @@ fn Model.was_replaced(self, name: Str, after: Moment, through: Moment) -> Bool {
 }
 
 // ## Markers
+
+// Returns false if the marker never had a sample at that time.
+pub fn Model.discard(edit self, name: Str, at: Moment) -> Bool {
+  edit marker = @markers.first_where(it => it.name == name) else panic("the marker exists")
+  for edit round in @rounds {
+    if round.at == at and round.levels.swap_remove(name) is not none { marker.discards.push(at) }
+  }
+
+  marker.discards.has(at)
+}
 
 pub data Sample { at: Moment, level: Mm, settlement: Mm, is_replacement: Bool }
 
