@@ -312,6 +312,65 @@ test "a replacement can be withdrawn as a round arrives, and stays so after a po
   })
 }
 
+// A's third reading is wild, and the rounds count as recent.
+fn set_up_wild_shot() {
+  send_sigterm()
+  start(["--listen", "127.0.0.1:8090", "--stale-after", "100000h"])
+  reconnect()
+  rounds = ["A=0 B=0", "A=-1 B=0", "A=-16 B=0", "A=-3 B=0"]
+  set_up_wall("settlement=25 rate=4 tilt=2", "A B", "A@0 B@10", rounds)
+}
+
+const discard_shot = "DISCARD A 2026-01-03T00:00:00Z"
+
+fn discarded_lines() -> Int {
+  send("engineer", "REPORT b").lines().count(line => line.starts_with("  discarded "))
+}
+
+test "whatever fails, an acknowledged discard is kept, and it can be sent again after a restart" {
+  set_time_limit(120s)
+  with_server(() => {
+    set_up_wild_shot()
+    reply = simulate(() => send("engineer", discard_shot))
+    if reply != "OK" { wait(1m) }
+
+    reconnect()
+    if discarded_lines() == 1 {
+      expect settlements() == ["0.00", "1.00", "3.00"]
+    } else {
+      expect reply != "OK" and settlements() == ["0.00", "1.00", "16.00", "3.00"]
+      expect send("engineer", discard_shot) == "OK"
+    }
+
+    power_loss()
+    start([])
+    reconnect()
+    expect send("engineer", "STATUS") == "OK 1\nsite safe round={bench.january(4)} stage=-"
+    expect send("engineer", discard_shot) == "OK"
+    expect settlements() == ["0.00", "1.00", "3.00"] and discarded_lines() == 1
+  })
+}
+
+test "two engineers can discard a shot as its round is resent and the next arrives" {
+  with_server(() => {
+    set_up_wild_shot()
+    expect send("second", "AUTH {engineer_token}") == "OK engineer"
+    (resent, one, other) = simulate(
+      only: [],
+      () => tasks.all(
+        () => {
+          expect send_day(5, "A=-4 B=0").starts_with("OK safe ")
+          send_day(3, "A=-16 B=0")
+        },
+        () => send("engineer", discard_shot),
+        () => send("second", discard_shot),
+      ),
+    )
+    expect resent.starts_with("OK exceeded ") and one == "OK" and other == "OK"
+    expect settlements() == ["0.00", "1.00", "3.00", "4.00"] and discarded_lines() == 1
+  })
+}
+
 test "levels survive a power failure, and follow their stages" {
   with_server(() => {
     set_up_wall("settlement=25 rate=4 tilt=2", "A B", "A@0 B@10", [])
@@ -496,6 +555,7 @@ test "a write that comes between a round's changes counts in that round" {
     ("WALL north C@0 A@8", "safe", "-5.00"),
     ("WALL north B@0 A@4 C@8", "exceeded", "44.00 39.00 5.00"),
     ("RETIRE north", "safe", ""),
+    ("DISCARD B 2020-01-01T00:00:00Z", "safe", "5.00 2.00 1.00"),
   )
 
   with_new_wall(() => {

@@ -101,6 +101,18 @@ def check_alerts(engineer, instrument):
     assert {line.split()[1]: line.split()[3:5] for line in forecasts} == expected
 
 
+def check_discards(engineer):
+    """Without its first reading, marker n has sunk n + 1 mm less."""
+    timed("1,000 DISCARDs", lambda: [engineer.send(f"DISCARD {m} {hours_in(0)}") for m in MARKERS])
+    shown = timed("SHOW after them", lambda: engineer.report("SHOW tower"))
+    expected = {m: f"settlement={(ROUNDS - 1) * (n + 1)}.00" for n, m in enumerate(MARKERS)}
+    assert {line.split()[1]: line.split()[2] for line in shown[:1000]} == expected
+
+    lines = timed("REPORT after them", lambda: engineer.report("REPORT tower"))
+    discarded = [line for line in lines if line.startswith("discarded ")]
+    assert discarded == [f"discarded {m} at=2020-01-01T00:00:00.000Z" for m in sorted(MARKERS)]
+
+
 server = start()
 try:
     engineer, instrument = Client("engineer"), Client("instrument")
@@ -132,6 +144,7 @@ try:
     assert f" settlement={ROUNDS - 1}.00 " in engineer.report(f"HISTORY {MARKERS[0]}")[-1]
 
     check_alerts(engineer, Client("instrument"))
+    check_discards(engineer)
 
     server.terminate()
     assert server.wait(10) == 0, "the server didn't stop cleanly"
