@@ -66,9 +66,13 @@ pub spec fn are_all_from(found: [Sample], samples: Samples, marker: Name, at: Mo
 
 // ## Settlement
 
-// The two tables have samples at the same times, with the same levels.
-pub spec fn have_same_levels(was: Samples, now: Samples) -> Bool {
-  every marker: Name, at: Moment { now.row((marker, at))?.level == was.row((marker, at))?.level }
+// The two tables have samples at the same times, with the same levels, except that any `dropped`
+// one is gone.
+pub spec fn have_same_levels(was: Samples, now: Samples, dropped: (Name, Moment)?) -> Bool {
+  every marker: Name, at: Moment {
+    now.row((marker, at))?.level
+      == if dropped == (marker, at) { none } else { was.row((marker, at))?.level }
+  }
 }
 
 // Settlement starts at zero. A new marker carries forward the old one's, and otherwise it grows by
@@ -112,6 +116,15 @@ pub spec fn samples_are_right(state: State) -> Bool {
   is_filed_by_time(state.samples) and each_sample_has_a_round(state) and each_sample_follows(state)
 }
 
+// A discarded reading has no sample, and its round is over, so it can't be given another.
+spec fn discards_are_gone(state: State) -> Bool {
+  every marker: Name, at: Moment {
+    if state.discards.row((marker, at)) is not none {
+      state.samples.row((marker, at)) is none and state.rounds.row(at) is not none
+    }
+  }
+}
+
 pub spec fn is_watched(state: State, marker: Name, building: Name) -> Bool {
   state.markers.row(marker) is some(it) and it.building == building and not it.is_retired
 }
@@ -133,6 +146,7 @@ pub spec fn nothing_is_orphaned(state: State) -> Bool {
 pub spec fn is_consistent(state: State) -> Bool {
   nothing_is_orphaned(state)
     and samples_are_right(state)
+    and discards_are_gone(state)
     and leaning.saved_progress_is_right(state)
     and movement.saved_rates_are_right(state)
 }
@@ -149,6 +163,12 @@ pub spec fn keeps_rounds(was: State, now: State) -> Bool {
   keeps_alarms(was, now) and every at: Moment {
     (if was.rounds.row(at) is some(it) { now.rounds.row(at) == it })
       and if was.readings.row(at) is some(it) { now.readings.row(at) == it }
+  }
+}
+
+pub spec fn keeps_discards(was: State, now: State) -> Bool {
+  every key: (Name, Moment) {
+    if was.discards.row(key) is not none { now.discards.row(key) is not none }
   }
 }
 

@@ -31,6 +31,10 @@ spec fn stays_watched(name: Name, was: State, now: State) -> Bool {
     }
 }
 
+spec fn discarded_by(setup: Setup) -> (Name, Moment)? {
+  if setup is :discard(marker, at) { (marker, at) } else { none }
+}
+
 pub fn apply(edit state: State, setup: Setup) {
   claim if succeeds and history.is_consistent(old state) { history.is_consistent(state) }
 
@@ -54,6 +58,18 @@ pub fn apply(edit state: State, setup: Setup) {
       history.replacements(state, name).has(at)
         == (setup == :replace(name, at)
           or (setup != :unreplace(name, at) and history.replacements(old state, name).has(at)))
+    }
+  }
+
+  // A discard takes away that one sample, and no command touches any other's level.
+  claim if succeeds and history.is_consistent(old state) {
+    history.have_same_levels(old state.samples, state.samples, discarded_by(setup))
+  }
+
+  claim every key: (Name, Moment) {
+    if succeeds {
+      (state.discards.row(key) is not none)
+        == (discarded_by(setup) == key or (old state).discards.row(key) is not none)
     }
   }
 
@@ -197,6 +213,12 @@ fn withdraw_replacement(edit state: State, name: Name, at: Moment) {
 
 // The round and its readings stay as they were recorded. Only the marker's sample goes.
 fn discard_reading(edit state: State, name: Name, at: Moment) {
+  // Sending it again changes nothing, and nor does a refusal.
+  spec is_repeat = (old state).discards.row((name, at)) is not none
+  claim if is_repeat or fails { identical(state, old state) }
+  claim if is_repeat and state.markers.row(name) is not none { succeeds }
+  claim if succeeds { is_repeat or (old state).samples.row((name, at)) is not none }
+
   marker = state.markers.get(name) else fail reject(:missing, name)
   if state.discards.has((name, at)) { return }
   if not state.samples.has((name, at)) { fail reject(:missing, "{at}") }
@@ -225,18 +247,28 @@ fn recalculate_from(
   drops_sample: Bool = false,
 ) {
   proved require differs_only_at(at, state.markers.row(name), marker)
+  proved require if drops_sample { state.samples.row((name, at)) is not none }
+  spec dropped = if drops_sample { some((name, at)) } else { none }
+  claim if fails { identical(state, old state) }
   claim if succeeds {
     state.markers.row(name) == marker and state.markers.differs_only_at(old state.markers, name)
   }
 
   claim if succeeds and history.is_consistent(old state) {
-    history.is_consistent(state) and history.have_same_levels(old state.samples, state.samples)
+    history.is_consistent(state)
+      and history.have_same_levels(old state.samples, state.samples, dropped)
   }
 
   var stale = state.samples_from(name, at, max_recalculated_samples) else fail reject(:old, "{at}")
+  spec found = stale
   if drops_sample {
     state.samples.remove((name, at))
     _ = stale.remove(0)
+  }
+
+  spec remaining = state.samples
+  proof if drops_sample and history.is_consistent(old state) {
+    first_was_dropped(old state.samples, remaining, name, at, found, stale)
   }
 
   previous = state.sample_before(name, at)
@@ -247,8 +279,8 @@ fn recalculate_from(
   movement.forget_from(edit state.old_rates, name, at)
 
   proof if history.is_consistent(old state) {
-    samples_were_recalculated(old state, state, name, at, previous, stale, fresh)
-    progress_was_forgotten(old state, state, name, at)
+    samples_were_recalculated(old state, remaining, state, name, at, previous, stale, fresh)
+    progress_was_forgotten(old state, state, name, at, dropped)
     movement.rates_are_kept(old state, state)
   }
 

@@ -164,6 +164,7 @@ pub State is saved_state.Stored {
     // These are proved for every change, and never run. Only tests skip the proofs.
     if not tx.skips_proof {
       proved require history.keeps_rounds(before, after)
+      proved require history.keeps_discards(before, after)
       proved require if history.is_consistent(before) { history.is_consistent(after) }
       proved require if history.is_consistent(before) {
         safety.new_rounds_are_judged(before, after)

@@ -110,9 +110,9 @@ pub proof fn ignores_the_future(
 // Progress is still right if that's all that has changed.
 pub proof fn is_still_right(progress: Progress, pair: Pair, was: State, now: State) {
   require is_right(progress, was, pair)
-  require every marker: Name, time: Moment {
+  require every time: Moment {
     if time <= progress.through {
-      now.samples.row((marker, time))?.level == was.samples.row((marker, time))?.level
+      levels_at(now.samples, pair, time) == levels_at(was.samples, pair, time)
     }
   }
 

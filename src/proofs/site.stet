@@ -14,10 +14,36 @@ spec fn are_put(was: Samples, now: Samples, name: Name, fresh: [Sample]) -> Bool
   }
 }
 
-// Each sample from the replacement on follows the one before it in the list, which is also the one
-// before it in the table. The earlier ones are untouched.
+// The table is as it was, except that it may have lost the marker's sample at this time.
+spec fn may_have_dropped(was: Samples, now: Samples, name: Name, at: Moment) -> Bool {
+  every marker: Name, time: Moment {
+    now.row((marker, time)) == was.row((marker, time))
+      or (marker == name and time == at and now.row((marker, time)) is none)
+  }
+}
+
+// The list and the table lost the same sample.
+proof fn first_was_dropped(
+  was: Samples,
+  now: Samples,
+  name: Name,
+  at: Moment,
+  found: [Sample],
+  rest: [Sample],
+) {
+  require history.are_all_from(found, was, name, at), was.row((name, at)) is not none
+  require may_have_dropped(was, now, name, at), now.row((name, at)) is none
+  require found.size > 0, rest == found[1..]
+  claim history.are_all_from(rest, now, name, at)
+
+  prove found[0].at == at
+}
+
+// Each sample from `at` on follows the one before it in the list, which is also the one before it
+// in the table. The earlier ones are untouched.
 proof fn samples_were_recalculated(
   was: State,
+  remaining: Samples,
   now: State,
   name: Name,
   at: Moment,
@@ -28,12 +54,13 @@ proof fn samples_were_recalculated(
   require history.samples_are_right(was),
     identical(now.rounds, was.rounds),
     is_changed_at(at, was, now, name)
-  require history.is_previous(previous, was.samples, name, at)
-  require history.are_all_from(stale, was.samples, name, at)
+  require may_have_dropped(was.samples, remaining, name, at)
+  require history.is_previous(previous, remaining, name, at)
+  require history.are_all_from(stale, remaining, name, at)
   require settlement.are_recalculated(fresh, previous, stale, history.replacements(now, name))
-  require are_put(was.samples, now.samples, name, fresh)
+  require are_put(remaining, now.samples, name, fresh)
   claim history.samples_are_right(now)
-  claim history.have_same_levels(was.samples, now.samples)
+  claim history.have_same_levels(remaining, now.samples, none)
 
   prove every marker: Name, time: Moment {
     if marker != name or time < at {
@@ -41,7 +68,7 @@ proof fn samples_were_recalculated(
     }
   }
 
-  prove history.have_same_levels(was.samples, now.samples)
+  prove history.have_same_levels(remaining, now.samples, none)
 
   // The list left no sample out, so its neighbors are neighbors in the table.
   prove every i, it in fresh {
@@ -66,11 +93,18 @@ proof fn samples_were_recalculated(
   }
 }
 
-proof fn progress_was_forgotten(was: State, now: State, name: Name, at: Moment) {
+proof fn progress_was_forgotten(
+  was: State,
+  now: State,
+  name: Name,
+  at: Moment,
+  dropped: (Name, Moment)?,
+) {
   require leaning.saved_progress_is_right(was),
     identical(now.rounds, was.rounds),
     is_changed_at(at, was, now, name)
-  require history.have_same_levels(was.samples, now.samples)
+  require history.have_same_levels(was.samples, now.samples, dropped)
+  require dropped is none or dropped == (name, at)
   require differential.has_forgotten(was.progress, now.progress, name, at)
   claim leaning.saved_progress_is_right(now)
 
