@@ -1,7 +1,7 @@
 part of movement
 
 // Later samples and replacements make no difference to a sample's rate.
-proof fn ignores_the_future(
+pub proof fn ignores_the_future(
   was: Samples,
   now: Samples,
   marker: Name,
