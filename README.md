@@ -81,11 +81,12 @@ between.
 | `STAGE name start depth` | Add or correct a stage of digging, before or after it starts |
 | `REPLACE marker time` | Say that readings from that time on are of a new marker. Any that have already arrived are recalculated |
 | `UNREPLACE marker time` | Withdraw the replacement at exactly that time, even of a retired marker. Every figure is then as if it had never been sent, but recorded verdicts and alarms stay. If there's none, as when this is sent twice, the reply is `ERR missing time` |
+| `DISCARD marker time` | Set aside the marker's reading in the round at exactly that time, even of a retired marker. **This can't be undone.** Sending it again is `OK`, and changes nothing. If the marker never had a sample then, the reply is `ERR missing time` |
 | `ALERT building stage settlement=mm rate=mm tilt=mm days=n` | Give a building's alert levels for a stage, in place of any that it had. `days` is from 1 to 365, and any of the four may be `-`, for none |
 | `UNALERT building stage` | Remove them. The reply is `OK` even if there were none |
 | `RETIRE name` | Stop using any of the above |
 | `STATUS` | Read the verdict now, with exceeded limits, alerts, unread markers and moved references |
-| `REPORT building` | Read each stage's largest figures at its end, the limits exceeded during it, its alerts, and its replacements. Each `exceeded` or `alert` line has the first value, and ends with the `worst`: the largest, up or down, or the smallest `due`, and the earliest on a tie |
+| `REPORT building` | Read each stage's largest figures at its end, the limits exceeded during it, its alerts, its replacements, and its discarded readings. Each `exceeded` or `alert` line has the first value, and ends with the `worst`: the largest, up or down, or the smallest `due`, and the earliest on a tie |
 | `SHOW building [time]` | Read every marker, and each wall's spans |
 | `FORECAST building` | Read each marker's `trend`, and the days until it's `due` to reach its settlement limit. This needs no levels |
 | `ALERTS building` | Read its alert levels, in order of time |
@@ -118,6 +119,15 @@ three.
 **`REPORT` lists only the alarms that rounds recorded,** for figures that they measured. A limit
 that just stands from before, or that was lowered while its marker was unread, shows in the verdict
 and in `STATUS`.
+
+**`DISCARD` is for a wild shot, and can't be undone,** so check the time in `HISTORY` first. Every
+figure is then worked out from the marker's other readings, for past times too. `HISTORY` no longer
+lists the sample, and the shot's alarms and alerts leave `STATUS` at once. `REPORT` keeps those that
+rounds recorded, and ends the round's stage with `discarded marker at=time`, in order of marker and
+then time. If the shot was in the latest round, its marker is `unread` until the next. Discarding a
+marker's first reading, or one just before or after a replacement, also loses any real movement
+between it and the same marker's nearest reading. It reaches back 10,000 samples, as `REPLACE` does,
+and beyond that the reply is `ERR old time`.
 
 **A settlement, rate or tilt is on alert if it's over its level, up or down, but not over its
 limit.** A `due` is on alert if it's less than `days`. Levels are in force from their stage's start
@@ -153,13 +163,13 @@ after the bays, in order of their nearer marker and then their further one, and 
 twice. Retiring the wall forgets them. Layouts that an older build overwrote are gone.
 
 Each round carries these figures on from the one before. After a `WALL`, a late `REPLACE`, an
-`UNREPLACE` or an upgrade, the first round works out the spans that need it from their history, as
-`SHOW` and `REPORT` do for past times. That's quick unless two neighbors were long read in different
-rounds, which costs about 0.2 s a span for two years of hourly rounds. slow/years.py times that
-case. The rate and the steps' time before each replacement are saved too, and the first round after
-an upgrade works those out. Until then, `FORECAST` takes about 0.2 s for a marker that was replaced
-1,000 times. `REPORT` reads all of a building's recorded alarms and alerts, at about 0.25 s a
-million.
+`UNREPLACE`, a `DISCARD` or an upgrade, the first round works out the spans that need it from their
+history, as `SHOW` and `REPORT` do for past times. That's quick unless two neighbors were long read
+in different rounds, which costs about 0.2 s a span for two years of hourly rounds. slow/years.py
+times that case. The rate and the steps' time before each replacement are saved too, and the first
+round after an upgrade works those out. Until then, `FORECAST` takes about 0.2 s for a marker that
+was replaced 1,000 times. `REPORT` reads all of a building's recorded alarms and alerts, at about
+0.25 s a million.
 
 A read has no time limit. With hundreds of such spans, `STATUS`, `SHOW` or `REPORT` can take
 minutes, and then gives its whole answer: `SHOW` took about two minutes with 870. Rounds and other
@@ -201,9 +211,10 @@ round has caught up, `STATUS` and `SHOW` for the present are quick again.
 - A resent round gets its first result and changes nothing. Once past the check of the clock, a
   round is refused only if it differs from the one at its time, is late, or reads a marker twice.
 
-**After every write,** including a late `REPLACE`, an `UNREPLACE`, each part of catching up, and any
-command that's added later (`State.rules` in src/state.stet):
+**After every write,** including a late `REPLACE`, an `UNREPLACE`, a `DISCARD`, each part of
+catching up, and any command that's added later (`State.rules` in src/state.stet):
 - No round, reading, alarm or alert that was recorded has been changed or removed.
+- A discarded reading stays discarded, and has no sample.
 - Each marker's settlement starts at zero. From each sample to the next, it stays the same if the
   marker was replaced in between, and otherwise grows by exactly what it sank.
 - The walls' saved progress equals what their whole history gives, and so does the steps' time
@@ -218,6 +229,8 @@ command that's added later (`State.rules` in src/state.stet):
 - Two markers that were a span of a wall stay one, while both are on it.
 - A marker has just the replacements that were reported and not withdrawn. Its settlements and its
   walls' differentials follow from those, so a withdrawn one leaves no trace in them.
+- A `DISCARD` that's accepted takes away just that sample. Every other keeps its level, and no other
+  command adds or removes one. Sent again, it changes nothing.
 - Alert levels stay as they were last given, until they're removed or their building or stage is
   retired. `ALERT` and `UNALERT` change nothing else.
 - They leave a reference as the rounds found it, unless they give it another level or retire it.
@@ -233,6 +246,11 @@ command that's added later (`State.rules` in src/state.stet):
 - A marker's `trend` and `due` follow the rules above, over its whole history (src/steps.stet and
   src/forecast.stet). At a new marker's first sample, its settlement and trend are those of the old
   one's last, and so its `due` is too.
+- A marker's settlement, trend and the limits that its rate is over depend only on the levels of its
+  own samples and on its replacements, and a span's differential only on its two markers'
+  (src/independence.stet). So a discarded reading has no part in them, and discarding changes none
+  of another marker's, or of a span between two others. For acceleration, and the exact rate that's
+  shown, that's only tested.
 - Alerts only ever decide between `safe` and `alert`, and change no other verdict
   (src/verdict.stet).
 - `STATUS` judges the latest round. It's `safe` or `alert` on the same terms as a round, by today's
@@ -248,19 +266,22 @@ consistent and that every write keeps it so, and nothing checks that of data fro
 
 **Checked on every write,** as the server runs: a round, its readings, its alarms and its alerts
 are never changed or removed, and a new round is the latest. A sample is added only with its round,
-which is usable, and keeps its level. A marker keeps its building, and loses at most one
-replacement. A round with no shift is recorded as `unusable`. One that's `safe` or `alert` has a
-settlement within the limit for every marker, and a `safe` one counts no alerts.
+which is usable, and keeps its level. It's removed only by a discard, which is never undone. A
+marker keeps its building, and loses at most one replacement. A round with no shift is recorded as
+`unusable`. One that's `safe` or `alert` has a settlement within the limit for every marker, and a
+`safe` one counts no alerts.
 
 **Only tested:** everything else. That includes parsing, the flags, the check of the clock, the
 site's quotas, that the engineer's commands save what they were given, the wording of replies, the
 signs of rate and tilt, acceleration, the names and order of spans and when a wall forgets one, a
 round's counts and which alarms and alerts it records, which alerts `STATUS` lists, that `FORECAST`
-is given the right limit, the peaks, stages and worst values in `REPORT`, and surviving crashes.
+is given the right limit, that a `DISCARD` within reach is accepted, the peaks, stages, worst values
+and discards in `REPORT`, and surviving crashes.
 - src/histories.tests compares the replies to rounds, `STATUS`, `SHOW`, `FORECAST`, `ALERTS`,
   `HISTORY`, `ROUNDS` and `REPORT` with a slow model of a whole site, on drawn histories. The
   model's figures and alarms take no account of levels. src/forecast.tests draws longer histories of
   one marker.
+- src/discards.tests compares a site that discards its wild shots with one that never took them.
 - src/requests.tests compares settlement with a simulated site whose true heights are known, as
   references move and the instrument is knocked.
 - src/main.tests runs the server through crashes, a bad disk and races, including between the
