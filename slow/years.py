@@ -1,8 +1,8 @@
 #!/usr/bin/env python3
 """Times rounds after two years of hourly ones, in which neighbors are read in turn and markers are
-often replaced. The building has alert levels, so each round makes a forecast. Then it adds many
-walls, and tries a read that takes minutes and a crash while a round catches up. It takes five to
-ten minutes.
+often replaced. The building has alert levels, so each round makes a forecast. Then it discards the
+oldest readings in reach, adds many walls, and tries a read that takes minutes and a crash while a
+round catches up. It takes five to ten minutes.
 
 After `stet build`, run `slow/years.py tmp/main 7400`."""
 import os
@@ -84,6 +84,13 @@ with tempfile.TemporaryDirectory() as data, ThreadPoolExecutor() as background:
         replaced = statistics.median(times[16000:16500])
         print(f"a round after 950 replacements in a row: {replaced * 1000:.1f} ms")
         assert replaced < 5 * early, "rounds went back through the replacements"
+
+        # M0 has hundreds of replacements since then, and M3 is never read with its neighbors.
+        for marker, hour in [("M0", HOURS - 10_000), ("M3", 0)]:
+            began = time.monotonic()
+            engineer(f"DISCARD {marker} {hours_in(hour)}")
+            print(f"DISCARD {marker}: {time.monotonic() - began:.2f} s")
+        print(f"SHOW after them: {time_show('SHOW tower')[1]:.2f} s")
 
         # Comparing these from the start takes longer than the store allows one change.
         for near in range(2, MARKERS, 2):
