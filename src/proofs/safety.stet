@@ -54,10 +54,6 @@ pub proof fn records_change_no_alert(was: State, now: State, at: Moment) {
   require identical(now.stages, was.stages), identical(now.alert_levels, was.alert_levels)
   claim is_within_levels(now, at) == is_within_levels(was, at)
 
-  prove every building: Name, levels: AlertLevels {
-    alerts.are_in_force(levels, now, building, at) == alerts.are_in_force(levels, was, building, at)
-  }
-
   prove every name: Name, last: Sample, trend: Mm? {
     steps.is_trend(trend, last, now, name) == steps.is_trend(trend, last, was, name)
   }

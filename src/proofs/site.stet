@@ -35,8 +35,6 @@ proof fn first_was_dropped(
   require may_have_dropped(was, now, name, at), now.row((name, at)) is none
   require found.size > 0, rest == found[1..]
   claim history.are_all_from(rest, now, name, at)
-
-  prove found[0].at == at
 }
 
 // Each sample from `at` on follows the one before it in the list, which is also the one before it
