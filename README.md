@@ -196,12 +196,13 @@ round has caught up, `STATUS` and `SHOW` for the present are quick again.
 - It's usable only if at least three references agree with its shift, including more than half of
   the trusted ones, and fewer of the rest agree with any one other shift. An unusable round measures
   no marker and changes no reference.
-- If that many held still, to within the tolerance of each other, its shift is within their range,
-  however far the instrument was bumped before it and whatever the others did. It's usable unless as
-  many of the others agree with one shift.
-- While more than half of all the references hold and are read, trusted or not, the shift is never
-  more than the tolerance outside the range of their readings. Holding means that this range is at
-  most twice the tolerance.
+- Say that at least three references, including more than half of the trusted ones, held still to
+  within the tolerance of each other. Then the round is usable, unless as many of the others agree
+  with one shift. Its shift is within the range of the shifts that those references show, however
+  far the instrument was bumped before the round and whatever the others did.
+- Say that more than half of all the references, trusted or not, are read and show shifts within
+  twice the tolerance of each other. Then the others can't pull the round's shift more than the
+  tolerance outside that range.
 - A marker gets a sample exactly when it was read between trusted references that agree, and the
   sample's level is its height minus the shift.
 - If the instrument is knocked once during the round, however hard, no level is out by more than the
@@ -211,72 +212,83 @@ round has caught up, `STATUS` and `SHOW` for the present are quick again.
 - A resent round gets its first result and changes nothing. Once past the check of the clock, a
   round is refused only if it differs from the one at its time, is late, or reads a marker twice.
 
-**After every write,** including a late `REPLACE`, an `UNREPLACE`, a `DISCARD`, each part of
-catching up, and any command that's added later (`State.rules` in src/state.stet):
+**After every write,** of any kind (`State.rules` in src/state.stet):
 - No round, reading, alarm or alert that was recorded has been changed or removed.
 - A discarded reading stays discarded, and has no sample.
 - Each marker's settlement starts at zero. From each sample to the next, it stays the same if the
   marker was replaced in between, and otherwise grows by exactly what it sank.
-- The walls' saved progress equals what their whole history gives, and so does the steps' time
-  that's saved with a replacement. Each old marker's saved rate is over just the limits that its
-  history says.
+- The figures that are saved to keep rounds quick give the same differentials, trends and rate
+  alarms as going through the whole history would.
 - A new round is recorded as `safe` or `alert` exactly when it's usable, there are buildings, each
   has markers, it measured every one, and no settlement, rate or tilt is over its limit. Of the two,
   it's `safe` exactly when nothing is on alert by the levels in force at its time (src/safety.stet).
 
-**Of the engineer's commands** (src/site.stet):
+**Of the engineer's commands** that are accepted (src/site.stet):
 - A building loses a wall or a marker only when that one is retired by name.
 - Two markers that were a span of a wall stay one, while both are on it.
 - A marker has just the replacements that were reported and not withdrawn. Its settlements and its
   walls' differentials follow from those, so a withdrawn one leaves no trace in them.
-- A `DISCARD` that's accepted takes away just that sample. Every other keeps its level, and no other
-  command adds or removes one. Sent again, it changes nothing.
+- A `DISCARD` takes away just that sample, and every other keeps its level. Sent again, it changes
+  nothing. No other command of the engineer's adds or removes a sample.
 - Alert levels stay as they were last given, until they're removed or their building or stage is
   retired. `ALERT` and `UNALERT` change nothing else.
-- They leave a reference as the rounds found it, unless they give it another level or retire it.
+- A reference stays as the rounds found it, until it's given another level or retired.
 
-**Of the figures** that rounds, `STATUS`, `SHOW` and `REPORT` work from:
-- They leave out none of a building's markers or spans, and use each marker's latest sample.
+**Of the figures** that rounds, `STATUS`, `SHOW`, `FORECAST` and `REPORT` work from:
+- They leave out none of a building's spans or markers in use, and use each marker's latest sample.
 - A span's differential follows the rule above, over every round that measured both its markers
   (src/leaning.stet). So it's zero if both sank equally, whichever rounds missed them, once the
-  replacements are reported. And it's the same after a replacement as it was just before.
+  replacements are reported. When a new marker is first read with its neighbor, it's the same as it
+  was before the replacement.
 - A rate or a tilt is over a limit exactly when the movement behind it is, so rounding never
   matters. For a day from a new marker's first sample, its rate is also over any limit that the old
   marker's last one was, so that reading never clears the alarm (src/movement.stet).
 - A marker's `trend` and `due` follow the rules above, over its whole history (src/steps.stet and
   src/forecast.stet). At a new marker's first sample, its settlement and trend are those of the old
   one's last, and so its `due` is too.
-- A marker's settlement, trend and the limits that its rate is over depend only on the levels of its
-  own samples and on its replacements, and a span's differential only on its two markers'
-  (src/independence.stet). So a discarded reading has no part in them, and discarding changes none
-  of another marker's, or of a span between two others. For acceleration, and the exact rate that's
-  shown, that's only tested.
+- A marker's settlement and trend, and whether its rate is over a limit, depend only on its own
+  samples and replacements. A span's differential depends only on its two markers'
+  (src/independence.stet). So a discarded reading has no part in these figures, and discarding
+  doesn't change them for another marker, or for a span between two others. For acceleration, and
+  the exact rate that's shown, that's only tested.
 - Alerts only ever decide between `safe` and `alert`, and change no other verdict
   (src/verdict.stet).
-- `STATUS` judges the latest round. It's `safe` or `alert` on the same terms as a round, by today's
-  site, if that round is also recent, and is `unusable` exactly when that round was.
+- The verdict in `STATUS` is of the latest round. It's `safe` or `alert` on the same terms as a
+  round, by today's site, if that round is also recent. It's `unusable` exactly when that round was.
 
 **Of each request:** it's run only for the role whose token was verified on its connection. Only the
 instrument's role sends rounds, and only the engineer's reads or changes anything else.
 
-**Where the proofs stop.** They start from a parsed request and end at the figures, before those are
-put into words. They cover calls that return, and don't rule out a panic or a slow answer. They take
-the store and the comparing of tokens on trust. Those about saved data show that a new site is
-consistent and that every write keeps it so, and nothing checks that of data from an older build.
+**Where the proofs stop.**
+- They're about the code that takes in a round, changes the site and works out the figures. That
+  it's handed just what was sent, and that the reply says what it found, is only tested.
+- They go by the limits, wall distances and stage times that are saved. That those are the ones the
+  engineer last gave is only tested.
+- They don't say that the engineer's commands are accepted. That a good one is, such as a `REPLACE`
+  or a `DISCARD` within reach, is only tested.
+- Most of them rely on the saved data being consistent. That's proved of a new site, and every write
+  keeps it so, but nothing checks it of data from an older build.
+- They don't rule out a panic or a slow answer, and they take the store and the comparing of tokens
+  on trust.
 
 **Checked on every write,** as the server runs: a round, its readings, its alarms and its alerts
 are never changed or removed, and a new round is the latest. A sample is added only with its round,
 which is usable, and keeps its level. It's removed only by a discard, which is never undone. A
-marker keeps its building, and loses at most one replacement. A round with no shift is recorded as
-`unusable`. One that's `safe` or `alert` has a settlement within the limit for every marker, and a
-`safe` one counts no alerts.
+marker keeps its building, and no write withdraws more than one of its replacements. A round with no
+shift is recorded as `unusable`. One that's `safe` or `alert` has a settlement within the limit for
+every marker, and a `safe` one counts no alerts.
 
-**Only tested:** everything else. That includes parsing, the flags, the check of the clock, the
-site's quotas, that the engineer's commands save what they were given, the wording of replies, the
-signs of rate and tilt, acceleration, the names and order of spans and when a wall forgets one, a
-round's counts and which alarms and alerts it records, which alerts `STATUS` lists, that `FORECAST`
-is given the right limit, that a `DISCARD` within reach is accepted, the peaks, stages, worst values
-and discards in `REPORT`, and surviving crashes.
+**Only tested:** everything else. That includes:
+- Reading the flags and the tokens, the check of the clock, the site's quotas, and surviving
+  crashes.
+- That the shift is exactly the median vote, the signs of rate and tilt, and acceleration.
+- The names and order of spans, and when a wall forgets one.
+- A round's counts and its `moved` list, and which alarms and alerts it records.
+- All that `STATUS` lists below its verdict, including which limits are exceeded.
+- That `FORECAST` is given the right limit, and the peaks, stages, worst values and discards in
+  `REPORT`.
+
+The main tests are these:
 - src/histories.tests compares the replies to rounds, `STATUS`, `SHOW`, `FORECAST`, `ALERTS`,
   `HISTORY`, `ROUNDS` and `REPORT` with a slow model of a whole site, on drawn histories. The
   model's figures and alarms take no account of levels. src/forecast.tests draws longer histories of
