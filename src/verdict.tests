@@ -1,4 +1,4 @@
-import ./bench { Bench, hour }
+import ./bench { Bench, hour, january }
 
 fn watched_site() -> Bench {
   var site = Bench(references: 3)
@@ -100,4 +100,56 @@ test "a building needs all three limits" {
   expect site.send("BUILDING chawl").starts_with("ERR usage")
   expect site.send("BUILDING chawl settlement=10 tilt=2 rate=3") == "ERR bad rate"
   expect site.send("BUILDING chawl settlement=-1 rate=3 tilt=2") == "ERR bad settlement"
+}
+
+// ## A building with no wall
+
+test "a building with two markers and no wall is incomplete, until a wall shows its tilt" {
+  var site = Bench.with_wall()
+  site.set_up(["RETIRE north"])
+  for (day, markers) in [(1, "A=0 B=0"), (10, "A=0 B=-24")] {
+    expect site.day(day, markers)
+      == "OK incomplete shift=0.00 moved=- exceeded=0 unread=0 ignored=0"
+  }
+
+  expect site.report("STATUS") == ["site incomplete round={january(10)} stage=-", "unwalled b"]
+
+  site.set_up(["WALL north A@0 B@10"])
+  expect site.report("STATUS") == [
+    "site exceeded round={january(10)} stage=-",
+    "exceeded b north tilt=2.40 limit=2.00 at={january(10)}",
+  ]
+}
+
+test "a building with one marker in use needs no wall" {
+  var site = Bench.with_wall()
+  site.set_up(["RETIRE north", "RETIRE B"])
+  expect site.day(1, "A=0").starts_with("OK safe ")
+  expect site.report("STATUS") == ["site safe round={january(1)} stage=-"]
+}
+
+test "a missing wall is listed before its building's unread markers, whatever the verdict" {
+  var site = Bench.with_wall()
+  site.set_up(["BUILDING c {bench.limits}", "MARKER C c", "MARKER D c"])
+  _ = site.day(1, "A=0 B=0 C=0 D=0")
+  expect site.day(2, "A=-5 C=0").starts_with("OK exceeded ")
+  expect site.report("STATUS")[1..] == [
+    "exceeded b A rate=5.00 limit=4.00 at={january(2)}",
+    "unread b B last={january(1)}",
+    "unwalled c",
+    "unread c D last={january(1)}",
+  ]
+}
+
+test "retiring the last wall ends a safe status or an alert, but not the round's record" {
+  (level, verdict) = each(("1", "safe"), ("0", "alert"))
+  var site = Bench.with_wall()
+  site.set_up(["ALERT b - settlement={level} rate=- tilt=- days=-"])
+  _ = site.day(1, "A=0 B=0")
+  reply = site.day(2, "A=-1 B=0")
+  expect reply.starts_with("OK {verdict} ")
+
+  site.set_up(["RETIRE north"])
+  expect site.report("STATUS")[0] == "site incomplete round={january(2)} stage=-"
+  expect site.day(2, "A=-1 B=0") == reply
 }
