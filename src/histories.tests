@@ -278,6 +278,7 @@ fn Trial.check_status(edit self) {
   lines.append((@model.alarms() + @model.alerts()).map(alarm => alarm.line()))
   for building, _ in @model.buildings {
     if @model.watched(building).is_empty() { lines.push("unmarked {building}") }
+    if @model.is_unwalled(building) { lines.push("unwalled {building}") }
     for marker in @model.unread(round).filter(it => it.building == building) {
       last = @model.samples(marker.name, round.at).last()?.at
       lines.push("unread {building} {marker.name} last={dash(last)}")

@@ -318,11 +318,15 @@ pub fn Model.unread(self, round: Round) -> List<Marker> {
   @markers.filter(it => not it.is_retired and not round.levels.has(it.name))
 }
 
+pub fn Model.is_unwalled(self, building: Str) -> Bool {
+  @watched(building).size >= 2 and @walls.all(it => it.building != building)
+}
+
 pub fn Model.verdict(self, round: Round, age: Duration) -> Text {
   if not round.is_usable { return "unusable" }
   if not @alarms().is_empty() { return "exceeded" }
   if age > 2h { return "stale" }
-  has_gaps = @buildings.any((name, _) => @watched(name).is_empty())
+  has_gaps = @buildings.any((name, _) => @watched(name).is_empty() or @is_unwalled(name))
   if has_gaps or @buildings.is_empty() or not @unread(round).is_empty() { return "incomplete" }
   if @alerts().is_empty() { "safe" } else { "alert" }
 }

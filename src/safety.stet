@@ -50,6 +50,17 @@ spec fn is_covered(state: State) -> Bool {
   }
 }
 
+// Any building that has two markers in use has a wall, so its tilt is checked.
+spec fn is_walled(state: State) -> Bool {
+  every building: Name, one: Name, other: Name {
+    if one != other
+        and history.is_watched(state, one, building)
+        and history.is_watched(state, other, building) {
+      any name: Name { state.walls.row(name)?.building == building }
+    }
+  }
+}
+
 spec fn markers_are_safe(state: State, at: Moment) -> Bool {
   every name: Name {
     if state.markers.row(name) is some(it) and not it.is_retired {
@@ -70,9 +81,10 @@ spec fn walls_are_safe(state: State, at: Moment) -> Bool {
   }
 }
 
-// There are buildings, each has markers, all were measured, and nothing is over its limit.
+// There are buildings, each has markers and any wall that it needs, all the markers were measured,
+// and nothing is over its limit.
 pub spec fn is_within_limits(state: State, at: Moment) -> Bool {
-  is_covered(state) and markers_are_safe(state, at) and walls_are_safe(state, at)
+  is_covered(state) and is_walled(state) and markers_are_safe(state, at) and walls_are_safe(state, at)
 }
 
 spec fn marker_keeps(
