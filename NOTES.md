@@ -25,6 +25,7 @@ None.
 13. A replacement's first reading changes neither a marker's `trend` nor its `due`.
 14. A discarded reading has no part in any figure that's worked out afterwards.
 15. Discarding changes no figure of another marker, nor of a span between two others.
+16. The site is never `safe` or `alert` while a building with two or more markers has no wall.
 
 ## Other rules
 - Rule 2's "beyond the tolerance" is measured from the range of the holding references' readings. So
@@ -57,6 +58,8 @@ None.
   site isn't `safe` until a round measures it again.
 - A repeated `DISCARD` is `OK` however old it has become. A time with no sample is `ERR missing`
   even if it's out of reach or in the future.
+- One wall is enough for a building, even if some of its markers are on none. `STATUS` lists
+  `unwalled building` just before that building's `unread` lines, whatever the verdict.
 - `REPORT` lists alarms and alerts by name, so a marker's `due` comes first there, and last in
   `STATUS`.
 - `STATUS` uses the levels in force at the latest round's time, so a stage that has begun since then

@@ -85,7 +85,7 @@ between.
 | `ALERT building stage settlement=mm rate=mm tilt=mm days=n` | Give a building's alert levels for a stage, in place of any that it had. `days` is from 1 to 365, and any of the four may be `-`, for none |
 | `UNALERT building stage` | Remove them. The reply is `OK` even if there were none |
 | `RETIRE name` | Stop using any of the above |
-| `STATUS` | Read the verdict now, with exceeded limits, alerts, unread markers and moved references |
+| `STATUS` | Read the verdict now, with exceeded limits, alerts, `unmarked` and `unwalled` buildings, unread markers and moved references |
 | `REPORT building` | Read each stage's largest figures at its end, the limits exceeded during it, its alerts, its replacements, and its discarded readings. Each `exceeded` or `alert` line has the first value, and ends with the `worst`: the largest, up or down, or the smallest `due`, and the earliest on a tie |
 | `SHOW building [time]` | Read every marker, and each wall's spans |
 | `FORECAST building` | Read each marker's `trend`, and the days until it's `due` to reach its settlement limit. This needs no levels |
@@ -104,7 +104,7 @@ again. The verdict is the first of these that applies:
 | `unusable` | Fewer than three references agree, or no more than half of the trusted ones do, or as many of the others, trusted or not, agree with some other shift |
 | `exceeded` | A settlement, rate or tilt is over its limit, up or down |
 | `stale` | There's no recent round (only in `STATUS`) |
-| `incomplete` | The round missed a marker, a building has no markers, or there are no buildings |
+| `incomplete` | The round missed a marker, a building has no markers, one with two or more in use has no wall, or there are no buildings |
 | `alert` | Something is on alert |
 | `safe` | None of those |
 
@@ -149,6 +149,9 @@ if settlement is already over the limit, or if it would be over 365.
 24 hours after that, the rate is the faster, up or down, of its own and the one shown for the old
 marker's last sample. On a tie it's its own. Acceleration is `-` while the samples that it compares
 span a replacement.
+
+**Tilt is checked only along walls.** So a building with two or more markers needs one, and a
+building with one marker has no tilt checked.
 
 A wall is checked from end to end and in each bay, and each of those spans compares its two markers
 only at rounds that measured both. Their `differential` is zero at the first such round. From one to
@@ -220,8 +223,9 @@ round has caught up, `STATUS` and `SHOW` for the present are quick again.
 - The figures that are saved to keep rounds quick give the same differentials, trends and rate
   alarms as going through the whole history would.
 - A new round is recorded as `safe` or `alert` exactly when it's usable, there are buildings, each
-  has markers, it measured every one, and no settlement, rate or tilt is over its limit. Of the two,
-  it's `safe` exactly when nothing is on alert by the levels in force at its time (src/safety.stet).
+  has markers, each with two or more has a wall, it measured every marker, and no settlement, rate
+  or tilt is over its limit. Of the two, it's `safe` exactly when nothing is on alert by the levels
+  in force at its time (src/safety.stet).
 
 **Of the engineer's commands** that are accepted (src/site.stet):
 - A building loses a wall or a marker only when that one is retired by name.

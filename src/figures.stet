@@ -33,7 +33,7 @@ spec fn is_listed(marker: Marker?, building: Name, with_retired: Bool) -> Bool {
   marker is some(it) and it.building == building and (with_retired or not it.is_retired)
 }
 
-// It has each of the building's markers, and no others.
+// It has each of the building's markers once, and no others.
 spec fn has_its_markers(
   found: [MarkerFigures],
   state: State,
@@ -43,6 +43,7 @@ spec fn has_its_markers(
   (every it in found {
     is_listed(state.markers.row(it.name), building, with_retired)
   })
+    and (every i in 0..found.size, j in 0..i { found[j].name != found[i].name })
     and every name: Name {
       if is_listed(state.markers.row(name), building, with_retired) {
         any it in found { it.name == name }
@@ -131,6 +132,7 @@ pub fn of_markers(
 
   var found = List<MarkerFigures>()
   for row in state.markers.all() {
+    invariant every it in found { _rest.rows_left().get(it.name) is none }
     invariant every name: Name {
       if is_listed(state.markers.row(name), building, with_retired)
           and _rest.rows_left().get(name) is none {

@@ -554,7 +554,7 @@ test "a write that comes between a round's changes counts in that round" {
     (replace_b, "safe", "5.00 2.00 1.00"),
     ("WALL north C@0 A@8", "safe", "-5.00"),
     ("WALL north B@0 A@4 C@8", "exceeded", "44.00 39.00 5.00"),
-    ("RETIRE north", "safe", ""),
+    ("RETIRE north", "incomplete", ""),
     ("DISCARD B 2020-01-01T00:00:00Z", "safe", "5.00 2.00 1.00"),
   )
 

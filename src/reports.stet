@@ -90,6 +90,7 @@ fn status(state: State, settings: Settings, now: Moment) -> List<Text> {
 
   for building in buildings {
     if building.markers.is_empty() { lines.push("unmarked {building.name}") }
+    if verdict.is_unwalled(building) { lines.push("unwalled {building.name}") }
     for marker in verdict.unread(building, at) {
       lines.push("unread {building.name} {marker.name} last={figure(marker.sample?.at)}")
     }

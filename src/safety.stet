@@ -84,7 +84,10 @@ spec fn walls_are_safe(state: State, at: Moment) -> Bool {
 // There are buildings, each has markers and any wall that it needs, all the markers were measured,
 // and nothing is over its limit.
 pub spec fn is_within_limits(state: State, at: Moment) -> Bool {
-  is_covered(state) and is_walled(state) and markers_are_safe(state, at) and walls_are_safe(state, at)
+  is_covered(state)
+    and is_walled(state)
+    and markers_are_safe(state, at)
+    and walls_are_safe(state, at)
 }
 
 spec fn marker_keeps(

@@ -34,7 +34,7 @@ test "a retired marker is no longer waited for, and keeps its history" {
   var site = Bench(references: 3)
   site.set_up(["BUILDING chawl {bench.limits}", "MARKER A chawl", "MARKER B chawl"])
   _ = site.steady(0, "A=0 B=0")
-  expect site.steady(1, "A=0").starts_with("OK incomplete ")
+  expect site.steady(1, "A=0") == "OK incomplete shift=0.00 moved=- exceeded=0 unread=1 ignored=0"
 
   site.set_up(["RETIRE B"])
   expect site.report("STATUS") == ["site safe round={hour(1)} stage=-"]

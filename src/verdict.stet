@@ -6,7 +6,7 @@ pub type Verdict =
   | unusable    // Too few references agreed, so the round says nothing about the buildings.
   | exceeded    // Some figure is over its limit.
   | stale       // The instrument has gone quiet.
-  | incomplete  // The round didn't measure every marker.
+  | incomplete  // The round didn't measure every marker, or a building lacks markers or a wall.
   | alert       // Some figure is near its limit.
   | safe
 
@@ -39,8 +39,13 @@ pub spec fn was_all_measured(building: Figures, at: Moment) -> Bool {
     and every marker in building.markers { marker.sample is some(sample) and sample.at == at }
 }
 
+pub spec fn are_walled(buildings: [Figures]) -> Bool {
+  every each in buildings { each.markers.size < 2 or each.spans.size > 0 }
+}
+
 pub spec fn are_all_safe(buildings: [Figures], at: Moment) -> Bool {
   buildings.size > 0
+    and are_walled(buildings)
     and every each in buildings { keeps_limits(each) and was_all_measured(each, at) }
 }
 
@@ -88,6 +93,11 @@ pub fn unread(building: Figures, at: Moment) -> List<MarkerFigures> {
   building.markers.filter(marker => marker.sample?.at != at)
 }
 
+// The building has markers that could show a tilt, but no wall to compare them on.
+pub fn is_unwalled(building: Figures) -> Bool {
+  building.markers.size >= 2 and building.spans.is_empty()
+}
+
 // Judges the site by the round at this time.
 pub fn judge(
   buildings: [Figures],
@@ -109,7 +119,10 @@ pub fn judge(
   if buildings.any(each => not breaches(each).is_empty()) { return :exceeded }
   if not is_recent { return :stale }
 
-  has_gaps = buildings.any(each => each.markers.is_empty() or not unread(each, at).is_empty())
+  has_gaps = buildings.any(each => {
+    each.markers.is_empty() or is_unwalled(each) or not unread(each, at).is_empty()
+  })
+
   if buildings.is_empty() or has_gaps { return :incomplete }
   if has_alerts { :alert } else { :safe }
 }

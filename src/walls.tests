@@ -101,6 +101,7 @@ test "a wall's name can't be taken for another building, until that wall is reti
   expect site.report("STATUS") == [
     "site exceeded round={hour(240)} stage=-",
     "exceeded chawl north:A:B tilt=3.00 limit=2.00 at={hour(240)}",
+    "unwalled temple",
   ]
   expect reply == "ERR taken north"
 

@@ -6,11 +6,45 @@ pub proof fn figures_decide(buildings: [Figures], state: State, at: Moment) {
   require every each in buildings { each.are_right(state, at) }
   claim is_within_limits(state, at) == verdict.are_all_safe(buildings, at)
 
+  spans_show_the_walls(buildings, state)
   prove every each in buildings {
     every span in each.spans { decides(span, each, state, at) }
   }
 
   if verdict.are_all_safe(buildings, at) { prove walls_are_safe(state, at) }
+}
+
+// Each marker is listed once, and a wall's ends are always a span.
+proof fn spans_show_the_walls(buildings: [Figures], state: State) {
+  require history.nothing_is_orphaned(state), figures.cover_site(buildings, state)
+  claim is_walled(state) == verdict.are_walled(buildings)
+
+  prove every each in buildings {
+    (each.spans.size > 0) == any name: Name { state.walls.row(name)?.building == each.name }
+  } by {
+    prove every name: Name {
+      if state.walls.row(name) is some(wall) and wall.building == each.name {
+        walls.is_span(wall, 0, 1)
+          and any span in each.spans { span.joins(wall.stations[0], wall.stations[1]) }
+      }
+    }
+
+    if each.spans.size > 0 {
+      prove any name: Name {
+        state.walls.row(name) is some(wall)
+          and wall.building == each.name
+          and each.spans[0].is_on(wall)
+      }
+    }
+  }
+
+  prove every each in buildings {
+    if each.markers.size >= 2 {
+      each.markers[0].name != each.markers[1].name
+        and history.is_watched(state, each.markers[0].name, each.name)
+        and history.is_watched(state, each.markers[1].name, each.name)
+    }
+  }
 }
 
 spec fn decides(span: Span, building: Figures, state: State, at: Moment) -> Bool {
