@@ -107,6 +107,53 @@ test "a forecast is of a known building's markers that are in use" {
   expect site.send("FORECAST") == "ERR usage FORECAST building"
 }
 
+// ## Gaps in the readings
+
+test "after a gap of a hundred days, a marker that sinks fast is on alert within three" {
+  var site = Bench.with_wall()
+  site.set_up(["ALERT b - settlement=- rate=- tilt=- days=14"])
+  for n in [1, 101] { _ = site.day(n, "A=0 B=0") }
+  expect site.day(102, "A=-3 B=-3").starts_with("OK safe ")
+  expect site.day(103, "A=-6 B=-6").starts_with("OK safe ")
+  expect site.day(104, "A=-9 B=-9")
+    == "OK alert shift=0.00 moved=- exceeded=0 unread=0 ignored=0 alerts=2"
+  expect site.forecasts() == ["settlement=9.00 trend=1.29 due=12"; 2]
+
+  for i, height in [-12, -15, -18] { _ = site.day(105 + i, "A={height} B={height}") }
+  expect site.forecasts() == ["settlement=18.00 trend=2.58 due=2"; 2]
+}
+
+test "the oldest step counts in part, with the same share of its settlement" {
+  var site = Bench.with_wall()
+  for (n, height) in [(1, 0), (11, -10), (12, -13), (13, -16)] { _ = site.day(n, "A={height} B=0") }
+
+  expect site.report("FORECAST b")[0]
+    == "marker A settlement=16.00 trend=1.58 due=5 at={january(13)}"
+
+  site.replace("A", january(30))
+  _ = site.day(30, "A=40 B=0")
+  expect site.forecasts()[0] == "settlement=16.00 trend=1.58 due=5"
+}
+
+// A third of the oldest step counts, which is a third of a hundredth, up for A and down for B.
+test "the oldest step's share isn't rounded by itself" {
+  var site = Bench.with_wall()
+  _ = site.day(1, "A=0 B=0")
+  _ = site.day(4, "A=0.01 B=-0.01")
+  _ = site.day(10, "A=-0.07 B=-0.08")
+  expect site.forecasts()
+    == ["settlement=0.07 trend=0.02 due=-", "settlement=0.08 trend=0.02 due=-"]
+}
+
+test "the largest movements can follow a gap of two thousand years" {
+  var site = Bench.with_wall()
+  _ = site.sweep(january(1) - 24h * 730_000, "A=10000000 B=-10000000")
+  _ = site.day(1, "A=-10000000 B=10000000")
+  _ = site.day(2, "A=10000000 B=-10000000")
+  expect site.forecasts()
+    == ["settlement=0.00 trend=-2857119.38 due=0", "settlement=0.00 trend=2857119.38 due=0"]
+}
+
 // ## One marker, for longer than src/histories.tests draws
 
 table Pause | minutes: Int {
