@@ -154,6 +154,29 @@ test "the largest movements can follow a gap of two thousand years" {
     == ["settlement=0.00 trend=-2857119.38 due=0", "settlement=0.00 trend=2857119.38 due=0"]
 }
 
+// The marker sinks steadily for that many days, by that many hundredths a day.
+type Length = Int where 1 <= it <= 20
+data Stretch { days: Length, daily: i8 }
+type Stretches = List<Stretch> where it.size <= 6
+
+test "a marker that sank steadily through each gap has the forecast of one that's read daily" (
+  stretches: Stretches,
+) {
+  set_time_limit(120s)
+  var site = Bench.with_wall(), today = 1, height: Mm = 0
+  _ = site.day(today, "A=0 B=0")
+  for Stretch { days, daily } in stretches {
+    for n in 1..=days {
+      today += 1
+      height -= Mm.units(daily)
+      _ = site.day(today, if n == days { "A={height} B={height}" } else { "B={height}" })
+    }
+
+    forecasts = site.forecasts()
+    expect forecasts[0] == forecasts[1]
+  }
+}
+
 // ## One marker, for longer than src/histories.tests draws
 
 table Pause | minutes: Int {

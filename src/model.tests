@@ -140,15 +140,18 @@ pub fn acceleration(samples: [Sample]) -> (Int, Int)? {
 
 // The trend at the last of these samples.
 pub fn trend(samples: [Sample]) -> Mm? {
-  var sunk: Mm = 0, total = 0
+  var sunk = 0, parts = 1, total = 0  // It has sunk `sunk / parts` hundredths.
   for n in reverse 1..samples.size {
-    if samples[n].is_replacement or total >= 7 * minutes_per_day { continue }
-    sunk += samples[n - 1].level - samples[n].level
-    total += minutes(samples[n - 1].at, samples[n].at)
+    if samples[n].is_replacement or total == 7 * minutes_per_day { continue }
+    length = minutes(samples[n - 1].at, samples[n].at)
+    counted = min(length, 7 * minutes_per_day - total)
+    if counted < length { (sunk, parts) = (sunk * length, length) }
+    sunk += (samples[n - 1].level - samples[n].level).units * parts * counted / length
+    total += counted
   }
 
   if total < minutes_per_day { return none }
-  divide_away_from_zero(sunk.units * minutes_per_day, total)
+  divide_away_from_zero(sunk * minutes_per_day, total * parts)
 }
 
 // The last day on which the marker would still be within its limit.

@@ -69,15 +69,36 @@ pub spec fn is_trend_over(trend: Mm?, sunk: Int, time: Int) -> Bool {
   trend is some(it) and it.units == sunk.sign() * (sunk.abs() * day).ceil_div(time)
 }
 
+// The same over exactly a week, when the steps total `time`, which is more. The oldest runs from
+// `start` to `next`, and the same share counts of its settlement as of its time.
+pub spec fn is_trend_of_week(trend: Mm?, start: Sample, next: Sample, last: Sample, time: Int) -> Bool {
+  oldest = next.at.micros() - start.at.micros()
+  counted = oldest - (time - week)
+  scaled = (next.settlement.units - start.settlement.units) * counted
+    + (last.settlement.units - next.settlement.units) * oldest
+  oldest > 0 and trend is some(it) and it.units == scaled.sign() * scaled.abs().ceil_div(7 * oldest)
+}
+
+// A step runs from one sample to the next.
+pub spec fn is_step(from: Sample, to: Sample, state: State, marker: Name) -> Bool {
+  state.samples.row((marker, to.at)) == to and history.is_previous(from, state.samples, marker, to.at)
+}
+
 // Settlement stands still across a replacement, so those steps add none.
+pub spec fn is_trend_from(trend: Mm?, start: Sample, last: Sample, state: State, marker: Name) -> Bool {
+  time = time_between(start.at, last.at, state, marker)
+  if time <= week {
+    return is_trend_over(trend, last.settlement.units - start.settlement.units, time)
+  }
+
+  any next: Sample {
+    is_step(start, next, state, marker) and is_trend_of_week(trend, start, next, last, time)
+  }
+}
+
 pub spec fn is_trend(trend: Mm?, last: Sample, state: State, marker: Name) -> Bool {
   any start: Sample {
-    is_start(start, last, state, marker)
-      and is_trend_over(
-        trend,
-        last.settlement.units - start.settlement.units,
-        time_between(start.at, last.at, state, marker),
-      )
+    is_start(start, last, state, marker) and is_trend_from(trend, start, last, state, marker)
   }
 }
 
