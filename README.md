@@ -139,11 +139,12 @@ Rounds record alerts for `REPORT` just as they do alarms.
 
 **The forecast is a straight line, for settlement only, and so runs late when a marker speeds up.**
 A marker's steps run from each of its samples to the next, leaving out those across a replacement.
-`trend` is the settlement in the latest steps that total at least seven days, or in all of them if
-they don't, over their time. It's in mm a day, and is rounded away from zero, as a rate is. `due` is
-the whole days from the last sample until settlement reaches the building's limit, up or down, at
-that trend. Both are `-` if the steps total under 24 hours. `due` is also `-` if the trend is zero,
-if settlement is already over the limit, or if it would be over 365.
+`trend` is the settlement in the latest seven days of steps, or in all of them if they total less,
+over that time. Of the oldest step, only as much counts as makes exactly seven days, with the same
+share of its settlement. The trend is in mm a day, and is rounded once, away from zero, as a rate
+is. `due` is the whole days from the last sample until settlement reaches the building's limit, up
+or down, at that trend. Both are `-` if the steps total under 24 hours. `due` is also `-` if the
+trend is zero, if settlement is already over the limit, or if it would be over 365.
 
 **A new marker keeps the old one's rate for a day.** At its first sample, and at each one less than
 24 hours after that, the rate is the faster, up or down, of its own and the one shown for the old

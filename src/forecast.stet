@@ -62,7 +62,19 @@ pub fn at_sample(state: State, marker: Name, last: Sample, limit: Limit) -> Fore
     }
   }
 
-  trend = per_day(last.settlement - start.settlement, time)
+  trend = if time <= week {
+    per_day(last.settlement - start.settlement, time)
+  } else {
+    next = state.first_sample_from(marker, start.at + 1us) else panic("there are steps")
+    prove if is_sample_of(state, marker, last) {
+      every other: Sample {
+        steps.is_step(start, other, state, marker) == (other == next)
+      }
+    }
+
+    some(per_day_of_week(start, next, last, time))
+  }
+
   Forecast { trend, due: due(last.settlement, trend, limit) }
 }
 
@@ -70,6 +82,27 @@ fn per_day(sunk: Mm, time: Duration) -> Mm? {
   claim steps.is_trend_over(result, sunk.units, time.micros())
 
   if time < day { none } else { units.scale_up(sunk, day.micros(), time.micros()) }
+}
+
+// The steps total `time`, which is over a week. So the oldest, from `start` to `next`, loses that
+// much of its time, and the same share of its settlement.
+fn per_day_of_week(start: Sample, next: Sample, last: Sample, time: Duration) -> Mm {
+  require start.at < next.at, time > week
+  claim steps.is_trend_of_week(result, start, next, last, time.micros())
+
+  // Both are multiplied by the oldest step's time, so that nothing is rounded until the end.
+  oldest = i128((next.at - start.at).micros())
+  sunk = oldest * (last.settlement - start.settlement).units
+  too_old = i128((time - week).micros()) * (next.settlement - start.settlement).units
+  Mm.units(divide_up(sunk - too_old, 7 * oldest))
+}
+
+// Rounds away from zero.
+fn divide_up(value: i128, by: i128) -> Int {
+  require by > 0
+  claim result == steps.rounded(value, by)
+
+  Int(value.div_round(by, :up) else never)
 }
 
 fn due(settlement: Mm, daily: Mm?, limit: Limit) -> Int? {

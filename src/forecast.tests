@@ -51,7 +51,7 @@ test "the step across a replacement is left out, however late that's reported" {
   ]
 
   site.set_up(["UNREPLACE A {january(22)}"])
-  expect site.forecasts()[0] == "settlement=-37.00 trend=-4.73 due=-"
+  expect site.forecasts()[0] == "settlement=-37.00 trend=-4.29 due=-"
 }
 
 test "a forecast needs a day of steps, and a limit that's still ahead, up or down" {
@@ -80,7 +80,7 @@ test "a day and a week are exact to the microsecond" {
   _ = site.sweep(january(2), "B=-7")
   _ = site.sweep(january(9) - 1us, "A=-7 B=-7")
   expect site.forecasts()
-    == ["settlement=7.00 trend=0.00 due=-", "settlement=7.00 trend=0.88 due=20"]
+    == ["settlement=7.00 trend=0.00 due=-", "settlement=7.00 trend=0.01 due=-"]
 }
 
 test "due is rounded down before it's compared with a year" {

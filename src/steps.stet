@@ -63,6 +63,11 @@ pub spec fn is_start(start: Sample, last: Sample, state: State, marker: Name) ->
   }
 }
 
+// The quotient, rounded away from zero.
+pub spec fn rounded(value: Int, by: Int) -> Int {
+  if by > 0 { value.sign() * value.abs().ceil_div(by) } else { 0 }
+}
+
 // It's the settlement over the time, in millimeters a day and rounded away from zero.
 pub spec fn is_trend_over(trend: Mm?, sunk: Int, time: Int) -> Bool {
   if time < day { return trend is none }
@@ -71,21 +76,34 @@ pub spec fn is_trend_over(trend: Mm?, sunk: Int, time: Int) -> Bool {
 
 // The same over exactly a week, when the steps total `time`, which is more. The oldest runs from
 // `start` to `next`, and the same share counts of its settlement as of its time.
-pub spec fn is_trend_of_week(trend: Mm?, start: Sample, next: Sample, last: Sample, time: Int) -> Bool {
+pub spec fn is_trend_of_week(
+  trend: Mm?,
+  start: Sample,
+  next: Sample,
+  last: Sample,
+  time: Int,
+) -> Bool {
   oldest = next.at.micros() - start.at.micros()
   counted = oldest - (time - week)
   scaled = (next.settlement.units - start.settlement.units) * counted
     + (last.settlement.units - next.settlement.units) * oldest
-  oldest > 0 and trend is some(it) and it.units == scaled.sign() * scaled.abs().ceil_div(7 * oldest)
+  oldest > 0 and trend is some(it) and it.units == rounded(scaled, 7 * oldest)
 }
 
 // A step runs from one sample to the next.
 pub spec fn is_step(from: Sample, to: Sample, state: State, marker: Name) -> Bool {
-  state.samples.row((marker, to.at)) == to and history.is_previous(from, state.samples, marker, to.at)
+  state.samples.row((marker, to.at)) == to
+    and history.is_previous(from, state.samples, marker, to.at)
 }
 
 // Settlement stands still across a replacement, so those steps add none.
-pub spec fn is_trend_from(trend: Mm?, start: Sample, last: Sample, state: State, marker: Name) -> Bool {
+pub spec fn is_trend_from(
+  trend: Mm?,
+  start: Sample,
+  last: Sample,
+  state: State,
+  marker: Name,
+) -> Bool {
   time = time_between(start.at, last.at, state, marker)
   if time <= week {
     return is_trend_over(trend, last.settlement.units - start.settlement.units, time)
