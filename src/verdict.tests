@@ -153,3 +153,27 @@ test "retiring the last wall ends a safe status or an alert, but not the round's
   expect site.report("STATUS")[0] == "site incomplete round={january(2)} stage=-"
   expect site.day(2, "A=-1 B=0") == reply
 }
+
+// ## An instrument that has stopped
+
+test "the status says that the instrument has stopped, whatever the verdict" {
+  var site = Bench.with_wall()
+  site.now = january(365)
+  expect site.report("STATUS") == ["site stale round=- stage=-"]
+
+  _ = site.day(1, "A=0 B=0")
+  expect site.report("STATUS")
+    == ["site stale round={january(1)} stage=-", "stale last={january(1)}"]
+
+  _ = site.day(30, "A=-26 B=-26")
+  expect site.report("STATUS") == [
+    "site exceeded round={january(30)} stage=-",
+    "stale last={january(30)}",
+    "exceeded b A settlement=26.00 limit=25.00 at={january(30)}",
+    "exceeded b B settlement=26.00 limit=25.00 at={january(30)}",
+  ]
+
+  _ = site.sweep(january(31), "A=-26 B=-26", references: [0, 0])
+  expect site.report("STATUS")[..2]
+    == ["site unusable round={january(31)} stage=-", "stale last={january(31)}"]
+}
