@@ -275,6 +275,7 @@ fn Trial.check_status(edit self) {
   round = copy @model.rounds.last() else return
   verdict = @model.verdict(round, @site.now - round.at)
   var lines: List<Text> = ["site {verdict} round={round.at} stage={@model.stage_at(round.at)}"]
+  if @site.now - round.at > 2h { lines.push("stale last={round.at}") }
   lines.append((@model.alarms() + @model.alerts()).map(alarm => alarm.line()))
   for building, _ in @model.buildings {
     if @model.watched(building).is_empty() { lines.push("unmarked {building}") }

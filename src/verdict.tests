@@ -177,3 +177,24 @@ test "the status says that the instrument has stopped, whatever the verdict" {
   expect site.report("STATUS")[..2]
     == ["site unusable round={january(31)} stage=-", "stale last={january(31)}"]
 }
+
+test "the second line says so exactly when the latest round isn't recent, and nothing else changes" {
+  (verdict, markers, references) = each(
+    ("safe", "A=0 B=0", 3),
+    ("alert", "A=-2 B=0", 3),
+    ("incomplete", "A=0", 3),
+    ("exceeded", "A=-30 B=0", 3),
+    ("unusable", "A=0 B=0", 2),
+  )
+
+  (age, is_recent) = each((2h, true), (2h + 1us, false), (-5m, true), (-5m - 1us, false))
+  var site = Bench.with_wall()
+  site.set_up(["ALERT b - settlement=1 rate=- tilt=- days=-"])
+  _ = site.day(1, "A=0 B=0")
+  expect site.sweep(january(2), markers, List.filled(references, 0)).starts_with("OK {verdict} ")
+  details = copy site.report("STATUS")[1..]
+
+  site.now += age
+  notice: List<Text> = if is_recent { [] } else { ["stale last={january(2)}"] }
+  expect site.report("STATUS")[1..] == notice + details
+}
