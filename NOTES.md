@@ -39,6 +39,8 @@ None.
 - Rounds have to arrive in order of time. A resent one gets its first reply. One that differs from
   the round at its time, is earlier than the latest, or reads a marker twice is refused.
 - A round or a replacement more than five minutes ahead of the server's clock is refused.
+- If the clock is set back so that the latest round is that far ahead, the round isn't recent, and
+  `STATUS` has the `stale` line.
 - A reading of an unknown or retired point is kept and counted as `ignored`, and is never used.
 - A rate is the faster of two: since the last sample that's at least a day old, and since the first
   sample of the last 24 hours. A change in less than a day isn't scaled up to a day.

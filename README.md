@@ -108,6 +108,9 @@ again. The verdict is the first of these that applies:
 | `alert` | Something is on alert |
 | `safe` | None of those |
 
+**If the latest round isn't recent, the second line of `STATUS` is `stale last=time`,** with that
+round's time, whatever the verdict. So an exceeded limit doesn't hide that the instrument stopped.
+
 **If as many references agree with another shift, rounds stay `unusable` until the engineer settles
 it,** since the readings can't say which group sank. That stops a site where that many really sank
 alike, too. `READINGS time` and `REFERENCES` show the groups: in each, a reading minus its level is

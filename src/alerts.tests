@@ -79,14 +79,15 @@ test "an alert stands while its marker is unread, and after an unusable round" {
 test "a quiet instrument makes the site stale, and its alerts are still listed" {
   var site = site_on_alert()
   site.now += 3h
-  expect site.report("STATUS") == ["site stale round={january(4)} stage=-"] + alerts_of_day_four()
+  expect site.report("STATUS")
+    == ["site stale round={january(4)} stage=-", "stale last={january(4)}"] + alerts_of_day_four()
 }
 
 test "four dashes end an earlier stage's levels, from the first round of their own stage" {
   var site = site_on_alert()
   site.set_up(["STAGE raft {january(5)} 9", "ALERT b raft settlement=- rate=- tilt=- days=-"])
   site.now = january(5)
-  expect site.report("STATUS")[1..] == alerts_of_day_four()
+  expect site.report("STATUS")[1..] == ["stale last={january(4)}"] + alerts_of_day_four()
   expect site.day(5, "A=-8.5 B=0") == "OK safe {counts}"
 }
 

@@ -441,7 +441,7 @@ test "an instrument may be quiet for hours, and the site is stale meanwhile" {
     expect send("engineer", "STATUS").starts_with("OK 1\nsite safe ")
 
     wait(3h, jumps: 10)
-    expect send("engineer", "STATUS").starts_with("OK 1\nsite stale ")
+    expect send("engineer", "STATUS").starts_with("OK 2\nsite stale ")
     expect send("instrument", round(1, 500)).starts_with("OK safe ")
   })
 }
@@ -460,7 +460,7 @@ test "the flags set how far a reference may be off, and how soon the site is sta
     wait(9m, jumps: 10)
     expect send("engineer", "STATUS").starts_with("OK 1\nsite safe ")
     wait(2m, jumps: 10)
-    expect send("engineer", "STATUS").starts_with("OK 1\nsite stale ")
+    expect send("engineer", "STATUS").starts_with("OK 2\nsite stale ")
   })
 }
 

@@ -82,6 +82,7 @@ fn status(state: State, settings: Settings, now: Moment) -> List<Text> {
   Status { at, judged, buildings, on_alert } =
     judge_now(state, settings, now) else return ["site stale round=- stage=-"]
   var lines: List<Text> = ["site {judged.name} round={at} {stage_field(state, at)}"]
+  if not settings.is_recent(at, now) { lines.push("stale last={at}") }
   for building in buildings {
     for breach in verdict.breaches(building) { lines.push(breach_line(building.name, breach)) }
   }

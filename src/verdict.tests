@@ -73,7 +73,8 @@ test "a quiet instrument isn't safe, and nor is a clock that was set back" {
   var site = watched_site()
   for (now, word) in [(hour(2), "safe"), (hour(2) + 1s, "stale"), (hour(-1), "stale")] {
     site.now = now
-    expect site.report("STATUS") == ["site {word} round={hour(0)} stage=-"]
+    notice: List<Text> = if word == "stale" { ["stale last={hour(0)}"] } else { [] }
+    expect site.report("STATUS") == ["site {word} round={hour(0)} stage=-"] + notice
   }
 }
 

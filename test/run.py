@@ -128,7 +128,7 @@ try:
 
     timed("REPLACE", lambda: engineer.send(f"REPLACE {MARKERS[0]} {hours_in(1)}"))
     for request, size in [
-        ("STATUS", 4001),
+        ("STATUS", 4002),
         ("SHOW tower", 3000),
         ("REFERENCES", 100),
         ("ROUNDS", min(ROUNDS, 1000)),
