@@ -371,6 +371,35 @@ test "two engineers can discard a shot as its round is resent and the next arriv
   })
 }
 
+fn reference_lines() -> List<Text> {
+  send("engineer", "REPORT b")
+    .lines()
+    .filter(line => line.starts_with("  reference "))
+    .map(line => Text(line))
+}
+
+test "whatever fails, a reference's new level is in the report once, and stays after a restart" {
+  set_time_limit(120s)
+  with_server(() => {
+    set_up_wall("settlement=25 rate=4 tilt=2", "A B", "A@0 B@10", ["A=0 B=0"])
+    _ = send_day(10, "A=-24 B=-24")
+    changes = [1, 2, 3].map(n => "  reference R{n} level=20.00 was=0.00 after={bench.january(10)}")
+    reply = simulate(() => send("engineer", "REFERENCE R1 20"))
+    if reply != "OK" { wait(1m) }
+
+    reconnect()
+    is_kept = send("engineer", "REFERENCES").contains("R1 level=20.00")
+    expect is_kept or reply != "OK"
+    expect reference_lines() == changes[..if is_kept { 1 } else { 0 }]
+
+    for n in [1, 2, 3, 3] { expect send("engineer", "REFERENCE R{n} 20") == "OK" }
+    power_loss()
+    start([])
+    reconnect()
+    expect send("engineer", "REPORT b").starts_with("OK 5\n") and reference_lines() == changes
+  })
+}
+
 test "levels survive a power failure, and follow their stages" {
   with_server(() => {
     set_up_wall("settlement=25 rate=4 tilt=2", "A B", "A@0 B@10", [])

@@ -108,3 +108,52 @@ test "the worst is the earliest of the largest, up or down, within its stage" {
   expect alarms.map(line => bench.field(line, "worst"))
     == ["-15.00@{january(3)}", "30.00@{january(6)}"]
 }
+
+// ## New levels for the references
+
+fn Bench.reference_lines(edit self, building: Str) -> List<Text> {
+  @report("REPORT {building}").filter(line => line.starts_with("  reference "))
+}
+
+test "levels in another datum hide settlement, and the report shows that they were given" {
+  var site = Bench.with_wall()
+  _ = site.day(1, "A=0 B=0")
+  _ = site.day(10, "A=-24 B=-24")
+  for n in [1, 2, 3, 3] { site.set_up(["REFERENCE R{n} 20"]) }
+  changes = [1, 2, 3].map(n => "  reference R{n} level=20.00 was=0.00 after={january(10)}")
+  expect site.report("REPORT b")[2..] == changes
+
+  expect site.day(20, "A=-40 B=-40").starts_with("OK safe ")
+  report = site.report("REPORT b")
+  expect report[1].starts_with("  settlement=20.00@A ") and report[2..] == changes
+}
+
+test "a reference that's added again ends the stage of the latest round" {
+  var site = Bench.with_wall()
+  site.set_up(["STAGE one {january(1)} 3", "STAGE two {january(3)} 3", "REFERENCE R3 0.5"])
+  for day in 1..=2 { _ = site.day(day, "A=0 B=0") }
+  site.set_up(["RETIRE R3", "REFERENCE R3 0"])
+  _ = site.day(3, "A=0 B=0")
+
+  change = "  reference R3 level=0.00 was=- after={january(2)}"
+  expect site.reference_lines("b") == [change]
+  report = site.report("REPORT b")
+  expect report[2] == change and report[3].starts_with("stage two ")
+}
+
+test "every building lists the changes after its discards, in the order sent, but no refused one" {
+  var site = Bench.with_wall()
+  _ = site.day(1, "A=0 B=0")
+  site.set_up(["REFERENCE R3 1", "REFERENCE Q -2.5", "REFERENCE R3 0", "REFERENCE R3 1"])
+  expect site.send("REFERENCE A 0") == "ERR taken A"
+  site.set_up(["DISCARD A {january(1)}", "RETIRE Q", "BUILDING c {bench.limits}"])
+
+  changes = [
+    "R3 level=1.00 was=0.00",
+    "Q level=-2.50 was=-",
+    "R3 level=0.00 was=1.00",
+    "R3 level=1.00 was=0.00",
+  ].map(change => "  reference {change} after={january(1)}")
+  expect site.report("REPORT b")[2..] == ["  discarded A at={january(1)}"] + changes
+  expect site.report("REPORT c")[2..] == changes
+}
