@@ -1,7 +1,7 @@
 // This test draws the history of a site with two buildings and three walls, and compares the
 // server's replies with the slow model's.
 import ./bench { Bench, hour }
-import ./model { dash, Levels, Limits, Marker, Model, Round, Stage, Wall }
+import ./model { dash, Levels, Limits, Marker, Model, Round, Stage, Survey, Wall }
 import ./movement
 import ./units { Days, Mm }
 import ./walls
@@ -51,7 +51,10 @@ type StageName = cut | deep | raft
 type Small = Int where 0 <= it <= 50
 data DrawnLevels { settlement: Small?, rate: Small?, tilt: Small?, days: Days? }
 
+type ReferenceIndex = Int where 0 <= it <= 2
+
 type Chore =
+  | survey(ReferenceIndex, by: Nudge, retires_first: Bool)
   | stage(StageName, When)
   | retire_stage(StageName)
   | alert(Point, StageName?, DrawnLevels)  // for its building
@@ -80,6 +83,7 @@ type Turns = List<Turn> where it.size <= 12
 type Trial {
   site: Bench,
   model: Model = Model {},
+  references: [Mm; 3] = [1000, 2000, 3000],  // Each really is at its level.
   heights: [Mm; 6] = [0; 6],
   summaries: List<Text> = [],                       // What each round was first told.
   accelerations: Map<(Text, Moment), Mm?> = Map(),  // What HISTORY showed, once it was checked.
@@ -108,6 +112,18 @@ fn Trial.time_of(self, when: When) -> Moment {
 fn Trial.set_limits(edit self, building: Str, settlement: Mm, rate: Mm, tilt: Mm) {
   @site.set_up(["BUILDING {building} settlement={settlement} rate={rate} tilt={tilt}"])
   @model.buildings[building] = Limits { settlement, rate, tilt }
+}
+
+fn Trial.survey(edit self, index: ReferenceIndex, by: Nudge, retires_first: Bool) {
+  reference = "R{index + 1}"
+  was: Mm? = if retires_first { none } else { @references[index] }
+  @references[index] += Mm.units(by)
+  level = @references[index]
+  if retires_first { @site.set_up(["RETIRE {reference}"]) }
+  @site.set_up(["REFERENCE {reference} {level}"])
+  if was != level and not @model.rounds.is_empty() {
+    @model.rounds[@model.rounds.size - 1].surveys.push(Survey { reference, level, was })
+  }
 }
 
 fn Trial.lay_out(edit self, wall: WallName, layout: Layout) {
@@ -201,6 +217,7 @@ fn Levels.fields(self) -> Text {
 
 fn Trial.do_chore(edit self, chore: Chore) {
   match chore {
+    :survey(index, by, retires_first) => @survey(index, by, retires_first)
     :stage(stage, when) => @start_stage(stage.name, @time_of(when))
     :retire_stage(stage) => @retire_stage(stage.name)
     :alert(point, stage, levels) => @set_levels(point.building, stage?.name else "-", levels)
@@ -242,7 +259,7 @@ fn Trial.send_round(edit self, turn: Turn) {
   bump = Mm.units(turn.bump)
   is_usable = turn.sight is not :sees_two_references
   var round = Round { at: @site.now, is_usable, levels: Map() }, ignored = 0
-  var request = "ROUND {round.at} R1={1000 + bump}"
+  var request = "ROUND {round.at} R1={@references[0] + bump}"
   for i, point in Point.all {
     @heights[i] -= Mm.units(turn.sinks[i])
     if not turn.sight.shows(point) { continue }
@@ -254,8 +271,8 @@ fn Trial.send_round(edit self, turn: Turn) {
     }
   }
 
-  request.add(" R2={2000 + bump}")
-  if is_usable { request.add(" R3={3000 + bump}") }
+  request.add(" R2={@references[1] + bump}")
+  if is_usable { request.add(" R3={@references[2] + bump}") }
 
   @model.rounds.push(round)
   (alarms, alerts) = (@model.alarms(), @model.alerts())
@@ -416,6 +433,12 @@ fn Trial.stage_lines(self, building: Str, title: Str, start: Moment, end: Moment
   for marker in @model.markers.filter(it => it.building == building) {
     for at in marker.discards.sorted() {
       if start <= at <= end { lines.push("  discarded {marker.name} at={at}") }
+    }
+  }
+
+  for round in rounds {
+    for Survey { reference, level, was } in round.surveys {
+      lines.push("  reference {reference} level={level} was={dash(was)} after={round.at}")
     }
   }
 

@@ -6,7 +6,7 @@ import server/store
 import ./leaning
 import ./movement
 import ./settlement { Sample }
-import ./state { State }
+import ./state { ReferenceChange, State }
 import ./units { Name }
 
 pub type Samples = store.Table<(Name, Moment), Sample, store.OnDisk>
@@ -170,6 +170,43 @@ pub spec fn keeps_discards(was: State, now: State) -> Bool {
   every key: (Name, Moment) {
     if was.discards.row(key) is not none { now.discards.row(key) is not none }
   }
+}
+
+// ## The references' levels
+
+spec fn change_of(name: Name, was: State, now: State) -> ReferenceChange? {
+  level = try now.references.row(name)?.level
+  earlier = was.references.row(name)?.level
+  if earlier == level { none } else { ReferenceChange { name, level, was: earlier } }
+}
+
+spec fn is_new_change(key: (Moment, Int), was: State, now: State) -> Bool {
+  was.reference_changes.row(key) is none and now.reference_changes.row(key) is not none
+}
+
+spec fn is_latest_round(at: Moment, state: State) -> Bool {
+  state.rounds.row(at) is not none and every time: Moment { time <= at or state.rounds.row(time) is none }
+}
+
+// Once there's a round, each new level is recorded once, under the latest round, and for good.
+// Nothing else is recorded.
+pub spec fn records_new_levels(was: State, now: State) -> Bool {
+  (every name: Name, at: Moment {
+    if change_of(name, was, now) is some(change) and was.rounds.row(at) is not none {
+      any key: (Moment, Int) { is_new_change(key, was, now) and now.reference_changes.row(key) == change }
+    }
+  })
+    and every key: (Moment, Int) {
+      if was.reference_changes.row(key) is some(kept) {
+        now.reference_changes.row(key) == kept
+      } else if now.reference_changes.row(key) is some(change) {
+        change_of(change.name, was, now) == change
+          and is_latest_round(key.0, was)
+          and every other: (Moment, Int) { other == key or not is_new_change(other, was, now) }
+      } else {
+        true
+      }
+    }
 }
 
 pub proof fn a_new_site_is_consistent() { claim is_consistent(State {}) }

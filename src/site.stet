@@ -99,6 +99,8 @@ pub fn apply(edit state: State, setup: Setup) {
     }
   }
 
+  claim if succeeds { history.records_new_levels(old state, state) }
+
   match setup {
     :reference(name, level) => set_reference(edit state, name, level)
     :building(name, limits) => set_building(edit state, name, limits)

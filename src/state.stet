@@ -19,6 +19,9 @@ pub data Reference {
 
 pub type Standing = trusted | moved
 
+// A reference was given another level, or was added, and then `was` is none.
+pub data ReferenceChange { name: Name, level: Height, was: Height? }
+
 // In millimeters, millimeters per day, and millimeters per meter.
 pub data Limits { settlement: Limit, rate: Limit, tilt: Limit }
 
@@ -90,6 +93,9 @@ pub data State {
   // By marker and round, the readings that the engineer set aside. Their samples are gone, so no
   // figure can use them.
   discards: store.Table<(Name, Moment), (), store.OnDisk> = store.Table(),
+
+  // By the latest round when each was sent, and by how many came before it.
+  reference_changes: store.Table<(Moment, Int), ReferenceChange, store.OnDisk> = store.Table(),
 
   // By marker and replacement. It's a shortcut too, through a marker that's replaced day after day.
   old_rates: store.Table<(Name, Moment), OldRate, store.OnDisk> = store.Table(),
@@ -165,6 +171,7 @@ pub State is saved_state.Stored {
     if not tx.skips_proof {
       proved require history.keeps_rounds(before, after)
       proved require history.keeps_discards(before, after)
+      proved require history.records_new_levels(before, after)
       proved require if history.is_consistent(before) { history.is_consistent(after) }
       proved require if history.is_consistent(before) {
         safety.new_rounds_are_judged(before, after)
