@@ -26,6 +26,7 @@ None.
 14. A discarded reading has no part in any figure that's worked out afterwards.
 15. Discarding changes no figure of another marker, nor of a span between two others.
 16. The site is never `safe` or `alert` while a building with two or more markers has no wall.
+17. Every change of a reference's level since the first round is in `REPORT`, once.
 
 ## Other rules
 - Rule 2's "beyond the tolerance" is measured from the range of the holding references' readings. So
@@ -62,6 +63,9 @@ None.
   even if it's out of reach or in the future.
 - One wall is enough for a building, even if some of its markers are on none. `STATUS` lists
   `unwalled building` just before that building's `unread` lines, whatever the verdict.
+- A stage's `reference` lines come after its `discarded` lines, even for a building that was added
+  later or is retired. An unusable round counts as a round for them. Retiring a reference isn't
+  listed, and there's no quota on changes.
 - `REPORT` lists alarms and alerts by name, so a marker's `due` comes first there, and last in
   `STATUS`.
 - `STATUS` uses the levels in force at the latest round's time, so a stage that has begun since then

@@ -86,7 +86,7 @@ between.
 | `UNALERT building stage` | Remove them. The reply is `OK` even if there were none |
 | `RETIRE name` | Stop using any of the above |
 | `STATUS` | Read the verdict now, with exceeded limits, alerts, `unmarked` and `unwalled` buildings, unread markers and moved references |
-| `REPORT building` | Read each stage's largest figures at its end, the limits exceeded during it, its alerts, its replacements, and its discarded readings. Each `exceeded` or `alert` line has the first value, and ends with the `worst`: the largest, up or down, or the smallest `due`, and the earliest on a tie |
+| `REPORT building` | Read each stage's largest figures at its end, the limits exceeded during it, its alerts, its replacements, its discarded readings, and the references' new levels. Each `exceeded` or `alert` line has the first value, and ends with the `worst`: the largest, up or down, or the smallest `due`, and the earliest on a tie |
 | `SHOW building [time]` | Read every marker, and each wall's spans |
 | `FORECAST building` | Read each marker's `trend`, and the days until it's `due` to reach its settlement limit. This needs no levels |
 | `ALERTS building` | Read its alert levels, in order of time |
@@ -119,6 +119,14 @@ about the same. Survey them against a benchmark far from the site, and for each 
 retire it and add it again to give it back its vote. Add new references if that leaves fewer than
 three.
 
+**Levels in another datum show as movement, or hide it.** If every reference is given a level that's
+20 mm higher, 40 mm of settlement shows as 20, and the readings can't tell that from a true survey.
+So once there's a round, each `REFERENCE` that adds a reference or changes its level is recorded,
+and every building's `REPORT` lists it as `reference name level=mm was=mm after=time`. The time is
+the latest round's when it was sent, and `was` is `-` for a reference that was added, or added
+again. These lines end that round's stage, in the order sent. Changes that an older build took
+weren't recorded.
+
 **`REPORT` lists only the alarms that rounds recorded,** for figures that they measured. A limit
 that just stands from before, or that was lowered while its marker was unread, shows in the verdict
 and in `STATUS`.
@@ -126,7 +134,7 @@ and in `STATUS`.
 **`DISCARD` is for a wild shot, and can't be undone,** so check the time in `HISTORY` first. Every
 figure is then worked out from the marker's other readings, for past times too. `HISTORY` no longer
 lists the sample, and the shot's alarms and alerts leave `STATUS` at once. `REPORT` keeps those that
-rounds recorded, and ends the round's stage with `discarded marker at=time`, in order of marker and
+rounds recorded, and lists `discarded marker at=time` in the round's stage, in order of marker and
 then time. If the shot was in the latest round, its marker is `unread` until the next. Discarding a
 marker's first reading, or one just before or after a replacement, also loses any real movement
 between it and the same marker's nearest reading. It reaches back 10,000 samples, as `REPLACE` does,
@@ -222,6 +230,8 @@ round has caught up, `STATUS` and `SHOW` for the present are quick again.
 **After every write,** of any kind (`State.rules` in src/state.stet):
 - No round, reading, alarm or alert that was recorded has been changed or removed.
 - A discarded reading stays discarded, and has no sample.
+- Once there's a round, a reference that's added or given another level is recorded once, with both
+  levels, under the latest round. That record is never changed or removed.
 - Each marker's settlement starts at zero. From each sample to the next, it stays the same if the
   marker was replaced in between, and otherwise grows by exactly what it sank.
 - The figures that are saved to keep rounds quick give the same differentials, trends and rate
@@ -293,8 +303,8 @@ every marker, and a `safe` one counts no alerts.
 - The names and order of spans, and when a wall forgets one.
 - A round's counts and its `moved` list, and which alarms and alerts it records.
 - All that `STATUS` lists below its verdict, including which limits are exceeded.
-- That `FORECAST` is given the right limit, and the peaks, stages, worst values and discards in
-  `REPORT`.
+- That `FORECAST` is given the right limit, and the peaks, stages, worst values, discards and
+  references' new levels in `REPORT`.
 
 The main tests are these:
 - src/histories.tests compares the replies to rounds, `STATUS`, `SHOW`, `FORECAST`, `ALERTS`,

@@ -185,7 +185,8 @@ spec fn is_new_change(key: (Moment, Int), was: State, now: State) -> Bool {
 }
 
 spec fn is_latest_round(at: Moment, state: State) -> Bool {
-  state.rounds.row(at) is not none and every time: Moment { time <= at or state.rounds.row(time) is none }
+  state.rounds.row(at) is not none
+    and every time: Moment { time <= at or state.rounds.row(time) is none }
 }
 
 // Once there's a round, each new level is recorded once, under the latest round, and for good.
@@ -193,7 +194,9 @@ spec fn is_latest_round(at: Moment, state: State) -> Bool {
 pub spec fn records_new_levels(was: State, now: State) -> Bool {
   (every name: Name, at: Moment {
     if change_of(name, was, now) is some(change) and was.rounds.row(at) is not none {
-      any key: (Moment, Int) { is_new_change(key, was, now) and now.reference_changes.row(key) == change }
+      any key: (Moment, Int) {
+        is_new_change(key, was, now) and now.reference_changes.row(key) == change
+      }
     }
   })
     and every key: (Moment, Int) {

@@ -400,6 +400,26 @@ test "whatever fails, a reference's new level is in the report once, and stays a
   })
 }
 
+test "two engineers can send a new level as a round arrives, and it's listed once" {
+  with_server(() => {
+    set_up_wall("settlement=25 rate=4 tilt=2", "A B", "A@0 B@10", ["A=0 B=0"])
+    expect send("second", "AUTH {engineer_token}") == "OK engineer"
+    (judged, one, other) = simulate(
+      only: [],
+      () => tasks.all(
+        () => send_day(2, "A=0 B=0"),
+        () => send("engineer", "REFERENCE R1 20"),
+        () => send("second", "REFERENCE R1 20"),
+      ),
+    )
+    expect one == "OK" and other == "OK"
+
+    // R1 doesn't agree if its new level came first.
+    after = bench.january(if judged.starts_with("OK unusable ") { 1 } else { 2 })
+    expect reference_lines() == ["  reference R1 level=20.00 was=0.00 after={after}"]
+  })
+}
+
 test "levels survive a power failure, and follow their stages" {
   with_server(() => {
     set_up_wall("settlement=25 rate=4 tilt=2", "A B", "A@0 B@10", [])

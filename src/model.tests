@@ -32,7 +32,13 @@ pub data Alarm {
 
 // `levels` has the true level of each marker that the round measured, until that's discarded.
 // `surveys` has the references that were added or given other levels before the next round.
-pub data Round { at: Moment, is_usable: Bool, levels: Map<Text, Mm>, alarms: List<Alarm> = [], surveys: List<Survey> = [] }
+pub data Round {
+  at: Moment,
+  is_usable: Bool,
+  levels: Map<Text, Mm>,
+  alarms: List<Alarm> = [],
+  surveys: List<Survey> = [],
+}
 
 pub data Survey { reference: Text, level: Mm, was: Mm? }
 

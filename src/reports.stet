@@ -175,6 +175,9 @@ fn report(state: State, building: Name) -> List<Text> {
 
     for (marker, at) in summary.replacements { lines.push("  replaced {marker} at={at}") }
     for (marker, at) in summary.discards { lines.push("  discarded {marker} at={at}") }
+    for (after, it) in summary.reference_changes {
+      lines.push("  reference {it.name} level={it.level} was={figure(it.was)} after={after}")
+    }
   }
 
   lines

@@ -81,6 +81,9 @@ pub fn collect(edit state: State, at: Moment, readings: [Reading], tolerance: To
   }
 
   claim history.keeps_rounds(old state, state)
+  claim every name: Name {
+    state.references.row(name)?.level == (old state).references.row(name)?.level
+  }
 
   // A round that's sent again changes nothing.
   claim if (old state).rounds.row(at) is not none {
@@ -192,6 +195,8 @@ fn judge_references(
   claim every i, it in references {
     takes_standing(saved.row(it.0), it.1, found.sightings[i], found.shift, tolerance)
   }
+
+  claim every name: Name { saved.row(name)?.level == (old saved).row(name)?.level }
 
   prove every i in 0..references.size, j in 0..i { references[j].0 != references[i].0 }
   var moved = List<Name>()

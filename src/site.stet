@@ -10,7 +10,8 @@ import ./protocol { Setup }
 import ./rejection { reject }
 import ./settlement { Sample }
 import ./state {
-  AlertLevels, Building, Limits, Marker, no_stage, Reference, Stage, State, Station, Wall,
+  AlertLevels, Building, Limits, Marker, no_stage, Reference, ReferenceChange, Stage, State,
+  Station, Wall,
 }
 import ./units { Height, Name }
 import ./walls
@@ -119,10 +120,16 @@ pub fn apply(edit state: State, setup: Setup) {
 // Adds a reference, or gives one that was surveyed again its new level. Hearing its old level again
 // is no reason to trust one that has moved.
 fn set_reference(edit state: State, name: Name, level: Height) {
-  if state.references.get(name)?.level == level { return }
-  if not state.references.has(name) { check_unused(state, name) }
+  was = state.references.get(name)?.level
+  if was == level { return }
+  if was is none { check_unused(state, name) }
   state.references.put(name, Reference { level })
   if state.references.size() > max_references { fail reject(:full, "references") }
+
+  // The readings can't tell a true survey from another datum, so a report's reader has to see it.
+  (latest, _) = state.latest_round() else return
+  number = state.reference_changes.size()
+  state.reference_changes.insert((latest, number), ReferenceChange { name, level, was })
 }
 
 fn set_building(edit state: State, name: Name, limits: Limits) {

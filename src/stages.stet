@@ -2,7 +2,7 @@
 import ./differential { Pair, Progress }
 import ./figures { Figures }
 import ./history
-import ./state { Breaches, Stage, State }
+import ./state { Breaches, ReferenceChange, Stage, State }
 import ./units { Mm, Name }
 import ./verdict { Breach }
 import ./walls
@@ -28,6 +28,7 @@ pub data Summary {
   alerts: List<Alarm> = [],
   replacements: List<(Name, Moment)> = [],
   discards: List<(Name, Moment)> = [],
+  reference_changes: List<(Moment, ReferenceChange)> = [],  // Each follows the round at that time.
 }
 
 // Both ends are included.
@@ -88,6 +89,10 @@ fn summarize_period(
     for at in marker.replacements {
       if period.start <= at <= period.end { summary.replacements.push((row.key(), at)) }
     }
+  }
+
+  for row in state.reference_changes.all().from(period.start).through(period.end) {
+    summary.reference_changes.push((row.key().0, row.value()))
   }
 
   summary
