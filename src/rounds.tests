@@ -91,6 +91,52 @@ test "rounds are listed a thousand at a time, back from the latest" {
   expect site.report("ROUNDS {hour(2)}").size == 2
 }
 
+// ## A marker that's read twice
+
+test "a marker that's read twice is unread, and its neighbor still counts" {
+  var site = Bench.with_wall()
+  _ = site.day(1, "A=0 B=0")
+  for _ in 0..2 {
+    expect site.day(2, "A=-30 B=0 B=0")
+      == "OK exceeded shift=0.00 moved=- exceeded=2 unread=1 ignored=0"
+  }
+
+  expect site.report("STATUS") == [
+    "site exceeded round={january(2)} stage=-",
+    "exceeded b A settlement=30.00 limit=25.00 at={january(2)}",
+    "exceeded b A rate=30.00 limit=4.00 at={january(2)}",
+    "unread b B last={january(1)}",
+  ]
+  expect site.report("READINGS {january(2)}").count(line => line == "reading B 0.00") == 2
+}
+
+test "equal readings of a marker give it no sample either" {
+  var site = Bench.with_wall()
+  _ = site.day(1, "A=0 B=0")
+  expect site.day(2, "A=-1 A=-1 B=0")
+    == "OK incomplete shift=0.00 moved=- exceeded=0 unread=1 ignored=0"
+  expect site.day(3, "A=-2 B=0").starts_with("OK safe ")
+  expect site.report("HISTORY A") == [
+    "sample {january(1)} level=0.00 settlement=0.00 rate=- acceleration=- stage=-",
+    "sample {january(3)} level=-2.00 settlement=2.00 rate=1.00 acceleration=- stage=-",
+  ]
+  expect site.send("DISCARD A {january(2)}") == "ERR missing {january(2)}"
+}
+
+test "a repeat counts even outside the references, but a badly written one is still refused" {
+  var site = Bench.with_wall()
+  expect site.day(1, "A=0 B=0 B=0.005") == "ERR bad height of B"
+
+  readings = each(
+    "B=0 R1=0 A=0 B=0 R2=0 R3=0",
+    "R1=0 A=0 B=0 R2=0 R3=0 B=0",
+    "R1=0 B=0 A=0 B=1 B=2 R2=0 R3=0",
+  )
+  expect site.send("ROUND {january(1)} {readings} X=1 X=1")
+    == "OK incomplete shift=0.00 moved=- exceeded=0 unread=1 ignored=2"
+  expect site.report("HISTORY B") == []
+}
+
 // ## References that oppose the trusted ones
 
 fn site_with_seven_references() -> Bench {
