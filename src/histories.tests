@@ -71,7 +71,12 @@ type Chore =
   | catch_up_one_span
   | catch_up_one_marker
 
-type Sight = clear | hides(Point) | hides_two(Point, Point) | sees_two_references
+type Sight =
+  | clear
+  | hides(Point)
+  | hides_two(Point, Point)
+  | sees_two_references
+  | repeats(Point, place: u8, off_by: Nudge)  // The extra reading may come anywhere in the round.
 
 type Chores = List<Chore> where it.size <= 3
 
@@ -249,7 +254,7 @@ fn Trial.do_chore(edit self, chore: Chore) {
 
 fn Sight.shows(self, point: Point) -> Bool {
   match self {
-    :clear | :sees_two_references => true
+    :clear | :sees_two_references | :repeats(_, _, _) => true
     :hides(hidden) => point != hidden
     :hides_two(one, other) => point != one and point != other
   }
@@ -259,11 +264,11 @@ fn Trial.send_round(edit self, turn: Turn) {
   bump = Mm.units(turn.bump)
   is_usable = turn.sight is not :sees_two_references
   var round = Round { at: @site.now, is_usable, levels: Map() }, ignored = 0
-  var request = "ROUND {round.at} R1={@references[0] + bump}"
+  var readings: List<Text> = ["R1={@references[0] + bump}"]
   for i, point in Point.all {
     @heights[i] -= Mm.units(turn.sinks[i])
     if not turn.sight.shows(point) { continue }
-    request.add(" {point.name}={@heights[i] + bump}")
+    readings.push("{point.name}={@heights[i] + bump}")
     if @model.markers[i].is_retired {
       ignored += 1
     } else if is_usable {
@@ -271,8 +276,16 @@ fn Trial.send_round(edit self, turn: Turn) {
     }
   }
 
-  request.add(" R2={@references[1] + bump}")
-  if is_usable { request.add(" R3={@references[2] + bump}") }
+  readings.push("R2={@references[1] + bump}")
+  if is_usable { readings.push("R3={@references[2] + bump}") }
+
+  // The model takes a marker that's read twice as one that wasn't read.
+  if turn.sight is :repeats(point, place, off_by) {
+    height = @heights[Int(point)] + bump + Mm.units(off_by)
+    readings.insert(place % (readings.size + 1), "{point.name}={height}")
+    _ = round.levels.swap_remove(point.name)
+    if @model.markers[Int(point)].is_retired { ignored += 1 }
+  }
 
   @model.rounds.push(round)
   (alarms, alerts) = (@model.alarms(), @model.alerts())
@@ -282,7 +295,7 @@ fn Trial.send_round(edit self, turn: Turn) {
   var counts = "exceeded={alarms.size} unread={@model.unread(round).size} ignored={ignored}"
   if not alerts.is_empty() { counts.add(" alerts={alerts.size}") }
   summary = "{@model.verdict(round, 0s)} shift={dash(shift)} moved=- {counts}"
-  expect @site.send(request) == "OK {summary}"
+  expect @site.send("ROUND {round.at} {readings.join(" ")}") == "OK {summary}"
   @summaries.push(summary)
 }
 

@@ -17,18 +17,23 @@ import ./survey { Named, Survey }
 import ./units { Level, Mm, Name, Offset, Tolerance }
 import ./verdict { Breach }
 
-// The samples at this time are just the watched markers' readings that were given a level.
+spec fn is_read_once(i: Int, readings: [Reading]) -> Bool {
+  0 <= i < readings.size and every j, it in readings { j == i or it.point != readings[i].point }
+}
+
+// The samples at this time are just the readings that were given a level, of the watched markers
+// that were read once.
 spec fn has_samples(state: State, at: Moment, readings: [Reading], levels: [Level?]) -> Bool {
   levels.size <= readings.size
     and (every i, level in levels {
-      if level is not none and state.markers.row(readings[i].point)?.is_retired == false {
+      if level is not none and state.markers.row(readings[i].point)?.is_retired == false and is_read_once(i, readings) {
         state.samples.row((readings[i].point, at))?.level == level
       }
     })
     and every marker: Name {
       if state.samples.row((marker, at)) is some(sample) {
         state.markers.row(marker)?.is_retired == false
-          and any i, level in levels { readings[i].point == marker and level == sample.level }
+          and any i, level in levels { readings[i].point == marker and level == sample.level and is_read_once(i, readings) }
       }
     }
 }
@@ -90,11 +95,9 @@ pub fn collect(edit state: State, at: Moment, readings: [Reading], tolerance: To
     identical(state, old state) and succeeds == (state.readings.row(at) == readings)
   }
 
-  // Any other is accepted, unless it's late or reads a marker twice.
+  // Any other is accepted unless it's late, whatever its readings are.
   claim if (old state).rounds.row(at) is none {
-    fails
-      == (repeats_a_marker(old state, readings)
-        or any time: Moment { time > at and (old state).rounds.row(time) is not none })
+    fails == any time: Moment { time > at and (old state).rounds.row(time) is not none }
   }
 
   claim if succeeds and history.is_consistent(old state) and (old state).rounds.row(at) is none {
