@@ -27,6 +27,7 @@ None.
 15. Discarding changes no figure of another marker, nor of a span between two others.
 16. The site is never `safe` or `alert` while a building with two or more markers has no wall.
 17. Every change of a reference's level since the first round is in `REPORT`, once.
+18. Reading a marker twice has the same effect on every figure and verdict as not reading it.
 
 ## Other rules
 - Rule 2's "beyond the tolerance" is measured from the range of the holding references' readings. So
@@ -38,11 +39,13 @@ None.
   them shows as `moved`.
 - Of two middle votes the higher wins, which shows the buildings as lower.
 - Rounds have to arrive in order of time. A resent one gets its first reply. One that differs from
-  the round at its time, is earlier than the latest, or reads a marker twice is refused.
+  the round at its time, or is earlier than the latest, is refused.
 - A round or a replacement more than five minutes ahead of the server's clock is refused.
 - If the clock is set back so that the latest round is that far ahead, the round isn't recent, and
   `STATUS` has the `stale` line.
 - A reading of an unknown or retired point is kept and counted as `ignored`, and is never used.
+- A marker in use that's read twice isn't counted as `ignored`, and is `unread` even if only one of
+  its readings came between the references. `READINGS` lists them all.
 - A rate is the faster of two: since the last sample that's at least a day old, and since the first
   sample of the last 24 hours. A change in less than a day isn't scaled up to a day.
 - The old marker's rate that a new one keeps may itself have been kept. So a marker that's replaced

@@ -70,7 +70,8 @@ is mm per meter, so 2 is 1:500. A figure that isn't known is `-`.
 **The instrument** sends `ROUND time point=height …`, with the readings in the order that it took
 them. **It should read the references both before and after the markers.** A marker counts only if
 it was read between two trusted references that agree, since otherwise a bump could have come
-between.
+between. A marker that's read more than once is `unread`, even if its readings are equal, and the
+rest of the round counts as usual. A round with a badly written height is refused whole.
 
 | The engineer sends | To |
 |-|-|
@@ -218,14 +219,14 @@ round has caught up, `STATUS` and `SHOW` for the present are quick again.
 - Say that more than half of all the references, trusted or not, are read and show shifts within
   twice the tolerance of each other. Then the others can't pull the round's shift more than the
   tolerance outside that range.
-- A marker gets a sample exactly when it was read between trusted references that agree, and the
-  sample's level is its height minus the shift.
+- A marker gets a sample exactly when it was read just once, between trusted references that agree,
+  and the sample's level is its height minus the shift.
 - If the instrument is knocked once during the round, however hard, no level is out by more than the
   tolerance plus the error in the trusted references' readings. That's only as good as those
   references: one that has just moved counts as an error of that size.
 - After a usable round, a reference that was read is trusted exactly when it agreed.
 - A resent round gets its first result and changes nothing. Once past the check of the clock, a
-  round is refused only if it differs from the one at its time, is late, or reads a marker twice.
+  round is refused only if it differs from the one at its time, or is late.
 
 **After every write,** of any kind (`State.rules` in src/state.stet):
 - No round, reading, alarm or alert that was recorded has been changed or removed.
@@ -300,6 +301,7 @@ every marker, and a `safe` one counts no alerts.
 - Reading the flags and the tokens, the check of the clock, the site's quotas, and surviving
   crashes.
 - That the shift is exactly the median vote, the signs of rate and tilt, and acceleration.
+- That a marker that's read twice has no other effect on its round than one that isn't read.
 - The names and order of spans, and when a wall forgets one.
 - A round's counts and its `moved` list, and which alarms and alerts it records.
 - All that `STATUS` lists below its verdict, including which limits are exceeded.

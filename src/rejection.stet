@@ -9,7 +9,7 @@ pub type Reason =
   | missing   // There's no such thing.
   | taken     // The name is in use for something else.
   | needed    // It can't be retired while a wall or a marker depends on it.
-  | repeated  // A marker appears twice.
+  | repeated  // A marker appears twice on a wall.
   | future    // The time is ahead of the server's clock.
   | late      // A later round has already been recorded.
   | old       // Too many rounds would have to be recalculated.

@@ -26,14 +26,17 @@ spec fn is_read_once(i: Int, readings: [Reading]) -> Bool {
 spec fn has_samples(state: State, at: Moment, readings: [Reading], levels: [Level?]) -> Bool {
   levels.size <= readings.size
     and (every i, level in levels {
-      if level is not none and state.markers.row(readings[i].point)?.is_retired == false and is_read_once(i, readings) {
+      if level is not none
+          and state.markers.row(readings[i].point)?.is_retired == false
+          and is_read_once(i, readings) {
         state.samples.row((readings[i].point, at))?.level == level
       }
     })
     and every marker: Name {
       if state.samples.row((marker, at)) is some(sample) {
-        state.markers.row(marker)?.is_retired == false
-          and any i, level in levels { readings[i].point == marker and level == sample.level and is_read_once(i, readings) }
+        state.markers.row(marker)?.is_retired == false and any i, level in levels {
+          readings[i].point == marker and level == sample.level and is_read_once(i, readings)
+        }
       }
     }
 }
@@ -68,13 +71,6 @@ spec fn is_measured(
       found.shift - tolerance,
       found.shift + tolerance,
     )
-  }
-}
-
-spec fn repeats_a_marker(state: State, readings: [Reading]) -> Bool {
-  any i, it in readings {
-    state.markers.row(it.point)?.is_retired == false
-      and any j in 0..i { readings[j].point == it.point }
   }
 }
 
@@ -114,7 +110,6 @@ pub fn collect(edit state: State, at: Moment, readings: [Reading], tolerance: To
   }
 
   if state.latest_round() is some((latest, _)) and at < latest { fail reject(:late, "{latest}") }
-  check_no_marker_repeats(state, readings)
 
   references = state.references.all().to_list()
   surveyed = survey.reduce(references, readings, tolerance)
@@ -170,23 +165,6 @@ pub fn collect(edit state: State, at: Moment, readings: [Reading], tolerance: To
   round
 }
 
-fn check_no_marker_repeats(state: State, readings: [Reading]) {
-  claim fails == repeats_a_marker(state, readings)
-
-  var seen = Set<Name>()
-  for done, reading in readings {
-    invariant every name: Name {
-      seen.has(name)
-        == (state.markers.row(name)?.is_retired == false
-          and any j in 0..done { readings[j].point == name })
-    }
-
-    if state.watched_marker(reading.point) is not none and not seen.add(reading.point) {
-      fail reject(:repeated, reading.point)
-    }
-  }
-}
-
 // Updates the standing of each reference that was read, and returns those that don't agree.
 fn judge_references(
   edit saved: store.Table<Name, Reference>,
@@ -220,9 +198,32 @@ fn add_samples(edit state: State, at: Moment, readings: [Reading], levels: [Leve
   claim if has_samples(old state, at, readings, []) { has_samples(state, at, readings, levels) }
   claim if is_ready(old state, at) { is_ready(state, at) and differ_only_at(old state, state, at) }
 
+  // There's no telling which of a marker's two readings is right, so it gets no sample.
+  repeated = repeated_points(readings)
   for i, level in levels {
-    if level is some(known) { add_sample(edit state, readings[i].point, at, known) }
+    point = readings[i].point
+    if level is some(known) and not repeated.has(point) { add_sample(edit state, point, at, known) }
   }
+}
+
+fn repeated_points(readings: [Reading]) -> Set<Name> {
+  claim every i, it in readings { result.has(it.point) != is_read_once(i, readings) }
+
+  var seen = Set<Name>(), repeated = Set<Name>()
+  for done, reading in readings {
+    invariant every name: Name {
+      seen.has(name) == any j in 0..done { readings[j].point == name }
+    }
+
+    invariant every name: Name {
+      repeated.has(name)
+        == any i in 0..done, j in 0..i { readings[i].point == name and readings[j].point == name }
+    }
+
+    if not seen.add(reading.point) { repeated.add(reading.point) }
+  }
+
+  repeated
 }
 
 fn add_sample(edit state: State, point: Name, at: Moment, level: Level) {

@@ -56,9 +56,10 @@ test "a reference that had moved can't vouch for a marker, even if a bump makes 
   expect settlements(edit site, "A") == ["0.00"]
 }
 
-test "a round that reads a marker twice is refused" {
+test "a marker that's read twice has no history yet, and an unknown one is refused" {
   var site = site_with_marker()
-  expect site.steady(0, "A=500 A=480") == "ERR repeated A"
+  expect site.steady(0, "A=500 A=480").starts_with("OK incomplete ")
+  expect settlements(edit site, "A") == []
   expect site.send("HISTORY B") == "ERR missing B"
 }
 
