@@ -67,11 +67,12 @@ def set_up_largest_site(engineer):
         engineer.send(f"STAGE s{n} {hours_in(24 * (n * ROUNDS // 100))} {n}")
 
 
-def send_round(instrument, day):
+def send_round(instrument, day, repeats=0):
     """The instrument is bumped before every round, and marker n sinks n + 1 mm a day."""
     zero = -9000000 + day % 7 * 13
     references = [f"{reference}={zero}.00" for reference in REFERENCES]
     markers = [f"{marker}={zero - day * (n + 1)}.00" for n, marker in enumerate(MARKERS)]
+    markers += markers[:repeats]
     return instrument.send(" ".join(["ROUND", hours_in(24 * day)] + references + markers + references))
 
 
@@ -113,6 +114,27 @@ def check_discards(engineer):
     assert discarded == [f"discarded {m} at=2020-01-01T00:00:00.000Z" for m in sorted(MARKERS)]
 
 
+def check_warnings(engineer, instrument):
+    """After a gap, every marker but the last is read twice. Then the walls and the datum change."""
+    reply = timed("a round with repeats", lambda: send_round(instrument, ROUNDS + 30, repeats=999))
+    assert " unread=999 ignored=0" in reply, reply
+    timed("a round after a gap", lambda: send_round(instrument, ROUNDS + 31))
+    forecasts = timed("FORECAST after it", lambda: engineer.report("FORECAST tower"))
+    expected = {m: f"trend={n + 1}.00" for n, m in enumerate(MARKERS)}
+    assert {line.split()[1]: line.split()[3] for line in forecasts} == expected
+
+    latest = hours_in(24 * (ROUNDS + 31)).replace("Z", ".000Z")
+    for wall in ["north", "south"]:
+        engineer.send(f"RETIRE {wall}")
+    status = engineer.report("STATUS")
+    assert status[1] == f"stale last={latest}" and status[-1] == "unwalled tower"
+
+    changes = [(r, -9000000 + n) for n in range(1, 11) for r in REFERENCES]
+    timed("1,000 new levels", lambda: [engineer.send(f"REFERENCE {r} {mm}") for r, mm in changes])
+    lines = timed("REPORT after them", lambda: engineer.report("REPORT tower"))
+    assert lines[-1000:] == [f"reference {r} level={mm}.00 was={mm - 1}.00 after={latest}" for r, mm in changes]
+
+
 server = start()
 try:
     engineer, instrument = Client("engineer"), Client("instrument")
@@ -145,6 +167,7 @@ try:
 
     check_alerts(engineer, Client("instrument"))
     check_discards(engineer)
+    check_warnings(engineer, Client("instrument"))
 
     server.terminate()
     assert server.wait(10) == 0, "the server didn't stop cleanly"
