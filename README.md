@@ -15,6 +15,8 @@ warns before a limit is reached, by alert levels for each stage of digging and b
 | `--tolerance MM` | `1` | how far a reference may be off and still agree |
 | `--stale-after DURATION` | `2h` | how old the latest round may be for the site to be safe |
 
+**The tolerance isn't saved, so it has to be given at every start.**
+
 One server watches one site with one instrument. Nothing is encrypted, so use a private network or
 a tunnel.
 
@@ -138,8 +140,9 @@ lists the sample, and the shot's alarms and alerts leave `STATUS` at once. `REPO
 rounds recorded, and lists `discarded marker at=time` in the round's stage, in order of marker and
 then time. If the shot was in the latest round, its marker is `unread` until the next. Discarding a
 marker's first reading, or one just before or after a replacement, also loses any real movement
-between it and the same marker's nearest reading. It reaches back 10,000 samples, as `REPLACE` does,
-and beyond that the reply is `ERR old time`.
+between it and the same marker's nearest reading. A discard beside a neighbor's replacement can lose
+their span's leaning, too. It reaches back 10,000 samples, as `REPLACE` does, and beyond that the
+reply is `ERR old time`.
 
 **A settlement, rate or tilt is on alert if it's over its level, up or down, but not over its
 limit.** A `due` is on alert if it's less than `days`. Levels are in force from their stage's start
@@ -201,6 +204,8 @@ round has caught up, `STATUS` and `SHOW` for the present are quick again.
   counts from that marker's own readings. A wall's bays needn't add up to its end-to-end figure.
 - **How far a missing marker sank.** A new marker starts from the old one's last settlement, with
   nothing estimated for the gap.
+- **How far a marker sank before it was added.** Readings sent before a marker was added are never
+  used, so add it first.
 - **Whether most of the references sank together.** That looks like the others rising, and
   hides as much settlement, so check the references now and then against a benchmark far from the
   site. Of those that a round reads, more have to sink alike than hold.

@@ -1,4 +1,6 @@
 # Reviews
+The owner has settled all 18 gaps below. The rules have changed for 1, 10, 11 and 13, and for the
+marker that's read twice in 7. The rest stand, and README.md has today's rules.
 
 ## 2027-01-09, at 5449e54
 **No bug found.** All of this was tried on the built server:
