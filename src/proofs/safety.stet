@@ -18,33 +18,6 @@ pub proof fn figures_decide(buildings: [Figures], state: State, at: Moment) {
 proof fn spans_show_the_walls(buildings: [Figures], state: State) {
   require history.nothing_is_orphaned(state), figures.cover_site(buildings, state)
   claim is_walled(state) == verdict.are_walled(buildings)
-
-  prove every each in buildings {
-    (each.spans.size > 0) == any name: Name { state.walls.row(name)?.building == each.name }
-  } by {
-    prove every name: Name {
-      if state.walls.row(name) is some(wall) and wall.building == each.name {
-        walls.is_span(wall, 0, 1)
-          and any span in each.spans { span.joins(wall.stations[0], wall.stations[1]) }
-      }
-    }
-
-    if each.spans.size > 0 {
-      prove any name: Name {
-        state.walls.row(name) is some(wall)
-          and wall.building == each.name
-          and each.spans[0].is_on(wall)
-      }
-    }
-  }
-
-  prove every each in buildings {
-    if each.markers.size >= 2 {
-      each.markers[0].name != each.markers[1].name
-        and history.is_watched(state, each.markers[0].name, each.name)
-        and history.is_watched(state, each.markers[1].name, each.name)
-    }
-  }
 }
 
 spec fn decides(span: Span, building: Figures, state: State, at: Moment) -> Bool {
