@@ -317,7 +317,7 @@ The main tests are these:
 - src/histories.tests compares the replies to rounds, `STATUS`, `SHOW`, `FORECAST`, `ALERTS`,
   `HISTORY`, `ROUNDS` and `REPORT` with a slow model of a whole site, on drawn histories. The
   model's figures and alarms take no account of levels. src/forecast.tests draws longer histories of
-  one marker.
+  one marker, and compares one that has gaps with one that's read daily.
 - src/discards.tests compares a site that discards its wild shots with one that never took them.
 - src/requests.tests compares settlement with a simulated site whose true heights are known, as
   references move and the instrument is knocked.

@@ -179,7 +179,7 @@ test "the status says that the instrument has stopped, whatever the verdict" {
     == ["site unusable round={january(31)} stage=-", "stale last={january(31)}"]
 }
 
-test "the second line says so exactly when the latest round isn't recent, and nothing else changes" {
+test "the stale line comes exactly when the latest round isn't recent, and changes no other" {
   (verdict, markers, references) = each(
     ("safe", "A=0 B=0", 3),
     ("alert", "A=-2 B=0", 3),

@@ -132,7 +132,8 @@ def check_warnings(engineer, instrument):
     changes = [(r, -9000000 + n) for n in range(1, 11) for r in REFERENCES]
     timed("1,000 new levels", lambda: [engineer.send(f"REFERENCE {r} {mm}") for r, mm in changes])
     lines = timed("REPORT after them", lambda: engineer.report("REPORT tower"))
-    assert lines[-1000:] == [f"reference {r} level={mm}.00 was={mm - 1}.00 after={latest}" for r, mm in changes]
+    expected = [f"reference {r} level={mm}.00 was={mm - 1}.00 after={latest}" for r, mm in changes]
+    assert lines[-1000:] == expected
 
 
 server = start()
