@@ -164,7 +164,9 @@ test "every wall figure comes from the rounds that measured both markers" (turns
     model.rounds.push((2 * n, turn))
     expect bench.field(reply, "exceeded") == "{model.alarms(2 * n).size}"
     if turn.hidden is :nothing {
-      expect reply.starts_with("OK safe ") == model.alarms(2 * n).is_empty()
+      within_limits = if model.layout is :retired { "incomplete" } else { "safe" }
+      verdict = if model.alarms(2 * n).is_empty() { within_limits } else { "exceeded" }
+      expect reply.starts_with("OK {verdict} ")
     }
   }
 
