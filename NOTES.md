@@ -9,25 +9,24 @@ None.
 2. While more than half of all the references hold and are read, the others never move a round's
    shift beyond the tolerance.
 3. When too few references agree, the round is marked unusable, and is never reported as safe.
-4. A replaced marker carries forward the settlement of the old one.
-5. The site is called safe only if every marker was just measured, no limit is exceeded and nothing
-   is on alert.
+4. A replaced marker carries forward the settlement of the old one. Replacing it neither adds to a
+   wall's tilt nor takes away from it. Its first reading changes neither `trend` nor `due`, and
+   never clears a rate or tilt alarm.
+5. The site is called `safe` or `alert` only if every marker was just measured, every building with
+   two or more markers has a wall, and no limit is exceeded. It's `safe` only if nothing is on
+   alert, too.
 6. A round that was acknowledged is never lost, changed or counted twice.
 7. Only the instrument sends rounds, and only the engineer reads them or changes the site.
 8. A building that sinks evenly never shows a tilt, whichever markers are hidden, added late or
    replaced, once the replacements are reported.
-9. Replacing a marker neither adds to a wall's tilt nor takes away from it.
-10. Neither a replacement's first reading nor one more marker on a wall ever clears a rate or tilt
-    alarm.
-11. A withdrawn replacement leaves no trace in any figure.
-12. Alert levels only ever turn `safe` into `alert`. They never change another verdict, a figure or
+9. One more marker on a wall never clears a rate or tilt alarm.
+10. A withdrawn replacement leaves no trace in any figure.
+11. Alert levels only ever turn `safe` into `alert`. They never change another verdict, a figure or
     an alarm.
-13. A replacement's first reading changes neither a marker's `trend` nor its `due`.
-14. A discarded reading has no part in any figure that's worked out afterwards.
-15. Discarding changes no figure of another marker, nor of a span between two others.
-16. The site is never `safe` or `alert` while a building with two or more markers has no wall.
-17. Every change of a reference's level since the first round is in `REPORT`, once.
-18. Reading a marker twice has the same effect on every figure and verdict as not reading it.
+12. A discarded reading has no part in any figure that's worked out afterwards, and discarding it
+    changes no figure of another marker, nor of a span between two others.
+13. Every change of a reference's level since the first round is in `REPORT`, once.
+14. Reading a marker twice has the same effect on every figure and verdict as not reading it.
 
 ## Other rules
 - Rule 2's "beyond the tolerance" is measured from the range of the holding references' readings. So
