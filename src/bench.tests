@@ -11,16 +11,16 @@ const defaults = Settings { tolerance: 1, stale_after: 2h, catch_up_time: 0s }
 
 pub const limits = "settlement=25 rate=5 tilt=2"
 
-pub type Bench { pub state: State = State {}, pub now: Moment }
+pub type Bench { pub state: State = State {}, pub now: Moment, references: List<Int> }
 
-// The time that many hours into 2027.
-pub fn hour(n: Int) -> Moment {
-  (time.parse("2027-01-01T00:00:00Z") else panic("that's a time")) + 1h * n
+// Midnight UTC on that day of 2026.
+pub fn on_day(n: Int) -> Moment {
+  (time.parse("2026-01-01T00:00:00Z") else panic("that's a time")) + 24h * (n - 1)
 }
 
 // A site with references R1, R2 and so on, at levels of 1000, 2000 and so on.
 pub fn Bench.new(references: Int) -> Bench {
-  var bench = Bench { now: hour(0) }
+  var bench = Bench { now: on_day(1), references: List.filled_by(references, i => 1000 * (i + 1)) }
   for n in 1..=references { bench.set_up(["REFERENCE R{n} {n * 1000}"]) }
   bench
 }
@@ -54,10 +54,17 @@ pub fn Bench.set_up(edit self, lines: [Str]) {
   for line in lines { expect @send(line) == "OK" }
 }
 
-// Moves the clock to that hour, and sends a round.
-pub fn Bench.round(edit self, at_hour: Int, readings: Str) -> Text {
-  @now = hour(at_hour)
-  @send("ROUND {@now} {readings}")
+// Sends a round that reads R1, R2 and so on both before and after the markers. It reads one
+// reference for each offset, that far above its surveyed height.
+pub fn Bench.round(edit self, at: Moment, markers: Str, offsets: [Int] = [0, 0, 0]) -> Text {
+  read = List.filled_by(offsets.size, i => "R{i + 1}={@references[i] + offsets[i]}").join(" ")
+  @raw_round(at, "{read} {markers} {read}")
+}
+
+// Sends just these readings, for a test in which their order or their form matters.
+pub fn Bench.raw_round(edit self, at: Moment, readings: Str) -> Text {
+  @now = max(@now, at)
+  @send("ROUND {at} {readings}")
 }
 
 // Returns a report's lines, without the count that comes first.
@@ -66,11 +73,6 @@ pub fn Bench.report(edit self, query: Str) -> List<Text> {
   lines = reply.lines()
   expect lines[0] == "OK {lines.size - 1}"
   lines[1..].map(line => Text(line))
-}
-
-// Sends a round in which R1, R2 and R3 are read at their levels, before and after the markers.
-pub fn Bench.steady(edit self, at_hour: Int, markers: Str) -> Text {
-  @round(at_hour, "R1=1000 R2=2000 {markers} R3=3000")
 }
 
 // Returns the value of `name=value` in a line.
@@ -84,27 +86,13 @@ pub fn field(line: Str, name: Str) -> Text {
 
 // ## Sites whose references all have the level 0
 
-// Midnight on that day of January 2026.
-pub fn january(day: Int) -> Moment { hour(24 * (day - 366)) }
-
 // It has references R1, R2 and so on, and one building, b, with these limits and markers.
 pub fn Bench.at_zero(references: Int, building_limits: Str, markers: Str) -> Bench {
-  var bench = Bench { now: january(1) }
+  var bench = Bench { now: on_day(1), references: List.filled(references, 0) }
   for n in 1..=references { bench.set_up(["REFERENCE R{n} 0"]) }
   bench.set_up(["BUILDING b {building_limits}"])
   for marker in markers.words() { bench.set_up(["MARKER {marker} b"]) }
   bench
-}
-
-// The readings of R1, R2 and so on, at these heights.
-pub fn references_at(heights: [Int]) -> Text {
-  List.filled_by(heights.size, i => "R{i + 1}={heights[i]}").join(" ")
-}
-
-// Sends a round that reads the references both before and after the markers.
-pub fn Bench.sweep(edit self, at: Moment, markers: Str, references: [Int] = [0, 0, 0]) -> Text {
-  @now = max(@now, at)
-  @send("ROUND {at} {references_at(references)} {markers} {references_at(references)}")
 }
 
 // It has markers A and B, 10 meters apart on the wall north.
@@ -120,8 +108,6 @@ pub fn Bench.forget_step_times(edit self) {
     _ = @state.old_rates.update(key, row => { row.step_time = none })
   }
 }
-
-pub fn Bench.day(edit self, day: Int, markers: Str) -> Text { @sweep(january(day), markers) }
 
 // Moves the clock to that time, if it's later, and reports a replacement then.
 pub fn Bench.replace(edit self, marker: Str, at: Moment) {

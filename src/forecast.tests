@@ -1,4 +1,4 @@
-import ./bench { Bench, hour, january }
+import ./bench { Bench, on_day }
 import ./model { Marker, Model, Round }
 
 // The ticket's case 5, through day 11.
@@ -6,7 +6,7 @@ fn site_speeding_up() -> Bench {
   var site = Bench.with_wall()
   site.set_up(["ALERT b - settlement=- rate=- tilt=- days=7"])
   for i, height in [0, -1, -2, -3, -4, -5, -6, -7, -9, -11, -13] {
-    expect site.day(i + 1, "A={height} B=0").starts_with("OK safe ")
+    expect site.round(on_day(i + 1), "A={height} B=0").starts_with("OK safe ")
   }
 
   site
@@ -20,37 +20,38 @@ fn Bench.forecasts(edit self) -> List<Text> {
 test "the trend is over the last seven days, and too few days left is an alert" {
   var site = site_speeding_up()
   expect site.report("FORECAST b") == [
-    "marker A settlement=13.00 trend=1.43 due=8 at={january(11)}",
-    "marker B settlement=0.00 trend=0.00 due=- at={january(11)}",
+    "marker A settlement=13.00 trend=1.43 due=8 at={on_day(11)}",
+    "marker B settlement=0.00 trend=0.00 due=- at={on_day(11)}",
   ]
 
-  expect site.day(12, "A=-15 B=0").starts_with("OK alert ")
+  expect site.round(on_day(12), "A=-15 B=0").starts_with("OK alert ")
   expect site.forecasts()[0] == "settlement=15.00 trend=1.58 due=6"
-  expect site.report("STATUS")[1..] == ["alert b A due=6 level=7 at={january(12)}"]
+  expect site.report("STATUS")[1..] == ["alert b A due=6 level=7 at={on_day(12)}"]
 
   site.set_up(["ALERT b - settlement=- rate=- tilt=- days=6"])
-  expect site.report("STATUS") == ["site safe round={january(12)} stage=-"]
+  expect site.report("STATUS") == ["site safe round={on_day(12)} stage=-"]
 }
 
 test "the step across a replacement is left out, however late that's reported" {
   var site = site_speeding_up()
-  _ = site.day(12, "A=-15 B=0")
+  _ = site.round(on_day(12), "A=-15 B=0")
   is_late = each(false, true)
-  if not is_late { site.replace("A", january(22)) }
-  expect site.day(22, "A=40 B=0").starts_with(if is_late { "OK exceeded " } else { "OK alert " })
-  if is_late { site.replace("A", january(22)) }
-  expect site.report("STATUS")[1..] == ["alert b A due=6 level=7 at={january(22)}"]
+  if not is_late { site.replace("A", on_day(22)) }
+  expect site.round(on_day(22), "A=40 B=0")
+    .starts_with(if is_late { "OK exceeded " } else { "OK alert " })
+  if is_late { site.replace("A", on_day(22)) }
+  expect site.report("STATUS")[1..] == ["alert b A due=6 level=7 at={on_day(22)}"]
   expect site.report("FORECAST b")[0]
-    == "marker A settlement=15.00 trend=1.58 due=6 at={january(22)}"
+    == "marker A settlement=15.00 trend=1.58 due=6 at={on_day(22)}"
 
-  _ = site.day(23, "A=37 B=0")
+  _ = site.round(on_day(23), "A=37 B=0")
   expect site.forecasts()[0] == "settlement=18.00 trend=1.86 due=3"
   expect site.report("REPORT b").last_items(2) == [
-    "  alert b A due=6 level=7 at={january(12)} last={january(23)} worst=3@{january(23)}",
-    "  replaced A at={january(22)}",
+    "  alert b A due=6 level=7 at={on_day(12)} last={on_day(23)} worst=3@{on_day(23)}",
+    "  replaced A at={on_day(22)}",
   ]
 
-  site.set_up(["UNREPLACE A {january(22)}"])
+  site.set_up(["UNREPLACE A {on_day(22)}"])
   expect site.forecasts()[0] == "settlement=-37.00 trend=-4.29 due=-"
 }
 
@@ -58,27 +59,27 @@ test "a forecast needs a day of steps, and a limit that's still ahead, up or dow
   var site = Bench.with_wall()
   expect site.report("FORECAST b")[0] == "marker A settlement=- trend=- due=- at=-"
 
-  _ = site.day(1, "A=0 B=0")
-  _ = site.sweep(january(1) + 12h, "A=1 B=-0.01")
+  _ = site.round(on_day(1), "A=0 B=0")
+  _ = site.round(on_day(1) + 12h, "A=1 B=-0.01")
   expect site.forecasts() == ["settlement=-1.00 trend=- due=-", "settlement=0.01 trend=- due=-"]
 
-  _ = site.day(2, "A=2 B=-0.05")
+  _ = site.round(on_day(2), "A=2 B=-0.05")
   expect site.forecasts()
     == ["settlement=-2.00 trend=-2.00 due=11", "settlement=0.05 trend=0.05 due=-"]
 
-  _ = site.day(3, "A=-25 B=-25.01")
+  _ = site.round(on_day(3), "A=-25 B=-25.01")
   expect site.forecasts()
     == ["settlement=25.00 trend=12.50 due=0", "settlement=25.01 trend=12.51 due=-"]
 }
 
 test "a day and a week are exact to the microsecond" {
   var site = Bench.with_wall()
-  _ = site.day(1, "A=0 B=0")
-  _ = site.sweep(january(2) - 1us, "A=-7")
+  _ = site.round(on_day(1), "A=0 B=0")
+  _ = site.round(on_day(2) - 1us, "A=-7")
   expect site.forecasts()[0] == "settlement=7.00 trend=- due=-"
 
-  _ = site.sweep(january(2), "B=-7")
-  _ = site.sweep(january(9) - 1us, "A=-7 B=-7")
+  _ = site.round(on_day(2), "B=-7")
+  _ = site.round(on_day(9) - 1us, "A=-7 B=-7")
   expect site.forecasts()
     == ["settlement=7.00 trend=0.00 due=-", "settlement=7.00 trend=0.01 due=-"]
 }
@@ -86,23 +87,26 @@ test "a day and a week are exact to the microsecond" {
 test "due is rounded down before it's compared with a year" {
   (limit, due) = each(("36.69", "365"), ("36.7", "-"))
   var site = Bench.at_zero(3, "settlement={limit} rate=4 tilt=2", "A")
-  _ = site.day(1, "A=0")
-  _ = site.day(2, "A=-0.1")
+  _ = site.round(on_day(1), "A=0")
+  _ = site.round(on_day(2), "A=-0.1")
   expect site.forecasts() == ["settlement=0.10 trend=0.10 due={due}"]
 }
 
 test "a marker that has turned back is due at the opposite limit" {
   var site = Bench.with_wall()
-  for (n, height) in [(1, 0), (8, 20), (15, 13)] { _ = site.day(n, "A={height} B={-height}") }
+  for (n, height) in [(1, 0), (8, 20), (15, 13)] {
+    _ = site.round(on_day(n), "A={height} B={-height}")
+  }
+
   expect site.forecasts()
     == ["settlement=-13.00 trend=1.00 due=38", "settlement=13.00 trend=-1.00 due=38"]
 }
 
 test "a forecast is of a known building's markers that are in use" {
   var site = Bench.at_zero(3, bench.limits, "A B")
-  _ = site.sweep(hour(0), "A=0 B=0")
+  _ = site.round(on_day(1), "A=0 B=0")
   site.set_up(["RETIRE A"])
-  expect site.report("FORECAST b") == ["marker B settlement=0.00 trend=- due=- at={hour(0)}"]
+  expect site.report("FORECAST b") == ["marker B settlement=0.00 trend=- due=- at={on_day(1)}"]
   expect site.send("FORECAST z") == "ERR missing z"
   expect site.send("FORECAST") == "ERR usage FORECAST building"
 }
@@ -112,44 +116,46 @@ test "a forecast is of a known building's markers that are in use" {
 test "after a gap of a hundred days, a marker that sinks fast is on alert within three" {
   var site = Bench.with_wall()
   site.set_up(["ALERT b - settlement=- rate=- tilt=- days=14"])
-  for n in [1, 101] { _ = site.day(n, "A=0 B=0") }
-  expect site.day(102, "A=-3 B=-3").starts_with("OK safe ")
-  expect site.day(103, "A=-6 B=-6").starts_with("OK safe ")
-  expect site.day(104, "A=-9 B=-9")
+  for n in [1, 101] { _ = site.round(on_day(n), "A=0 B=0") }
+  expect site.round(on_day(102), "A=-3 B=-3").starts_with("OK safe ")
+  expect site.round(on_day(103), "A=-6 B=-6").starts_with("OK safe ")
+  expect site.round(on_day(104), "A=-9 B=-9")
     == "OK alert shift=0.00 moved=- exceeded=0 unread=0 ignored=0 alerts=2"
   expect site.forecasts() == ["settlement=9.00 trend=1.29 due=12"; 2]
 
-  for i, height in [-12, -15, -18] { _ = site.day(105 + i, "A={height} B={height}") }
+  for i, height in [-12, -15, -18] { _ = site.round(on_day(105 + i), "A={height} B={height}") }
   expect site.forecasts() == ["settlement=18.00 trend=2.58 due=2"; 2]
 }
 
 test "the oldest step counts in part, with the same share of its settlement" {
   var site = Bench.with_wall()
-  for (n, height) in [(1, 0), (11, -10), (12, -13), (13, -16)] { _ = site.day(n, "A={height} B=0") }
+  for (n, height) in [(1, 0), (11, -10), (12, -13), (13, -16)] {
+    _ = site.round(on_day(n), "A={height} B=0")
+  }
 
   expect site.report("FORECAST b")[0]
-    == "marker A settlement=16.00 trend=1.58 due=5 at={january(13)}"
+    == "marker A settlement=16.00 trend=1.58 due=5 at={on_day(13)}"
 
-  site.replace("A", january(30))
-  _ = site.day(30, "A=40 B=0")
+  site.replace("A", on_day(30))
+  _ = site.round(on_day(30), "A=40 B=0")
   expect site.forecasts()[0] == "settlement=16.00 trend=1.58 due=5"
 }
 
 // A third of the oldest step counts, which is a third of a hundredth, up for A and down for B.
 test "the oldest step's share isn't rounded by itself" {
   var site = Bench.with_wall()
-  _ = site.day(1, "A=0 B=0")
-  _ = site.day(4, "A=0.01 B=-0.01")
-  _ = site.day(10, "A=-0.07 B=-0.08")
+  _ = site.round(on_day(1), "A=0 B=0")
+  _ = site.round(on_day(4), "A=0.01 B=-0.01")
+  _ = site.round(on_day(10), "A=-0.07 B=-0.08")
   expect site.forecasts()
     == ["settlement=0.07 trend=0.02 due=-", "settlement=0.08 trend=0.02 due=-"]
 }
 
 test "the largest movements can follow a gap of two thousand years" {
   var site = Bench.with_wall()
-  _ = site.sweep(january(1) - 24h * 730_000, "A=10000000 B=-10000000")
-  _ = site.day(1, "A=-10000000 B=10000000")
-  _ = site.day(2, "A=10000000 B=-10000000")
+  _ = site.round(on_day(1) - 24h * 730_000, "A=10000000 B=-10000000")
+  _ = site.round(on_day(1), "A=-10000000 B=10000000")
+  _ = site.round(on_day(2), "A=10000000 B=-10000000")
   expect site.forecasts()
     == ["settlement=0.00 trend=-2857119.38 due=0", "settlement=0.00 trend=2857119.38 due=0"]
 }
@@ -164,12 +170,12 @@ test "a marker that sank steadily through each gap has the forecast of one that'
 ) {
   set_time_limit(120s)
   var site = Bench.with_wall(), today = 1, height: Mm = 0
-  _ = site.day(today, "A=0 B=0")
+  _ = site.round(on_day(today), "A=0 B=0")
   for Stretch { days, daily } in stretches {
     for n in 1..=days {
       today += 1
       height -= Mm.units(daily)
-      _ = site.day(today, if n == days { "A={height} B={height}" } else { "B={height}" })
+      _ = site.round(on_day(today), if n == days { "A={height} B={height}" } else { "B={height}" })
     }
 
     forecasts = site.forecasts()
@@ -208,7 +214,7 @@ test "a forecast is the slow model's, and a new marker's first reading doesn't c
     }
 
     height -= Mm.units(visit.sinks)
-    _ = site.sweep(at, "A={height}")
+    _ = site.round(at, "A={height}")
     slow.rounds.push(Round { at, is_usable: true, levels: Map.of_pairs([("A", height)]) })
     match visit.then {
       :nothing => {}

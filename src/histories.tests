@@ -1,6 +1,6 @@
 // This test draws the history of a site with two buildings and three walls, and compares the
 // server's replies with the slow model's.
-import ./bench { Bench, hour }
+import ./bench { Bench }
 import ./model { dash, Levels, Limits, Marker, Model, Round, Stage, Survey, Wall }
 import ./movement
 import ./units { Days, Mm }

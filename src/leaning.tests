@@ -1,6 +1,6 @@
 // These tests draw a building's history, with markers hidden and replaced and walls changed at any
 // point, and check every figure that's given for its walls.
-import ./bench { Bench, hour }
+import ./bench { Bench, on_day }
 import ./units { Mm }
 import ./walls
 
@@ -53,30 +53,30 @@ fn wall_request(layout: Layout) -> Text {
   request
 }
 
-fn send_round(edit site: Bench, at: Int, heights: [Int], hidden: Hidden) -> Text {
+fn send_round(edit site: Bench, at: Moment, heights: [Int], hidden: Hidden) -> Text {
   seen = [0, 1, 2].filter(i => not indexes(hidden.markers).has(i))
-  if hidden is :references { return site.round(at, "R1=1000 M0=7 M1=8 M2=9 R2=2000") }
-  site.steady(at, seen.map(i => "M{i}={heights[i]}").join(" "))
+  if hidden is :references { return site.raw_round(at, "R1=1000 M0=7 M1=8 M2=9 R2=2000") }
+  site.round(at, seen.map(i => "M{i}={heights[i]}").join(" "))
 }
 
-// The given fields of each wall line, as of that hour.
-fn shown(edit site: Bench, at: Int, names: [Str]) -> List<Text> {
-  lines = site.report("SHOW chawl {hour(at)}").filter(line => line.starts_with("wall "))
+// The given fields of each wall line, as of that time.
+fn shown(edit site: Bench, at: Moment, names: [Str]) -> List<Text> {
+  lines = site.report("SHOW chawl {at}").filter(line => line.starts_with("wall "))
   lines.map(line => names.map(name => bench.field(line, name)).join(" "))
 }
 
 // ## The rule, applied slowly to every round
 
 data Model {
-  rounds: List<(Int, Turn)> = [],
-  replacements: List<(Int, Int)> = [],  // A marker and an hour.
+  rounds: List<(Moment, Turn)> = [],
+  replacements: List<(Int, Moment)> = [],  // A marker and a time.
   layout: Layout = :forward,
-  stages: List<Int> = [],
+  stages: List<Moment> = [],
 }
 
-data Expected { name: Text, at: Int, differential: Mm, tilt: Mm }
+data Expected { name: Text, at: Moment, differential: Mm, tilt: Mm }
 
-fn Model.span(self, name: Str, near: Int, far: Int, meters: Int, until: Int) -> Expected? {
+fn Model.span(self, name: Str, near: Int, far: Int, meters: Int, until: Moment) -> Expected? {
   both = @rounds.filter(((at, turn)) => {
     at <= until and not indexes(turn.hidden.markers).any(i => i == near or i == far)
   })
@@ -93,7 +93,7 @@ fn Model.span(self, name: Str, near: Int, far: Int, meters: Int, until: Int) -> 
   Expected { name, at, differential: Mm(total), tilt: Mm.units(total * 100 / meters) }
 }
 
-fn Model.spans(self, until: Int) -> List<Expected?> {
+fn Model.spans(self, until: Moment) -> List<Expected?> {
   match indexes(@layout.markers) {
     [a, b] => [@span("north", a, b, 1, until)]
     [a, b, c] => [
@@ -105,38 +105,41 @@ fn Model.spans(self, until: Int) -> List<Expected?> {
   }
 }
 
-fn Model.known_spans(self, until: Int) -> List<Expected> { @spans(until).filter_map(span => span) }
+fn Model.known_spans(self, until: Moment) -> List<Expected> {
+  @spans(until).filter_map(span => span)
+}
 
-fn Model.alarms(self, until: Int) -> List<Text> {
+fn Model.alarms(self, until: Moment) -> List<Text> {
   over = @known_spans(until).filter(span => span.tilt.abs() > 20)
-  over.map(span => "exceeded chawl {span.name} tilt={span.tilt} limit=20.00 at={hour(span.at)}")
+  over.map(span => "exceeded chawl {span.name} tilt={span.tilt} limit=20.00 at={span.at}")
 }
 
 fn Model.check_reports(self, edit site: Bench) {
   (latest, _) = @rounds.last() else return
   expect site.report("STATUS").filter(line => line.starts_with("exceeded ")) == @alarms(latest)
 
-  for at in max(latest - 16, -1)..=latest + 1 {
+  for hours_ago in -1..=16 {
+    at = latest - 1h * hours_ago
+    if at < on_day(1) - 1h { break }
     expect shown(edit site, at, ["differential", "tilt", "at"]) == @spans(at).map(span => {
-      if span is some(it) { "{it.differential} {it.tilt} {hour(it.at)}" } else { "- - -" }
+      if span is some(it) { "{it.differential} {it.tilt} {it.at}" } else { "- - -" }
     })
   }
 
-  starts = [0] + @stages.filter(start => 0 < start <= latest)
+  starts = [on_day(1)] + @stages.filter(start => on_day(1) < start <= latest)
   peaks = site.report("REPORT chawl").filter(line => line.starts_with("  settlement="))
   expect peaks.map(line => bench.field(line, "tilt")) == List.filled_by(starts.size, n => {
-    end = if starts.get(n + 1) is some(next) { next - 1 } else { latest }
+    end = if starts.get(n + 1) is some(next) { next - 1h } else { latest }
     measured = @known_spans(end).filter(span => span.at >= starts[n])
     if measured.min_by(span => -span.tilt.abs()) is some(it) { "{it.tilt}@{it.name}" } else { "-" }
   })
 }
 
-fn Model.do_chore(edit self, edit site: Bench, chore: Chore, now: Int) {
+fn Model.do_chore(edit self, edit site: Bench, chore: Chore, now: Moment) {
   match chore {
     :replace(i, hours_ago) => {
-      site.now = hour(now + 3)
-      site.set_up(["REPLACE M{i} {hour(now - hours_ago)}"])
-      @replacements.push((i, now - hours_ago))
+      site.replace("M{i}", now - 1h * hours_ago)
+      @replacements.push((i, now - 1h * hours_ago))
     }
     :lay_out(layout) => {
       if layout != @layout { site.set_up([wall_request(layout)]) }
@@ -144,7 +147,7 @@ fn Model.do_chore(edit self, edit site: Bench, chore: Chore, now: Int) {
     }
     :start_stage => {
       has_room = @stages.has(now) or @stages.size < 100
-      expect site.send("STAGE s{now} {hour(now)} 1")
+      expect site.send("STAGE s{now.seconds()} {now} 1")
         == if has_room { "OK" } else { "ERR full stages" }
       if has_room { @stages.push_unique(now) }
     }
@@ -157,15 +160,16 @@ test "every wall figure comes from the rounds that measured both markers" (turns
   set_time_limit(120s)
   var site = new_site(), model = Model {}
   for n, turn in turns {
-    for chore in turn.chores { model.do_chore(edit site, chore, 2 * n) }
+    at = on_day(1) + 2h * n
+    for chore in turn.chores { model.do_chore(edit site, chore, at) }
     model.check_reports(edit site)
 
-    reply = send_round(edit site, 2 * n, turn.heights.map(height => Int(height)), turn.hidden)
-    model.rounds.push((2 * n, turn))
-    expect bench.field(reply, "exceeded") == "{model.alarms(2 * n).size}"
+    reply = send_round(edit site, at, turn.heights.map(height => Int(height)), turn.hidden)
+    model.rounds.push((at, turn))
+    expect bench.field(reply, "exceeded") == "{model.alarms(at).size}"
     if turn.hidden is :nothing {
       within_limits = if model.layout is :retired { "incomplete" } else { "safe" }
-      verdict = if model.alarms(2 * n).is_empty() { within_limits } else { "exceeded" }
+      verdict = if model.alarms(at).is_empty() { within_limits } else { "exceeded" }
       expect reply.starts_with("OK {verdict} ")
     }
   }
@@ -178,18 +182,19 @@ test "every wall figure comes from the rounds that measured both markers" (turns
 // The building sinks, a marker may be replaced by one at another height, and then there's a round.
 data EvenTurn { sinks: u8, replaced: (MarkerIndex, i8)?, is_told_late: Bool, hidden: Hidden }
 
-fn is_level(edit site: Bench, at: Int) -> Bool {
+fn is_level(edit site: Bench, at: Moment) -> Bool {
   shown(edit site, at, ["differential", "tilt"]).all(figures => figures is "0.00 0.00" | "- -")
 }
 
 test "a building that sinks evenly never shows a tilt" (turns: List<EvenTurn>) {
   var site = new_site(), heights = [0, 500, -70], untold = List<Text>()
-  for at, turn in turns {
+  for n, turn in turns {
+    at = on_day(1) + 1h * n
     for edit height in heights { height -= turn.sinks }
     if turn.replaced is some((i, offset)) {
       heights[i] += offset
-      request = "REPLACE M{i} {hour(at)}"
-      site.now = hour(at)
+      request = "REPLACE M{i} {at}"
+      site.now = at
       if turn.is_told_late { untold.push(request) } else { site.set_up([request]) }
     }
 
@@ -198,7 +203,7 @@ test "a building that sinks evenly never shows a tilt" (turns: List<EvenTurn>) {
   }
 
   for request in untold { site.set_up([request]) }
-  for at in 0..turns.size { expect is_level(edit site, at) }
+  for n in 0..turns.size { expect is_level(edit site, on_day(1) + 1h * n) }
 }
 
 test "replacing a marker neither adds to a wall's tilt nor takes away from it" (
@@ -209,20 +214,20 @@ test "replacing a marker neither adds to a wall's tilt nor takes away from it" (
 ) {
   set_time_limit(120s)
   var site = new_site(), now = heights.map(height => Int(height))
-  _ = send_round(edit site, 0, [0, 0, 0], :nothing)
-  _ = send_round(edit site, 1, now, :nothing)
-  before = shown(edit site, 1, ["tilt"])
+  _ = send_round(edit site, on_day(1), [0, 0, 0], :nothing)
+  _ = send_round(edit site, on_day(1) + 1h, now, :nothing)
+  before = shown(edit site, on_day(1) + 1h, ["tilt"])
 
-  var at = 2
+  var at = on_day(1) + 2h
   for sinks in sinks_while_missing {
     for edit height in now { height -= sinks }
     _ = send_round(edit site, at, now, [Hidden.first, Hidden.middle, Hidden.last][replaced])
     expect shown(edit site, at, ["tilt"]) == before
-    at += 1
+    at += 1h
   }
 
   now[replaced] = new_height
   _ = send_round(edit site, at, now, :nothing)
-  site.set_up(["REPLACE M{replaced} {hour(at)}"])
+  site.set_up(["REPLACE M{replaced} {at}"])
   expect shown(edit site, at, ["tilt"]) == before
 }

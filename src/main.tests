@@ -268,7 +268,7 @@ fn set_up_wall(limits: Str, markers: Str, stations: Str, rounds: [Str]) {
 }
 
 fn send_day(day: Int, markers: Str) -> Text {
-  send("instrument", "ROUND {bench.january(day)} R1=0 R2=0 R3=0 {markers} R1=0 R2=0 R3=0")
+  send("instrument", "ROUND {bench.on_day(day)} R1=0 R2=0 R3=0 {markers} R1=0 R2=0 R3=0")
 }
 
 test "a span that a wall kept survives a power failure" {
@@ -345,7 +345,7 @@ test "whatever fails, an acknowledged discard is kept, and it can be sent again 
     power_loss()
     start([])
     reconnect()
-    expect send("engineer", "STATUS") == "OK 1\nsite safe round={bench.january(4)} stage=-"
+    expect send("engineer", "STATUS") == "OK 1\nsite safe round={bench.on_day(4)} stage=-"
     expect send("engineer", discard_shot) == "OK"
     expect settlements() == ["0.00", "1.00", "3.00"] and discarded_lines() == 1
   })
@@ -383,7 +383,7 @@ test "whatever fails, a reference's new level is in the report once, and stays a
   with_server(() => {
     set_up_wall("settlement=25 rate=4 tilt=2", "A B", "A@0 B@10", ["A=0 B=0"])
     _ = send_day(10, "A=-24 B=-24")
-    changes = [1, 2, 3].map(n => "  reference R{n} level=20.00 was=0.00 after={bench.january(10)}")
+    changes = [1, 2, 3].map(n => "  reference R{n} level=20.00 was=0.00 after={bench.on_day(10)}")
     reply = simulate(() => send("engineer", "REFERENCE R1 20"))
     if reply != "OK" { wait(1m) }
 
@@ -415,7 +415,7 @@ test "two engineers can send a new level as a round arrives, and it's listed onc
     expect one == "OK" and other == "OK"
 
     // R1 doesn't agree if its new level came first.
-    after = bench.january(if judged.starts_with("OK unusable ") { 1 } else { 2 })
+    after = bench.on_day(if judged.starts_with("OK unusable ") { 1 } else { 2 })
     expect reference_lines() == ["  reference R1 level=20.00 was=0.00 after={after}"]
   })
 }
@@ -424,7 +424,7 @@ test "levels survive a power failure, and follow their stages" {
   with_server(() => {
     set_up_wall("settlement=25 rate=4 tilt=2", "A B", "A@0 B@10", [])
     for (stage, day) in [("one", 2), ("two", 4), ("three", 6)] {
-      expect send("engineer", "STAGE {stage} {bench.january(day)} 3") == "OK"
+      expect send("engineer", "STAGE {stage} {bench.on_day(day)} 3") == "OK"
     }
 
     expect send("engineer", "ALERT b three settlement=10 rate=- tilt=- days=-") == "OK"
@@ -447,8 +447,8 @@ test "levels survive a power failure, and follow their stages" {
       expect send_day(i + 1, "A={height} B=0").starts_with("OK {verdict} ")
     }
 
-    sixth = bench.january(6)
-    expect send("engineer", "STAGE three {bench.january(7)} 3") == "OK"
+    sixth = bench.on_day(6)
+    expect send("engineer", "STAGE three {bench.on_day(7)} 3") == "OK"
     expect send("engineer", "STATUS")
       == "OK 2\nsite alert round={sixth} stage=two\nalert b A settlement=6.00 level=2.00 at={sixth}"
 

@@ -1,10 +1,10 @@
-import ./bench { Bench, january }
+import ./bench { Bench, on_day }
 
 // Returns the rate and acceleration after these readings, which are each an hour and a height.
 fn movement_after(readings: [(Int, Str)]) -> (Text, Text) {
   var site = Bench(references: 3)
   site.set_up(["BUILDING chawl {bench.limits}", "MARKER A chawl"])
-  for (at, height) in readings { _ = site.steady(at, "A={height}") }
+  for (hours, height) in readings { _ = site.round(on_day(1) + 1h * hours, "A={height}") }
 
   line = site.report("HISTORY A").last() else panic("there are no samples")
   (bench.field(line, "rate"), bench.field(line, "acceleration"))
@@ -44,17 +44,16 @@ test "a rate is never rounded toward zero" {
 
 test "a replacement keeps the old marker's rate for a day, and isn't shown as slowing" {
   var site = Bench.at_zero(3, "settlement=25 rate=2 tilt=2", "A")
-  for i, height in [0, -4, -8] { _ = site.sweep(january(1 + i), "A={height}") }
-  site.now = january(4)
-  site.set_up(["REPLACE A 2026-01-04T00:00:00Z"])
+  for i, height in [0, -4, -8] { _ = site.round(on_day(1 + i), "A={height}") }
+  site.replace("A", on_day(4))
 
   for (at, height, verdict) in [
-    (january(4), "50", "exceeded"),
-    (january(4) + 12h, "49.5", "exceeded"),
-    (january(5), "49", "safe"),
-    (january(6), "48", "safe"),
+    (on_day(4), "50", "exceeded"),
+    (on_day(4) + 12h, "49.5", "exceeded"),
+    (on_day(5), "49", "safe"),
+    (on_day(6), "48", "safe"),
   ] {
-    expect site.sweep(at, "A={height}").starts_with("OK {verdict} ")
+    expect site.round(at, "A={height}").starts_with("OK {verdict} ")
   }
 
   expect column(edit site, "settlement")[3..] == ["8.00", "8.50", "9.00", "10.00"]
@@ -80,7 +79,7 @@ test "a replacement's first reading never clears a rate alarm, whatever the limi
     site.now += 1h * turn.hours
     height -= turn.sinks
     if turn.is_replaced and not turn.is_told_late { site.set_up(["REPLACE A {site.now}"]) }
-    _ = site.sweep(site.now, "A={height}")
+    _ = site.round(site.now, "A={height}")
     if not turn.is_replaced { continue }
     site.set_up(["REPLACE A {site.now}"])
 
@@ -95,7 +94,7 @@ test "a replacement's first reading never clears a rate alarm, whatever the limi
 fn rates(readings: [(Int, Int, Bool)]) -> Text {
   var site = Bench.at_zero(3, bench.limits, "A")
   for (hours, height, is_new) in readings {
-    _ = site.sweep(january(1) + 1h * hours, "A={height}")
+    _ = site.round(on_day(1) + 1h * hours, "A={height}")
     if is_new { site.set_up(["REPLACE A {site.now}"]) }
   }
 
@@ -120,7 +119,7 @@ test "the old rate lasts a day from the new marker's first sample, and through m
 fn site_replaced_daily() -> Bench {
   var site = Bench.at_zero(3, bench.limits, "A B")
   for n in 1..=6 {
-    _ = site.sweep(january(n), "A={4 * n} B={4 * n}")
+    _ = site.round(on_day(n), "A={4 * n} B={4 * n}")
     if n > 2 {
       site.set_up(["REPLACE A {site.now}", "REPLACE B {site.now}"])
     }
@@ -131,10 +130,10 @@ fn site_replaced_daily() -> Bench {
 
 test "a rate doesn't go back through every replacement, unless a late one changes them" {
   var site = site_replaced_daily()
-  site.state.old_rates.put(("A", january(6)), OldRate { rate: 99 })
+  site.state.old_rates.put(("A", on_day(6)), OldRate { rate: 99 })
   expect column(edit site, "rate") == ["-", "-4.00", "-4.00", "-4.00", "-4.00", "99.00"]
 
-  site.set_up(["REPLACE A {january(2)}"])
+  site.set_up(["REPLACE A {on_day(2)}"])
   expect column(edit site, "rate") == ["-", "0.00", "0.00", "0.00", "0.00", "0.00"]
 }
 

@@ -1,5 +1,5 @@
 // These tests play a site whose true heights are known, and compare the server's figures with them.
-import ./bench { Bench, hour }
+import ./bench { Bench, on_day }
 import ./units { Mm }
 
 type ReferenceIndex = Int where 0 <= it < 5
@@ -95,16 +95,17 @@ test "whatever is bumped, hidden or replaced, a settlement that's shown is the t
   turns: List<Turn>,
 ) {
   var site = new_site(), world = World {}, expected = List.filled(3, List<Text>())
-  for at, turn in turns {
+  for n, turn in turns {
+    at = on_day(1) + 1h * n
     world.hidden = Set()
-    for event in turn.events { world.apply(event, hour(at)) }
+    for event in turn.events { world.apply(event, at) }
 
     standings = site.report("REFERENCES")
     held = [0, 1, 2, 3, 4].filter(i => not world.has_moved[i] and not world.hidden.has(shots[i]))
     is_clear =
       turn.knocked_before is none and held.count(i => standings[i].contains(" trusted ")) >= 3
 
-    reply = site.round(at, world.measure(turn.knocked_before))
+    reply = site.raw_round(at, world.measure(turn.knocked_before))
     if held.size < 3 { expect reply.starts_with("OK unusable ") }
 
     for i in 0..3 {
@@ -135,8 +136,8 @@ test "with noisy readings too, bumps between rounds change no report" (noisy: Li
       shifted.add(" {point}={height + Mm.units(round.bump)}")
     }
 
-    _ = still.round(9 * n, plain)
-    _ = bumped.round(9 * n, shifted)
+    _ = still.raw_round(on_day(1) + 9h * n, plain)
+    _ = bumped.raw_round(on_day(1) + 9h * n, shifted)
     for query in ["STATUS", "REFERENCES", "SHOW chawl", "REPORT chawl"] {
       expect bumped.report(query) == still.report(query)
     }
@@ -145,7 +146,7 @@ test "with noisy readings too, bumps between rounds change no report" (noisy: Li
 
 test "the most extreme heights, distances and times can all be reported" {
   var site = Bench(references: 0)
-  site.now = hour(60_000_000)
+  site.now = on_day(2_500_000)
   site.set_up([
     "BUILDING b settlement=0 rate=0 tilt=0",
     "MARKER A b",

@@ -1,4 +1,4 @@
-import ./bench { Bench, hour, january }
+import ./bench { Bench, on_day }
 import ./state
 
 fn settlements(edit site: Bench, marker: Str) -> List<Text> {
@@ -13,30 +13,28 @@ fn site_with_marker() -> Bench {
 
 test "settlement counts downward from the first usable reading" {
   var site = site_with_marker()
-  _ = site.round(0, "R1=1000 A=777 R2=2000")
-  for (at, height) in [(1, "500"), (2, "498.75"), (3, "500.5")] {
-    _ = site.steady(at, "A={height}")
-  }
+  _ = site.raw_round(on_day(1), "R1=1000 A=777 R2=2000")
+  for i, height in ["500", "498.75", "500.5"] { _ = site.round(on_day(i + 2), "A={height}") }
 
   expect settlements(edit site, "A") == ["0.00", "1.25", "-0.50"]
-  expect site.report("HISTORY A {hour(2)}").size == 1
-  expect site.report("HISTORY A")[1].starts_with("sample {hour(2)} level=498.75 ")
+  expect site.report("HISTORY A {on_day(3)}").size == 1
+  expect site.report("HISTORY A")[1].starts_with("sample {on_day(3)} level=498.75 ")
 }
 
 test "a bump between rounds moves no marker, and hides no settlement" {
   var site = site_with_marker()
-  _ = site.steady(0, "A=500")
-  _ = site.round(1, "R1=1030 R2=2030 A=530 R3=3030")
-  _ = site.round(2, "R1=1030 R2=2030 A=528 R3=3030")
+  _ = site.round(on_day(1), "A=500")
+  _ = site.raw_round(on_day(2), "R1=1030 R2=2030 A=530 R3=3030")
+  _ = site.raw_round(on_day(3), "R1=1030 R2=2030 A=528 R3=3030")
   expect settlements(edit site, "A") == ["0.00", "0.00", "2.00"]
 }
 
 test "a bump in the middle of a round moves no marker" {
   var site = site_with_marker()
   site.set_up(["REFERENCE R4 4000"])
-  _ = site.steady(0, "A=500")
-  _ = site.round(
-    1,
+  _ = site.round(on_day(1), "A=500")
+  _ = site.raw_round(
+    on_day(2),
     each(
       "R1=1000 R2=2000 R3=3000 A=470",
       "R1=1000 R2=2000 R3=3000 A=470 R4=3970",
@@ -51,14 +49,14 @@ test "a bump in the middle of a round moves no marker" {
 test "a reference that had moved can't vouch for a marker, even if a bump makes it agree" {
   var site = site_with_marker()
   site.set_up(["REFERENCE R4 4000"])
-  _ = site.round(0, "R1=1000 R2=2000 A=500 R3=3000 R4=4030")
-  _ = site.round(1, "R1=1000 R2=2000 R3=3000 A=470 R4=4000")
+  _ = site.raw_round(on_day(1), "R1=1000 R2=2000 A=500 R3=3000 R4=4030")
+  _ = site.raw_round(on_day(2), "R1=1000 R2=2000 R3=3000 A=470 R4=4000")
   expect settlements(edit site, "A") == ["0.00"]
 }
 
 test "a marker that's read twice has no history yet, and an unknown one is refused" {
   var site = site_with_marker()
-  expect site.steady(0, "A=500 A=480").starts_with("OK incomplete ")
+  expect site.round(on_day(1), "A=500 A=480").starts_with("OK incomplete ")
   expect settlements(edit site, "A") == []
   expect site.send("HISTORY B") == "ERR missing B"
 }
@@ -66,13 +64,10 @@ test "a marker that's read twice has no history yet, and an unknown one is refus
 test "a replaced marker carries forward the old one's settlement, whenever the server is told" {
   var site = site_with_marker()
   told_after = each(1..=5)
-  replaced_at = each(hour(1) + 1us, hour(2))
-  for at, height in ["500", "496", "620", "619", "617.5", "617.5"] {
-    _ = site.steady(at, "A={height}")
-    if at == told_after {
-      site.now = hour(at + 1)
-      site.set_up(["REPLACE A {replaced_at}"])
-    }
+  replaced_at = each(on_day(2) + 1us, on_day(3))
+  for i, height in ["500", "496", "620", "619", "617.5", "617.5"] {
+    _ = site.round(on_day(i + 1), "A={height}")
+    if i == told_after { site.replace("A", replaced_at) }
   }
 
   expect settlements(edit site, "A") == ["0.00", "4.00", "4.00", "5.00", "6.50", "6.50"]
@@ -81,70 +76,74 @@ test "a replaced marker carries forward the old one's settlement, whenever the s
 
 test "a replacement waits for a usable reading, even through a bump" {
   var site = site_with_marker()
-  _ = site.steady(0, "A=500")
-  _ = site.steady(1, "A=497")
-  site.set_up(["REPLACE A {hour(1) + 1m}", "REPLACE A {hour(1) + 2m}"])
-  _ = site.round(2, "R1=1000 A=700 R2=2000")
-  _ = site.steady(3, "")
-  _ = site.round(4, "R1=1010 R2=2010 A=710 R3=3010")
-  _ = site.steady(5, "A=699")
+  _ = site.round(on_day(1), "A=500")
+  _ = site.round(on_day(2), "A=497")
+  site.set_up(["REPLACE A {on_day(2) + 1m}", "REPLACE A {on_day(2) + 2m}"])
+  _ = site.raw_round(on_day(3), "R1=1000 A=700 R2=2000")
+  _ = site.round(on_day(4), "")
+  _ = site.raw_round(on_day(5), "R1=1010 R2=2010 A=710 R3=3010")
+  _ = site.round(on_day(6), "A=699")
   expect settlements(edit site, "A") == ["0.00", "3.00", "3.00", "4.00"]
 }
 
 test "replacements can be reported out of order, and more than once" {
   var site = site_with_marker()
-  for at, height in ["500", "499", "600", "598", "300", "297"] { _ = site.steady(at, "A={height}") }
-  for at in [4, 2, 4, 0] { site.set_up(["REPLACE A {hour(at)}"]) }
+  for i, height in ["500", "499", "600", "598", "300", "297"] {
+    _ = site.round(on_day(i + 1), "A={height}")
+  }
+
+  for day in [5, 3, 5, 1] { site.replace("A", on_day(day)) }
   expect settlements(edit site, "A") == ["0.00", "1.00", "1.00", "3.00", "3.00", "6.00"]
 }
 
 test "a replacement has to be of a marker, and within reach" {
   var site = site_with_marker()
-  expect site.send("REPLACE R1 {hour(0)}") == "ERR missing R1"
-  expect site.send("REPLACE A {hour(1)}") == "ERR future {hour(1)}"
+  expect site.send("REPLACE R1 {on_day(1)}") == "ERR missing R1"
+  expect site.send("REPLACE A {on_day(2)}") == "ERR future {on_day(2)}"
 
-  for n in 1..=1_000 { site.set_up(["REPLACE A {hour(-n)}"]) }
-  expect site.send("REPLACE A {hour(0)}") == "ERR full replacements"
+  for n in 1..=1_000 { site.set_up(["REPLACE A {on_day(1 - n)}"]) }
+  expect site.send("REPLACE A {on_day(1)}") == "ERR full replacements"
 }
 
-// A sinks a millimeter an hour, from hour 0 through hour 10,000.
+// A sinks a millimeter a day, from day 1 through day 10,001.
 fn add_long_history(edit site: Bench) {
   round = state.Round { verdict: :safe, shift: 0, moved: [], exceeded: 0, unread: 0, ignored: 0 }
   for n in 0..=10_000 {
-    site.state.rounds.put(hour(n), round)
-    site.state.samples.put(("A", hour(n)), Sample { at: hour(n), level: Mm(-n), settlement: Mm(n) })
+    at = on_day(n + 1)
+    site.state.rounds.put(at, round)
+    site.state.samples.put(("A", at), Sample { at, level: Mm(-n), settlement: Mm(n) })
   }
 
-  site.now = hour(10_000)
+  site.now = on_day(10_001)
 }
 
 test "a replacement or its withdrawal can reach back 10,000 readings" {
   var site = site_with_marker()
-  site.set_up(["REPLACE A {hour(0)}"])
+  site.set_up(["REPLACE A {on_day(1)}"])
   add_long_history(edit site)
-  expect site.send("REPLACE A {hour(0)}") == "ERR old {hour(0)}"
-  site.set_up(["REPLACE A {hour(1)}"])
+  expect site.send("REPLACE A {on_day(1)}") == "ERR old {on_day(1)}"
+  site.set_up(["REPLACE A {on_day(2)}"])
   expect settlements(edit site, "A").last() == "9999.00"
 
-  expect site.send("UNREPLACE A {hour(0)}") == "ERR old {hour(0)}"
-  site.set_up(["UNREPLACE A {hour(1)}"])
+  expect site.send("UNREPLACE A {on_day(1)}") == "ERR old {on_day(1)}"
+  site.set_up(["UNREPLACE A {on_day(2)}"])
   expect settlements(edit site, "A").last() == "10000.00"
 }
 
 test "a discard reaches back just as far, and can be sent again from beyond that" {
   var site = site_with_marker()
   add_long_history(edit site)
-  expect site.send("DISCARD A {hour(0)}") == "ERR old {hour(0)}"
-  expect site.send("DISCARD A {hour(-1)}") == "ERR missing {hour(-1)}"
-  site.set_up(["DISCARD A {hour(1)}"])
+  expect site.send("DISCARD A {on_day(1)}") == "ERR old {on_day(1)}"
+  expect site.send("DISCARD A {on_day(0)}") == "ERR missing {on_day(0)}"
+  site.set_up(["DISCARD A {on_day(2)}"])
   expect settlements(edit site, "A").last() == "10000.00"
 
-  site.set_up(["DISCARD A {hour(0)}"])
+  site.set_up(["DISCARD A {on_day(1)}"])
   expect settlements(edit site, "A").last() == "9998.00"
 
-  for n in 10_001..=10_002 { _ = site.steady(n, "A={-n}") }
-  expect site.send("DISCARD A {hour(2)}") == "ERR old {hour(2)}"
-  site.set_up(["DISCARD A {hour(1)}"])
+  for n in 10_001..=10_002 { _ = site.round(on_day(n + 1), "A={-n}") }
+  expect site.send("DISCARD A {on_day(3)}") == "ERR old {on_day(3)}"
+  site.set_up(["DISCARD A {on_day(2)}"])
 }
 
 // ## Withdrawing a replacement
@@ -152,7 +151,7 @@ test "a discard reaches back just as far, and can be sent again from beyond that
 test "a mistaken replacement can be withdrawn, and the settlement that it hid comes back" {
   var site = Bench.at_zero(3, "settlement=10 rate=2 tilt=2", "A B")
   site.set_up(["WALL north A@0 B@4"])
-  for i, height in ["0", "-2.1", "-20", "-20"] { _ = site.sweep(january(1 + i), "A={height} B=0") }
+  for i, height in ["0", "-2.1", "-20", "-20"] { _ = site.round(on_day(1 + i), "A={height} B=0") }
   site.set_up(["REPLACE A 2026-01-03T00:00:00Z"])
   expect site.report("SHOW b")[0].starts_with("marker A settlement=2.10 ")
 
@@ -169,21 +168,21 @@ test "a mistaken replacement can be withdrawn, and the settlement that it hid co
 
 test "only the replacement at exactly that time is withdrawn, even from a retired marker" {
   var site = site_with_marker()
-  for at, height in ["500", "499", "600", "598"] { _ = site.steady(at, "A={height}") }
+  for i, height in ["500", "499", "600", "598"] { _ = site.round(on_day(i + 1), "A={height}") }
   site.set_up([
-    "REPLACE A {hour(2) - 1us}",
-    "REPLACE A {hour(2)}",
-    "REPLACE A {hour(3)}",
+    "REPLACE A {on_day(3) - 1us}",
+    "REPLACE A {on_day(3)}",
+    "REPLACE A {on_day(4)}",
     "RETIRE A",
   ])
-  for at in [hour(2) + 1us, hour(999)] {
+  for at in [on_day(3) + 1us, on_day(1000)] {
     expect site.send("UNREPLACE A {at}") == "ERR missing {at}"
   }
 
-  expect site.send("UNREPLACE R1 {hour(2)}") == "ERR missing R1"
+  expect site.send("UNREPLACE R1 {on_day(3)}") == "ERR missing R1"
   expect site.send("UNREPLACE A") == "ERR usage UNREPLACE marker time"
 
-  site.set_up(["UNREPLACE A {hour(2)}", "UNREPLACE A {hour(3)}"])
+  site.set_up(["UNREPLACE A {on_day(3)}", "UNREPLACE A {on_day(4)}"])
   expect settlements(edit site, "A") == ["0.00", "1.00", "1.00", "3.00"]
   expect site.report("SHOW chawl") == []
 }
@@ -194,7 +193,7 @@ data Turn { heights: [i8; 2], hides_b: Bool, replaced: HoursAgo?, mistake: (Bool
 
 // Every figure, but not the alarms that the rounds recorded, which stay as first reported.
 fn all_figures(edit site: Bench) -> List<Text> {
-  queries = ["STATUS", "SHOW b", "SHOW b {january(2)}", "HISTORY A", "HISTORY B", "REPORT b"]
+  queries = ["STATUS", "SHOW b", "SHOW b {on_day(2)}", "HISTORY A", "HISTORY B", "REPORT b"]
   queries.flat_map(query => site.report(query)).filter(line => not line.starts_with("  exceeded "))
 }
 
@@ -203,7 +202,7 @@ test "a withdrawn replacement leaves no trace in any figure" (turns: List<Turn>)
   site.set_up(["WALL north A@0 B@4"])
   var never_told = copy site, mistakes = List<Text>()
   for n, turn in turns {
-    at = january(1) + 12h * n
+    at = on_day(1) + 12h * n
     (site.now, never_told.now) = (at, at)
     if turn.replaced is some(hours) {
       site.set_up(["REPLACE A {at - 1h * hours}"])
@@ -217,8 +216,8 @@ test "a withdrawn replacement leaves no trace in any figure" (turns: List<Turn>)
     }
 
     readings = "A={turn.heights[0]} {if turn.hides_b { "X" } else { "B" }}={turn.heights[1]}"
-    _ = site.sweep(at, readings)
-    _ = never_told.sweep(at, readings)
+    _ = site.round(at, readings)
+    _ = never_told.round(at, readings)
   }
 
   for mistake in mistakes { site.set_up(["UNREPLACE {mistake}"]) }

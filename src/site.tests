@@ -1,4 +1,4 @@
-import ./bench { Bench, hour }
+import ./bench { Bench, on_day }
 
 test "a name means one thing, and a marker needs its building" {
   var site = Bench(references: 3)
@@ -33,18 +33,20 @@ test "a full site refuses more" {
 test "a retired marker is no longer waited for, and keeps its history" {
   var site = Bench(references: 3)
   site.set_up(["BUILDING chawl {bench.limits}", "MARKER A chawl", "MARKER B chawl"])
-  _ = site.steady(0, "A=0 B=0")
-  expect site.steady(1, "A=0") == "OK incomplete shift=0.00 moved=- exceeded=0 unread=1 ignored=0"
+  _ = site.round(on_day(1), "A=0 B=0")
+  expect site.round(on_day(2), "A=0")
+    == "OK incomplete shift=0.00 moved=- exceeded=0 unread=1 ignored=0"
 
   site.set_up(["RETIRE B"])
-  expect site.report("STATUS") == ["site safe round={hour(1)} stage=-"]
-  expect site.steady(2, "A=0 B=-90") == "OK safe shift=0.00 moved=- exceeded=0 unread=0 ignored=1"
+  expect site.report("STATUS") == ["site safe round={on_day(2)} stage=-"]
+  expect site.round(on_day(3), "A=0 B=-90")
+    == "OK safe shift=0.00 moved=- exceeded=0 unread=0 ignored=1"
   expect site.report("HISTORY B").size == 1
   expect site.send("REFERENCE B 0") == "ERR taken B"
   expect site.send("WALL north A@0 B@5") == "ERR missing B"
 
   site.set_up(["MARKER B chawl"])
-  _ = site.steady(3, "A=0 B=-2")
+  _ = site.round(on_day(4), "A=0 B=-2")
   expect bench.field(site.report("HISTORY B")[1], "settlement") == "2.00"
 }
 
@@ -52,22 +54,22 @@ test "walls are retired before their markers, and markers before their building"
   var site = Bench(references: 3)
   site.set_up(["BUILDING chawl {bench.limits}", "MARKER A chawl", "MARKER B chawl"])
   site.set_up(["WALL north A@0 B@5"])
-  _ = site.steady(0, "A=0 B=0")
+  _ = site.round(on_day(1), "A=0 B=0")
   expect site.send("RETIRE A") == "ERR needed north"
   expect site.send("RETIRE chawl") == "ERR needed A"
   expect site.send("RETIRE temple") == "ERR missing temple"
 
   site.set_up(["RETIRE north", "RETIRE A", "RETIRE B", "RETIRE chawl"])
-  expect site.report("STATUS") == ["site incomplete round={hour(0)} stage=-"]
+  expect site.report("STATUS") == ["site incomplete round={on_day(1)} stage=-"]
   expect site.send("MARKER A chawl") == "ERR missing chawl"
   site.set_up(["BUILDING chawl {bench.limits}", "MARKER A chawl"])
 }
 
 test "retiring a lost reference stops it counting against the majority" {
   var site = Bench(references: 6)
-  expect site.steady(0, "").starts_with("OK unusable ")
+  expect site.round(on_day(1), "").starts_with("OK unusable ")
   site.set_up(["RETIRE R6"])
-  expect site.steady(1, "").starts_with("OK incomplete ")
+  expect site.round(on_day(2), "").starts_with("OK incomplete ")
 }
 
 test "any command can be sent again after a round, and changes nothing" {
@@ -78,15 +80,15 @@ test "any command can be sent again after a round, and changes nothing" {
     "MARKER A chawl",
     "MARKER B chawl",
     "WALL north A@0 B@5",
-    "STAGE cut {hour(0)} 3",
-    "REPLACE B {hour(0)}",
+    "STAGE cut {on_day(1)} 3",
+    "REPLACE B {on_day(1)}",
     "ALERT chawl cut settlement=0.5 rate=- tilt=- days=30",
     "UNALERT chawl -",
   ]
 
   site.set_up(commands + ["MARKER C chawl", "RETIRE C"])
-  _ = site.steady(0, "A=0 B=0 R4=4000")
-  _ = site.steady(1, "A=-1 B=-30 R4=3990")
+  _ = site.round(on_day(1), "A=0 B=0 R4=4000")
+  _ = site.round(on_day(2), "A=-1 B=-30 R4=3990")
 
   queries = [
     "STATUS", "REFERENCES", "STAGES", "SHOW chawl", "REPORT chawl", "HISTORY B", "ALERTS chawl",
@@ -108,7 +110,7 @@ fn stages_with_levels(edit site: Bench, building: Str) -> List<Text> {
 
 test "levels are listed in order of time, and each ALERT replaces all four" {
   var site = Bench.at_zero(3, bench.limits, "")
-  site.set_up(["STAGE dig {hour(0)} 3", "STAGE cut {hour(1)} 6", "STAGE raft {hour(2)} 9"])
+  site.set_up(["STAGE dig {on_day(1)} 3", "STAGE cut {on_day(2)} 6", "STAGE raft {on_day(3)} 9"])
   site.set_up(["ALERT b cut {levels}", "ALERT b dig {levels}", "ALERT b - {levels}"])
   site.set_up(["ALERT b dig settlement=- rate=0 tilt=- days=365"])
   expect site.report("ALERTS b") == [
@@ -117,7 +119,7 @@ test "levels are listed in order of time, and each ALERT replaces all four" {
     "levels cut settlement=5.00 rate=- tilt=0.50 days=7",
   ]
 
-  site.set_up(["STAGE dig {hour(3)} 3", "BUILDING b settlement=1 rate=1 tilt=1"])
+  site.set_up(["STAGE dig {on_day(4)} 3", "BUILDING b settlement=1 rate=1 tilt=1"])
   expect stages_with_levels(edit site, "b") == ["-", "cut", "dig"]
   site.set_up(["UNALERT b cut", "UNALERT b cut", "UNALERT b raft", "UNALERT b -"])
   expect stages_with_levels(edit site, "b") == ["dig"]
@@ -125,12 +127,12 @@ test "levels are listed in order of time, and each ALERT replaces all four" {
 
 test "levels don't come back with a stage or a building that was retired" {
   var site = Bench.at_zero(3, bench.limits, "")
-  site.set_up(["BUILDING c {bench.limits}", "STAGE dig {hour(0)} 3", "STAGE cut {hour(1)} 6"])
+  site.set_up(["BUILDING c {bench.limits}", "STAGE dig {on_day(1)} 3", "STAGE cut {on_day(2)} 6"])
   for building in ["b", "c"] {
     for stage in ["-", "dig", "cut"] { site.set_up(["ALERT {building} {stage} {levels}"]) }
   }
 
-  site.set_up(["RETIRE dig", "STAGE dig {hour(0)} 3"])
+  site.set_up(["RETIRE dig", "STAGE dig {on_day(1)} 3"])
   expect stages_with_levels(edit site, "b") == ["-", "cut"]
 
   site.set_up(["RETIRE b"])

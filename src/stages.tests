@@ -1,4 +1,4 @@
-import ./bench { Bench, hour, january }
+import ./bench { Bench, on_day }
 
 fn site_with_wall() -> Bench {
   var site = Bench(references: 3)
@@ -9,45 +9,45 @@ fn site_with_wall() -> Bench {
 
 test "the report sets movement and exceeded limits beside each stage" {
   var site = site_with_wall()
-  for day, readings in ["A=0 B=0", "A=0 B=-1", "A=-1 B=-3", "A=-2 B=-11", "A=-2 B=-12"] {
-    _ = site.steady(24 * day, readings)
+  for i, readings in ["A=0 B=0", "A=0 B=-1", "A=-1 B=-3", "A=-2 B=-11", "A=-2 B=-12"] {
+    _ = site.round(on_day(i + 1), readings)
   }
 
-  _ = site.round(100, "R1=1000")
+  _ = site.raw_round(on_day(6), "R1=1000")
 
   // Stages can be entered late, and ahead of time.
   site.set_up([
-    "STAGE deep {hour(72)} 9.5",
-    "STAGE shallow {hour(24)} 3",
-    "STAGE raft {hour(999)} 12",
+    "STAGE deep {on_day(4)} 9.5",
+    "STAGE shallow {on_day(2)} 3",
+    "STAGE raft {on_day(99)} 12",
   ])
   expect site.report("REPORT chawl") == [
     "stage - from=- depth=- rounds=1 unusable=0",
     "  settlement=0.00@A change=0.00@A rate=- acceleration=- tilt=0.00@north",
-    "stage shallow from={hour(24)} depth=3.00 rounds=2 unusable=0",
+    "stage shallow from={on_day(2)} depth=3.00 rounds=2 unusable=0",
     "  settlement=3.00@B change=3.00@B rate=2.00@B acceleration=1.00@A tilt=0.20@north",
-    "stage deep from={hour(72)} depth=9.50 rounds=3 unusable=1",
+    "stage deep from={on_day(4)} depth=9.50 rounds=3 unusable=1",
     "  settlement=12.00@B change=9.00@B rate=1.00@B acceleration=-7.00@B tilt=1.00@north",
-    "  exceeded chawl B rate=8.00 limit=5.00 at={hour(72)}"
-      + " last={hour(72)} worst=8.00@{hour(72)}",
-    "  exceeded chawl B settlement=11.00 limit=10.00 at={hour(72)}"
-      + " last={hour(96)} worst=12.00@{hour(96)}",
+    "  exceeded chawl B rate=8.00 limit=5.00 at={on_day(4)}"
+      + " last={on_day(4)} worst=8.00@{on_day(4)}",
+    "  exceeded chawl B settlement=11.00 limit=10.00 at={on_day(4)}"
+      + " last={on_day(5)} worst=12.00@{on_day(5)}",
   ]
   expect site.report("HISTORY B").map(line => bench.field(line, "stage"))
     == ["-", "shallow", "shallow", "deep", "deep"]
   expect bench.field(site.report("ROUNDS")[1], "stage") == "shallow"
-  expect site.report("STATUS")[0] == "site unusable round={hour(100)} stage=deep"
+  expect site.report("STATUS")[0] == "site unusable round={on_day(6)} stage=deep"
 }
 
 test "a stage with no usable round shows no figures" {
   var site = site_with_wall()
-  site.set_up(["STAGE shallow {hour(0)} 3", "STAGE deep {hour(1)} 9"])
+  site.set_up(["STAGE shallow {on_day(1)} 3", "STAGE deep {on_day(2)} 9"])
   expect site.report("REPORT chawl") == []
 
-  _ = site.steady(0, "A=0 B=0")
-  _ = site.round(1, "R1=1000 A=0 B=0 R2=2000")
+  _ = site.round(on_day(1), "A=0 B=0")
+  _ = site.raw_round(on_day(2), "R1=1000 A=0 B=0 R2=2000")
   expect site.report("REPORT chawl")[2..] == [
-    "stage deep from={hour(1)} depth=9.00 rounds=1 unusable=1",
+    "stage deep from={on_day(2)} depth=9.00 rounds=1 unusable=1",
     "  settlement=- change=- rate=- acceleration=- tilt=-",
   ]
 }
@@ -55,19 +55,19 @@ test "a stage with no usable round shows no figures" {
 test "an alarm stays in the report after a replacement, a retirement or a higher limit" {
   var site = site_with_wall()
   site.set_up(["BUILDING temple {bench.limits}"])
-  _ = site.steady(0, "A=0 B=0")
-  _ = site.steady(240, "A=-2 B=-15")
+  _ = site.round(on_day(1), "A=0 B=0")
+  _ = site.round(on_day(11), "A=-2 B=-15")
   site.set_up([
-    "REPLACE B {hour(200)}",
+    "REPLACE B {on_day(9)}",
     "RETIRE north",
     "RETIRE A",
     "BUILDING chawl {bench.limits}",
   ])
   expect site.report("REPORT chawl")[1..] == [
     "  settlement=2.00@A change=2.00@A rate=0.20@A acceleration=- tilt=-",
-    "  exceeded chawl B settlement=15.00 limit=10.00 at={hour(240)}"
-      + " last={hour(240)} worst=15.00@{hour(240)}",
-    "  replaced B at={hour(200)}",
+    "  exceeded chawl B settlement=15.00 limit=10.00 at={on_day(11)}"
+      + " last={on_day(11)} worst=15.00@{on_day(11)}",
+    "  replaced B at={on_day(9)}",
   ]
   expect site.report("REPORT temple").size == 2
   expect site.send("REPORT school") == "ERR missing school"
@@ -75,24 +75,24 @@ test "an alarm stays in the report after a replacement, a retirement or a higher
 
 test "a stage can be corrected or retired, and two can't start together" {
   var site = site_with_wall()
-  site.set_up(["STAGE one {hour(5)} 3", "STAGE two {hour(9)} 6", "STAGE one {hour(1)} 2.5"])
-  expect site.send("STAGE three {hour(9)} 9") == "ERR conflict two"
-  expect site.send("STAGE A {hour(20)} 9") == "ERR taken A"
+  site.set_up(["STAGE one {on_day(6)} 3", "STAGE two {on_day(10)} 6", "STAGE one {on_day(2)} 2.5"])
+  expect site.send("STAGE three {on_day(10)} 9") == "ERR conflict two"
+  expect site.send("STAGE A {on_day(21)} 9") == "ERR taken A"
   expect site.send("MARKER two chawl") == "ERR taken two"
-  expect site.send("STAGE three {hour(20)} deep") == "ERR bad depth"
+  expect site.send("STAGE three {on_day(21)} deep") == "ERR bad depth"
   site.set_up(["RETIRE two"])
-  expect site.report("STAGES") == ["stage one from={hour(1)} depth=2.50"]
+  expect site.report("STAGES") == ["stage one from={on_day(2)} depth=2.50"]
 
-  for n in 2..=100 { site.set_up(["STAGE s{n} {hour(n)} 1"]) }
-  expect site.send("STAGE more {hour(0)} 1") == "ERR full stages"
+  for n in 2..=100 { site.set_up(["STAGE s{n} {on_day(n + 1)} 1"]) }
+  expect site.send("STAGE more {on_day(1)} 1") == "ERR full stages"
 }
 
 test "each alarm ends with the worst that it got" {
   var site = Bench.at_zero(3, "settlement=10 rate=2 tilt=2", "A B")
   site.set_up(["WALL north A@0 B@4"])
-  for i, height in ["0", "-2.1", "-20", "-20"] { _ = site.sweep(january(1 + i), "A={height} B=0") }
+  for i, height in ["0", "-2.1", "-20", "-20"] { _ = site.round(on_day(1 + i), "A={height} B=0") }
 
-  (second, third, fourth) = (january(2), january(3), january(4))
+  (second, third, fourth) = (on_day(2), on_day(3), on_day(4))
   expect site.report("REPORT b")[2..] == [
     "  exceeded b A rate=2.10 limit=2.00 at={second} last={third} worst=17.90@{third}",
     "  exceeded b A settlement=20.00 limit=10.00 at={third} last={fourth} worst=20.00@{third}",
@@ -102,11 +102,11 @@ test "each alarm ends with the worst that it got" {
 
 test "the worst is the earliest of the largest, up or down, within its stage" {
   var site = Bench.at_zero(3, "settlement=10 rate=99 tilt=2", "A")
-  for i, height in [0, -11, 15, -15, -12, -30] { _ = site.sweep(january(1 + i), "A={height}") }
-  site.set_up(["STAGE deep {january(6)} 9"])
+  for i, height in [0, -11, 15, -15, -12, -30] { _ = site.round(on_day(1 + i), "A={height}") }
+  site.set_up(["STAGE deep {on_day(6)} 9"])
   alarms = site.report("REPORT b").filter(line => line.starts_with("  exceeded "))
   expect alarms.map(line => bench.field(line, "worst"))
-    == ["-15.00@{january(3)}", "30.00@{january(6)}"]
+    == ["-15.00@{on_day(3)}", "30.00@{on_day(6)}"]
 }
 
 // ## New levels for the references
@@ -117,25 +117,25 @@ fn Bench.reference_lines(edit self, building: Str) -> List<Text> {
 
 test "levels in another datum hide settlement, and the report shows that they were given" {
   var site = Bench.with_wall()
-  _ = site.day(1, "A=0 B=0")
-  _ = site.day(10, "A=-24 B=-24")
+  _ = site.round(on_day(1), "A=0 B=0")
+  _ = site.round(on_day(10), "A=-24 B=-24")
   for n in [1, 2, 3, 3] { site.set_up(["REFERENCE R{n} 20"]) }
-  changes = [1, 2, 3].map(n => "  reference R{n} level=20.00 was=0.00 after={january(10)}")
+  changes = [1, 2, 3].map(n => "  reference R{n} level=20.00 was=0.00 after={on_day(10)}")
   expect site.report("REPORT b")[2..] == changes
 
-  expect site.day(20, "A=-40 B=-40").starts_with("OK safe ")
+  expect site.round(on_day(20), "A=-40 B=-40").starts_with("OK safe ")
   report = site.report("REPORT b")
   expect report[1].starts_with("  settlement=20.00@A ") and report[2..] == changes
 }
 
 test "a reference that's added again ends the stage of the latest round" {
   var site = Bench.with_wall()
-  site.set_up(["STAGE one {january(1)} 3", "STAGE two {january(3)} 3", "REFERENCE R3 0.5"])
-  for day in 1..=2 { _ = site.day(day, "A=0 B=0") }
+  site.set_up(["STAGE one {on_day(1)} 3", "STAGE two {on_day(3)} 3", "REFERENCE R3 0.5"])
+  for day in 1..=2 { _ = site.round(on_day(day), "A=0 B=0") }
   site.set_up(["RETIRE R3", "REFERENCE R3 0"])
-  _ = site.day(3, "A=0 B=0")
+  _ = site.round(on_day(3), "A=0 B=0")
 
-  change = "  reference R3 level=0.00 was=- after={january(2)}"
+  change = "  reference R3 level=0.00 was=- after={on_day(2)}"
   expect site.reference_lines("b") == [change]
   report = site.report("REPORT b")
   expect report[2] == change and report[3].starts_with("stage two ")
@@ -143,17 +143,17 @@ test "a reference that's added again ends the stage of the latest round" {
 
 test "every building lists the changes after its discards, in the order sent, but no refused one" {
   var site = Bench.with_wall()
-  _ = site.day(1, "A=0 B=0")
+  _ = site.round(on_day(1), "A=0 B=0")
   site.set_up(["REFERENCE R3 1", "REFERENCE Q -2.5", "REFERENCE R3 0", "REFERENCE R3 1"])
   expect site.send("REFERENCE A 0") == "ERR taken A"
-  site.set_up(["DISCARD A {january(1)}", "RETIRE Q", "BUILDING c {bench.limits}"])
+  site.set_up(["DISCARD A {on_day(1)}", "RETIRE Q", "BUILDING c {bench.limits}"])
 
   changes = [
     "R3 level=1.00 was=0.00",
     "Q level=-2.50 was=-",
     "R3 level=0.00 was=1.00",
     "R3 level=1.00 was=0.00",
-  ].map(change => "  reference {change} after={january(1)}")
-  expect site.report("REPORT b")[2..] == ["  discarded A at={january(1)}"] + changes
+  ].map(change => "  reference {change} after={on_day(1)}")
+  expect site.report("REPORT b")[2..] == ["  discarded A at={on_day(1)}"] + changes
   expect site.report("REPORT c")[2..] == changes
 }

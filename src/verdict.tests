@@ -1,26 +1,27 @@
-import ./bench { Bench, hour, january }
+import ./bench { Bench, on_day }
 
 fn watched_site() -> Bench {
   var site = Bench(references: 3)
   site.set_up(["BUILDING chawl settlement=10 rate=3 tilt=2", "MARKER A chawl", "MARKER B chawl"])
   site.set_up(["WALL north A@0 B@3"])
-  expect site.steady(0, "A=0 B=0") == "OK safe shift=0.00 moved=- exceeded=0 unread=0 ignored=0"
+  expect site.round(on_day(1), "A=0 B=0")
+    == "OK safe shift=0.00 moved=- exceeded=0 unread=0 ignored=0"
   site
 }
 
 test "each limit may be reached but not passed, in either direction" {
-  for (at, readings, exceeded) in [
-    (240, "A=-10 B=-10", "0"),
-    (240, "A=-10 B=-10.01", "1"),
-    (240, "A=10.01 B=10.01", "2"),
-    (24, "A=-3 B=3", "0"),
-    (24, "A=-3.01 B=0", "1"),
-    (1, "A=3.01 B=0", "1"),
-    (240, "A=0 B=-6.01", "1"),
-    (240, "A=-6.01 B=0", "1"),
+  for (after, readings, exceeded) in [
+    (240h, "A=-10 B=-10", "0"),
+    (240h, "A=-10 B=-10.01", "1"),
+    (240h, "A=10.01 B=10.01", "2"),
+    (24h, "A=-3 B=3", "0"),
+    (24h, "A=-3.01 B=0", "1"),
+    (1h, "A=3.01 B=0", "1"),
+    (240h, "A=0 B=-6.01", "1"),
+    (240h, "A=-6.01 B=0", "1"),
   ] {
     var site = watched_site()
-    reply = site.steady(at, readings)
+    reply = site.round(on_day(1) + after, readings)
     expect bench.field(reply, "exceeded") == exceeded
     expect reply.starts_with(if exceeded == "0" { "OK safe " } else { "OK exceeded " })
   }
@@ -28,72 +29,73 @@ test "each limit may be reached but not passed, in either direction" {
 
 test "the status names what's over its limit, and keeps it through bad rounds" {
   var site = watched_site()
-  _ = site.steady(240, "A=-8 B=-12")
-  breach = "exceeded chawl B settlement=12.00 limit=10.00 at={hour(240)}"
-  expect site.report("STATUS") == ["site exceeded round={hour(240)} stage=-", breach]
+  _ = site.round(on_day(11), "A=-8 B=-12")
+  breach = "exceeded chawl B settlement=12.00 limit=10.00 at={on_day(11)}"
+  expect site.report("STATUS") == ["site exceeded round={on_day(11)} stage=-", breach]
 
-  _ = site.steady(241, "A=-8")
+  _ = site.round(on_day(12), "A=-8")
   expect site.report("STATUS")
-    == ["site exceeded round={hour(241)} stage=-", breach, "unread chawl B last={hour(240)}"]
+    == ["site exceeded round={on_day(12)} stage=-", breach, "unread chawl B last={on_day(11)}"]
 
-  _ = site.round(242, "R1=1000 A=0 B=0 R2=2000")
-  expect site.report("STATUS")[..2] == ["site unusable round={hour(242)} stage=-", breach]
+  _ = site.raw_round(on_day(13), "R1=1000 A=0 B=0 R2=2000")
+  expect site.report("STATUS")[..2] == ["site unusable round={on_day(13)} stage=-", breach]
 
-  _ = site.steady(243, "A=-8 B=-9.5")
-  expect site.report("STATUS") == ["site safe round={hour(243)} stage=-"]
+  _ = site.round(on_day(14), "A=-8 B=-9.5")
+  expect site.report("STATUS") == ["site safe round={on_day(14)} stage=-"]
 }
 
 test "an unusable round isn't safe, though the one before it was" {
   var site = watched_site()
-  expect site.round(1, "R1=1000 R2=2000 A=0 B=0 R3=2990")
+  expect site.raw_round(on_day(2), "R1=1000 R2=2000 A=0 B=0 R3=2990")
     == "OK unusable shift=- moved=- exceeded=0 unread=2 ignored=0"
-  expect site.report("STATUS")[0] == "site unusable round={hour(1)} stage=-"
+  expect site.report("STATUS")[0] == "site unusable round={on_day(2)} stage=-"
 }
 
 test "a site isn't safe while any of it is unmeasured" {
   var site = watched_site()
-  expect site.steady(1, "A=0").starts_with("OK incomplete ")
-  expect site.round(2, "R1=1000 R2=2000 R3=3000 A=0 B=0").starts_with("OK incomplete ")
-  expect site.steady(3, "A=0 B=0").starts_with("OK safe ")
+  expect site.round(on_day(2), "A=0").starts_with("OK incomplete ")
+  expect site.raw_round(on_day(3), "R1=1000 R2=2000 R3=3000 A=0 B=0").starts_with("OK incomplete ")
+  expect site.round(on_day(4), "A=0 B=0").starts_with("OK safe ")
 
   site.set_up(["BUILDING temple {bench.limits}"])
-  expect site.report("STATUS") == ["site incomplete round={hour(3)} stage=-", "unmarked temple"]
+  expect site.report("STATUS") == ["site incomplete round={on_day(4)} stage=-", "unmarked temple"]
   site.set_up(["MARKER T temple"])
   expect site.report("STATUS")
-    == ["site incomplete round={hour(3)} stage=-", "unread temple T last=-"]
+    == ["site incomplete round={on_day(4)} stage=-", "unread temple T last=-"]
 }
 
 test "a site with no rounds or no buildings isn't safe" {
   var site = Bench(references: 3)
   expect site.report("STATUS") == ["site stale round=- stage=-"]
-  expect site.steady(0, "").starts_with("OK incomplete ")
+  expect site.round(on_day(1), "").starts_with("OK incomplete ")
 }
 
 test "a quiet instrument isn't safe, and nor is a clock that was set back" {
   var site = watched_site()
-  for (now, word) in [(hour(2), "safe"), (hour(2) + 1s, "stale"), (hour(-1), "stale")] {
-    site.now = now
-    notice: List<Text> = if word == "stale" { ["stale last={hour(0)}"] } else { [] }
-    expect site.report("STATUS") == ["site {word} round={hour(0)} stage=-"] + notice
+  for (age, word) in [(2h, "safe"), (2h + 1s, "stale"), (-1h, "stale")] {
+    site.now = on_day(1) + age
+    notice: List<Text> = if word == "stale" { ["stale last={on_day(1)}"] } else { [] }
+    expect site.report("STATUS") == ["site {word} round={on_day(1)} stage=-"] + notice
   }
 }
 
 test "the status follows a new limit or a replacement, and the round's record doesn't" {
   var site = watched_site()
-  _ = site.steady(1, "A=-2 B=150")
-  site.set_up(["REPLACE B {hour(1)}"])
-  expect site.report("STATUS") == ["site safe round={hour(1)} stage=-"]
-  expect site.report("ROUNDS")[1].starts_with("round {hour(1)} exceeded ")
+  _ = site.round(on_day(2), "A=-2 B=150")
+  site.set_up(["REPLACE B {on_day(2)}"])
+  expect site.report("STATUS") == ["site safe round={on_day(2)} stage=-"]
+  expect site.report("ROUNDS")[1].starts_with("round {on_day(2)} exceeded ")
 
   site.set_up(["BUILDING chawl settlement=1.5 rate=3 tilt=2"])
-  expect site.report("STATUS")[1] == "exceeded chawl A settlement=2.00 limit=1.50 at={hour(1)}"
+  expect site.report("STATUS")[1] == "exceeded chawl A settlement=2.00 limit=1.50 at={on_day(2)}"
 }
 
 test "the status lists a reference that has moved" {
   var site = watched_site()
   site.set_up(["REFERENCE R4 4000"])
-  _ = site.steady(1, "A=0 B=0 R4=3995")
-  expect site.report("STATUS") == ["site safe round={hour(1)} stage=-", "moved R4 settlement=5.00"]
+  _ = site.round(on_day(2), "A=0 B=0 R4=3995")
+  expect site.report("STATUS")
+    == ["site safe round={on_day(2)} stage=-", "moved R4 settlement=5.00"]
 }
 
 test "a building needs all three limits" {
@@ -109,36 +111,36 @@ test "a building with two markers and no wall is incomplete, until a wall shows 
   var site = Bench.with_wall()
   site.set_up(["RETIRE north"])
   for (day, markers) in [(1, "A=0 B=0"), (10, "A=0 B=-24")] {
-    expect site.day(day, markers)
+    expect site.round(on_day(day), markers)
       == "OK incomplete shift=0.00 moved=- exceeded=0 unread=0 ignored=0"
   }
 
-  expect site.report("STATUS") == ["site incomplete round={january(10)} stage=-", "unwalled b"]
+  expect site.report("STATUS") == ["site incomplete round={on_day(10)} stage=-", "unwalled b"]
 
   site.set_up(["WALL north A@0 B@10"])
   expect site.report("STATUS") == [
-    "site exceeded round={january(10)} stage=-",
-    "exceeded b north tilt=2.40 limit=2.00 at={january(10)}",
+    "site exceeded round={on_day(10)} stage=-",
+    "exceeded b north tilt=2.40 limit=2.00 at={on_day(10)}",
   ]
 }
 
 test "a building with one marker in use needs no wall" {
   var site = Bench.with_wall()
   site.set_up(["RETIRE north", "RETIRE B"])
-  expect site.day(1, "A=0").starts_with("OK safe ")
-  expect site.report("STATUS") == ["site safe round={january(1)} stage=-"]
+  expect site.round(on_day(1), "A=0").starts_with("OK safe ")
+  expect site.report("STATUS") == ["site safe round={on_day(1)} stage=-"]
 }
 
 test "a missing wall is listed before its building's unread markers, whatever the verdict" {
   var site = Bench.with_wall()
   site.set_up(["BUILDING c {bench.limits}", "MARKER C c", "MARKER D c"])
-  _ = site.day(1, "A=0 B=0 C=0 D=0")
-  expect site.day(2, "A=-5 C=0").starts_with("OK exceeded ")
+  _ = site.round(on_day(1), "A=0 B=0 C=0 D=0")
+  expect site.round(on_day(2), "A=-5 C=0").starts_with("OK exceeded ")
   expect site.report("STATUS")[1..] == [
-    "exceeded b A rate=5.00 limit=4.00 at={january(2)}",
-    "unread b B last={january(1)}",
+    "exceeded b A rate=5.00 limit=4.00 at={on_day(2)}",
+    "unread b B last={on_day(1)}",
     "unwalled c",
-    "unread c D last={january(1)}",
+    "unread c D last={on_day(1)}",
   ]
 }
 
@@ -146,37 +148,36 @@ test "retiring the last wall ends a safe status or an alert, but not the round's
   (level, verdict) = each(("1", "safe"), ("0", "alert"))
   var site = Bench.with_wall()
   site.set_up(["ALERT b - settlement={level} rate=- tilt=- days=-"])
-  _ = site.day(1, "A=0 B=0")
-  reply = site.day(2, "A=-1 B=0")
+  _ = site.round(on_day(1), "A=0 B=0")
+  reply = site.round(on_day(2), "A=-1 B=0")
   expect reply.starts_with("OK {verdict} ")
 
   site.set_up(["RETIRE north"])
-  expect site.report("STATUS")[0] == "site incomplete round={january(2)} stage=-"
-  expect site.day(2, "A=-1 B=0") == reply
+  expect site.report("STATUS")[0] == "site incomplete round={on_day(2)} stage=-"
+  expect site.round(on_day(2), "A=-1 B=0") == reply
 }
 
 // ## An instrument that has stopped
 
 test "the status says that the instrument has stopped, whatever the verdict" {
   var site = Bench.with_wall()
-  site.now = january(365)
+  site.now = on_day(365)
   expect site.report("STATUS") == ["site stale round=- stage=-"]
 
-  _ = site.day(1, "A=0 B=0")
-  expect site.report("STATUS")
-    == ["site stale round={january(1)} stage=-", "stale last={january(1)}"]
+  _ = site.round(on_day(1), "A=0 B=0")
+  expect site.report("STATUS") == ["site stale round={on_day(1)} stage=-", "stale last={on_day(1)}"]
 
-  _ = site.day(30, "A=-26 B=-26")
+  _ = site.round(on_day(30), "A=-26 B=-26")
   expect site.report("STATUS") == [
-    "site exceeded round={january(30)} stage=-",
-    "stale last={january(30)}",
-    "exceeded b A settlement=26.00 limit=25.00 at={january(30)}",
-    "exceeded b B settlement=26.00 limit=25.00 at={january(30)}",
+    "site exceeded round={on_day(30)} stage=-",
+    "stale last={on_day(30)}",
+    "exceeded b A settlement=26.00 limit=25.00 at={on_day(30)}",
+    "exceeded b B settlement=26.00 limit=25.00 at={on_day(30)}",
   ]
 
-  _ = site.sweep(january(31), "A=-26 B=-26", references: [0, 0])
+  _ = site.round(on_day(31), "A=-26 B=-26", offsets: [0, 0])
   expect site.report("STATUS")[..2]
-    == ["site unusable round={january(31)} stage=-", "stale last={january(31)}"]
+    == ["site unusable round={on_day(31)} stage=-", "stale last={on_day(31)}"]
 }
 
 test "the stale line comes exactly when the latest round isn't recent, and changes no other" {
@@ -191,11 +192,11 @@ test "the stale line comes exactly when the latest round isn't recent, and chang
   (age, is_recent) = each((2h, true), (2h + 1us, false), (-5m, true), (-5m - 1us, false))
   var site = Bench.with_wall()
   site.set_up(["ALERT b - settlement=1 rate=- tilt=- days=-"])
-  _ = site.day(1, "A=0 B=0")
-  expect site.sweep(january(2), markers, List.filled(references, 0)).starts_with("OK {verdict} ")
+  _ = site.round(on_day(1), "A=0 B=0")
+  expect site.round(on_day(2), markers, List.filled(references, 0)).starts_with("OK {verdict} ")
   details = copy site.report("STATUS")[1..]
 
   site.now += age
-  notice: List<Text> = if is_recent { [] } else { ["stale last={january(2)}"] }
+  notice: List<Text> = if is_recent { [] } else { ["stale last={on_day(2)}"] }
   expect site.report("STATUS")[1..] == notice + details
 }

@@ -1,4 +1,4 @@
-import ./bench { Bench, hour, january }
+import ./bench { Bench, on_day }
 import ./settlement
 
 fn site_with_wall() -> Bench {
@@ -21,21 +21,21 @@ fn tilts(edit site: Bench) -> List<Text> {
 
 test "a building is shown with its markers and walls, now or at an earlier time" {
   var site = site_with_wall()
-  _ = site.steady(0, "A=500 B=700 C=300")
-  _ = site.steady(24, "A=499 B=697 C=294")
+  _ = site.round(on_day(1), "A=500 B=700 C=300")
+  _ = site.round(on_day(2), "A=499 B=697 C=294")
   shown: List<Text> = [
-    "marker A settlement=1.00 rate=1.00 acceleration=- at={hour(24)}",
-    "marker B settlement=3.00 rate=3.00 acceleration=- at={hour(24)}",
-    "marker C settlement=6.00 rate=6.00 acceleration=- at={hour(24)}",
-    "wall north differential=5.00 tilt=0.50 ratio=1:2000 at={hour(24)}",
-    "wall north:A:B differential=2.00 tilt=0.50 ratio=1:2000 at={hour(24)}",
-    "wall north:B:C differential=3.00 tilt=0.50 ratio=1:2000 at={hour(24)}",
+    "marker A settlement=1.00 rate=1.00 acceleration=- at={on_day(2)}",
+    "marker B settlement=3.00 rate=3.00 acceleration=- at={on_day(2)}",
+    "marker C settlement=6.00 rate=6.00 acceleration=- at={on_day(2)}",
+    "wall north differential=5.00 tilt=0.50 ratio=1:2000 at={on_day(2)}",
+    "wall north:A:B differential=2.00 tilt=0.50 ratio=1:2000 at={on_day(2)}",
+    "wall north:B:C differential=3.00 tilt=0.50 ratio=1:2000 at={on_day(2)}",
   ]
   expect site.report("SHOW chawl") == shown
 
-  _ = site.steady(48, "A=400 B=400 C=400")
-  expect site.report("SHOW chawl {hour(47)}") == shown
-  expect site.report("SHOW chawl {hour(-1)}")[2..4] == [
+  _ = site.round(on_day(3), "A=400 B=400 C=400")
+  expect site.report("SHOW chawl {on_day(3) - 1h}") == shown
+  expect site.report("SHOW chawl {on_day(1) - 1h}")[2..4] == [
     "marker C settlement=- rate=- acceleration=- at=-",
     "wall north differential=- tilt=- ratio=- at=-",
   ]
@@ -44,29 +44,29 @@ test "a building is shown with its markers and walls, now or at an earlier time"
 
 test "a wall that sags in the middle shows it in its bays" {
   var site = site_with_wall()
-  _ = site.steady(0, "A=0 B=0 C=0")
-  _ = site.steady(1, "A=0 B=-8 C=0")
+  _ = site.round(on_day(1), "A=0 B=0 C=0")
+  _ = site.round(on_day(2), "A=0 B=-8 C=0")
   expect tilts(edit site) == ["0.00", "2.00", "-1.34"]
 }
 
 test "even sinking isn't tilt, when a marker starts late or drops out" {
   var site = site_with_wall()
-  _ = site.steady(0, "A=0 C=0")
-  _ = site.steady(1, "A=-5 C=-5")
+  _ = site.round(on_day(1), "A=0 C=0")
+  _ = site.round(on_day(2), "A=-5 C=-5")
   expect tilts(edit site) == ["0.00", "-", "-"]
 
-  _ = site.steady(2, "A=-7 B=90 C=-7")
-  _ = site.steady(3, "A=-8 B=89 C=-8")
-  _ = site.steady(4, "B=80 C=-17")
+  _ = site.round(on_day(3), "A=-7 B=90 C=-7")
+  _ = site.round(on_day(4), "A=-8 B=89 C=-8")
+  _ = site.round(on_day(5), "B=80 C=-17")
   expect tilts(edit site) == ["0.00", "0.00", "0.00"]
 }
 
 test "replacing a marker leaves the wall's tilt as it was" {
   var site = site_with_wall()
-  _ = site.steady(0, "A=0 B=0 C=0")
-  _ = site.steady(1, "A=0 B=-4 C=-10")
-  _ = site.steady(2, "A=0 B=-4 C=250")
-  site.set_up(["REPLACE C {hour(2)}"])
+  _ = site.round(on_day(1), "A=0 B=0 C=0")
+  _ = site.round(on_day(2), "A=0 B=-4 C=-10")
+  _ = site.round(on_day(3), "A=0 B=-4 C=250")
+  site.set_up(["REPLACE C {on_day(3)}"])
   expect tilts(edit site) == ["1.00", "1.00", "1.00"]
 }
 
@@ -94,13 +94,13 @@ test "a wall runs one way along distinct markers of one building" {
 test "a wall's name can't be taken for another building, until that wall is retired" {
   var site = site_with_wall()
   site.set_up(["BUILDING temple {bench.limits}", "MARKER S temple", "MARKER T temple"])
-  _ = site.steady(0, "A=0 B=0 C=0 S=0 T=0")
-  expect site.steady(240, "A=0 B=-12 C=-12 S=0 T=0").starts_with("OK exceeded ")
+  _ = site.round(on_day(1), "A=0 B=0 C=0 S=0 T=0")
+  expect site.round(on_day(11), "A=0 B=-12 C=-12 S=0 T=0").starts_with("OK exceeded ")
 
   reply = site.send("WALL north S@0 T@4")
   expect site.report("STATUS") == [
-    "site exceeded round={hour(240)} stage=-",
-    "exceeded chawl north:A:B tilt=3.00 limit=2.00 at={hour(240)}",
+    "site exceeded round={on_day(11)} stage=-",
+    "exceeded chawl north:A:B tilt=3.00 limit=2.00 at={on_day(11)}",
     "unwalled temple",
   ]
   expect reply == "ERR taken north"
@@ -109,9 +109,6 @@ test "a wall's name can't be taken for another building, until that wall is reti
 }
 
 // ## Markers that go unread
-
-// Midnight on that day of January 2026, as the bench counts hours.
-fn day(n: Int) -> Int { 24 * (n - 366) }
 
 fn site_along(stations: Str) -> Bench {
   var site = Bench(references: 3)
@@ -124,13 +121,8 @@ fn site_along(stations: Str) -> Bench {
 // Sends a round on each of the days, and returns the last reply.
 fn survey(edit site: Bench, rounds: [(Int, Str)]) -> Text {
   var reply = ""
-  for (n, markers) in rounds { reply = site.steady(day(n), markers) }
+  for (n, markers) in rounds { reply = site.round(on_day(n), markers) }
   reply
-}
-
-fn replace_b_on_day_14(edit site: Bench) {
-  site.now = max(site.now, hour(day(14)))
-  site.set_up(["REPLACE B 2026-01-14T00:00:00Z"])
 }
 
 fn wall_lines(edit site: Bench) -> List<Text> {
@@ -141,14 +133,14 @@ test "even sinking isn't tilt, when a marker is missing for days and then replac
   var site = site_along("A@0 B@4")
   is_told_late = each(false, true)
   _ = survey(edit site, [(1, "A=0 B=0"), (4, "A=-3 B=-3"), (13, "A=-12")])
-  if not is_told_late { replace_b_on_day_14(edit site) }
+  if not is_told_late { site.replace("B", on_day(14)) }
   _ = survey(edit site, [(14, "A=-13 B=40"), (16, "A=-15 B=38")])
-  if is_told_late { replace_b_on_day_14(edit site) }
+  if is_told_late { site.replace("B", on_day(14)) }
 
   shown = site.report("SHOW chawl")
   expect shown[..2].map(line => bench.field(line, "settlement")) == ["15.00", "5.00"]
   expect shown[2] == "wall north differential=0.00 tilt=0.00 ratio=0 at=2026-01-16T00:00:00.000Z"
-  expect site.report("STATUS") == ["site safe round={hour(day(16))} stage=-"]
+  expect site.report("STATUS") == ["site safe round={on_day(16)} stage=-"]
 
   verdict = if is_told_late { "exceeded" } else { "safe" }
   expect site.report("ROUNDS")[3..].all(line => line.contains(" {verdict} "))
@@ -157,11 +149,11 @@ test "even sinking isn't tilt, when a marker is missing for days and then replac
 test "a tilt that was seen isn't hidden by a replacement" {
   var site = site_along("A@0 B@4")
   _ = survey(edit site, [(1, "A=0 B=0"), (4, "A=-3 B=-10")])
-  replace_b_on_day_14(edit site)
+  site.replace("B", on_day(14))
   expect survey(edit site, [(14, "A=-13 B=40"), (16, "A=-15 B=33")])
     == "OK exceeded shift=0.00 moved=- exceeded=1 unread=0 ignored=0"
 
-  at = hour(day(16))
+  at = on_day(16)
   alarm = "exceeded chawl north tilt=3.00 limit=2.00 at={at}"
   expect wall_lines(edit site) == ["wall north differential=12.00 tilt=3.00 ratio=1:333 at={at}"]
   expect site.report("STATUS") == ["site exceeded round={at} stage=-", alarm]
@@ -194,13 +186,13 @@ test "markers that were never read together have no differential" {
 test "replacing a middle marker interrupts its bays, and not the wall from end to end" {
   var site = site_along("A@0 B@4 C@8")
   _ = survey(edit site, [(1, "A=0 B=0 C=0"), (4, "A=-3 B=-4 C=-5")])
-  replace_b_on_day_14(edit site)
+  site.replace("B", on_day(14))
   reply = survey(edit site, [(14, "A=-13 B=40 C=-19"), (16, "A=-15 B=37 C=-23")])
   expect reply.starts_with("OK safe ")
   expect wall_lines(edit site) == [
-    "wall north differential=8.00 tilt=1.00 ratio=1:1000 at={hour(day(16))}",
-    "wall north:A:B differential=2.00 tilt=0.50 ratio=1:2000 at={hour(day(16))}",
-    "wall north:B:C differential=2.00 tilt=0.50 ratio=1:2000 at={hour(day(16))}",
+    "wall north differential=8.00 tilt=1.00 ratio=1:1000 at={on_day(16)}",
+    "wall north:A:B differential=2.00 tilt=0.50 ratio=1:2000 at={on_day(16)}",
+    "wall north:B:C differential=2.00 tilt=0.50 ratio=1:2000 at={on_day(16)}",
   ]
 }
 
@@ -211,12 +203,12 @@ test "a round carries on from the one before it, and doesn't go through the hist
   // If the next round looked back at these days, it would now find a different lean.
   for n in 1..=7 {
     for marker in ["A", "B"] {
-      at = hour(day(n))
+      at = on_day(n)
       site.state.samples.put((marker, at), settlement.Sample { at, level: 0, settlement: 0 })
     }
   }
 
-  replace_b_on_day_14(edit site)
+  site.replace("B", on_day(14))
   _ = survey(edit site, [(14, "A=-13 B=40"), (16, "A=-15 B=37")])
   expect bench.field(wall_lines(edit site)[0], "differential") == "5.00"
 }
@@ -250,8 +242,8 @@ test "catching up gets further each time, however little time it has" {
 fn leaning_site(stations: Str) -> Bench {
   var site = Bench.at_zero(3, "settlement=25 rate=20 tilt=2", "A B C M")
   site.set_up(["WALL north {stations}"])
-  _ = site.sweep(january(1), "A=0 B=0 C=0")
-  _ = site.sweep(january(2), "A=0 B=-12 C=-12")
+  _ = site.round(on_day(1), "A=0 B=0 C=0")
+  _ = site.round(on_day(2), "A=0 B=-12 C=-12")
   site
 }
 
@@ -265,7 +257,7 @@ fn lay_out(edit site: Bench, stations: Str) -> Text {
 test "a bay is still checked after a marker is added inside it, until its wall is retired" {
   var site = leaning_site("A@0 B@4 C@8")
   site.set_up(["WALL north A@0 M@2 B@4 C@8"])
-  expect site.sweep(january(3), "A=0 M=0 B=-12 C=-12")
+  expect site.round(on_day(3), "A=0 M=0 B=-12 C=-12")
     == "OK exceeded shift=0.00 moved=- exceeded=1 unread=0 ignored=0"
   expect site.report("SHOW b").last()
     == "wall north:A:B differential=12.00 tilt=3.00 ratio=1:333 at=2026-01-03T00:00:00.000Z"
@@ -287,8 +279,8 @@ test "a wall's ends stay a span too, for as long as both are on it" {
 // The markers go on the wall one at a time, each at its own distance, after they've sunk.
 test "one more marker on a wall never clears a tilt alarm" (meters: [u8; 6], sunk: [i8; 6]) {
   var site = Bench.at_zero(3, "settlement=200 rate=200 tilt=0.2", "M0 M1 M2 M3 M4 M5")
-  _ = site.sweep(january(1), "M0=0 M1=0 M2=0 M3=0 M4=0 M5=0")
-  _ = site.sweep(january(2), List.filled_by(6, i => "M{i}={sunk[i]}").join(" "))
+  _ = site.round(on_day(1), "M0=0 M1=0 M2=0 M3=0 M4=0 M5=0")
+  _ = site.round(on_day(2), List.filled_by(6, i => "M{i}={sunk[i]}").join(" "))
 
   var alarms = List<Text>()
   for count in 2..=6 {
