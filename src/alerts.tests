@@ -2,9 +2,9 @@ import ./bench { Bench, on_day }
 
 const counts = "shift=0.00 moved=- exceeded=0 unread=0 ignored=0"
 
-// The ticket's case 1, through day 4.
+// A sinks for four days, and on the last its settlement, its rate and the wall's tilt are on alert.
 fn site_on_alert() -> Bench {
-  var site = Bench.with_wall()
+  var site = Bench()
   site.set_up(["ALERT b - settlement=5 rate=3 tilt=0.5 days=-"])
   for i, height in [0, -3, -5] {
     expect site.round(on_day(i + 1), "A={height} B=0") == "OK safe {counts}"
@@ -55,7 +55,7 @@ test "a figure at its limit is on alert, up or down, unless its level is as high
     ("30", "-31", "exceeded"),
   )
 
-  var site = Bench.with_wall()
+  var site = Bench()
   site.set_up(["ALERT b - settlement={level} rate=- tilt=- days=-"])
   _ = site.round(on_day(1), "A=0 B=0")
   reply = site.round(on_day(20), "A={height} B={height}")
@@ -101,7 +101,7 @@ test "the status follows the levels, and a round's record doesn't" {
 }
 
 test "the report gives each stage's alerts after its alarms, with their worst values" {
-  var site = Bench.with_wall()
+  var site = Bench()
   site.set_up(["ALERT b - settlement=- rate=1 tilt=- days=-"])
   for i, height in [0, -2, 1, -2, -7, -9] { _ = site.round(on_day(i + 1), "A={height} B=0") }
   site.set_up(["STAGE deep {on_day(6)} 9"])
@@ -118,7 +118,7 @@ test "the report gives each stage's alerts after its alarms, with their worst va
 }
 
 test "a marker's due comes after its other alerts, and its worst is the earliest of the fewest" {
-  var site = Bench.with_wall()
+  var site = Bench()
   site.set_up(["ALERT b - settlement=1 rate=- tilt=0.1 days=30"])
   for i, height in [0, -2, -5, -7, -7] { _ = site.round(on_day(i + 1), "A={height} B=0") }
   _ = site.round(on_day(6), "B=-2")

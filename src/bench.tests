@@ -1,4 +1,8 @@
 // A site that tests can send requests to, with no server and no disk.
+//
+// `Bench()` is the usual site, and `Bench(Plan { … })` says how another differs from it. A test
+// then sends it rounds with `round` and commands with `set_up`, and reads it with `report`. For a
+// request that should be refused, use `send`.
 import time
 import server/saved_state
 import ./protocol
@@ -9,19 +13,49 @@ import ./state { State }
 
 const defaults = Settings { tolerance: 1, stale_after: 2h, catch_up_time: 0s }
 
-pub const limits = "settlement=25 rate=5 tilt=2"
-
-pub type Bench { pub state: State = State {}, pub now: Moment, references: List<Int> }
+pub const limits = "settlement=25 rate=4 tilt=2"
 
 // Midnight UTC on that day of 2026.
 pub fn on_day(n: Int) -> Moment {
   (time.parse("2026-01-01T00:00:00Z") else panic("that's a time")) + 24h * (n - 1)
 }
 
-// A site with references R1, R2 and so on, at levels of 1000, 2000 and so on.
-pub fn Bench.new(references: Int) -> Bench {
-  var bench = Bench { now: on_day(1), references: List.filled_by(references, i => 1000 * (i + 1)) }
-  for n in 1..=references { bench.set_up(["REFERENCE R{n} {n * 1000}"]) }
+// ## Describing a site
+
+// What a site has before its first round.
+pub data Plan {
+  references: List<Int> = [0, 0, 0],  // The surveyed heights of R1, R2 and so on.
+  has_building: Bool = true,          // It's named b.
+  limits: Text = limits,
+  markers: Text = "A@0 B@10",  // Those that have a distance are on the wall north.
+}
+
+// The engineer's commands that set the site up.
+pub fn Plan.commands(self) -> List<Text> {
+  var lines = List.filled_by(@references.size, i => "REFERENCE R{i + 1} {@references[i]}")
+  if not @has_building { return lines }
+
+  lines.push("BUILDING b {@limits}")
+  for word in @markers.words() { lines.push("MARKER {word.cut('@').0} b") }
+  stations = @markers.words().filter(word => word.has('@'))
+  if not stations.is_empty() { lines.push("WALL north {stations.join(" ")}") }
+  lines
+}
+
+// A round's readings, with R1, R2 and so on both before and after the markers. It has one reference
+// for each offset, that far above its surveyed height.
+pub fn Plan.readings(self, markers: Str, offsets: [Int] = [0, 0, 0]) -> Text {
+  read = List.filled_by(offsets.size, i => "R{i + 1}={@references[i] + offsets[i]}").join(" ")
+  "{read} {markers} {read}"
+}
+
+// ## Sending requests
+
+pub type Bench { plan: Plan, pub state: State = State {}, pub now: Moment }
+
+pub fn Bench.new(plan: Plan = Plan {}) -> Bench {
+  var bench = Bench { plan, now: on_day(1) }
+  bench.set_up(plan.commands())
   bench
 }
 
@@ -50,22 +84,37 @@ pub fn broken_rule(before: State, after: State) -> Text? {
   tx.broken_rule.map(rule => "{rule}")
 }
 
+// Sends commands that have to be accepted.
 pub fn Bench.set_up(edit self, lines: [Str]) {
   for line in lines { expect @send(line) == "OK" }
 }
 
-// Sends a round that reads R1, R2 and so on both before and after the markers. It reads one
-// reference for each offset, that far above its surveyed height.
+// Moves the clock to that time, if it's later, and sends a round. The offsets are as in
+// `Plan.readings`.
 pub fn Bench.round(edit self, at: Moment, markers: Str, offsets: [Int] = [0, 0, 0]) -> Text {
-  read = List.filled_by(offsets.size, i => "R{i + 1}={@references[i] + offsets[i]}").join(" ")
-  @raw_round(at, "{read} {markers} {read}")
+  @raw_round(at, @plan.readings(markers, offsets))
 }
 
-// Sends just these readings, for a test in which their order or their form matters.
+// The same with just these readings, for a test in which their order or their form matters.
 pub fn Bench.raw_round(edit self, at: Moment, readings: Str) -> Text {
   @now = max(@now, at)
   @send("ROUND {at} {readings}")
 }
+
+// Moves the clock to that time, if it's later, and reports a replacement then.
+pub fn Bench.replace(edit self, marker: Str, at: Moment) {
+  @now = max(@now, at)
+  @set_up(["REPLACE {marker} {at}"])
+}
+
+// Leaves the saved rates as the build before the forecast did.
+pub fn Bench.forget_step_times(edit self) {
+  for key in @state.old_rates.all().keys() {
+    _ = @state.old_rates.update(key, row => { row.step_time = none })
+  }
+}
+
+// ## Reading replies
 
 // Returns a report's lines, without the count that comes first.
 pub fn Bench.report(edit self, query: Str) -> List<Text> {
@@ -82,35 +131,4 @@ pub fn field(line: Str, name: Str) -> Text {
   }
 
   panic("there's no {name} in {line}")
-}
-
-// ## Sites whose references all have the level 0
-
-// It has references R1, R2 and so on, and one building, b, with these limits and markers.
-pub fn Bench.at_zero(references: Int, building_limits: Str, markers: Str) -> Bench {
-  var bench = Bench { now: on_day(1), references: List.filled(references, 0) }
-  for n in 1..=references { bench.set_up(["REFERENCE R{n} 0"]) }
-  bench.set_up(["BUILDING b {building_limits}"])
-  for marker in markers.words() { bench.set_up(["MARKER {marker} b"]) }
-  bench
-}
-
-// It has markers A and B, 10 meters apart on the wall north.
-pub fn Bench.with_wall() -> Bench {
-  var bench = Bench.at_zero(3, "settlement=25 rate=4 tilt=2", "A B")
-  bench.set_up(["WALL north A@0 B@10"])
-  bench
-}
-
-// Leaves the saved rates as the build before the forecast did.
-pub fn Bench.forget_step_times(edit self) {
-  for key in @state.old_rates.all().keys() {
-    _ = @state.old_rates.update(key, row => { row.step_time = none })
-  }
-}
-
-// Moves the clock to that time, if it's later, and reports a replacement then.
-pub fn Bench.replace(edit self, marker: Str, at: Moment) {
-  @now = max(@now, at)
-  @set_up(["REPLACE {marker} {at}"])
 }

@@ -1,9 +1,9 @@
 // Setting aside a wild shot.
-import ./bench { Bench, on_day }
+import ./bench { Bench, on_day, Plan }
 
 // A reads these heights on each day from the first, and B reads 0.
 fn site_where_a_reads(heights: [Int]) -> Bench {
-  var site = Bench.with_wall()
+  var site = Bench()
   for i, height in heights { _ = site.round(on_day(i + 1), "A={height} B=0") }
   site
 }
@@ -44,7 +44,7 @@ test "with its first reading discarded, a marker and its wall start from the sec
 
 test "a discarded shot raises no alert a week later" {
   is_discarded = each(false, true)
-  var site = Bench.with_wall()
+  var site = Bench()
   site.set_up(["ALERT b - settlement=- rate=- tilt=- days=14"])
   for day in 1..=4 {
     _ = site.round(on_day(day), "A={if day == 2 { 20 } else { 0 }} B=0")
@@ -142,7 +142,7 @@ test "a retired marker's reading can be discarded, and it stays retired" {
 // ## In the report
 
 test "the report lists discards after the replacements, by marker and then time" {
-  var site = Bench.with_wall()
+  var site = Bench()
   for i, markers in ["A=0 B=0", "A=-3 B=2", "A=0 B=3", "A=0 B=0"] {
     _ = site.round(on_day(i + 1), markers)
   }
@@ -204,8 +204,8 @@ test "a discarded reading might never have been taken, and discarding it changes
   turns: Turns,
 ) {
   set_time_limit(120s)
-  var site = Bench.at_zero(3, "settlement=100 rate=50 tilt=9", "A B C")
-  site.set_up(["WALL north A@0 B@4 C@8", "ALERT b - settlement=50 rate=20 tilt=4 days=14"])
+  var site = Bench(Plan { limits: "settlement=100 rate=50 tilt=9", markers: "A@0 B@4 C@8" })
+  site.set_up(["ALERT b - settlement=50 rate=20 tilt=4 days=14"])
   site.set_up(["STAGE dig {on_day(3)} 3"])
   var never_read = copy site, waiting = List<(Int, Moment)>()
   for n, turn in turns {

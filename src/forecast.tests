@@ -1,9 +1,9 @@
-import ./bench { Bench, on_day }
+import ./bench { Bench, on_day, Plan }
 import ./model { Marker, Model, Round }
 
-// The ticket's case 5, through day 11.
+// A sinks 1 mm a day for a week and then 2 mm a day, so by day 11 it's nearly on alert.
 fn site_speeding_up() -> Bench {
-  var site = Bench.with_wall()
+  var site = Bench()
   site.set_up(["ALERT b - settlement=- rate=- tilt=- days=7"])
   for i, height in [0, -1, -2, -3, -4, -5, -6, -7, -9, -11, -13] {
     expect site.round(on_day(i + 1), "A={height} B=0").starts_with("OK safe ")
@@ -56,7 +56,7 @@ test "the step across a replacement is left out, however late that's reported" {
 }
 
 test "a forecast needs a day of steps, and a limit that's still ahead, up or down" {
-  var site = Bench.with_wall()
+  var site = Bench()
   expect site.report("FORECAST b")[0] == "marker A settlement=- trend=- due=- at=-"
 
   _ = site.round(on_day(1), "A=0 B=0")
@@ -73,7 +73,7 @@ test "a forecast needs a day of steps, and a limit that's still ahead, up or dow
 }
 
 test "a day and a week are exact to the microsecond" {
-  var site = Bench.with_wall()
+  var site = Bench()
   _ = site.round(on_day(1), "A=0 B=0")
   _ = site.round(on_day(2) - 1us, "A=-7")
   expect site.forecasts()[0] == "settlement=7.00 trend=- due=-"
@@ -86,14 +86,14 @@ test "a day and a week are exact to the microsecond" {
 
 test "due is rounded down before it's compared with a year" {
   (limit, due) = each(("36.69", "365"), ("36.7", "-"))
-  var site = Bench.at_zero(3, "settlement={limit} rate=4 tilt=2", "A")
+  var site = Bench(Plan { limits: "settlement={limit} rate=4 tilt=2", markers: "A" })
   _ = site.round(on_day(1), "A=0")
   _ = site.round(on_day(2), "A=-0.1")
   expect site.forecasts() == ["settlement=0.10 trend=0.10 due={due}"]
 }
 
 test "a marker that has turned back is due at the opposite limit" {
-  var site = Bench.with_wall()
+  var site = Bench()
   for (n, height) in [(1, 0), (8, 20), (15, 13)] {
     _ = site.round(on_day(n), "A={height} B={-height}")
   }
@@ -103,7 +103,7 @@ test "a marker that has turned back is due at the opposite limit" {
 }
 
 test "a forecast is of a known building's markers that are in use" {
-  var site = Bench.at_zero(3, bench.limits, "A B")
+  var site = Bench(Plan { markers: "A B" })
   _ = site.round(on_day(1), "A=0 B=0")
   site.set_up(["RETIRE A"])
   expect site.report("FORECAST b") == ["marker B settlement=0.00 trend=- due=- at={on_day(1)}"]
@@ -114,7 +114,7 @@ test "a forecast is of a known building's markers that are in use" {
 // ## Gaps in the readings
 
 test "after a gap of a hundred days, a marker that sinks fast is on alert within three" {
-  var site = Bench.with_wall()
+  var site = Bench()
   site.set_up(["ALERT b - settlement=- rate=- tilt=- days=14"])
   for n in [1, 101] { _ = site.round(on_day(n), "A=0 B=0") }
   expect site.round(on_day(102), "A=-3 B=-3").starts_with("OK safe ")
@@ -128,7 +128,7 @@ test "after a gap of a hundred days, a marker that sinks fast is on alert within
 }
 
 test "the oldest step counts in part, with the same share of its settlement" {
-  var site = Bench.with_wall()
+  var site = Bench()
   for (n, height) in [(1, 0), (11, -10), (12, -13), (13, -16)] {
     _ = site.round(on_day(n), "A={height} B=0")
   }
@@ -143,7 +143,7 @@ test "the oldest step counts in part, with the same share of its settlement" {
 
 // A third of the oldest step counts, which is a third of a hundredth, up for A and down for B.
 test "the oldest step's share isn't rounded by itself" {
-  var site = Bench.with_wall()
+  var site = Bench()
   _ = site.round(on_day(1), "A=0 B=0")
   _ = site.round(on_day(4), "A=0.01 B=-0.01")
   _ = site.round(on_day(10), "A=-0.07 B=-0.08")
@@ -152,7 +152,7 @@ test "the oldest step's share isn't rounded by itself" {
 }
 
 test "the largest movements can follow a gap of two thousand years" {
-  var site = Bench.with_wall()
+  var site = Bench()
   _ = site.round(on_day(1) - 24h * 730_000, "A=10000000 B=-10000000")
   _ = site.round(on_day(1), "A=-10000000 B=10000000")
   _ = site.round(on_day(2), "A=10000000 B=-10000000")
@@ -169,7 +169,7 @@ test "a marker that sank steadily through each gap has the forecast of one that'
   stretches: Stretches,
 ) {
   set_time_limit(120s)
-  var site = Bench.with_wall(), today = 1, height: Mm = 0
+  var site = Bench(), today = 1, height: Mm = 0
   _ = site.round(on_day(today), "A=0 B=0")
   for Stretch { days, daily } in stretches {
     for n in 1..=days {
@@ -203,7 +203,7 @@ test "a forecast is the slow model's, and a new marker's first reading doesn't c
   visits: Visits,
 ) {
   set_time_limit(120s)
-  var site = Bench.at_zero(3, "settlement=4 rate=4 tilt=2", "A"), height: Mm = 0
+  var site = Bench(Plan { limits: "settlement=4 rate=4 tilt=2", markers: "A" }), height: Mm = 0
   var slow = Model { markers: [Marker { name: "A", building: "b" }] }
   for i, visit in visits {
     at = site.now + 1m * visit.pause.minutes

@@ -1,6 +1,6 @@
 // This test draws the history of a site with two buildings and three walls, and compares the
 // server's replies with the slow model's.
-import ./bench { Bench }
+import ./bench { Bench, Plan }
 import ./model { dash, Levels, Limits, Marker, Model, Round, Stage, Survey, Wall }
 import ./movement
 import ./units { Days, Mm }
@@ -95,7 +95,7 @@ type Trial {
 }
 
 fn Trial.new() -> Trial {
-  var trial = Trial { site: Bench(references: 3) }
+  var trial = Trial { site: Bench(Plan { references: [1000, 2000, 3000], has_building: false }) }
   for point in [Point.a, :s] { trial.set_limits(point.building, 2, 1, 0.5) }
   for point in Point.all {
     trial.site.set_up(["MARKER {point.name} {point.building}"])

@@ -1,6 +1,6 @@
 // These tests draw a building's history, with markers hidden and replaced and walls changed at any
 // point, and check every figure that's given for its walls.
-import ./bench { Bench, on_day }
+import ./bench { Bench, on_day, Plan }
 import ./units { Mm }
 import ./walls
 
@@ -36,13 +36,7 @@ table Hidden | markers: Str {
   references | "012"  // The round is unusable.
 }
 
-fn new_site() -> Bench {
-  var site = Bench(references: 3)
-  site.set_up(["BUILDING chawl settlement=10000 rate=10000 tilt=20"])
-  for i in 0..3 { site.set_up(["MARKER M{i} chawl"]) }
-  site.set_up([wall_request(:forward)])
-  site
-}
+const plan = Plan { limits: "settlement=10000 rate=10000 tilt=20", markers: "M0@0 M1@1 M2@2" }
 
 fn indexes(digits: Str) -> List<Int> { digits.bytes.map(digit => Int(digit - '0')) }
 
@@ -55,13 +49,13 @@ fn wall_request(layout: Layout) -> Text {
 
 fn send_round(edit site: Bench, at: Moment, heights: [Int], hidden: Hidden) -> Text {
   seen = [0, 1, 2].filter(i => not indexes(hidden.markers).has(i))
-  if hidden is :references { return site.raw_round(at, "R1=1000 M0=7 M1=8 M2=9 R2=2000") }
+  if hidden is :references { return site.round(at, "M0=7 M1=8 M2=9", offsets: [0, 0]) }
   site.round(at, seen.map(i => "M{i}={heights[i]}").join(" "))
 }
 
 // The given fields of each wall line, as of that time.
 fn shown(edit site: Bench, at: Moment, names: [Str]) -> List<Text> {
-  lines = site.report("SHOW chawl {at}").filter(line => line.starts_with("wall "))
+  lines = site.report("SHOW b {at}").filter(line => line.starts_with("wall "))
   lines.map(line => names.map(name => bench.field(line, name)).join(" "))
 }
 
@@ -111,7 +105,7 @@ fn Model.known_spans(self, until: Moment) -> List<Expected> {
 
 fn Model.alarms(self, until: Moment) -> List<Text> {
   over = @known_spans(until).filter(span => span.tilt.abs() > 20)
-  over.map(span => "exceeded chawl {span.name} tilt={span.tilt} limit=20.00 at={span.at}")
+  over.map(span => "exceeded b {span.name} tilt={span.tilt} limit=20.00 at={span.at}")
 }
 
 fn Model.check_reports(self, edit site: Bench) {
@@ -127,7 +121,7 @@ fn Model.check_reports(self, edit site: Bench) {
   }
 
   starts = [on_day(1)] + @stages.filter(start => on_day(1) < start <= latest)
-  peaks = site.report("REPORT chawl").filter(line => line.starts_with("  settlement="))
+  peaks = site.report("REPORT b").filter(line => line.starts_with("  settlement="))
   expect peaks.map(line => bench.field(line, "tilt")) == List.filled_by(starts.size, n => {
     end = if starts.get(n + 1) is some(next) { next - 1h } else { latest }
     measured = @known_spans(end).filter(span => span.at >= starts[n])
@@ -158,7 +152,7 @@ fn Model.do_chore(edit self, edit site: Bench, chore: Chore, now: Moment) {
 
 test "every wall figure comes from the rounds that measured both markers" (turns: List<Turn>) {
   set_time_limit(120s)
-  var site = new_site(), model = Model {}
+  var site = Bench(plan), model = Model {}
   for n, turn in turns {
     at = on_day(1) + 2h * n
     for chore in turn.chores { model.do_chore(edit site, chore, at) }
@@ -187,7 +181,7 @@ fn is_level(edit site: Bench, at: Moment) -> Bool {
 }
 
 test "a building that sinks evenly never shows a tilt" (turns: List<EvenTurn>) {
-  var site = new_site(), heights = [0, 500, -70], untold = List<Text>()
+  var site = Bench(plan), heights = [0, 500, -70], untold = List<Text>()
   for n, turn in turns {
     at = on_day(1) + 1h * n
     for edit height in heights { height -= turn.sinks }
@@ -213,7 +207,7 @@ test "replacing a marker neither adds to a wall's tilt nor takes away from it" (
   new_height: i16,
 ) {
   set_time_limit(120s)
-  var site = new_site(), now = heights.map(height => Int(height))
+  var site = Bench(plan), now = heights.map(height => Int(height))
   _ = send_round(edit site, on_day(1), [0, 0, 0], :nothing)
   _ = send_round(edit site, on_day(1) + 1h, now, :nothing)
   before = shown(edit site, on_day(1) + 1h, ["tilt"])

@@ -1,9 +1,8 @@
-import ./bench { Bench, on_day }
+import ./bench { Bench, on_day, Plan }
 
 // Returns the rate and acceleration after these readings, which are each an hour and a height.
 fn movement_after(readings: [(Int, Str)]) -> (Text, Text) {
-  var site = Bench(references: 3)
-  site.set_up(["BUILDING chawl {bench.limits}", "MARKER A chawl"])
+  var site = Bench(Plan { markers: "A" })
   for (hours, height) in readings { _ = site.round(on_day(1) + 1h * hours, "A={height}") }
 
   line = site.report("HISTORY A").last() else panic("there are no samples")
@@ -43,7 +42,7 @@ test "a rate is never rounded toward zero" {
 // ## Replaced markers
 
 test "a replacement keeps the old marker's rate for a day, and isn't shown as slowing" {
-  var site = Bench.at_zero(3, "settlement=25 rate=2 tilt=2", "A")
+  var site = Bench(Plan { limits: "settlement=25 rate=2 tilt=2", markers: "A" })
   for i, height in [0, -4, -8] { _ = site.round(on_day(1 + i), "A={height}") }
   site.replace("A", on_day(4))
 
@@ -73,7 +72,7 @@ data Turn { hours: Hours, sinks: i8, is_replaced: Bool, is_told_late: Bool }
 test "a replacement's first reading never clears a rate alarm, whatever the limit" (
   turns: List<Turn>,
 ) {
-  var site = Bench.at_zero(3, bench.limits, "A"), height = 0
+  var site = Bench(Plan { markers: "A" }), height = 0
   for turn in turns {
     before = site.report("HISTORY A").last().map(line => bench.field(line, "rate"))
     site.now += 1h * turn.hours
@@ -92,7 +91,7 @@ test "a replacement's first reading never clears a rate alarm, whatever the limi
 
 // Returns A's rates. Each reading is an hour, a height, and whether the marker was just replaced.
 fn rates(readings: [(Int, Int, Bool)]) -> Text {
-  var site = Bench.at_zero(3, bench.limits, "A")
+  var site = Bench(Plan { markers: "A" })
   for (hours, height, is_new) in readings {
     _ = site.round(on_day(1) + 1h * hours, "A={height}")
     if is_new { site.set_up(["REPLACE A {site.now}"]) }
@@ -117,7 +116,7 @@ test "the old rate lasts a day from the new marker's first sample, and through m
 
 // A and B rise by 4 mm, and are then replaced before each of four more rounds.
 fn site_replaced_daily() -> Bench {
-  var site = Bench.at_zero(3, bench.limits, "A B")
+  var site = Bench(Plan { markers: "A B" })
   for n in 1..=6 {
     _ = site.round(on_day(n), "A={4 * n} B={4 * n}")
     if n > 2 {

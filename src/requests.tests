@@ -1,5 +1,5 @@
 // These tests play a site whose true heights are known, and compare the server's figures with them.
-import ./bench { Bench, on_day }
+import ./bench { Bench, on_day, Plan }
 import ./units { Mm }
 
 type ReferenceIndex = Int where 0 <= it < 5
@@ -32,16 +32,10 @@ data World {
 
 const shots = ["R1", "R2", "R3", "R4", "R5", "M0", "M1", "M2", "R1", "R2", "R3", "R4", "R5"]
 
-fn new_site() -> Bench {
-  var site = Bench(references: 5)
-  site.set_up(["BUILDING chawl settlement=1 rate=1 tilt=0.2"])
-  site.set_up([
-    "MARKER M0 chawl",
-    "MARKER M1 chawl",
-    "MARKER M2 chawl",
-    "WALL north M0@0 M1@4 M2@9",
-  ])
-  site
+const plan = Plan {
+  references: [1000, 2000, 3000, 4000, 5000],
+  limits: "settlement=1 rate=1 tilt=0.2",
+  markers: "M0@0 M1@4 M2@9",
 }
 
 fn World.apply(edit self, event: Event, at: Moment) {
@@ -94,7 +88,7 @@ fn TrueMarker.observe(edit self) -> Mm {
 test "whatever is bumped, hidden or replaced, a settlement that's shown is the true one" (
   turns: List<Turn>,
 ) {
-  var site = new_site(), world = World {}, expected = List.filled(3, List<Text>())
+  var site = Bench(plan), world = World {}, expected = List.filled(3, List<Text>())
   for n, turn in turns {
     at = on_day(1) + 1h * n
     world.hidden = Set()
@@ -126,7 +120,7 @@ test "whatever is bumped, hidden or replaced, a settlement that's shown is the t
 data NoisyRound { errors: [i8; 13], bump: i16 }
 
 test "with noisy readings too, bumps between rounds change no report" (noisy: List<NoisyRound>) {
-  var still = new_site(), bumped = new_site()
+  var still = Bench(plan), bumped = Bench(plan)
   for n, round in noisy {
     var plain = "", shifted = ""
     for i, point in shots {
@@ -138,21 +132,16 @@ test "with noisy readings too, bumps between rounds change no report" (noisy: Li
 
     _ = still.raw_round(on_day(1) + 9h * n, plain)
     _ = bumped.raw_round(on_day(1) + 9h * n, shifted)
-    for query in ["STATUS", "REFERENCES", "SHOW chawl", "REPORT chawl"] {
+    for query in ["STATUS", "REFERENCES", "SHOW b", "REPORT b"] {
       expect bumped.report(query) == still.report(query)
     }
   }
 }
 
 test "the most extreme heights, distances and times can all be reported" {
-  var site = Bench(references: 0)
+  var site =
+    Bench(Plan { references: [], limits: "settlement=0 rate=0 tilt=0", markers: "A@0 B@0.01" })
   site.now = on_day(2_500_000)
-  site.set_up([
-    "BUILDING b settlement=0 rate=0 tilt=0",
-    "MARKER A b",
-    "MARKER B b",
-    "WALL w A@0 B@0.01",
-  ])
   for i, at in [
     "0000-01-01T00:00:00Z", "0000-01-01T00:00:00.000001Z", "1970-01-01T00:00:00Z",
     "8000-01-01T00:00:00Z",

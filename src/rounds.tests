@@ -1,8 +1,8 @@
 // The first sites here have no buildings, so a usable round is "incomplete".
-import ./bench { Bench, on_day }
+import ./bench { Bench, on_day, Plan }
 
 test "a reference that moved is named, and is trusted again once it agrees" {
-  var site = Bench(references: 4)
+  var site = Bench(Plan { references: [1000, 2000, 3000, 4000], has_building: false })
   expect site.raw_round(on_day(1), "R1=1050 R2=2050 R3=3050 R4=4046 X=7")
     == "OK incomplete shift=50.00 moved=R4 exceeded=0 unread=0 ignored=1"
   expect site.report("REFERENCES")[3] == "reference R4 level=4000.00 moved settlement=4.00"
@@ -16,7 +16,7 @@ test "a reference that moved is named, and is trusted again once it agrees" {
 }
 
 test "an unusable round is recorded, and changes no reference" {
-  var site = Bench(references: 3)
+  var site = Bench(Plan { references: [1000, 2000, 3000], has_building: false })
   before = site.report("REFERENCES")
   expect site.raw_round(on_day(1), "R1=1000 R2=2000 R3=2990")
     == "OK unusable shift=- moved=- exceeded=0 unread=0 ignored=0"
@@ -29,7 +29,7 @@ test "an unusable round is recorded, and changes no reference" {
 }
 
 test "references that sink one by one make rounds unusable until one is surveyed again" {
-  var site = Bench(references: 5)
+  var site = Bench(Plan { references: [1000, 2000, 3000, 4000, 5000], has_building: false })
   expect site.raw_round(on_day(1), "R1=995 R2=2000 R3=3000 R4=4000 R5=5000")
     .starts_with("OK incomplete")
   expect site.raw_round(on_day(2), "R1=995 R2=1995 R3=3000 R4=4000 R5=5000")
@@ -43,7 +43,7 @@ test "references that sink one by one make rounds unusable until one is surveyed
 }
 
 test "references that have sunk don't get their votes back when their old levels are sent again" {
-  var site = Bench(references: 5)
+  var site = Bench(Plan { references: [1000, 2000, 3000, 4000, 5000], has_building: false })
   _ = site.raw_round(on_day(1), "R1=995 R2=2000 R3=3000 R4=4000 R5=5000")
   _ = site.raw_round(on_day(2), "R1=995 R2=1995 R3=3000 R4=4000 R5=5000")
   before = site.report("REFERENCES")
@@ -55,14 +55,14 @@ test "references that have sunk don't get their votes back when their old levels
 }
 
 test "a moved reference that's retired and added again is trusted at its old level" {
-  var site = Bench(references: 4)
+  var site = Bench(Plan { references: [1000, 2000, 3000, 4000], has_building: false })
   _ = site.raw_round(on_day(1), "R1=1000 R2=2000 R3=3000 R4=3990")
   site.set_up(["RETIRE R4", "REFERENCE R4 4000"])
   expect site.report("REFERENCES")[3] == "reference R4 level=4000.00 trusted settlement=-"
 }
 
 test "a resent round gets its first answer, and a different or late one is refused" {
-  var site = Bench(references: 3)
+  var site = Bench(Plan { references: [1000, 2000, 3000], has_building: false })
   first = site.raw_round(on_day(2), "R1=1000 R2=2000 R3=3000")
   _ = site.raw_round(on_day(4), "R1=1000")
   expect site.send("ROUND 2026-01-02T05:30:00+05:30 R1=1000 R2=2000 R3=3000") == first
@@ -72,13 +72,13 @@ test "a resent round gets its first answer, and a different or late one is refus
 }
 
 test "a round from the future is refused" {
-  var site = Bench(references: 3)
+  var site = Bench(Plan { references: [1000, 2000, 3000], has_building: false })
   expect site.send("ROUND {on_day(1) + 301s} R1=1000").starts_with("ERR future")
   expect site.send("ROUND {on_day(1) + 300s} R1=1000").starts_with("OK")
 }
 
 test "a malformed round is refused whole" {
-  var site = Bench(references: 3)
+  var site = Bench(Plan { references: [1000, 2000, 3000], has_building: false })
   expect site.send("ROUND noon R1=1000") == "ERR bad time"
   expect site.raw_round(on_day(1), "R1=1000 R2") == "ERR bad height of R2"
   expect site.raw_round(on_day(1), "R1=1000 =5") == "ERR bad name"
@@ -86,7 +86,7 @@ test "a malformed round is refused whole" {
 }
 
 test "rounds are listed a thousand at a time, back from the latest" {
-  var site = Bench(references: 3)
+  var site = Bench(Plan { references: [1000, 2000, 3000], has_building: false })
   for n in 1..=1_002 { _ = site.raw_round(on_day(n), "") }
 
   page = site.report("ROUNDS")
@@ -97,7 +97,7 @@ test "rounds are listed a thousand at a time, back from the latest" {
 // ## A marker that's read twice
 
 test "a marker that's read twice is unread, and its neighbor still counts" {
-  var site = Bench.with_wall()
+  var site = Bench()
   _ = site.round(on_day(1), "A=0 B=0")
   for _ in 0..2 {
     expect site.round(on_day(2), "A=-30 B=0 B=0")
@@ -114,7 +114,7 @@ test "a marker that's read twice is unread, and its neighbor still counts" {
 }
 
 test "equal readings of a marker give it no sample either" {
-  var site = Bench.with_wall()
+  var site = Bench()
   _ = site.round(on_day(1), "A=0 B=0")
   expect site.round(on_day(2), "A=-1 A=-1 B=0")
     == "OK incomplete shift=0.00 moved=- exceeded=0 unread=1 ignored=0"
@@ -127,7 +127,7 @@ test "equal readings of a marker give it no sample either" {
 }
 
 test "a repeat counts even outside the references, but a badly written one is still refused" {
-  var site = Bench.with_wall()
+  var site = Bench()
   expect site.round(on_day(1), "A=0 B=0 B=0.005") == "ERR bad height of B"
 
   readings = each(
@@ -143,7 +143,12 @@ test "a repeat counts even outside the references, but a badly written one is st
 // ## References that oppose the trusted ones
 
 fn site_with_seven_references() -> Bench {
-  var site = Bench.at_zero(7, "settlement=5 rate=9 tilt=2", "A")
+  var site = Bench(Plan {
+    references: List.filled(7, 0),
+    limits: "settlement=5 rate=9 tilt=2",
+    markers: "A",
+  })
+
   expect site.round(on_day(1), "A=0", [0; 7]).starts_with("OK safe ")
   site
 }

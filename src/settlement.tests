@@ -1,18 +1,14 @@
-import ./bench { Bench, on_day }
+import ./bench { Bench, on_day, Plan }
 import ./state
 
 fn settlements(edit site: Bench, marker: Str) -> List<Text> {
   site.report("HISTORY {marker}").map(line => bench.field(line, "settlement"))
 }
 
-fn site_with_marker() -> Bench {
-  var site = Bench(references: 3)
-  site.set_up(["BUILDING chawl {bench.limits}", "MARKER A chawl"])
-  site
-}
+const one_marker = Plan { references: [1000, 2000, 3000], markers: "A" }
 
 test "settlement counts downward from the first usable reading" {
-  var site = site_with_marker()
+  var site = Bench(one_marker)
   _ = site.raw_round(on_day(1), "R1=1000 A=777 R2=2000")
   for i, height in ["500", "498.75", "500.5"] { _ = site.round(on_day(i + 2), "A={height}") }
 
@@ -22,7 +18,7 @@ test "settlement counts downward from the first usable reading" {
 }
 
 test "a bump between rounds moves no marker, and hides no settlement" {
-  var site = site_with_marker()
+  var site = Bench(one_marker)
   _ = site.round(on_day(1), "A=500")
   _ = site.raw_round(on_day(2), "R1=1030 R2=2030 A=530 R3=3030")
   _ = site.raw_round(on_day(3), "R1=1030 R2=2030 A=528 R3=3030")
@@ -30,7 +26,7 @@ test "a bump between rounds moves no marker, and hides no settlement" {
 }
 
 test "a bump in the middle of a round moves no marker" {
-  var site = site_with_marker()
+  var site = Bench(one_marker)
   site.set_up(["REFERENCE R4 4000"])
   _ = site.round(on_day(1), "A=500")
   _ = site.raw_round(
@@ -47,7 +43,7 @@ test "a bump in the middle of a round moves no marker" {
 }
 
 test "a reference that had moved can't vouch for a marker, even if a bump makes it agree" {
-  var site = site_with_marker()
+  var site = Bench(one_marker)
   site.set_up(["REFERENCE R4 4000"])
   _ = site.raw_round(on_day(1), "R1=1000 R2=2000 A=500 R3=3000 R4=4030")
   _ = site.raw_round(on_day(2), "R1=1000 R2=2000 R3=3000 A=470 R4=4000")
@@ -55,14 +51,14 @@ test "a reference that had moved can't vouch for a marker, even if a bump makes 
 }
 
 test "a marker that's read twice has no history yet, and an unknown one is refused" {
-  var site = site_with_marker()
+  var site = Bench(one_marker)
   expect site.round(on_day(1), "A=500 A=480").starts_with("OK incomplete ")
   expect settlements(edit site, "A") == []
   expect site.send("HISTORY B") == "ERR missing B"
 }
 
 test "a replaced marker carries forward the old one's settlement, whenever the server is told" {
-  var site = site_with_marker()
+  var site = Bench(one_marker)
   told_after = each(1..=5)
   replaced_at = each(on_day(2) + 1us, on_day(3))
   for i, height in ["500", "496", "620", "619", "617.5", "617.5"] {
@@ -75,7 +71,7 @@ test "a replaced marker carries forward the old one's settlement, whenever the s
 }
 
 test "a replacement waits for a usable reading, even through a bump" {
-  var site = site_with_marker()
+  var site = Bench(one_marker)
   _ = site.round(on_day(1), "A=500")
   _ = site.round(on_day(2), "A=497")
   site.set_up(["REPLACE A {on_day(2) + 1m}", "REPLACE A {on_day(2) + 2m}"])
@@ -87,7 +83,7 @@ test "a replacement waits for a usable reading, even through a bump" {
 }
 
 test "replacements can be reported out of order, and more than once" {
-  var site = site_with_marker()
+  var site = Bench(one_marker)
   for i, height in ["500", "499", "600", "598", "300", "297"] {
     _ = site.round(on_day(i + 1), "A={height}")
   }
@@ -97,7 +93,7 @@ test "replacements can be reported out of order, and more than once" {
 }
 
 test "a replacement has to be of a marker, and within reach" {
-  var site = site_with_marker()
+  var site = Bench(one_marker)
   expect site.send("REPLACE R1 {on_day(1)}") == "ERR missing R1"
   expect site.send("REPLACE A {on_day(2)}") == "ERR future {on_day(2)}"
 
@@ -118,7 +114,7 @@ fn add_long_history(edit site: Bench) {
 }
 
 test "a replacement or its withdrawal can reach back 10,000 readings" {
-  var site = site_with_marker()
+  var site = Bench(one_marker)
   site.set_up(["REPLACE A {on_day(1)}"])
   add_long_history(edit site)
   expect site.send("REPLACE A {on_day(1)}") == "ERR old {on_day(1)}"
@@ -131,7 +127,7 @@ test "a replacement or its withdrawal can reach back 10,000 readings" {
 }
 
 test "a discard reaches back just as far, and can be sent again from beyond that" {
-  var site = site_with_marker()
+  var site = Bench(one_marker)
   add_long_history(edit site)
   expect site.send("DISCARD A {on_day(1)}") == "ERR old {on_day(1)}"
   expect site.send("DISCARD A {on_day(0)}") == "ERR missing {on_day(0)}"
@@ -149,8 +145,7 @@ test "a discard reaches back just as far, and can be sent again from beyond that
 // ## Withdrawing a replacement
 
 test "a mistaken replacement can be withdrawn, and the settlement that it hid comes back" {
-  var site = Bench.at_zero(3, "settlement=10 rate=2 tilt=2", "A B")
-  site.set_up(["WALL north A@0 B@4"])
+  var site = Bench(Plan { limits: "settlement=10 rate=2 tilt=2", markers: "A@0 B@4" })
   for i, height in ["0", "-2.1", "-20", "-20"] { _ = site.round(on_day(1 + i), "A={height} B=0") }
   site.set_up(["REPLACE A 2026-01-03T00:00:00Z"])
   expect site.report("SHOW b")[0].starts_with("marker A settlement=2.10 ")
@@ -167,7 +162,7 @@ test "a mistaken replacement can be withdrawn, and the settlement that it hid co
 }
 
 test "only the replacement at exactly that time is withdrawn, even from a retired marker" {
-  var site = site_with_marker()
+  var site = Bench(one_marker)
   for i, height in ["500", "499", "600", "598"] { _ = site.round(on_day(i + 1), "A={height}") }
   site.set_up([
     "REPLACE A {on_day(3) - 1us}",
@@ -184,7 +179,7 @@ test "only the replacement at exactly that time is withdrawn, even from a retire
 
   site.set_up(["UNREPLACE A {on_day(3)}", "UNREPLACE A {on_day(4)}"])
   expect settlements(edit site, "A") == ["0.00", "1.00", "1.00", "3.00"]
-  expect site.report("SHOW chawl") == []
+  expect site.report("SHOW b") == []
 }
 
 // Before a round, the engineer may report a real replacement of A, and a mistaken one of A or B.
@@ -198,8 +193,7 @@ fn all_figures(edit site: Bench) -> List<Text> {
 }
 
 test "a withdrawn replacement leaves no trace in any figure" (turns: List<Turn>) {
-  var site = Bench.at_zero(3, "settlement=50 rate=20 tilt=9", "A B")
-  site.set_up(["WALL north A@0 B@4"])
+  var site = Bench(Plan { limits: "settlement=50 rate=20 tilt=9", markers: "A@0 B@4" })
   var never_told = copy site, mistakes = List<Text>()
   for n, turn in turns {
     at = on_day(1) + 12h * n

@@ -1,22 +1,17 @@
-import ./bench { Bench, on_day }
+import ./bench { Bench, on_day, Plan }
 
 test "a name means one thing, and a marker needs its building" {
-  var site = Bench(references: 3)
-  site.set_up([
-    "BUILDING chawl {bench.limits}",
-    "BUILDING temple {bench.limits}",
-    "MARKER A chawl",
-    "MARKER A chawl",
-  ])
+  var site = Bench(Plan { markers: "A" })
+  site.set_up(["BUILDING temple {bench.limits}", "MARKER A b"])
   expect site.send("MARKER A temple") == "ERR taken A"
-  expect site.send("MARKER R1 chawl") == "ERR taken R1"
+  expect site.send("MARKER R1 b") == "ERR taken R1"
   expect site.send("REFERENCE A 0") == "ERR taken A"
   expect site.send("BUILDING A {bench.limits}") == "ERR taken A"
   expect site.send("MARKER B school") == "ERR missing school"
 }
 
 test "a full site refuses more" {
-  var site = Bench(references: 100)
+  var site = Bench(Plan { references: List.filled(100, 1000), has_building: false })
   expect site.send("REFERENCE more 0") == "ERR full references"
   site.set_up(["REFERENCE R1 0"])
 
@@ -31,8 +26,7 @@ test "a full site refuses more" {
 }
 
 test "a retired marker is no longer waited for, and keeps its history" {
-  var site = Bench(references: 3)
-  site.set_up(["BUILDING chawl {bench.limits}", "MARKER A chawl", "MARKER B chawl"])
+  var site = Bench(Plan { markers: "A B" })
   _ = site.round(on_day(1), "A=0 B=0")
   expect site.round(on_day(2), "A=0")
     == "OK incomplete shift=0.00 moved=- exceeded=0 unread=1 ignored=0"
@@ -45,54 +39,50 @@ test "a retired marker is no longer waited for, and keeps its history" {
   expect site.send("REFERENCE B 0") == "ERR taken B"
   expect site.send("WALL north A@0 B@5") == "ERR missing B"
 
-  site.set_up(["MARKER B chawl"])
+  site.set_up(["MARKER B b"])
   _ = site.round(on_day(4), "A=0 B=-2")
   expect bench.field(site.report("HISTORY B")[1], "settlement") == "2.00"
 }
 
 test "walls are retired before their markers, and markers before their building" {
-  var site = Bench(references: 3)
-  site.set_up(["BUILDING chawl {bench.limits}", "MARKER A chawl", "MARKER B chawl"])
-  site.set_up(["WALL north A@0 B@5"])
+  var site = Bench()
   _ = site.round(on_day(1), "A=0 B=0")
   expect site.send("RETIRE A") == "ERR needed north"
-  expect site.send("RETIRE chawl") == "ERR needed A"
+  expect site.send("RETIRE b") == "ERR needed A"
   expect site.send("RETIRE temple") == "ERR missing temple"
 
-  site.set_up(["RETIRE north", "RETIRE A", "RETIRE B", "RETIRE chawl"])
+  site.set_up(["RETIRE north", "RETIRE A", "RETIRE B", "RETIRE b"])
   expect site.report("STATUS") == ["site incomplete round={on_day(1)} stage=-"]
-  expect site.send("MARKER A chawl") == "ERR missing chawl"
-  site.set_up(["BUILDING chawl {bench.limits}", "MARKER A chawl"])
+  expect site.send("MARKER A b") == "ERR missing b"
+  site.set_up(["BUILDING b {bench.limits}", "MARKER A b"])
 }
 
 test "retiring a lost reference stops it counting against the majority" {
-  var site = Bench(references: 6)
+  var site = Bench(Plan { references: List.filled(6, 0), has_building: false })
   expect site.round(on_day(1), "").starts_with("OK unusable ")
   site.set_up(["RETIRE R6"])
   expect site.round(on_day(2), "").starts_with("OK incomplete ")
 }
 
 test "any command can be sent again after a round, and changes nothing" {
-  var site = Bench(references: 3)
+  var site = Bench(Plan { has_building: false })
   commands: List<Text> = [
     "REFERENCE R4 4000",
-    "BUILDING chawl {bench.limits}",
-    "MARKER A chawl",
-    "MARKER B chawl",
+    "BUILDING b {bench.limits}",
+    "MARKER A b",
+    "MARKER B b",
     "WALL north A@0 B@5",
     "STAGE cut {on_day(1)} 3",
     "REPLACE B {on_day(1)}",
-    "ALERT chawl cut settlement=0.5 rate=- tilt=- days=30",
-    "UNALERT chawl -",
+    "ALERT b cut settlement=0.5 rate=- tilt=- days=30",
+    "UNALERT b -",
   ]
 
-  site.set_up(commands + ["MARKER C chawl", "RETIRE C"])
+  site.set_up(commands + ["MARKER C b", "RETIRE C"])
   _ = site.round(on_day(1), "A=0 B=0 R4=4000")
   _ = site.round(on_day(2), "A=-1 B=-30 R4=3990")
 
-  queries = [
-    "STATUS", "REFERENCES", "STAGES", "SHOW chawl", "REPORT chawl", "HISTORY B", "ALERTS chawl",
-  ]
+  queries = ["STATUS", "REFERENCES", "STAGES", "SHOW b", "REPORT b", "HISTORY B", "ALERTS b"]
   before = queries.map(query => site.report(query))
   for command in commands + ["RETIRE C"] {
     site.set_up([command])
@@ -109,7 +99,7 @@ fn stages_with_levels(edit site: Bench, building: Str) -> List<Text> {
 }
 
 test "levels are listed in order of time, and each ALERT replaces all four" {
-  var site = Bench.at_zero(3, bench.limits, "")
+  var site = Bench(Plan { markers: "" })
   site.set_up(["STAGE dig {on_day(1)} 3", "STAGE cut {on_day(2)} 6", "STAGE raft {on_day(3)} 9"])
   site.set_up(["ALERT b cut {levels}", "ALERT b dig {levels}", "ALERT b - {levels}"])
   site.set_up(["ALERT b dig settlement=- rate=0 tilt=- days=365"])
@@ -126,7 +116,7 @@ test "levels are listed in order of time, and each ALERT replaces all four" {
 }
 
 test "levels don't come back with a stage or a building that was retired" {
-  var site = Bench.at_zero(3, bench.limits, "")
+  var site = Bench(Plan { markers: "" })
   site.set_up(["BUILDING c {bench.limits}", "STAGE dig {on_day(1)} 3", "STAGE cut {on_day(2)} 6"])
   for building in ["b", "c"] {
     for stage in ["-", "dig", "cut"] { site.set_up(["ALERT {building} {stage} {levels}"]) }
@@ -147,7 +137,7 @@ test "levels don't come back with a stage or a building that was retired" {
 }
 
 test "levels that are malformed, or for something unknown, are refused" {
-  var site = Bench.at_zero(3, bench.limits, "A")
+  var site = Bench(Plan { markers: "A" })
   for (request, reply) in [
     ("ALERT z y {levels}", "missing z"),
     ("ALERT b y {levels}", "missing y"),

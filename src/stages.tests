@@ -1,19 +1,14 @@
-import ./bench { Bench, on_day }
+import ./bench { Bench, on_day, Plan }
 
-fn site_with_wall() -> Bench {
-  var site = Bench(references: 3)
-  site.set_up(["BUILDING chawl settlement=10 rate=5 tilt=2", "MARKER A chawl", "MARKER B chawl"])
-  site.set_up(["WALL north A@0 B@10"])
-  site
-}
+const strict = Plan { limits: "settlement=10 rate=5 tilt=2" }
 
 test "the report sets movement and exceeded limits beside each stage" {
-  var site = site_with_wall()
+  var site = Bench(strict)
   for i, readings in ["A=0 B=0", "A=0 B=-1", "A=-1 B=-3", "A=-2 B=-11", "A=-2 B=-12"] {
     _ = site.round(on_day(i + 1), readings)
   }
 
-  _ = site.raw_round(on_day(6), "R1=1000")
+  _ = site.raw_round(on_day(6), "R1=0")
 
   // Stages can be entered late, and ahead of time.
   site.set_up([
@@ -21,16 +16,16 @@ test "the report sets movement and exceeded limits beside each stage" {
     "STAGE shallow {on_day(2)} 3",
     "STAGE raft {on_day(99)} 12",
   ])
-  expect site.report("REPORT chawl") == [
+  expect site.report("REPORT b") == [
     "stage - from=- depth=- rounds=1 unusable=0",
     "  settlement=0.00@A change=0.00@A rate=- acceleration=- tilt=0.00@north",
     "stage shallow from={on_day(2)} depth=3.00 rounds=2 unusable=0",
     "  settlement=3.00@B change=3.00@B rate=2.00@B acceleration=1.00@A tilt=0.20@north",
     "stage deep from={on_day(4)} depth=9.50 rounds=3 unusable=1",
     "  settlement=12.00@B change=9.00@B rate=1.00@B acceleration=-7.00@B tilt=1.00@north",
-    "  exceeded chawl B rate=8.00 limit=5.00 at={on_day(4)}"
+    "  exceeded b B rate=8.00 limit=5.00 at={on_day(4)}"
       + " last={on_day(4)} worst=8.00@{on_day(4)}",
-    "  exceeded chawl B settlement=11.00 limit=10.00 at={on_day(4)}"
+    "  exceeded b B settlement=11.00 limit=10.00 at={on_day(4)}"
       + " last={on_day(5)} worst=12.00@{on_day(5)}",
   ]
   expect site.report("HISTORY B").map(line => bench.field(line, "stage"))
@@ -40,32 +35,27 @@ test "the report sets movement and exceeded limits beside each stage" {
 }
 
 test "a stage with no usable round shows no figures" {
-  var site = site_with_wall()
+  var site = Bench(strict)
   site.set_up(["STAGE shallow {on_day(1)} 3", "STAGE deep {on_day(2)} 9"])
-  expect site.report("REPORT chawl") == []
+  expect site.report("REPORT b") == []
 
   _ = site.round(on_day(1), "A=0 B=0")
-  _ = site.raw_round(on_day(2), "R1=1000 A=0 B=0 R2=2000")
-  expect site.report("REPORT chawl")[2..] == [
+  _ = site.raw_round(on_day(2), "R1=0 A=0 B=0 R2=0")
+  expect site.report("REPORT b")[2..] == [
     "stage deep from={on_day(2)} depth=9.00 rounds=1 unusable=1",
     "  settlement=- change=- rate=- acceleration=- tilt=-",
   ]
 }
 
 test "an alarm stays in the report after a replacement, a retirement or a higher limit" {
-  var site = site_with_wall()
+  var site = Bench(strict)
   site.set_up(["BUILDING temple {bench.limits}"])
   _ = site.round(on_day(1), "A=0 B=0")
   _ = site.round(on_day(11), "A=-2 B=-15")
-  site.set_up([
-    "REPLACE B {on_day(9)}",
-    "RETIRE north",
-    "RETIRE A",
-    "BUILDING chawl {bench.limits}",
-  ])
-  expect site.report("REPORT chawl")[1..] == [
+  site.set_up(["REPLACE B {on_day(9)}", "RETIRE north", "RETIRE A", "BUILDING b {bench.limits}"])
+  expect site.report("REPORT b")[1..] == [
     "  settlement=2.00@A change=2.00@A rate=0.20@A acceleration=- tilt=-",
-    "  exceeded chawl B settlement=15.00 limit=10.00 at={on_day(11)}"
+    "  exceeded b B settlement=15.00 limit=10.00 at={on_day(11)}"
       + " last={on_day(11)} worst=15.00@{on_day(11)}",
     "  replaced B at={on_day(9)}",
   ]
@@ -74,11 +64,11 @@ test "an alarm stays in the report after a replacement, a retirement or a higher
 }
 
 test "a stage can be corrected or retired, and two can't start together" {
-  var site = site_with_wall()
+  var site = Bench(strict)
   site.set_up(["STAGE one {on_day(6)} 3", "STAGE two {on_day(10)} 6", "STAGE one {on_day(2)} 2.5"])
   expect site.send("STAGE three {on_day(10)} 9") == "ERR conflict two"
   expect site.send("STAGE A {on_day(21)} 9") == "ERR taken A"
-  expect site.send("MARKER two chawl") == "ERR taken two"
+  expect site.send("MARKER two b") == "ERR taken two"
   expect site.send("STAGE three {on_day(21)} deep") == "ERR bad depth"
   site.set_up(["RETIRE two"])
   expect site.report("STAGES") == ["stage one from={on_day(2)} depth=2.50"]
@@ -88,8 +78,7 @@ test "a stage can be corrected or retired, and two can't start together" {
 }
 
 test "each alarm ends with the worst that it got" {
-  var site = Bench.at_zero(3, "settlement=10 rate=2 tilt=2", "A B")
-  site.set_up(["WALL north A@0 B@4"])
+  var site = Bench(Plan { limits: "settlement=10 rate=2 tilt=2", markers: "A@0 B@4" })
   for i, height in ["0", "-2.1", "-20", "-20"] { _ = site.round(on_day(1 + i), "A={height} B=0") }
 
   (second, third, fourth) = (on_day(2), on_day(3), on_day(4))
@@ -101,7 +90,7 @@ test "each alarm ends with the worst that it got" {
 }
 
 test "the worst is the earliest of the largest, up or down, within its stage" {
-  var site = Bench.at_zero(3, "settlement=10 rate=99 tilt=2", "A")
+  var site = Bench(Plan { limits: "settlement=10 rate=99 tilt=2", markers: "A" })
   for i, height in [0, -11, 15, -15, -12, -30] { _ = site.round(on_day(1 + i), "A={height}") }
   site.set_up(["STAGE deep {on_day(6)} 9"])
   alarms = site.report("REPORT b").filter(line => line.starts_with("  exceeded "))
@@ -116,7 +105,7 @@ fn Bench.reference_lines(edit self, building: Str) -> List<Text> {
 }
 
 test "levels in another datum hide settlement, and the report shows that they were given" {
-  var site = Bench.with_wall()
+  var site = Bench()
   _ = site.round(on_day(1), "A=0 B=0")
   _ = site.round(on_day(10), "A=-24 B=-24")
   for n in [1, 2, 3, 3] { site.set_up(["REFERENCE R{n} 20"]) }
@@ -129,7 +118,7 @@ test "levels in another datum hide settlement, and the report shows that they we
 }
 
 test "a reference that's added again ends the stage of the latest round" {
-  var site = Bench.with_wall()
+  var site = Bench()
   site.set_up(["STAGE one {on_day(1)} 3", "STAGE two {on_day(3)} 3", "REFERENCE R3 0.5"])
   for day in 1..=2 { _ = site.round(on_day(day), "A=0 B=0") }
   site.set_up(["RETIRE R3", "REFERENCE R3 0"])
@@ -142,7 +131,7 @@ test "a reference that's added again ends the stage of the latest round" {
 }
 
 test "every building lists the changes after its discards, in the order sent, but no refused one" {
-  var site = Bench.with_wall()
+  var site = Bench()
   _ = site.round(on_day(1), "A=0 B=0")
   site.set_up(["REFERENCE R3 1", "REFERENCE Q -2.5", "REFERENCE R3 0", "REFERENCE R3 1"])
   expect site.send("REFERENCE A 0") == "ERR taken A"

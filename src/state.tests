@@ -1,12 +1,11 @@
 // These tests break each rule that `State.rules` checks on purpose, which the commands never do.
-import ./bench { Bench, on_day }
+import ./bench { Bench, on_day, Plan }
 import ./units { Level }
 
 // Starts from a safe round on day 1, exceeded ones on days 2 and 3, one that misses A on day 4 and
 // an unusable one on day 5. Returns the first rule that the edit breaks.
 fn broken_by(make_edit: fn(edit State)) -> Text? {
-  var site = Bench(references: 3)
-  site.set_up(["BUILDING chawl {bench.limits}", "MARKER A chawl"])
+  var site = Bench(Plan { markers: "A" })
   site.set_up(["REPLACE A {on_day(-1)}", "REPLACE A {on_day(0)}"])
   for i, reading in ["A=0", "A=-30", "A=-31", ""] { _ = site.round(on_day(i + 1), reading) }
   _ = site.raw_round(on_day(5), "A=0")
@@ -38,7 +37,7 @@ test "a round, its readings and its alarms can't be changed" {
   }) == rule
 
   expect broken_by(state => state.readings.remove(on_day(3))) == rule
-  expect broken_by(state => state.breaches.remove(("chawl", "A", "rate", on_day(2)))) == rule
+  expect broken_by(state => state.breaches.remove(("b", "A", "rate", on_day(2)))) == rule
 }
 
 test "only a usable round can have samples" {
@@ -67,7 +66,7 @@ test "a sample can't be added to an old round, removed, misfiled or given anothe
 test "a marker can't be removed or moved, or lose several replacements at once" {
   rule = "a marker keeps its building, and loses one replacement at most"
   expect broken_by(state => state.markers.remove("A")) == rule
-  expect broken_by(state => state.markers.put("A", Marker { building: "chawl" })) == rule
+  expect broken_by(state => state.markers.put("A", Marker { building: "b" })) == rule
   expect broken_by(state => {
     _ = state.markers.update("A", marker => { marker.building = "temple" })
   }) == rule
@@ -83,7 +82,7 @@ test "a safe round has to have measured every marker, within its limit" {
 
   is_retired = each(false, true)
   expect broken_by(state => {
-    state.markers.put("B", Marker { building: "chawl", is_retired })
+    state.markers.put("B", Marker { building: "b", is_retired })
     measure(edit state, :safe, 0, 0)
   }) == if is_retired { none } else { some(rule) }
 
@@ -102,7 +101,7 @@ test "a safe round can't have alerts" {
 }
 
 test "a round's alerts can't be removed" {
-  var site = Bench.with_wall()
+  var site = Bench()
   site.set_up(["ALERT b - settlement=0 rate=- tilt=- days=-"])
   for day in 1..=2 { _ = site.round(on_day(day), "A={day} B=0") }
 
@@ -121,7 +120,7 @@ test "a discard has to take away a sample that was there" {
 }
 
 test "a discard can't be removed, and its sample can't come back" {
-  var site = Bench.with_wall()
+  var site = Bench()
   _ = site.round(on_day(1), "A=0 B=0")
   site.set_up(["DISCARD A {on_day(1)}"])
 

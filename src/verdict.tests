@@ -1,13 +1,6 @@
-import ./bench { Bench, on_day }
+import ./bench { Bench, on_day, Plan }
 
-fn watched_site() -> Bench {
-  var site = Bench(references: 3)
-  site.set_up(["BUILDING chawl settlement=10 rate=3 tilt=2", "MARKER A chawl", "MARKER B chawl"])
-  site.set_up(["WALL north A@0 B@3"])
-  expect site.round(on_day(1), "A=0 B=0")
-    == "OK safe shift=0.00 moved=- exceeded=0 unread=0 ignored=0"
-  site
-}
+const strict = Plan { limits: "settlement=10 rate=3 tilt=2", markers: "A@0 B@3" }
 
 test "each limit may be reached but not passed, in either direction" {
   for (after, readings, exceeded) in [
@@ -20,7 +13,8 @@ test "each limit may be reached but not passed, in either direction" {
     (240h, "A=0 B=-6.01", "1"),
     (240h, "A=-6.01 B=0", "1"),
   ] {
-    var site = watched_site()
+    var site = Bench(strict)
+    _ = site.round(on_day(1), "A=0 B=0")
     reply = site.round(on_day(1) + after, readings)
     expect bench.field(reply, "exceeded") == exceeded
     expect reply.starts_with(if exceeded == "0" { "OK safe " } else { "OK exceeded " })
@@ -28,16 +22,17 @@ test "each limit may be reached but not passed, in either direction" {
 }
 
 test "the status names what's over its limit, and keeps it through bad rounds" {
-  var site = watched_site()
+  var site = Bench(strict)
+  _ = site.round(on_day(1), "A=0 B=0")
   _ = site.round(on_day(11), "A=-8 B=-12")
-  breach = "exceeded chawl B settlement=12.00 limit=10.00 at={on_day(11)}"
+  breach = "exceeded b B settlement=12.00 limit=10.00 at={on_day(11)}"
   expect site.report("STATUS") == ["site exceeded round={on_day(11)} stage=-", breach]
 
   _ = site.round(on_day(12), "A=-8")
   expect site.report("STATUS")
-    == ["site exceeded round={on_day(12)} stage=-", breach, "unread chawl B last={on_day(11)}"]
+    == ["site exceeded round={on_day(12)} stage=-", breach, "unread b B last={on_day(11)}"]
 
-  _ = site.raw_round(on_day(13), "R1=1000 A=0 B=0 R2=2000")
+  _ = site.round(on_day(13), "A=0 B=0", offsets: [0, 0])
   expect site.report("STATUS")[..2] == ["site unusable round={on_day(13)} stage=-", breach]
 
   _ = site.round(on_day(14), "A=-8 B=-9.5")
@@ -45,16 +40,19 @@ test "the status names what's over its limit, and keeps it through bad rounds" {
 }
 
 test "an unusable round isn't safe, though the one before it was" {
-  var site = watched_site()
-  expect site.raw_round(on_day(2), "R1=1000 R2=2000 A=0 B=0 R3=2990")
+  var site = Bench(strict)
+  expect site.round(on_day(1), "A=0 B=0")
+    == "OK safe shift=0.00 moved=- exceeded=0 unread=0 ignored=0"
+  expect site.round(on_day(2), "A=0 B=0", offsets: [0, 0, -10])
     == "OK unusable shift=- moved=- exceeded=0 unread=2 ignored=0"
   expect site.report("STATUS")[0] == "site unusable round={on_day(2)} stage=-"
 }
 
 test "a site isn't safe while any of it is unmeasured" {
-  var site = watched_site()
+  var site = Bench(strict)
+  _ = site.round(on_day(1), "A=0 B=0")
   expect site.round(on_day(2), "A=0").starts_with("OK incomplete ")
-  expect site.raw_round(on_day(3), "R1=1000 R2=2000 R3=3000 A=0 B=0").starts_with("OK incomplete ")
+  expect site.raw_round(on_day(3), "R1=0 R2=0 R3=0 A=0 B=0").starts_with("OK incomplete ")
   expect site.round(on_day(4), "A=0 B=0").starts_with("OK safe ")
 
   site.set_up(["BUILDING temple {bench.limits}"])
@@ -65,13 +63,14 @@ test "a site isn't safe while any of it is unmeasured" {
 }
 
 test "a site with no rounds or no buildings isn't safe" {
-  var site = Bench(references: 3)
+  var site = Bench(Plan { has_building: false })
   expect site.report("STATUS") == ["site stale round=- stage=-"]
   expect site.round(on_day(1), "").starts_with("OK incomplete ")
 }
 
 test "a quiet instrument isn't safe, and nor is a clock that was set back" {
-  var site = watched_site()
+  var site = Bench(strict)
+  _ = site.round(on_day(1), "A=0 B=0")
   for (age, word) in [(2h, "safe"), (2h + 1s, "stale"), (-1h, "stale")] {
     site.now = on_day(1) + age
     notice: List<Text> = if word == "stale" { ["stale last={on_day(1)}"] } else { [] }
@@ -80,18 +79,20 @@ test "a quiet instrument isn't safe, and nor is a clock that was set back" {
 }
 
 test "the status follows a new limit or a replacement, and the round's record doesn't" {
-  var site = watched_site()
+  var site = Bench(strict)
+  _ = site.round(on_day(1), "A=0 B=0")
   _ = site.round(on_day(2), "A=-2 B=150")
   site.set_up(["REPLACE B {on_day(2)}"])
   expect site.report("STATUS") == ["site safe round={on_day(2)} stage=-"]
   expect site.report("ROUNDS")[1].starts_with("round {on_day(2)} exceeded ")
 
-  site.set_up(["BUILDING chawl settlement=1.5 rate=3 tilt=2"])
-  expect site.report("STATUS")[1] == "exceeded chawl A settlement=2.00 limit=1.50 at={on_day(2)}"
+  site.set_up(["BUILDING b settlement=1.5 rate=3 tilt=2"])
+  expect site.report("STATUS")[1] == "exceeded b A settlement=2.00 limit=1.50 at={on_day(2)}"
 }
 
 test "the status lists a reference that has moved" {
-  var site = watched_site()
+  var site = Bench(strict)
+  _ = site.round(on_day(1), "A=0 B=0")
   site.set_up(["REFERENCE R4 4000"])
   _ = site.round(on_day(2), "A=0 B=0 R4=3995")
   expect site.report("STATUS")
@@ -99,16 +100,16 @@ test "the status lists a reference that has moved" {
 }
 
 test "a building needs all three limits" {
-  var site = Bench(references: 3)
-  expect site.send("BUILDING chawl").starts_with("ERR usage")
-  expect site.send("BUILDING chawl settlement=10 tilt=2 rate=3") == "ERR bad rate"
-  expect site.send("BUILDING chawl settlement=-1 rate=3 tilt=2") == "ERR bad settlement"
+  var site = Bench(Plan { has_building: false })
+  expect site.send("BUILDING b").starts_with("ERR usage")
+  expect site.send("BUILDING b settlement=10 tilt=2 rate=3") == "ERR bad rate"
+  expect site.send("BUILDING b settlement=-1 rate=3 tilt=2") == "ERR bad settlement"
 }
 
 // ## A building with no wall
 
 test "a building with two markers and no wall is incomplete, until a wall shows its tilt" {
-  var site = Bench.with_wall()
+  var site = Bench()
   site.set_up(["RETIRE north"])
   for (day, markers) in [(1, "A=0 B=0"), (10, "A=0 B=-24")] {
     expect site.round(on_day(day), markers)
@@ -125,14 +126,14 @@ test "a building with two markers and no wall is incomplete, until a wall shows 
 }
 
 test "a building with one marker in use needs no wall" {
-  var site = Bench.with_wall()
+  var site = Bench()
   site.set_up(["RETIRE north", "RETIRE B"])
   expect site.round(on_day(1), "A=0").starts_with("OK safe ")
   expect site.report("STATUS") == ["site safe round={on_day(1)} stage=-"]
 }
 
 test "a missing wall is listed before its building's unread markers, whatever the verdict" {
-  var site = Bench.with_wall()
+  var site = Bench()
   site.set_up(["BUILDING c {bench.limits}", "MARKER C c", "MARKER D c"])
   _ = site.round(on_day(1), "A=0 B=0 C=0 D=0")
   expect site.round(on_day(2), "A=-5 C=0").starts_with("OK exceeded ")
@@ -146,7 +147,7 @@ test "a missing wall is listed before its building's unread markers, whatever th
 
 test "retiring the last wall ends a safe status or an alert, but not the round's record" {
   (level, verdict) = each(("1", "safe"), ("0", "alert"))
-  var site = Bench.with_wall()
+  var site = Bench()
   site.set_up(["ALERT b - settlement={level} rate=- tilt=- days=-"])
   _ = site.round(on_day(1), "A=0 B=0")
   reply = site.round(on_day(2), "A=-1 B=0")
@@ -160,7 +161,7 @@ test "retiring the last wall ends a safe status or an alert, but not the round's
 // ## An instrument that has stopped
 
 test "the status says that the instrument has stopped, whatever the verdict" {
-  var site = Bench.with_wall()
+  var site = Bench()
   site.now = on_day(365)
   expect site.report("STATUS") == ["site stale round=- stage=-"]
 
@@ -190,7 +191,7 @@ test "the stale line comes exactly when the latest round isn't recent, and chang
   )
 
   (age, is_recent) = each((2h, true), (2h + 1us, false), (-5m, true), (-5m - 1us, false))
-  var site = Bench.with_wall()
+  var site = Bench()
   site.set_up(["ALERT b - settlement=1 rate=- tilt=- days=-"])
   _ = site.round(on_day(1), "A=0 B=0")
   expect site.round(on_day(2), markers, List.filled(references, 0)).starts_with("OK {verdict} ")

@@ -1,26 +1,16 @@
-import ./bench { Bench, on_day }
+import ./bench { Bench, on_day, Plan }
 import ./settlement
 
-fn site_with_wall() -> Bench {
-  var site = Bench(references: 3)
-  site.set_up([
-    "BUILDING chawl {bench.limits}",
-    "MARKER A chawl",
-    "MARKER B chawl",
-    "MARKER C chawl",
-  ])
-  site.set_up(["WALL north A@0 B@4 C@10"])
-  site
-}
+const two_bays = Plan { markers: "A@0 B@4 C@10" }
 
 // The whole wall's tilt, and then each bay's.
 fn tilts(edit site: Bench) -> List<Text> {
-  lines = site.report("SHOW chawl").filter(line => line.starts_with("wall "))
+  lines = site.report("SHOW b").filter(line => line.starts_with("wall "))
   lines.map(line => bench.field(line, "tilt"))
 }
 
 test "a building is shown with its markers and walls, now or at an earlier time" {
-  var site = site_with_wall()
+  var site = Bench(two_bays)
   _ = site.round(on_day(1), "A=500 B=700 C=300")
   _ = site.round(on_day(2), "A=499 B=697 C=294")
   shown: List<Text> = [
@@ -31,11 +21,11 @@ test "a building is shown with its markers and walls, now or at an earlier time"
     "wall north:A:B differential=2.00 tilt=0.50 ratio=1:2000 at={on_day(2)}",
     "wall north:B:C differential=3.00 tilt=0.50 ratio=1:2000 at={on_day(2)}",
   ]
-  expect site.report("SHOW chawl") == shown
+  expect site.report("SHOW b") == shown
 
   _ = site.round(on_day(3), "A=400 B=400 C=400")
-  expect site.report("SHOW chawl {on_day(3) - 1h}") == shown
-  expect site.report("SHOW chawl {on_day(1) - 1h}")[2..4] == [
+  expect site.report("SHOW b {on_day(3) - 1h}") == shown
+  expect site.report("SHOW b {on_day(1) - 1h}")[2..4] == [
     "marker C settlement=- rate=- acceleration=- at=-",
     "wall north differential=- tilt=- ratio=- at=-",
   ]
@@ -43,14 +33,14 @@ test "a building is shown with its markers and walls, now or at an earlier time"
 }
 
 test "a wall that sags in the middle shows it in its bays" {
-  var site = site_with_wall()
+  var site = Bench(two_bays)
   _ = site.round(on_day(1), "A=0 B=0 C=0")
   _ = site.round(on_day(2), "A=0 B=-8 C=0")
   expect tilts(edit site) == ["0.00", "2.00", "-1.34"]
 }
 
 test "even sinking isn't tilt, when a marker starts late or drops out" {
-  var site = site_with_wall()
+  var site = Bench(two_bays)
   _ = site.round(on_day(1), "A=0 C=0")
   _ = site.round(on_day(2), "A=-5 C=-5")
   expect tilts(edit site) == ["0.00", "-", "-"]
@@ -62,7 +52,7 @@ test "even sinking isn't tilt, when a marker starts late or drops out" {
 }
 
 test "replacing a marker leaves the wall's tilt as it was" {
-  var site = site_with_wall()
+  var site = Bench(two_bays)
   _ = site.round(on_day(1), "A=0 B=0 C=0")
   _ = site.round(on_day(2), "A=0 B=-4 C=-10")
   _ = site.round(on_day(3), "A=0 B=-4 C=250")
@@ -71,7 +61,7 @@ test "replacing a marker leaves the wall's tilt as it was" {
 }
 
 test "a wall runs one way along distinct markers of one building" {
-  var site = site_with_wall()
+  var site = Bench(two_bays)
   site.set_up(["BUILDING temple {bench.limits}", "MARKER T temple"])
   for (line, reply) in [
     ("WALL east A@0", "ERR usage WALL name marker@meters marker@meters ..."),
@@ -82,7 +72,7 @@ test "a wall runs one way along distinct markers of one building" {
     ("WALL east A@0 R1@4", "ERR missing R1"),
     ("WALL east A@0 T@4", "ERR bad building of T"),
     ("WALL A B@0 C@4", "ERR taken A"),
-    ("MARKER north chawl", "ERR taken north"),
+    ("MARKER north b", "ERR taken north"),
     ("WALL north A@0 C@9.75", "OK"),
   ] {
     expect site.send(line) == reply
@@ -92,7 +82,7 @@ test "a wall runs one way along distinct markers of one building" {
 }
 
 test "a wall's name can't be taken for another building, until that wall is retired" {
-  var site = site_with_wall()
+  var site = Bench(two_bays)
   site.set_up(["BUILDING temple {bench.limits}", "MARKER S temple", "MARKER T temple"])
   _ = site.round(on_day(1), "A=0 B=0 C=0 S=0 T=0")
   expect site.round(on_day(11), "A=0 B=-12 C=-12 S=0 T=0").starts_with("OK exceeded ")
@@ -100,7 +90,7 @@ test "a wall's name can't be taken for another building, until that wall is reti
   reply = site.send("WALL north S@0 T@4")
   expect site.report("STATUS") == [
     "site exceeded round={on_day(11)} stage=-",
-    "exceeded chawl north:A:B tilt=3.00 limit=2.00 at={on_day(11)}",
+    "exceeded b north:A:B tilt=3.00 limit=2.00 at={on_day(11)}",
     "unwalled temple",
   ]
   expect reply == "ERR taken north"
@@ -110,13 +100,7 @@ test "a wall's name can't be taken for another building, until that wall is reti
 
 // ## Markers that go unread
 
-fn site_along(stations: Str) -> Bench {
-  var site = Bench(references: 3)
-  site.set_up(["BUILDING chawl settlement=50 rate=5 tilt=2"])
-  for station in stations.words() { site.set_up(["MARKER {station.cut('@').0} chawl"]) }
-  site.set_up(["WALL north {stations}"])
-  site
-}
+const wide_limits = "settlement=50 rate=5 tilt=2"
 
 // Sends a round on each of the days, and returns the last reply.
 fn survey(edit site: Bench, rounds: [(Int, Str)]) -> Text {
@@ -126,18 +110,18 @@ fn survey(edit site: Bench, rounds: [(Int, Str)]) -> Text {
 }
 
 fn wall_lines(edit site: Bench) -> List<Text> {
-  site.report("SHOW chawl").filter(line => line.starts_with("wall "))
+  site.report("SHOW b").filter(line => line.starts_with("wall "))
 }
 
 test "even sinking isn't tilt, when a marker is missing for days and then replaced" {
-  var site = site_along("A@0 B@4")
+  var site = Bench(Plan { limits: wide_limits, markers: "A@0 B@4" })
   is_told_late = each(false, true)
   _ = survey(edit site, [(1, "A=0 B=0"), (4, "A=-3 B=-3"), (13, "A=-12")])
   if not is_told_late { site.replace("B", on_day(14)) }
   _ = survey(edit site, [(14, "A=-13 B=40"), (16, "A=-15 B=38")])
   if is_told_late { site.replace("B", on_day(14)) }
 
-  shown = site.report("SHOW chawl")
+  shown = site.report("SHOW b")
   expect shown[..2].map(line => bench.field(line, "settlement")) == ["15.00", "5.00"]
   expect shown[2] == "wall north differential=0.00 tilt=0.00 ratio=0 at=2026-01-16T00:00:00.000Z"
   expect site.report("STATUS") == ["site safe round={on_day(16)} stage=-"]
@@ -147,22 +131,22 @@ test "even sinking isn't tilt, when a marker is missing for days and then replac
 }
 
 test "a tilt that was seen isn't hidden by a replacement" {
-  var site = site_along("A@0 B@4")
+  var site = Bench(Plan { limits: wide_limits, markers: "A@0 B@4" })
   _ = survey(edit site, [(1, "A=0 B=0"), (4, "A=-3 B=-10")])
   site.replace("B", on_day(14))
   expect survey(edit site, [(14, "A=-13 B=40"), (16, "A=-15 B=33")])
     == "OK exceeded shift=0.00 moved=- exceeded=1 unread=0 ignored=0"
 
   at = on_day(16)
-  alarm = "exceeded chawl north tilt=3.00 limit=2.00 at={at}"
+  alarm = "exceeded b north tilt=3.00 limit=2.00 at={at}"
   expect wall_lines(edit site) == ["wall north differential=12.00 tilt=3.00 ratio=1:333 at={at}"]
   expect site.report("STATUS") == ["site exceeded round={at} stage=-", alarm]
-  expect bench.field(site.report("REPORT chawl")[1], "tilt") == "3.00@north"
-  expect site.report("REPORT chawl")[2] == "  {alarm} last={at} worst=3.00@{at}"
+  expect bench.field(site.report("REPORT b")[1], "tilt") == "3.00@north"
+  expect site.report("REPORT b")[2] == "  {alarm} last={at} worst=3.00@{at}"
 }
 
 test "even sinking isn't tilt, when a marker is hidden as its neighbor is first read" {
-  var site = site_along("A@0 B@4")
+  var site = Bench(Plan { limits: wide_limits, markers: "A@0 B@4" })
   reply = survey(edit site, [(1, "A=0"), (11, "B=0"), (12, "A=-11 B=-1"), (13, "A=-12 B=-2")])
   expect reply.starts_with("OK safe ")
   expect wall_lines(edit site)
@@ -170,7 +154,7 @@ test "even sinking isn't tilt, when a marker is hidden as its neighbor is first 
 }
 
 test "even sinking isn't tilt, when a marker is hidden as its neighbor is last read" {
-  var site = site_along("A@0 B@4")
+  var site = Bench(Plan { limits: wide_limits, markers: "A@0 B@4" })
   expect survey(edit site, [(1, "A=0 B=0"), (2, "A=-1 B=-1"), (12, "A=-11"), (13, "B=-12")])
     == "OK incomplete shift=0.00 moved=- exceeded=0 unread=1 ignored=0"
   expect wall_lines(edit site)
@@ -178,13 +162,13 @@ test "even sinking isn't tilt, when a marker is hidden as its neighbor is last r
 }
 
 test "markers that were never read together have no differential" {
-  var site = site_along("A@0 B@4")
+  var site = Bench(Plan { limits: wide_limits, markers: "A@0 B@4" })
   _ = survey(edit site, [(1, "A=0"), (2, "B=0"), (3, "A=-2"), (4, "B=-2")])
   expect wall_lines(edit site) == ["wall north differential=- tilt=- ratio=- at=-"]
 }
 
 test "replacing a middle marker interrupts its bays, and not the wall from end to end" {
-  var site = site_along("A@0 B@4 C@8")
+  var site = Bench(Plan { limits: wide_limits, markers: "A@0 B@4 C@8" })
   _ = survey(edit site, [(1, "A=0 B=0 C=0"), (4, "A=-3 B=-4 C=-5")])
   site.replace("B", on_day(14))
   reply = survey(edit site, [(14, "A=-13 B=40 C=-19"), (16, "A=-15 B=37 C=-23")])
@@ -197,7 +181,7 @@ test "replacing a middle marker interrupts its bays, and not the wall from end t
 }
 
 test "a round carries on from the one before it, and doesn't go through the history again" {
-  var site = site_along("A@0 B@4")
+  var site = Bench(Plan { limits: wide_limits, markers: "A@0 B@4" })
   _ = survey(edit site, [(1, "A=0 B=0"), (4, "A=-3 B=-7"), (5, "A=-4"), (6, "B=-9"), (7, "A=-6")])
 
   // If the next round looked back at these days, it would now find a different lean.
@@ -214,7 +198,7 @@ test "a round carries on from the one before it, and doesn't go through the hist
 }
 
 test "progress is kept only for markers that are on a wall" {
-  var site = site_along("A@0 B@4 C@8")
+  var site = Bench(Plan { limits: wide_limits, markers: "A@0 B@4 C@8" })
   _ = survey(edit site, [(1, "A=0 B=0 C=0")])
   site.set_up(["WALL north B@0 A@4"])
   _ = survey(edit site, [(2, "A=0 B=0 C=0")])
@@ -222,7 +206,7 @@ test "progress is kept only for markers that are on a wall" {
 }
 
 test "catching up gets further each time, however little time it has" {
-  var site = site_along("A@0 B@4 C@8")
+  var site = Bench(Plan { limits: wide_limits, markers: "A@0 B@4 C@8" })
   _ = survey(edit site, [(1, "A=0 B=0 C=0"), (2, "A=-1 B=-3"), (3, "B=-4 C=-9")])
   saved = site.state.progress.all().to_list()
 
@@ -239,9 +223,8 @@ test "catching up gets further each time, however little time it has" {
 // ## Laying a wall out again
 
 // B and C have sunk by 12 mm, which is too much for the bay from A to B.
-fn leaning_site(stations: Str) -> Bench {
-  var site = Bench.at_zero(3, "settlement=25 rate=20 tilt=2", "A B C M")
-  site.set_up(["WALL north {stations}"])
+fn leaning_site(markers: Str) -> Bench {
+  var site = Bench(Plan { limits: "settlement=25 rate=20 tilt=2", markers })
   _ = site.round(on_day(1), "A=0 B=0 C=0")
   _ = site.round(on_day(2), "A=0 B=-12 C=-12")
   site
@@ -255,7 +238,7 @@ fn lay_out(edit site: Bench, stations: Str) -> Text {
 }
 
 test "a bay is still checked after a marker is added inside it, until its wall is retired" {
-  var site = leaning_site("A@0 B@4 C@8")
+  var site = leaning_site("A@0 B@4 C@8 M")
   site.set_up(["WALL north A@0 M@2 B@4 C@8"])
   expect site.round(on_day(3), "A=0 M=0 B=-12 C=-12")
     == "OK exceeded shift=0.00 moved=- exceeded=1 unread=0 ignored=0"
@@ -269,7 +252,7 @@ test "a bay is still checked after a marker is added inside it, until its wall i
 }
 
 test "a wall's ends stay a span too, for as long as both are on it" {
-  var site = leaning_site("A@0 B@4")
+  var site = leaning_site("A@0 B@4 C M")
   expect lay_out(edit site, "A@0 M@2 B@4") == "north=3.00 north:A:M=- north:M:B=-"
   expect lay_out(edit site, "A@0 M@2 B@4 C@8")
     == "north=1.50 north:A:M=- north:M:B=- north:B:C=0.00 north:A:B=3.00"
@@ -278,7 +261,8 @@ test "a wall's ends stay a span too, for as long as both are on it" {
 
 // The markers go on the wall one at a time, each at its own distance, after they've sunk.
 test "one more marker on a wall never clears a tilt alarm" (meters: [u8; 6], sunk: [i8; 6]) {
-  var site = Bench.at_zero(3, "settlement=200 rate=200 tilt=0.2", "M0 M1 M2 M3 M4 M5")
+  var site =
+    Bench(Plan { limits: "settlement=200 rate=200 tilt=0.2", markers: "M0 M1 M2 M3 M4 M5" })
   _ = site.round(on_day(1), "M0=0 M1=0 M2=0 M3=0 M4=0 M5=0")
   _ = site.round(on_day(2), List.filled_by(6, i => "M{i}={sunk[i]}").join(" "))
 
@@ -293,7 +277,7 @@ test "one more marker on a wall never clears a tilt alarm" (meters: [u8; 6], sun
 }
 
 test "kept spans follow a wall that's turned around, in order and at their present distances" {
-  var site = leaning_site("A@0 B@4 C@8")
+  var site = leaning_site("A@0 B@4 C@8 M")
   site.set_up(["MARKER N b"])
   bays = "north:N:C=- north:C:M=- north:M:B=- north:B:A=-6.00"
   expect lay_out(edit site, "N@0 C@1 M@2 B@5 A@7")
@@ -301,13 +285,13 @@ test "kept spans follow a wall that's turned around, in order and at their prese
 }
 
 test "a span is forgotten once one of its markers has left the wall" {
-  var site = leaning_site("A@0 B@4 C@8")
+  var site = leaning_site("A@0 B@4 C@8 M")
   site.set_up(["WALL north A@0 M@2 B@4 C@8", "WALL north A@0 M@2 C@8"])
   expect not lay_out(edit site, "A@0 M@2 B@4 C@8").contains("north:A:B")
 }
 
 test "a kept span takes one of the site's places on walls" {
-  var site = leaning_site("A@0 B@4 C@8")
+  var site = leaning_site("A@0 B@4 C@8 M")
   for n in 0..998 { site.set_up(["WALL w{n} A@0 B@4"]) }
   before = site.report("SHOW b")
   expect site.send("WALL north A@0 M@2 B@4 C@8") == "ERR full walls"
