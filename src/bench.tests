@@ -116,12 +116,16 @@ pub fn Bench.forget_step_times(edit self) {
 
 // ## Reading replies
 
-// Returns a report's lines, without the count that comes first.
-pub fn Bench.report(edit self, query: Str) -> List<Text> {
-  reply = @send(query)
+// Returns a report's lines, or just those that start with a prefix.
+pub fn Bench.report(edit self, query: Str, prefix: Str = "") -> List<Text> {
+  lines_of(@send(query), prefix)
+}
+
+// The same, given the reply. The count that comes first is checked and left out.
+pub fn lines_of(reply: Str, prefix: Str) -> List<Text> {
   lines = reply.lines()
   expect lines[0] == "OK {lines.size - 1}"
-  lines[1..].map(line => Text(line))
+  lines[1..].filter(line => line.starts_with(prefix)).map(line => Text(line))
 }
 
 // Returns the value of `name=value` in a line.
@@ -132,3 +136,6 @@ pub fn field(line: Str, name: Str) -> Text {
 
   panic("there's no {name} in {line}")
 }
+
+// Returns that field of each line.
+pub fn column(lines: [Text], name: Str) -> List<Text> { lines.map(line => field(line, name)) }

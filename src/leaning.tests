@@ -1,6 +1,6 @@
 // These tests draw a building's history, with markers hidden and replaced and walls changed at any
 // point, and check every figure that's given for its walls.
-import ./bench { Bench, on_day, Plan }
+import ./bench { Bench, column, on_day, Plan }
 import ./units { Mm }
 import ./walls
 
@@ -55,7 +55,7 @@ fn send_round(edit site: Bench, at: Moment, heights: [Int], hidden: Hidden) -> T
 
 // The given fields of each wall line, as of that time.
 fn shown(edit site: Bench, at: Moment, names: [Str]) -> List<Text> {
-  lines = site.report("SHOW b {at}").filter(line => line.starts_with("wall "))
+  lines = site.report("SHOW b {at}", "wall ")
   lines.map(line => names.map(name => bench.field(line, name)).join(" "))
 }
 
@@ -110,7 +110,7 @@ fn Model.alarms(self, until: Moment) -> List<Text> {
 
 fn Model.check_reports(self, edit site: Bench) {
   (latest, _) = @rounds.last() else return
-  expect site.report("STATUS").filter(line => line.starts_with("exceeded ")) == @alarms(latest)
+  expect site.report("STATUS", "exceeded ") == @alarms(latest)
 
   for hours_ago in -1..=16 {
     at = latest - 1h * hours_ago
@@ -121,8 +121,8 @@ fn Model.check_reports(self, edit site: Bench) {
   }
 
   starts = [on_day(1)] + @stages.filter(start => on_day(1) < start <= latest)
-  peaks = site.report("REPORT b").filter(line => line.starts_with("  settlement="))
-  expect peaks.map(line => bench.field(line, "tilt")) == List.filled_by(starts.size, n => {
+  peaks = site.report("REPORT b", "  settlement=")
+  expect column(peaks, "tilt") == List.filled_by(starts.size, n => {
     end = if starts.get(n + 1) is some(next) { next - 1h } else { latest }
     measured = @known_spans(end).filter(span => span.at >= starts[n])
     if measured.min_by(span => -span.tilt.abs()) is some(it) { "{it.tilt}@{it.name}" } else { "-" }

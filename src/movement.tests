@@ -1,4 +1,4 @@
-import ./bench { Bench, on_day, Plan }
+import ./bench { Bench, column, on_day, Plan }
 
 // Returns the rate and acceleration after these readings, which are each an hour and a height.
 fn movement_after(readings: [(Int, Str)]) -> (Text, Text) {
@@ -55,14 +55,9 @@ test "a replacement keeps the old marker's rate for a day, and isn't shown as sl
     expect site.round(at, "A={height}").starts_with("OK {verdict} ")
   }
 
-  expect column(edit site, "settlement")[3..] == ["8.00", "8.50", "9.00", "10.00"]
-  expect column(edit site, "rate")[3..] == ["4.00", "4.00", "1.00", "1.00"]
-  expect column(edit site, "acceleration")[3..] == ["-", "-", "-", "0.00"]
-}
-
-// That figure for each of A's samples.
-fn column(edit site: Bench, name: Str) -> List<Text> {
-  site.report("HISTORY A").map(line => bench.field(line, name))
+  expect column(site.report("HISTORY A"), "settlement")[3..] == ["8.00", "8.50", "9.00", "10.00"]
+  expect column(site.report("HISTORY A"), "rate")[3..] == ["4.00", "4.00", "1.00", "1.00"]
+  expect column(site.report("HISTORY A"), "acceleration")[3..] == ["-", "-", "-", "0.00"]
 }
 
 // Some hours pass, the marker sinks, and it's read. It may have been replaced meanwhile.
@@ -97,7 +92,7 @@ fn rates(readings: [(Int, Int, Bool)]) -> Text {
     if is_new { site.set_up(["REPLACE A {site.now}"]) }
   }
 
-  column(edit site, "rate").join(" ")
+  column(site.report("HISTORY A"), "rate").join(" ")
 }
 
 test "the new marker's own rate counts if it's as fast, or if the old one had none" {
@@ -130,10 +125,11 @@ fn site_replaced_daily() -> Bench {
 test "a rate doesn't go back through every replacement, unless a late one changes them" {
   var site = site_replaced_daily()
   site.state.old_rates.put(("A", on_day(6)), OldRate { rate: 99 })
-  expect column(edit site, "rate") == ["-", "-4.00", "-4.00", "-4.00", "-4.00", "99.00"]
+  expect column(site.report("HISTORY A"), "rate")
+    == ["-", "-4.00", "-4.00", "-4.00", "-4.00", "99.00"]
 
   site.set_up(["REPLACE A {on_day(2)}"])
-  expect column(edit site, "rate") == ["-", "0.00", "0.00", "0.00", "0.00", "0.00"]
+  expect column(site.report("HISTORY A"), "rate") == ["-", "0.00", "0.00", "0.00", "0.00", "0.00"]
 }
 
 test "catching up on old data gets further each time, however little time it has" {

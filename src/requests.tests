@@ -1,5 +1,5 @@
 // These tests play a site whose true heights are known, and compare the server's figures with them.
-import ./bench { Bench, on_day, Plan }
+import ./bench { Bench, column, on_day, Plan }
 import ./units { Mm }
 
 type ReferenceIndex = Int where 0 <= it < 5
@@ -112,7 +112,7 @@ test "whatever is bumped, hidden or replaced, a settlement that's shown is the t
 
   for request in world.replacements.reversed() { site.set_up([request]) }
   for i in 0..3 {
-    expect site.report("HISTORY M{i}").map(line => bench.field(line, "settlement")) == expected[i]
+    expect column(site.report("HISTORY M{i}"), "settlement") == expected[i]
   }
 }
 
@@ -153,5 +153,5 @@ test "the most extreme heights, distances and times can all be reported" {
   }
 
   for query in ["STATUS", "SHOW b", "REPORT b", "HISTORY A"] { expect site.report(query).size >= 3 }
-  expect site.report("FORECAST b").map(line => bench.field(line, "trend")) == ["27.25", "9.09"]
+  expect column(site.report("FORECAST b"), "trend") == ["27.25", "9.09"]
 }

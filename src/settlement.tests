@@ -1,9 +1,5 @@
-import ./bench { Bench, on_day, Plan }
+import ./bench { Bench, column, on_day, Plan }
 import ./state
-
-fn settlements(edit site: Bench, marker: Str) -> List<Text> {
-  site.report("HISTORY {marker}").map(line => bench.field(line, "settlement"))
-}
 
 const one_marker = Plan { references: [1000, 2000, 3000], markers: "A" }
 
@@ -12,7 +8,7 @@ test "settlement counts downward from the first usable reading" {
   _ = site.raw_round(on_day(1), "R1=1000 A=777 R2=2000")
   for i, height in ["500", "498.75", "500.5"] { _ = site.round(on_day(i + 2), "A={height}") }
 
-  expect settlements(edit site, "A") == ["0.00", "1.25", "-0.50"]
+  expect column(site.report("HISTORY A"), "settlement") == ["0.00", "1.25", "-0.50"]
   expect site.report("HISTORY A {on_day(3)}").size == 1
   expect site.report("HISTORY A")[1].starts_with("sample {on_day(3)} level=498.75 ")
 }
@@ -22,7 +18,7 @@ test "a bump between rounds moves no marker, and hides no settlement" {
   _ = site.round(on_day(1), "A=500")
   _ = site.raw_round(on_day(2), "R1=1030 R2=2030 A=530 R3=3030")
   _ = site.raw_round(on_day(3), "R1=1030 R2=2030 A=528 R3=3030")
-  expect settlements(edit site, "A") == ["0.00", "0.00", "2.00"]
+  expect column(site.report("HISTORY A"), "settlement") == ["0.00", "0.00", "2.00"]
 }
 
 test "a bump in the middle of a round moves no marker" {
@@ -39,7 +35,7 @@ test "a bump in the middle of a round moves no marker" {
       "R4=4000 A=500 R1=970 R2=1970 R3=2970",
     ),
   )
-  expect settlements(edit site, "A") == ["0.00"]
+  expect column(site.report("HISTORY A"), "settlement") == ["0.00"]
 }
 
 test "a reference that had moved can't vouch for a marker, even if a bump makes it agree" {
@@ -47,13 +43,13 @@ test "a reference that had moved can't vouch for a marker, even if a bump makes 
   site.set_up(["REFERENCE R4 4000"])
   _ = site.raw_round(on_day(1), "R1=1000 R2=2000 A=500 R3=3000 R4=4030")
   _ = site.raw_round(on_day(2), "R1=1000 R2=2000 R3=3000 A=470 R4=4000")
-  expect settlements(edit site, "A") == ["0.00"]
+  expect column(site.report("HISTORY A"), "settlement") == ["0.00"]
 }
 
 test "a marker that's read twice has no history yet, and an unknown one is refused" {
   var site = Bench(one_marker)
   expect site.round(on_day(1), "A=500 A=480").starts_with("OK incomplete ")
-  expect settlements(edit site, "A") == []
+  expect column(site.report("HISTORY A"), "settlement") == []
   expect site.send("HISTORY B") == "ERR missing B"
 }
 
@@ -66,7 +62,8 @@ test "a replaced marker carries forward the old one's settlement, whenever the s
     if i == told_after { site.replace("A", replaced_at) }
   }
 
-  expect settlements(edit site, "A") == ["0.00", "4.00", "4.00", "5.00", "6.50", "6.50"]
+  expect column(site.report("HISTORY A"), "settlement")
+    == ["0.00", "4.00", "4.00", "5.00", "6.50", "6.50"]
   expect site.report("HISTORY A").map(line => line.ends_with(" replaced")).find(true) == 2
 }
 
@@ -79,7 +76,7 @@ test "a replacement waits for a usable reading, even through a bump" {
   _ = site.round(on_day(4), "")
   _ = site.raw_round(on_day(5), "R1=1010 R2=2010 A=710 R3=3010")
   _ = site.round(on_day(6), "A=699")
-  expect settlements(edit site, "A") == ["0.00", "3.00", "3.00", "4.00"]
+  expect column(site.report("HISTORY A"), "settlement") == ["0.00", "3.00", "3.00", "4.00"]
 }
 
 test "replacements can be reported out of order, and more than once" {
@@ -89,7 +86,8 @@ test "replacements can be reported out of order, and more than once" {
   }
 
   for day in [5, 3, 5, 1] { site.replace("A", on_day(day)) }
-  expect settlements(edit site, "A") == ["0.00", "1.00", "1.00", "3.00", "3.00", "6.00"]
+  expect column(site.report("HISTORY A"), "settlement")
+    == ["0.00", "1.00", "1.00", "3.00", "3.00", "6.00"]
 }
 
 test "a replacement has to be of a marker, and within reach" {
@@ -119,11 +117,11 @@ test "a replacement or its withdrawal can reach back 10,000 readings" {
   add_long_history(edit site)
   expect site.send("REPLACE A {on_day(1)}") == "ERR old {on_day(1)}"
   site.set_up(["REPLACE A {on_day(2)}"])
-  expect settlements(edit site, "A").last() == "9999.00"
+  expect column(site.report("HISTORY A"), "settlement").last() == "9999.00"
 
   expect site.send("UNREPLACE A {on_day(1)}") == "ERR old {on_day(1)}"
   site.set_up(["UNREPLACE A {on_day(2)}"])
-  expect settlements(edit site, "A").last() == "10000.00"
+  expect column(site.report("HISTORY A"), "settlement").last() == "10000.00"
 }
 
 test "a discard reaches back just as far, and can be sent again from beyond that" {
@@ -132,10 +130,10 @@ test "a discard reaches back just as far, and can be sent again from beyond that
   expect site.send("DISCARD A {on_day(1)}") == "ERR old {on_day(1)}"
   expect site.send("DISCARD A {on_day(0)}") == "ERR missing {on_day(0)}"
   site.set_up(["DISCARD A {on_day(2)}"])
-  expect settlements(edit site, "A").last() == "10000.00"
+  expect column(site.report("HISTORY A"), "settlement").last() == "10000.00"
 
   site.set_up(["DISCARD A {on_day(1)}"])
-  expect settlements(edit site, "A").last() == "9998.00"
+  expect column(site.report("HISTORY A"), "settlement").last() == "9998.00"
 
   for n in 10_001..=10_002 { _ = site.round(on_day(n + 1), "A={-n}") }
   expect site.send("DISCARD A {on_day(3)}") == "ERR old {on_day(3)}"
@@ -178,7 +176,7 @@ test "only the replacement at exactly that time is withdrawn, even from a retire
   expect site.send("UNREPLACE A") == "ERR usage UNREPLACE marker time"
 
   site.set_up(["UNREPLACE A {on_day(3)}", "UNREPLACE A {on_day(4)}"])
-  expect settlements(edit site, "A") == ["0.00", "1.00", "1.00", "3.00"]
+  expect column(site.report("HISTORY A"), "settlement") == ["0.00", "1.00", "1.00", "3.00"]
   expect site.report("SHOW b") == []
 }
 

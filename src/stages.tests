@@ -1,4 +1,4 @@
-import ./bench { Bench, on_day, Plan }
+import ./bench { Bench, column, on_day, Plan }
 
 const strict = Plan { limits: "settlement=10 rate=5 tilt=2" }
 
@@ -28,8 +28,7 @@ test "the report sets movement and exceeded limits beside each stage" {
     "  exceeded b B settlement=11.00 limit=10.00 at={on_day(4)}"
       + " last={on_day(5)} worst=12.00@{on_day(5)}",
   ]
-  expect site.report("HISTORY B").map(line => bench.field(line, "stage"))
-    == ["-", "shallow", "shallow", "deep", "deep"]
+  expect column(site.report("HISTORY B"), "stage") == ["-", "shallow", "shallow", "deep", "deep"]
   expect bench.field(site.report("ROUNDS")[1], "stage") == "shallow"
   expect site.report("STATUS")[0] == "site unusable round={on_day(6)} stage=deep"
 }
@@ -93,16 +92,11 @@ test "the worst is the earliest of the largest, up or down, within its stage" {
   var site = Bench(Plan { limits: "settlement=10 rate=99 tilt=2", markers: "A" })
   for i, height in [0, -11, 15, -15, -12, -30] { _ = site.round(on_day(1 + i), "A={height}") }
   site.set_up(["STAGE deep {on_day(6)} 9"])
-  alarms = site.report("REPORT b").filter(line => line.starts_with("  exceeded "))
-  expect alarms.map(line => bench.field(line, "worst"))
-    == ["-15.00@{on_day(3)}", "30.00@{on_day(6)}"]
+  alarms = site.report("REPORT b", "  exceeded ")
+  expect column(alarms, "worst") == ["-15.00@{on_day(3)}", "30.00@{on_day(6)}"]
 }
 
 // ## New levels for the references
-
-fn Bench.reference_lines(edit self, building: Str) -> List<Text> {
-  @report("REPORT {building}").filter(line => line.starts_with("  reference "))
-}
 
 test "levels in another datum hide settlement, and the report shows that they were given" {
   var site = Bench()
@@ -125,7 +119,7 @@ test "a reference that's added again ends the stage of the latest round" {
   _ = site.round(on_day(3), "A=0 B=0")
 
   change = "  reference R3 level=0.00 was=- after={on_day(2)}"
-  expect site.reference_lines("b") == [change]
+  expect site.report("REPORT b", "  reference ") == [change]
   report = site.report("REPORT b")
   expect report[2] == change and report[3].starts_with("stage two ")
 }

@@ -1,13 +1,7 @@
-import ./bench { Bench, on_day, Plan }
+import ./bench { Bench, column, on_day, Plan }
 import ./settlement
 
 const two_bays = Plan { markers: "A@0 B@4 C@10" }
-
-// The whole wall's tilt, and then each bay's.
-fn tilts(edit site: Bench) -> List<Text> {
-  lines = site.report("SHOW b").filter(line => line.starts_with("wall "))
-  lines.map(line => bench.field(line, "tilt"))
-}
 
 test "a building is shown with its markers and walls, now or at an earlier time" {
   var site = Bench(two_bays)
@@ -36,19 +30,19 @@ test "a wall that sags in the middle shows it in its bays" {
   var site = Bench(two_bays)
   _ = site.round(on_day(1), "A=0 B=0 C=0")
   _ = site.round(on_day(2), "A=0 B=-8 C=0")
-  expect tilts(edit site) == ["0.00", "2.00", "-1.34"]
+  expect column(site.report("SHOW b", "wall "), "tilt") == ["0.00", "2.00", "-1.34"]
 }
 
 test "even sinking isn't tilt, when a marker starts late or drops out" {
   var site = Bench(two_bays)
   _ = site.round(on_day(1), "A=0 C=0")
   _ = site.round(on_day(2), "A=-5 C=-5")
-  expect tilts(edit site) == ["0.00", "-", "-"]
+  expect column(site.report("SHOW b", "wall "), "tilt") == ["0.00", "-", "-"]
 
   _ = site.round(on_day(3), "A=-7 B=90 C=-7")
   _ = site.round(on_day(4), "A=-8 B=89 C=-8")
   _ = site.round(on_day(5), "B=80 C=-17")
-  expect tilts(edit site) == ["0.00", "0.00", "0.00"]
+  expect column(site.report("SHOW b", "wall "), "tilt") == ["0.00", "0.00", "0.00"]
 }
 
 test "replacing a marker leaves the wall's tilt as it was" {
@@ -57,7 +51,7 @@ test "replacing a marker leaves the wall's tilt as it was" {
   _ = site.round(on_day(2), "A=0 B=-4 C=-10")
   _ = site.round(on_day(3), "A=0 B=-4 C=250")
   site.set_up(["REPLACE C {on_day(3)}"])
-  expect tilts(edit site) == ["1.00", "1.00", "1.00"]
+  expect column(site.report("SHOW b", "wall "), "tilt") == ["1.00", "1.00", "1.00"]
 }
 
 test "a wall runs one way along distinct markers of one building" {
@@ -78,7 +72,7 @@ test "a wall runs one way along distinct markers of one building" {
     expect site.send(line) == reply
   }
 
-  expect tilts(edit site).size == 1
+  expect column(site.report("SHOW b", "wall "), "tilt").size == 1
 }
 
 test "a wall's name can't be taken for another building, until that wall is retired" {
@@ -109,10 +103,6 @@ fn survey(edit site: Bench, rounds: [(Int, Str)]) -> Text {
   reply
 }
 
-fn wall_lines(edit site: Bench) -> List<Text> {
-  site.report("SHOW b").filter(line => line.starts_with("wall "))
-}
-
 test "even sinking isn't tilt, when a marker is missing for days and then replaced" {
   var site = Bench(Plan { limits: wide_limits, markers: "A@0 B@4" })
   is_told_late = each(false, true)
@@ -122,7 +112,7 @@ test "even sinking isn't tilt, when a marker is missing for days and then replac
   if is_told_late { site.replace("B", on_day(14)) }
 
   shown = site.report("SHOW b")
-  expect shown[..2].map(line => bench.field(line, "settlement")) == ["15.00", "5.00"]
+  expect column(shown[..2], "settlement") == ["15.00", "5.00"]
   expect shown[2] == "wall north differential=0.00 tilt=0.00 ratio=0 at=2026-01-16T00:00:00.000Z"
   expect site.report("STATUS") == ["site safe round={on_day(16)} stage=-"]
 
@@ -139,7 +129,8 @@ test "a tilt that was seen isn't hidden by a replacement" {
 
   at = on_day(16)
   alarm = "exceeded b north tilt=3.00 limit=2.00 at={at}"
-  expect wall_lines(edit site) == ["wall north differential=12.00 tilt=3.00 ratio=1:333 at={at}"]
+  expect site.report("SHOW b", "wall ")
+    == ["wall north differential=12.00 tilt=3.00 ratio=1:333 at={at}"]
   expect site.report("STATUS") == ["site exceeded round={at} stage=-", alarm]
   expect bench.field(site.report("REPORT b")[1], "tilt") == "3.00@north"
   expect site.report("REPORT b")[2] == "  {alarm} last={at} worst=3.00@{at}"
@@ -149,7 +140,7 @@ test "even sinking isn't tilt, when a marker is hidden as its neighbor is first 
   var site = Bench(Plan { limits: wide_limits, markers: "A@0 B@4" })
   reply = survey(edit site, [(1, "A=0"), (11, "B=0"), (12, "A=-11 B=-1"), (13, "A=-12 B=-2")])
   expect reply.starts_with("OK safe ")
-  expect wall_lines(edit site)
+  expect site.report("SHOW b", "wall ")
     == ["wall north differential=0.00 tilt=0.00 ratio=0 at=2026-01-13T00:00:00.000Z"]
 }
 
@@ -157,14 +148,14 @@ test "even sinking isn't tilt, when a marker is hidden as its neighbor is last r
   var site = Bench(Plan { limits: wide_limits, markers: "A@0 B@4" })
   expect survey(edit site, [(1, "A=0 B=0"), (2, "A=-1 B=-1"), (12, "A=-11"), (13, "B=-12")])
     == "OK incomplete shift=0.00 moved=- exceeded=0 unread=1 ignored=0"
-  expect wall_lines(edit site)
+  expect site.report("SHOW b", "wall ")
     == ["wall north differential=0.00 tilt=0.00 ratio=0 at=2026-01-02T00:00:00.000Z"]
 }
 
 test "markers that were never read together have no differential" {
   var site = Bench(Plan { limits: wide_limits, markers: "A@0 B@4" })
   _ = survey(edit site, [(1, "A=0"), (2, "B=0"), (3, "A=-2"), (4, "B=-2")])
-  expect wall_lines(edit site) == ["wall north differential=- tilt=- ratio=- at=-"]
+  expect site.report("SHOW b", "wall ") == ["wall north differential=- tilt=- ratio=- at=-"]
 }
 
 test "replacing a middle marker interrupts its bays, and not the wall from end to end" {
@@ -173,7 +164,7 @@ test "replacing a middle marker interrupts its bays, and not the wall from end t
   site.replace("B", on_day(14))
   reply = survey(edit site, [(14, "A=-13 B=40 C=-19"), (16, "A=-15 B=37 C=-23")])
   expect reply.starts_with("OK safe ")
-  expect wall_lines(edit site) == [
+  expect site.report("SHOW b", "wall ") == [
     "wall north differential=8.00 tilt=1.00 ratio=1:1000 at={on_day(16)}",
     "wall north:A:B differential=2.00 tilt=0.50 ratio=1:2000 at={on_day(16)}",
     "wall north:B:C differential=2.00 tilt=0.50 ratio=1:2000 at={on_day(16)}",
@@ -194,7 +185,7 @@ test "a round carries on from the one before it, and doesn't go through the hist
 
   site.replace("B", on_day(14))
   _ = survey(edit site, [(14, "A=-13 B=40"), (16, "A=-15 B=37")])
-  expect bench.field(wall_lines(edit site)[0], "differential") == "5.00"
+  expect bench.field(site.report("SHOW b", "wall ")[0], "differential") == "5.00"
 }
 
 test "progress is kept only for markers that are on a wall" {
@@ -233,7 +224,7 @@ fn leaning_site(markers: Str) -> Bench {
 // Lays the wall out, and returns each span's name and tilt.
 fn lay_out(edit site: Bench, stations: Str) -> Text {
   site.set_up(["WALL north {stations}"])
-  lines = site.report("SHOW b").filter(line => line.starts_with("wall "))
+  lines = site.report("SHOW b", "wall ")
   lines.map(line => "{line.words().list()[1]}={bench.field(line, "tilt")}").join(" ")
 }
 
@@ -270,7 +261,7 @@ test "one more marker on a wall never clears a tilt alarm" (meters: [u8; 6], sun
   for count in 2..=6 {
     stations = List.filled_by(count, i => (6 * Int(meters[i]) + i, i)).sorted()
     site.set_up(["WALL north {stations.map(((distance, i)) => "M{i}@{distance}").join(" ")}"])
-    now = site.report("STATUS")[1..].map(line => bench.field(line, "tilt"))
+    now = column(site.report("STATUS")[1..], "tilt")
     expect alarms.all(tilt => now.count(it => it == tilt) >= alarms.count(it => it == tilt))
     alarms = now
   }
