@@ -1,9 +1,10 @@
-// These tests run the real main on a simulated network, disk and clock.
+// These tests run the real main on a simulated network, disk and clock. Their sites and rounds are
+// described as the bench's are.
 import tasks
 import server/scenarios {
   checkpoint, close, kill, power_loss, send_sigterm, set_disk_fault, start, wait, write_bytes,
 }
-import ./bench
+import ./bench { column, on_day, Plan }
 
 with scenarios
 
@@ -40,6 +41,20 @@ fn reconnect() {
 // there wasn't one.
 fn send(connection: Str, request: Str) -> Text {
   write_bytes(connection, "{request}\n", 10s).bytes().utf8_lossy().trim_end()
+}
+
+// Sets up the site, and sends a round of each of these readings, one a day from day 1.
+fn set_up(plan: Plan, rounds: [Str]) {
+  for command in plan.commands() { expect send("engineer", command) == "OK" }
+  for i, markers in rounds {
+    expect send("instrument", round(i + 1, markers)).starts_with("OK ")
+  }
+}
+
+fn round(day: Int, markers: Str) -> Text { "ROUND {on_day(day)} {Plan {}.readings(markers)}" }
+
+fn report(query: Str, prefix: Str = "") -> List<Text> {
+  bench.lines_of(send("engineer", query), prefix)
 }
 
 test "references survive a power failure" {
@@ -130,21 +145,7 @@ test "the server doesn't start if both roles have the same token" {
 
 // ## Rounds
 
-fn round(day: Int, height: Int) -> Text {
-  "ROUND 2020-01-0{day}T00:00:00Z R1=0 R2=0 A={height} R3=0"
-}
-
-// Sets up a site with one marker, and sends its first round.
-fn set_up_site() {
-  for name in ["R1", "R2", "R3"] { expect send("engineer", "REFERENCE {name} 0") == "OK" }
-  expect send("engineer", "BUILDING chawl settlement=10 rate=5 tilt=2") == "OK"
-  expect send("engineer", "MARKER A chawl") == "OK"
-  expect send("instrument", round(1, 500)).starts_with("OK safe ")
-}
-
-fn settlements() -> List<Text> {
-  send("engineer", "HISTORY A").lines()[1..].map(line => bench.field(line, "settlement"))
-}
+const one_marker = Plan { limits: "settlement=10 rate=5 tilt=2", markers: "A" }
 
 // A round goes on after its connection is lost, and could otherwise land between two reads.
 fn send_round_through_faults(request: Str) -> Text {
@@ -155,35 +156,35 @@ fn send_round_through_faults(request: Str) -> Text {
 
 test "whatever fails, an acknowledged round is kept, and a resent one counts once" {
   with_server(() => {
-    set_up_site()
-    reply = send_round_through_faults(round(2, 488))
+    set_up(one_marker, ["A=500"])
+    reply = send_round_through_faults(round(2, "A=488"))
 
     reconnect()
-    kept = settlements()
+    kept = column(report("HISTORY A"), "settlement")
     expect kept == ["0.00", "12.00"] or (kept == ["0.00"] and not reply.starts_with("OK"))
     expect send("engineer", "ROUNDS").starts_with("OK {kept.size}\n")
 
-    expect send("instrument", round(2, 488)).starts_with("OK exceeded ")
+    expect send("instrument", round(2, "A=488")).starts_with("OK exceeded ")
     power_loss()
     start([])
     reconnect()
-    expect settlements() == ["0.00", "12.00"]
+    expect column(report("HISTORY A"), "settlement") == ["0.00", "12.00"]
   })
 }
 
 test "a round that can't be saved isn't acknowledged or shown" {
   with_server(() => {
-    set_up_site()
+    set_up(one_marker, ["A=500"])
     set_disk_fault(:full)
-    expect send("instrument", round(2, 499)) == "ERR down storage"
-    expect settlements() == ["0.00"]
+    expect send("instrument", round(2, "A=499")) == "ERR down storage"
+    expect column(report("HISTORY A"), "settlement") == ["0.00"]
   })
 }
 
 test "a round that's cut off in the middle of a height isn't recorded" {
   with_server(() => {
-    set_up_site()
-    _ = write_bytes("instrument", "ROUND 2020-01-02T00:00:00Z R1=0 R2=0 R3=0 A=49", 1s)
+    set_up(one_marker, ["A=500"])
+    _ = write_bytes("instrument", "ROUND {on_day(2)} R1=0 R2=0 R3=0 A=49", 1s)
     reconnect()
     wait(1s)
     expect send("engineer", "ROUNDS").starts_with("OK 1\n")
@@ -203,80 +204,62 @@ test "a command that's rejected partway changes nothing" {
 
 test "a round, its resend and a replacement can arrive in any order" {
   with_server(() => {
-    set_up_site()
+    set_up(one_marker, ["A=500"])
     expect send("second", "AUTH {instrument_token}") == "OK instrument"
     (first, second, replaced) = simulate(
       only: [],
       () => tasks.all(
-        () => send("instrument", round(2, 650)),
-        () => send("second", round(2, 650)),
-        () => send("engineer", "REPLACE A 2020-01-01T12:00:00Z"),
+        () => send("instrument", round(2, "A=650")),
+        () => send("second", round(2, "A=650")),
+        () => send("engineer", "REPLACE A {on_day(1) + 12h}"),
       ),
     )
     expect first.starts_with("OK ") and second == first and replaced == "OK"
 
-    expect send("instrument", round(3, 649)).starts_with("OK safe ")
-    expect settlements() == ["0.00", "0.00", "1.00"]
+    expect send("instrument", round(3, "A=649")).starts_with("OK safe ")
+    expect column(report("HISTORY A"), "settlement") == ["0.00", "0.00", "1.00"]
   })
 }
 
 test "a late replacement corrects a wall for good, and leaves the verdicts as they were" {
   with_server(() => {
-    for n in 1..=3 { expect send("engineer", "REFERENCE R{n} {n * 1000}") == "OK" }
-    for request in [
-      "BUILDING chawl settlement=50 rate=5 tilt=2",
-      "MARKER A chawl",
-      "MARKER B chawl",
-      "WALL north A@0 B@4",
-    ] {
-      expect send("engineer", request) == "OK"
+    plan = Plan {
+      references: [1000, 2000, 3000],
+      limits: "settlement=50 rate=5 tilt=2",
+      markers: "A@0 B@4",
     }
 
-    references = "R1=1000 R2=2000 R3=3000"
+    set_up(plan, [])
     for (day, markers) in [
-      ("01", "A=0 B=0"),
-      ("04", "A=-3 B=-3"),
-      ("13", "A=-12"),
-      ("14", "A=-13 B=40"),
-      ("16", "A=-15 B=38"),
+      (1, "A=0 B=0"),
+      (4, "A=-3 B=-3"),
+      (13, "A=-12"),
+      (14, "A=-13 B=40"),
+      (16, "A=-15 B=38"),
     ] {
-      request = "ROUND 2026-01-{day}T00:00:00Z {references} {markers} {references}"
-      expect send("instrument", request).starts_with("OK ")
+      expect send("instrument", "ROUND {on_day(day)} {plan.readings(markers)}").starts_with("OK ")
     }
 
     expect send("engineer", "REPLACE B 2026-01-14T00:00:00Z") == "OK"
-    shown = send("engineer", "SHOW chawl")
+    shown = send("engineer", "SHOW b")
     expect shown.lines()[3]
       == "wall north differential=0.00 tilt=0.00 ratio=0 at=2026-01-16T00:00:00.000Z"
 
     power_loss()
     start([])
     reconnect()
-    expect send("engineer", "SHOW chawl") == shown
+    expect send("engineer", "SHOW b") == shown
     expect send("engineer", "ROUNDS").lines()[4..].map(line => line.contains(" exceeded "))
       == [true, true]
   })
 }
 
-// Sets up a building, b, and sends a round on each day from the first of January 2026.
-fn set_up_wall(limits: Str, markers: Str, stations: Str, rounds: [Str]) {
-  for n in 1..=3 { expect send("engineer", "REFERENCE R{n} 0") == "OK" }
-  expect send("engineer", "BUILDING b {limits}") == "OK"
-  for marker in markers.words() { expect send("engineer", "MARKER {marker} b") == "OK" }
-  expect send("engineer", "WALL north {stations}") == "OK"
-  for i, readings in rounds { expect send_day(i + 1, readings).starts_with("OK ") }
-}
-
-fn send_day(day: Int, markers: Str) -> Text {
-  send("instrument", "ROUND {bench.on_day(day)} R1=0 R2=0 R3=0 {markers} R1=0 R2=0 R3=0")
-}
-
 test "a span that a wall kept survives a power failure" {
   with_server(() => {
     rounds = ["A=0 B=0 C=0", "A=0 B=-12 C=-12"]
-    set_up_wall("settlement=25 rate=20 tilt=2", "A B C M", "A@0 B@4 C@8", rounds)
+    set_up(Plan { limits: "settlement=25 rate=20 tilt=2", markers: "A@0 B@4 C@8 M" }, rounds)
     expect send("engineer", "WALL north A@0 M@2 B@4 C@8") == "OK"
-    expect send_day(3, "A=0 M=0 B=-12 C=-12").starts_with("OK exceeded ")
+    expect send("instrument", round(3, "A=0 M=0 B=-12 C=-12")).starts_with("OK exceeded ")
 
     power_loss()
     start([])
@@ -289,13 +272,13 @@ test "a span that a wall kept survives a power failure" {
 test "a replacement can be withdrawn as a round arrives, and stays so after a power failure" {
   with_server(() => {
     rounds = ["A=0 B=0", "A=-2.1 B=0", "A=-20 B=0"]
-    set_up_wall("settlement=10 rate=2 tilt=2", "A B", "A@0 B@4", rounds)
+    set_up(Plan { limits: "settlement=10 rate=2 tilt=2", markers: "A@0 B@4" }, rounds)
     expect send("engineer", "REPLACE A 2026-01-03T00:00:00Z") == "OK"
     expect send("instrument", "UNREPLACE A 2026-01-03T00:00:00Z") == "ERR denied instrument"
     (fourth, withdrawn) = simulate(
       only: [],
       () => tasks.all(
-        () => send_day(4, "A=-20 B=0"),
+        () => send("instrument", round(4, "A=-20 B=0")),
         () => send("engineer", "UNREPLACE A 2026-01-03T00:00:00Z"),
       ),
     )
@@ -312,102 +295,93 @@ test "a replacement can be withdrawn as a round arrives, and stays so after a po
   })
 }
 
-// A's third reading is wild, and the rounds count as recent.
-fn set_up_wild_shot() {
-  send_sigterm()
-  start(["--listen", "127.0.0.1:8090", "--stale-after", "100000h"])
-  reconnect()
-  rounds = ["A=0 B=0", "A=-1 B=0", "A=-16 B=0", "A=-3 B=0"]
-  set_up_wall("settlement=25 rate=4 tilt=2", "A B", "A@0 B@10", rounds)
-}
+// With these, every round counts as recent.
+const never_stale: List<Text> = ["--listen", "127.0.0.1:8090", "--stale-after", "100000h"]
 
+// A's third reading is wild.
+const wild_shot: [Str] = ["A=0 B=0", "A=-1 B=0", "A=-16 B=0", "A=-3 B=0"]
 const discard_shot = "DISCARD A 2026-01-03T00:00:00Z"
-
-fn discarded_lines() -> Int {
-  send("engineer", "REPORT b").lines().count(line => line.starts_with("  discarded "))
-}
 
 test "whatever fails, an acknowledged discard is kept, and it can be sent again after a restart" {
   set_time_limit(120s)
   with_server(() => {
-    set_up_wild_shot()
+    start(never_stale)
+    reconnect()
+    set_up(Plan {}, wild_shot)
     reply = simulate(() => send("engineer", discard_shot))
     if reply != "OK" { wait(1m) }
 
     reconnect()
-    if discarded_lines() == 1 {
-      expect settlements() == ["0.00", "1.00", "3.00"]
+    if report("REPORT b", "  discarded ").size == 1 {
+      expect column(report("HISTORY A"), "settlement") == ["0.00", "1.00", "3.00"]
     } else {
-      expect reply != "OK" and settlements() == ["0.00", "1.00", "16.00", "3.00"]
+      expect reply != "OK"
+        and column(report("HISTORY A"), "settlement") == ["0.00", "1.00", "16.00", "3.00"]
       expect send("engineer", discard_shot) == "OK"
     }
 
     power_loss()
     start([])
     reconnect()
-    expect send("engineer", "STATUS") == "OK 1\nsite safe round={bench.on_day(4)} stage=-"
+    expect send("engineer", "STATUS") == "OK 1\nsite safe round={on_day(4)} stage=-"
     expect send("engineer", discard_shot) == "OK"
-    expect settlements() == ["0.00", "1.00", "3.00"] and discarded_lines() == 1
+    expect column(report("HISTORY A"), "settlement") == ["0.00", "1.00", "3.00"]
+    expect report("REPORT b", "  discarded ").size == 1
   })
 }
 
 test "two engineers can discard a shot as its round is resent and the next arrives" {
   with_server(() => {
-    set_up_wild_shot()
+    set_up(Plan {}, wild_shot)
     expect send("second", "AUTH {engineer_token}") == "OK engineer"
     (resent, one, other) = simulate(
       only: [],
       () => tasks.all(
         () => {
-          expect send_day(5, "A=-4 B=0").starts_with("OK safe ")
-          send_day(3, "A=-16 B=0")
+          expect send("instrument", round(5, "A=-4 B=0")).starts_with("OK safe ")
+          send("instrument", round(3, "A=-16 B=0"))
         },
         () => send("engineer", discard_shot),
         () => send("second", discard_shot),
       ),
     )
     expect resent.starts_with("OK exceeded ") and one == "OK" and other == "OK"
-    expect settlements() == ["0.00", "1.00", "3.00", "4.00"] and discarded_lines() == 1
+    expect column(report("HISTORY A"), "settlement") == ["0.00", "1.00", "3.00", "4.00"]
+    expect report("REPORT b", "  discarded ").size == 1
   })
-}
-
-fn reference_lines() -> List<Text> {
-  send("engineer", "REPORT b")
-    .lines()
-    .filter(line => line.starts_with("  reference "))
-    .map(line => Text(line))
 }
 
 test "whatever fails, a reference's new level is in the report once, and stays after a restart" {
   set_time_limit(120s)
   with_server(() => {
-    set_up_wall("settlement=25 rate=4 tilt=2", "A B", "A@0 B@10", ["A=0 B=0"])
-    _ = send_day(10, "A=-24 B=-24")
-    changes = [1, 2, 3].map(n => "  reference R{n} level=20.00 was=0.00 after={bench.on_day(10)}")
+    set_up(Plan {}, ["A=0 B=0"])
+    _ = send("instrument", round(10, "A=-24 B=-24"))
+    changes = [1, 2, 3].map(n => "  reference R{n} level=20.00 was=0.00 after={on_day(10)}")
     reply = simulate(() => send("engineer", "REFERENCE R1 20"))
     if reply != "OK" { wait(1m) }
 
     reconnect()
     is_kept = send("engineer", "REFERENCES").contains("R1 level=20.00")
     expect is_kept or reply != "OK"
-    expect reference_lines() == changes[..if is_kept { 1 } else { 0 }]
+    expect report("REPORT b", "  reference ") == changes[..if is_kept { 1 } else { 0 }]
 
     for n in [1, 2, 3, 3] { expect send("engineer", "REFERENCE R{n} 20") == "OK" }
     power_loss()
     start([])
     reconnect()
-    expect send("engineer", "REPORT b").starts_with("OK 5\n") and reference_lines() == changes
+    expect send("engineer", "REPORT b").starts_with("OK 5\n")
+    expect report("REPORT b", "  reference ") == changes
   })
 }
 
 test "two engineers can send a new level as a round arrives, and it's listed once" {
   with_server(() => {
-    set_up_wall("settlement=25 rate=4 tilt=2", "A B", "A@0 B@10", ["A=0 B=0"])
+    set_up(Plan {}, ["A=0 B=0"])
     expect send("second", "AUTH {engineer_token}") == "OK engineer"
     (judged, one, other) = simulate(
       only: [],
       () => tasks.all(
-        () => send_day(2, "A=0 B=0"),
+        () => send("instrument", round(2, "A=0 B=0")),
         () => send("engineer", "REFERENCE R1 20"),
         () => send("second", "REFERENCE R1 20"),
       ),
@@ -415,22 +389,23 @@ test "two engineers can send a new level as a round arrives, and it's listed onc
     expect one == "OK" and other == "OK"
 
     // R1 doesn't agree if its new level came first.
-    after = bench.on_day(if judged.starts_with("OK unusable ") { 1 } else { 2 })
-    expect reference_lines() == ["  reference R1 level=20.00 was=0.00 after={after}"]
+    after = on_day(if judged.starts_with("OK unusable ") { 1 } else { 2 })
+    expect report("REPORT b", "  reference ")
+      == ["  reference R1 level=20.00 was=0.00 after={after}"]
   })
 }
 
 test "levels survive a power failure, and follow their stages" {
   with_server(() => {
-    set_up_wall("settlement=25 rate=4 tilt=2", "A B", "A@0 B@10", [])
+    set_up(Plan {}, [])
     for (stage, day) in [("one", 2), ("two", 4), ("three", 6)] {
-      expect send("engineer", "STAGE {stage} {bench.on_day(day)} 3") == "OK"
+      expect send("engineer", "STAGE {stage} {on_day(day)} 3") == "OK"
     }
 
     expect send("engineer", "ALERT b three settlement=10 rate=- tilt=- days=-") == "OK"
     expect send("engineer", "ALERT b one settlement=2 rate=- tilt=- days=-") == "OK"
     power_loss()
-    start(["--listen", "127.0.0.1:8090", "--stale-after", "100000h"])
+    start(never_stale)
     reconnect()
     three = "levels three settlement=10.00 rate=- tilt=- days=-"
     expect send("engineer", "ALERTS b")
@@ -444,11 +419,11 @@ test "levels survive a power failure, and follow their stages" {
       (-5, "alert"),
       (-6, "safe"),
     ] {
-      expect send_day(i + 1, "A={height} B=0").starts_with("OK {verdict} ")
+      expect send("instrument", round(i + 1, "A={height} B=0")).starts_with("OK {verdict} ")
     }
 
-    sixth = bench.on_day(6)
-    expect send("engineer", "STAGE three {bench.on_day(7)} 3") == "OK"
+    sixth = on_day(6)
+    expect send("engineer", "STAGE three {on_day(7)} 3") == "OK"
     expect send("engineer", "STATUS")
       == "OK 2\nsite alert round={sixth} stage=two\nalert b A settlement=6.00 level=2.00 at={sixth}"
 
@@ -460,44 +435,44 @@ test "levels survive a power failure, and follow their stages" {
 
 test "levels can be given as a round arrives and their stage is retired" {
   with_server(() => {
-    set_up_site()
-    stage = "STAGE dig 2020-01-01T00:00:00Z 3"
+    set_up(one_marker, ["A=500"])
+    stage = "STAGE dig {on_day(1)} 3"
     expect send("engineer", stage) == "OK"
     expect send("second", "AUTH {engineer_token}") == "OK engineer"
     (judged, given, retired) = simulate(
       only: [],
       () => tasks.all(
-        () => send("instrument", round(2, 498)),
-        () => send("engineer", "ALERT chawl dig settlement=1 rate=- tilt=- days=-"),
+        () => send("instrument", round(2, "A=498")),
+        () => send("engineer", "ALERT b dig settlement=1 rate=- tilt=- days=-"),
         () => send("second", "RETIRE dig"),
       ),
     )
     expect (given == "OK" or given == "ERR missing dig") and retired == "OK"
 
-    was_recorded = send("engineer", "REPORT chawl").contains("  alert chawl A settlement=2.00 ")
+    was_recorded = send("engineer", "REPORT b").contains("  alert b A settlement=2.00 ")
     expect judged.starts_with(if was_recorded { "OK alert " } else { "OK safe " })
     if was_recorded { expect given == "OK" }
 
     expect send("engineer", stage) == "OK"
-    expect send("engineer", "ALERTS chawl") == "OK 0"
+    expect send("engineer", "ALERTS b") == "OK 0"
   })
 }
 
 test "an instrument may be quiet for hours, and the site is stale meanwhile" {
   with_server(() => {
-    set_up_site()
+    set_up(one_marker, ["A=500"])
     expect send("instrument", "ROUND {Clock.now()} R1=0 R2=0 A=500 R3=0").starts_with("OK safe ")
     expect send("engineer", "STATUS").starts_with("OK 1\nsite safe ")
 
     wait(3h, jumps: 10)
     expect send("engineer", "STATUS").starts_with("OK 2\nsite stale ")
-    expect send("instrument", round(1, 500)).starts_with("OK safe ")
+    expect send("instrument", round(1, "A=500")).starts_with("OK safe ")
   })
 }
 
 test "the flags set how far a reference may be off, and how soon the site is stale" {
   with_server(() => {
-    set_up_site()
+    set_up(one_marker, ["A=500"])
     send_sigterm()
     start(["--listen", "127.0.0.1:8090", "--tolerance", "0.5", "--stale-after", "10m"])
     reconnect()
@@ -527,26 +502,16 @@ fn with_new_wall(scenario: fn()) {
   settings = server_settings.map(setting => setting[..])
   scenarios.run(main_with_no_time_to_catch_up, settings: settings, () => {
     connect()
-    for name in ["R1", "R2", "R3"] { expect send("engineer", "REFERENCE {name} 0") == "OK" }
-    expect send("engineer", "BUILDING chawl settlement=99 rate=99 tilt=2") == "OK"
-    for name in ["A", "B", "C"] { expect send("engineer", "MARKER {name} chawl") == "OK" }
-    for i, markers in ["A=0 B=0 C=0", "A=-1 B=40 C=-3", "A=-2 B=38"] {
-      expect send("instrument", "ROUND 2020-01-0{i + 1}T00:00:00Z R1=0 R2=0 {markers} R3=0")
-        .starts_with("OK ")
-    }
-
+    rounds = ["A=0 B=0 C=0", "A=-1 B=40 C=-3", "A=-2 B=38"]
+    set_up(Plan { limits: "settlement=99 rate=99 tilt=2", markers: "A B C" }, rounds)
     expect send("engineer", "WALL north A@0 B@4 C@8") == "OK"
     scenario()
   })
 }
 
-const fourth_round = "ROUND 2020-01-04T00:00:00Z R1=0 R2=0 A=-3 B=36 C=-8 R3=0"
+const fourth_round = round(4, "A=-3 B=36 C=-8")
 const fourth_reply = "OK exceeded shift=0.00 moved=- exceeded=2 unread=0 ignored=0"
-const replace_b = "REPLACE B 2020-01-02T00:00:00Z"
-
-fn differentials() -> List<Text> {
-  send("engineer", "SHOW chawl").lines()[4..].map(line => bench.field(line, "differential"))
-}
+const replace_b = "REPLACE B 2026-01-02T00:00:00Z"
 
 // Each change then takes a second, and the round takes four.
 fn start_fourth_round_on_slow_disk(wait_for: Duration) {
@@ -561,15 +526,15 @@ test "whatever fails while a round catches up, it counts once and the wall is ri
 
     reconnect()
     if send("engineer", "ROUNDS").starts_with("OK 4\n") {
-      expect differentials() == ["5.00", "-39.00", "44.00"]
+      expect column(report("SHOW b", "wall "), "differential") == ["5.00", "-39.00", "44.00"]
     } else {
       expect not reply.starts_with("OK")
-      expect differentials() == ["2.00", "-40.00", "43.00"]
+      expect column(report("SHOW b", "wall "), "differential") == ["2.00", "-40.00", "43.00"]
     }
 
     expect send("instrument", fourth_round) == fourth_reply
-    expect differentials() == ["5.00", "-39.00", "44.00"]
-    expect settlements() == ["0.00", "1.00", "2.00", "3.00"]
+    expect column(report("SHOW b", "wall "), "differential") == ["5.00", "-39.00", "44.00"]
+    expect column(report("HISTORY A"), "settlement") == ["0.00", "1.00", "2.00", "3.00"]
   })
 }
 
@@ -578,8 +543,8 @@ test "a round that's resent while the first is still catching up counts once" {
     start_fourth_round_on_slow_disk(each(0.5s, 1.5s, 2.5s, 3.5s))
     reconnect()
     expect send("instrument", fourth_round) == fourth_reply
-    expect differentials() == ["5.00", "-39.00", "44.00"]
-    expect settlements() == ["0.00", "1.00", "2.00", "3.00"]
+    expect column(report("SHOW b", "wall "), "differential") == ["5.00", "-39.00", "44.00"]
+    expect column(report("HISTORY A"), "settlement") == ["0.00", "1.00", "2.00", "3.00"]
   })
 }
 
@@ -594,7 +559,7 @@ test "after a crash between a round's changes, a replacement corrects what was s
 
     expect send("engineer", replace_b) == "OK"
     expect send("instrument", fourth_round).starts_with("OK safe ")
-    expect differentials() == ["5.00", "2.00", "1.00"]
+    expect column(report("SHOW b", "wall "), "differential") == ["5.00", "2.00", "1.00"]
   })
 }
 
@@ -604,14 +569,14 @@ test "a write that comes between a round's changes counts in that round" {
     ("WALL north C@0 A@8", "safe", "-5.00"),
     ("WALL north B@0 A@4 C@8", "exceeded", "44.00 39.00 5.00"),
     ("RETIRE north", "incomplete", ""),
-    ("DISCARD B 2020-01-01T00:00:00Z", "safe", "5.00 2.00 1.00"),
+    ("DISCARD B 2026-01-01T00:00:00Z", "safe", "5.00 2.00 1.00"),
   )
 
   with_new_wall(() => {
     start_fourth_round_on_slow_disk(each(0.5s, 1.5s, 2.5s))
     expect send("engineer", request) == "OK"
     expect write_bytes("instrument", "", 10s).bytes().starts_with("OK {verdict} ")
-    expect differentials().join(" ") == expected
+    expect column(report("SHOW b", "wall "), "differential").join(" ") == expected
   })
 }
 
@@ -622,18 +587,18 @@ test "two rounds can catch up at once, and the earlier is refused if it finishes
       only: [],
       () => tasks.all(
         () => send("instrument", fourth_round),
-        () => send("second", "ROUND 2020-01-05T00:00:00Z R1=0 R2=0 A=-4 B=33 C=-12 R3=0"),
+        () => send("second", round(5, "A=-4 B=33 C=-12")),
         () => send("engineer", replace_b),
       ),
     )
     expect fifth.starts_with("OK ") and replaced == "OK"
-    expect differentials() == ["8.00", "4.00", "2.00"]
+    expect column(report("SHOW b", "wall "), "differential") == ["8.00", "4.00", "2.00"]
 
-    if fourth == "ERR late 2020-01-05T00:00:00.000Z" {
-      expect settlements() == ["0.00", "1.00", "2.00", "4.00"]
+    if fourth == "ERR late {on_day(5)}" {
+      expect column(report("HISTORY A"), "settlement") == ["0.00", "1.00", "2.00", "4.00"]
     } else {
       expect fourth.starts_with("OK ")
-      expect settlements() == ["0.00", "1.00", "2.00", "3.00", "4.00"]
+      expect column(report("HISTORY A"), "settlement") == ["0.00", "1.00", "2.00", "3.00", "4.00"]
     }
   })
 }
