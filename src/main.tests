@@ -351,6 +351,36 @@ test "two engineers can discard a shot as its round is resent and the next arriv
   })
 }
 
+test "a forecast follows a replacement and a discard, and goes on from them after a restart" {
+  with_server(() => {
+    set_up(Plan {}, ["A=0 B=0", "A=-2 B=0", "A=-4 B=0", "A=-20 B=0", "A=50 B=0", "A=48 B=0"])
+    for (command, forecast) in [
+      ("REPLACE A {on_day(5)}", "settlement=22.00 trend=5.50 due=0"),
+      ("DISCARD A {on_day(4)}", "settlement=6.00 trend=2.00 due=9"),
+    ] {
+      expect send("engineer", command) == "OK"
+      expect report("FORECAST b")[0] == "marker A {forecast} at={on_day(6)}"
+    }
+
+    queries = ["FORECAST b", "SHOW b", "REPORT b"]
+    before = queries.map(query => report(query))
+    start([])
+    reconnect()
+    expect queries.map(query => report(query)) == before
+
+    if each(true, false) {
+      expect send("engineer", "UNREPLACE A {on_day(5)}") == "OK"
+      expect report("FORECAST b")[0]
+        == "marker A settlement=-48.00 trend=-9.60 due=- at={on_day(6)}"
+      expect report("SHOW b", "wall ")
+        == ["wall north differential=48.00 tilt=4.80 ratio=1:208 at={on_day(6)}"]
+    } else {
+      expect send("instrument", round(7, "A=46 B=0")).starts_with("OK safe ")
+      expect report("FORECAST b")[0] == "marker A settlement=8.00 trend=2.00 due=8 at={on_day(7)}"
+    }
+  })
+}
+
 test "whatever fails, a reference's new level is in the report once, and stays after a restart" {
   set_time_limit(120s)
   with_server(() => {

@@ -34,6 +34,18 @@ test "a sudden drop after a long gap isn't spread over the gap" {
   expect movement_after([(0, "0"), (240, "0"), (243, "-5")]).0 == "5.00"
 }
 
+test "a drop after unusable rounds is spread over the time since the last usable one" {
+  var site = Bench()
+  _ = site.round(on_day(1), "A=0 B=0")
+  for n in 2..=6 {
+    expect site.round(on_day(n), "A=0 B=0", offsets: [0, 0]).starts_with("OK unusable ")
+  }
+
+  expect site.round(on_day(7), "A=-20 B=-20").starts_with("OK safe ")
+  expect site.report("SHOW b")[0]
+    == "marker A settlement=20.00 rate=3.34 acceleration=- at={on_day(7)}"
+}
+
 test "a rate is never rounded toward zero" {
   expect movement_after([(0, "0"), (72, "-6.01")]).0 == "2.01"
   expect movement_after([(0, "0"), (72, "6.01")]).0 == "-2.01"

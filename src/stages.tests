@@ -96,6 +96,60 @@ test "the worst is the earliest of the largest, up or down, within its stage" {
   expect column(alarms, "worst") == ["-15.00@{on_day(3)}", "30.00@{on_day(6)}"]
 }
 
+test "a wall that's lengthened has one alarm from end to end, for its old ends and its new" {
+  var site = Bench()
+  _ = site.round(on_day(1), "A=0 B=0")
+  _ = site.round(on_day(10), "A=0 B=-24")
+  site.set_up(["MARKER C b", "WALL north A@0 B@10 C@20"])
+  _ = site.round(on_day(11), "A=0 B=-24 C=0")
+  _ = site.round(on_day(30), "A=0 B=-24 C=-50")
+
+  (first, next, last) = (on_day(10), on_day(11), on_day(30))
+  expect site.report("REPORT b").last_items(3) == [
+    "  exceeded b north tilt=2.40 limit=2.00 at={first} last={last} worst=2.50@{last}",
+    "  exceeded b north:A:B tilt=2.40 limit=2.00 at={next} last={last} worst=2.40@{next}",
+    "  exceeded b north:B:C tilt=5.00 limit=2.00 at={last} last={last} worst=5.00@{last}",
+  ]
+}
+
+// ## What the engineer changed
+
+test "a replacement isn't in the report until there's a round at or after its time" {
+  var site = Bench()
+  for n in 1..=2 { _ = site.round(on_day(n), "A=0 B=0") }
+  site.replace("A", on_day(5))
+  expect site.report("REPORT b").size == 2
+
+  expect site.round(on_day(5), "A=-30 B=0").starts_with("OK safe ")
+  expect site.report("REPORT b")[2..] == ["  replaced A at={on_day(5)}"]
+}
+
+test "each stage ends with its replacements as they were sent, its discards and its references" {
+  var site = Bench()
+  site.set_up(["ALERT b - settlement=5 rate=- tilt=- days=-"])
+  for i, markers in ["A=0 B=0", "A=-6 B=0", "A=-6 B=3", "A=-6 B=0"] {
+    _ = site.round(on_day(i + 1), markers)
+  }
+
+  (second, third, fourth) = (on_day(2), on_day(3), on_day(4))
+  site.set_up(["REFERENCE R3 0.5", "DISCARD B {third}", "REPLACE B {fourth}", "REPLACE B {second}"])
+  reference = "  reference R3 level=0.50 was=0.00 after={fourth}"
+  expect site.report("REPORT b")[2..] == [
+    "  exceeded b A rate=6.00 limit=4.00 at={second} last={second} worst=6.00@{second}",
+    "  alert b A settlement=6.00 level=5.00 at={second} last={fourth} worst=6.00@{second}",
+    "  replaced B at={fourth}",
+    "  replaced B at={second}",
+    "  discarded B at={third}",
+    reference,
+  ]
+
+  site.set_up(["STAGE dig {fourth} 3"])
+  lines = site.report("REPORT b")
+  expect lines[4..6] == ["  replaced B at={second}", "  discarded B at={third}"]
+  expect lines[6].starts_with("stage dig ")
+  expect lines[9..] == ["  replaced B at={fourth}", reference]
+}
+
 // ## New levels for the references
 
 test "levels in another datum hide settlement, and the report shows that they were given" {

@@ -1,4 +1,4 @@
-import ./bench { Bench, on_day, Plan }
+import ./bench { Bench, column, on_day, Plan }
 
 const strict = Plan { limits: "settlement=10 rate=3 tilt=2", markers: "A@0 B@3" }
 
@@ -130,6 +130,16 @@ test "a building with one marker in use needs no wall" {
   site.set_up(["RETIRE north", "RETIRE B"])
   expect site.round(on_day(1), "A=0").starts_with("OK safe ")
   expect site.report("STATUS") == ["site safe round={on_day(1)} stage=-"]
+}
+
+test "one wall is enough for a building, and a marker that's on none has no tilt checked" {
+  var site = Bench(Plan { markers: "A@0 B@10 C" })
+  expect site.round(on_day(1), "A=0 B=0 C=0").starts_with("OK safe ")
+  expect site.round(on_day(10), "A=0 B=0 C=-24").starts_with("OK safe ")
+  expect site.report("STATUS") == ["site safe round={on_day(10)} stage=-"]
+  expect site.report("SHOW b", "marker C ")
+    == ["marker C settlement=24.00 rate=2.67 acceleration=- at={on_day(10)}"]
+  expect column(site.report("SHOW b", "wall "), "tilt") == ["0.00"]
 }
 
 test "a missing wall is listed before its building's unread markers, whatever the verdict" {
