@@ -1,7 +1,7 @@
 // Decides which references still agree, and so how far the instrument is from the site's datum.
 //
-// A reference's offset is its reading minus its level. Every reference that hasn't moved has the
-// same offset, the instrument's shift, wherever the instrument stands.
+// A reference's offset is its reading minus its surveyed height. Every reference that hasn't moved
+// has the same offset, the instrument's shift, wherever the instrument stands.
 part proofs/datum
 
 import ./units { Height, Level, Mm, Offset, Tolerance }

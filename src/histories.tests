@@ -88,7 +88,7 @@ type Turns = List<Turn> where it.size <= 12
 type Trial {
   site: Bench,
   model: Model = Model {},
-  references: [Mm; 3] = [1000, 2000, 3000],  // Each really is at its level.
+  references: [Mm; 3] = [1000, 2000, 3000],  // Each really is at its surveyed height.
   heights: [Mm; 6] = [0; 6],
   summaries: List<Text> = [],                       // What each round was first told.
   accelerations: Map<(Text, Moment), Mm?> = Map(),  // What HISTORY showed, once it was checked.
@@ -123,11 +123,11 @@ fn Trial.survey(edit self, index: ReferenceIndex, by: Nudge, retires_first: Bool
   reference = "R{index + 1}"
   was: Mm? = if retires_first { none } else { @references[index] }
   @references[index] += Mm.units(by)
-  level = @references[index]
+  height = @references[index]
   if retires_first { @site.set_up(["RETIRE {reference}"]) }
-  @site.set_up(["REFERENCE {reference} {level}"])
-  if was != level and not @model.rounds.is_empty() {
-    @model.rounds[@model.rounds.size - 1].surveys.push(Survey { reference, level, was })
+  @site.set_up(["REFERENCE {reference} {height}"])
+  if was != height and not @model.rounds.is_empty() {
+    @model.rounds[@model.rounds.size - 1].surveys.push(Survey { reference, height, was })
   }
 }
 
@@ -450,8 +450,8 @@ fn Trial.stage_lines(self, building: Str, title: Str, start: Moment, end: Moment
   }
 
   for round in rounds {
-    for Survey { reference, level, was } in round.surveys {
-      lines.push("  reference {reference} level={level} was={dash(was)} after={round.at}")
+    for Survey { reference, height, was } in round.surveys {
+      lines.push("  reference {reference} level={height} was={dash(was)} after={round.at}")
     }
   }
 

@@ -172,12 +172,13 @@ pub spec fn keeps_discards(was: State, now: State) -> Bool {
   }
 }
 
-// ## The references' levels
+// ## The references' surveyed heights
 
 spec fn change_of(name: Name, was: State, now: State) -> ReferenceChange? {
-  level = try now.references.row(name)?.level
-  earlier = was.references.row(name)?.level
-  if earlier == level { none } else { ReferenceChange { name, level, was: earlier } }
+  surveyed_height = try now.references.row(name)?.surveyed_height
+  earlier = was.references.row(name)?.surveyed_height
+  if earlier == surveyed_height { return none }
+  ReferenceChange { name, surveyed_height, was: earlier }
 }
 
 spec fn is_new_change(key: (Moment, Int), was: State, now: State) -> Bool {
@@ -189,9 +190,9 @@ spec fn is_latest_round(at: Moment, state: State) -> Bool {
     and every time: Moment { time <= at or state.rounds.row(time) is none }
 }
 
-// Once there's a round, each new level is recorded once, under the latest round, and for good.
+// Once there's a round, each new height is recorded once, under the latest round, and for good.
 // Nothing else is recorded.
-pub spec fn records_new_levels(was: State, now: State) -> Bool {
+pub spec fn records_reference_changes(was: State, now: State) -> Bool {
   (every name: Name, at: Moment {
     if change_of(name, was, now) is some(change) and was.rounds.row(at) is not none {
       any key: (Moment, Int) {

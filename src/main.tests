@@ -381,7 +381,7 @@ test "a forecast follows a replacement and a discard, and goes on from them afte
   })
 }
 
-test "whatever fails, a reference's new level is in the report once, and stays after a restart" {
+test "whatever fails, a reference's new height is in the report once, and stays after a restart" {
   set_time_limit(120s)
   with_server(() => {
     set_up(Plan {}, ["A=0 B=0"])
@@ -404,7 +404,7 @@ test "whatever fails, a reference's new level is in the report once, and stays a
   })
 }
 
-test "two engineers can send a new level as a round arrives, and it's listed once" {
+test "two engineers can send a new height as a round arrives, and it's listed once" {
   with_server(() => {
     set_up(Plan {}, ["A=0 B=0"])
     expect send("second", "AUTH {engineer_token}") == "OK engineer"
@@ -418,7 +418,7 @@ test "two engineers can send a new level as a round arrives, and it's listed onc
     )
     expect one == "OK" and other == "OK"
 
-    // R1 doesn't agree if its new level came first.
+    // R1 doesn't agree if its new height came first.
     after = on_day(if judged.starts_with("OK unusable ") { 1 } else { 2 })
     expect report("REPORT b", "  reference ")
       == ["  reference R1 level=20.00 was=0.00 after={after}"]

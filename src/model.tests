@@ -31,7 +31,7 @@ pub data Alarm {
 }
 
 // `levels` has the true level of each marker that the round measured, until that's discarded.
-// `surveys` has the references that were added or given other levels before the next round.
+// `surveys` has the references that were added or given other heights before the next round.
 pub data Round {
   at: Moment,
   is_usable: Bool,
@@ -40,7 +40,7 @@ pub data Round {
   surveys: List<Survey> = [],
 }
 
-pub data Survey { reference: Text, level: Mm, was: Mm? }
+pub data Survey { reference: Text, height: Mm, was: Mm? }
 
 pub data Stage { name: Text, start: Moment }
 

@@ -9,7 +9,7 @@ pub type Request = command(Command) | query(Query)
 pub type Command = round(at: Moment, readings: List<Reading>) | setup(Setup)
 
 pub type Setup =
-  | reference(name: Name, level: Height)
+  | reference(name: Name, surveyed_height: Height)
   | building(name: Name, limits: Limits)
   | marker(name: Name, building: Name)
   | wall(name: Name, stations: List<Station>)
@@ -48,7 +48,7 @@ pub fn parse(line: [u8]) -> Request {
 
 fn parse_setup(words: [Str]) -> Setup? {
   match words {
-    ["REFERENCE", name, level] => :reference(parse_name(name), parse_height(level, name))
+    ["REFERENCE", name, height] => :reference(parse_name(name), parse_height(height, name))
     ["BUILDING", name, settlement, rate, tilt] => :building(parse_name(name), Limits {
       settlement: parse_limit(settlement, "settlement"),
       rate: parse_limit(rate, "rate"),

@@ -122,7 +122,8 @@ fn amount(measure: Measure, value: Mm) -> Text {
 
 fn references(state: State) -> List<Text> {
   state.references.all().to_list().map(((name, it)) => {
-    "reference {name} level={it.level} {it.standing.name} settlement={figure(it.settlement)}"
+    found = "{it.standing.name} settlement={figure(it.settlement)}"
+    "reference {name} level={it.surveyed_height} {found}"
   })
 }
 
@@ -176,7 +177,8 @@ fn report(state: State, building: Name) -> List<Text> {
     for (marker, at) in summary.replacements { lines.push("  replaced {marker} at={at}") }
     for (marker, at) in summary.discards { lines.push("  discarded {marker} at={at}") }
     for (after, it) in summary.reference_changes {
-      lines.push("  reference {it.name} level={it.level} was={figure(it.was)} after={after}")
+      heights = "level={it.surveyed_height} was={figure(it.was)}"
+      lines.push("  reference {it.name} {heights} after={after}")
     }
   }
 

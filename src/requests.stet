@@ -18,7 +18,7 @@ pub fn run(edit state: State, command: Command, settings: Settings, now: Moment)
   claim if succeeds {
     history.keeps_rounds(old state, state)
       and history.keeps_discards(old state, state)
-      and history.records_new_levels(old state, state)
+      and history.records_reference_changes(old state, state)
   }
 
   // One round dated next year would make every real one late, and a replacement dated then would

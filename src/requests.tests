@@ -124,8 +124,13 @@ test "with noisy readings too, bumps between rounds change no report" (noisy: Li
   for n, round in noisy {
     var plain = "", shifted = ""
     for i, point in shots {
-      level = if point.strip_prefix("R")?.to_int() is some(number) { number * 1000 } else { 0 }
-      height = Mm(level) + Mm.units(round.errors[i])
+      true_height = if point.strip_prefix("R")?.to_int() is some(number) {
+        number * 1000
+      } else {
+        0
+      }
+
+      height = Mm(true_height) + Mm.units(round.errors[i])
       plain.add(" {point}={height}")
       shifted.add(" {point}={height + Mm.units(round.bump)}")
     }

@@ -41,11 +41,11 @@ spec fn has_samples(state: State, at: Moment, readings: [Reading], levels: [Leve
     }
 }
 
-// A reference keeps its level. If it was read, it's now trusted exactly when it agreed.
+// A reference keeps its surveyed height. If it was read, it's now trusted exactly when it agreed.
 spec fn is_judged(now: Reference?, was: Named, readings: [Reading], low: Mm, high: Mm) -> Bool {
   reference = now else return false
   if every reading in readings { reading.point != was.0 } { return reference == was.1 }
-  reference.level == was.1.level
+  reference.surveyed_height == was.1.surveyed_height
     and (reference.standing is :trusted) == survey.reads_within(was, readings, low, high)
 }
 
@@ -83,7 +83,7 @@ pub fn collect(edit state: State, at: Moment, readings: [Reading], tolerance: To
 
   claim history.keeps_rounds(old state, state)
   claim every name: Name {
-    state.references.row(name)?.level == (old state).references.row(name)?.level
+    state.references.row(name)?.surveyed_height == (old state).references.row(name)?.surveyed_height
   }
 
   // A round that's sent again changes nothing.
@@ -177,7 +177,9 @@ fn judge_references(
     takes_standing(saved.row(it.0), it.1, found.sightings[i], found.shift, tolerance)
   }
 
-  claim every name: Name { saved.row(name)?.level == (old saved).row(name)?.level }
+  claim every name: Name {
+    saved.row(name)?.surveyed_height == (old saved).row(name)?.surveyed_height
+  }
 
   prove every i in 0..references.size, j in 0..i { references[j].0 != references[i].0 }
   var moved = List<Name>()

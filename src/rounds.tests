@@ -42,7 +42,7 @@ test "references that sink one by one make rounds unusable until one is surveyed
     == "OK incomplete shift=0.00 moved=R2,R3 exceeded=0 unread=0 ignored=0"
 }
 
-test "references that have sunk don't get their votes back when their old levels are sent again" {
+test "references that have sunk don't get their votes back when their old heights are sent again" {
   var site = Bench(Plan { references: [1000, 2000, 3000, 4000, 5000], has_building: false })
   _ = site.raw_round(on_day(1), "R1=995 R2=2000 R3=3000 R4=4000 R5=5000")
   _ = site.raw_round(on_day(2), "R1=995 R2=1995 R3=3000 R4=4000 R5=5000")
@@ -54,7 +54,7 @@ test "references that have sunk don't get their votes back when their old levels
   expect site.report("REFERENCES") == before
 }
 
-test "a moved reference that's retired and added again is trusted at its old level" {
+test "a moved reference that's retired and added again is trusted at its old height" {
   var site = Bench(Plan { references: [1000, 2000, 3000, 4000], has_building: false })
   _ = site.raw_round(on_day(1), "R1=1000 R2=2000 R3=3000 R4=3990")
   site.set_up(["RETIRE R4", "REFERENCE R4 4000"])

@@ -92,18 +92,18 @@ pub fn apply(edit state: State, setup: Setup) {
     identical(state, State { ..old state, alert_levels: state.alert_levels })
   }
 
-  // What the rounds found of a reference stands, until it's retired or given another level.
+  // What the rounds found of a reference stands, until it's retired or given another height.
   claim every name: Name {
     if succeeds and (old state).references.row(name) is some(was) and setup != :retire(name) {
       state.references.row(name) == was
-        or (setup is :reference(surveyed, level) and surveyed == name and level != was.level)
+        or (setup is :reference(named, height) and named == name and height != was.surveyed_height)
     }
   }
 
-  claim if succeeds { history.records_new_levels(old state, state) }
+  claim if succeeds { history.records_reference_changes(old state, state) }
 
   match setup {
-    :reference(name, level) => set_reference(edit state, name, level)
+    :reference(name, height) => set_reference(edit state, name, height)
     :building(name, limits) => set_building(edit state, name, limits)
     :marker(name, building) => add_marker(edit state, name, building)
     :wall(name, stations) => set_wall(edit state, name, stations)
@@ -117,19 +117,19 @@ pub fn apply(edit state: State, setup: Setup) {
   }
 }
 
-// Adds a reference, or gives one that was surveyed again its new level. Hearing its old level again
-// is no reason to trust one that has moved.
-fn set_reference(edit state: State, name: Name, level: Height) {
-  was = state.references.get(name)?.level
-  if was == level { return }
+// Adds a reference, or gives one that was surveyed again its new height. Hearing its old height
+// again is no reason to trust one that has moved.
+fn set_reference(edit state: State, name: Name, surveyed_height: Height) {
+  was = state.references.get(name)?.surveyed_height
+  if was == surveyed_height { return }
   if was is none { check_unused(state, name) }
-  state.references.put(name, Reference { level })
+  state.references.put(name, Reference { surveyed_height })
   if state.references.size() > max_references { fail reject(:full, "references") }
 
   // The readings can't tell a true survey from another datum, so a report's reader has to see it.
   (latest, _) = state.latest_round() else return
   number = state.reference_changes.size()
-  state.reference_changes.insert((latest, number), ReferenceChange { name, level, was })
+  state.reference_changes.insert((latest, number), ReferenceChange { name, surveyed_height, was })
 }
 
 fn set_building(edit state: State, name: Name, limits: Limits) {

@@ -150,9 +150,9 @@ test "each stage ends with its replacements as they were sent, its discards and 
   expect lines[9..] == ["  replaced B at={fourth}", reference]
 }
 
-// ## New levels for the references
+// ## New heights for the references
 
-test "levels in another datum hide settlement, and the report shows that they were given" {
+test "heights in another datum hide settlement, and the report shows that they were given" {
   var site = Bench()
   _ = site.round(on_day(1), "A=0 B=0")
   _ = site.round(on_day(10), "A=-24 B=-24")

@@ -12,15 +12,19 @@ import ./verdict { Breach, Verdict }
 // A mark that's meant to be fixed. Its standing and settlement come from the last usable round that
 // read it.
 pub data Reference {
-  level: Height,  // Its surveyed height, in the site's datum.
+  surveyed_height: Height,  // In the site's datum.
   standing: Standing = :trusted,
   settlement: Mm? = none,
 }
 
+pub Reference is store.Row { surveyed_height as "level" }
+
 pub type Standing = trusted | moved
 
-// A reference was given another level, or was added, and then `was` is none.
-pub data ReferenceChange { name: Name, level: Height, was: Height? }
+// A reference was given another surveyed height, or was added, and then `was` is none.
+pub data ReferenceChange { name: Name, surveyed_height: Height, was: Height? }
+
+pub ReferenceChange is store.Row { surveyed_height as "level" }
 
 // In millimeters, millimeters per day, and millimeters per meter.
 pub data Limits { settlement: Limit, rate: Limit, tilt: Limit }
@@ -171,7 +175,7 @@ pub State is saved_state.Stored {
     if not tx.skips_proof {
       proved require history.keeps_rounds(before, after)
       proved require history.keeps_discards(before, after)
-      proved require history.records_new_levels(before, after)
+      proved require history.records_reference_changes(before, after)
       proved require if history.is_consistent(before) { history.is_consistent(after) }
       proved require if history.is_consistent(before) {
         safety.new_rounds_are_judged(before, after)

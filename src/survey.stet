@@ -9,10 +9,10 @@ pub type Named = (Name, Reference)
 // It has a sighting for each reference, and a level or none for each reading.
 pub data Survey { shift: Offset, sightings: List<Sighting>, levels: List<Level?> }
 
-// The reference was read, and always from `low` to `high` above its level.
+// The reference was read, and always from `low` to `high` above its surveyed height.
 pub spec fn reads_within(named: Named, readings: [Reading], low: Mm, high: Mm) -> Bool {
   (any reading in readings { reading.point == named.0 }) and every reading in readings {
-    if reading.point == named.0 { low <= reading.height - named.1.level <= high }
+    if reading.point == named.0 { low <= reading.height - named.1.surveyed_height <= high }
   }
 }
 
@@ -174,7 +174,7 @@ fn sight(named: Named, readings: [Reading]) -> Sighting {
 
   (name, reference) = named
   own = readings.filter(reading => reading.point == name)
-  offsets: List<Offset> = own.map(reading => reading.height - reference.level)
+  offsets: List<Offset> = own.map(reading => reading.height - reference.surveyed_height)
   Sighting { is_trusted: reference.standing is :trusted, offsets }
 }
 
@@ -263,7 +263,7 @@ pub proof fn a_knock_moves_no_marker(
   require every i, reading in readings {
     every each in references {
       if each.0 == reading.point and is_trusted(each) {
-        -noise <= reading.height - knock.shift_at(i) - each.1.level <= noise
+        -noise <= reading.height - knock.shift_at(i) - each.1.surveyed_height <= noise
       }
     }
   }

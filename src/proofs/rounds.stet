@@ -77,6 +77,6 @@ spec fn takes_standing(
 ) -> Bool {
   reference = now else return false
   if sighting.offsets.size == 0 { return reference == was }
-  reference.level == was.level
+  reference.surveyed_height == was.surveyed_height
     and (reference.standing is :trusted) == sighting.is_within(shift - tolerance, shift + tolerance)
 }
