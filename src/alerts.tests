@@ -31,7 +31,7 @@ fn report_of_day_four() -> List<Text> {
   ]
 }
 
-test "a figure is on alert from when it passes its level until it passes its limit" {
+test "a figure is on alert from when it passes its threshold until it passes its limit" {
   var site = site_on_alert()
   expect site.report("STATUS") == ["site alert round={on_day(4)} stage=-"] + alerts_of_day_four()
 
@@ -44,8 +44,8 @@ test "a figure is on alert from when it passes its level until it passes its lim
   ]
 }
 
-test "a figure at its limit is on alert, up or down, unless its level is as high" {
-  (level, height, verdict) = each(
+test "a figure at its limit is on alert, up or down, unless its threshold is as high" {
+  (threshold, height, verdict) = each(
     ("0", "0", "safe"),
     ("0", "0.01", "alert"),
     ("5", "25", "alert"),
@@ -56,7 +56,7 @@ test "a figure at its limit is on alert, up or down, unless its level is as high
   )
 
   var site = Bench()
-  site.set_up(["ALERT b - settlement={level} rate=- tilt=- days=-"])
+  site.set_up(["ALERT b - settlement={threshold} rate=- tilt=- days=-"])
   _ = site.round(on_day(1), "A=0 B=0")
   reply = site.round(on_day(20), "A={height} B={height}")
   expect reply.starts_with("OK {verdict} ")
@@ -83,7 +83,7 @@ test "a quiet instrument makes the site stale, and its alerts are still listed" 
     == ["site stale round={on_day(4)} stage=-", "stale last={on_day(4)}"] + alerts_of_day_four()
 }
 
-test "four dashes end an earlier stage's levels, from the first round of their own stage" {
+test "four dashes end an earlier stage's thresholds, from the first round of their own stage" {
   var site = site_on_alert()
   site.set_up(["STAGE raft {on_day(5)} 9", "ALERT b raft settlement=- rate=- tilt=- days=-"])
   site.now = on_day(5)
@@ -91,7 +91,7 @@ test "four dashes end an earlier stage's levels, from the first round of their o
   expect site.round(on_day(5), "A=-8.5 B=0") == "OK safe {counts}"
 }
 
-test "the status follows the levels, and a round's record doesn't" {
+test "the status follows the thresholds, and a round's record doesn't" {
   var site = site_on_alert()
   site.set_up(["UNALERT b -", "UNALERT b -"])
   expect site.report("STATUS") == ["site safe round={on_day(4)} stage=-"]

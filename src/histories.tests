@@ -1,7 +1,7 @@
 // This test draws the history of a site with two buildings and three walls, and compares the
 // server's replies with the slow model's.
 import ./bench { Bench, Plan }
-import ./model { dash, Levels, Limits, Marker, Model, Round, Stage, Survey, Wall }
+import ./model { dash, Thresholds, Limits, Marker, Model, Round, Stage, Survey, Wall }
 import ./movement
 import ./units { Days, Mm }
 import ./walls
@@ -49,7 +49,7 @@ type StageName = cut | deep | raft
 
 // The first three are in hundredths, and small enough to be mostly under the limits.
 type Small = Int where 0 <= it <= 50
-data DrawnLevels { settlement: Small?, rate: Small?, tilt: Small?, days: Days? }
+data DrawnThresholds { settlement: Small?, rate: Small?, tilt: Small?, days: Days? }
 
 type ReferenceIndex = Int where 0 <= it <= 2
 
@@ -57,7 +57,7 @@ type Chore =
   | survey(ReferenceIndex, by: Nudge, retires_first: Bool)
   | stage(StageName, When)
   | retire_stage(StageName)
-  | alert(Point, StageName?, DrawnLevels)  // for its building
+  | alert(Point, StageName?, DrawnThresholds)  // for its building
   | unalert(Point, StageName?)
   | replace(Point, When)
   | unreplace(which: u8)  // of all the replacements so far
@@ -103,7 +103,13 @@ fn Trial.new() -> Trial {
   }
 
   for name in [WallName.north, :porch] { trial.lay_out(name, :long) }
-  trial.set_levels("temple", "-", DrawnLevels { settlement: 50, rate: 50, tilt: 25, days: 5 })
+  trial.set_thresholds("temple", "-", DrawnThresholds {
+    settlement: 50,
+    rate: 50,
+    tilt: 25,
+    days: 5,
+  })
+
   trial
 }
 
@@ -196,11 +202,11 @@ fn Trial.retire_stage(edit self, name: Str) {
   exists = @model.stages.any(it => it.name == name)
   expect @site.send("RETIRE {name}") == if exists { "OK" } else { "ERR missing {name}" }
   @model.stages.retain(it => it.name != name)
-  @model.alert_levels.retain(((_, stage), _) => stage != name)
+  @model.thresholds.retain(((_, stage), _) => stage != name)
 }
 
-fn Trial.set_levels(edit self, building: Str, stage: Str, drawn: DrawnLevels?) {
-  levels = drawn.map(it => Levels {
+fn Trial.set_thresholds(edit self, building: Str, stage: Str, drawn: DrawnThresholds?) {
+  thresholds = drawn.map(it => Thresholds {
     settlement: it.settlement.map(n => Mm.units(n)),
     rate: it.rate.map(n => Mm.units(n)),
     tilt: it.tilt.map(n => Mm.units(n)),
@@ -208,15 +214,15 @@ fn Trial.set_levels(edit self, building: Str, stage: Str, drawn: DrawnLevels?) {
   })
 
   var request = "UNALERT {building} {stage}"
-  if levels is some(it) { request = "ALERT {building} {stage} {it.fields()}" }
+  if thresholds is some(it) { request = "ALERT {building} {stage} {it.fields()}" }
   exists = stage == "-" or @model.stages.any(it => it.name == stage)
   expect @site.send(request) == if exists { "OK" } else { "ERR missing {stage}" }
 
-  _ = @model.alert_levels.swap_remove((building, stage))
-  if exists and levels is some(it) { @model.alert_levels[(building, stage)] = it }
+  _ = @model.thresholds.swap_remove((building, stage))
+  if exists and thresholds is some(it) { @model.thresholds[(building, stage)] = it }
 }
 
-fn Levels.fields(self) -> Text {
+fn Thresholds.fields(self) -> Text {
   "settlement={dash(@settlement)} rate={dash(@rate)} tilt={dash(@tilt)} days={dash(@days)}"
 }
 
@@ -225,8 +231,9 @@ fn Trial.do_chore(edit self, chore: Chore) {
     :survey(index, by, retires_first) => @survey(index, by, retires_first)
     :stage(stage, when) => @start_stage(stage.name, @time_of(when))
     :retire_stage(stage) => @retire_stage(stage.name)
-    :alert(point, stage, levels) => @set_levels(point.building, stage?.name else "-", levels)
-    :unalert(point, stage) => @set_levels(point.building, stage?.name else "-", none)
+    :alert(point, stage, thresholds) =>
+      @set_thresholds(point.building, stage?.name else "-", thresholds)
+    :unalert(point, stage) => @set_thresholds(point.building, stage?.name else "-", none)
     :replace(point, when) => {
       at = @time_of(when)
       @site.set_up(["REPLACE {point.name} {at}"])
@@ -389,10 +396,10 @@ fn Trial.check_forecast(edit self, building: Str) {
     == @model.watched(building).map(it => @model.forecast_line(it.name, limit))
 }
 
-fn Trial.check_levels(edit self, building: Str) {
+fn Trial.check_thresholds(edit self, building: Str) {
   stages = [Text("-")] + @model.stages.map(it => it.name)
   expect @site.report("ALERTS {building}") == stages.filter_map(stage => {
-    "levels {stage} {(try @model.alert_levels.get((building, stage))).fields()}"
+    "levels {stage} {(try @model.thresholds.get((building, stage))).fields()}"
   })
 }
 
@@ -480,7 +487,7 @@ fn Trial.check_the_past(edit self, when: When) {
     @check_show(building, @time_of(when))
     @check_report(building)
     @check_forecast(building)
-    @check_levels(building)
+    @check_thresholds(building)
   }
 
   expect @site.report("ROUNDS") == List.filled_by(@summaries.size, n => {

@@ -425,7 +425,7 @@ test "two engineers can send a new height as a round arrives, and it's listed on
   })
 }
 
-test "levels survive a power failure, and follow their stages" {
+test "thresholds survive a power failure, and follow their stages" {
   with_server(() => {
     set_up(Plan {}, [])
     for (stage, day) in [("one", 2), ("two", 4), ("three", 6)] {
@@ -463,7 +463,7 @@ test "levels survive a power failure, and follow their stages" {
   })
 }
 
-test "levels can be given as a round arrives and their stage is retired" {
+test "thresholds can be given as a round arrives and their stage is retired" {
   with_server(() => {
     set_up(one_marker, ["A=500"])
     stage = "STAGE dig {on_day(1)} 3"

@@ -4,7 +4,12 @@ import ./units { Mm }
 
 pub data Limits { settlement: Mm, rate: Mm, tilt: Mm }
 
-pub data Levels { settlement: Mm? = none, rate: Mm? = none, tilt: Mm? = none, days: Int? = none }
+pub data Thresholds {
+  settlement: Mm? = none,
+  rate: Mm? = none,
+  tilt: Mm? = none,
+  days: Int? = none,
+}
 
 pub data Marker {
   name: Text,
@@ -48,9 +53,9 @@ pub data Model {
   buildings: Map<Text, Limits> = Map(),
   markers: List<Marker> = [],
   walls: List<Wall> = [],
-  stages: List<Stage> = [],                         // in order of time
-  alert_levels: Map<(Text, Text), Levels> = Map(),  // by building and stage
-  rounds: List<Round> = [],                         // Each is at a whole minute.
+  stages: List<Stage> = [],                           // in order of time
+  thresholds: Map<(Text, Text), Thresholds> = Map(),  // by building and stage
+  rounds: List<Round> = [],                           // Each is at a whole minute.
 }
 
 const minutes_per_day = 1_440
@@ -284,34 +289,34 @@ pub fn Model.alarms(self) -> List<Alarm> {
   @figures().filter(it => it.measure != "due" and it.value.abs() > it.limit)
 }
 
-fn Model.levels(self, building: Str, at: Moment) -> Levels {
-  var levels = @alert_levels.get((building, "-")) else Levels {}
+fn Model.in_force(self, building: Str, at: Moment) -> Thresholds {
+  var thresholds = @thresholds.get((building, "-")) else Thresholds {}
   for stage in @stages.filter(it => it.start <= at) {
-    levels = @alert_levels.get((building, stage.name)) else levels
+    thresholds = @thresholds.get((building, stage.name)) else thresholds
   }
 
-  levels
+  thresholds
 }
 
-// Every figure that's on alert now, with its level as its limit.
+// Every figure that's on alert now, with its threshold as its limit.
 pub fn Model.alerts(self) -> List<Alarm> {
   latest = @latest() else return []
   @figures().filter_map(it => {
-    levels = @levels(it.building, latest)
-    level = try match it.measure {
-      "settlement" => levels.settlement
-      "rate" => levels.rate
-      "tilt" => levels.tilt
-      else => levels.days.map(days => Mm(days))
+    thresholds = @in_force(it.building, latest)
+    threshold = try match it.measure {
+      "settlement" => thresholds.settlement
+      "rate" => thresholds.rate
+      "tilt" => thresholds.tilt
+      else => thresholds.days.map(days => Mm(days))
     }
 
     is_on_alert = if it.measure == "due" {
-      it.value < level
+      it.value < threshold
     } else {
-      it.value.abs() > level and not (it.value.abs() > it.limit)
+      it.value.abs() > threshold and not (it.value.abs() > it.limit)
     }
 
-    if is_on_alert { Alarm { ..it, limit: level, is_alert: true } } else { none }
+    if is_on_alert { Alarm { ..it, limit: threshold, is_alert: true } } else { none }
   })
 }
 

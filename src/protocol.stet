@@ -1,7 +1,7 @@
 // Parses a line into a request. README.md lists the commands.
 import time
 import ./rejection { reject }
-import ./state { AlertLevels, Limits, no_stage, Reading, Stage, Station }
+import ./state { Thresholds, Limits, no_stage, Reading, Stage, Station }
 import ./units { Days, Distance, Height, Limit, Meters, Mm, Name }
 
 pub type Request = command(Command) | query(Query)
@@ -17,7 +17,7 @@ pub type Setup =
   | replace(marker: Name, at: Moment)
   | unreplace(marker: Name, at: Moment)
   | discard(marker: Name, at: Moment)
-  | alert(building: Name, stage: Text, levels: AlertLevels)
+  | alert(building: Name, stage: Text, thresholds: Thresholds)
   | unalert(building: Name, stage: Text)
   | retire(name: Name)
 
@@ -67,10 +67,10 @@ fn parse_setup(words: [Str]) -> Setup? {
     ["ALERT", building, stage, settlement, rate, tilt, days] => :alert(
       parse_name(building),
       parse_stage(stage),
-      AlertLevels {
-        settlement: parse_level(settlement, "settlement"),
-        rate: parse_level(rate, "rate"),
-        tilt: parse_level(tilt, "tilt"),
+      Thresholds {
+        settlement: parse_threshold(settlement, "settlement"),
+        rate: parse_threshold(rate, "rate"),
+        tilt: parse_threshold(tilt, "tilt"),
         days: parse_days(days),
       },
     )
@@ -142,7 +142,7 @@ fn parse_limit(word: Str, label: Str) -> Limit {
   fail reject(:bad, label)
 }
 
-fn parse_level(word: Str, label: Str) -> Limit? {
+fn parse_threshold(word: Str, label: Str) -> Limit? {
   if word == "{label}=-" { none } else { parse_limit(word, label) }
 }
 

@@ -9,7 +9,7 @@ import ./rejection { reject }
 import ./safety
 import ./settings { Settings }
 import ./stages { Alarm, Peak }
-import ./state { AlertLevels, no_stage, Round, Stage, State }
+import ./state { Thresholds, no_stage, Round, Stage, State }
 import ./units { Mm, Name }
 import ./verdict { Breach, Measure, Verdict }
 import ./walls { Span }
@@ -24,7 +24,7 @@ pub fn answer(state: State, query: Query, settings: Settings, now: Moment) -> Te
     :rounds(before) => rounds(state, before)
     :readings(at) => readings(state, at)
     :stages => state.stages.all().values().map(stage => stage_line(stage))
-    :alerts(building) => alert_levels(state, building)
+    :alerts(building) => alert_thresholds(state, building)
     :report(building) => report(state, building)
     :show(building, at) => show(state, building, at else state.latest_round()?.0 else now)
     :forecast(building) => forecasts(state, building, state.latest_round()?.0 else now)
@@ -38,8 +38,8 @@ pub fn answer(state: State, query: Query, settings: Settings, now: Moment) -> Te
 
 data Status { at: Moment, judged: Verdict, buildings: List<Figures>, on_alert: List<Alert> }
 
-// Judges the latest round again, by today's limits, levels and stages, and with any replacements
-// or discards since.
+// Judges the latest round again, by today's limits, thresholds and stages, and with any
+// replacements or discards since.
 fn judge_now(state: State, settings: Settings, now: Moment) -> Status? {
   claim every at: Moment {
     if state.rounds.row(at) is not none { result is some(it) and at <= it.at }
@@ -144,13 +144,13 @@ fn readings(state: State, at: Moment) -> List<Text> {
   sent.map(reading => "reading {reading.point} {reading.height}")
 }
 
-fn alert_levels(state: State, building: Name) -> List<Text> {
+fn alert_thresholds(state: State, building: Name) -> List<Text> {
   if not state.buildings.has(building) { fail reject(:missing, building) }
   var in_order: List<Text> = [no_stage]
   for stage in state.stages.all().values() { in_order.push(stage.name) }
 
   in_order.filter_map(stage => {
-    AlertLevels { settlement, rate, tilt, days } = try state.alert_levels.get((building, stage))
+    Thresholds { settlement, rate, tilt, days } = try state.thresholds.get((building, stage))
     sizes = "settlement={figure(settlement)} rate={figure(rate)} tilt={figure(tilt)}"
     "levels {stage} {sizes} days={figure(days)}"
   })

@@ -9,7 +9,7 @@ import ./history
 import ./leaning
 import ./movement
 import ./settlement { Sample }
-import ./state { AlertLevels, State, Station }
+import ./state { Thresholds, State, Station }
 import ./steps
 import ./units { Mm, Name }
 import ./verdict { Verdict }
@@ -91,7 +91,7 @@ pub spec fn is_within_limits(state: State, at: Moment) -> Bool {
 }
 
 spec fn marker_keeps(
-  levels: AlertLevels,
+  thresholds: Thresholds,
   state: State,
   name: Name,
   building: Name,
@@ -99,63 +99,65 @@ spec fn marker_keeps(
 ) -> Bool {
   sample = state.samples.row((name, at)) else return false
   limits = state.buildings.row(building)?.limits else return false
-  (if levels.settlement is some(level) { -level <= sample.settlement <= level })
-    and (if levels.rate is some(level) {
-      movement.keeps_rate(state.samples, name, history.replacements(state, name), sample, level)
+  (if thresholds.settlement is some(threshold) { -threshold <= sample.settlement <= threshold })
+    and (if thresholds.rate is some(threshold) {
+      movement.keeps_rate(state.samples, name, history.replacements(state, name), sample, threshold)
     })
-    and if levels.days is some(days) {
+    and if thresholds.days is some(days) {
       forecast.keeps_days(state, name, sample, limits.settlement, days)
     }
 }
 
 spec fn span_keeps(
-  levels: AlertLevels,
+  thresholds: Thresholds,
   state: State,
   near: Station,
   far: Station,
   at: Moment,
 ) -> Bool {
   seen = leaning.seen(state, Pair { near: near.marker, far: far.marker }, at) else return true
-  if levels.tilt is some(level) {
-    walls.keeps_tilt(seen.differential, near, far, level)
+  if thresholds.tilt is some(threshold) {
+    walls.keeps_tilt(seen.differential, near, far, threshold)
   } else {
     true
   }
 }
 
-spec fn building_keeps(levels: AlertLevels, state: State, building: Name, at: Moment) -> Bool {
+spec fn building_keeps(thresholds: Thresholds, state: State, building: Name, at: Moment) -> Bool {
   (every name: Name {
-    if history.is_watched(state, name, building) { marker_keeps(levels, state, name, building, at) }
+    if history.is_watched(state, name, building) {
+      marker_keeps(thresholds, state, name, building, at)
+    }
   })
     and every name: Name {
       if state.walls.row(name) is some(wall) and wall.building == building {
         every i, near in wall.stations {
           every j, far in wall.stations {
-            if walls.is_span(wall, i, j) { span_keeps(levels, state, near, far, at) }
+            if walls.is_span(wall, i, j) { span_keeps(thresholds, state, near, far, at) }
           }
         }
       }
     }
 }
 
-// Nothing is over the levels that are in force at this time, or due sooner than they allow.
-pub spec fn is_within_levels(state: State, at: Moment) -> Bool {
-  every building: Name, levels: AlertLevels {
-    if alerts.are_in_force(levels, state, building, at) {
-      building_keeps(levels, state, building, at)
+// Nothing is over the thresholds that are in force at this time, or due sooner than they allow.
+pub spec fn is_within_thresholds(state: State, at: Moment) -> Bool {
+  every building: Name, thresholds: Thresholds {
+    if alerts.are_in_force(thresholds, state, building, at) {
+      building_keeps(thresholds, state, building, at)
     }
   }
 }
 
-// Levels only ever decide between `safe` and `alert`. `counts` says whether the round is usable and
-// recent.
+// Thresholds only ever decide between `safe` and `alert`. `counts` says whether the round is usable
+// and recent.
 pub spec fn is_judged(judged: Verdict, counts: Bool, state: State, at: Moment) -> Bool {
   (judged is :safe | :alert) == (counts and is_within_limits(state, at))
-    and if judged is :safe | :alert { (judged is :safe) == is_within_levels(state, at) }
+    and if judged is :safe | :alert { (judged is :safe) == is_within_thresholds(state, at) }
 }
 
 // A round is recorded as safe exactly when it's usable and leaves the site within its limits and
-// its levels.
+// its thresholds.
 pub spec fn new_rounds_are_judged(before: State, after: State) -> Bool {
   every at: Moment {
     if before.rounds.row(at) is none and after.rounds.row(at) is some(round) {

@@ -10,8 +10,8 @@ import ./protocol { Setup }
 import ./rejection { reject }
 import ./settlement { Sample }
 import ./state {
-  AlertLevels, Building, Limits, Marker, no_stage, Reference, ReferenceChange, Stage, State,
-  Station, Wall,
+  Thresholds, Building, Limits, Marker, no_stage, Reference, ReferenceChange, Stage, State, Station,
+  Wall,
 }
 import ./units { Height, Name }
 import ./walls
@@ -74,22 +74,22 @@ pub fn apply(edit state: State, setup: Setup) {
     }
   }
 
-  // Levels stay as they were last given, until they're removed or their building or stage is
+  // Thresholds stay as they were last given, until they're removed or their building or stage is
   // retired.
   claim every building: Name, stage: Text {
     if succeeds {
-      state.alert_levels.row((building, stage)) == match setup {
-        :alert(name, during, levels) if name == building and during == stage => some(levels)
+      state.thresholds.row((building, stage)) == match setup {
+        :alert(name, during, thresholds) if name == building and during == stage => some(thresholds)
         :unalert(name, during) if name == building and during == stage => none
         :retire(name) if name == building or name == stage => none
-        else => (old state).alert_levels.row((building, stage))
+        else => (old state).thresholds.row((building, stage))
       }
     }
   }
 
   // Giving or removing them changes nothing else.
   claim if setup is :alert(_, _, _) | :unalert(_, _) {
-    identical(state, State { ..old state, alert_levels: state.alert_levels })
+    identical(state, State { ..old state, thresholds: state.thresholds })
   }
 
   // What the rounds found of a reference stands, until it's retired or given another height.
@@ -111,8 +111,8 @@ pub fn apply(edit state: State, setup: Setup) {
     :replace(marker, at) => replace_marker(edit state, marker, at)
     :unreplace(marker, at) => withdraw_replacement(edit state, marker, at)
     :discard(marker, at) => discard_reading(edit state, marker, at)
-    :alert(building, stage, levels) => set_levels(edit state, building, stage, levels)
-    :unalert(building, stage) => set_levels(edit state, building, stage, none)
+    :alert(building, stage, thresholds) => set_thresholds(edit state, building, stage, thresholds)
+    :unalert(building, stage) => set_thresholds(edit state, building, stage, none)
     :retire(name) => retire(edit state, name)
   }
 }
@@ -186,21 +186,21 @@ fn set_stage(edit state: State, stage: Stage) {
   if state.stages.size() > max_stages { fail reject(:full, "stages") }
 }
 
-fn set_levels(edit state: State, building: Name, stage: Text, levels: AlertLevels?) {
+fn set_thresholds(edit state: State, building: Name, stage: Text, thresholds: Thresholds?) {
   if state.buildings.get(building)?.is_retired != false { fail reject(:missing, building) }
   if stage != no_stage and state.stage_named(stage) is none { fail reject(:missing, stage) }
 
-  if levels is some(given) {
-    state.alert_levels.put((building, stage), given)
+  if thresholds is some(given) {
+    state.thresholds.put((building, stage), given)
   } else {
-    state.alert_levels.remove((building, stage))
+    state.thresholds.remove((building, stage))
   }
 }
 
-// Drops the levels of the building or the stage that has this name.
-fn forget_levels(edit state: State, name: Name) {
-  for (building, stage) in state.alert_levels.all().keys() {
-    if building == name or stage == name { state.alert_levels.remove((building, stage)) }
+// Drops the thresholds of the building or the stage that has this name.
+fn forget_thresholds(edit state: State, name: Name) {
+  for (building, stage) in state.thresholds.all().keys() {
+    if building == name or stage == name { state.thresholds.remove((building, stage)) }
   }
 }
 
@@ -306,7 +306,7 @@ fn put_samples(edit samples: Samples, name: Name, fresh: [Sample]) {
 fn retire(edit state: State, name: Name) {
   claim if succeeds and history.is_consistent(old state) { history.is_consistent(state) }
 
-  forget_levels(edit state, name)
+  forget_thresholds(edit state, name)
   if state.references.has(name) { return state.references.remove(name) }
   if state.walls.has(name) { return state.walls.remove(name) }
   if state.stage_named(name) is some(stage) { return state.stages.remove(stage.start) }

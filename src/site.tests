@@ -90,18 +90,18 @@ test "any command can be sent again after a round, and changes nothing" {
   }
 }
 
-// ## Alert levels
+// ## Thresholds
 
-const levels = "settlement=5 rate=- tilt=0.5 days=7"
+const thresholds = "settlement=5 rate=- tilt=0.5 days=7"
 
-fn stages_with_levels(edit site: Bench, building: Str) -> List<Text> {
+fn stages_with_thresholds(edit site: Bench, building: Str) -> List<Text> {
   site.report("ALERTS {building}").map(line => Text(line.words().list()[1]))
 }
 
-test "levels are listed in order of time, and each ALERT replaces all four" {
+test "thresholds are listed in order of time, and each ALERT replaces all four" {
   var site = Bench(Plan { markers: "" })
   site.set_up(["STAGE dig {on_day(1)} 3", "STAGE cut {on_day(2)} 6", "STAGE raft {on_day(3)} 9"])
-  site.set_up(["ALERT b cut {levels}", "ALERT b dig {levels}", "ALERT b - {levels}"])
+  site.set_up(["ALERT b cut {thresholds}", "ALERT b dig {thresholds}", "ALERT b - {thresholds}"])
   site.set_up(["ALERT b dig settlement=- rate=0 tilt=- days=365"])
   expect site.report("ALERTS b") == [
     "levels - settlement=5.00 rate=- tilt=0.50 days=7",
@@ -110,38 +110,38 @@ test "levels are listed in order of time, and each ALERT replaces all four" {
   ]
 
   site.set_up(["STAGE dig {on_day(4)} 3", "BUILDING b settlement=1 rate=1 tilt=1"])
-  expect stages_with_levels(edit site, "b") == ["-", "cut", "dig"]
+  expect stages_with_thresholds(edit site, "b") == ["-", "cut", "dig"]
   site.set_up(["UNALERT b cut", "UNALERT b cut", "UNALERT b raft", "UNALERT b -"])
-  expect stages_with_levels(edit site, "b") == ["dig"]
+  expect stages_with_thresholds(edit site, "b") == ["dig"]
 }
 
-test "levels don't come back with a stage or a building that was retired" {
+test "thresholds don't come back with a stage or a building that was retired" {
   var site = Bench(Plan { markers: "" })
   site.set_up(["BUILDING c {bench.limits}", "STAGE dig {on_day(1)} 3", "STAGE cut {on_day(2)} 6"])
   for building in ["b", "c"] {
-    for stage in ["-", "dig", "cut"] { site.set_up(["ALERT {building} {stage} {levels}"]) }
+    for stage in ["-", "dig", "cut"] { site.set_up(["ALERT {building} {stage} {thresholds}"]) }
   }
 
   site.set_up(["RETIRE dig", "STAGE dig {on_day(1)} 3"])
-  expect stages_with_levels(edit site, "b") == ["-", "cut"]
+  expect stages_with_thresholds(edit site, "b") == ["-", "cut"]
 
   site.set_up(["RETIRE b"])
-  expect site.send("ALERT b - {levels}") == "ERR missing b"
+  expect site.send("ALERT b - {thresholds}") == "ERR missing b"
   expect site.send("UNALERT b -") == "ERR missing b"
   expect site.send("ALERTS b") == "OK 0"
 
   site.set_up(["BUILDING b {bench.limits}", "MARKER T c"])
   expect site.send("RETIRE c") == "ERR needed T"
   expect site.send("ALERTS b") == "OK 0"
-  expect stages_with_levels(edit site, "c") == ["-", "cut"]
+  expect stages_with_thresholds(edit site, "c") == ["-", "cut"]
 }
 
-test "levels that are malformed, or for something unknown, are refused" {
+test "thresholds that are malformed, or for something unknown, are refused" {
   var site = Bench(Plan { markers: "A" })
   for (request, reply) in [
-    ("ALERT z y {levels}", "missing z"),
-    ("ALERT b y {levels}", "missing y"),
-    ("ALERT b A {levels}", "missing A"),
+    ("ALERT z y {thresholds}", "missing z"),
+    ("ALERT b y {thresholds}", "missing y"),
+    ("ALERT b A {thresholds}", "missing A"),
     ("UNALERT z y", "missing z"),
     ("UNALERT b y", "missing y"),
     ("ALERTS z", "missing z"),

@@ -10,8 +10,8 @@ import ./walls
 // The largest figure of its kind, up or down, and the marker or span that has it.
 pub data Peak { value: Mm, subject: Text }
 
-// A limit or a level that was passed, as the first and last rounds to say so reported it. The worst
-// is the earliest on a tie.
+// A limit or a threshold that was passed, as the first and last rounds to say so reported it. The
+// worst is the earliest on a tie.
 pub data Alarm { first: Breach, last: Breach, worst: Breach }
 
 // The peaks are as of the stage's end, and only from what was measured during it.

@@ -29,8 +29,9 @@ pub ReferenceChange is store.Row { surveyed_height as "level" }
 // In millimeters, millimeters per day, and millimeters per meter.
 pub data Limits { settlement: Limit, rate: Limit, tilt: Limit }
 
-// When to warn that a limit is near. The first three are in the limits' units.
-pub data AlertLevels {
+// When to warn that a limit is near. The protocol calls these levels. The first three are in the
+// limits' units.
+pub data Thresholds {
   settlement: Limit? = none,
   rate: Limit? = none,
   tilt: Limit? = none,
@@ -83,7 +84,7 @@ pub data State {
   stages: store.Table<Moment, Stage> = store.Table(),
 
   // By building and stage. The stage may be `no_stage`.
-  alert_levels: store.Table<(Name, Text), AlertLevels> = store.Table(),
+  thresholds: store.Table<(Name, Text), Thresholds> = store.Table(),
 
   // Where the latest round got to with each span's markers, so the next needn't start again. It's
   // only a shortcut, and a missing row is worked out from the samples.
@@ -105,10 +106,10 @@ pub data State {
   old_rates: store.Table<(Name, Moment), OldRate, store.OnDisk> = store.Table(),
 
   breaches: Breaches = store.Table(),  // of limits
-  alerts: Breaches = store.Table(),    // of alert levels
+  alerts: Breaches = store.Table(),    // of thresholds
 }
 
-pub State is store.Tables
+pub State is store.Tables { thresholds as "alert_levels" }
 
 pub const database = saved_state.Database<State>.new()
 

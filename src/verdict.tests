@@ -156,9 +156,9 @@ test "a missing wall is listed before its building's unread markers, whatever th
 }
 
 test "retiring the last wall ends a safe status or an alert, but not the round's record" {
-  (level, verdict) = each(("1", "safe"), ("0", "alert"))
+  (threshold, verdict) = each(("1", "safe"), ("0", "alert"))
   var site = Bench()
-  site.set_up(["ALERT b - settlement={level} rate=- tilt=- days=-"])
+  site.set_up(["ALERT b - settlement={threshold} rate=- tilt=- days=-"])
   _ = site.round(on_day(1), "A=0 B=0")
   reply = site.round(on_day(2), "A=-1 B=0")
   expect reply.starts_with("OK {verdict} ")

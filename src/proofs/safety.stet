@@ -29,43 +29,44 @@ spec fn decides(span: Span, building: Figures, state: State, at: Moment) -> Bool
   }
 }
 
-// With nothing over a limit, they have no alerts exactly when the site is within its levels.
+// With nothing over a limit, they have no alerts exactly when the site is within its thresholds.
 pub proof fn alerts_decide(buildings: [Figures], state: State, at: Moment) {
   require history.nothing_is_orphaned(state), figures.cover_site(buildings, state)
   require every each in buildings { each.are_right(state, at) }
   claim if verdict.are_all_safe(buildings, at) {
-    is_within_levels(state, at) == every each in buildings { alerts.is_calm(state, each, at) }
+    is_within_thresholds(state, at) == every each in buildings { alerts.is_calm(state, each, at) }
   }
 
   if not verdict.are_all_safe(buildings, at) { return }
   prove every each in buildings {
-    every levels: AlertLevels {
-      alerts.keeps_levels(state, each, levels) == building_keeps(levels, state, each.name, at)
+    every thresholds: Thresholds {
+      alerts.keeps_thresholds(state, each, thresholds)
+        == building_keeps(thresholds, state, each.name, at)
     }
   } by {
-    levels_decide(levels, each, state, at)
+    thresholds_decide(thresholds, each, state, at)
   }
 }
 
-proof fn levels_decide(levels: AlertLevels, building: Figures, state: State, at: Moment) {
+proof fn thresholds_decide(thresholds: Thresholds, building: Figures, state: State, at: Moment) {
   require building.are_whole(state, false), building.are_right(state, at)
   require verdict.keeps_limits(building), verdict.was_all_measured(building, at)
-  claim alerts.keeps_levels(state, building, levels)
-    == building_keeps(levels, state, building.name, at)
+  claim alerts.keeps_thresholds(state, building, thresholds)
+    == building_keeps(thresholds, state, building.name, at)
 }
 
 // What a round records of itself makes no difference to what's on alert.
 pub proof fn records_change_no_alert(was: State, now: State, at: Moment) {
   require identical(now.samples, was.samples), identical(now.markers, was.markers)
   require identical(now.buildings, was.buildings), identical(now.walls, was.walls)
-  require identical(now.stages, was.stages), identical(now.alert_levels, was.alert_levels)
-  claim is_within_levels(now, at) == is_within_levels(was, at)
+  require identical(now.stages, was.stages), identical(now.thresholds, was.thresholds)
+  claim is_within_thresholds(now, at) == is_within_thresholds(was, at)
 
   prove every name: Name, last: Sample, trend: Mm? {
     steps.is_trend(trend, last, now, name) == steps.is_trend(trend, last, was, name)
   }
 
-  prove every building: Name, levels: AlertLevels {
-    building_keeps(levels, now, building, at) == building_keeps(levels, was, building, at)
+  prove every building: Name, thresholds: Thresholds {
+    building_keeps(thresholds, now, building, at) == building_keeps(thresholds, was, building, at)
   }
 }
