@@ -4,7 +4,7 @@
 // has the same offset, the instrument's shift, wherever the instrument stands.
 part proofs/datum
 
-import ./units { Height, Level, Mm, Offset, Tolerance }
+import ./units { Height, Elevation, Mm, Offset, Tolerance }
 
 pub const min_agreeing = 3
 
@@ -131,9 +131,9 @@ fn Sighting.lies_within(self, low: Mm, high: Mm) -> Bool {
 // One reading of a round. An anchor is a reading of a trusted reference that agrees.
 pub data Shot { height: Height, is_anchor: Bool }
 
-// Returns the level of each shot, in the order that they were measured. The instrument could have
-// been bumped before the first anchor or after the last, so those shots have none.
-pub fn levels(shots: [Shot], shift: Offset) -> List<Level?> {
+// Returns the elevation of each shot, in the order that they were measured. The instrument could
+// have been bumped before the first anchor or after the last, so those shots have none.
+pub fn elevations(shots: [Shot], shift: Offset) -> List<Elevation?> {
   claim result.size == shots.size
   claim every i in 0..shots.size {
     (result[i] is not none)
@@ -141,7 +141,7 @@ pub fn levels(shots: [Shot], shift: Offset) -> List<Level?> {
   }
 
   claim every i in 0..shots.size {
-    if result[i] is some(level) { level + shift == shots[i].height }
+    if result[i] is some(elevation) { elevation + shift == shots[i].height }
   }
 
   first = shots.find_where(shot => shot.is_anchor) else return List.filled(shots.size, none)

@@ -4,18 +4,20 @@ import server/store
 import ./history
 import ./leaning
 import ./state { State }
-import ./units { Level, Mm, Name }
+import ./units { Elevation, Mm, Name }
 
 // The far marker is the one that's further along the wall.
 pub data Pair { near: Name, far: Name }
 
 pub Pair is Ordered
 
-// The two markers' levels in a round that measured both.
-pub data Levels { at: Moment, near: Level, far: Level }
+// The two markers' elevations in a round that measured both.
+pub data Elevations { at: Moment, near: Elevation, far: Elevation }
 
 // The differential is how much more the far marker had been seen to sink by that round.
-pub data Comparison { levels: Levels, differential: Mm }
+pub data Comparison { elevations: Elevations, differential: Mm }
+
+pub Comparison is store.Row { elevations as "levels" }
 
 // The comparison at the last round, through a time, that measured both markers.
 pub data Progress { through: Moment, comparison: Comparison? }
@@ -23,44 +25,48 @@ pub data Progress { through: Moment, comparison: Comparison? }
 pub type Saved = store.Table<Pair, Progress>
 
 // `replacements` has the times when either marker was replaced.
-fn next_comparison(previous: Comparison?, levels: Levels, replacements: [Moment]) -> Comparison {
-  claim result.levels == levels
+fn next_comparison(
+  previous: Comparison?,
+  elevations: Elevations,
+  replacements: [Moment],
+) -> Comparison {
+  claim result.elevations == elevations
   claim if previous is none { result.differential == 0 }
   claim if previous is some(last) {
-    if any time in replacements { last.levels.at < time <= levels.at } {
+    if any time in replacements { last.elevations.at < time <= elevations.at } {
       result.differential == last.differential
     } else {
       result.differential - last.differential
-        == (last.levels.far - levels.far) - (last.levels.near - levels.near)
+        == (last.elevations.far - elevations.far) - (last.elevations.near - elevations.near)
     }
   }
 
   // Sinking evenly never makes a wall lean, and never straightens one.
   claim if previous is some(last)
-      and last.levels.far - levels.far == last.levels.near - levels.near {
+      and last.elevations.far - elevations.far == last.elevations.near - elevations.near {
     result.differential == last.differential
   }
 
-  claim leaning.as_seen(result) == leaning.step(leaning.as_seen(previous), levels, replacements)
+  claim leaning.as_seen(result) == leaning.step(leaning.as_seen(previous), elevations, replacements)
 
-  last = previous else return Comparison { levels, differential: 0 }
-  if replacements.any(time => last.levels.at < time <= levels.at) {
-    return Comparison { ..last, levels }
+  last = previous else return Comparison { elevations, differential: 0 }
+  if replacements.any(time => last.elevations.at < time <= elevations.at) {
+    return Comparison { ..last, elevations }
   }
 
-  change = (levels.near - levels.far) - (last.levels.near - last.levels.far)
-  Comparison { levels, differential: last.differential + change }
+  change = (elevations.near - elevations.far) - (last.elevations.near - last.elevations.far)
+  Comparison { elevations, differential: last.differential + change }
 }
 
 // Between replacements, leaving out a round makes no difference to a later one.
 pub proof fn rounds_can_be_skipped(
   first: Comparison,
-  middle: Levels,
-  last: Levels,
+  middle: Elevations,
+  last: Elevations,
   replacements: [Moment],
 ) {
-  require first.levels.at <= middle.at <= last.at
-  require every time in replacements { not (first.levels.at < time <= last.at) }
+  require first.elevations.at <= middle.at <= last.at
+  require every time in replacements { not (first.elevations.at < time <= last.at) }
   claim next_comparison(next_comparison(first, middle, replacements), last, replacements)
     == next_comparison(first, last, replacements)
 }
@@ -80,22 +86,22 @@ pub fn compare(state: State, pair: Pair, at: Moment, earlier: Progress?) -> Prog
   claim if can_start_from(state, pair, earlier) { leaning.is_right(result, state, pair) }
 
   var known = state.progress.get(pair) else earlier
-  if known?.comparison?.levels.at is some(latest) and latest > at { known = earlier }
+  if known?.comparison?.elevations.at is some(latest) and latest > at { known = earlier }
 
   replacements = state.replacements_of(pair.near) + state.replacements_of(pair.far)
   spec is_sound = can_start_from(state, pair, earlier)
   var comparison = known?.comparison, through = known?.through
-  while first_levels(state, pair, through, at) is some(first) {
+  while first_elevations(state, pair, through, at) is some(first) {
     invariant if is_sound {
       leaning.as_seen(comparison)
         == leaning.seen_through(through, state.samples, pair, replacements)
     }
 
-    invariant if is_sound and comparison is some(it) { it.levels.at <= at }
+    invariant if is_sound and comparison is some(it) { it.elevations.at <= at }
 
     next_replacement = replacements.filter(time => first.at < time <= at).min()
     end = if next_replacement is some(time) { time - 1us } else { at }
-    last = last_levels(state, pair, end) else panic("both were measured at `first`")
+    last = last_elevations(state, pair, end) else panic("both were measured at `first`")
 
     proof if is_sound {
       leaning.takes_one_step(through, first, state.samples, pair, replacements)
@@ -116,7 +122,9 @@ pub fn compare(state: State, pair: Pair, at: Moment, earlier: Progress?) -> Prog
 
 // Whether the progress counted a round that a marker's replacement or discard at this time changes.
 fn Progress.is_spoiled(self, pair: Pair, marker: Name, at: Moment) -> Bool {
-  (pair.near == marker or pair.far == marker) and @comparison is some(last) and last.levels.at >= at
+  (pair.near == marker or pair.far == marker)
+    and @comparison is some(last)
+    and last.elevations.at >= at
 }
 
 pub spec fn has_forgotten(was: Saved, now: Saved, marker: Name, at: Moment) -> Bool {
@@ -145,18 +153,18 @@ pub fn forget_from(edit saved: Saved, marker: Name, at: Moment) {
 
 // Finds the first round after `after` and through `end` that measured both markers. Each marker
 // skips to the other's next sample, so a long gap costs no more than a short one.
-fn first_levels(state: State, pair: Pair, after: Moment?, end: Moment) -> Levels? {
+fn first_elevations(state: State, pair: Pair, after: Moment?, end: Moment) -> Elevations? {
   claim if history.is_filed_by_time(state.samples) and result is some(it) {
     leaning.is_after(it.at, after)
       and it.at <= end
-      and leaning.levels_at(state.samples, pair, it.at) == it
+      and leaning.elevations_at(state.samples, pair, it.at) == it
   }
 
   claim if history.is_filed_by_time(state.samples) {
     every time: Moment {
       if leaning.is_after(time, after)
           and time <= end
-          and leaning.levels_at(state.samples, pair, time) is not none {
+          and leaning.elevations_at(state.samples, pair, time) is not none {
         result is some(it) and it.at <= time
       }
     }
@@ -168,7 +176,7 @@ fn first_levels(state: State, pair: Pair, after: Moment?, end: Moment) -> Levels
     invariant if history.is_filed_by_time(state.samples) {
       leaning.is_after(at, after) and every time: Moment {
         if leaning.is_after(time, after) and time < at {
-          leaning.levels_at(state.samples, pair, time) is none
+          leaning.elevations_at(state.samples, pair, time) is none
         }
       }
     }
@@ -176,18 +184,22 @@ fn first_levels(state: State, pair: Pair, after: Moment?, end: Moment) -> Levels
     near = try state.first_sample_from(pair.near, at)
     far = try state.first_sample_from(pair.far, near.at)
     at = far.at
-    if near.at == at <= end { return Levels { at, near: near.level, far: far.level } }
+    if near.at == at <= end {
+      return Elevations { at, near: near.elevation, far: far.elevation }
+    }
   }
 
   none
 }
 
 // Finds the last round through `end` that measured both markers, in the same way.
-fn last_levels(state: State, pair: Pair, end: Moment) -> Levels? {
+fn last_elevations(state: State, pair: Pair, end: Moment) -> Elevations? {
   claim if history.is_filed_by_time(state.samples) and result is some(it) {
-    it.at <= end and leaning.levels_at(state.samples, pair, it.at) == it and every time: Moment {
-      if it.at < time <= end { leaning.levels_at(state.samples, pair, time) is none }
-    }
+    it.at <= end
+      and leaning.elevations_at(state.samples, pair, it.at) == it
+      and every time: Moment {
+        if it.at < time <= end { leaning.elevations_at(state.samples, pair, time) is none }
+      }
   }
 
   var at = end
@@ -195,13 +207,15 @@ fn last_levels(state: State, pair: Pair, end: Moment) -> Levels? {
     // No round that was skipped measured both.
     invariant if history.is_filed_by_time(state.samples) {
       at <= end and every time: Moment {
-        if at < time <= end { leaning.levels_at(state.samples, pair, time) is none }
+        if at < time <= end { leaning.elevations_at(state.samples, pair, time) is none }
       }
     }
 
     near = try state.sample_as_of(pair.near, at)
     far = try state.sample_as_of(pair.far, near.at)
     at = far.at
-    if near.at == at { return Levels { at, near: near.level, far: far.level } }
+    if near.at == at {
+      return Elevations { at, near: near.elevation, far: far.elevation }
+    }
   }
 }

@@ -215,7 +215,7 @@ test "a forecast is the slow model's, and a new marker's first reading doesn't c
 
     height -= Mm.units(visit.sinks)
     _ = site.round(at, "A={height}")
-    slow.rounds.push(Round { at, is_usable: true, levels: Map.of_pairs([("A", height)]) })
+    slow.rounds.push(Round { at, is_usable: true, elevations: Map.of_pairs([("A", height)]) })
     match visit.then {
       :nothing => {}
       :catch_up => {

@@ -270,7 +270,7 @@ fn Sight.shows(self, point: Point) -> Bool {
 fn Trial.send_round(edit self, turn: Turn) {
   bump = Mm.units(turn.bump)
   is_usable = turn.sight is not :sees_two_references
-  var round = Round { at: @site.now, is_usable, levels: Map() }, ignored = 0
+  var round = Round { at: @site.now, is_usable, elevations: Map() }, ignored = 0
   var readings: List<Text> = ["R1={@references[0] + bump}"]
   for i, point in Point.all {
     @heights[i] -= Mm.units(turn.sinks[i])
@@ -279,7 +279,7 @@ fn Trial.send_round(edit self, turn: Turn) {
     if @model.markers[i].is_retired {
       ignored += 1
     } else if is_usable {
-      round.levels[point.name] = @heights[i]
+      round.elevations[point.name] = @heights[i]
     }
   }
 
@@ -290,7 +290,7 @@ fn Trial.send_round(edit self, turn: Turn) {
   if turn.sight is :repeats(point, place, off_by) {
     height = @heights[Int(point)] + bump + Mm.units(off_by)
     readings.insert(place % (readings.size + 1), "{point.name}={height}")
-    _ = round.levels.swap_remove(point.name)
+    _ = round.elevations.swap_remove(point.name)
     if @model.markers[Int(point)].is_retired { ignored += 1 }
   }
 
@@ -330,13 +330,14 @@ fn Trial.check_status(edit self) {
 fn Trial.check_progress(self) {
   for (pair, progress) in @site.state.progress.all().to_list() {
     expect @model.latest() == progress.through
-    saved = progress.comparison.map(it => (it.levels.at, it.differential))
+    saved = progress.comparison.map(it => (it.elevations.at, it.differential))
     lean = @model.lean(pair.near, pair.far, progress.through)
     expect saved == lean.map(it => (it.at, it.differential))
 
-    levels = progress.comparison?.levels else continue
-    round = @model.rounds.first_where(it => it.at == levels.at) else panic("it has a lean")
-    expect (levels.near, levels.far) == (round.levels[pair.near], round.levels[pair.far])
+    elevations = progress.comparison?.elevations else continue
+    round = @model.rounds.first_where(it => it.at == elevations.at) else panic("it has a lean")
+    expect (elevations.near, elevations.far)
+      == (round.elevations[pair.near], round.elevations[pair.far])
   }
 }
 
@@ -359,7 +360,7 @@ fn Trial.check_history(edit self, marker: Str) {
     }
 
     @accelerations[(marker, sample.at)] = acceleration
-    position = "level={sample.level} settlement={sample.settlement}"
+    position = "level={sample.elevation} settlement={sample.settlement}"
     stage =
       "stage={@model.stage_at(sample.at)}{if sample.is_replacement { " replaced" } else { "" }}"
     expect lines[n] == "sample {sample.at} {position} {@motion(marker, sample.at)} {stage}"

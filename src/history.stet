@@ -66,12 +66,12 @@ pub spec fn are_all_from(found: [Sample], samples: Samples, marker: Name, at: Mo
 
 // ## Settlement
 
-// The two tables have samples at the same times, with the same levels, except that any `dropped`
-// one is gone.
-pub spec fn have_same_levels(was: Samples, now: Samples, dropped: (Name, Moment)?) -> Bool {
+// The two tables have samples at the same times, with the same elevations, except that any
+// `dropped` one is gone.
+pub spec fn have_same_elevations(was: Samples, now: Samples, dropped: (Name, Moment)?) -> Bool {
   every marker: Name, at: Moment {
-    now.row((marker, at))?.level
-      == if dropped == (marker, at) { none } else { was.row((marker, at))?.level }
+    now.row((marker, at))?.elevation
+      == if dropped == (marker, at) { none } else { was.row((marker, at))?.elevation }
   }
 }
 
@@ -82,7 +82,8 @@ pub spec fn follows(sample: Sample, previous: Sample?, replaced: [Moment]) -> Bo
   if any time in replaced { last.at < time <= sample.at } {
     sample.is_replacement and sample.settlement == last.settlement
   } else {
-    not sample.is_replacement and sample.settlement + sample.level == last.settlement + last.level
+    not sample.is_replacement
+      and sample.settlement + sample.elevation == last.settlement + last.elevation
   }
 }
 

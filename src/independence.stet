@@ -1,6 +1,6 @@
 // What a figure can depend on. Only claims use this.
 //
-// `site.apply` claims that a discard takes away one level and changes no other. So its marker's
+// `site.apply` claims that a discard takes away one elevation and changes no other. So its marker's
 // figures are then those of a site that never took the reading, and the other markers', and those
 // of the spans between them, are as they were.
 import ./differential { Pair }
@@ -12,15 +12,15 @@ import ./state { State }
 import ./steps
 import ./units { Limit, Mm, Name }
 
-// On both sites, the marker has the same levels and replacements. Anything else may differ.
+// On both sites, the marker has the same elevations and replacements. Anything else may differ.
 spec fn reads_alike(one: State, other: State, marker: Name) -> Bool {
   history.samples_are_right(one) and history.samples_are_right(other) and every at: Moment {
-    one.samples.row((marker, at))?.level == other.samples.row((marker, at))?.level
+    one.samples.row((marker, at))?.elevation == other.samples.row((marker, at))?.elevation
       and history.replacements(one, marker).has(at) == history.replacements(other, marker).has(at)
   }
 }
 
-// A marker's settlement, rate and trend depend only on its own levels and replacements.
+// A marker's settlement, rate and trend depend only on its own elevations and replacements.
 pub proof fn a_marker_goes_by_its_own_readings(
   one: State,
   other: State,

@@ -1,31 +1,31 @@
 // What a span's figures have to be, going through its whole history. Only claims use this.
 part proofs/leaning
 
-import ./differential { Comparison, Levels, Pair, Progress }
+import ./differential { Comparison, Elevations, Pair, Progress }
 import ./history { Samples }
 import ./state { State }
 import ./units { Name }
 
 // The differential is in hundredths of a millimeter.
-pub spec data Seen { levels: Levels, differential: Int }
+pub spec data Seen { elevations: Elevations, differential: Int }
 
-// The two markers' levels at this time, if a round then measured both.
-pub spec fn levels_at(samples: Samples, pair: Pair, at: Moment) -> Levels? {
+// The two markers' elevations at this time, if a round then measured both.
+pub spec fn elevations_at(samples: Samples, pair: Pair, at: Moment) -> Elevations? {
   near = try samples.row((pair.near, at))
   far = try samples.row((pair.far, at))
-  Levels { at, near: near.level, far: far.level }
+  Elevations { at, near: near.elevation, far: far.elevation }
 }
 
-pub spec fn gap(levels: Levels) -> Int { levels.near.units - levels.far.units }
+pub spec fn gap(elevations: Elevations) -> Int { elevations.near.units - elevations.far.units }
 
 // The differential starts at zero, stands still across a replacement, and otherwise changes by how
 // much more the far marker sank.
-pub spec fn step(previous: Seen?, levels: Levels, replaced: [Moment]) -> Seen {
-  last = previous else return Seen { levels, differential: 0 }
-  if any time in replaced { last.levels.at < time <= levels.at } {
-    Seen { levels, differential: last.differential }
+pub spec fn step(previous: Seen?, elevations: Elevations, replaced: [Moment]) -> Seen {
+  last = previous else return Seen { elevations, differential: 0 }
+  if any time in replaced { last.elevations.at < time <= elevations.at } {
+    Seen { elevations, differential: last.differential }
   } else {
-    Seen { levels, differential: last.differential + gap(levels) - gap(last.levels) }
+    Seen { elevations, differential: last.differential + gap(elevations) - gap(last.elevations) }
   }
 }
 
@@ -35,18 +35,18 @@ pub spec fn seen_by(at: Moment, samples: Samples, pair: Pair, replaced: [Moment]
 
   decreases at.micros() + (1 << 59)
   claim if result is some(it) {
-    it.levels.at <= at and levels_at(samples, pair, it.levels.at) == it.levels
+    it.elevations.at <= at and elevations_at(samples, pair, it.elevations.at) == it.elevations
   }
 
   claim every time: Moment {
-    if time <= at and levels_at(samples, pair, time) is not none {
-      result is some(it) and time <= it.levels.at
+    if time <= at and elevations_at(samples, pair, time) is not none {
+      result is some(it) and time <= it.elevations.at
     }
   }
 
   previous = if at - 1us < at { seen_by(at - 1us, samples, pair, replaced) } else { none }
-  levels = levels_at(samples, pair, at) else return previous
-  step(previous, levels, replaced)
+  elevations = elevations_at(samples, pair, at) else return previous
+  step(previous, elevations, replaced)
 }
 
 pub spec fn replacements(state: State, pair: Pair) -> [Moment] {
@@ -59,7 +59,7 @@ pub spec fn seen(state: State, pair: Pair, at: Moment) -> Seen? {
 
 pub spec fn as_seen(comparison: Comparison?) -> Seen? {
   it = try comparison
-  Seen { levels: it.levels, differential: it.differential.units }
+  Seen { elevations: it.elevations, differential: it.differential.units }
 }
 
 pub spec fn is_right(progress: Progress, state: State, pair: Pair) -> Bool {
@@ -99,7 +99,7 @@ spec fn sinks_with(state: State, marker: Name, sunk: fn(Moment) -> Int) -> Bool 
         and state.samples.row((marker, from)) is some(first)
         and state.samples.row((marker, to)) is some(last)
         and not any time in history.replacements(state, marker) { from < time <= to } {
-      first.level.units - last.level.units == sunk(to) - sunk(from)
+      first.elevation.units - last.elevation.units == sunk(to) - sunk(from)
     }
   }
 }
@@ -111,7 +111,7 @@ pub proof fn replacing_keeps_the_tilt(state: State, pair: Pair, replaced_at: Mom
     or history.replacements(state, pair.far).has(replaced_at)
   require replaced_at - 1us < replaced_at <= at
   require every time: Moment {
-    if replaced_at <= time < at { levels_at(state.samples, pair, time) is none }
+    if replaced_at <= time < at { elevations_at(state.samples, pair, time) is none }
   }
 
   claim (seen(state, pair, at)?.differential else 0)

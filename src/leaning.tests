@@ -176,7 +176,7 @@ test "every wall figure comes from the rounds that measured both markers" (turns
 // The building sinks, a marker may be replaced by one at another height, and then there's a round.
 data EvenTurn { sinks: u8, replaced: (MarkerIndex, i8)?, is_told_late: Bool, hidden: Hidden }
 
-fn is_level(edit site: Bench, at: Moment) -> Bool {
+fn has_no_tilt(edit site: Bench, at: Moment) -> Bool {
   shown(edit site, at, ["differential", "tilt"]).all(figures => figures is "0.00 0.00" | "- -")
 }
 
@@ -193,11 +193,11 @@ test "a building that sinks evenly never shows a tilt" (turns: List<EvenTurn>) {
     }
 
     _ = send_round(edit site, at, heights, turn.hidden)
-    if untold.is_empty() { expect is_level(edit site, at) }
+    if untold.is_empty() { expect has_no_tilt(edit site, at) }
   }
 
   for request in untold { site.set_up([request]) }
-  for n in 0..turns.size { expect is_level(edit site, on_day(1) + 1h * n) }
+  for n in 0..turns.size { expect has_no_tilt(edit site, on_day(1) + 1h * n) }
 }
 
 test "replacing a marker neither adds to a wall's tilt nor takes away from it" (

@@ -35,12 +35,13 @@ pub data Alarm {
   is_alert: Bool = false,
 }
 
-// `levels` has the true level of each marker that the round measured, until that's discarded.
-// `surveys` has the references that were added or given other heights before the next round.
+// `elevations` has the true elevation of each marker that the round measured, until that's
+// discarded. `surveys` has the references that were added or given other heights before the next
+// round.
 pub data Round {
   at: Moment,
   is_usable: Bool,
-  levels: Map<Text, Mm>,
+  elevations: Map<Text, Mm>,
   alarms: List<Alarm> = [],
   surveys: List<Survey> = [],
 }
@@ -86,24 +87,26 @@ fn Model.was_replaced(self, name: Str, after: Moment, through: Moment) -> Bool {
 pub fn Model.discard(edit self, name: Str, at: Moment) -> Bool {
   edit marker = @markers.first_where(it => it.name == name) else panic("the marker exists")
   for edit round in @rounds {
-    if round.at == at and round.levels.swap_remove(name) is not none { marker.discards.push(at) }
+    if round.at == at and round.elevations.swap_remove(name) is not none {
+      marker.discards.push(at)
+    }
   }
 
   marker.discards.has(at)
 }
 
-pub data Sample { at: Moment, level: Mm, settlement: Mm, is_replacement: Bool }
+pub data Sample { at: Moment, elevation: Mm, settlement: Mm, is_replacement: Bool }
 
 pub fn Model.samples(self, marker: Str, until: Moment) -> List<Sample> {
   var samples = List<Sample>()
   for round in @rounds {
     if round.at > until { break }
-    level = round.levels.get(marker) else continue
-    var sample = Sample { at: round.at, level, settlement: 0, is_replacement: false }
+    elevation = round.elevations.get(marker) else continue
+    var sample = Sample { at: round.at, elevation, settlement: 0, is_replacement: false }
     if samples.last() is some(last) {
       sample.is_replacement = @was_replaced(marker, last.at, round.at)
       sample.settlement = last.settlement
-      if not sample.is_replacement { sample.settlement += last.level - level }
+      if not sample.is_replacement { sample.settlement += last.elevation - elevation }
     }
 
     samples.push(sample)
@@ -160,7 +163,7 @@ pub fn trend(samples: [Sample]) -> Mm? {
     length = minutes(samples[n - 1].at, samples[n].at)
     counted = min(length, 7 * minutes_per_day - total)
     if counted < length { (sunk, parts) = (sunk * length, length) }
-    sunk += (samples[n - 1].level - samples[n].level).units * parts * counted / length
+    sunk += (samples[n - 1].elevation - samples[n].elevation).units * parts * counted / length
     total += counted
   }
 
@@ -191,13 +194,13 @@ pub fn Model.forecast_line(self, marker: Str, limit: Mm) -> Text {
 pub data Lean { at: Moment, differential: Mm }
 
 pub fn Model.lean(self, near: Str, far: Str, until: Moment) -> Lean? {
-  both = @rounds.filter(it => it.at <= until and it.levels.has(near) and it.levels.has(far))
+  both = @rounds.filter(it => it.at <= until and it.elevations.has(near) and it.elevations.has(far))
   var differential: Mm = 0
   for n in 1..both.size {
     (before, after) = (both[n - 1], both[n])
     if [near, far].any(name => @was_replaced(name, before.at, after.at)) { continue }
-    differential += before.levels[far] - after.levels[far]
-    differential -= before.levels[near] - after.levels[near]
+    differential += before.elevations[far] - after.elevations[far]
+    differential -= before.elevations[near] - after.elevations[near]
   }
 
   Lean { at: (try both.last()).at, differential }
@@ -332,7 +335,7 @@ pub fn Alarm.line(self) -> Text {
 
 // The watched markers that the round didn't measure.
 pub fn Model.unread(self, round: Round) -> List<Marker> {
-  @markers.filter(it => not it.is_retired and not round.levels.has(it.name))
+  @markers.filter(it => not it.is_retired and not round.elevations.has(it.name))
 }
 
 pub fn Model.is_unwalled(self, building: Str) -> Bool {

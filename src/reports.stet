@@ -236,7 +236,7 @@ fn marker_history(state: State, marker: Name, before: Moment?) -> List<Text> {
   latest.reversed().map(sample => {
     note = if sample.is_replacement { " replaced" } else { "" }
     motion = motion_fields(movement.at_sample(state, marker, sample))
-    position = "level={sample.level} settlement={sample.settlement}"
+    position = "level={sample.elevation} settlement={sample.settlement}"
     "sample {sample.at} {position} {motion} {stage_field(state, sample.at)}{note}"
   })
 }

@@ -14,28 +14,35 @@ import ./safety
 import ./settlement { Sample }
 import ./state { Breaches, Reading, Reference, Round, Standing, State }
 import ./survey { Named, Survey }
-import ./units { Level, Mm, Name, Offset, Tolerance }
+import ./units { Elevation, Mm, Name, Offset, Tolerance }
 import ./verdict { Breach }
 
 spec fn is_read_once(i: Int, readings: [Reading]) -> Bool {
   0 <= i < readings.size and every j, it in readings { j == i or it.point != readings[i].point }
 }
 
-// The samples at this time are just the readings that were given a level, of the watched markers
-// that were read once.
-spec fn has_samples(state: State, at: Moment, readings: [Reading], levels: [Level?]) -> Bool {
-  levels.size <= readings.size
-    and (every i, level in levels {
-      if level is not none
+// The samples at this time are just the readings that were given an elevation, of the watched
+// markers that were read once.
+spec fn has_samples(
+  state: State,
+  at: Moment,
+  readings: [Reading],
+  elevations: [Elevation?],
+) -> Bool {
+  elevations.size <= readings.size
+    and (every i, elevation in elevations {
+      if elevation is not none
           and state.markers.row(readings[i].point)?.is_retired == false
           and is_read_once(i, readings) {
-        state.samples.row((readings[i].point, at))?.level == level
+        state.samples.row((readings[i].point, at))?.elevation == elevation
       }
     })
     and every marker: Name {
       if state.samples.row((marker, at)) is some(sample) {
-        state.markers.row(marker)?.is_retired == false and any i, level in levels {
-          readings[i].point == marker and level == sample.level and is_read_once(i, readings)
+        state.markers.row(marker)?.is_retired == false and any i, elevation in elevations {
+          readings[i].point == marker
+            and elevation == sample.elevation
+            and is_read_once(i, readings)
         }
       }
     }
@@ -63,15 +70,17 @@ spec fn is_measured(
     else return shift is none
       and identical(now.samples, was.samples)
       and identical(now.references, was.references)
-  shift == found.shift and has_samples(now, at, readings, found.levels) and every it in references {
-    is_judged(
-      now.references.row(it.0),
-      it,
-      readings,
-      found.shift - tolerance,
-      found.shift + tolerance,
-    )
-  }
+  shift == found.shift
+    and has_samples(now, at, readings, found.elevations)
+    and every it in references {
+      is_judged(
+        now.references.row(it.0),
+        it,
+        readings,
+        found.shift - tolerance,
+        found.shift + tolerance,
+      )
+    }
 }
 
 // Judges a round and records it. If it's already recorded, this returns the same answer again, so
@@ -117,7 +126,7 @@ pub fn collect(edit state: State, at: Moment, readings: [Reading], tolerance: To
   var moved = List<Name>()
   if surveyed is some(found) {
     moved = judge_references(edit state.references, references, found, tolerance)
-    add_samples(edit state, at, readings, found.levels)
+    add_samples(edit state, at, readings, found.elevations)
   }
 
   proof if history.is_consistent(old state) { progress_is_kept(old state, state, at) }
@@ -195,16 +204,18 @@ fn judge_references(
   moved
 }
 
-fn add_samples(edit state: State, at: Moment, readings: [Reading], levels: [Level?]) {
-  require levels.size == readings.size
-  claim if has_samples(old state, at, readings, []) { has_samples(state, at, readings, levels) }
+fn add_samples(edit state: State, at: Moment, readings: [Reading], elevations: [Elevation?]) {
+  require elevations.size == readings.size
+  claim if has_samples(old state, at, readings, []) { has_samples(state, at, readings, elevations) }
   claim if is_ready(old state, at) { is_ready(state, at) and differ_only_at(old state, state, at) }
 
   // There's no telling which of a marker's two readings is right, so it gets no sample.
   repeated = repeated_points(readings)
-  for i, level in levels {
+  for i, elevation in elevations {
     point = readings[i].point
-    if level is some(known) and not repeated.has(point) { add_sample(edit state, point, at, known) }
+    if elevation is some(known) and not repeated.has(point) {
+      add_sample(edit state, point, at, known)
+    }
   }
 }
 
@@ -228,10 +239,10 @@ fn repeated_points(readings: [Reading]) -> Set<Name> {
   repeated
 }
 
-fn add_sample(edit state: State, point: Name, at: Moment, level: Level) {
+fn add_sample(edit state: State, point: Name, at: Moment, elevation: Elevation) {
   claim if state.markers.row(point)?.is_retired == false {
     (old state).samples.row((point, at)) is none
-      and state.samples.row((point, at))?.level == level
+      and state.samples.row((point, at))?.elevation == elevation
       and state.samples.differs_only_at(old state.samples, (point, at))
   } else {
     identical(state, old state)
@@ -243,7 +254,7 @@ fn add_sample(edit state: State, point: Name, at: Moment, level: Level) {
   previous = state.sample_before(point, at)
   state.samples.insert(
     (point, at),
-    settlement.next_sample(previous, at, level, marker.replacements),
+    settlement.next_sample(previous, at, elevation, marker.replacements),
   )
   proof if is_ready(old state, at) { sample_was_added(old state, state, point, at, previous) }
 }

@@ -1,18 +1,26 @@
 // Follows one marker from each usable reading to the next.
+import server/store
 import ./history
-import ./units { Level, Mm }
+import ./units { Elevation, Mm }
 
-// Settlement counts downward from the marker's first level, so heave is negative.
+// Settlement counts downward from the marker's first elevation, so heave is negative.
 pub data Sample {
   at: Moment,
-  level: Level,
+  elevation: Elevation,
   settlement: Mm,
   is_replacement: Bool = false,  // The marker was replaced since the sample before this one.
 }
 
+pub Sample is store.Row { elevation as "level" }
+
 // `replacements` has the times when a new marker was put in the old one's place.
-pub fn next_sample(previous: Sample?, at: Moment, level: Level, replacements: [Moment]) -> Sample {
-  claim result.at == at and result.level == level
+pub fn next_sample(
+  previous: Sample?,
+  at: Moment,
+  elevation: Elevation,
+  replacements: [Moment],
+) -> Sample {
+  claim result.at == at and result.elevation == elevation
   claim if previous is none { result.settlement == 0 }
 
   // A new marker carries forward the old one's settlement, at whatever height it was fixed.
@@ -21,21 +29,21 @@ pub fn next_sample(previous: Sample?, at: Moment, level: Level, replacements: [M
     if any time in replacements { last.at < time <= at } {
       result.settlement == last.settlement
     } else {
-      result.settlement + level == last.settlement + last.level
+      result.settlement + elevation == last.settlement + last.elevation
     }
   }
 
   claim history.follows(result, previous, replacements)
 
-  last = previous else return Sample { at, level, settlement: 0 }
+  last = previous else return Sample { at, elevation, settlement: 0 }
   if replacements.any(time => last.at < time <= at) {
-    return Sample { at, level, settlement: last.settlement, is_replacement: true }
+    return Sample { at, elevation, settlement: last.settlement, is_replacement: true }
   }
 
-  Sample { at, level, settlement: last.settlement + (last.level - level) }
+  Sample { at, elevation, settlement: last.settlement + (last.elevation - elevation) }
 }
 
-// Each keeps its time and its level, and follows from the one before it.
+// Each keeps its time and its elevation, and follows from the one before it.
 pub spec fn are_recalculated(
   fresh: [Sample],
   previous: Sample?,
@@ -44,7 +52,7 @@ pub spec fn are_recalculated(
 ) -> Bool {
   fresh.size == stale.size and every i, it in fresh {
     it.at == stale[i].at
-      and it.level == stale[i].level
+      and it.elevation == stale[i].elevation
       and history.follows(it, if i == 0 { previous } else { some(fresh[i - 1]) }, replacements)
   }
 }
@@ -55,7 +63,7 @@ pub fn recalculate(previous: Sample?, stale: [Sample], replacements: [Moment]) -
   var fresh = List<Sample>()
   for done, sample in stale {
     last = if done == 0 { previous } else { some(fresh[done - 1]) }
-    fresh.push(next_sample(last, sample.at, sample.level, replacements))
+    fresh.push(next_sample(last, sample.at, sample.elevation, replacements))
   }
 
   fresh

@@ -105,7 +105,7 @@ fn add_long_history(edit site: Bench) {
   for n in 0..=10_000 {
     at = on_day(n + 1)
     site.state.rounds.put(at, round)
-    site.state.samples.put(("A", at), Sample { at, level: Mm(-n), settlement: Mm(n) })
+    site.state.samples.put(("A", at), Sample { at, elevation: Mm(-n), settlement: Mm(n) })
   }
 
   site.now = on_day(10_001)

@@ -62,9 +62,9 @@ pub fn apply(edit state: State, setup: Setup) {
     }
   }
 
-  // A discard takes away that one sample, and no command touches any other's level.
+  // A discard takes away that one sample, and no command touches any other's elevation.
   claim if succeeds and history.is_consistent(old state) {
-    history.have_same_levels(old state.samples, state.samples, discarded_by(setup))
+    history.have_same_elevations(old state.samples, state.samples, discarded_by(setup))
   }
 
   claim every key: (Name, Moment) {
@@ -265,7 +265,7 @@ fn recalculate_from(
 
   claim if succeeds and history.is_consistent(old state) {
     history.is_consistent(state)
-      and history.have_same_levels(old state.samples, state.samples, dropped)
+      and history.have_same_elevations(old state.samples, state.samples, dropped)
   }
 
   var stale = state.samples_from(name, at, max_recalculated_samples) else fail reject(:old, "{at}")

@@ -134,13 +134,17 @@ pub State is saved_state.Stored {
 
     tx.guard_rule("a new round is later than all the others", rounds_are_in_order)
 
-    levels_are_fixed = after.samples.all_changes(before.samples, ((marker, at), was, now) => {
+    elevations_are_fixed = after.samples.all_changes(before.samples, ((marker, at), was, now) => {
       sample = now else return after.discards.has((marker, at))
       sample.at == at
-        and if was is some(it) { it.level == sample.level } else { not before.rounds.has(at) }
+        and if was is some(it) {
+          it.elevation == sample.elevation
+        } else {
+          not before.rounds.has(at)
+        }
     })
 
-    tx.guard_rule("a sample comes with its round, and keeps its level", levels_are_fixed)
+    tx.guard_rule("a sample comes with its round, and keeps its elevation", elevations_are_fixed)
 
     discards_are_final = after.discards.all_changes(before.discards, (key, was, _) => {
       was is none and before.samples.has(key) and not after.samples.has(key)

@@ -1,6 +1,6 @@
 // These tests break each rule that `State.rules` checks on purpose, which the commands never do.
 import ./bench { Bench, on_day, Plan }
-import ./units { Level }
+import ./units { Elevation }
 
 // Starts from a safe round on day 1, exceeded ones on days 2 and 3, one that misses A on day 4 and
 // an unusable one on day 5. Returns the first rule that the edit breaks.
@@ -15,8 +15,8 @@ fn broken_by(make_edit: fn(edit State)) -> Text? {
   bench.broken_rule(site.state, after)
 }
 
-fn put_sample(edit state: State, day: Int, level: Level, settlement: Mm) {
-  state.samples.put(("A", on_day(day)), Sample { at: on_day(day), level, settlement })
+fn put_sample(edit state: State, day: Int, elevation: Elevation, settlement: Mm) {
+  state.samples.put(("A", on_day(day)), Sample { at: on_day(day), elevation, settlement })
 }
 
 fn add_round(edit state: State, at: Moment, verdict: Verdict) {
@@ -25,9 +25,9 @@ fn add_round(edit state: State, at: Moment, verdict: Verdict) {
 }
 
 // Adds a round on day 6 that measures A.
-fn measure(edit state: State, verdict: Verdict, level: Level, settlement: Mm) {
+fn measure(edit state: State, verdict: Verdict, elevation: Elevation, settlement: Mm) {
   add_round(edit state, on_day(6), verdict)
-  put_sample(edit state, 6, level, settlement)
+  put_sample(edit state, 6, elevation, settlement)
 }
 
 test "a round, its readings and its alarms can't be changed" {
@@ -53,8 +53,8 @@ test "a round can't be slipped in before the latest" {
     == "a new round is later than all the others"
 }
 
-test "a sample can't be added to an old round, removed, misfiled or given another level" {
-  rule = "a sample comes with its round, and keeps its level"
+test "a sample can't be added to an old round, removed, misfiled or given another elevation" {
+  rule = "a sample comes with its round, and keeps its elevation"
   expect broken_by(state => put_sample(edit state, 4, -32, 32)) == rule
   expect broken_by(state => state.samples.remove(("A", on_day(3)))) == rule
   expect broken_by(state => put_sample(edit state, 3, -32, 32)) == rule
@@ -131,5 +131,5 @@ test "a discard can't be removed, and its sample can't come back" {
 
   put_sample(edit revived, 1, 0, 0)
   expect bench.broken_rule(site.state, revived)
-    == "a sample comes with its round, and keeps its level"
+    == "a sample comes with its round, and keeps its elevation"
 }

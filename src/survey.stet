@@ -1,13 +1,13 @@
-// Turns one round's readings into levels in the site's datum. The claims here are about the
+// Turns one round's readings into elevations in the site's datum. The claims here are about the
 // references and the readings as they're stored, so they cover every step in between.
 import ./datum { Shot, Sighting }
 import ./state { Reading, Reference }
-import ./units { Level, Mm, Name, Offset, Tolerance }
+import ./units { Elevation, Mm, Name, Offset, Tolerance }
 
 pub type Named = (Name, Reference)
 
-// It has a sighting for each reference, and a level or none for each reading.
-pub data Survey { shift: Offset, sightings: List<Sighting>, levels: List<Level?> }
+// It has a sighting for each reference, and an elevation or none for each reading.
+pub data Survey { shift: Offset, sightings: List<Sighting>, elevations: List<Elevation?> }
 
 // The reference was read, and always from `low` to `high` above its surveyed height.
 pub spec fn reads_within(named: Named, readings: [Reading], low: Mm, high: Mm) -> Bool {
@@ -93,7 +93,7 @@ pub spec fn is_sighting_of(sighting: Sighting, named: Named, readings: [Reading]
 // Returns none if the round is unusable.
 pub fn reduce(references: [Named], readings: [Reading], tolerance: Tolerance) -> Survey? {
   claim if result is some(it) {
-    it.levels.size == readings.size and it.sightings.size == references.size
+    it.elevations.size == readings.size and it.sightings.size == references.size
   }
 
   claim if result is some(it) {
@@ -128,17 +128,18 @@ pub fn reduce(references: [Named], readings: [Reading], tolerance: Tolerance) ->
     }
   }
 
-  // A reading gets a level exactly when it's between readings of trusted references that agree.
-  claim if result is some(Survey { shift, levels, .. }) {
+  // A reading gets an elevation exactly when it's between readings of trusted references that
+  // agree.
+  claim if result is some(Survey { shift, elevations, .. }) {
     every i in 0..readings.size {
-      (levels[i] is not none)
+      (elevations[i] is not none)
         == is_vouched_for(i, references, readings, shift - tolerance, shift + tolerance)
     }
   }
 
-  claim if result is some(Survey { shift, levels, .. }) {
+  claim if result is some(Survey { shift, elevations, .. }) {
     every i in 0..readings.size {
-      if levels[i] is some(level) { level + shift == readings[i].height }
+      if elevations[i] is some(elevation) { elevation + shift == readings[i].height }
     }
   }
 
@@ -166,7 +167,7 @@ pub fn reduce(references: [Named], readings: [Reading], tolerance: Tolerance) ->
       == is_anchor(it.point, references, readings, shift - tolerance, shift + tolerance)
   }
 
-  Survey { shift, sightings, levels: datum.levels(shots, shift) }
+  Survey { shift, sightings, elevations: datum.elevations(shots, shift) }
 }
 
 fn sight(named: Named, readings: [Reading]) -> Sighting {
@@ -251,7 +252,7 @@ spec fn Knock.shift_at(self, i: Int) -> Offset {
   if i < @at_reading { @before } else { @after }
 }
 
-// However hard the instrument is knocked, and whenever, no level is wrong by more than the
+// However hard the instrument is knocked, and whenever, no elevation is wrong by more than the
 // tolerance and the noise in the trusted references' readings.
 pub proof fn a_knock_moves_no_marker(
   references: [Named],
@@ -270,8 +271,8 @@ pub proof fn a_knock_moves_no_marker(
 
   claim if reduce(references, readings, tolerance) is some(survey) {
     every i, reading in readings {
-      if survey.levels[i] is some(level) {
-        -tolerance - noise <= level - (reading.height - knock.shift_at(i)) <= tolerance + noise
+      if survey.elevations[i] is some(elevation) {
+        -tolerance - noise <= elevation - (reading.height - knock.shift_at(i)) <= tolerance + noise
       }
     }
   }

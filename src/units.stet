@@ -1,11 +1,14 @@
 // Names and measurements. A range is part of its type, so it's checked once, where the value is
 // read from a request or from the disk.
+//
+// The protocol says "level" for three things, and the code has a name for each. A reference has a
+// surveyed height, a marker has an elevation in each round, and an alert has a threshold.
 
 // Every height is exact to a hundredth of a millimeter, so sums of them never round.
 pub type Mm = Decimal(2)
 pub type Height = Mm where -10_000_000 <= it <= 10_000_000
-pub type Offset = Mm where -20_000_000 <= it <= 20_000_000  // One height minus another.
-pub type Level = Mm where -30_000_000 <= it <= 30_000_000   // A height in the site's datum.
+pub type Offset = Mm where -20_000_000 <= it <= 20_000_000     // One height minus another.
+pub type Elevation = Mm where -30_000_000 <= it <= 30_000_000  // A reading minus the shift.
 pub type Limit = Mm where 0 <= it <= 10_000
 pub type Tolerance = Mm where 0 <= it <= 1_000
 

@@ -81,7 +81,7 @@ pub spec fn cover(found: [Span], wall: Wall) -> Bool {
 }
 
 // Returns the markers at the wall's ends, then those of each bay, since a wall that sags in the
-// middle can have level ends, and then those of each span that it kept.
+// middle can have no tilt between its ends, and then those of each span that it kept.
 fn span_ends(wall: Wall) -> List<(Station, Station)> {
   claim every it in result {
     any i, near in wall.stations {
@@ -139,7 +139,7 @@ pub spec fn can_start_from(state: State, earlier: Map<Pair, Progress>) -> Bool {
 }
 
 spec fn shows(lean: Lean?, comparison: Comparison?) -> Bool {
-  lean?.at == comparison?.levels.at and lean?.differential == comparison?.differential
+  lean?.at == comparison?.elevations.at and lean?.differential == comparison?.differential
 }
 
 // The span's figures are what its whole history gives.
@@ -183,7 +183,7 @@ fn lean_of(comparison: Comparison?, near: Station, far: Station) -> Lean? {
   last = try comparison
   centimeters = (far.distance - near.distance).units
   tilt = units.scale_up(last.differential, 100, centimeters)
-  Lean { at: last.levels.at, differential: last.differential, tilt }
+  Lean { at: last.elevations.at, differential: last.differential, tilt }
 }
 
 // Works out the progress of spans that have none, and returns false if the time runs out first. It

@@ -179,7 +179,7 @@ test "a round carries on from the one before it, and doesn't go through the hist
   for n in 1..=7 {
     for marker in ["A", "B"] {
       at = on_day(n)
-      site.state.samples.put((marker, at), settlement.Sample { at, level: 0, settlement: 0 })
+      site.state.samples.put((marker, at), settlement.Sample { at, elevation: 0, settlement: 0 })
     }
   }
 

@@ -10,7 +10,7 @@ pub proof fn stands_still(
 ) {
   require from <= to
   require every time: Moment {
-    if from < time <= to { levels_at(samples, pair, time) is none }
+    if from < time <= to { elevations_at(samples, pair, time) is none }
   }
 
   decreases to.micros() - from.micros()
@@ -23,22 +23,22 @@ pub proof fn stands_still(
 // all.
 pub proof fn takes_one_step(
   from: Moment?,
-  levels: Levels,
+  elevations: Elevations,
   samples: Samples,
   pair: Pair,
   replaced: [Moment],
 ) {
-  require levels_at(samples, pair, levels.at) == levels
-  require if from is some(start) { start < levels.at }
+  require elevations_at(samples, pair, elevations.at) == elevations
+  require if from is some(start) { start < elevations.at }
   require every time: Moment {
-    if is_after(time, from) and time < levels.at { levels_at(samples, pair, time) is none }
+    if is_after(time, from) and time < elevations.at { elevations_at(samples, pair, time) is none }
   }
 
-  claim seen_by(levels.at, samples, pair, replaced)
-    == step(seen_through(from, samples, pair, replaced), levels, replaced)
+  claim seen_by(elevations.at, samples, pair, replaced)
+    == step(seen_through(from, samples, pair, replaced), elevations, replaced)
 
   if from is some(start) {
-    stands_still(start, levels.at - 1us, samples, pair, replaced)
+    stands_still(start, elevations.at - 1us, samples, pair, replaced)
   }
 }
 
@@ -58,12 +58,12 @@ pub proof fn skips_to_the_last(
   pair: Pair,
   replaced: [Moment],
 ) {
-  require from <= to, levels_at(samples, pair, from) is not none
+  require from <= to, elevations_at(samples, pair, from) is not none
   require every time in replaced { not (from < time <= to) }
   decreases to.micros() - from.micros()
   claim seen_by(from, samples, pair, replaced) is some(first)
     and seen_by(to, samples, pair, replaced) is some(last)
-    and last.differential == first.differential + gap(last.levels) - gap(first.levels)
+    and last.differential == first.differential + gap(last.elevations) - gap(first.elevations)
 
   if from < to { skips_to_the_last(from, to - 1us, samples, pair, replaced) }
 }
@@ -79,11 +79,13 @@ pub proof fn ignores_the_future(
   after: [Moment],
 ) {
   require every time: Moment {
-    if time <= at { levels_at(now, pair, time) == levels_at(was, pair, time) }
+    if time <= at {
+      elevations_at(now, pair, time) == elevations_at(was, pair, time)
+    }
   }
 
   require every time: Moment {
-    if seen_by(at, was, pair, before) is some(it) and time <= it.levels.at {
+    if seen_by(at, was, pair, before) is some(it) and time <= it.elevations.at {
       after.has(time) == before.has(time)
     }
   }
@@ -94,8 +96,8 @@ pub proof fn ignores_the_future(
   spec previous = if at - 1us < at { seen_by(at - 1us, was, pair, before) } else { none }
   if at - 1us < at { ignores_the_future(at - 1us, pair, was, now, before, after) }
 
-  if levels_at(was, pair, at) is some(levels) {
-    prove seen_by(at, was, pair, before) == step(previous, levels, before)
+  if elevations_at(was, pair, at) is some(elevations) {
+    prove seen_by(at, was, pair, before) == step(previous, elevations, before)
 
     prove every time in before {
       if time <= at { after.has(time) }
@@ -112,12 +114,12 @@ pub proof fn is_still_right(progress: Progress, pair: Pair, was: State, now: Sta
   require is_right(progress, was, pair)
   require every time: Moment {
     if time <= progress.through {
-      levels_at(now.samples, pair, time) == levels_at(was.samples, pair, time)
+      elevations_at(now.samples, pair, time) == elevations_at(was.samples, pair, time)
     }
   }
 
   require every time: Moment {
-    if progress.comparison is some(it) and time <= it.levels.at {
+    if progress.comparison is some(it) and time <= it.elevations.at {
       history.replacements(now, pair.near).has(time)
           == history.replacements(was, pair.near).has(time)
         and history.replacements(now, pair.far).has(time)

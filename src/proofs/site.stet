@@ -58,7 +58,7 @@ proof fn samples_were_recalculated(
   require settlement.are_recalculated(fresh, previous, stale, history.replacements(now, name))
   require are_put(remaining, now.samples, name, fresh)
   claim history.samples_are_right(now)
-  claim history.have_same_levels(remaining, now.samples, none)
+  claim history.have_same_elevations(remaining, now.samples, none)
 
   prove every marker: Name, time: Moment {
     if marker != name or time < at {
@@ -66,7 +66,7 @@ proof fn samples_were_recalculated(
     }
   }
 
-  prove history.have_same_levels(remaining, now.samples, none)
+  prove history.have_same_elevations(remaining, now.samples, none)
 
   // The list left no sample out, so its neighbors are neighbors in the table.
   prove every i, it in fresh {
@@ -101,7 +101,7 @@ proof fn progress_was_forgotten(
   require leaning.saved_progress_is_right(was),
     identical(now.rounds, was.rounds),
     is_changed_at(at, was, now, name)
-  require history.have_same_levels(was.samples, now.samples, dropped)
+  require history.have_same_elevations(was.samples, now.samples, dropped)
   require dropped is none or dropped == (name, at)
   require differential.has_forgotten(was.progress, now.progress, name, at)
   claim leaning.saved_progress_is_right(now)
