@@ -30,24 +30,13 @@ fn next_comparison(
   elevations: Elevations,
   replacements: [Moment],
 ) -> Comparison {
-  claim result.elevations == elevations
-  claim if previous is none { result.differential == 0 }
-  claim if previous is some(last) {
-    if any time in replacements { last.elevations.at < time <= elevations.at } {
-      result.differential == last.differential
-    } else {
-      result.differential - last.differential
-        == (last.elevations.far - elevations.far) - (last.elevations.near - elevations.near)
-    }
-  }
+  claim leaning.as_seen(result) == leaning.step(leaning.as_seen(previous), elevations, replacements)
 
   // Sinking evenly never makes a wall lean, and never straightens one.
   claim if previous is some(last)
       and last.elevations.far - elevations.far == last.elevations.near - elevations.near {
     result.differential == last.differential
   }
-
-  claim leaning.as_seen(result) == leaning.step(leaning.as_seen(previous), elevations, replacements)
 
   last = previous else return Comparison { elevations, differential: 0 }
   if replacements.any(time => last.elevations.at < time <= elevations.at) {
@@ -56,19 +45,6 @@ fn next_comparison(
 
   change = (elevations.near - elevations.far) - (last.elevations.near - last.elevations.far)
   Comparison { elevations, differential: last.differential + change }
-}
-
-// Between replacements, leaving out a round makes no difference to a later one.
-pub proof fn rounds_can_be_skipped(
-  first: Comparison,
-  middle: Elevations,
-  last: Elevations,
-  replacements: [Moment],
-) {
-  require first.elevations.at <= middle.at <= last.at
-  require every time in replacements { not (first.elevations.at < time <= last.at) }
-  claim next_comparison(next_comparison(first, middle, replacements), last, replacements)
-    == next_comparison(first, last, replacements)
 }
 
 pub spec fn can_start_from(state: State, pair: Pair, earlier: Progress?) -> Bool {

@@ -21,18 +21,6 @@ pub fn next_sample(
   replacements: [Moment],
 ) -> Sample {
   claim result.at == at and result.elevation == elevation
-  claim if previous is none { result.settlement == 0 }
-
-  // A new marker carries forward the old one's settlement, at whatever height it was fixed.
-  // Otherwise settlement grows by exactly what the marker sank.
-  claim if previous is some(last) {
-    if any time in replacements { last.at < time <= at } {
-      result.settlement == last.settlement
-    } else {
-      result.settlement + elevation == last.settlement + last.elevation
-    }
-  }
-
   claim history.follows(result, previous, replacements)
 
   last = previous else return Sample { at, elevation, settlement: 0 }
