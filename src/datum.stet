@@ -12,12 +12,15 @@ pub const min_agreeing = 3
 pub data Sighting { is_trusted: Bool, offsets: List<Offset> }
 
 pub fn Sighting.agrees(self, shift: Offset, tolerance: Tolerance) -> Bool {
-  claim result
-    == (@offsets.size > 0
-      and every offset in @offsets { shift - tolerance <= offset <= shift + tolerance })
+  claim result == @is_within(shift - tolerance, shift + tolerance)
 
-  not @offsets.is_empty()
-    and @offsets.all(offset => offset - shift <= tolerance and shift - offset <= tolerance)
+  @lies_within(shift - tolerance, shift + tolerance)
+}
+
+fn Sighting.lies_within(self, low: Mm, high: Mm) -> Bool {
+  claim result == @is_within(low, high)
+
+  not @offsets.is_empty() and @offsets.all(offset => low <= offset <= high)
 }
 
 // It was read, and every reading gave an offset from `low` to `high`.
@@ -120,12 +123,6 @@ fn has_rival(sightings: [Sighting], shift: Offset, tolerance: Tolerance) -> Bool
   }
 
   false
-}
-
-fn Sighting.lies_within(self, low: Mm, high: Mm) -> Bool {
-  claim result == @is_within(low, high)
-
-  not @offsets.is_empty() and @offsets.all(offset => low <= offset <= high)
 }
 
 // One reading of a round. An anchor is a reading of a trusted reference that agrees.

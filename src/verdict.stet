@@ -3,7 +3,7 @@ import ./figures { Figures, MarkerFigures }
 import ./units { Limit, Mm }
 
 pub type Verdict =
-  | unusable    // Too few references agreed, so the round says nothing about the buildings.
+  | unusable    // Too few references agreed, or a rival group as large agreed on another shift.
   | exceeded    // Some figure is over its limit.
   | stale       // The instrument has gone quiet.
   | incomplete  // The round didn't measure every marker, or a building lacks markers or a wall.
