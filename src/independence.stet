@@ -47,7 +47,7 @@ pub proof fn a_marker_goes_by_its_own_readings(
   prove every at: Moment {
     steps.time_by(at, one, marker) == steps.time_by(at, other, marker)
   } by {
-    steps.ignores_the_future(at, one, other, marker)
+    steps.depends_on_own_past(at, one, other, marker)
   }
 
   spec (before, after) = (history.replacements(one, marker), history.replacements(other, marker))
@@ -55,7 +55,7 @@ pub proof fn a_marker_goes_by_its_own_readings(
     movement.keeps_rate(one.samples, marker, before, sample, limit)
       == movement.keeps_rate(other.samples, marker, after, sample, limit)
   } by {
-    movement.ignores_the_future(one.samples, other.samples, marker, before, after, sample, limit)
+    movement.depends_on_own_past(one.samples, other.samples, marker, before, after, sample, limit)
   }
 }
 
@@ -64,7 +64,7 @@ pub proof fn a_span_goes_by_its_own_readings(one: State, other: State, pair: Pai
   require reads_alike(one, other, pair.near), reads_alike(one, other, pair.far)
   claim leaning.seen(one, pair, at) == leaning.seen(other, pair, at)
 
-  leaning.ignores_the_future(
+  leaning.depends_on_own_past(
     at,
     pair,
     one.samples,

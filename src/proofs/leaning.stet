@@ -68,9 +68,9 @@ pub proof fn skips_to_the_last(
   if from < to { skips_to_the_last(from, to - 1us, samples, pair, replaced) }
 }
 
-// Later samples make no difference, and nor do replacements after the last round that measured
-// both.
-pub proof fn ignores_the_future(
+// What's seen of a span depends only on its two markers' samples up to that time, and on their
+// replacements up to the last round that measured both.
+pub proof fn depends_on_own_past(
   at: Moment,
   pair: Pair,
   was: Samples,
@@ -94,7 +94,7 @@ pub proof fn ignores_the_future(
   claim seen_by(at, now, pair, after) == seen_by(at, was, pair, before)
 
   spec previous = if at - 1us < at { seen_by(at - 1us, was, pair, before) } else { none }
-  if at - 1us < at { ignores_the_future(at - 1us, pair, was, now, before, after) }
+  if at - 1us < at { depends_on_own_past(at - 1us, pair, was, now, before, after) }
 
   if elevations_at(was, pair, at) is some(elevations) {
     prove seen_by(at, was, pair, before) == step(previous, elevations, before)
@@ -129,7 +129,7 @@ pub proof fn is_still_right(progress: Progress, pair: Pair, was: State, now: Sta
 
   claim is_right(progress, now, pair)
 
-  ignores_the_future(
+  depends_on_own_past(
     progress.through,
     pair,
     was.samples,

@@ -1,7 +1,7 @@
 part of movement
 
-// Later samples and replacements make no difference to a sample's rate.
-pub proof fn ignores_the_future(
+// A sample's rate depends only on that marker's samples and replacements up to its time.
+pub proof fn depends_on_own_past(
   was: Samples,
   now: Samples,
   marker: Name,
@@ -33,7 +33,7 @@ pub proof fn ignores_the_future(
     }
   } by {
     if last.at < sample.at and was.row((marker, last.at)) == last {
-      ignores_the_future(was, now, marker, before, after, last, limit)
+      depends_on_own_past(was, now, marker, before, after, last, limit)
     }
   }
 }
@@ -53,7 +53,7 @@ proof fn is_still_right(row: OldRate, was: State, now: State, marker: Name, at: 
   require row.is_right(was, marker, at), is_same_before(at, was, now, marker)
   claim row.is_right(now, marker, at)
 
-  if at - 1us < at { steps.ignores_the_future(at - 1us, was, now, marker) }
+  if at - 1us < at { steps.depends_on_own_past(at - 1us, was, now, marker) }
   prove every last: Sample, limit: Limit {
     if history.is_previous(last, was.samples, marker, at) {
       keeps_rate(now.samples, marker, history.replacements(now, marker), last, limit)
@@ -61,7 +61,7 @@ proof fn is_still_right(row: OldRate, was: State, now: State, marker: Name, at: 
     }
   } by {
     if history.is_previous(last, was.samples, marker, at) {
-      ignores_the_future(
+      depends_on_own_past(
         was.samples,
         now.samples,
         marker,

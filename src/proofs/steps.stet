@@ -44,8 +44,8 @@ pub proof fn skips_a_replacement(replaced_at: Moment, first: Sample, state: Stat
   }
 }
 
-// Later samples and replacements make no difference.
-pub proof fn ignores_the_future(at: Moment, was: State, now: State, marker: Name) {
+// A marker's steps depend only on its own samples and replacements up to that time.
+pub proof fn depends_on_own_past(at: Moment, was: State, now: State, marker: Name) {
   require every time: Moment {
     if time <= at {
       now.samples.row((marker, time)) == was.samples.row((marker, time))
@@ -58,7 +58,7 @@ pub proof fn ignores_the_future(at: Moment, was: State, now: State, marker: Name
   claim walk(at, now.samples, marker, history.replacements(now, marker))
     == walk(at, was.samples, marker, history.replacements(was, marker))
 
-  if at - 1us < at { ignores_the_future(at - 1us, was, now, marker) }
+  if at - 1us < at { depends_on_own_past(at - 1us, was, now, marker) }
 }
 
 // If the steps go back far enough within one marker's samples, that's where they start.
