@@ -1,7 +1,7 @@
 // Compares the buildings' figures with their thresholds, which warn that a limit is near.
 import ./figures { Figures, MarkerFigures }
 import ./forecast
-import ./movement
+import ./history
 import ./settlement { Sample }
 import ./state { Thresholds, Limits, no_stage, State }
 import ./units { Days, Limit, Mm, Name }
@@ -78,7 +78,7 @@ spec fn has_its_sample(state: State, marker: MarkerFigures) -> Bool {
 // Uses the thresholds that are in force at this time. Like an exceeded limit, an alert stands until
 // its figure is measured again.
 pub fn of_site(state: State, buildings: [Figures], at: Moment) -> List<Alert> {
-  spec is_sound = movement.can_be_trusted(state)
+  spec is_sound = history.can_trust_handovers(state)
     and every it in buildings { it.are_right(state, at) }
   claim if is_sound {
     result.is_empty() == every it in buildings { is_calm(state, it, at) }

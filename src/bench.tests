@@ -107,10 +107,10 @@ pub fn Bench.replace(edit self, marker: Str, at: Moment) {
   @set_up(["REPLACE {marker} {at}"])
 }
 
-// Leaves the saved rates as the build before the forecast did.
+// Leaves the saved handovers as the build before the forecast did.
 pub fn Bench.forget_step_times(edit self) {
-  for key in @state.old_rates.all().keys() {
-    _ = @state.old_rates.update(key, row => { row.step_time = none })
+  for key in @state.handovers.all().keys() {
+    _ = @state.handovers.update(key, row => { row.step_time = none })
   }
 }
 

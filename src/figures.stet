@@ -85,7 +85,7 @@ pub spec fn cover_site(buildings: [Figures], state: State) -> Bool {
 }
 
 pub spec fn can_be_trusted(state: State) -> Bool {
-  movement.can_be_trusted(state)
+  history.can_trust_handovers(state)
     and every pair: Pair { differential.can_start_from(state, pair, none) }
 }
 
@@ -110,7 +110,7 @@ pub fn of_building(
   earlier: Map<Pair, Progress> = Map(),
 ) -> Figures {
   claim result.name == building and result.are_whole(state, with_retired)
-  claim if movement.can_be_trusted(state) and walls.can_start_from(state, earlier) {
+  claim if history.can_trust_handovers(state) and walls.can_start_from(state, earlier) {
     result.are_right(state, at)
   }
 
@@ -126,7 +126,7 @@ pub fn of_markers(
   with_retired: Bool,
 ) -> List<MarkerFigures> {
   claim has_its_markers(result, state, building, with_retired)
-  claim if movement.can_be_trusted(state) {
+  claim if history.can_trust_handovers(state) {
     every it in result { it.are_right(state, at) }
   }
 
@@ -177,7 +177,7 @@ fn of_walls(state: State, building: Name, at: Moment, earlier: Map<Pair, Progres
 
 fn of_marker(state: State, name: Name, at: Moment) -> MarkerFigures {
   claim result.name == name
-  claim if movement.can_be_trusted(state) { result.are_right(state, at) }
+  claim if history.can_trust_handovers(state) { result.are_right(state, at) }
 
   sample = state.sample_as_of(name, at)
     else return MarkerFigures { name, sample: none, movement: Movement {} }

@@ -1,6 +1,5 @@
 // When a marker's settlement will reach its limit, if it goes on as it has for the last week.
 import ./history
-import ./movement
 import ./settlement { Sample }
 import ./state { State }
 import ./steps
@@ -36,7 +35,7 @@ pub spec fn keeps_days(state: State, marker: Name, last: Sample, limit: Limit, d
 }
 
 pub spec fn is_sample_of(state: State, marker: Name, sample: Sample) -> Bool {
-  movement.can_be_trusted(state) and state.samples.row((marker, sample.at)) == sample
+  history.can_trust_handovers(state) and state.samples.row((marker, sample.at)) == sample
 }
 
 pub fn at_sample(state: State, marker: Name, last: Sample, limit: Limit) -> Forecast {
@@ -131,7 +130,7 @@ fn latest_steps(state: State, marker: Name, last: Sample) -> Steps {
   spec is_sound = is_sample_of(state, marker, last)
   if state.sample_as_of(marker, last.at - week) is some(start)
       and last.at - start.at >= week
-      and movement.replaced_between(state, marker, start, last) is none {
+      and state.replaced_between(marker, start, last) is none {
     proof if is_sound { steps.starts_at(start, last, last, state, marker) }
     return Steps { start, time: last.at - start.at }
   }
@@ -207,7 +206,7 @@ fn step_time(state: State, marker: Name, sample: Sample) -> Duration {
   }
 
   spec is_sound = is_sample_of(state, marker, sample)
-  replaced_at = movement.replaced_between(state, marker, none, sample) else {
+  replaced_at = state.replaced_between(marker, none, sample) else {
     first = state.first_sample(marker) else panic("it has `sample`")
     proof if is_sound { steps.counts_all(first.at, sample.at, state, marker) }
     return sample.at - first.at
@@ -225,13 +224,13 @@ fn step_time(state: State, marker: Name, sample: Sample) -> Duration {
 
 // The same, up to the last sample before a replacement.
 pub fn step_time_before(state: State, marker: Name, replaced_at: Moment) -> Duration {
-  claim if movement.can_be_trusted(state) {
+  claim if history.can_trust_handovers(state) {
     result.micros() == steps.time_before(replaced_at, state, marker)
   }
 
-  if state.old_rates.get((marker, replaced_at))?.step_time is some(saved) { return saved }
+  if state.handovers.get((marker, replaced_at))?.step_time is some(saved) { return saved }
   last = state.sample_before(marker, replaced_at) else return 0s
-  proof if movement.can_be_trusted(state) {
+  proof if history.can_trust_handovers(state) {
     steps.stands_still(last.at, replaced_at - 1us, state, marker)
   }
 

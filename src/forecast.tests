@@ -1,4 +1,5 @@
 import ./bench { Bench, on_day, Plan }
+import ./handovers
 import ./model { Marker, Model, Round }
 
 // A sinks 1 mm a day for a week and then 2 mm a day, so by day 11 it's nearly on alert.
@@ -195,7 +196,7 @@ table Pause | minutes: Int {
 
 // It's replaced that many times before it's read.
 data Visit { pause: Pause, sinks: i8, replaced: Twice?, then: Upkeep }
-type Upkeep = nothing | catch_up | forget_step_times | forget_rates
+type Upkeep = nothing | catch_up | forget_step_times | forget_handovers
 type Twice = Int where 1 <= it <= 2
 type Visits = List<Visit> where it.size <= 40
 
@@ -219,11 +220,11 @@ test "a forecast is the slow model's, and a new marker's first reading doesn't c
     match visit.then {
       :nothing => {}
       :catch_up => {
-        _ = movement.catch_up(edit site.state, 0s)
-        expect site.state.old_rates.all().values().all(row => row.step_time is not none)
+        _ = handovers.catch_up(edit site.state, 0s)
+        expect site.state.handovers.all().values().all(row => row.step_time is not none)
       }
       :forget_step_times => site.forget_step_times()
-      :forget_rates => site.state.old_rates.clear()
+      :forget_handovers => site.state.handovers.clear()
     }
 
     expect site.report("FORECAST b") == [slow.forecast_line("A", 4)]

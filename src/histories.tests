@@ -1,8 +1,8 @@
 // This test draws the history of a site with two buildings and three walls, and compares the
 // server's replies with the slow model's.
 import ./bench { Bench, Plan }
+import ./handovers
 import ./model { dash, Thresholds, Limits, Marker, Model, Round, Stage, Survey, Wall }
-import ./movement
 import ./units { Days, Mm }
 import ./walls
 
@@ -66,7 +66,7 @@ type Chore =
   | retire(Point)
   | add(Point)
   | set_limits(Point, settlement: u8, rate: u8, tilt: u8)  // of its building, in hundredths
-  | open_old_data                                          // It has no progress or old rates.
+  | open_old_data                                          // It has no progress or handovers.
   | open_data_with_no_step_times
   | catch_up_one_span
   | catch_up_one_marker
@@ -251,10 +251,10 @@ fn Trial.do_chore(edit self, chore: Chore) {
       @set_limits(point.building, Mm.units(settlement), Mm.units(rate), Mm.units(tilt))
     :open_old_data => {
       @site.state.progress.clear()
-      @site.state.old_rates.clear()
+      @site.state.handovers.clear()
     }
     :open_data_with_no_step_times => @site.forget_step_times()
-    :catch_up_one_marker => _ = movement.catch_up(edit @site.state, 0s)
+    :catch_up_one_marker => _ = handovers.catch_up(edit @site.state, 0s)
     :catch_up_one_span => _ = walls.catch_up(edit @site.state, 0s)
   }
 }

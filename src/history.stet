@@ -3,11 +3,13 @@
 part proofs/history
 
 import server/store
+import ./handovers { Handover }
 import ./leaning
 import ./movement
 import ./settlement { Sample }
 import ./state { ReferenceChange, State }
-import ./units { Name }
+import ./steps
+import ./units { Limit, Name }
 
 pub type Samples = store.Table<(Name, Moment), Sample, store.OnDisk>
 
@@ -105,6 +107,31 @@ pub spec fn each_sample_follows(state: State) -> Bool {
   }
 }
 
+// ## Handovers
+
+spec fn is_handover_at(replaced_at: Moment, row: Handover, state: State, marker: Name) -> Bool {
+  movement.is_old_rate(row.rate, state, marker, replaced_at)
+    and if row.step_time is some(time) {
+      time.micros() == steps.time_before(replaced_at, state, marker)
+    }
+}
+
+// The samples are in order, and each saved handover is what they give.
+pub spec fn can_trust_handovers(state: State) -> Bool {
+  is_filed_by_time(state.samples) and every marker: Name, at: Moment {
+    if state.handovers.row((marker, at)) is some(it) { is_handover_at(at, it, state, marker) }
+  }
+}
+
+// Also, no round that's still to come can change one.
+pub spec fn handovers_are_right(state: State) -> Bool {
+  can_trust_handovers(state) and every marker: Name, at: Moment {
+    if state.handovers.row((marker, at)) is not none {
+      any round: Moment { round >= at and state.rounds.row(round) is not none }
+    }
+  }
+}
+
 // ## The whole site
 
 pub spec fn each_sample_has_a_round(state: State) -> Bool {
@@ -149,7 +176,7 @@ pub spec fn is_consistent(state: State) -> Bool {
     and samples_are_right(state)
     and discards_are_gone(state)
     and leaning.saved_progress_is_right(state)
-    and movement.saved_rates_are_right(state)
+    and handovers_are_right(state)
 }
 
 pub spec fn keeps_alarms(was: State, now: State) -> Bool {

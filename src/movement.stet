@@ -2,12 +2,9 @@
 // more, since between two rounds the instrument's noise would swamp them.
 part proofs/movement
 
-import server/store
-import ./forecast
 import ./history { Samples }
 import ./settlement { Sample }
 import ./state { State }
-import ./steps
 import ./units { Limit, Mm, Name }
 import ./verdict
 
@@ -18,12 +15,6 @@ pub data Movement {
   rate: Mm? = none,  // Per day. There's none at a marker's first sample.
   // Per day, per day. There's none until the same marker has two days of samples.
   acceleration: Mm? = none,
-}
-
-// What's known at a marker's last sample before one of its replacements.
-pub data OldRate {
-  rate: Mm?,                    // The one that's shown for that sample.
-  step_time: Duration? = none,  // What a trend can draw on by then. An older build saved none.
 }
 
 // Between the two samples, the marker moved no faster than the limit allows, up or down. It may use
@@ -88,35 +79,13 @@ pub spec fn is_rate_of(rate: Mm?, state: State, marker: Name, sample: Sample) ->
   }
 }
 
-spec fn is_old_rate(rate: Mm?, state: State, marker: Name, replaced_at: Moment) -> Bool {
+// The same, for the marker's last sample before a replacement.
+pub spec fn is_old_rate(rate: Mm?, state: State, marker: Name, replaced_at: Moment) -> Bool {
   every limit: Limit {
     verdict.is_within(rate, limit) == every last: Sample {
       if history.is_previous(last, state.samples, marker, replaced_at) {
         keeps_rate(state.samples, marker, history.replacements(state, marker), last, limit)
       }
-    }
-  }
-}
-
-spec fn OldRate.is_right(self, state: State, marker: Name, replaced_at: Moment) -> Bool {
-  is_old_rate(@rate, state, marker, replaced_at)
-    and if @step_time is some(time) {
-      time.micros() == steps.time_before(replaced_at, state, marker)
-    }
-}
-
-// The samples are in order, and each saved row is what they give.
-pub spec fn can_be_trusted(state: State) -> Bool {
-  history.is_filed_by_time(state.samples) and every marker: Name, at: Moment {
-    if state.old_rates.row((marker, at)) is some(it) { it.is_right(state, marker, at) }
-  }
-}
-
-// Also, no round that's still to come can change one.
-pub spec fn saved_rates_are_right(state: State) -> Bool {
-  can_be_trusted(state) and every marker: Name, at: Moment {
-    if state.old_rates.row((marker, at)) is not none {
-      any round: Moment { round >= at and state.rounds.row(round) is not none }
     }
   }
 }
@@ -143,13 +112,13 @@ pub proof fn replacing_keeps_a_rate_alarm(
 }
 
 pub fn at_sample(state: State, marker: Name, sample: Sample) -> Movement {
-  claim if can_be_trusted(state) { is_rate_of(result.rate, state, marker, sample) }
+  claim if history.can_trust_handovers(state) { is_rate_of(result.rate, state, marker, sample) }
 
   day_before = state.sample_as_of(marker, sample.at - day)
   var movement = Movement { rate: shown_rate(state, marker, day_before, sample) }
   if day_before is some(middle)
       and state.sample_as_of(marker, middle.at - day) is some(first)
-      and replaced_between(state, marker, first, sample) is none {
+      and state.replaced_between(marker, first, sample) is none {
     movement.acceleration = acceleration(first, middle, sample)
   }
 
@@ -157,7 +126,7 @@ pub fn at_sample(state: State, marker: Name, sample: Sample) -> Movement {
 }
 
 fn shown_rate(state: State, marker: Name, day_before: Sample?, sample: Sample) -> Mm? {
-  claim if can_be_trusted(state)
+  claim if history.can_trust_handovers(state)
       and history.is_latest(day_before, state.samples, marker, sample.at - 24h) {
     is_rate_of(result, state, marker, sample)
   }
@@ -169,7 +138,7 @@ fn shown_rate(state: State, marker: Name, day_before: Sample?, sample: Sample) -
 
   // Settlement stands still across a replacement, so until the new marker has a day of its own,
   // that rate can be too low.
-  replaced_at = replaced_between(state, marker, day_before, sample) else return measured
+  replaced_at = state.replaced_between(marker, day_before, sample) else return measured
   prove if history.is_latest(day_before, state.samples, marker, sample.at - 24h) {
     is_new_since(replaced_at, state.samples, marker, history.replacements(state, marker), sample.at)
   }
@@ -178,21 +147,14 @@ fn shown_rate(state: State, marker: Name, day_before: Sample?, sample: Sample) -
   faster(measured, old_rate(state, marker, replaced_at))
 }
 
-// The old marker may have been new itself, and so on back, as far as a rate that was saved.
-fn old_rate(state: State, marker: Name, replaced_at: Moment) -> Mm? {
-  claim if can_be_trusted(state) { is_old_rate(result, state, marker, replaced_at) }
+// The rate that's shown for the last sample before a replacement. The old marker may have been new
+// itself, and so on back, as far as a handover that was saved.
+pub fn old_rate(state: State, marker: Name, replaced_at: Moment) -> Mm? {
+  claim if history.can_trust_handovers(state) { is_old_rate(result, state, marker, replaced_at) }
 
-  if state.old_rates.get((marker, replaced_at)) is some(saved) { return saved.rate }
+  if state.handovers.get((marker, replaced_at)) is some(saved) { return saved.rate }
   last = try state.sample_before(marker, replaced_at)
   shown_rate(state, marker, state.sample_as_of(marker, last.at - day), last)
-}
-
-// Returns the marker's last replacement between two samples. With no `start`, any before `to`
-// counts.
-pub fn replaced_between(state: State, marker: Name, start: Sample?, to: Sample) -> Moment? {
-  state.replacements_of(marker)
-    .filter(time => time <= to.at and (start is not some(from) or from.at < time))
-    .max()
 }
 
 // A change in less than a day counts as that day's whole movement.
@@ -226,57 +188,4 @@ fn acceleration(first: Sample, middle: Sample, last: Sample) -> Mm {
   late_rate = F64(last.settlement - middle.settlement) / late_days
   Mm.from_float((late_rate - early_rate) / ((early_days + late_days) / 2), :half_even)
     else panic("each interval is at least a day")
-}
-
-// ## Saving the old markers' rates
-
-// Saves the rates that are missing, and returns false if the time runs out first. It saves at least
-// one marker's, so calling it again always gets further.
-pub fn catch_up(edit state: State, allowed: Duration) -> Bool {
-  claim identical(state, State { ..old state, old_rates: state.old_rates })
-  claim if saved_rates_are_right(old state) { saved_rates_are_right(state) }
-
-  deadline = Clock.monotonic() + allowed
-  for marker in state.markers.all().keys() {
-    if save_old_rates(edit state, marker) and Clock.monotonic() >= deadline { return false }
-  }
-
-  true
-}
-
-// Goes on from the marker's last saved rate to the latest round, in order, so that each takes one
-// step. It starts again if an older build saved them. Returns whether it saved any.
-pub fn save_old_rates(edit state: State, marker: Name) -> Bool {
-  claim identical(state, State { ..old state, old_rates: state.old_rates })
-  claim if saved_rates_are_right(old state) { saved_rates_are_right(state) }
-
-  replacements = state.replacements_of(marker)
-  if replacements.is_empty() { return false }
-  (latest, _) = state.latest_round() else return false
-  newest = state.old_rates.all().under(marker).reversed().limit(1).to_list()
-  saved = newest.first_where(((_, row)) => row.step_time is not none)?.0
-  missing = replacements.filter(at => at <= latest and (saved is not some((_, last)) or last < at))
-  for at in missing.sorted() {
-    step_time = forecast.step_time_before(state, marker, at)
-    state.old_rates.put((marker, at), OldRate { rate: old_rate(state, marker, at), step_time })
-  }
-
-  not missing.is_empty()
-}
-
-pub type OldRates = store.Table<(Name, Moment), OldRate, store.OnDisk>
-
-pub spec fn has_forgotten(was: OldRates, now: OldRates, marker: Name, at: Moment) -> Bool {
-  every name: Name, time: Moment {
-    if now.row((name, time)) is some(it) {
-      was.row((name, time)) == it and (name != marker or time < at)
-    }
-  }
-}
-
-// Drops the rates that a marker's replacement or discard at this time may make wrong.
-pub fn forget_from(edit saved: OldRates, marker: Name, at: Moment) {
-  claim has_forgotten(old saved, saved, marker, at)
-
-  for key in saved.all().under(marker).from((marker, at)).keys() { saved.remove(key) }
 }

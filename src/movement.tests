@@ -120,40 +120,3 @@ test "the old rate lasts a day from the new marker's first sample, and through m
   expect rates(rose + [(300, 9, true), (323, 9, false), (400, 7, true), (424, 7, false)])
     == "- -4.00 -4.00 -4.00 -4.00 -4.00 0.00"
 }
-
-// A and B rise by 4 mm, and are then replaced before each of four more rounds.
-fn site_replaced_daily() -> Bench {
-  var site = Bench(Plan { markers: "A B" })
-  for n in 1..=6 {
-    _ = site.round(on_day(n), "A={4 * n} B={4 * n}")
-    if n > 2 {
-      site.set_up(["REPLACE A {site.now}", "REPLACE B {site.now}"])
-    }
-  }
-
-  site
-}
-
-test "a rate doesn't go back through every replacement, unless a late one changes them" {
-  var site = site_replaced_daily()
-  site.state.old_rates.put(("A", on_day(6)), OldRate { rate: 99 })
-  expect column(site.report("HISTORY A"), "rate")
-    == ["-", "-4.00", "-4.00", "-4.00", "-4.00", "99.00"]
-
-  site.set_up(["REPLACE A {on_day(2)}"])
-  expect column(site.report("HISTORY A"), "rate") == ["-", "0.00", "0.00", "0.00", "0.00", "0.00"]
-}
-
-test "catching up on old data gets further each time, however little time it has" {
-  var site = site_replaced_daily()
-  saved = site.state.old_rates.all().to_list()
-
-  site.state.old_rates.clear()
-  for done in [4, 8] {
-    expect not catch_up(edit site.state, 0s)
-    expect site.state.old_rates.size() == done
-  }
-
-  expect catch_up(edit site.state, 0s)
-  expect site.state.old_rates.all().to_list() == saved
-}

@@ -8,7 +8,6 @@ import ./differential { Pair, Saved }
 import ./figures { Figures }
 import ./history
 import ./leaning
-import ./movement
 import ./rejection { reject }
 import ./safety
 import ./settlement { Sample }

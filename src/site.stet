@@ -3,9 +3,9 @@
 part proofs/site
 
 import ./differential { Pair }
+import ./handovers
 import ./history { Samples }
 import ./leaning
-import ./movement
 import ./protocol { Setup }
 import ./rejection { reject }
 import ./settlement { Sample }
@@ -285,15 +285,15 @@ fn recalculate_from(
   put_samples(edit state.samples, name, fresh)
   state.markers.put(name, marker)
   differential.forget_from(edit state.progress, name, at)
-  movement.forget_from(edit state.old_rates, name, at)
+  handovers.forget_from(edit state.handovers, name, at)
 
   proof if history.is_consistent(old state) {
     samples_were_recalculated(old state, remaining, state, name, at, previous, stale, fresh)
     progress_was_forgotten(old state, state, name, at, dropped)
-    movement.rates_are_kept(old state, state)
+    history.handovers_are_kept(old state, state)
   }
 
-  _ = movement.save_old_rates(edit state, name)
+  _ = handovers.save_missing(edit state, name)
 }
 
 fn put_samples(edit samples: Samples, name: Name, fresh: [Sample]) {

@@ -2,8 +2,8 @@
 import server/saved_state
 import server/store
 import ./differential { Pair, Progress }
+import ./handovers { Handover }
 import ./history
-import ./movement { OldRate }
 import ./safety
 import ./settlement { Sample }
 import ./units { Days, Distance, Height, Limit, Mm, Name, Offset }
@@ -103,13 +103,16 @@ pub data State {
   reference_changes: store.Table<(Moment, Int), ReferenceChange, store.OnDisk> = store.Table(),
 
   // By marker and replacement. It's a shortcut too, through a marker that's replaced day after day.
-  old_rates: store.Table<(Name, Moment), OldRate, store.OnDisk> = store.Table(),
+  handovers: store.Table<(Name, Moment), Handover, store.OnDisk> = store.Table(),
 
   breaches: Breaches = store.Table(),  // of limits
   alerts: Breaches = store.Table(),    // of thresholds
 }
 
-pub State is store.Tables { thresholds as "alert_levels" }
+pub State is store.Tables {
+  thresholds as "alert_levels"
+  handovers as "old_rates"
+}
 
 pub const database = saved_state.Database<State>.new()
 
@@ -208,6 +211,14 @@ pub fn State.watched_marker(self, name: Name) -> Marker? {
 
 pub fn State.replacements_of(self, marker: Name) -> List<Moment> {
   @markers.get(marker)?.replacements else panic("the marker exists")
+}
+
+// Returns the marker's last replacement between two samples. With no `start`, any before `to`
+// counts.
+pub fn State.replaced_between(self, marker: Name, start: Sample?, to: Sample) -> Moment? {
+  @replacements_of(marker)
+    .filter(time => time <= to.at and (start is not some(from) or from.at < time))
+    .max()
 }
 
 pub fn State.stage_at(self, at: Moment) -> Stage? {

@@ -7,7 +7,7 @@ import server/rules
 import server/saved_state
 import server/store
 import ./access { Keys, Role }
-import ./movement
+import ./handovers
 import ./protocol { Command }
 import ./rejection { reject, Rejection }
 import ./reports
@@ -72,7 +72,7 @@ fn respond(role: Role, line: [u8], settings: Settings) -> Text {
   }
 }
 
-// A round may first have to go through years of samples, for new walls or for old markers' rates.
+// A round may first have to go through years of samples, for new walls or for handovers.
 // That's saved in parts, since the store would end one long change, and then the round could never
 // be recorded.
 fn carry_out(command: Command, settings: Settings) -> Text {
@@ -90,7 +90,7 @@ fn carry_out(command: Command, settings: Settings) -> Text {
 }
 
 fn catch_up(edit state: State, allowed: Duration) -> Bool {
-  walls.catch_up(edit state, allowed) and movement.catch_up(edit state, allowed)
+  walls.catch_up(edit state, allowed) and handovers.catch_up(edit state, allowed)
 }
 
 // The listener calls this whenever a connection ends, unless handle_connection returned normally.

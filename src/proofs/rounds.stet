@@ -44,11 +44,11 @@ spec fn comes_from(saved: Saved, buildings: [Figures]) -> Bool {
   }
 }
 
-// The new round's samples are later than any that the saved progress and rates counted.
+// The new round's samples are later than any that the saved progress and handovers counted.
 proof fn progress_is_kept(was: State, now: State, at: Moment) {
   require leaning.saved_progress_is_right(was), history.is_filed_by_time(now.samples)
   require identical(now.progress, was.progress), identical(now.markers, was.markers)
-  require movement.saved_rates_are_right(was), identical(now.old_rates, was.old_rates)
+  require history.handovers_are_right(was), identical(now.handovers, was.handovers)
   require every time: Moment {
     if was.rounds.row(time) is not none { time < at }
   }
@@ -59,7 +59,7 @@ proof fn progress_is_kept(was: State, now: State, at: Moment) {
 
   claim figures.can_be_trusted(now)
 
-  movement.rates_are_kept(was, now)
+  history.handovers_are_kept(was, now)
   prove every pair: Pair {
     if now.progress.row(pair) is some(it) { leaning.is_right(it, now, pair) }
   } by {
