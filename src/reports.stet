@@ -8,8 +8,8 @@ import ./protocol { Query }
 import ./rejection { reject }
 import ./safety
 import ./settings { Settings }
-import ./stages { Alarm, Peak }
-import ./state { Thresholds, no_stage, Round, Stage, State }
+import ./stages { Alarm, Event, Peak }
+import ./state { Thresholds, no_stage, ReferenceChange, Round, Stage, State }
 import ./units { Mm, Name }
 import ./verdict { Breach, Measure, Verdict }
 import ./walls { Span }
@@ -174,12 +174,7 @@ fn report(state: State, building: Name) -> List<Text> {
       lines.push("  {alert_line(building, it.first)} {course(it)}")
     }
 
-    for (marker, at) in summary.replacements { lines.push("  replaced {marker} at={at}") }
-    for (marker, at) in summary.discards { lines.push("  discarded {marker} at={at}") }
-    for (after, it) in summary.reference_changes {
-      heights = "level={it.surveyed_height} was={figure(it.was)}"
-      lines.push("  reference {it.name} {heights} after={after}")
-    }
+    for (at, event) in summary.events { lines.push(event_line(event, at)) }
   }
 
   lines
@@ -188,6 +183,15 @@ fn report(state: State, building: Name) -> List<Text> {
 fn course(alarm: Alarm) -> Text {
   Alarm { last, worst, .. } = alarm
   "last={last.at} worst={amount(worst.measure, worst.value)}@{worst.at}"
+}
+
+fn event_line(event: Event, at: Moment) -> Text {
+  match event {
+    :replaced(marker) => "  replaced {marker} at={at}"
+    :discarded(marker) => "  discarded {marker} at={at}"
+    :surveyed(ReferenceChange { name, surveyed_height, was }) =>
+      "  reference {name} level={surveyed_height} was={figure(was)} after={at}"
+  }
 }
 
 fn stage_line(stage: Stage?) -> Text {

@@ -14,6 +14,9 @@ pub data Peak { value: Mm, subject: Text }
 // worst is the earliest on a tie.
 pub data Alarm { first: Breach, last: Breach, worst: Breach }
 
+// Something that the engineer did. A change to a reference has the time of the round before it.
+pub type Event = replaced(marker: Name) | discarded(marker: Name) | surveyed(ReferenceChange)
+
 // The peaks are as of the stage's end, and only from what was measured during it.
 pub data Summary {
   stage: Stage?,  // This is none for the time before the first stage.
@@ -26,9 +29,7 @@ pub data Summary {
   tilt: Peak? = none,
   alarms: List<Alarm> = [],
   alerts: List<Alarm> = [],
-  replacements: List<(Name, Moment)> = [],
-  discards: List<(Name, Moment)> = [],
-  reference_changes: List<(Moment, ReferenceChange)> = [],  // Each follows the round at that time.
+  events: List<(Moment, Event)> = [],
 }
 
 // Both ends are included.
@@ -47,17 +48,19 @@ pub fn summarize(state: State, building: Name) -> List<Summary> {
 
   breached = breached_series(state.breaches, building)
   alerted = breached_series(state.alerts, building)
-  discards = discards_of(state, building)
   var summaries = List<Summary>(), earlier = Map<Pair, Progress>()
   for i, start in starts {
     invariant if history.is_consistent(state) { walls.can_start_from(state, earlier) }
 
     end = if starts.get(i + 1) is some(next) { next - 1us } else { latest }
     known = figures.of_building(state, building, end, with_retired: true, earlier: earlier)
-    var summary = summarize_period(state, known, breached, alerted, Period { start, end })
-    summary.discards = discards.filter(((_, at)) => start <= at <= end)
-    summaries.push(summary)
+    summaries.push(summarize_period(state, known, breached, alerted, Period { start, end }))
     earlier = Map.of(known.spans, span => (span.pair, span.progress))
+  }
+
+  for (at, event) in take events_of(state, building) {
+    begun = starts.partition_point(start => start <= at)
+    if begun > 0 and at <= latest { summaries[begun - 1].events.push((at, event)) }
   }
 
   summaries
@@ -83,18 +86,6 @@ fn summarize_period(
   summary.find_peaks(state, known, period)
   summary.alarms = breached.filter_map(series => alarm_during(state.breaches, series, period))
   summary.alerts = alerted.filter_map(series => alarm_during(state.alerts, series, period))
-  for row in state.markers.all() {
-    marker = row.value()
-    if marker.building != known.name { continue }
-    for at in marker.replacements {
-      if period.start <= at <= period.end { summary.replacements.push((row.key(), at)) }
-    }
-  }
-
-  for row in state.reference_changes.all().from(period.start).through(period.end) {
-    summary.reference_changes.push((row.key().0, row.value()))
-  }
-
   summary
 }
 
@@ -124,10 +115,22 @@ fn raise(edit peak: Peak?, figure: Mm?, subject: Str) {
   peak = Peak { value, subject }
 }
 
-// In order of marker and then time. Retired markers count too.
-fn discards_of(state: State, building: Name) -> List<(Name, Moment)> {
+// Returns the replacements by marker and then as they were sent, the discards by marker and then
+// time, and the references' changes as they were sent. Retired markers count too.
+fn events_of(state: State, building: Name) -> List<(Moment, Event)> {
   markers = state.markers.all().to_list().filter(((_, marker)) => marker.building == building)
-  markers.flat_map(((name, _)) => state.discards.all().under(name).keys())
+  var events = List<(Moment, Event)>()
+  for (name, marker) in markers {
+    for at in marker.replacements { events.push((at, :replaced(name))) }
+  }
+
+  for (name, _) in markers {
+    for row in state.discards.all().under(name) { events.push((row.key().1, :discarded(name))) }
+  }
+
+  for row in state.reference_changes.all() { events.push((row.key().0, :surveyed(row.value()))) }
+
+  events
 }
 
 // This skips from one series to the next, since each may have a breach for every round.
