@@ -3,7 +3,7 @@ import ./figures { Figures, MarkerFigures }
 import ./forecast
 import ./history
 import ./settlement { Sample }
-import ./state { Thresholds, Limits, no_stage, State }
+import ./state { Limits, no_stage, State, Thresholds }
 import ./units { Days, Limit, Mm, Name }
 import ./verdict { Breach, Measure }
 import ./walls { Span }

@@ -4,7 +4,7 @@
 // has the same offset, the instrument's shift, wherever the instrument stands.
 part proofs/datum
 
-import ./units { Height, Elevation, Mm, Offset, Tolerance }
+import ./units { Elevation, Height, Mm, Offset, Tolerance }
 
 pub const min_agreeing = 3
 

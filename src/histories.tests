@@ -2,7 +2,7 @@
 // server's replies with the slow model's.
 import ./bench { Bench, Plan }
 import ./handovers
-import ./model { dash, Thresholds, Limits, Marker, Model, Round, Stage, Survey, Wall }
+import ./model { dash, Limits, Marker, Model, Round, Stage, Survey, Thresholds, Wall }
 import ./units { Days, Mm }
 import ./walls
 

@@ -1,7 +1,7 @@
 // Parses a line into a request. README.md lists the commands.
 import time
 import ./rejection { reject }
-import ./state { Thresholds, Limits, no_stage, Reading, Stage, Station }
+import ./state { Limits, no_stage, Reading, Stage, Station, Thresholds }
 import ./units { Days, Distance, Height, Limit, Meters, Mm, Name }
 
 pub type Request = command(Command) | query(Query)

@@ -9,7 +9,7 @@ import ./rejection { reject }
 import ./safety
 import ./settings { Settings }
 import ./stages { Alarm, Event, Peak }
-import ./state { Thresholds, no_stage, ReferenceChange, Round, Stage, State }
+import ./state { no_stage, ReferenceChange, Round, Stage, State, Thresholds }
 import ./units { Mm, Name }
 import ./verdict { Breach, Measure, Verdict }
 import ./walls { Span }

@@ -9,7 +9,7 @@ import ./history
 import ./leaning
 import ./movement
 import ./settlement { Sample }
-import ./state { Thresholds, State, Station }
+import ./state { State, Station, Thresholds }
 import ./steps
 import ./units { Mm, Name }
 import ./verdict { Verdict }

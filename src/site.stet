@@ -1,16 +1,12 @@
-// The engineer's commands, which describe the site. Each edits a draft of the State, which is
-// discarded if the command is rejected.
-part proofs/site
-
-import ./differential { Pair }
-import ./handovers
-import ./history { Samples }
-import ./leaning
+// The engineer's commands. Those that describe the site are here, and those that rewrite a marker's
+// history are in corrections.stet. Each edits a draft of the State, which is discarded if the
+// command is rejected.
+import ./corrections
+import ./history
 import ./protocol { Setup }
 import ./rejection { reject }
-import ./settlement { Sample }
 import ./state {
-  Thresholds, Building, Limits, Marker, no_stage, Reference, ReferenceChange, Stage, State, Station,
+  Building, Limits, Marker, no_stage, Reference, ReferenceChange, Stage, State, Station, Thresholds,
   Wall,
 }
 import ./units { Height, Name }
@@ -21,8 +17,6 @@ const max_buildings = 100
 const max_markers = 1_000
 const max_places = 2_000  // the stations and kept spans of all walls together
 const max_stages = 100
-const max_replacements = 1_000           // of one marker
-const max_recalculated_samples = 10_000  // Rounds have to wait while they're rewritten.
 
 // If this name was a wall or a marker in use, it still is, and on the same building.
 spec fn stays_watched(name: Name, was: State, now: State) -> Bool {
@@ -108,9 +102,9 @@ pub fn apply(edit state: State, setup: Setup) {
     :marker(name, building) => add_marker(edit state, name, building)
     :wall(name, stations) => set_wall(edit state, name, stations)
     :stage(stage) => set_stage(edit state, stage)
-    :replace(marker, at) => replace_marker(edit state, marker, at)
-    :unreplace(marker, at) => withdraw_replacement(edit state, marker, at)
-    :discard(marker, at) => discard_reading(edit state, marker, at)
+    :replace(marker, at) => corrections.replace_marker(edit state, marker, at)
+    :unreplace(marker, at) => corrections.withdraw_replacement(edit state, marker, at)
+    :discard(marker, at) => corrections.discard_reading(edit state, marker, at)
     :alert(building, stage, thresholds) => set_thresholds(edit state, building, stage, thresholds)
     :unalert(building, stage) => set_thresholds(edit state, building, stage, none)
     :retire(name) => retire(edit state, name)
@@ -202,104 +196,6 @@ fn forget_thresholds(edit state: State, name: Name) {
   for (building, stage) in state.thresholds.all().keys() {
     if building == name or stage == name { state.thresholds.remove((building, stage)) }
   }
-}
-
-// Readings from `at` on are of the new marker. The instrument has often sent some before the
-// engineer gets to say so.
-fn replace_marker(edit state: State, name: Name, at: Moment) {
-  var marker = state.markers.get(name) else fail reject(:missing, name)
-  marker.replacements.push_unique(at)
-  if marker.replacements.size > max_replacements { fail reject(:full, "replacements") }
-  recalculate_from(edit state, name, marker, at)
-}
-
-fn withdraw_replacement(edit state: State, name: Name, at: Moment) {
-  var marker = state.markers.get(name) else fail reject(:missing, name)
-  if not marker.replacements.has(at) { fail reject(:missing, "{at}") }
-  marker.replacements.retain(time => time != at)
-  recalculate_from(edit state, name, marker, at)
-}
-
-// The round and its readings stay as they were recorded. Only the marker's sample goes.
-fn discard_reading(edit state: State, name: Name, at: Moment) {
-  // Sending it again changes nothing, and nor does a refusal.
-  spec is_repeat = (old state).discards.row((name, at)) is not none
-  claim if is_repeat or fails { identical(state, old state) }
-  claim if is_repeat and state.markers.row(name) is not none { succeeds }
-  claim if succeeds { is_repeat or (old state).samples.row((name, at)) is not none }
-
-  marker = state.markers.get(name) else fail reject(:missing, name)
-  if state.discards.has((name, at)) { return }
-  if not state.samples.has((name, at)) { fail reject(:missing, "{at}") }
-  recalculate_from(edit state, name, marker, at, drops_sample: true)
-  state.discards.insert((name, at), ())
-}
-
-// It's the same marker, except perhaps for a replacement at this time.
-spec fn differs_only_at(at: Moment, was: Marker?, now: Marker?) -> Bool {
-  was is some(before)
-    and now is some(after)
-    and after.building == before.building
-    and after.is_retired == before.is_retired
-    and every time: Moment {
-      time == at or after.replacements.has(time) == before.replacements.has(time)
-    }
-}
-
-// Saves a marker that has gained or lost a replacement at `at`, or drops its sample there, and
-// works out all that follows from that.
-fn recalculate_from(
-  edit state: State,
-  name: Name,
-  marker: Marker,
-  at: Moment,
-  drops_sample: Bool = false,
-) {
-  proved require differs_only_at(at, state.markers.row(name), marker)
-  proved require if drops_sample { state.samples.row((name, at)) is not none }
-  spec dropped = if drops_sample { some((name, at)) } else { none }
-  claim if fails { identical(state, old state) }
-  claim if succeeds {
-    state.markers.row(name) == marker and state.markers.differs_only_at(old state.markers, name)
-  }
-
-  claim if succeeds and history.is_consistent(old state) {
-    history.is_consistent(state)
-      and history.have_same_elevations(old state.samples, state.samples, dropped)
-  }
-
-  var stale = state.samples_from(name, at, max_recalculated_samples) else fail reject(:old, "{at}")
-  spec found = stale
-  if drops_sample {
-    state.samples.remove((name, at))
-    _ = stale.remove(0)
-  }
-
-  spec remaining = state.samples
-  proof if drops_sample and history.is_consistent(old state) {
-    first_was_dropped(old state.samples, remaining, name, at, found, stale)
-  }
-
-  previous = state.sample_before(name, at)
-  fresh = settlement.recalculate(previous, stale, marker.replacements)
-  put_samples(edit state.samples, name, fresh)
-  state.markers.put(name, marker)
-  differential.forget_from(edit state.progress, name, at)
-  handovers.forget_from(edit state.handovers, name, at)
-
-  proof if history.is_consistent(old state) {
-    samples_were_recalculated(old state, remaining, state, name, at, previous, stale, fresh)
-    progress_was_forgotten(old state, state, name, at, dropped)
-    history.handovers_are_kept(old state, state)
-  }
-
-  _ = handovers.save_missing(edit state, name)
-}
-
-fn put_samples(edit samples: Samples, name: Name, fresh: [Sample]) {
-  claim if history.is_in_order(fresh) { are_put(old samples, samples, name, fresh) }
-
-  for sample in fresh { samples.put((name, sample.at), sample) }
 }
 
 // A marker or a building is only set aside, so that its history can still be read.

@@ -1,4 +1,15 @@
-part of site
+part of corrections
+
+// It's the same marker, except perhaps for a replacement at this time.
+spec fn differs_only_at(at: Moment, was: Marker?, now: Marker?) -> Bool {
+  was is some(before)
+    and now is some(after)
+    and after.building == before.building
+    and after.is_retired == before.is_retired
+    and every time: Moment {
+      time == at or after.replacements.has(time) == before.replacements.has(time)
+    }
+}
 
 // No marker has changed but this one, and only by a replacement at this time.
 spec fn is_changed_at(at: Moment, was: State, now: State, name: Name) -> Bool {
@@ -20,6 +31,13 @@ spec fn may_have_dropped(was: Samples, now: Samples, name: Name, at: Moment) -> 
     now.row((marker, time)) == was.row((marker, time))
       or (marker == name and time == at and now.row((marker, time)) is none)
   }
+}
+
+// Nothing has changed but this marker's replacement or sample at this time.
+spec fn is_edited_at(at: Moment, was: State, now: State, name: Name) -> Bool {
+  identical(now, State { ..was, markers: now.markers, samples: now.samples })
+    and is_changed_at(at, was, now, name)
+    and may_have_dropped(was.samples, now.samples, name, at)
 }
 
 // The list and the table lost the same sample.
@@ -93,16 +111,16 @@ proof fn samples_were_recalculated(
 
 proof fn progress_was_forgotten(
   was: State,
+  remaining: Samples,
   now: State,
   name: Name,
   at: Moment,
-  dropped: (Name, Moment)?,
 ) {
   require leaning.saved_progress_is_right(was),
     identical(now.rounds, was.rounds),
     is_changed_at(at, was, now, name)
-  require history.have_same_elevations(was.samples, now.samples, dropped)
-  require dropped is none or dropped == (name, at)
+  require may_have_dropped(was.samples, remaining, name, at)
+  require history.have_same_elevations(remaining, now.samples, none)
   require differential.has_forgotten(was.progress, now.progress, name, at)
   claim leaning.saved_progress_is_right(now)
 
