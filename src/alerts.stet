@@ -170,12 +170,8 @@ fn if_near(
 ) -> Breach? {
   claim (result is not none) == is_near(figure, threshold, limit)
 
-  (value, over) = (try figure, try threshold)
-  if over < value.abs() <= limit {
-    Breach { subject, measure, at, value, limit: over }
-  } else {
-    none
-  }
+  if figure is some(value) and value.abs() > limit { return none }
+  verdict.if_over(subject, measure, at, figure, try threshold)
 }
 
 fn if_due(state: State, marker: Name, last: Sample, threshold: Days?, limit: Limit) -> Breach? {

@@ -84,10 +84,14 @@ fn status(state: State, settings: Settings, now: Moment) -> List<Text> {
   var lines: List<Text> = ["site {judged.name} round={at} {stage_field(state, at)}"]
   if not settings.is_recent(at, now) { lines.push("stale last={at}") }
   for building in buildings {
-    for breach in verdict.breaches(building) { lines.push(breach_line(building.name, breach)) }
+    for breach in verdict.breaches(building) {
+      lines.push(breach_line(:limit, building.name, breach))
+    }
   }
 
-  for Alert { building, breach } in on_alert { lines.push(alert_line(building, breach)) }
+  for Alert { building, breach } in on_alert {
+    lines.push(breach_line(:threshold, building, breach))
+  }
 
   for building in buildings {
     if building.markers.is_empty() { lines.push("unmarked {building.name}") }
@@ -106,14 +110,16 @@ fn status(state: State, settings: Settings, now: Moment) -> List<Text> {
   lines
 }
 
-fn breach_line(building: Name, breach: Breach) -> Text {
-  Breach { subject, measure, at, value, limit } = breach
-  "exceeded {building} {subject} {measure.name}={value} limit={limit} at={at}"
+// What a figure has passed, and the protocol's words for that.
+table Bound | word: Str  | label: Str {
+  limit     | "exceeded" | "limit"
+  threshold | "alert"    | "level"
 }
 
-fn alert_line(building: Name, breach: Breach) -> Text {
+fn breach_line(bound: Bound, building: Name, breach: Breach) -> Text {
   Breach { subject, measure, at, value, limit } = breach
-  "alert {building} {subject} {measure.name}={amount(measure, value)} level={amount(measure, limit)} at={at}"
+  amounts = "{measure.name}={amount(measure, value)} {bound.label}={amount(measure, limit)}"
+  "{bound.word} {building} {subject} {amounts} at={at}"
 }
 
 fn amount(measure: Measure, value: Mm) -> Text {
@@ -167,11 +173,11 @@ fn report(state: State, building: Name) -> List<Text> {
     motion = "rate={peak(summary.rate)} acceleration={peak(summary.acceleration)}"
     lines.push("  {settled} {motion} tilt={peak(summary.tilt)}")
     for it in summary.alarms {
-      lines.push("  {breach_line(building, it.first)} {course(it)}")
+      lines.push("  {breach_line(:limit, building, it.first)} {course(it)}")
     }
 
     for it in summary.alerts {
-      lines.push("  {alert_line(building, it.first)} {course(it)}")
+      lines.push("  {breach_line(:threshold, building, it.first)} {course(it)}")
     }
 
     for (at, event) in summary.events { lines.push(event_line(event, at)) }

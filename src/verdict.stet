@@ -1,6 +1,8 @@
 // Compares the buildings' figures with their limits, and decides whether the site is safe.
 import ./figures { Figures, MarkerFigures }
+import ./state { Limits }
 import ./units { Limit, Mm }
+import ./walls { Span }
 
 pub type Verdict =
   | unusable    // Too few references agreed, or a rival group as large agreed on another shift.
@@ -12,7 +14,8 @@ pub type Verdict =
 
 pub type Measure = settlement | rate | tilt | due
 
-// The subject is a marker, a wall or one of its spans. For `due`, both numbers are whole days.
+// The subject is a marker, a wall or one of its spans. In an alert, `limit` is the threshold. For
+// `due`, both numbers are whole days.
 pub data Breach { subject: Text, measure: Measure, at: Moment, value: Mm, limit: Limit }
 
 // Fewer days are worse, and so is any other figure that's larger, up or down.
@@ -53,39 +56,29 @@ pub spec fn are_all_safe(buildings: [Figures], at: Moment) -> Bool {
 pub fn breaches(building: Figures) -> List<Breach> {
   claim result.is_empty() == keeps_limits(building)
 
-  limits = building.limits
-  var found = List<Breach>()
-  for marker in building.markers {
-    sample = marker.sample else continue
-    add_if_over(
-      edit found,
-      marker.name,
-      :settlement,
-      sample.at,
-      sample.settlement,
-      limits.settlement,
-    )
-    rate = marker.movement.rate else continue
-    add_if_over(edit found, marker.name, :rate, sample.at, rate, limits.rate)
-  }
-
-  for span in building.spans {
-    lean = span.lean else continue
-    add_if_over(edit found, span.name, :tilt, lean.at, lean.tilt, limits.tilt)
-  }
-
-  found
+  building.markers.flat_map(marker => of_marker(marker, building.limits))
+    + building.spans.filter_map(span => of_span(span, building.limits))
 }
 
-fn add_if_over(
-  edit found: List<Breach>,
-  subject: Str,
-  measure: Measure,
-  at: Moment,
-  value: Mm,
-  limit: Limit,
-) {
-  if value > limit or value < -limit { found.push(Breach { subject, measure, at, value, limit }) }
+fn of_marker(marker: MarkerFigures, limits: Limits) -> List<Breach> {
+  sample = marker.sample else return []
+  [
+    if_over(marker.name, :settlement, sample.at, sample.settlement, limits.settlement),
+    if_over(marker.name, :rate, sample.at, marker.movement.rate, limits.rate),
+  ].filter_map(it => it)
+}
+
+fn of_span(span: Span, limits: Limits) -> Breach? {
+  lean = try span.lean
+  if_over(span.name, :tilt, lean.at, lean.tilt, limits.tilt)
+}
+
+// Compares a figure with a limit or a threshold.
+pub fn if_over(subject: Str, measure: Measure, at: Moment, figure: Mm?, limit: Limit) -> Breach? {
+  claim (result is none) == is_within(figure, limit)
+
+  value = try figure
+  if value > limit or value < -limit { Breach { subject, measure, at, value, limit } } else { none }
 }
 
 // The markers that the round at this time didn't measure.
