@@ -5,11 +5,8 @@ import ./history
 import ./settlement { Sample }
 import ./state { Limits, no_stage, State, Thresholds }
 import ./units { Days, Limit, Mm, Name }
-import ./verdict { Breach, Measure }
+import ./verdict { Breach, Finding, Measure }
 import ./walls { Span }
-
-// The breach has the threshold in place of a limit.
-pub data Alert { building: Name, breach: Breach }
 
 // ## What's on alert
 
@@ -77,21 +74,21 @@ spec fn has_its_sample(state: State, marker: MarkerFigures) -> Bool {
 
 // Uses the thresholds that are in force at this time. Like an exceeded limit, an alert stands until
 // its figure is measured again.
-pub fn of_site(state: State, buildings: [Figures], at: Moment) -> List<Alert> {
+pub fn of_site(state: State, buildings: [Figures], at: Moment) -> List<Finding> {
   spec is_sound = history.can_trust_handovers(state)
     and every it in buildings { it.are_right(state, at) }
   claim if is_sound {
     result.is_empty() == every it in buildings { is_calm(state, it, at) }
   }
 
-  var found = List<Alert>()
+  var found = List<Finding>()
   for done, building in buildings {
     invariant if is_sound {
       found.is_empty() == every i in 0..done { is_calm(state, buildings[i], at) }
     }
 
     breaches = of_building(state, building, in_force(state, building.name, at))
-    found.append(breaches.map(breach => Alert { building: building.name, breach }))
+    found.append(breaches.map(breach => Finding { building: building.name, breach }))
   }
 
   found

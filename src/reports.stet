@@ -1,8 +1,8 @@
 // What the engineer reads. Each report is a list of lines.
-import ./alerts { Alert }
-import ./figures { Figures }
+import ./figures
 import ./forecast
 import ./history
+import ./judgment { Judgment }
 import ./movement { Movement }
 import ./protocol { Query }
 import ./rejection { reject }
@@ -11,7 +11,7 @@ import ./settings { Settings }
 import ./stages { Alarm, Event, Peak }
 import ./state { no_stage, ReferenceChange, Round, Stage, State, Thresholds }
 import ./units { Mm, Name }
-import ./verdict { Breach, Measure, Verdict }
+import ./verdict { Breach, Measure }
 import ./walls { Span }
 
 const page_size = 1_000
@@ -36,64 +36,41 @@ pub fn answer(state: State, query: Query, settings: Settings, now: Moment) -> Te
   reply
 }
 
-data Status { at: Moment, judged: Verdict, buildings: List<Figures>, on_alert: List<Alert> }
-
 // Judges the latest round again, by today's limits, thresholds and stages, and with any
-// replacements or discards since.
-fn judge_now(state: State, settings: Settings, now: Moment) -> Status? {
-  claim every at: Moment {
-    if state.rounds.row(at) is not none { result is some(it) and at <= it.at }
+// replacements or discards since. Returns that round's time too.
+fn judge_now(state: State, settings: Settings, now: Moment) -> (Moment, Judgment)? {
+  claim every time: Moment {
+    if state.rounds.row(time) is not none { result is some((at, _)) and time <= at }
   }
 
-  claim if result is some(it) {
-    state.rounds.row(it.at) is some(round) and (it.judged is :unusable) == (round.shift is none)
+  claim if result is some((at, judged)) {
+    state.rounds.row(at) is some(round) and (judged.verdict is :unusable) == (round.shift is none)
   }
 
-  claim if history.is_consistent(state) and result is some(it) {
+  claim if history.is_consistent(state) and result is some((at, judged)) {
     safety.is_judged(
-      it.judged,
-      state.rounds.row(it.at)?.shift is not none
-        and now - it.at <= settings.stale_after
-        and it.at <= now + 5m,
+      judged.verdict,
+      state.rounds.row(at)?.shift is not none
+        and now - at <= settings.stale_after
+        and at <= now + 5m,
       state,
-      it.at,
+      at,
     )
   }
 
   (at, round) = try state.latest_round()
-  buildings = figures.of_site(state, at)
-  proof if history.is_consistent(state) {
-    safety.figures_decide(buildings, state, at)
-    safety.alerts_decide(buildings, state, at)
-  }
-
-  on_alert = alerts.of_site(state, buildings, at)
-  judged = verdict.judge(
-    buildings,
-    at,
-    is_usable: round.shift is not none,
-    is_recent: settings.is_recent(at, now),
-    has_alerts: not on_alert.is_empty(),
-  )
-  Status { at, judged, buildings, on_alert }
+  is_recent = settings.is_recent(at, now)
+  (at, judgment.of_site(state, at, is_usable: round.shift is not none, is_recent: is_recent))
 }
 
 fn status(state: State, settings: Settings, now: Moment) -> List<Text> {
-  Status { at, judged, buildings, on_alert } =
-    judge_now(state, settings, now) else return ["site stale round=- stage=-"]
-  var lines: List<Text> = ["site {judged.name} round={at} {stage_field(state, at)}"]
+  (at, judged) = judge_now(state, settings, now) else return ["site stale round=- stage=-"]
+  var lines: List<Text> = ["site {judged.verdict.name} round={at} {stage_field(state, at)}"]
   if not settings.is_recent(at, now) { lines.push("stale last={at}") }
-  for building in buildings {
-    for breach in verdict.breaches(building) {
-      lines.push(breach_line(:limit, building.name, breach))
-    }
-  }
+  for it in judged.alarms { lines.push(breach_line(:limit, it.building, it.breach)) }
+  for it in judged.alerts { lines.push(breach_line(:threshold, it.building, it.breach)) }
 
-  for Alert { building, breach } in on_alert {
-    lines.push(breach_line(:threshold, building, breach))
-  }
-
-  for building in buildings {
+  for building in judged.buildings {
     if building.markers.is_empty() { lines.push("unmarked {building.name}") }
     if verdict.is_unwalled(building) { lines.push("unwalled {building.name}") }
     for marker in verdict.unread(building, at) {

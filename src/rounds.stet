@@ -2,11 +2,11 @@
 part proofs/rounds
 
 import server/store
-import ./alerts { Alert }
 import ./datum { Sighting }
 import ./differential { Pair, Saved }
 import ./figures { Figures }
 import ./history
+import ./judgment { Judgment }
 import ./leaning
 import ./rejection { reject }
 import ./safety
@@ -14,7 +14,7 @@ import ./settlement { Sample }
 import ./state { Breaches, Reading, Reference, Round, Standing, State }
 import ./survey { Named, Survey }
 import ./units { Elevation, Mm, Name, Offset, Tolerance }
-import ./verdict { Breach }
+import ./verdict { Finding }
 
 spec fn is_read_once(i: Int, readings: [Reading]) -> Bool {
   0 <= i < readings.size and every j, it in readings { j == i or it.point != readings[i].point }
@@ -112,65 +112,48 @@ pub fn collect(edit state: State, at: Moment, readings: [Reading], tolerance: To
     history.is_consistent(state) and safety.new_rounds_are_judged(old state, state)
   }
 
-  if state.rounds.get(at) is some(round) {
-    if state.readings.get(at) != readings { fail reject(:conflict, "{at}") }
-    return round
-  }
-
+  if first_result(state, at, readings) is some(round) { return round }
   if state.latest_round() is some((latest, _)) and at < latest { fail reject(:late, "{latest}") }
 
-  references = state.references.all().to_list()
-  surveyed = survey.reduce(references, readings, tolerance)
-  shift = surveyed?.shift
-  var moved = List<Name>()
-  if surveyed is some(found) {
-    moved = judge_references(edit state.references, references, found, tolerance)
-    add_samples(edit state, at, readings, found.elevations)
-  }
-
+  measurement = measure(edit state, at, readings, tolerance)
   proof if history.is_consistent(old state) { progress_is_kept(old state, state, at) }
-  buildings = figures.of_site(state, at)
-  proof if history.is_consistent(old state) {
-    safety.figures_decide(buildings, state, at)
-    safety.alerts_decide(buildings, state, at)
-  }
-
   spec measured = state
-  on_alert = alerts.of_site(state, buildings, at)
-  round = Round {
-    verdict: verdict.judge(
-      buildings,
-      at,
-      is_usable: shift is not none,
-      is_recent: true,
-      has_alerts: not on_alert.is_empty(),
-    ),
-    shift,
-    moved,
-    exceeded: buildings.sum(each => verdict.breaches(each).size),
-    unread: buildings.sum(each => verdict.unread(each, at).size),
-    ignored: readings.count(each => not state.has_point(each.point)),
-    alerts: on_alert.size,
-  }
 
-  state.rounds.insert(at, round)
-  state.readings.insert(at, copy readings)
-  for building in buildings {
-    invariant history.keeps_alarms(old state, state)
-
-    for breach in verdict.breaches(building) {
-      record(edit state.breaches, building.name, breach, at)
-    }
-  }
-
-  for Alert { building, breach } in on_alert { record(edit state.alerts, building, breach, at) }
-
-  save_progress(edit state.progress, buildings)
+  judged = judgment.of_site(state, at, is_usable: measurement.shift is not none, is_recent: true)
+  round = summarize(state, at, readings, measurement, judged)
+  record(edit state, at, round, readings, judged)
   prove identical(state.samples, measured.samples) and identical(state.markers, measured.markers)
   proof safety.records_change_no_alert(measured, state, at)
   prove if history.is_consistent(old state) { history.samples_are_right(state) }
   prove if history.is_consistent(old state) { leaning.saved_progress_is_right(state) }
   round
+}
+
+// Returns what was made of the round if it has been sent before, and refuses a different one at the
+// same time.
+fn first_result(state: State, at: Moment, readings: [Reading]) -> Round? {
+  round = try state.rounds.get(at)
+  if state.readings.get(at) != readings { fail reject(:conflict, "{at}") }
+  round
+}
+
+// ## Measuring
+
+// The shift is none if the round is unusable. `moved` has the references that didn't agree.
+data Measurement { shift: Offset? = none, moved: List<Name> = [] }
+
+// Saves what the round shows of the references and the markers.
+fn measure(
+  edit state: State,
+  at: Moment,
+  readings: [Reading],
+  tolerance: Tolerance,
+) -> Measurement {
+  references = state.references.all().to_list()
+  found = survey.reduce(references, readings, tolerance) else return Measurement {}
+  moved = judge_references(edit state.references, references, found, tolerance)
+  add_samples(edit state, at, readings, found.elevations)
+  Measurement { shift: found.shift, moved }
 }
 
 // Updates the standing of each reference that was read, and returns those that don't agree.
@@ -258,6 +241,43 @@ fn add_sample(edit state: State, point: Name, at: Moment, elevation: Elevation) 
   proof if is_ready(old state, at) { sample_was_added(old state, state, point, at, previous) }
 }
 
+// ## Recording
+
+fn summarize(
+  state: State,
+  at: Moment,
+  readings: [Reading],
+  measurement: Measurement,
+  judged: Judgment,
+) -> Round {
+  Round {
+    verdict: judged.verdict,
+    shift: measurement.shift,
+    moved: measurement.moved,
+    exceeded: judged.alarms.size,
+    unread: judged.buildings.sum(each => verdict.unread(each, at).size),
+    ignored: readings.count(each => not state.has_point(each.point)),
+    alerts: judged.alerts.size,
+  }
+}
+
+fn record(edit state: State, at: Moment, round: Round, readings: [Reading], judged: Judgment) {
+  state.rounds.insert(at, round)
+  state.readings.insert(at, copy readings)
+  record_findings(edit state.breaches, judged.alarms, at)
+  record_findings(edit state.alerts, judged.alerts, at)
+  save_progress(edit state.progress, judged.buildings)
+}
+
+// One that stands from an earlier round was recorded by that round.
+fn record_findings(edit saved: Breaches, findings: [Finding], at: Moment) {
+  for Finding { building, breach } in findings {
+    if breach.at == at {
+      saved.insert((building, breach.subject, breach.measure.name, at), breach)
+    }
+  }
+}
+
 // This also drops the pairs that are no longer on a wall.
 fn save_progress(edit saved: Saved, buildings: [Figures]) {
   claim comes_from(saved, buildings)
@@ -265,12 +285,5 @@ fn save_progress(edit saved: Saved, buildings: [Figures]) {
   saved.clear()
   for building in buildings {
     for span in building.spans { saved.put(span.pair, span.progress) }
-  }
-}
-
-// A breach that stands from an earlier round was recorded by that round.
-fn record(edit saved: Breaches, building: Name, breach: Breach, at: Moment) {
-  if breach.at == at {
-    saved.insert((building, breach.subject, breach.measure.name, at), breach)
   }
 }

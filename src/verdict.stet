@@ -1,7 +1,7 @@
 // Compares the buildings' figures with their limits, and decides whether the site is safe.
 import ./figures { Figures, MarkerFigures }
 import ./state { Limits }
-import ./units { Limit, Mm }
+import ./units { Limit, Mm, Name }
 import ./walls { Span }
 
 pub type Verdict =
@@ -22,6 +22,8 @@ pub data Breach { subject: Text, measure: Measure, at: Moment, value: Mm, limit:
 pub fn Breach.is_worse_than(self, other: Breach) -> Bool {
   if @measure is :due { @value < other.value } else { @value.abs() > other.value.abs() }
 }
+
+pub data Finding { building: Name, breach: Breach }
 
 // Heave counts as much as settlement does.
 pub spec fn is_within(value: Mm?, limit: Limit) -> Bool {
@@ -53,7 +55,18 @@ pub spec fn are_all_safe(buildings: [Figures], at: Moment) -> Bool {
 }
 
 // A figure stays in breach until it's measured within its limit, even if its marker is hidden.
-pub fn breaches(building: Figures) -> List<Breach> {
+pub fn alarms(buildings: [Figures]) -> List<Finding> {
+  var found = List<Finding>()
+  for building in buildings {
+    for breach in take breaches(building) {
+      found.push(Finding { building: building.name, breach })
+    }
+  }
+
+  found
+}
+
+fn breaches(building: Figures) -> List<Breach> {
   claim result.is_empty() == keeps_limits(building)
 
   building.markers.flat_map(marker => of_marker(marker, building.limits))
