@@ -36,7 +36,10 @@ table Hidden | markers: Str {
   references | "012"  // The round is unusable.
 }
 
-const plan = Plan { limits: "settlement=10000 rate=10000 tilt=20", markers: "M0@0 M1@1 M2@2" }
+const three_markers = Plan {
+  limits: "settlement=10000 rate=10000 tilt=20",
+  markers: "M0@0 M1@1 M2@2",
+}
 
 fn indexes(digits: Str) -> List<Int> { digits.bytes.map(digit => Int(digit - '0')) }
 
@@ -152,7 +155,7 @@ fn Model.do_chore(edit self, edit site: Bench, chore: Chore, now: Moment) {
 
 test "every wall figure comes from the rounds that measured both markers" (turns: List<Turn>) {
   set_time_limit(120s)
-  var site = Bench(plan), model = Model {}
+  var site = Bench(three_markers), model = Model {}
   for n, turn in turns {
     at = on_day(1) + 2h * n
     for chore in turn.chores { model.do_chore(edit site, chore, at) }
@@ -181,7 +184,7 @@ fn has_no_tilt(edit site: Bench, at: Moment) -> Bool {
 }
 
 test "a building that sinks evenly never shows a tilt" (turns: List<EvenTurn>) {
-  var site = Bench(plan), heights = [0, 500, -70], untold = List<Text>()
+  var site = Bench(three_markers), heights = [0, 500, -70], untold = List<Text>()
   for n, turn in turns {
     at = on_day(1) + 1h * n
     for edit height in heights { height -= turn.sinks }
@@ -207,7 +210,7 @@ test "replacing a marker neither adds to a wall's tilt nor takes away from it" (
   new_height: i16,
 ) {
   set_time_limit(120s)
-  var site = Bench(plan), now = heights.map(height => Int(height))
+  var site = Bench(three_markers), now = heights.map(height => Int(height))
   _ = send_round(edit site, on_day(1), [0, 0, 0], :nothing)
   _ = send_round(edit site, on_day(1) + 1h, now, :nothing)
   before = shown(edit site, on_day(1) + 1h, ["tilt"])

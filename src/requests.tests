@@ -32,7 +32,7 @@ data World {
 
 const shots = ["R1", "R2", "R3", "R4", "R5", "M0", "M1", "M2", "R1", "R2", "R3", "R4", "R5"]
 
-const plan = Plan {
+const five_references = Plan {
   references: [1000, 2000, 3000, 4000, 5000],
   limits: "settlement=1 rate=1 tilt=0.2",
   markers: "M0@0 M1@4 M2@9",
@@ -88,7 +88,7 @@ fn TrueMarker.observe(edit self) -> Mm {
 test "whatever is bumped, hidden or replaced, a settlement that's shown is the true one" (
   turns: List<Turn>,
 ) {
-  var site = Bench(plan), world = World {}, expected = List.filled(3, List<Text>())
+  var site = Bench(five_references), world = World {}, expected = List.filled(3, List<Text>())
   for n, turn in turns {
     at = on_day(1) + 1h * n
     world.hidden = Set()
@@ -120,7 +120,7 @@ test "whatever is bumped, hidden or replaced, a settlement that's shown is the t
 data NoisyRound { errors: [i8; 13], bump: i16 }
 
 test "with noisy readings too, bumps between rounds change no report" (noisy: List<NoisyRound>) {
-  var still = Bench(plan), bumped = Bench(plan)
+  var still = Bench(five_references), bumped = Bench(five_references)
   for n, round in noisy {
     var plain = "", shifted = ""
     for i, point in shots {

@@ -1,10 +1,10 @@
 import ./bench { Bench, column, on_day, Plan }
 import ./state
 
-const one_marker = Plan { references: [1000, 2000, 3000], markers: "A" }
+const uneven_references = Plan { references: [1000, 2000, 3000], markers: "A" }
 
 test "settlement counts downward from the first usable reading" {
-  var site = Bench(one_marker)
+  var site = Bench(uneven_references)
   _ = site.raw_round(on_day(1), "R1=1000 A=777 R2=2000")
   for i, height in ["500", "498.75", "500.5"] { _ = site.round(on_day(i + 2), "A={height}") }
 
@@ -14,7 +14,7 @@ test "settlement counts downward from the first usable reading" {
 }
 
 test "a bump between rounds moves no marker, and hides no settlement" {
-  var site = Bench(one_marker)
+  var site = Bench(uneven_references)
   _ = site.round(on_day(1), "A=500")
   _ = site.raw_round(on_day(2), "R1=1030 R2=2030 A=530 R3=3030")
   _ = site.raw_round(on_day(3), "R1=1030 R2=2030 A=528 R3=3030")
@@ -22,7 +22,7 @@ test "a bump between rounds moves no marker, and hides no settlement" {
 }
 
 test "a bump in the middle of a round moves no marker" {
-  var site = Bench(one_marker)
+  var site = Bench(uneven_references)
   site.set_up(["REFERENCE R4 4000"])
   _ = site.round(on_day(1), "A=500")
   _ = site.raw_round(
@@ -39,7 +39,7 @@ test "a bump in the middle of a round moves no marker" {
 }
 
 test "a reference that had moved can't vouch for a marker, even if a bump makes it agree" {
-  var site = Bench(one_marker)
+  var site = Bench(uneven_references)
   site.set_up(["REFERENCE R4 4000"])
   _ = site.raw_round(on_day(1), "R1=1000 R2=2000 A=500 R3=3000 R4=4030")
   _ = site.raw_round(on_day(2), "R1=1000 R2=2000 R3=3000 A=470 R4=4000")
@@ -47,14 +47,14 @@ test "a reference that had moved can't vouch for a marker, even if a bump makes 
 }
 
 test "a marker that's read twice has no history yet, and an unknown one is refused" {
-  var site = Bench(one_marker)
+  var site = Bench(uneven_references)
   expect site.round(on_day(1), "A=500 A=480").starts_with("OK incomplete ")
   expect column(site.report("HISTORY A"), "settlement") == []
   expect site.send("HISTORY B") == "ERR missing B"
 }
 
 test "a replaced marker carries forward the old one's settlement, whenever the server is told" {
-  var site = Bench(one_marker)
+  var site = Bench(uneven_references)
   told_after = each(1..=5)
   replaced_at = each(on_day(2) + 1us, on_day(3))
   for i, height in ["500", "496", "620", "619", "617.5", "617.5"] {
@@ -68,7 +68,7 @@ test "a replaced marker carries forward the old one's settlement, whenever the s
 }
 
 test "a replacement waits for a usable reading, even through a bump" {
-  var site = Bench(one_marker)
+  var site = Bench(uneven_references)
   _ = site.round(on_day(1), "A=500")
   _ = site.round(on_day(2), "A=497")
   site.set_up(["REPLACE A {on_day(2) + 1m}", "REPLACE A {on_day(2) + 2m}"])
@@ -80,7 +80,7 @@ test "a replacement waits for a usable reading, even through a bump" {
 }
 
 test "replacements can be reported out of order, and more than once" {
-  var site = Bench(one_marker)
+  var site = Bench(uneven_references)
   for i, height in ["500", "499", "600", "598", "300", "297"] {
     _ = site.round(on_day(i + 1), "A={height}")
   }
@@ -91,7 +91,7 @@ test "replacements can be reported out of order, and more than once" {
 }
 
 test "a replacement has to be of a marker, and within reach" {
-  var site = Bench(one_marker)
+  var site = Bench(uneven_references)
   expect site.send("REPLACE R1 {on_day(1)}") == "ERR missing R1"
   expect site.send("REPLACE A {on_day(2)}") == "ERR future {on_day(2)}"
 
@@ -112,7 +112,7 @@ fn add_long_history(edit site: Bench) {
 }
 
 test "a replacement or its withdrawal can reach back 10,000 readings" {
-  var site = Bench(one_marker)
+  var site = Bench(uneven_references)
   site.set_up(["REPLACE A {on_day(1)}"])
   add_long_history(edit site)
   expect site.send("REPLACE A {on_day(1)}") == "ERR old {on_day(1)}"
@@ -125,7 +125,7 @@ test "a replacement or its withdrawal can reach back 10,000 readings" {
 }
 
 test "a discard reaches back just as far, and can be sent again from beyond that" {
-  var site = Bench(one_marker)
+  var site = Bench(uneven_references)
   add_long_history(edit site)
   expect site.send("DISCARD A {on_day(1)}") == "ERR old {on_day(1)}"
   expect site.send("DISCARD A {on_day(0)}") == "ERR missing {on_day(0)}"
@@ -160,7 +160,7 @@ test "a mistaken replacement can be withdrawn, and the settlement that it hid co
 }
 
 test "only the replacement at exactly that time is withdrawn, even from a retired marker" {
-  var site = Bench(one_marker)
+  var site = Bench(uneven_references)
   for i, height in ["500", "499", "600", "598"] { _ = site.round(on_day(i + 1), "A={height}") }
   site.set_up([
     "REPLACE A {on_day(3) - 1us}",

@@ -1,9 +1,9 @@
 import ./bench { Bench, column, on_day, Plan }
 
-const strict = Plan { limits: "settlement=10 rate=5 tilt=2" }
+const low_settlement_limit = Plan { limits: "settlement=10 rate=5 tilt=2" }
 
 test "the report sets movement and exceeded limits beside each stage" {
-  var site = Bench(strict)
+  var site = Bench(low_settlement_limit)
   for i, readings in ["A=0 B=0", "A=0 B=-1", "A=-1 B=-3", "A=-2 B=-11", "A=-2 B=-12"] {
     _ = site.round(on_day(i + 1), readings)
   }
@@ -34,7 +34,7 @@ test "the report sets movement and exceeded limits beside each stage" {
 }
 
 test "a stage with no usable round shows no figures" {
-  var site = Bench(strict)
+  var site = Bench(low_settlement_limit)
   site.set_up(["STAGE shallow {on_day(1)} 3", "STAGE deep {on_day(2)} 9"])
   expect site.report("REPORT b") == []
 
@@ -47,7 +47,7 @@ test "a stage with no usable round shows no figures" {
 }
 
 test "an alarm stays in the report after a replacement, a retirement or a higher limit" {
-  var site = Bench(strict)
+  var site = Bench(low_settlement_limit)
   site.set_up(["BUILDING temple {bench.limits}"])
   _ = site.round(on_day(1), "A=0 B=0")
   _ = site.round(on_day(11), "A=-2 B=-15")
@@ -63,7 +63,7 @@ test "an alarm stays in the report after a replacement, a retirement or a higher
 }
 
 test "a stage can be corrected or retired, and two can't start together" {
-  var site = Bench(strict)
+  var site = Bench(low_settlement_limit)
   site.set_up(["STAGE one {on_day(6)} 3", "STAGE two {on_day(10)} 6", "STAGE one {on_day(2)} 2.5"])
   expect site.send("STAGE three {on_day(10)} 9") == "ERR conflict two"
   expect site.send("STAGE A {on_day(21)} 9") == "ERR taken A"

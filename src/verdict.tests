@@ -1,6 +1,6 @@
 import ./bench { Bench, column, on_day, Plan }
 
-const strict = Plan { limits: "settlement=10 rate=3 tilt=2", markers: "A@0 B@3" }
+const short_wall = Plan { limits: "settlement=10 rate=3 tilt=2", markers: "A@0 B@3" }
 
 test "each limit may be reached but not passed, in either direction" {
   for (after, readings, exceeded) in [
@@ -13,7 +13,7 @@ test "each limit may be reached but not passed, in either direction" {
     (240h, "A=0 B=-6.01", "1"),
     (240h, "A=-6.01 B=0", "1"),
   ] {
-    var site = Bench(strict)
+    var site = Bench(short_wall)
     _ = site.round(on_day(1), "A=0 B=0")
     reply = site.round(on_day(1) + after, readings)
     expect bench.field(reply, "exceeded") == exceeded
@@ -22,7 +22,7 @@ test "each limit may be reached but not passed, in either direction" {
 }
 
 test "the status names what's over its limit, and keeps it through bad rounds" {
-  var site = Bench(strict)
+  var site = Bench(short_wall)
   _ = site.round(on_day(1), "A=0 B=0")
   _ = site.round(on_day(11), "A=-8 B=-12")
   breach = "exceeded b B settlement=12.00 limit=10.00 at={on_day(11)}"
@@ -40,7 +40,7 @@ test "the status names what's over its limit, and keeps it through bad rounds" {
 }
 
 test "an unusable round isn't safe, though the one before it was" {
-  var site = Bench(strict)
+  var site = Bench(short_wall)
   expect site.round(on_day(1), "A=0 B=0")
     == "OK safe shift=0.00 moved=- exceeded=0 unread=0 ignored=0"
   expect site.round(on_day(2), "A=0 B=0", offsets: [0, 0, -10])
@@ -49,7 +49,7 @@ test "an unusable round isn't safe, though the one before it was" {
 }
 
 test "a site isn't safe while any of it is unmeasured" {
-  var site = Bench(strict)
+  var site = Bench(short_wall)
   _ = site.round(on_day(1), "A=0 B=0")
   expect site.round(on_day(2), "A=0").starts_with("OK incomplete ")
   expect site.raw_round(on_day(3), "R1=0 R2=0 R3=0 A=0 B=0").starts_with("OK incomplete ")
@@ -69,7 +69,7 @@ test "a site with no rounds or no buildings isn't safe" {
 }
 
 test "a quiet instrument isn't safe, and nor is a clock that was set back" {
-  var site = Bench(strict)
+  var site = Bench(short_wall)
   _ = site.round(on_day(1), "A=0 B=0")
   for (age, word) in [(2h, "safe"), (2h + 1s, "stale"), (-1h, "stale")] {
     site.now = on_day(1) + age
@@ -79,7 +79,7 @@ test "a quiet instrument isn't safe, and nor is a clock that was set back" {
 }
 
 test "the status follows a new limit or a replacement, and the round's record doesn't" {
-  var site = Bench(strict)
+  var site = Bench(short_wall)
   _ = site.round(on_day(1), "A=0 B=0")
   _ = site.round(on_day(2), "A=-2 B=150")
   site.set_up(["REPLACE B {on_day(2)}"])
@@ -91,7 +91,7 @@ test "the status follows a new limit or a replacement, and the round's record do
 }
 
 test "the status lists a reference that has moved" {
-  var site = Bench(strict)
+  var site = Bench(short_wall)
   _ = site.round(on_day(1), "A=0 B=0")
   site.set_up(["REFERENCE R4 4000"])
   _ = site.round(on_day(2), "A=0 B=0 R4=3995")

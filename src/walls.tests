@@ -97,7 +97,7 @@ test "a wall's name can't be taken for another building, until that wall is reti
 const wide_limits = "settlement=50 rate=5 tilt=2"
 
 // Sends a round on each of the days, and returns the last reply.
-fn survey(edit site: Bench, rounds: [(Int, Str)]) -> Text {
+fn send_rounds(edit site: Bench, rounds: [(Int, Str)]) -> Text {
   var reply = ""
   for (n, markers) in rounds { reply = site.round(on_day(n), markers) }
   reply
@@ -106,9 +106,9 @@ fn survey(edit site: Bench, rounds: [(Int, Str)]) -> Text {
 test "even sinking isn't tilt, when a marker is missing for days and then replaced" {
   var site = Bench(Plan { limits: wide_limits, markers: "A@0 B@4" })
   is_told_late = each(false, true)
-  _ = survey(edit site, [(1, "A=0 B=0"), (4, "A=-3 B=-3"), (13, "A=-12")])
+  _ = send_rounds(edit site, [(1, "A=0 B=0"), (4, "A=-3 B=-3"), (13, "A=-12")])
   if not is_told_late { site.replace("B", on_day(14)) }
-  _ = survey(edit site, [(14, "A=-13 B=40"), (16, "A=-15 B=38")])
+  _ = send_rounds(edit site, [(14, "A=-13 B=40"), (16, "A=-15 B=38")])
   if is_told_late { site.replace("B", on_day(14)) }
 
   shown = site.report("SHOW b")
@@ -122,9 +122,9 @@ test "even sinking isn't tilt, when a marker is missing for days and then replac
 
 test "a tilt that was seen isn't hidden by a replacement" {
   var site = Bench(Plan { limits: wide_limits, markers: "A@0 B@4" })
-  _ = survey(edit site, [(1, "A=0 B=0"), (4, "A=-3 B=-10")])
+  _ = send_rounds(edit site, [(1, "A=0 B=0"), (4, "A=-3 B=-10")])
   site.replace("B", on_day(14))
-  expect survey(edit site, [(14, "A=-13 B=40"), (16, "A=-15 B=33")])
+  expect send_rounds(edit site, [(14, "A=-13 B=40"), (16, "A=-15 B=33")])
     == "OK exceeded shift=0.00 moved=- exceeded=1 unread=0 ignored=0"
 
   at = on_day(16)
@@ -138,7 +138,7 @@ test "a tilt that was seen isn't hidden by a replacement" {
 
 test "even sinking isn't tilt, when a marker is hidden as its neighbor is first read" {
   var site = Bench(Plan { limits: wide_limits, markers: "A@0 B@4" })
-  reply = survey(edit site, [(1, "A=0"), (11, "B=0"), (12, "A=-11 B=-1"), (13, "A=-12 B=-2")])
+  reply = send_rounds(edit site, [(1, "A=0"), (11, "B=0"), (12, "A=-11 B=-1"), (13, "A=-12 B=-2")])
   expect reply.starts_with("OK safe ")
   expect site.report("SHOW b", "wall ")
     == ["wall north differential=0.00 tilt=0.00 ratio=0 at=2026-01-13T00:00:00.000Z"]
@@ -146,7 +146,7 @@ test "even sinking isn't tilt, when a marker is hidden as its neighbor is first 
 
 test "even sinking isn't tilt, when a marker is hidden as its neighbor is last read" {
   var site = Bench(Plan { limits: wide_limits, markers: "A@0 B@4" })
-  expect survey(edit site, [(1, "A=0 B=0"), (2, "A=-1 B=-1"), (12, "A=-11"), (13, "B=-12")])
+  expect send_rounds(edit site, [(1, "A=0 B=0"), (2, "A=-1 B=-1"), (12, "A=-11"), (13, "B=-12")])
     == "OK incomplete shift=0.00 moved=- exceeded=0 unread=1 ignored=0"
   expect site.report("SHOW b", "wall ")
     == ["wall north differential=0.00 tilt=0.00 ratio=0 at=2026-01-02T00:00:00.000Z"]
@@ -154,15 +154,15 @@ test "even sinking isn't tilt, when a marker is hidden as its neighbor is last r
 
 test "markers that were never read together have no differential" {
   var site = Bench(Plan { limits: wide_limits, markers: "A@0 B@4" })
-  _ = survey(edit site, [(1, "A=0"), (2, "B=0"), (3, "A=-2"), (4, "B=-2")])
+  _ = send_rounds(edit site, [(1, "A=0"), (2, "B=0"), (3, "A=-2"), (4, "B=-2")])
   expect site.report("SHOW b", "wall ") == ["wall north differential=- tilt=- ratio=- at=-"]
 }
 
 test "replacing a middle marker interrupts its bays, and not the wall from end to end" {
   var site = Bench(Plan { limits: wide_limits, markers: "A@0 B@4 C@8" })
-  _ = survey(edit site, [(1, "A=0 B=0 C=0"), (4, "A=-3 B=-4 C=-5")])
+  _ = send_rounds(edit site, [(1, "A=0 B=0 C=0"), (4, "A=-3 B=-4 C=-5")])
   site.replace("B", on_day(14))
-  reply = survey(edit site, [(14, "A=-13 B=40 C=-19"), (16, "A=-15 B=37 C=-23")])
+  reply = send_rounds(edit site, [(14, "A=-13 B=40 C=-19"), (16, "A=-15 B=37 C=-23")])
   expect reply.starts_with("OK safe ")
   expect site.report("SHOW b", "wall ") == [
     "wall north differential=8.00 tilt=1.00 ratio=1:1000 at={on_day(16)}",
@@ -173,7 +173,13 @@ test "replacing a middle marker interrupts its bays, and not the wall from end t
 
 test "a round carries on from the one before it, and doesn't go through the history again" {
   var site = Bench(Plan { limits: wide_limits, markers: "A@0 B@4" })
-  _ = survey(edit site, [(1, "A=0 B=0"), (4, "A=-3 B=-7"), (5, "A=-4"), (6, "B=-9"), (7, "A=-6")])
+  _ = send_rounds(edit site, [
+    (1, "A=0 B=0"),
+    (4, "A=-3 B=-7"),
+    (5, "A=-4"),
+    (6, "B=-9"),
+    (7, "A=-6"),
+  ])
 
   // If the next round looked back at these days, it would now find a different lean.
   for n in 1..=7 {
@@ -184,21 +190,21 @@ test "a round carries on from the one before it, and doesn't go through the hist
   }
 
   site.replace("B", on_day(14))
-  _ = survey(edit site, [(14, "A=-13 B=40"), (16, "A=-15 B=37")])
+  _ = send_rounds(edit site, [(14, "A=-13 B=40"), (16, "A=-15 B=37")])
   expect bench.field(site.report("SHOW b", "wall ")[0], "differential") == "5.00"
 }
 
 test "progress is kept only for markers that are on a wall" {
   var site = Bench(Plan { limits: wide_limits, markers: "A@0 B@4 C@8" })
-  _ = survey(edit site, [(1, "A=0 B=0 C=0")])
+  _ = send_rounds(edit site, [(1, "A=0 B=0 C=0")])
   site.set_up(["WALL north B@0 A@4"])
-  _ = survey(edit site, [(2, "A=0 B=0 C=0")])
+  _ = send_rounds(edit site, [(2, "A=0 B=0 C=0")])
   expect site.state.progress.all().keys() == [Pair { near: "B", far: "A" }]
 }
 
 test "catching up gets further each time, however little time it has" {
   var site = Bench(Plan { limits: wide_limits, markers: "A@0 B@4 C@8" })
-  _ = survey(edit site, [(1, "A=0 B=0 C=0"), (2, "A=-1 B=-3"), (3, "B=-4 C=-9")])
+  _ = send_rounds(edit site, [(1, "A=0 B=0 C=0"), (2, "A=-1 B=-3"), (3, "B=-4 C=-9")])
   saved = site.state.progress.all().to_list()
 
   site.state.progress.clear()
